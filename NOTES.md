@@ -1,0 +1,56 @@
+# Notes
+
+## Open questions about the spec
+
+1. **A count can hint at dates.** Someone who changes one day of their own calendar, and watches a
+   count move, learns about that day of another parent's. No exact count can avoid that. The app
+   slows it down, by recounting for only 12 calendar changes a week, and lets anyone block anyone.
+   A common pattern, such as alternate weekends, can still be guessed in a few tries. Would the
+   owner rather show rough counts, such as "10 to 20 days"?
+2. **What about the days before a pattern's starting date?** They're taken as unknown, and match
+   nobody's, unless an exception covers them.
+3. **Does "only a count" rule out a profile?** It's taken to be about calendars. Members also see
+   each other's names, what they're looking for, and what they chose to write about themselves.
+
+## Rules that must always hold
+
+### Who may see and do what
+
+| Who | May |
+|-|-|
+| A visitor | Ask to join, sign in, and reset a password |
+| Someone who is waiting, or was turned away | Keep their own profile and calendar, and delete their account. They see nobody, and no member sees them |
+| A member | Also see the other members and a count of shared days, invite them to connect, and block them |
+| Two connected members | Also see the dates that they share, and propose one |
+| A leader | Also see everyone's profile and email address, admit, invite and remove members, and set the group's time zone. A leader sees no more of calendars, connections or plans than any member does |
+| An admin | Also give roles, and remove leaders and other admins |
+
+### Calendars
+
+- Only I can change my profile and my calendar.
+- Nobody else sees my pattern or my exceptions.
+- An exception always overrides the pattern for its day, and no day has two exceptions.
+- Patterns of different lengths are compared on real calendar dates.
+- A day is shared if we both have our children and both want playdates, or if we're both
+  child-free and both want adult company. No other day is.
+- Parents are ranked by our shared days in the next twelve weeks: today and the 83 days after it.
+
+### The group
+
+- Nobody gets into the group unless a leader admits or invites them.
+
+### Connecting
+
+- Until we've both agreed to connect, we see only a count of our shared days, and no dates.
+- Nobody can agree for me, and nobody can undo my "no" or my block.
+- Only members connect.
+
+### Plans
+
+- A date is proposed or accepted only between connected parents, for a day that they share in the
+  next twelve weeks.
+- Only the parent who was asked can accept or decline.
+- A plan's day, time and place never change after it's proposed.
+- Nobody but the two of us sees our plans.
+
+## Other rules that a user would notice
