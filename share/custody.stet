@@ -1,0 +1,90 @@
+// One parent's calendar: a pattern that repeats from a date, and exceptions to it.
+import time { Date }
+
+pub type Custody = with_children | child_free
+
+pub table Custody.opposite(self) -> Custody {
+  :with_children => :child_free
+  :child_free    => :with_children
+}
+
+pub const max_cycle_days = 84
+pub const max_exceptions = 100
+
+pub type Cycle = List<Custody>
+  where 1 <= it.size <= max_cycle_days, "A pattern has to be 1 to 84 days long."
+
+// The cycle's first day falls on `start`.
+pub data Pattern { start: Date, cycle: Cycle }
+
+pub type Label = Text where it.char_count() <= 40, "Keep this to 40 characters."
+
+// A holiday or a swap, from `first` through `last`.
+pub data Exception { first: Date, last: Date, custody: Custody, label: Label = "" }
+
+pub fn Exception.covers(self, day: Date) -> Bool { @first <= day <= @last }
+
+pub fn Exception.overlaps(self, other: Exception) -> Bool {
+  @first <= other.last and other.first <= @last
+}
+
+// Each exception ends before the next begins, so no day has two.
+pub fn are_in_order(exceptions: [Exception]) -> Bool {
+  claim result == (every i in 0..exceptions.size {
+    exceptions[i].first <= exceptions[i].last
+      and every earlier in 0..i { exceptions[earlier].last < exceptions[i].first }
+  })
+
+  for i, exception in exceptions {
+    if exception.last < exception.first { return false }
+    if i > 0 and exception.first <= exceptions[i - 1].last { return false }
+  }
+
+  true
+}
+
+pub type Exceptions = List<Exception> where it.size <= max_exceptions and are_in_order(it)
+
+pub data Schedule { pattern: Pattern, exceptions: Exceptions = [] }
+
+// Returns none before the pattern starts, since the parent hasn't said what happens then.
+pub fn Pattern.custody_on(self, day: Date) -> Custody? {
+  elapsed = day.day_number() - @start.day_number()
+  if elapsed < 0 { none } else { @cycle[elapsed % @cycle.size] }
+}
+
+pub fn Schedule.exception_on(self, day: Date) -> Exception? {
+  @exceptions.first_where(exception => exception.covers(day))
+}
+
+pub fn Schedule.custody_on(self, day: Date) -> Custody? {
+  // An exception always overrides the pattern for its day, and changes no other day.
+  claim every exception in @exceptions {
+    if exception.first <= day <= exception.last { result == exception.custody }
+  }
+
+  claim if every exception in @exceptions { day < exception.first or exception.last < day } {
+    result == @pattern.custody_on(day)
+  }
+
+  if @exception_on(day) is some(exception) { exception.custody } else { @pattern.custody_on(day) }
+}
+
+// A cycle is laid on the calendar from its starting date, and then repeats for ever.
+pub proof fn pattern_follows_the_calendar(pattern: Pattern, day: Date, later: Date) {
+  spec elapsed = time.epoch_day(day) - time.epoch_day(pattern.start)
+  claim (pattern.custody_on(day) is none) == (elapsed < 0)
+  claim if 0 <= elapsed < pattern.cycle.size { pattern.custody_on(day) == pattern.cycle[elapsed] }
+  claim if elapsed >= 0 and time.epoch_day(later) == time.epoch_day(day) + pattern.cycle.size {
+    pattern.custody_on(later) == pattern.custody_on(day)
+  }
+}
+
+// Reads a cycle such as "----KKK", where each K is a day with the children.
+pub fn parse_cycle(letters: Str) -> Cycle? {
+  Cycle.of(letters.bytes.map(letter => if letter == 'K' {
+    Custody.with_children
+  } else {
+    :child_free
+  }))
+}
