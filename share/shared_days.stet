@@ -1,0 +1,67 @@
+// Which days suit two parents.
+import time { Date }
+import ./custody { Custody, Schedule }
+import ./profile { Seeking }
+
+pub const window_days = 12 * 7
+
+pub type Outing = playdate | company
+
+pub data Availability { schedule: Schedule, seeking: Seeking }
+pub data SharedDay { key date: Date, outing: Outing }
+
+pub fn days_after(start: Date, count: Int) -> Date {
+  claim time.epoch_day(result) == time.epoch_day(start) + count
+
+  start.plus_days(count) else panic("the calendar ends with the year 9999")
+}
+
+// The next twelve weeks, beginning with today.
+pub fn window(today: Date) -> List<Date> {
+  claim result.size == 84
+  claim every i in 0..result.size { time.epoch_day(result[i]) == time.epoch_day(today) + i }
+
+  List.filled_by(window_days, offset => days_after(today, offset))
+}
+
+// What a parent is open to on a day.
+table open_to(custody: Custody?, seeking: Seeking) -> Outing? {
+  some(:with_children) | :playdates or :both => :playdate
+  some(:child_free)    | :company or :both   => :company
+  _                    | _                   => none
+}
+
+pub fn outing_on(day: Date, one: Availability, other: Availability) -> Outing? {
+  spec days = (one.schedule.custody_on(day), other.schedule.custody_on(day))
+  claim (result is some(:playdate))
+    == (days is (some(:with_children), some(:with_children))
+      and one.seeking != :company
+      and other.seeking != :company)
+  claim (result is some(:company))
+    == (days is (some(:child_free), some(:child_free))
+      and one.seeking != :playdates
+      and other.seeking != :playdates)
+
+  outing = open_to(one.schedule.custody_on(day), one.seeking)
+  if outing == open_to(other.schedule.custody_on(day), other.seeking) { outing } else { none }
+}
+
+// Each date is looked up in both calendars, so the patterns' lengths and starts needn't agree.
+pub fn between(one: Availability, other: Availability, today: Date) -> List<SharedDay> {
+  claim every shared in result {
+    window(today).has(shared.date) and outing_on(shared.date, one, other) == shared.outing
+  }
+
+  claim every date in window(today) {
+    if outing_on(date, one, other) is some(outing) { result.has(SharedDay { date, outing }) }
+  }
+
+  claim result.size == window(today).count(date => outing_on(date, one, other) is not none)
+
+  var days = List<SharedDay>()
+  for date in window(today) {
+    if outing_on(date, one, other) is some(outing) { days.push(SharedDay { date, outing }) }
+  }
+
+  days
+}

@@ -1,0 +1,64 @@
+import ./custody { Pattern, away, day, home, repeating }
+
+fn parent(pattern: Pattern, seeking: Seeking = :both) -> Availability {
+  Availability { schedule: Schedule { pattern }, seeking }
+}
+
+fn dates(one: Availability, other: Availability) -> List<Date> {
+  between(one, other, day(3, 1)).map(shared => shared.date)
+}
+
+test "the twelve weeks are today and the 83 days after it" {
+  always = parent(repeating("K", start: day(1, 1)))
+  expect dates(always, always) == day(3, 1).through(day(5, 23))
+}
+
+test "a 7-day pattern and an 8-day one meet every 56 days" {
+  (weekly, shifts) = (parent(repeating("K------"), :playdates), parent(repeating("K-------")))
+  expect dates(weekly, shifts) == [day(3, 1), day(4, 26)]
+}
+
+test "the same pattern, begun a week later, shares no weekend" {
+  (letters, seeking) = ("-----KK-------", Seeking.playdates)
+  ann = parent(repeating(letters), seeking)
+  expect dates(ann, parent(repeating(letters, start: day(2, 22)))).is_empty()
+  expect dates(ann, parent(repeating(letters, start: day(2, 15)))).size == 12
+}
+
+test "a day counts only if both parents want that kind of day" {
+  weekends = repeating("-----KK")
+  expect dates(parent(weekends), parent(weekends)).size == 84
+  expect dates(parent(weekends), parent(weekends, :playdates)).size == 24
+  expect dates(parent(weekends, :company), parent(weekends)).size == 60
+  expect dates(parent(weekends, :company), parent(weekends, :playdates)).is_empty()
+}
+
+test "an exception can take a shared day away, or add one" {
+  var ann = parent(repeating("K------"), :playdates)
+  ann.schedule.exceptions = [away(day(3, 1), day(3, 1)), home(day(3, 9), day(3, 10))]
+  expect dates(ann, parent(repeating("K-------"))) == [day(3, 9), day(4, 26)]
+}
+
+// Writes a cycle out again and again, as one would on a wall calendar, and tears off the past.
+fn written_out(cycle: [Custody], days_ago: Int) -> List<Custody> {
+  var wall = List<Custody>()
+  while wall.size < days_ago + 84 { wall.extend(cycle) }
+  copy wall[days_ago..days_ago + 84]
+}
+
+test "shared days agree with two wall calendars" (
+  one: custody.Cycle,
+  one_began: u8,
+  other: custody.Cycle,
+  other_began: u8,
+) {
+  (mine, theirs) = (written_out(one, one_began), written_out(other, other_began))
+  var expected = List<Date>()
+  for i, date in day(3, 1).through(day(5, 23)) {
+    if mine[i] == theirs[i] { expected.push(date) }
+  }
+
+  ann = parent(Pattern { start: days_after(day(3, 1), -Int(one_began)), cycle: one })
+  bo = parent(Pattern { start: days_after(day(3, 1), -Int(other_began)), cycle: other })
+  expect dates(ann, bo) == expected and dates(bo, ann) == expected
+}
