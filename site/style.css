@@ -28,6 +28,17 @@ h2 { font-size: 1.35rem }
 
 .pair { display: grid; grid-template-columns: repeat(auto-fit, minmax(9.5rem, 1fr)); gap: 1rem }
 
+/* A list of cards, each with a picture, some text and then its buttons. */
+.cards { display: grid; grid-template-columns: minmax(0, 1fr); gap: .75rem; padding: 0; list-style: none }
+.cards > li { margin: 0 }
+.entry { display: flex; flex-flow: row wrap; align-items: center; gap: 1rem 1.25rem; padding: 1.1rem 1.25rem }
+.entry > .avatar { width: 3rem; height: 3rem; font-size: 1.05rem; align-self: start }
+.entry-text { flex: 1 1 13rem; display: grid; gap: .3rem; min-width: 0; overflow-wrap: anywhere }
+.entry-text > * { margin: 0 }
+.entry h3 { font-size: 1.2rem }
+.facts { display: flex; flex-wrap: wrap; gap: .15rem 1rem; padding: 0; list-style: none; font-size: .875rem; color: var(--muted-foreground) }
+.facts li { display: flex; align-items: center; gap: .35rem; margin: 0 }
+
 .sign-in { width: 100%; max-width: 24rem; margin-inline: auto }
 .signed-out { visibility: hidden }
 .sign-in-again { width: 26rem; border: 0; background: none; box-shadow: none }

@@ -2,25 +2,27 @@
 import calls
 import server/backend { Password, Session, User }
 import ../share/joining { anyone_may_join }
-import ../share/profile { Name, Profile }
+import ../share/profile { Name }
 import ./access
 import ./account_mail
 import ./roles { Role }
-import ./state { database, Parent, State }
+import ./state { database, Parent, Standing, State }
 
 // What the page's frame needs to know about whoever is signed in.
-pub data Me { name: Text, is_leader: Bool, is_admin: Bool }
+pub data Me { name: Text, standing: Standing, is_leader: Bool, is_admin: Bool }
 
 export query me(user: User, db: State) -> Me {
+  parent = access.own_row(db, user)
   Me {
-    name: access.own_row(db, user).profile.name,
-    is_leader: user.role >= Role.staff.rank(),
+    name: parent.profile.name,
+    standing: parent.standing,
+    is_leader: user.role >= Role.leader.rank(),
     is_admin: user.role >= Role.admin.rank(),
   }
 }
 
 // The page calls this twice: the first call mails a code, and the second brings it. Without that, a
-// stranger could take someone's address, and be given their records by staff who go by it. The
+// stranger could take someone's address, and be admitted by a leader who recognizes it. The
 // function that's passed last runs in the transaction that adds the user. It can refuse them or
 // save rows.
 export mutation join(
@@ -35,7 +37,7 @@ export mutation join(
   if not anyone_may_join { fail calls.forbidden("You need an invitation to join.") }
   account_mail.check_can_send()
   backend.sign_up_with_code(edit session, email, password, code, database, (draft, user) => {
-    draft.state.parents.insert(user.id, Parent { profile: Profile { name } })
+    draft.state.parents.insert(user.id, Parent(name, :waiting))
   })
 }
 

@@ -1,20 +1,21 @@
-// What staff and admins do to other people's accounts. Each can change those of a lower rank, and
-// admins can also demote or disable each other. Nobody can change their own, so an admin is always
-// left.
+// What leaders do: admit, invite and remove people. A leader can change those of a lower rank, and
+// admins can also demote or remove each other. Nobody can change their own place, so an admin is
+// always left.
 //
 // Nothing here sets a password or an address, since whoever can do that can sign in as anyone, and
-// read what's private to them. People choose their own passwords, by a link that's mailed to them.
+// read their calendar. People choose their own passwords, by a link that's mailed to them.
+import calls { Seen }
 import server/backend { After, Staff, Tx }
 import server/members
 import server/password_reset
 import ../share/profile { Name, Profile }
+import ./access
 import ./account_mail
-import ./roles
 import ./roles { Role }
-import ./state { database, Parent, State }
+import ./state { database, Parent, Standing, State }
 
 // If the role went to whoever joined first, a stranger could take over a new server. If no admin
-// can sign in, a new ADMIN_EMAIL adds another, who can then disable the old ones.
+// can sign in, a new ADMIN_EMAIL adds another, who can then remove the old ones.
 pub fn add_first_admin() {
   members.add_admin_from_env_with(
     "ADMIN_EMAIL",
@@ -22,77 +23,94 @@ pub fn add_first_admin() {
     database,
     Role.admin.rank(),
     (draft, admin) => {
-      draft.state.parents.insert(admin.id, Parent { profile: Profile { name: "Admin" } })
+      draft.state.parents.insert(admin.id, Parent("Admin", :admitted))
     },
   )
 }
 
 pub data Person {
   key id: Text,
-  name: Text,
+  profile: Profile,
   email: Text,
   role: Role,
-  is_invited: Bool,
-  is_disabled: Bool,
+  standing: Standing,
   may_change: Bool,
 }
 
-export query list(staff: Staff) -> List<Person> {
-  database.members().list().items.map(member => Person {
+fn shown(db: State, staff: Staff, member: members.Member) -> Person {
+  parent = access.any_row(db, staff, member.id)
+  Person {
     id: member.id,
-    name: database.state().parents.get(member.id)?.profile.name else "",
+    profile: parent.profile,
     email: member.name,
     role: roles.with_rank(member.role),
-    is_invited: member.invited,
-    is_disabled: member.disabled,
-    may_change: member.role < staff.role
-      or (member.role == staff.role and staff.role >= Role.admin.rank() and member.id != staff.id),
-  })
+    standing: parent.standing,
+    may_change: access.may_change(staff, member),
+  }
+}
+
+export query list(staff: Staff) -> List<Person> {
+  database.members().list().items.map(member => shown(database.state(), staff, member))
+}
+
+// Two leaders may be looking at the same newcomer, so a decision holds only for what was seen.
+fn decide(staff: Staff, edit db: State, tx: Tx, seen: Seen<Person>, standing: Standing) {
+  member = tx.members.get(seen.value.id) else fail calls.not_found(access.account_is_gone)
+  person = shown(db, staff, member)
+  if not person.may_change {
+    fail calls.forbidden("Only another admin can change a leader's or an admin's place.")
+  }
+
+  seen.check_unchanged(person)
+  if person.standing is :invited {
+    fail calls.invalid("They haven't accepted their invitation yet.")
+  }
+
+  _ = db.parents.update(person.id, parent => { parent.standing = standing })
+}
+
+export mutation admit(staff: Staff, edit db: State, edit tx: Tx, seen: Seen<Person>) {
+  decide(staff, edit db, tx, seen, :admitted)
+}
+
+// Turns a newcomer away, or removes a member. They can still sign in, to delete their account.
+export mutation turn_away(staff: Staff, edit db: State, edit tx: Tx, seen: Seen<Person>) {
+  decide(staff, edit db, tx, seen, :turned_away)
+  members.set_role(edit tx, seen.value.id, Role.member.rank(), members.as_staff(staff), database)
 }
 
 // Adds a member, and mails them a link. Until they've used it, inviting them again sends a new one.
 // Checking the mail settings needs a port, which a transaction can't use. So this returns `After`,
 // and Invitation's `save` is the transaction.
-export mutation invite(_: Staff, name: Name, email: Text, role: Role) -> After<Invitation, ()> {
+export mutation invite(_: Staff, name: Name, email: Text) -> After<Invitation, ()> {
   account_mail.check_can_send()
-  After(Invitation { name, email, role })
+  After(Invitation { name, email })
 }
 
-data Invitation { name: Name, email: Text, role: Role }
+data Invitation { name: Name, email: Text }
 
 Invitation is backend.Change {
   fn save(self, staff: Staff, edit db: State, edit tx: Tx) {
-    if @role is not :member { roles.check_at_least(staff.role, :admin) }
     member = password_reset.invite(edit tx, @email, members.as_staff(staff), database)
-    members.set_role(edit tx, member.id, @role.rank(), members.as_staff(staff), database)
-    if not db.parents.has(member.id) {
-      db.parents.put(member.id, Parent { profile: Profile { name: @name } })
-    }
+    if not db.parents.has(member.id) { db.parents.insert(member.id, Parent(@name, :invited)) }
   }
 }
 
 // Removes someone who hasn't accepted, which ends their link and frees their address.
 export mutation withdraw(staff: Staff, edit db: State, edit tx: Tx, id: Text) {
+  if access.any_row(db, staff, id).standing is not :invited {
+    fail calls.invalid("They've already accepted their invitation.")
+  }
+
   members.withdraw_invitation(edit tx, id, members.as_staff(staff), database)
   db.parents.remove(id)
 }
 
-export mutation set_role(staff: Staff, edit _db: State, edit tx: Tx, id: Text, role: Role) {
+export mutation set_role(staff: Staff, edit db: State, edit tx: Tx, id: Text, role: Role) {
   roles.check_at_least(staff.role, :admin)
-  members.set_role(edit tx, id, role.rank(), members.as_staff(staff), database)
-}
-
-// For someone who has left. They're signed out and can't sign in, and their rows stay.
-export mutation set_disabled(
-  staff: Staff,
-  edit _db: State,
-  edit tx: Tx,
-  id: Text,
-  is_disabled: Bool,
-) {
-  if is_disabled {
-    members.disable(edit tx, id, members.as_staff(staff), database)
-  } else {
-    members.enable(edit tx, id, members.as_staff(staff), database)
+  if access.any_row(db, staff, id).standing is not :admitted {
+    fail calls.invalid("Only a member of the group can be given a role.")
   }
+
+  members.set_role(edit tx, id, role.rank(), members.as_staff(staff), database)
 }

@@ -1,17 +1,19 @@
 // These tests break each rule on purpose. The mutations never do, so nothing else would notice if
 // a rule were weakened or removed.
 import server/saved_state
-import ../share/profile { Profile }
-import ./roles { Role }
-import ./state { Parent }
+import ./state { Parent, Standing }
 
+// Ann, Bo and Cy are members, Di is waiting, and Ed has been invited.
 fn sample_group() -> State {
   var db = State {}
-  for id in ["ann", "bo"] {
-    db.parents.put(id, Parent { profile: Profile { name: "Someone" } })
-  }
-
+  for id in ["ann", "bo", "cy"] { set_standing(edit db, id, :admitted) }
+  set_standing(edit db, "di", :waiting)
+  set_standing(edit db, "ed", :invited)
   db
+}
+
+fn set_standing(edit db: State, id: Str, standing: Standing) {
+  db.parents.put(id, Parent("Someone", standing))
 }
 
 // Returns the name of the rule that this edit of the sample group breaks, or "" if it's allowed.
@@ -30,4 +32,15 @@ fn rename_ann(edit db: State) {
 test "only I can change my profile" {
   expect broken_by("ann", rename_ann) == ""
   expect broken_by("bo", each(:member, :admin), rename_ann) == "only I can change my profile"
+}
+
+test "only a leader lets anyone in or puts them out" {
+  rule = "only a leader lets anyone in or puts them out"
+  expect broken_by("ann", :leader, db => set_standing(edit db, "di", :admitted)) == ""
+  expect broken_by("ed", db => set_standing(edit db, "ed", :admitted)) == ""
+  expect broken_by("flo", db => set_standing(edit db, "flo", :waiting)) == ""
+  expect broken_by("flo", db => set_standing(edit db, "flo", :invited)) == rule
+  expect broken_by(each("di", "bo"), db => set_standing(edit db, "di", :admitted)) == rule
+  expect broken_by("bo", db => set_standing(edit db, "di", :turned_away)) == rule
+  expect broken_by("bo", db => db.parents.remove("di")) == rule
 }

@@ -3,11 +3,19 @@
 import server/members
 import server/saved_state
 import server/store
-import ../share/profile { Profile }
+import ../share/profile { Name, Profile }
 import ./roles { Role }
 import ./rules
 
-pub data Parent { profile: Profile }
+// Someone who joins by themselves waits for a leader. Someone whom a leader invites is admitted
+// once they've chosen a password, so that nobody is shown to the group without having agreed to it.
+pub type Standing = waiting | invited | admitted | turned_away
+
+pub data Parent { profile: Profile, standing: Standing }
+
+pub fn Parent.new(name: Name, standing: Standing) -> Parent {
+  Parent { profile: Profile { name }, standing }
+}
 
 pub type State {
   pub parents: store.Table<Text, Parent> = store.Table(),  // by account id
@@ -29,7 +37,7 @@ pub const store_options: saved_state.Options = saved_state.Options {
 pub State is saved_state.Stored {
   keeps_members = true
   keeps_jobs = true
-  staff_role = Role.staff.rank()  // The lowest rank for an export that takes `Staff`.
+  staff_role = Role.leader.rank()  // The lowest rank for an export that takes `Staff`.
 
   // This runs after every change, and nothing is saved if a rule is broken. Each `proved require`
   // has `stet prove` show that no mutation can break that rule.
@@ -40,5 +48,9 @@ pub State is saved_state.Stored {
     own_profile = rules.profiles_are_own(before, after, tx)
     kept_own_profile = tx.keeps_rule("only I can change my profile", own_profile)
     proved require kept_own_profile
+
+    admission = rules.leaders_decide_who_is_in(before, after, tx)
+    kept_admission = tx.keeps_rule("only a leader lets anyone in or puts them out", admission)
+    proved require kept_admission
   }
 }

@@ -4,7 +4,7 @@ import calls { CallError }
 import site
 import ./layout { VisitorFrame }
 import ./account_screen
-import ./people_screen
+import ./group_screen
 import ./profile_screen
 import ./reset_screens
 import ./sign_in { SignInForm }

@@ -41,8 +41,8 @@ pub view Shell(children: view()) in Layout {
           <Icon name={icons.smile}/>"Profile"
         </a>
         if @me.is_leader {
-          <a href="/people" aria-current={if is_at("people") { "page" }}>
-            <Icon name={icons.users}/>"People"
+          <a href="/group" aria-current={if is_at("group") { "page" }}>
+            <Icon name={icons.users}/>"Group"
           </a>
         }
       </nav>
