@@ -7,6 +7,7 @@ import ./people
 import ./profiles
 import ./reset
 import ./state { database }
+import ./time_zone
 
 // To keep one user from filling the server, add `calls_per_tenant` (`stet doc OVERLOAD`).
 pub fn config() -> http.Config {
@@ -21,6 +22,7 @@ pub fn add(edit router: backend.Router) {
   people.add_routes(edit router)
   profiles.add_routes(edit router)
   reset.add_routes(edit router)
+  time_zone.add_routes(edit router)
   backend.add_sign_out(edit router, database)
   router.background(() => account_mail.send_codes(database))
   router.background(() => account_mail.send_links(database))

@@ -1,5 +1,7 @@
 // What the server saves, and the rules that every change has to follow. Rows are held in memory,
 // and each change is synced to a log on disk before the reply is sent.
+import time { Date }
+import tzdata
 import server/members
 import server/saved_state
 import server/store
@@ -18,10 +20,16 @@ pub fn Parent.new(name: Name, standing: Standing) -> Parent {
 }
 
 pub type State {
+  pub time_zone: Text = "UTC",
   pub parents: store.Table<Text, Parent> = store.Table(),  // by account id
 }
 
 pub State is store.Tables
+
+pub fn State.today(self, now: Moment) -> Date {
+  zone = tzdata.load(@time_zone) else panic("only a known time zone is saved")
+  zone.to_local(now).date
+}
 
 pub const database = saved_state.Database<State>.new()
 
@@ -43,7 +51,7 @@ pub State is saved_state.Stored {
   // has `stet prove` show that no mutation can break that rule.
   fn rules(before: State, after: State, edit tx: saved_state.Tx) {
     // A new table won't compile until it's listed here.
-    State { parents: _ } = after
+    State { time_zone: _, parents: _ } = after
 
     own_profile = rules.profiles_are_own(before, after, tx)
     kept_own_profile = tx.keeps_rule("only I can change my profile", own_profile)

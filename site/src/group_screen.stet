@@ -6,13 +6,16 @@ import widgets/dialog
 import widgets/toasts
 import ../../src/account
 import ../../src/people { Person }
+import ../../src/time_zone
 import ./layout { Field, Shell }
 import ./people_table { PeopleTable }
 import ./profile_parts { ProfileFacts }
+import ./time_zone_form { TimeZoneForm }
 
 view GroupScreen() at "/group" in Shell {
   live everyone = await Server.people.list()
   live me = await Server.account.me()
+  live zone = await Server.time_zone.current()
   live waiting = @everyone.filter(person => person.standing is :waiting)
   live others = @everyone.filter(person => person.standing is not :waiting)
   var is_inviting = false
@@ -41,6 +44,13 @@ view GroupScreen() at "/group" in Shell {
     <section>
       <h2>"People"</h2>
       <PeopleTable everyone={@others} is_admin={@me.is_admin}/>
+    </section>
+    <section>
+      <h2>"The group's clock"</h2>
+      <p class="muted">
+        "Each day begins at midnight in this time zone. Type a large city near you."
+      </p>
+      <TimeZoneForm current={@zone}/>
     </section>
     if @is_inviting { <InviteDialog on.close={@is_inviting = false}/> }
   </main>
