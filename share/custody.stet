@@ -17,6 +17,9 @@ pub type Cycle = List<Custody>
 // The cycle's first day falls on `start`.
 pub data Pattern { start: Date, cycle: Cycle }
 
+// A date outside these years is a slip of the keyboard.
+pub fn is_plausible(date: Date) -> Bool { 2000 <= date.year <= 2099 }
+
 pub type Label = Text where it.char_count() <= 40, "Keep this to 40 characters."
 
 // A holiday or a swap, from `first` through `last`.

@@ -10,6 +10,12 @@ pub fn profiles_are_own(before: State, after: State, tx: Tx) -> Bool {
   })
 }
 
+pub fn calendars_are_own(before: State, after: State, tx: Tx) -> Bool {
+  after.calendars.all_changes(before.calendars, (id, _, new_row) => {
+    id == tx.user_id and (new_row is none or new_row?.owner == id)
+  })
+}
+
 pub fn leaders_decide_who_is_in(before: State, after: State, tx: Tx) -> Bool {
   tx.role >= Role.leader.rank()
     or after.parents.all_changes(before.parents, (id, old_row, new_row) => {

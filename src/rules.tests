@@ -1,7 +1,9 @@
 // These tests break each rule on purpose. The mutations never do, so nothing else would notice if
 // a rule were weakened or removed.
+import server/private_rows { Private }
 import server/saved_state
-import ./state { Parent, Standing }
+import ../share/custody { repeating, Schedule }
+import ./state { Calendar, Parent, Standing }
 
 // Ann, Bo and Cy are members, Di is waiting, and Ed has been invited.
 fn sample_group() -> State {
@@ -32,6 +34,17 @@ fn rename_ann(edit db: State) {
 test "only I can change my profile" {
   expect broken_by("ann", rename_ann) == ""
   expect broken_by("bo", each(:member, :admin), rename_ann) == "only I can change my profile"
+}
+
+fn set_calendar(edit db: State, id: Str, owner: Str) {
+  db.calendars.put(id, Private(owner, Calendar { schedule: Schedule { pattern: repeating("K") } }))
+}
+
+test "only I can change my calendar" {
+  rule = "only I can change my calendar"
+  expect broken_by("ann", db => set_calendar(edit db, "ann", "ann")) == ""
+  expect broken_by("ann", db => set_calendar(edit db, "ann", "bo")) == rule
+  expect broken_by("bo", :admin, db => set_calendar(edit db, "ann", "ann")) == rule
 }
 
 test "only a leader lets anyone in or puts them out" {

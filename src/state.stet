@@ -3,8 +3,10 @@
 import time { Date }
 import tzdata
 import server/members
+import server/private_rows { Private }
 import server/saved_state
 import server/store
+import ../share/custody { Schedule }
 import ../share/profile { Name, Profile }
 import ./roles { Role }
 import ./rules
@@ -19,9 +21,12 @@ pub fn Parent.new(name: Name, standing: Standing) -> Parent {
   Parent { profile: Profile { name }, standing }
 }
 
+pub data Calendar { schedule: Schedule }
+
 pub type State {
   pub time_zone: Text = "UTC",
-  pub parents: store.Table<Text, Parent> = store.Table(),  // by account id
+  pub parents: store.Table<Text, Parent> = store.Table(),               // by account id
+  pub calendars: store.Table<Text, Private<Calendar>> = store.Table(),  // by account id
 }
 
 pub State is store.Tables
@@ -51,11 +56,15 @@ pub State is saved_state.Stored {
   // has `stet prove` show that no mutation can break that rule.
   fn rules(before: State, after: State, edit tx: saved_state.Tx) {
     // A new table won't compile until it's listed here.
-    State { time_zone: _, parents: _ } = after
+    State { time_zone: _, parents: _, calendars: _ } = after
 
     own_profile = rules.profiles_are_own(before, after, tx)
     kept_own_profile = tx.keeps_rule("only I can change my profile", own_profile)
     proved require kept_own_profile
+
+    own_calendar = rules.calendars_are_own(before, after, tx)
+    kept_own_calendar = tx.keeps_rule("only I can change my calendar", own_calendar)
+    proved require kept_own_calendar
 
     admission = rules.leaders_decide_who_is_in(before, after, tx)
     kept_admission = tx.keeps_rule("only a leader lets anyone in or puts them out", admission)

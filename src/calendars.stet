@@ -1,0 +1,96 @@
+// A parent's own calendar. Nothing here depends on anyone else's.
+import calls { Seen }
+import time { Date }
+import server/backend { Now, User }
+import server/private_rows { Private }
+import ../share/custody { Exception, Exceptions, max_exceptions, Pattern, Schedule }
+import ./access
+import ./state { Calendar, State }
+
+pub data OwnCalendar { today: Date, schedule: Schedule? }
+
+export query mine(user: User, db: State, now: Now) -> OwnCalendar {
+  OwnCalendar { today: db.today(now), schedule: access.own_schedule(db, user) }
+}
+
+// The exceptions stay, since they're about particular dates.
+export mutation set_pattern(
+  user: User,
+  edit db: State,
+  now: Now,
+  seen: Seen<Pattern?>,
+  pattern: Pattern,
+) {
+  saved = access.own_schedule(db, user)
+  seen.check_unchanged(saved?.pattern)
+  if not custody.is_plausible(pattern.start) { fail calls.invalid(check_the_year) }
+  save(edit db, user, db.today(now), pattern, saved?.exceptions else [])
+}
+
+// Adds an exception, or puts it in the place of the one that it `replaces`.
+export mutation save_exception(
+  user: User,
+  edit db: State,
+  now: Now,
+  replaces: Exception?,
+  exception: Exception,
+) {
+  (schedule, today) = (existing_schedule(db, user), db.today(now))
+  others = without(schedule.exceptions, replaces).filter(other => other.last >= today)
+  check_exception(exception, others, today)
+  save(edit db, user, today, schedule.pattern, others + [exception])
+}
+
+export mutation remove_exception(user: User, edit db: State, now: Now, exception: Exception) {
+  schedule = existing_schedule(db, user)
+  save(edit db, user, db.today(now), schedule.pattern, without(schedule.exceptions, exception))
+}
+
+const check_the_year = "Check the year. It has to be from 2000 to 2099."
+
+fn existing_schedule(db: State, user: User) -> Schedule {
+  access.own_schedule(db, user) else fail calls.invalid("Set your usual pattern first.")
+}
+
+// An exception is found by all that it says, so an old screen can't remove one that has changed.
+fn without(exceptions: [Exception], unwanted: Exception?) -> List<Exception> {
+  if unwanted is some(exception) and not exceptions.has(exception) {
+    fail calls.invalid("That exception has been changed or removed since you saw it.")
+  }
+
+  exceptions.filter(exception => unwanted != exception)
+}
+
+fn check_exception(exception: Exception, others: [Exception], today: Date) {
+  if not (custody.is_plausible(exception.first) and custody.is_plausible(exception.last)) {
+    fail calls.invalid(check_the_year)
+  }
+
+  if exception.last < exception.first {
+    fail calls.invalid("The last day can't be before the first.", field: "last")
+  }
+
+  if exception.last < today {
+    fail calls.invalid("Those days have already passed.", field: "last")
+  }
+
+  if others.any(other => other.overlaps(exception)) {
+    fail calls.invalid(
+      "Another exception already covers some of those days. Change that one first."
+    )
+  }
+
+  if others.size >= max_exceptions {
+    fail calls.invalid("You have {max_exceptions} exceptions already. Remove one first.")
+  }
+}
+
+// Exceptions that are over are dropped, since nothing needs to know where children used to be.
+fn save(edit db: State, user: User, today: Date, pattern: Pattern, wanted: [Exception]) {
+  upcoming =
+    wanted.filter(exception => exception.last >= today).sorted_by(exception => exception.first)
+  exceptions = Exceptions.of(upcoming) else panic("each exception was checked as it was added")
+  db.calendars.put(user.id, Private(user.id, Calendar {
+    schedule: Schedule { pattern, exceptions },
+  }))
+}
