@@ -1,5 +1,5 @@
 // The group has one time zone, so that every member agrees on which day is today.
-import calls
+import calls { Edit }
 import text_search
 import tzdata
 import server/backend { Staff }
@@ -13,10 +13,9 @@ export query search(_: Staff, words: Text) -> List<Text> {
   names
 }
 
-export mutation choose(_: Staff, edit db: State, zone: Text) {
-  if tzdata.load(zone) is none {
-    fail calls.invalid("Choose a time zone from the list.", field: "zone")
-  }
-
+export mutation choose(_: Staff, edit db: State, change: Edit<Text?>) -> Text? {
+  zone = change.over(some(db.time_zone)) else ""
+  if tzdata.load(zone) is none { fail calls.invalid("Choose a time zone from the list.") }
   db.time_zone = zone
+  zone
 }

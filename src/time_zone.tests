@@ -18,7 +18,9 @@ test "a leader chooses the time zone, which has to be a real one" with scenarios
     tab.type("Time zone", "new york")
     tab.click("America/New_York")
     tab.click("Save time zone")
-    expect admin.send(Server.time_zone.choose("Mars/Olympus")) fails e and e.kind is :invalid
+    expect admin.send(
+      Server.time_zone.choose(Edit.of(some("America/New_York"), some("Mars/Olympus")))
+    ) fails e and e.message == "Choose a time zone from the list."
     expect admin.send(Server.time_zone.current()) == "America/New_York"
   })
 }
