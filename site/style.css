@@ -39,6 +39,24 @@ h2 { font-size: 1.35rem }
 .facts { display: flex; flex-wrap: wrap; gap: .15rem 1rem; padding: 0; list-style: none; font-size: .875rem; color: var(--muted-foreground) }
 .facts li { display: flex; align-items: center; gap: .35rem; margin: 0 }
 
+/* Days with children are round and bold too, so that color isn't the only difference. */
+.months { display: grid; grid-template-columns: repeat(auto-fit, minmax(min(var(--month-width, 14rem), 100%), 1fr)); gap: 1.5rem 2rem }
+.month h3 { margin: 0 0 .5rem; font-size: 1.05rem }
+.days { display: grid; grid-template-columns: repeat(7, minmax(0, 1fr)); gap: .25rem }
+.weekday { text-align: center; font-size: .72rem; color: var(--muted-foreground) }
+.day {
+  display: grid; place-content: center; aspect-ratio: 1; width: 100%; height: auto; min-height: 0; padding: 0;
+  border-radius: 22%; background: var(--tint, none); color: var(--ink, var(--muted-foreground));
+  font-size: .85rem; font-variant-numeric: tabular-nums; opacity: 1;
+}
+.day:is(.with_children, .playdate) { border-radius: 50%; font-weight: 700 }
+.day.outside { opacity: .35 }
+.day:disabled { cursor: default }
+button.day:enabled:hover { box-shadow: 0 0 0 2px currentColor }
+.legend { display: flex; flex-wrap: wrap; gap: .35rem 1.25rem; margin: 0; padding: 0; list-style: none; font-size: .875rem }
+.legend li { display: flex; align-items: center; gap: .4rem; margin: 0 }
+.legend .day { width: 1.1rem }
+
 .sign-in { width: 100%; max-width: 24rem; margin-inline: auto }
 .signed-out { visibility: hidden }
 .sign-in-again { width: 26rem; border: 0; background: none; box-shadow: none }

@@ -4,7 +4,9 @@ import calls { CallError }
 import site
 import ./layout { VisitorFrame }
 import ./account_screen
+import ./calendar_screen
 import ./group_screen
+import ./pattern_screen
 import ./profile_screen
 import ./reset_screens
 import ./sign_in { SignInForm }

@@ -37,6 +37,9 @@ pub view Shell(children: view()) in Layout {
     <header>
       <Brand/>
       <nav>
+        <a href="/calendar" aria-current={if is_at("calendar") { "page" }}>
+          <Icon name={icons.calendar_days}/>"Calendar"
+        </a>
         <a href="/" aria-current={if is_at("") { "page" }}>
           <Icon name={icons.smile}/>"Profile"
         </a>

@@ -1,0 +1,15 @@
+// How dates and kinds of day are put into words.
+import locale
+import time { Date }
+import ../../share/custody { Custody }
+
+// Such as "Sat, Mar 6".
+pub fn short_date(date: Date) -> Text {
+  "{locale.date(date, :short_weekday)}, {locale.date(date, :month_and_day)}"
+}
+
+pub table custody_title(day: Custody?) -> Str {
+  some(:with_children) => "With children"
+  some(:child_free)    => "Child-free"
+  none                 => "Before your pattern starts"
+}

@@ -1,0 +1,55 @@
+// Scenes of a parent's own calendar, through the page.
+import test_tabs { BrowserTab, css }
+import server/scenarios
+import ./cast { member, parent }
+import ./main { play }
+
+// The days of the first month on show that have this class, as in "6 7 20 21".
+pub fn march_days(tab: BrowserTab, class: Str) -> Text {
+  tab.texts(css(".month:first-child .day.{class}")).join(" ")
+}
+
+fn figures(tab: BrowserTab) -> List<Text> { tab.texts(css(".stats dt + dd")) }
+
+test "a parent starts from a preset, adds a day, and sees it on the calendar"
+    with scenarios, test_tabs {
+  play(() => {
+    tab = member("ann").open_tab("/calendar")
+    tab.click("Set your pattern")
+    tab.click("Alternate weekends")
+    expect march_days(tab, "with_children") == "6 7 20 21"
+
+    // Starting on a Wednesday of the week before gives the other weekends.
+    tab.type("Starting date", "2027-02-24")
+    expect march_days(tab, "with_children") == "13 14 27 28"
+    tab.click("Day 8: Wed, Mar 3")
+    expect tab.is_visible("With you for 3 of every 14 days")
+    tab.click("Save pattern")
+    expect march_days(tab, "with_children") == "3 13 14 17 27 28 31"
+    expect figures(tab) == ["18 days", "66 days", "14 days"]
+  })
+}
+
+test "a parent shortens their pattern, swaps it, and starts it later" with scenarios, test_tabs {
+  play(() => {
+    tab = parent("ann", "KK-----").open_tab("/calendar/pattern")
+    tab.type("Repeats every", "3")
+    tab.click("Swap all days")
+    tab.type("Starting date", "2027-03-22")
+    tab.click("Save pattern")
+    expect march_days(tab, "with_children") == "24 27 30"
+    expect tab.count(css(".day.unknown")) == 21
+    expect figures(tab) == ["21 days", "42 days", "3 days"]
+  })
+}
+
+test "each month begins under its weekday" with scenarios, test_tabs {
+  play(() => {
+    tab = parent("ann", "K").open_tab("/calendar")
+
+    // April 1 is a Thursday, so it follows seven headings and three blanks.
+    expect tab.texts(css(".month:nth-child(2) .days > :nth-child(4)")) == ["Thu"]
+    expect tab.texts(css(".month:nth-child(2) .days > :nth-child(11)")) == ["1"]
+    expect tab.count(css(".month .with_children")) == 84
+  })
+}
