@@ -15,7 +15,8 @@
 .child_free, .company { --tint: light-dark(#d8eeec, #173d3e); --ink: light-dark(#14575a, #a9e3e0) }
 
 h1 { font-size: 2rem }
-h2 { font-size: 1.35rem }
+h2 { font: 700 1.45rem/1.25 var(--font-heading) }
+main.flow section { border-top: 1px solid var(--border) }
 
 .brand {
   display: flex; align-items: center; gap: .55rem;
@@ -50,6 +51,8 @@ h2 { font-size: 1.35rem }
   font-size: .85rem; font-variant-numeric: tabular-nums; opacity: 1;
 }
 .day:is(.with_children, .playdate) { border-radius: 50%; font-weight: 700 }
+.day.exception { border: 2px dashed currentColor }
+.exceptions .day { flex: none; width: 1.75rem }
 .day.outside { opacity: .35 }
 .day:disabled { cursor: default }
 button.day:enabled:hover { box-shadow: 0 0 0 2px currentColor }

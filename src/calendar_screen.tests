@@ -53,3 +53,40 @@ test "each month begins under its weekday" with scenarios, test_tabs {
     expect tab.count(css(".month .with_children")) == 84
   })
 }
+
+test "a parent taps a day to swap a weekend, changes the swap, and removes it"
+    with scenarios, test_tabs {
+  play(() => {
+    tab = parent("ann", "-----KK-------").open_tab("/calendar")
+    tab.click("Sat, Mar 6: With children")
+    tab.type("Last day", "2027-03-07")
+    tab.type("Name, just for you", "Wedding")
+    tab.click("Save exception")
+    expect march_days(tab, "with_children") == "20 21" and march_days(tab, "exception") == "6 7"
+    expect figures(tab) == ["10 days", "74 days", "14 days"]
+    expect tab.has_text(css(".exceptions"), "Wedding: Sat, Mar 6 – Sun, Mar 7")
+    expect tab.texts(css(".exceptions small")) == ["Child-free for 2 days"]
+
+    tab.click("Sun, Mar 7: Child-free, as an exception")
+    tab.type("First day", "2027-03-08")
+    tab.click("Save exception")
+    expect tab.is_visible("The last day can't be before the first.")
+    tab.type("First day", "2027-03-07")
+    tab.click("Save exception")
+    expect march_days(tab, "with_children") == "6 20 21"
+
+    tab.click("Remove Sun, Mar 7")
+    expect march_days(tab, "with_children") == "6 7 20 21"
+  })
+}
+
+test "an exception is added once, even if the reply is lost" with scenarios, test_tabs {
+  play(() => {
+    tab = parent("ann", "-").open_tab("/calendar")
+    tab.click("Add an exception")
+    tab.set_network(:lost_reply(1))
+    tab.click("Save exception")
+    scenarios.wait(45s)
+    expect march_days(tab, "with_children") == "1" and not tab.is_visible("Save exception")
+  })
+}

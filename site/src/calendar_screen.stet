@@ -2,9 +2,10 @@
 import icons { Icon }
 import locale
 import time { Date }
-import ../../share/custody { Custody, Schedule }
+import ../../share/custody { Custody, Exception, Schedule }
 import ../../share/shared_days { window }
 import ../../src/calendars
+import ./exceptions { ExceptionDialog, ExceptionList, ExceptionToEdit }
 import ./layout { Shell }
 import ./months { Months }
 import ./own_days { CustodyLegend, OwnDay }
@@ -24,6 +25,7 @@ view CalendarScreen() at "/calendar" in Shell {
       }
     </header>
     if @calendar.schedule is some(schedule) {
+      <Totals schedule={schedule} today={@calendar.today}/>
       <TwelveWeeks schedule={schedule} today={@calendar.today}/>
     } else {
       <div class="empty">
@@ -36,7 +38,7 @@ view CalendarScreen() at "/calendar" in Shell {
   </main>
 }
 
-view TwelveWeeks(schedule: Schedule, today: Date) {
+view Totals(schedule: Schedule, today: Date) {
   fn count(custody: Custody) -> Int {
     window(today).count(date => schedule.custody_on(date) == custody)
   }
@@ -63,10 +65,46 @@ view TwelveWeeks(schedule: Schedule, today: Date) {
       "Your pattern hasn't started yet, so the days before it aren't matched with anyone's."
     </p>
   }
+}
+
+view TwelveWeeks(schedule: Schedule, today: Date) {
+  var editing: ExceptionToEdit? = none
+
+  // Opens the day's exception, or else suggests the opposite of its usual custody.
+  fn edit_day(date: Date) {
+    saved = schedule.exception_on(date)
+    custody = schedule.custody_on(date)?.opposite() else :with_children
+    exception = saved else Exception { first: date, last: date, custody }
+    @editing = ExceptionToEdit { exception, is_new: saved is none }
+  }
+
+  fn add_exception() {
+    exception = Exception { first: today, last: today, custody: :with_children }
+    @editing = ExceptionToEdit { exception, is_new: true }
+  }
+
   <div class="card stack">
-    <CustodyLegend/>
+    <CustodyLegend>
+      <li><span class="day exception"></span>"Exception"</li>
+      <li class="muted">"Tap a day to change it."</li>
+    </CustodyLegend>
     <Months today={today}>
-      view cell(date) { <OwnDay schedule={schedule} date={date} disabled/> }
+      view cell(date) {
+        <OwnDay schedule={schedule} date={date} on.click={edit_day(date)}/>
+      }
     </Months>
   </div>
+  <section>
+    <header>
+      <h2>"Holidays and swaps"</h2>
+      <button on.click={add_exception()}><Icon name={icons.plus}/>"Add an exception"</button>
+    </header>
+    <ExceptionList
+      exceptions={schedule.exceptions.filter(exception => exception.last >= today)}
+      on.edit={@editing = ExceptionToEdit { exception: value, is_new: false }}
+    />
+  </section>
+  if @editing is some(editing) {
+    <ExceptionDialog editing={editing} on.close={@editing = none}/>
+  }
 }

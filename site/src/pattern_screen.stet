@@ -54,9 +54,10 @@ view PatternScreen() at "/calendar/pattern" in Shell {
         <h2>"How it falls on the next twelve weeks"</h2>
         <CustodyLegend/>
         if pattern() is some(entered) {
+          preview = Schedule { pattern: entered }
           <Months today={@calendar.today}>
             view cell(date) {
-              <OwnDay schedule={Schedule { pattern: entered }} date={date} disabled/>
+              <OwnDay schedule={preview} date={date} disabled/>
             }
           </Months>
         }
@@ -136,7 +137,7 @@ view CycleDays(start: Date, edit cycle: List<Custody>) {
           aria-pressed={day is :with_children}
           on.click={@cycle[i] = day.opposite()}
         >
-          <Icon name={if day is :with_children { icons.blocks } else { icons.coffee }}/>
+          <Icon name={if day is :with_children { icons.baby } else { icons.coffee }}/>
           {locale.date(date, :month_and_day)}
         </button>
       }

@@ -65,7 +65,7 @@ view SeekingChoice(seeking: Seeking, edit chosen: Draft<Seeking>) {
   <label class="choice">
     <input type="radio" value={seeking} checked={edit @chosen} aria-label={title}/>
     <span class="choice-icons">
-      if seeking != :company { <Icon name={icons.blocks} class="playdate"/> }
+      if seeking != :company { <Icon name={icons.baby} class="playdate"/> }
       if seeking != :playdates { <Icon name={icons.coffee} class="company"/> }
     </span>
     <strong>{title}</strong>

@@ -8,6 +8,10 @@ pub fn short_date(date: Date) -> Text {
   "{locale.date(date, :short_weekday)}, {locale.date(date, :month_and_day)}"
 }
 
+pub fn date_range(first: Date, last: Date) -> Text {
+  if first == last { short_date(first) } else { "{short_date(first)} – {short_date(last)}" }
+}
+
 pub table custody_title(day: Custody?) -> Str {
   some(:with_children) => "With children"
   some(:child_free)    => "Child-free"
