@@ -37,6 +37,7 @@ main.flow section { border-top: 1px solid var(--border) }
 .entry-text { flex: 1 1 13rem; display: grid; gap: .3rem; min-width: 0; overflow-wrap: anywhere }
 .entry-text > * { margin: 0 }
 .entry h3 { font-size: 1.2rem }
+.loading-list { height: 7rem }
 .facts { display: flex; flex-wrap: wrap; gap: .15rem 1rem; padding: 0; list-style: none; font-size: .875rem; color: var(--muted-foreground) }
 .facts li { display: flex; align-items: center; gap: .35rem; margin: 0 }
 

@@ -1,10 +1,13 @@
 // Who may see and do what. Queries and mutations get their rows from these functions, and don't
 // test the user themselves.
 import calls
+import time { Date }
 import server/backend { Staff, User }
 import server/members
 import server/private_rows
 import ../share/custody { Schedule }
+import ../share/profile { Profile }
+import ../share/shared_days { Availability }
 import ./roles { Role }
 import ./state { Calendar, Parent, State }
 
@@ -25,6 +28,32 @@ pub fn may_change(leader: Staff, member: members.Member) -> Bool {
   member.role < leader.role or (leader.role >= Role.admin.rank() and member.id != leader.id)
 }
 
+// A user who has been admitted. Only this module can make one, so no export can skip the check.
+pub check Viewer { pub readonly id: Text }
+
+pub fn viewer(db: State, user: User) -> Viewer {
+  claim succeeds == (db.parents.row(user.id)?.standing is some(:admitted))
+  claim if succeeds { result.id == user.id }
+
+  if not db.is_member(user.id) {
+    fail calls.forbidden("A leader has to admit you to the group first.")
+  }
+
+  Viewer { id: user.id }
+}
+
+fn may_see(db: State, me: Viewer, id: Str) -> Bool { id != me.id and db.is_member(id) }
+
+// The ids of everyone whom this member may see.
+pub fn fellow_members(db: State, me: Viewer) -> List<Text> {
+  db.parents.all().keys().filter(id => may_see(db, me, id))
+}
+
+pub fn profile_of(db: State, me: Viewer, id: Str) -> Profile {
+  if may_see(db, me, id) and db.parents.get(id) is some(parent) { return parent.profile }
+  fail calls.not_found("That parent isn't available.")
+}
+
 // ## Calendars
 
 fn calendar_of(db: State, id: Str) -> Calendar? {
@@ -36,4 +65,19 @@ pub fn own_schedule(db: State, user: User) -> Schedule? {
   claim if result is not none { db.calendars.row(user.id)?.owner == user.id }
 
   calendar_of(db, user.id)?.schedule
+}
+
+fn availability_of(db: State, id: Str) -> Availability? {
+  Availability {
+    schedule: try calendar_of(db, id)?.schedule,
+    seeking: try db.parents.get(id)?.profile.seeking,
+  }
+}
+
+// Returns none unless both parents have a calendar.
+pub fn shared_count(db: State, me: Viewer, id: Str, today: Date) -> Size? {
+  claim if result is not none { db.parents.row(id)?.standing is some(:admitted) }
+
+  if not may_see(db, me, id) { return none }
+  shared_days.between(try availability_of(db, me.id), try availability_of(db, id), today).size
 }

@@ -2,14 +2,21 @@
 import calls
 import server/backend { Password, Session, User }
 import ../share/joining { anyone_may_join }
-import ../share/profile { Name }
+import ../share/profile { Name, Profile }
 import ./access
 import ./account_mail
 import ./roles { Role }
 import ./state { database, Parent, Standing, State }
 
 // What the page's frame needs to know about whoever is signed in.
-pub data Me { name: Text, standing: Standing, is_leader: Bool, is_admin: Bool }
+pub data Me {
+  name: Text,
+  standing: Standing,
+  is_leader: Bool,
+  is_admin: Bool,
+  has_profile: Bool,
+  has_calendar: Bool,
+}
 
 export query me(user: User, db: State) -> Me {
   parent = access.own_row(db, user)
@@ -18,6 +25,8 @@ export query me(user: User, db: State) -> Me {
     standing: parent.standing,
     is_leader: user.role >= Role.leader.rank(),
     is_admin: user.role >= Role.admin.rank(),
+    has_profile: parent.profile != Profile { name: parent.profile.name },
+    has_calendar: access.own_schedule(db, user) is not none,
   }
 }
 

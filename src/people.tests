@@ -7,7 +7,7 @@ import ./reset
 // Returns someone whom the admin has invited, and their account's id.
 pub fn invited(name: Str, role: Role = :member) -> (TestClient, Text) {
   (admin, since) = (signed_in("admin"), checkpoint())
-  admin.send(Server.people.invite(name, "{name}@example.com"))
+  admin.send(Server.people.invite(name, "{name.lower_ascii()}@example.com"))
   anonymous().send(Server.reset.set_password(mailed_code(name, since), "a-password"))
   id = person(admin, name).id
   if role is not :member { admin.send(Server.people.set_role(id, role)) }

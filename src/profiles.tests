@@ -6,7 +6,7 @@ import ./main { play }
 test "a parent fills in their profile, but can't leave out their name" with scenarios, test_tabs {
   play(() => {
     ann = joined("ann")
-    tab = ann.open_tab("/")
+    tab = ann.open_tab("/profile")
     tab.type("Name", " ")
     tab.type("Area", "Northside")
     tab.click("Playdates")
@@ -31,10 +31,10 @@ test "a save from an old screen doesn't undo a newer one" with scenarios {
 
 test "signing out clears every tab" with scenarios, test_tabs {
   play(() => {
-    tab = open_tab("/")
+    tab = open_tab("/profile")
     join_by_form(tab, "ann")
     expect tab.value("Name") == "ann"
-    other = open_tab("/")
+    other = open_tab("/profile")
     other.click("Your account")
     other.click("Sign out")
     expect tab.is_visible("Sign in") and not tab.is_visible("Save profile")

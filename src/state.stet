@@ -31,6 +31,8 @@ pub type State {
 
 pub State is store.Tables
 
+pub fn State.is_member(self, id: Str) -> Bool { @parents.get(id)?.standing is some(:admitted) }
+
 pub fn State.today(self, now: Moment) -> Date {
   zone = tzdata.load(@time_zone) else panic("only a known time zone is saved")
   zone.to_local(now).date

@@ -37,10 +37,13 @@ pub view Shell(children: view()) in Layout {
     <header>
       <Brand/>
       <nav>
+        <a href="/" aria-current={if is_at("") { "page" }}>
+          <Icon name={icons.blend}/>"Matches"
+        </a>
         <a href="/calendar" aria-current={if is_at("calendar") { "page" }}>
           <Icon name={icons.calendar_days}/>"Calendar"
         </a>
-        <a href="/" aria-current={if is_at("") { "page" }}>
+        <a href="/profile" aria-current={if is_at("profile") { "page" }}>
           <Icon name={icons.smile}/>"Profile"
         </a>
         if @me.is_leader {

@@ -6,7 +6,7 @@ import ../../share/profile { Seeking }
 import ../../src/profiles
 import ./layout { Field, Shell }
 
-view ProfileScreen() at "/" in Shell {
+view ProfileScreen() at "/profile" in Shell {
   live saved = await Server.profiles.mine()
   var draft = Draft.of(@saved)
 
