@@ -7,9 +7,9 @@ import server/members
 import server/private_rows
 import ../share/custody { Schedule }
 import ../share/profile { Profile }
-import ../share/shared_days { Availability }
+import ../share/shared_days { Availability, SharedDay }
 import ./roles { Role }
-import ./state { Calendar, Parent, State }
+import ./state { Calendar, Parent, Stance, State }
 
 // ## People
 
@@ -42,7 +42,15 @@ pub fn viewer(db: State, user: User) -> Viewer {
   Viewer { id: user.id }
 }
 
-fn may_see(db: State, me: Viewer, id: Str) -> Bool { id != me.id and db.is_member(id) }
+fn may_see(db: State, me: Viewer, id: Str) -> Bool {
+  id != me.id
+    and db.is_member(id)
+    and db.stance(me.id, id) is not some(:blocks)
+    and db.stance(id, me.id) is not some(:blocks)
+}
+
+// This is the same whether they've left, have blocked the user or never existed.
+const not_available = "That parent isn't available."
 
 // The ids of everyone whom this member may see.
 pub fn fellow_members(db: State, me: Viewer) -> List<Text> {
@@ -51,7 +59,37 @@ pub fn fellow_members(db: State, me: Viewer) -> List<Text> {
 
 pub fn profile_of(db: State, me: Viewer, id: Str) -> Profile {
   if may_see(db, me, id) and db.parents.get(id) is some(parent) { return parent.profile }
-  fail calls.not_found("That parent isn't available.")
+  fail calls.not_found(not_available)
+}
+
+// ## Connections
+
+pub type Relation = strangers | invited_by_me | invited_me | connected | declined_me
+
+pub fn relation(db: State, me: Viewer, id: Str) -> Relation {
+  if not may_see(db, me, id) { fail calls.not_found(not_available) }
+  relation_from(db.stance(me.id, id), db.stance(id, me.id))
+}
+
+table relation_from(mine: Stance?, theirs: Stance?) -> Relation {
+  some(:agrees) | some(:agrees)   => :connected
+  _             | some(:agrees)   => :invited_me
+  _             | some(:declines) => :declined_me
+  some(:agrees) | _               => :invited_by_me
+  _             | _               => :strangers
+}
+
+// What the other parent wrote when they invited this member.
+pub fn greeting_from(db: State, me: Viewer, id: Str) -> Text {
+  db.ties.get((id, me.id))?.note else ""
+}
+
+// The ids and names of those whom the user has blocked.
+pub fn blocked_by(db: State, user: User) -> List<(Text, Text)> {
+  db.ties.all().under(user.id).keys().filter_map(((_, id)) => {
+    if db.stance(user.id, id) is not some(:blocks) { return none }
+    some((copy id, Text(try db.parents.get(id)?.profile.name)))
+  })
 }
 
 // ## Calendars
@@ -76,8 +114,21 @@ fn availability_of(db: State, id: Str) -> Availability? {
 
 // Returns none unless both parents have a calendar.
 pub fn shared_count(db: State, me: Viewer, id: Str, today: Date) -> Size? {
-  claim if result is not none { db.parents.row(id)?.standing is some(:admitted) }
+  claim if result is not none {
+    db.parents.row(id)?.standing is some(:admitted)
+      and db.ties.row((id, me.id))?.stance is not some(:blocks)
+  }
 
   if not may_see(db, me, id) { return none }
   shared_days.between(try availability_of(db, me.id), try availability_of(db, id), today).size
+}
+
+// This is the only way in which any date leaves another parent's calendar.
+pub fn shared_dates(db: State, me: Viewer, id: Str, today: Date) -> List<SharedDay> {
+  claim if not result.is_empty() { db.are_connected(me.id, id) }
+
+  if not (may_see(db, me, id) and db.are_connected(me.id, id)) { return [] }
+  mine = availability_of(db, me.id) else return []
+  theirs = availability_of(db, id) else return []
+  shared_days.between(mine, theirs, today)
 }

@@ -5,6 +5,7 @@ import server/scenarios { TestClient }
 import ../share/custody { Exception, repeating }
 import ../share/profile { Profile, Seeking }
 import ./calendars
+import ./connections
 import ./people { invited }
 import ./profiles
 
@@ -34,6 +35,11 @@ pub fn TestParent.set_cycle(self, cycle: Str) {
 
 pub fn TestParent.add_exception(self, exception: Exception) {
   @send(Server.calendars.save_exception(none, exception))
+}
+
+pub fn connect(inviter: TestParent, invitee: TestParent) {
+  inviter.send(Server.connections.invite(invitee.id, ""))
+  invitee.send(Server.connections.accept(inviter.id))
 }
 
 // What the person is told when an attempt is refused, or "" if it works.

@@ -19,7 +19,11 @@ import ./state { database }
 
 // Only these functions can look inside a calendar. Each has a claim about what it gives, and to
 // whom.
-claim never uses private_rows.read_as except [access.own_schedule, access.shared_count]
+claim never uses private_rows.read_as except [
+  access.own_schedule,
+  access.shared_count,
+  access.shared_dates,
+]
 
 fn main() {
   system.private_file_modes()  // so that this machine's other users can't read what it saves

@@ -1,20 +1,46 @@
 // The other members, ranked by the days that they share with the user.
+import time { Date }
 import unicode
 import server/backend { Now, User }
 import ../share/profile { Profile }
-import ./access
+import ../share/shared_days { SharedDay }
+import ./access { Relation, Viewer }
 import ./state { State }
 
 // `shared_days` is none until both parents have a calendar.
-pub data Match { key id: Text, profile: Profile, shared_days: Size? }
+pub data Match {
+  key id: Text,
+  profile: Profile,
+  shared_days: Size?,
+  relation: Relation,
+  greeting: Text,
+}
+
+// `dates` is empty unless the two are connected.
+pub data Comparison { other: Match, today: Date, dates: List<SharedDay> }
 
 export query ranked(user: User, db: State, now: Now) -> List<Match> {
-  (viewer, today) = (access.viewer(db, user), db.today(now))
-  best_first(access.fellow_members(db, viewer).map(id => Match {
+  (me, today) = (access.viewer(db, user), db.today(now))
+  best_first(access.fellow_members(db, me).map(id => match_with(db, me, id, today)))
+}
+
+export query compare(user: User, db: State, now: Now, id: Text) -> Comparison {
+  (me, today) = (access.viewer(db, user), db.today(now))
+  Comparison {
+    other: match_with(db, me, id, today),
+    today,
+    dates: access.shared_dates(db, me, id, today),
+  }
+}
+
+fn match_with(db: State, me: Viewer, id: Str, today: Date) -> Match {
+  Match {
     id,
-    profile: access.profile_of(db, viewer, id),
-    shared_days: access.shared_count(db, viewer, id, today),
-  }))
+    profile: access.profile_of(db, me, id),
+    shared_days: access.shared_count(db, me, id, today),
+    relation: access.relation(db, me, id),
+    greeting: access.greeting_from(db, me, id),
+  }
 }
 
 // Ties go by name. Breaking them by the soonest shared day would give away something about dates.

@@ -11,6 +11,7 @@ import server/password_reset
 import ../share/profile { Name, Profile }
 import ./access
 import ./account_mail
+import ./connections
 import ./roles { Role }
 import ./state { database, Parent, Standing, State }
 
@@ -76,6 +77,7 @@ export mutation admit(staff: Staff, edit db: State, edit tx: Tx, seen: Seen<Pers
 // Turns a newcomer away, or removes a member. They can still sign in, to delete their account.
 export mutation turn_away(staff: Staff, edit db: State, edit tx: Tx, seen: Seen<Person>) {
   decide(staff, edit db, tx, seen, :turned_away)
+  connections.part_from_everyone(edit db, seen.value.id)
   members.set_role(edit tx, seen.value.id, Role.member.rank(), members.as_staff(staff), database)
 }
 

@@ -4,6 +4,7 @@ import server/http
 import ./account
 import ./account_mail
 import ./calendars
+import ./connections
 import ./matches
 import ./people
 import ./profiles
@@ -22,6 +23,7 @@ pub fn config() -> http.Config {
 pub fn add(edit router: backend.Router) {
   account.add_routes(edit router)
   calendars.add_routes(edit router)
+  connections.add_routes(edit router)
   matches.add_routes(edit router)
   people.add_routes(edit router)
   profiles.add_routes(edit router)

@@ -25,3 +25,26 @@ pub fn leaders_decide_who_is_in(before: State, after: State, tx: Tx) -> Bool {
       }
     })
 }
+
+// Someone else can only remove my row: an agreement if they're the other parent or a leader, and a
+// "no" or a block if it's about an account that's gone.
+pub fn stances_are_own(before: State, after: State, tx: Tx) -> Bool {
+  after.ties.all_changes(before.ties, (pair, old_row, new_row) => {
+    (from, to) = pair
+    may_remove = if old_row?.stance is some(:agrees) {
+      to == tx.user_id or tx.role >= Role.leader.rank()
+    } else {
+      not after.parents.has(to)
+    }
+
+    from == tx.user_id or (new_row is none and may_remove)
+  })
+}
+
+pub fn only_members_connect(before: State, after: State) -> Bool {
+  after.ties.all_changes(before.ties, (pair, _, new_row) => {
+    (from, to) = pair
+    new_row?.stance is not some(:agrees)
+      or (from != to and after.is_member(from) and after.is_member(to))
+  })
+}

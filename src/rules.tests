@@ -3,15 +3,23 @@
 import server/private_rows { Private }
 import server/saved_state
 import ../share/custody { repeating, Schedule }
-import ./state { Calendar, Parent, Standing }
+import ./state { Calendar, Parent, Stance, Standing, Tie }
 
-// Ann, Bo and Cy are members, Di is waiting, and Ed has been invited.
+// Ann, Bo and Cy are members, Di is waiting, and Ed has been invited. Ann is connected with Bo,
+// and has blocked Cy.
 fn sample_group() -> State {
   var db = State {}
   for id in ["ann", "bo", "cy"] { set_standing(edit db, id, :admitted) }
   set_standing(edit db, "di", :waiting)
   set_standing(edit db, "ed", :invited)
+  set_stance(edit db, "ann", "bo", :agrees)
+  set_stance(edit db, "bo", "ann", :agrees)
+  set_stance(edit db, "ann", "cy", :blocks)
   db
+}
+
+fn set_stance(edit db: State, from: Str, to: Str, stance: Stance) {
+  db.ties.put((from, to), Tie { stance })
 }
 
 fn set_standing(edit db: State, id: Str, standing: Standing) {
@@ -56,4 +64,18 @@ test "only a leader lets anyone in or puts them out" {
   expect broken_by(each("di", "bo"), db => set_standing(edit db, "di", :admitted)) == rule
   expect broken_by("bo", db => set_standing(edit db, "di", :turned_away)) == rule
   expect broken_by("bo", db => db.parents.remove("di")) == rule
+}
+
+test "nobody agrees for me, or undoes my no" {
+  rule = "nobody agrees for me, or undoes my no"
+  expect broken_by("bo", db => set_stance(edit db, "bo", "cy", :agrees)) == ""
+  expect broken_by("bo", db => db.ties.remove(("ann", "bo"))) == ""
+  expect broken_by("cy", db => db.ties.remove(("ann", "bo"))) == rule
+  expect broken_by("cy", :admin, db => set_stance(edit db, "bo", "cy", :agrees)) == rule
+  expect broken_by("cy", :admin, db => db.ties.remove(("ann", "cy"))) == rule
+}
+
+test "only members connect" {
+  (from, to) = each(("di", "bo"), ("bo", "di"), ("bo", "bo"))
+  expect broken_by(from, db => set_stance(edit db, from, to, :agrees)) == "only members connect"
 }

@@ -7,7 +7,7 @@ import server/private_rows { Private }
 import server/saved_state
 import server/store
 import ../share/custody { Schedule }
-import ../share/profile { Name, Profile }
+import ../share/profile { Name, Note, Profile }
 import ./roles { Role }
 import ./rules
 
@@ -23,15 +23,30 @@ pub fn Parent.new(name: Name, standing: Standing) -> Parent {
 
 pub data Calendar { schedule: Schedule }
 
+// What one parent has said about connecting with another. An invitation can have a note.
+pub type Stance = agrees | declines | blocks
+pub data Tie { stance: Stance, note: Note = "" }
+
 pub type State {
   pub time_zone: Text = "UTC",
   pub parents: store.Table<Text, Parent> = store.Table(),               // by account id
   pub calendars: store.Table<Text, Private<Calendar>> = store.Table(),  // by account id
+  pub ties: store.Table<(Text, Text), Tie> = store.Table(),             // by (from, to)
 }
 
 pub State is store.Tables
 
 pub fn State.is_member(self, id: Str) -> Bool { @parents.get(id)?.standing is some(:admitted) }
+
+pub fn State.stance(self, from: Str, to: Str) -> Stance? { @ties.get((from, to))?.stance }
+
+pub fn State.are_connected(self, one: Str, other: Str) -> Bool {
+  claim result
+    == (@ties.row((one, other))?.stance is some(:agrees)
+      and @ties.row((other, one))?.stance is some(:agrees))
+
+  @stance(one, other) is some(:agrees) and @stance(other, one) is some(:agrees)
+}
 
 pub fn State.today(self, now: Moment) -> Date {
   zone = tzdata.load(@time_zone) else panic("only a known time zone is saved")
@@ -58,7 +73,7 @@ pub State is saved_state.Stored {
   // has `stet prove` show that no mutation can break that rule.
   fn rules(before: State, after: State, edit tx: saved_state.Tx) {
     // A new table won't compile until it's listed here.
-    State { time_zone: _, parents: _, calendars: _ } = after
+    State { time_zone: _, parents: _, calendars: _, ties: _ } = after
 
     own_profile = rules.profiles_are_own(before, after, tx)
     kept_own_profile = tx.keeps_rule("only I can change my profile", own_profile)
@@ -71,5 +86,13 @@ pub State is saved_state.Stored {
     admission = rules.leaders_decide_who_is_in(before, after, tx)
     kept_admission = tx.keeps_rule("only a leader lets anyone in or puts them out", admission)
     proved require kept_admission
+
+    own_stance = rules.stances_are_own(before, after, tx)
+    kept_own_stance = tx.keeps_rule("nobody agrees for me, or undoes my no", own_stance)
+    proved require kept_own_stance
+
+    members_connect = rules.only_members_connect(before, after)
+    kept_members_connect = tx.keeps_rule("only members connect", members_connect)
+    proved require kept_members_connect
   }
 }

@@ -1,0 +1,93 @@
+// Inviting, connecting and parting. Each parent's stance toward another is a row of their own, and
+// two parents are connected for just as long as both rows agree.
+import calls
+import server/backend { User }
+import ../share/profile { Note }
+import ./access { Viewer }
+import ./state { State, Tie }
+
+// If the other parent has invited the user meanwhile, both have agreed, and they're connected.
+export mutation invite(user: User, edit db: State, id: Text, note: Note) {
+  me = access.viewer(db, user)
+  match access.relation(db, me, id) {
+    :strangers | :invited_me => db.ties.put((me.id, id), Tie { stance: :agrees, note })
+    :invited_by_me => fail calls.invalid("You've already invited them.")
+    :connected => fail calls.invalid("You're already connected.")
+    :declined_me => fail calls.forbidden("They'd rather not connect for now.")
+  }
+}
+
+export mutation accept(user: User, edit db: State, id: Text) {
+  me = access.viewer(db, user)
+  check_invited_by(db, me, id)
+  db.ties.put((me.id, id), Tie { stance: :agrees })
+}
+
+export mutation decline(user: User, edit db: State, id: Text) {
+  me = access.viewer(db, user)
+  check_invited_by(db, me, id)
+  part(edit db, me.id, id)
+  db.ties.put((me.id, id), Tie { stance: :declines })
+}
+
+fn check_invited_by(db: State, me: Viewer, id: Str) {
+  match access.relation(db, me, id) {
+    :invited_me => {}
+    :connected => fail calls.invalid("You're already connected.")
+    else =>
+      fail calls.invalid("There's no invitation from them to answer. It may have been withdrawn.")
+  }
+}
+
+export mutation withdraw(user: User, edit db: State, id: Text) {
+  me = access.viewer(db, user)
+  match access.relation(db, me, id) {
+    :invited_by_me => db.ties.remove((me.id, id))
+    :connected => fail calls.invalid("They've already accepted. You can disconnect instead.")
+    else => fail calls.invalid("That invitation is no longer open.")
+  }
+}
+
+// This counts as a "no", so only the user can start the connection again.
+export mutation disconnect(user: User, edit db: State, id: Text) {
+  me = access.viewer(db, user)
+  if access.relation(db, me, id) is not :connected { fail calls.invalid("You aren't connected.") }
+  part(edit db, me.id, id)
+  db.ties.put((me.id, id), Tie { stance: :declines })
+}
+
+export mutation block(user: User, edit db: State, id: Text) {
+  me = access.viewer(db, user)
+  _ = access.relation(db, me, id)
+  part(edit db, me.id, id)
+  db.ties.put((me.id, id), Tie { stance: :blocks })
+}
+
+export mutation unblock(user: User, edit db: State, id: Text) {
+  if db.stance(user.id, id) is some(:blocks) { db.ties.remove((user.id, id)) }
+}
+
+pub data Blocked { key id: Text, name: Text }
+
+export query blocked(user: User, db: State) -> List<Blocked> {
+  access.blocked_by(db, user).map(((id, name)) => Blocked { id, name })
+}
+
+// Takes back both parents' agreement. A "no" or a block stays.
+fn part(edit db: State, one: Str, other: Str) {
+  if db.stance(one, other) is some(:agrees) { db.ties.remove((one, other)) }
+  if db.stance(other, one) is some(:agrees) { db.ties.remove((other, one)) }
+}
+
+// For someone who is no longer in the group.
+pub fn part_from_everyone(edit db: State, id: Str) {
+  for pair in db.ties.all().keys() {
+    invariant every key: (Text, Text) {
+      db.ties.row(key) == (old db).ties.row(key)
+        or (db.ties.row(key) is none and (old db).ties.row(key)?.stance is some(:agrees))
+    }
+
+    is_theirs = pair.0 == id or pair.1 == id
+    if is_theirs and db.ties.get(pair)?.stance is some(:agrees) { db.ties.remove(pair) }
+  }
+}

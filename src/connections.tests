@@ -1,0 +1,128 @@
+import calls { Seen }
+import tasks
+import server/scenarios
+import ../share/custody { day }
+import ./access { Relation }
+import ./account { joined, signed_in }
+import ./cast { connect, parent, refusal, TestParent }
+import ./main { play }
+import ./matches { Comparison }
+import ./people { person }
+
+fn pair() -> (TestParent, TestParent) {
+  (parent("ann", "K------", :playdates), parent("bo", "K-------"))
+}
+
+fn view_of(one: TestParent, other: TestParent) -> Comparison {
+  one.send(Server.matches.compare(other.id))
+}
+
+fn relation(one: TestParent, other: TestParent) -> Relation { view_of(one, other).other.relation }
+
+fn see_only_a_count(one: TestParent, other: TestParent) -> Bool {
+  [view_of(one, other), view_of(other, one)].all(
+    seen => seen.other.shared_days == 2 and seen.dates.is_empty()
+  )
+}
+
+test "dates appear once both have agreed, and go when either disconnects" with scenarios {
+  play(() => {
+    (ann, bo) = pair()
+    expect see_only_a_count(ann, bo)
+    ann.send(Server.connections.invite(bo.id, "Hello!"))
+    expect see_only_a_count(ann, bo)
+    expect ann.send(Server.connections.accept(bo.id)) fails e and e.kind is :invalid
+
+    bo.send(Server.connections.accept(ann.id))
+    expect view_of(ann, bo).dates.map(shared => shared.date) == [day(3, 1), day(4, 26)]
+    expect view_of(bo, ann).dates == view_of(ann, bo).dates
+
+    bo.send(Server.connections.disconnect(ann.id))
+    expect see_only_a_count(ann, bo)
+
+    // Ann's earlier agreement doesn't carry over to a new invitation.
+    bo.send(Server.connections.invite(ann.id, ""))
+    expect see_only_a_count(ann, bo)
+  })
+}
+
+test "two parents who invite each other at the same time are connected" with scenarios {
+  play(() => {
+    simulate(only: [], () => {
+      (ann, bo) = pair()
+      both = [copy ann, copy bo]
+      replies = tasks.map_index(
+        2,
+        i => both[i].client.post_call(Server.connections.invite(both[1 - i].id, "")),
+      )
+      expect replies.all(reply => reply.status() == 200) and relation(ann, bo) is :connected
+    })
+  })
+}
+
+test "an invitation that was withdrawn can't be accepted from an old screen" with scenarios {
+  play(() => {
+    (ann, bo) = pair()
+    ann.send(Server.connections.invite(bo.id, ""))
+    ann.send(Server.connections.withdraw(bo.id))
+    expect refusal(() => bo.send(Server.connections.accept(ann.id)))
+      .ends_with("It may have been withdrawn.")
+    expect relation(ann, bo) is :strangers
+  })
+}
+
+test "a no stands until the parent who said it sends an invitation" with scenarios {
+  play(() => {
+    (ann, bo) = pair()
+    ann.send(Server.connections.invite(bo.id, ""))
+    bo.send(Server.connections.decline(ann.id))
+    ann.send(Server.connections.block(bo.id))
+    ann.send(Server.connections.unblock(bo.id))
+    expect refusal(() => ann.send(Server.connections.invite(bo.id, "")))
+      == "They'd rather not connect for now."
+    connect(bo, ann)
+    expect relation(ann, bo) is :connected
+  })
+}
+
+test "a block hides each from the other, and only its maker can lift it" with scenarios {
+  play(() => {
+    (ann, bo) = pair()
+    connect(ann, bo)
+    ann.send(Server.connections.block(bo.id))
+    bo.send(Server.connections.unblock(ann.id))
+    for one in [copy ann, copy bo] {
+      expect one.send(Server.matches.ranked()).map(other => other.profile.name) == ["Admin"]
+    }
+
+    expect view_of(bo, ann) fails e and e.kind is :not_found
+    expect bo.send(Server.connections.invite(ann.id, "")) fails e and e.kind is :not_found
+    expect bo.send(Server.connections.blocked()).is_empty()
+
+    ann.send(Server.connections.unblock(bo.id))
+    expect relation(ann, bo) is :strangers
+  })
+}
+
+test "only two different members can connect" with scenarios {
+  play(() => {
+    (ann, mal) = (parent("ann", "K"), joined("mal"))
+    expect mal.send(Server.connections.invite(ann.id, "")) fails e and e.kind is :forbidden
+    expect mal.send(Server.matches.compare(ann.id)) fails e and e.kind is :forbidden
+    for id in [copy ann.id, person(signed_in("admin"), "mal").id, "nobody"] {
+      expect ann.send(Server.connections.invite(id, "")) fails e and e.kind is :not_found
+    }
+  })
+}
+
+test "a member who is removed loses their connections for good" with scenarios {
+  play(() => {
+    ((ann, bo), admin) = (pair(), signed_in("admin"))
+    connect(ann, bo)
+    admin.send(Server.people.turn_away(Seen.of(person(admin, "bo"))))
+    expect view_of(bo, ann) fails e and e.kind is :forbidden
+    expect view_of(ann, bo) fails e and e.kind is :not_found
+    admin.send(Server.people.admit(Seen.of(person(admin, "bo"))))
+    expect relation(ann, bo) is :strangers
+  })
+}
