@@ -37,6 +37,10 @@ main.flow section { border-top: 1px solid var(--border) }
 .entry-text { flex: 1 1 13rem; display: grid; gap: .3rem; min-width: 0; overflow-wrap: anywhere }
 .entry-text > * { margin: 0 }
 .entry h3 { font-size: 1.2rem }
+.entry h3 a { color: inherit; text-decoration-color: var(--border) }
+.entry-buttons { min-width: 11rem; justify-content: end; margin-inline-start: auto }
+.invitation { border-radius: 1.25rem; background: color-mix(in oklab, var(--primary) 14%, var(--card)) }
+.quote { padding-inline-start: .7rem; border-inline-start: 3px solid var(--border); white-space: pre-line }
 .loading-list { height: 7rem }
 .facts { display: flex; flex-wrap: wrap; gap: .15rem 1rem; padding: 0; list-style: none; font-size: .875rem; color: var(--muted-foreground) }
 .facts li { display: flex; align-items: center; gap: .35rem; margin: 0 }

@@ -1,9 +1,11 @@
 import calls { Seen }
 import tasks
-import server/scenarios
+import test_tabs { css }
+import server/scenarios { becomes_true, wait }
 import ../share/custody { day }
 import ./access { Relation }
 import ./account { joined, signed_in }
+import ./calendar_screen { march_days }
 import ./cast { connect, parent, refusal, TestParent }
 import ./main { play }
 import ./matches { Comparison }
@@ -124,5 +126,70 @@ test "a member who is removed loses their connections for good" with scenarios {
     expect view_of(ann, bo) fails e and e.kind is :not_found
     admin.send(Server.people.admit(Seen.of(person(admin, "bo"))))
     expect relation(ann, bo) is :strangers
+  })
+}
+
+// ## Through the page
+
+test "one parent invites another, who accepts, sees the dates and disconnects"
+    with scenarios, test_tabs {
+  play(() => {
+    ann = parent("ann", "KKKKK--").open_tab("/")
+    bo = parent("bo", "K----K-").open_tab("/")
+    wait(3s)
+    ann.click("Invite bo to connect")
+    ann.type("Say hello, if you like", "We met on Tuesday")
+    ann.click("Send invitation")
+    ann.click("bo")
+    expect becomes_true(5s, () => bo.is_visible("“We met on Tuesday”"))
+    expect ann.texts(css(".count strong")) == ["24"] and ann.count(css(".day")) == 0
+    expect ann.attribute(css("circle.shared"), "stroke-dasharray") == "24 84"
+    expect not ann.received_text().contains("2027-03-07")
+
+    wait(1s)
+    bo.click("Connect with ann")
+    expect march_days(bo, "playdate") == "1 8 15 22 29"
+      and march_days(bo, "company") == "7 14 21 28"
+    expect bo.is_visible("Playdate: 12 days") and bo.is_visible("Adult company: 12 days")
+    expect becomes_true(5s, () => march_days(ann, "company") == "7 14 21 28")
+
+    bo.click("More")
+    bo.click("Disconnect…")
+    bo.click("Disconnect")
+    expect becomes_true(5s, () => ann.count(css(".day")) == 0)
+    expect ann.is_visible("Not connecting for now")
+  })
+}
+
+test "a parent declines one invitation, withdraws another, and lists their connections"
+    with scenarios, test_tabs {
+  play(() => {
+    ((ann, bo), cy, di) = (pair(), parent("cy", "K"), parent("di", "K"))
+    bo.send(Server.connections.invite(ann.id, ""))
+    ann.send(Server.connections.invite(cy.id, ""))
+    connect(ann, di)
+
+    tab = ann.open_tab("/")
+    tab.click("Connected")
+    expect tab.texts(css(".cards h3")) == ["di"]
+    tab.click("Everyone")
+    tab.click("Decline bo's invitation")
+    tab.click("Decline")
+    tab.click("Withdraw your invitation to cy")
+    expect relation(bo, ann) is :declined_me and relation(cy, ann) is :strangers
+  })
+}
+
+test "a parent blocks someone, and later unblocks them" with scenarios, test_tabs {
+  play(() => {
+    (ann, bo) = pair()
+    tab = ann.open_tab("/parents/{bo.id}")
+    tab.click("More")
+    tab.click("Block…")
+    tab.click("Block")
+    expect tab.address() == "/" and tab.texts(css(".cards h3")) == ["Admin"]
+    tab.visit("/account")
+    tab.click("Unblock bo")
+    expect relation(bo, ann) is :strangers
   })
 }

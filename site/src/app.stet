@@ -7,6 +7,7 @@ import ./account_screen
 import ./calendar_screen
 import ./group_screen
 import ./matches_screen
+import ./parent_screen
 import ./pattern_screen
 import ./profile_screen
 import ./reset_screens

@@ -1,7 +1,10 @@
 // The first screen: the other parents, with those who share the most days first.
 import avatar { Avatar }
+import icons { Icon }
+import widgets/tabs
 import ../../src/account
 import ../../src/matches { Match }
+import ./connecting { ConnectButtons }
 import ./first_steps { FirstSteps }
 import ./layout { Shell }
 import ./profile_parts { ProfileFacts }
@@ -41,13 +44,51 @@ view MatchesScreen() at "/" in Shell {
   </main>
 }
 
-view Matches() {
-  live everyone = Server.matches.ranked()
+table Showing | title: Str  | if_empty: Str {
+  everyone    | "Everyone"  | "There's nobody else here yet."
+  connected   | "Connected" | "You haven't connected with anyone yet. Invite one of your matches."
+}
 
-  if @everyone is some(everyone) {
-    <Ranking others={everyone}/>
+view Matches() {
+  live ranked = Server.matches.ranked()
+  var showing = Showing.everyone
+
+  if @ranked is some(everyone) {
+    <Invitations inviters={everyone.filter(other => other.relation is :invited_me)}/>
+    <tabs.Tabs
+      id="matches"
+      aria-label="Show"
+      items={Showing.all}
+      selected={@showing}
+      on.select={@showing = value}
+    >
+      view label(tab) { {tab.title} }
+    </tabs.Tabs>
+    <tabs.Panel id="matches" class="stack">
+      shown = everyone.filter(other => @showing is :everyone or other.relation is :connected)
+      if shown.is_empty() {
+        <p class="empty">{@showing.if_empty}</p>
+      } else {
+        <Ranking others={shown}/>
+      }
+    </tabs.Panel>
+  } else if @ranked.failure is some(error) {
+    <p class="alert danger">{error.message}</p>
   } else {
     <div class="skeleton loading-list"></div>
+  }
+}
+
+view Invitations(inviters: [Match]) {
+  for other in inviters {
+    <div class="entry invitation">
+      <Icon name={icons.mail}/>
+      <div class="entry-text">
+        <strong>"{other.profile.name} would like to connect"</strong>
+        if not other.greeting.is_blank() { <p>"“{other.greeting}”"</p> }
+      </div>
+      <div class="row"><ConnectButtons other={other}/></div>
+    </div>
   }
 }
 
@@ -57,7 +98,6 @@ view Ranking(others: [Match]) {
   live matched = others.filter(shares_a_day)
   live unmatched = others.filter(other => not shares_a_day(other))
 
-  if others.is_empty() { <p class="empty">"There's nobody here yet."</p> }
   <ol class="cards ranking">
     for other in @matched { <MatchCard other={other}/> }
   </ol>
@@ -75,9 +115,22 @@ view MatchCard(other: Match) {
   <li class="card entry">
     <Avatar name={other.profile.name}/>
     <div class="entry-text">
-      <h3>{other.profile.name}</h3>
+      <h3><a href="/parents/{other.id}">{other.profile.name}</a></h3>
       <ProfileFacts profile={other.profile}/>
     </div>
     <SharedCount days={other.shared_days}/>
+    <div class="row entry-buttons">
+      match other.relation {
+        :connected => <a
+          class="button primary"
+          href="/parents/{other.id}"
+          aria-label="See your dates with {other.profile.name}"
+        >
+          <Icon name={icons.calendar_heart}/>"See your dates"
+        </a>
+        :invited_me => <a class="button" href="/parents/{other.id}">"Answer invitation"</a>
+        else => <ConnectButtons other={other}/>
+      }
+    </div>
   </li>
 }

@@ -2,6 +2,7 @@
 import locale
 import time { Date }
 import ../../share/custody { Custody }
+import ../../share/shared_days { Outing }
 
 // Such as "Sat, Mar 6".
 pub fn short_date(date: Date) -> Text {
@@ -16,4 +17,9 @@ pub table custody_title(day: Custody?) -> Str {
   some(:with_children) => "With children"
   some(:child_free)    => "Child-free"
   none                 => "Before your pattern starts"
+}
+
+pub table outing_title(outing: Outing) -> Str {
+  :playdate => "Playdate"
+  :company  => "Adult company"
 }

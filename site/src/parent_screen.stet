@@ -1,0 +1,43 @@
+// One other parent: a count of shared days, and the dates too once both have agreed to connect.
+import avatar { Avatar }
+import icons { Icon }
+import ../../src/matches { Match }
+import ./connecting { ConnectButtons, PartingMenu }
+import ./layout { Shell }
+import ./profile_parts { ProfileFacts }
+import ./shared_calendar { SharedCalendar }
+import ./shared_count { SharedCount }
+
+view ParentScreen(id: Text) at "/parents/{id}" in Shell {
+  live comparison = await Server.matches.compare(id)
+  live other = @comparison.other
+
+  <title>{@other.profile.name}</title>
+  <main class="flow">
+    <nav><a href="/">"← All matches"</a></nav>
+    <div class="card entry">
+      <Avatar name={@other.profile.name}/>
+      <div class="entry-text">
+        <h1>{@other.profile.name}</h1>
+        <ProfileFacts profile={@other.profile}/>
+        if not @other.greeting.is_blank() { <p class="quote">{@other.greeting}</p> }
+      </div>
+      <SharedCount days={@other.shared_days}/>
+      <PartingMenu other={@other}/>
+    </div>
+    if @other.relation is :connected {
+      <SharedCalendar comparison={@comparison}/>
+    } else {
+      <HiddenDates other={@other}/>
+    }
+  </main>
+}
+
+view HiddenDates(other: Match) {
+  <div class="empty">
+    <Icon name={icons.lock}/>
+    <h2>"Dates stay hidden until you both agree"</h2>
+    <p>"For now, you and {other.profile.name} see only how many days you share."</p>
+    <div class="row"><ConnectButtons other={other}/></div>
+  </div>
+}
