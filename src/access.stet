@@ -9,7 +9,7 @@ import ../share/custody { Schedule }
 import ../share/profile { Profile }
 import ../share/shared_days { Availability, SharedDay }
 import ./roles { Role }
-import ./state { Calendar, Parent, Stance, State }
+import ./state { Calendar, Meeting, Parent, Plan, Stance, State }
 
 // ## People
 
@@ -131,4 +131,39 @@ pub fn shared_dates(db: State, me: Viewer, id: Str, today: Date) -> List<SharedD
   mine = availability_of(db, me.id) else return []
   theirs = availability_of(db, id) else return []
   shared_days.between(mine, theirs, today)
+}
+
+// ## Plans
+
+pub fn plan_ids(db: State, user: User) -> List<Text> {
+  db.plans.all_with_key(it => it.parent, user.id).keys()
+}
+
+pub fn own_plan(db: State, user: User, id: Str) -> (Plan, Meeting) {
+  claim if succeeds {
+    db.plans.row(id) is some(saved) and (saved.host_id == user.id or saved.guest_id == user.id)
+  }
+
+  if db.plans.get(id) is some(plan)
+      and plan.involves(user.id)
+      and plan.meeting.read(private_rows.read_as(plan.host_id)) is some(meeting) {
+    return (copy plan, copy meeting)
+  }
+
+  fail calls.not_found("That plan is no longer there.")
+}
+
+pub fn plan_to_answer(db: State, user: User, id: Str) -> (Plan, Meeting) {
+  (plan, meeting) = own_plan(db, user, id)
+  if plan.guest_id != user.id { fail calls.forbidden("You can't answer your own proposal.") }
+  match plan.status {
+    :proposed => (plan, meeting)
+    :accepted | :declined => fail calls.invalid("You've already answered.")
+    :called_off => fail calls.invalid("That plan has been called off.")
+  }
+}
+
+// The other parent is named even after a parting, so that it's clear which plan was called off.
+pub fn name_in_plan(db: State, user: User, plan: Plan) -> Text {
+  db.parents.get(plan.other_than(user.id))?.profile.name else "a former member"
 }

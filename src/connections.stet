@@ -4,6 +4,7 @@ import calls
 import server/backend { User }
 import ../share/profile { Note }
 import ./access { Viewer }
+import ./plans
 import ./state { State, Tie }
 
 // If the other parent has invited the user meanwhile, both have agreed, and they're connected.
@@ -73,10 +74,11 @@ export query blocked(user: User, db: State) -> List<Blocked> {
   access.blocked_by(db, user).map(((id, name)) => Blocked { id, name })
 }
 
-// Takes back both parents' agreement. A "no" or a block stays.
+// Takes back both parents' agreement, and calls off their plans. A "no" or a block stays.
 fn part(edit db: State, one: Str, other: Str) {
   if db.stance(one, other) is some(:agrees) { db.ties.remove((one, other)) }
   if db.stance(other, one) is some(:agrees) { db.ties.remove((other, one)) }
+  plans.call_off_between(edit db, one, other)
 }
 
 // For someone who is no longer in the group.
@@ -90,4 +92,6 @@ pub fn part_from_everyone(edit db: State, id: Str) {
     is_theirs = pair.0 == id or pair.1 == id
     if is_theirs and db.ties.get(pair)?.stance is some(:agrees) { db.ties.remove(pair) }
   }
+
+  plans.call_off_between(edit db, id, id)
 }

@@ -17,12 +17,13 @@ import ./people
 import ./routes
 import ./state { database }
 
-// Only these functions can look inside a calendar. Each has a claim about what it gives, and to
-// whom.
+// Only these functions can look inside a calendar or a meeting. Each has a claim about what it
+// gives, and to whom.
 claim never uses private_rows.read_as except [
   access.own_schedule,
   access.shared_count,
   access.shared_dates,
+  access.own_plan,
 ]
 
 fn main() {

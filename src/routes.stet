@@ -7,6 +7,7 @@ import ./calendars
 import ./connections
 import ./matches
 import ./people
+import ./plans
 import ./profiles
 import ./reset
 import ./state { database }
@@ -26,6 +27,7 @@ pub fn add(edit router: backend.Router) {
   connections.add_routes(edit router)
   matches.add_routes(edit router)
   people.add_routes(edit router)
+  plans.add_routes(edit router)
   profiles.add_routes(edit router)
   reset.add_routes(edit router)
   time_zone.add_routes(edit router)

@@ -1,13 +1,15 @@
 // What the server saves, and the rules that every change has to follow. Rows are held in memory,
 // and each change is synced to a log on disk before the reply is sent.
-import time { Date }
+import time { Date, TimeOfDay }
 import tzdata
+import zone { Zone }
 import server/members
 import server/private_rows { Private }
 import server/saved_state
 import server/store
 import ../share/custody { Schedule }
-import ../share/profile { Name, Note, Profile }
+import ../share/profile { Line, Name, Note, Profile }
+import ../share/shared_days { SharedDay }
 import ./roles { Role }
 import ./rules
 
@@ -27,11 +29,36 @@ pub data Calendar { schedule: Schedule }
 pub type Stance = agrees | declines | blocks
 pub data Tie { stance: Stance, note: Note = "" }
 
+pub data Meeting { day: SharedDay, time: TimeOfDay?, place: Line, note: Note }
+
+pub type PlanStatus = proposed | accepted | declined | called_off
+
+// The host is the parent who proposed it.
+pub data Plan { host_id: Text, guest_id: Text, status: PlanStatus, meeting: Private<Meeting> }
+
+pub fn Plan.involves(self, id: Str) -> Bool { @host_id == id or @guest_id == id }
+
+pub fn Plan.other_than(self, id: Str) -> Text {
+  if @host_id == id { @guest_id } else { @host_id }
+}
+
+pub fn Plan.is_open(self) -> Bool { @status is :proposed | :accepted }
+
+pub data PlanIndexes { parent: store.Index<Text> }
+
+pub PlanIndexes is store.Indexes<Text, Plan> {
+  fn add_keys(edit self, _id: Text, plan: Plan) {
+    @parent.add(plan.host_id)
+    @parent.add(plan.guest_id)
+  }
+}
+
 pub type State {
   pub time_zone: Text = "UTC",
   pub parents: store.Table<Text, Parent> = store.Table(),               // by account id
   pub calendars: store.Table<Text, Private<Calendar>> = store.Table(),  // by account id
   pub ties: store.Table<(Text, Text), Tie> = store.Table(),             // by (from, to)
+  pub plans: store.Table<Text, Plan, store.InMemory, PlanIndexes> = store.Table(),
 }
 
 pub State is store.Tables
@@ -48,9 +75,17 @@ pub fn State.are_connected(self, one: Str, other: Str) -> Bool {
   @stance(one, other) is some(:agrees) and @stance(other, one) is some(:agrees)
 }
 
-pub fn State.today(self, now: Moment) -> Date {
-  zone = tzdata.load(@time_zone) else panic("only a known time zone is saved")
-  zone.to_local(now).date
+fn State.zone(self) -> Zone {
+  tzdata.load(@time_zone) else panic("only a known time zone is saved")
+}
+
+pub fn State.today(self, now: Moment) -> Date { @zone().to_local(now).date }
+
+// A meeting that has no time lasts all day.
+pub fn State.has_passed(self, meeting: Meeting, now: Moment) -> Bool {
+  local = @zone().to_local(now)
+  meeting.day.date < local.date
+    or (meeting.day.date == local.date and meeting.time is some(start) and start < local.time)
 }
 
 pub const database = saved_state.Database<State>.new()
@@ -73,7 +108,7 @@ pub State is saved_state.Stored {
   // has `stet prove` show that no mutation can break that rule.
   fn rules(before: State, after: State, edit tx: saved_state.Tx) {
     // A new table won't compile until it's listed here.
-    State { time_zone: _, parents: _, calendars: _, ties: _ } = after
+    State { time_zone: _, parents: _, calendars: _, ties: _, plans: _ } = after
 
     own_profile = rules.profiles_are_own(before, after, tx)
     kept_own_profile = tx.keeps_rule("only I can change my profile", own_profile)

@@ -1,0 +1,131 @@
+// Proposing a date to a connected parent, and answering.
+import calls
+import time { Date, TimeOfDay }
+import server/backend { Now, Tx, User }
+import server/private_rows { Private }
+import ../share/profile { Line, Note }
+import ../share/shared_days { SharedDay }
+import ./access { Viewer }
+import ./state { Meeting, Plan, PlanStatus, State }
+
+// `still_suits` turns false if a calendar changes, so that the day is no longer a shared one.
+pub data ShownPlan {
+  key id: Text,
+  other_id: Text,
+  other_name: Text,
+  is_my_proposal: Bool,
+  status: PlanStatus,
+  meeting: Meeting,
+  still_suits: Bool,
+}
+
+pub data Agenda { today: Date, plans: List<ShownPlan> }
+
+// The user's plans for today and later, soonest first.
+export query upcoming(user: User, db: State, now: Now) -> Agenda {
+  today = db.today(now)
+  var plans = access.plan_ids(db, user).map(id => shown(db, user, id, today))
+  plans.retain(plan => plan.meeting.day.date >= today)
+  plans.sort_by(plan => (plan.meeting.day.date, plan.meeting.time?.ms_since_midnight() else 0))
+  Agenda { today, plans }
+}
+
+fn shown(db: State, user: User, id: Str, today: Date) -> ShownPlan {
+  (plan, meeting) = access.own_plan(db, user, id)
+  other_id = plan.other_than(user.id)
+  ShownPlan {
+    id,
+    other_id,
+    other_name: access.name_in_plan(db, user, plan),
+    is_my_proposal: plan.host_id == user.id,
+    status: plan.status,
+    // A plan is only open between members, so someone who was removed still sees the rest.
+    still_suits: plan.is_open()
+      and meeting.day.date >= today
+      and access.shared_dates(db, access.viewer(db, user), other_id, today).has(meeting.day),
+    meeting,
+  }
+}
+
+// `day` has the kind of outing that the user was shown, so a playdate can't become a night out.
+export mutation propose(
+  user: User,
+  edit db: State,
+  edit tx: Tx,
+  id: Text,
+  day: SharedDay,
+  time: TimeOfDay?,
+  place: Line,
+  note: Note,
+) {
+  me = access.viewer(db, user)
+  if access.relation(db, me, id) is not :connected {
+    fail calls.forbidden("You can propose a date once you've both agreed to connect.")
+  }
+
+  meeting = Meeting { day, time, place, note }
+  check_suits(db, me, id, meeting, tx.now)
+  clear_day(edit db, user, id, day.date)
+  plan = Plan { host_id: me.id, guest_id: id, status: :proposed, meeting: Private(me.id, meeting) }
+  db.plans.insert(tx.new_id(), plan)
+}
+
+fn check_suits(db: State, me: Viewer, other_id: Str, meeting: Meeting, now: Moment) {
+  if db.has_passed(meeting, now) { fail calls.invalid("That time has already passed.") }
+  if not access.shared_dates(db, me, other_id, db.today(now)).has(meeting.day) {
+    fail calls.invalid(
+      "That isn't one of your shared days. One of your calendars may have changed."
+    )
+  }
+}
+
+// Two parents have one plan for a day, so a new proposal replaces one that fell through.
+fn clear_day(edit db: State, user: User, other_id: Str, date: Date) {
+  same_day = access.plan_ids(db, user).first_where(id => {
+    (plan, meeting) = access.own_plan(db, user, id)
+    plan.involves(other_id) and meeting.day.date == date
+  })
+
+  id = same_day else return
+  if access.own_plan(db, user, id).0.is_open() {
+    fail calls.invalid("One of you has already proposed that day. You'll find it in your plans.")
+  }
+
+  db.plans.remove(id)
+}
+
+// A plan's meeting never changes, so its id is enough to say what's being answered.
+export mutation accept(user: User, edit db: State, edit tx: Tx, id: Text) {
+  me = access.viewer(db, user)
+  (plan, meeting) = access.plan_to_answer(db, user, id)
+  check_suits(db, me, plan.host_id, meeting, tx.now)
+  db.plans.put(id, Plan { ..plan, status: :accepted })
+}
+
+export mutation decline(user: User, edit db: State, id: Text) {
+  (plan, _) = access.plan_to_answer(db, user, id)
+  db.plans.put(id, Plan { ..plan, status: :declined })
+}
+
+export mutation call_off(user: User, edit db: State, id: Text) {
+  (plan, _) = access.own_plan(db, user, id)
+  if plan.is_open() { db.plans.put(id, Plan { ..plan, status: :called_off }) }
+}
+
+// Calls off the open plans that both are in. For all of one parent's plans, pass their id twice.
+pub fn call_off_between(edit db: State, one: Str, other: Str) {
+  for id in db.plans.all_with_key(it => it.parent, one).keys() {
+    invariant every key: Text {
+      db.plans.row(key) == (old db).plans.row(key)
+        or ((old db).plans.row(key) is some(was)
+          and was.is_open()
+          and was.involves(one)
+          and db.plans.row(key) == Plan { ..was, status: :called_off })
+    }
+
+    plan = db.plans.get(id) else continue
+    if plan.is_open() and plan.involves(one) and plan.involves(other) {
+      db.plans.put(id, Plan { ..plan, status: :called_off })
+    }
+  }
+}
