@@ -17,13 +17,14 @@ import ./people
 import ./routes
 import ./state { database }
 
-// Only these functions can look inside a calendar or a meeting. Each has a claim about what it
-// gives, and to whom.
+// Only these functions can look inside a calendar or a meeting. The rules return nothing, and each
+// of the others has a claim about whom it answers.
 claim never uses private_rows.read_as except [
   access.own_schedule,
   access.shared_count,
   access.shared_dates,
   access.own_plan,
+  state.State.rules,
 ]
 
 fn main() {

@@ -65,9 +65,10 @@ export mutation propose(
 
   meeting = Meeting { day, time, place, note }
   check_suits(db, me, id, meeting, tx.now)
-  clear_day(edit db, user, id, day.date)
+  replaced = plan_to_replace(db, user, id, day.date)
   plan = Plan { host_id: me.id, guest_id: id, status: :proposed, meeting: Private(me.id, meeting) }
   db.plans.insert(tx.new_id(), plan)
+  if replaced is some(old_id) { db.plans.remove(old_id) }
 }
 
 fn check_suits(db: State, me: Viewer, other_id: Str, meeting: Meeting, now: Moment) {
@@ -80,18 +81,17 @@ fn check_suits(db: State, me: Viewer, other_id: Str, meeting: Meeting, now: Mome
 }
 
 // Two parents have one plan for a day, so a new proposal replaces one that fell through.
-fn clear_day(edit db: State, user: User, other_id: Str, date: Date) {
-  same_day = access.plan_ids(db, user).first_where(id => {
-    (plan, meeting) = access.own_plan(db, user, id)
+fn plan_to_replace(db: State, user: User, other_id: Str, date: Date) -> Text? {
+  id = try access.plan_ids(db, user).first_where(plan_id => {
+    (plan, meeting) = access.own_plan(db, user, plan_id)
     plan.involves(other_id) and meeting.day.date == date
   })
 
-  id = same_day else return
   if access.own_plan(db, user, id).0.is_open() {
     fail calls.invalid("One of you has already proposed that day. You'll find it in your plans.")
   }
 
-  db.plans.remove(id)
+  id
 }
 
 // A plan's meeting never changes, so its id is enough to say what's being answered.

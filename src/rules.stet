@@ -1,7 +1,9 @@
 // The tests behind `State.rules`. Each says whether a change from `before` to `after` is allowed.
+import server/private_rows { Private }
 import server/saved_state { Tx }
+import ../share/shared_days { Availability }
 import ./roles { Role }
-import ./state { State }
+import ./state { Plan, State }
 
 pub fn profiles_are_own(before: State, after: State, tx: Tx) -> Bool {
   after.parents.all_changes(before.parents, (id, old_row, new_row) => {
@@ -47,4 +49,63 @@ pub fn only_members_connect(before: State, after: State) -> Bool {
     new_row?.stance is not some(:agrees)
       or (from != to and after.is_member(from) and after.is_member(to))
   })
+}
+
+pub fn plans_keep_their_details(before: State, after: State) -> Bool {
+  after.plans.all_changes(before.plans, (_, old_row, new_row) => {
+    (some(was), some(now)) = (old_row, new_row) else return true
+    now == Plan { ..was, status: now.status }
+  })
+}
+
+pub fn plans_are_decided_by_their_parents(before: State, after: State, tx: Tx) -> Bool {
+  after.plans.all_changes(before.plans, (_, old_row, new_row) => {
+    plan = new_row else old_row else return true
+    match (old_row?.status, new_row?.status) {
+      (none, some(:proposed)) => plan.host_id == tx.user_id
+      (some(:proposed), some(:accepted | :declined)) => plan.guest_id == tx.user_id
+      (some(:proposed | :accepted), some(:called_off)) =>
+        plan.involves(tx.user_id) or tx.role >= Role.leader.rank()
+      (some(:declined | :called_off), none) => plan.involves(tx.user_id)
+      (was, now) => was == now
+    }
+  })
+}
+
+pub fn plans_need_a_connection(before: State, after: State) -> Bool {
+  after.plans.all_changes(before.plans, (_, _, new_row) => {
+    plan = new_row else return true
+    not plan.is_open() or after.are_connected(plan.host_id, plan.guest_id)
+  })
+}
+
+// This is tested as a plan is proposed and as it's accepted. A calendar may still change later.
+pub fn plans_are_on_shared_days(before: State, after: State, now: Moment) -> Bool {
+  after.plans.all_changes(before.plans, (_, _, new_row) => {
+    plan = new_row else return true
+    not plan.is_open() or is_on_a_shared_day(after, plan, now)
+  })
+}
+
+fn is_on_a_shared_day(db: State, plan: Plan, now: Moment) -> Bool {
+  day = inside(plan.meeting)?.day else return false
+  host = availability_of(db, plan.host_id) else return false
+  guest = availability_of(db, plan.guest_id) else return false
+  shared_days.window(db.today(now)).has(day.date)
+    and shared_days.outing_on(day.date, host, guest) == day.outing
+}
+
+fn availability_of(db: State, id: Str) -> Availability? {
+  calendar = try db.calendars.get(id)
+  Availability {
+    schedule: try inside(calendar)?.schedule,
+    seeking: try db.parents.get(id)?.profile.seeking,
+  }
+}
+
+// A claim in main.stet stops anything but `State.rules` from reaching this.
+fn inside<T>(stored: Private<T>) -> read T? {
+  from stored
+
+  stored.read(private_rows.read_as(stored.owner))
 }

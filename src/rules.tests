@@ -1,12 +1,13 @@
 // These tests break each rule on purpose. The mutations never do, so nothing else would notice if
 // a rule were weakened or removed.
-import server/private_rows { Private }
+import time { Date }
 import server/saved_state
-import ../share/custody { repeating, Schedule }
-import ./state { Calendar, Parent, Stance, Standing, Tie }
+import ../share/custody { day, repeating, Schedule }
+import ../share/shared_days { SharedDay }
+import ./state { Calendar, Meeting, Parent, PlanStatus, Stance, Standing, Tie }
 
 // Ann, Bo and Cy are members, Di is waiting, and Ed has been invited. Ann is connected with Bo,
-// and has blocked Cy.
+// has proposed a playdate to him, and has blocked Cy. All have their children on alternate days.
 fn sample_group() -> State {
   var db = State {}
   for id in ["ann", "bo", "cy"] { set_standing(edit db, id, :admitted) }
@@ -15,7 +16,14 @@ fn sample_group() -> State {
   set_stance(edit db, "ann", "bo", :agrees)
   set_stance(edit db, "bo", "ann", :agrees)
   set_stance(edit db, "ann", "cy", :blocks)
+  for id in ["ann", "bo", "cy"] { set_calendar(edit db, id, id) }
+  db.plans.put("park", playdate("ann", "bo", day(3, 3)))
   db
+}
+
+fn playdate(host_id: Str, guest_id: Str, date: Date) -> Plan {
+  meeting = Meeting { day: SharedDay { date, outing: :playdate }, time: none, place: "", note: "" }
+  Plan { host_id, guest_id, status: :proposed, meeting: Private(host_id, meeting) }
 }
 
 fn set_stance(edit db: State, from: Str, to: Str, stance: Stance) {
@@ -29,7 +37,7 @@ fn set_standing(edit db: State, id: Str, standing: Standing) {
 // Returns the name of the rule that this edit of the sample group breaks, or "" if it's allowed.
 fn broken_by(user_id: Str, role: Role = :member, make_edit: fn(edit State)) -> Text {
   before = sample_group()
-  var after = copy before, tx = saved_state.fake_tx(user_id, Moment.epoch(), role.rank())
+  var after = copy before, tx = saved_state.fake_tx(user_id, day(3, 1).start_of_day(), role.rank())
   make_edit(edit after)
   saved_state.run_rules(before, after, edit tx)
   if tx.broken_rule is some(rule) { "{rule.text()}" } else { "" }
@@ -45,14 +53,15 @@ test "only I can change my profile" {
 }
 
 fn set_calendar(edit db: State, id: Str, owner: Str) {
-  db.calendars.put(id, Private(owner, Calendar { schedule: Schedule { pattern: repeating("K") } }))
+  db.calendars.put(id, Private(owner, Calendar { schedule: Schedule { pattern: repeating("K-") } }))
 }
 
 test "only I can change my calendar" {
   rule = "only I can change my calendar"
-  expect broken_by("ann", db => set_calendar(edit db, "ann", "ann")) == ""
+  expect broken_by("di", db => set_calendar(edit db, "di", "di")) == ""
   expect broken_by("ann", db => set_calendar(edit db, "ann", "bo")) == rule
-  expect broken_by("bo", :admin, db => set_calendar(edit db, "ann", "ann")) == rule
+  expect broken_by("bo", :admin, db => set_calendar(edit db, "di", "di")) == rule
+  expect broken_by("bo", :admin, db => db.calendars.remove("ann")) == rule
 }
 
 test "only a leader lets anyone in or puts them out" {
@@ -78,4 +87,36 @@ test "nobody agrees for me, or undoes my no" {
 test "only members connect" {
   (from, to) = each(("di", "bo"), ("bo", "di"), ("bo", "bo"))
   expect broken_by(from, db => set_stance(edit db, from, to, :agrees)) == "only members connect"
+}
+
+test "a plan's day, time and place never change" {
+  moved = playdate("ann", "bo", day(3, 5))
+  expect broken_by("ann", db => db.plans.put("park", moved))
+    == "a plan's day, time and place never change"
+}
+
+fn set_status(edit db: State, status: PlanStatus) {
+  _ = db.plans.update("park", plan => { plan.status = status })
+}
+
+test "nobody proposes or answers for me" {
+  rule = "nobody proposes or answers for me"
+  expect broken_by("bo", db => set_status(edit db, :accepted)) == ""
+  expect broken_by("ann", db => set_status(edit db, :accepted)) == rule
+  expect broken_by("cy", :admin, db => set_status(edit db, :declined)) == rule
+  expect broken_by("cy", db => set_status(edit db, :called_off)) == rule
+  expect broken_by("ann", db => db.plans.remove("park")) == rule
+  expect broken_by("bo", db => db.plans.put("zoo", playdate("ann", "bo", day(3, 5)))) == rule
+}
+
+test "only connected parents make plans" {
+  expect broken_by("bo", db => db.plans.put("zoo", playdate("bo", "cy", day(3, 5))))
+    == "only connected parents make plans"
+}
+
+test "a plan is made for a shared day" {
+  expect broken_by("ann", db => db.plans.put("zoo", playdate("ann", "bo", day(5, 22)))) == ""
+  unsuitable = playdate("ann", "bo", each(day(3, 4), day(5, 24)))
+  expect broken_by("ann", db => db.plans.put("zoo", unsuitable))
+    == "a plan is made for a shared day"
 }

@@ -129,5 +129,22 @@ pub State is saved_state.Stored {
     members_connect = rules.only_members_connect(before, after)
     kept_members_connect = tx.keeps_rule("only members connect", members_connect)
     proved require kept_members_connect
+
+    fixed_plans = rules.plans_keep_their_details(before, after)
+    kept_fixed_plans = tx.keeps_rule("a plan's day, time and place never change", fixed_plans)
+    proved require kept_fixed_plans
+
+    own_answers = rules.plans_are_decided_by_their_parents(before, after, tx)
+    kept_own_answers = tx.keeps_rule("nobody proposes or answers for me", own_answers)
+    proved require kept_own_answers
+
+    connected = rules.plans_need_a_connection(before, after)
+    kept_connected = tx.keeps_rule("only connected parents make plans", connected)
+    proved require kept_connected
+
+    tx.guard_rule(
+      "a plan is made for a shared day",
+      rules.plans_are_on_shared_days(before, after, tx.now),
+    )
   }
 }
