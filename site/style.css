@@ -25,6 +25,14 @@ main.flow section { border-top: 1px solid var(--border) }
 .logo { display: flex }
 .logo::before, .logo::after { content: ""; width: 1.1em; height: 1.1em; border-radius: 50%; background: var(--sun) }
 .logo::after { margin-inline-start: -.45em; background: var(--sea); opacity: .8 }
+.shell nav a { position: relative }
+.unanswered {
+  min-width: 1.2rem; padding-inline: .3rem; border-radius: 1rem; background: var(--primary); color: var(--primary-foreground);
+  font-size: .75rem; font-weight: 700; line-height: 1.2rem; text-align: center;
+}
+@media (width < 48rem) {
+  .unanswered { position: absolute; top: .15rem; inset-inline-start: calc(50% + .4rem) }
+}
 .account-menu .wide-only { max-width: 10rem; overflow: hidden; text-overflow: ellipsis; white-space: nowrap }
 
 .pair { display: grid; grid-template-columns: repeat(auto-fit, minmax(9.5rem, 1fr)); gap: 1rem }

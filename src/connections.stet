@@ -68,6 +68,12 @@ export mutation unblock(user: User, edit db: State, id: Text) {
   if db.stance(user.id, id) is some(:blocks) { db.ties.remove((user.id, id)) }
 }
 
+export query unanswered(user: User, db: State) -> Int {
+  if access.own_row(db, user).standing is not :admitted { return 0 }
+  me = access.viewer(db, user)
+  access.fellow_members(db, me).count(id => access.relation(db, me, id) is :invited_me)
+}
+
 pub data Blocked { key id: Text, name: Text }
 
 export query blocked(user: User, db: State) -> List<Blocked> {

@@ -19,15 +19,13 @@ pub data ShownPlan {
   still_suits: Bool,
 }
 
-pub data Agenda { today: Date, plans: List<ShownPlan> }
-
 // The user's plans for today and later, soonest first.
-export query upcoming(user: User, db: State, now: Now) -> Agenda {
+export query upcoming(user: User, db: State, now: Now) -> List<ShownPlan> {
   today = db.today(now)
   var plans = access.plan_ids(db, user).map(id => shown(db, user, id, today))
   plans.retain(plan => plan.meeting.day.date >= today)
   plans.sort_by(plan => (plan.meeting.day.date, plan.meeting.time?.ms_since_midnight() else 0))
-  Agenda { today, plans }
+  plans
 }
 
 fn shown(db: State, user: User, id: Str, today: Date) -> ShownPlan {

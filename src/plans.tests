@@ -24,7 +24,7 @@ pub fn playdate(
   Server.plans.propose(guest.id, SharedDay { date, outing: :playdate }, at, place, "")
 }
 
-pub fn plans_of(one: TestParent) -> List<ShownPlan> { one.send(Server.plans.upcoming()).plans }
+pub fn plans_of(one: TestParent) -> List<ShownPlan> { one.send(Server.plans.upcoming()) }
 
 fn statuses(one: TestParent) -> List<PlanStatus> { plans_of(one).map(plan => plan.status) }
 
@@ -46,7 +46,7 @@ test "only the parent who was asked can answer, and only once" with scenarios {
 
     bo.send(Server.plans.accept(id))
     expect refusal(() => bo.send(Server.plans.decline(id))) == "You've already answered."
-    expect statuses(ann) == [:accepted] and admin.send(Server.plans.upcoming()).plans.is_empty()
+    expect statuses(ann) == [:accepted] and admin.send(Server.plans.upcoming()).is_empty()
   })
 }
 

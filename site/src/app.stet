@@ -9,6 +9,7 @@ import ./group_screen
 import ./matches_screen
 import ./parent_screen
 import ./pattern_screen
+import ./plans_screen
 import ./profile_screen
 import ./reset_screens
 import ./sign_in { SignInForm }

@@ -6,6 +6,9 @@ import widgets/dialog
 import widgets/menus
 import widgets/toasts
 import ../../src/account
+import ../../src/connections
+import ../../src/plans
+import ./plan_card { needs_my_answer }
 import ./sign_in { SignInAgain }
 
 // Goes around every screen, including those for visitors.
@@ -30,6 +33,8 @@ pub view VisitorFrame(children: view()) in Layout {
 // Goes around the screens that need an account.
 pub view Shell(children: view()) in Layout {
   live me = await Server.account.me()
+  live invitations = await Server.connections.unanswered()
+  live upcoming = await Server.plans.upcoming()
 
   task live { await Server.follow_changes() }
 
@@ -37,19 +42,26 @@ pub view Shell(children: view()) in Layout {
     <header>
       <Brand/>
       <nav>
-        <a href="/" aria-current={if is_at("") { "page" }}>
+        <NavLink href="/" is_current={is_at("") or is_at("parents")} unanswered={@invitations}>
           <Icon name={icons.blend}/>"Matches"
-        </a>
-        <a href="/calendar" aria-current={if is_at("calendar") { "page" }}>
+        </NavLink>
+        <NavLink
+          href="/plans"
+          is_current={is_at("plans")}
+          unanswered={@upcoming.count(needs_my_answer)}
+        >
+          <Icon name={icons.calendar_heart}/>"Plans"
+        </NavLink>
+        <NavLink href="/calendar" is_current={is_at("calendar")}>
           <Icon name={icons.calendar_days}/>"Calendar"
-        </a>
-        <a href="/profile" aria-current={if is_at("profile") { "page" }}>
+        </NavLink>
+        <NavLink href="/profile" is_current={is_at("profile")}>
           <Icon name={icons.smile}/>"Profile"
-        </a>
+        </NavLink>
         if @me.is_leader {
-          <a href="/group" aria-current={if is_at("group") { "page" }}>
+          <NavLink href="/group" is_current={is_at("group")}>
             <Icon name={icons.users}/>"Group"
-          </a>
+          </NavLink>
         }
       </nav>
       <div class="row"><AccountMenu name={@me.name}/></div>
@@ -59,6 +71,16 @@ pub view Shell(children: view()) in Layout {
 }
 
 fn is_at(section: Str) -> Bool { (router.segments().first() else "") == section }
+
+view NavLink(is_current: Bool, unanswered: Int = 0, children: view(), ...a) {
+  <a aria-current={if is_current { "page" }} ...>
+    children()
+    if unanswered > 0 {
+      <span class="unanswered">{unanswered}</span>
+      <span class="sr-only">" to answer"</span>
+    }
+  </a>
+}
 
 pub view Brand() {
   <a class="brand" href="/"><span class="logo" aria-hidden="true"></span>"Same Weekends as Us"</a>

@@ -2,14 +2,17 @@
 import avatar { Avatar }
 import icons { Icon }
 import ../../src/matches { Match }
+import ../../src/plans
 import ./connecting { ConnectButtons, PartingMenu }
 import ./layout { Shell }
+import ./plan_card { PlanSection }
 import ./profile_parts { ProfileFacts }
 import ./shared_calendar { SharedCalendar }
 import ./shared_count { SharedCount }
 
 view ParentScreen(id: Text) at "/parents/{id}" in Shell {
   live comparison = await Server.matches.compare(id)
+  live my_plans = await Server.plans.upcoming()
   live other = @comparison.other
 
   <title>{@other.profile.name}</title>
@@ -26,10 +29,14 @@ view ParentScreen(id: Text) at "/parents/{id}" in Shell {
       <PartingMenu other={@other}/>
     </div>
     if @other.relation is :connected {
-      <SharedCalendar comparison={@comparison}/>
+      <SharedCalendar comparison={@comparison} my_plans={@my_plans}/>
     } else {
       <HiddenDates other={@other}/>
     }
+    <PlanSection
+      title="Your plans together"
+      listed={@my_plans.filter(plan => plan.other_id == id)}
+    />
   </main>
 }
 
