@@ -8,6 +8,7 @@ import server/private_rows
 import ../share/custody { Schedule }
 import ../share/profile { Profile }
 import ../share/shared_days { Availability, SharedDay }
+import ./recounts
 import ./roles { Role }
 import ./state { Calendar, Meeting, Parent, Plan, Stance, State }
 
@@ -99,38 +100,46 @@ fn calendar_of(db: State, id: Str) -> Calendar? {
   stored.read(private_rows.read_as(id))
 }
 
-pub fn own_schedule(db: State, user: User) -> Schedule? {
+pub fn own_calendar(db: State, user: User) -> Calendar? {
   claim if result is not none { db.calendars.row(user.id)?.owner == user.id }
 
-  calendar_of(db, user.id)?.schedule
+  calendar_of(db, user.id)
 }
 
-fn availability_of(db: State, id: Str) -> Availability? {
-  Availability {
-    schedule: try calendar_of(db, id)?.schedule,
-    seeking: try db.parents.get(id)?.profile.seeking,
-  }
+fn availability(db: State, id: Str, schedule: Schedule?) -> Availability? {
+  Availability { schedule: try schedule, seeking: try db.parents.get(id)?.profile.seeking }
 }
 
 // Returns none unless both parents have a calendar.
+fn days_shared(db: State, me: Viewer, id: Str, today: Date) -> List<SharedDay>? {
+  if not may_see(db, me, id) { return none }
+  calendar = try calendar_of(db, me.id)
+  schedule = if db.are_connected(me.id, id) {
+    calendar.schedule
+  } else {
+    recounts.schedule_to_count(calendar, today)
+  }
+
+  mine = try availability(db, me.id, schedule)
+  theirs = try availability(db, id, calendar_of(db, id)?.schedule)
+  shared_days.between(mine, theirs, today)
+}
+
 pub fn shared_count(db: State, me: Viewer, id: Str, today: Date) -> Size? {
   claim if result is not none {
     db.parents.row(id)?.standing is some(:admitted)
       and db.ties.row((id, me.id))?.stance is not some(:blocks)
   }
 
-  if not may_see(db, me, id) { return none }
-  shared_days.between(try availability_of(db, me.id), try availability_of(db, id), today).size
+  days_shared(db, me, id, today)?.size
 }
 
 // This is the only way in which any date leaves another parent's calendar.
 pub fn shared_dates(db: State, me: Viewer, id: Str, today: Date) -> List<SharedDay> {
   claim if not result.is_empty() { db.are_connected(me.id, id) }
 
-  if not (may_see(db, me, id) and db.are_connected(me.id, id)) { return [] }
-  mine = availability_of(db, me.id) else return []
-  theirs = availability_of(db, id) else return []
-  shared_days.between(mine, theirs, today)
+  if not db.are_connected(me.id, id) { return [] }
+  days_shared(db, me, id, today) else []
 }
 
 // ## Plans

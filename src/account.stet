@@ -26,7 +26,7 @@ export query me(user: User, db: State) -> Me {
     is_leader: user.role >= Role.leader.rank(),
     is_admin: user.role >= Role.admin.rank(),
     has_profile: parent.profile != Profile { name: parent.profile.name },
-    has_calendar: access.own_schedule(db, user) is not none,
+    has_calendar: access.own_calendar(db, user) is not none,
   }
 }
 

@@ -5,12 +5,17 @@ import server/backend { Now, User }
 import server/private_rows { Private }
 import ../share/custody { Exception, Exceptions, max_exceptions, Pattern, Schedule }
 import ./access
-import ./state { Calendar, State }
+import ./recounts
+import ./state { State }
 
 pub data OwnCalendar { today: Date, schedule: Schedule? }
 
 export query mine(user: User, db: State, now: Now) -> OwnCalendar {
-  OwnCalendar { today: db.today(now), schedule: access.own_schedule(db, user) }
+  OwnCalendar { today: db.today(now), schedule: access.own_calendar(db, user)?.schedule }
+}
+
+export query are_counts_behind(user: User, db: State, now: Now) -> Bool {
+  access.own_calendar(db, user) is some(calendar) and recounts.are_used_up(calendar, db.today(now))
 }
 
 // The exceptions stay, since they're about particular dates.
@@ -21,7 +26,7 @@ export mutation set_pattern(
   seen: Seen<Pattern?>,
   pattern: Pattern,
 ) {
-  saved = access.own_schedule(db, user)
+  saved = access.own_calendar(db, user)?.schedule
   seen.check_unchanged(saved?.pattern)
   if not custody.is_plausible(pattern.start) { fail calls.invalid(check_the_year) }
   save(edit db, user, db.today(now), pattern, saved?.exceptions else [])
@@ -49,7 +54,7 @@ export mutation remove_exception(user: User, edit db: State, now: Now, exception
 const check_the_year = "Check the year. It has to be from 2000 to 2099."
 
 fn existing_schedule(db: State, user: User) -> Schedule {
-  access.own_schedule(db, user) else fail calls.invalid("Set your usual pattern first.")
+  access.own_calendar(db, user)?.schedule else fail calls.invalid("Set your usual pattern first.")
 }
 
 // An exception is found by all that it says, so an old screen can't remove one that has changed.
@@ -90,7 +95,7 @@ fn save(edit db: State, user: User, today: Date, pattern: Pattern, wanted: [Exce
   upcoming =
     wanted.filter(exception => exception.last >= today).sorted_by(exception => exception.first)
   exceptions = Exceptions.of(upcoming) else panic("each exception was checked as it was added")
-  db.calendars.put(user.id, Private(user.id, Calendar {
-    schedule: Schedule { pattern, exceptions },
-  }))
+  schedule = Schedule { pattern, exceptions }
+  calendar = recounts.after_change(access.own_calendar(db, user), schedule, today)
+  db.calendars.put(user.id, Private(user.id, calendar))
 }

@@ -20,7 +20,7 @@ import ./state { database }
 // Only these functions can look inside a calendar or a meeting. The rules return nothing, and each
 // of the others has a claim about whom it answers.
 claim never uses private_rows.read_as except [
-  access.own_schedule,
+  access.own_calendar,
   access.shared_count,
   access.shared_dates,
   access.own_plan,

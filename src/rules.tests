@@ -4,7 +4,8 @@ import time { Date }
 import server/saved_state
 import ../share/custody { day, repeating, Schedule }
 import ../share/shared_days { SharedDay }
-import ./state { Calendar, Meeting, Parent, PlanStatus, Stance, Standing, Tie }
+import ./recounts
+import ./state { Meeting, Parent, PlanStatus, Stance, Standing, Tie }
 
 // Ann, Bo and Cy are members, Di is waiting, and Ed has been invited. Ann is connected with Bo,
 // has proposed a playdate to him, and has blocked Cy. All have their children on alternate days.
@@ -53,7 +54,8 @@ test "only I can change my profile" {
 }
 
 fn set_calendar(edit db: State, id: Str, owner: Str) {
-  db.calendars.put(id, Private(owner, Calendar { schedule: Schedule { pattern: repeating("K-") } }))
+  calendar = recounts.after_change(none, Schedule { pattern: repeating("K-") }, day(3, 1))
+  db.calendars.put(id, Private(owner, calendar))
 }
 
 test "only I can change my calendar" {

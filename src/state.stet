@@ -23,7 +23,9 @@ pub fn Parent.new(name: Name, standing: Standing) -> Parent {
   Parent { profile: Profile { name }, standing }
 }
 
-pub data Calendar { schedule: Schedule }
+// `changes` is how many were made in the week that began on `week`, and `counted` is the schedule
+// as it was after the last one that earned a recount. recounts.stet says why.
+pub data Calendar { schedule: Schedule, counted: Schedule, week: Date, changes: Int }
 
 // What one parent has said about connecting with another. An invitation can have a note.
 pub type Stance = agrees | declines | blocks

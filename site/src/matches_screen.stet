@@ -3,6 +3,7 @@ import avatar { Avatar }
 import icons { Icon }
 import widgets/tabs
 import ../../src/account
+import ../../src/calendars
 import ../../src/matches { Match }
 import ./connecting { ConnectButtons }
 import ./first_steps { FirstSteps }
@@ -12,6 +13,7 @@ import ./shared_count { SharedCount }
 
 view MatchesScreen() at "/" in Shell {
   live me = await Server.account.me()
+  live are_counts_behind = await Server.calendars.are_counts_behind()
 
   <main class="flow">
     match @me.standing {
@@ -23,6 +25,11 @@ view MatchesScreen() at "/" in Shell {
           </p>
         </hgroup>
         if not @me.has_calendar { <FirstSteps me={@me}/> }
+        if @are_counts_behind {
+          <p class="alert">
+            "Your calendar has changed many times this week. To keep everyone's dates private, your counts with parents you haven't connected with will catch up on Monday."
+          </p>
+        }
         <Matches/>
       }
       :waiting | :invited => {
