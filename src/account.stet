@@ -5,6 +5,7 @@ import ../share/joining { anyone_may_join }
 import ../share/profile { Name, Profile }
 import ./access
 import ./account_mail
+import ./notices
 import ./roles { Role }
 import ./state { database, Parent, Standing, State }
 
@@ -16,6 +17,7 @@ pub data Me {
   is_admin: Bool,
   has_profile: Bool,
   has_calendar: Bool,
+  wants_mail: Bool,
 }
 
 export query me(user: User, db: State) -> Me {
@@ -27,7 +29,12 @@ export query me(user: User, db: State) -> Me {
     is_admin: user.role >= Role.admin.rank(),
     has_profile: parent.profile != Profile { name: parent.profile.name },
     has_calendar: access.own_calendar(db, user) is not none,
+    wants_mail: parent.wants_mail,
   }
+}
+
+export mutation set_wants_mail(user: User, edit db: State, wants_mail: Bool) {
+  db.parents.put(user.id, Parent { ..access.own_row(db, user), wants_mail })
 }
 
 // The page calls this twice: the first call mails a code, and the second brings it. Without that, a
@@ -47,6 +54,7 @@ export mutation join(
   account_mail.check_can_send()
   backend.sign_up_with_code(edit session, email, password, code, database, (draft, user) => {
     draft.state.parents.insert(user.id, Parent(name, :waiting))
+    notices.tell_leaders(edit draft.tx, :newcomer)
   })
 }
 

@@ -1,33 +1,38 @@
 // Inviting, connecting and parting. Each parent's stance toward another is a row of their own, and
 // two parents are connected for just as long as both rows agree.
 import calls
-import server/backend { User }
+import server/backend { Tx, User }
 import ../share/profile { Note }
 import ./access { Viewer }
+import ./notices
 import ./plans
 import ./state { State, Tie }
 
 // If the other parent has invited the user meanwhile, both have agreed, and they're connected.
-export mutation invite(user: User, edit db: State, id: Text, note: Note) {
+export mutation invite(user: User, edit db: State, edit tx: Tx, id: Text, note: Note) {
   me = access.viewer(db, user)
   match access.relation(db, me, id) {
-    :strangers | :invited_me => db.ties.put((me.id, id), Tie { stance: :agrees, note })
+    :strangers => notices.tell(edit tx, id, :invited)
+    :invited_me => notices.tell(edit tx, id, :connected)
     :invited_by_me => fail calls.invalid("You've already invited them.")
     :connected => fail calls.invalid("You're already connected.")
     :declined_me => fail calls.forbidden("They'd rather not connect for now.")
   }
+
+  db.ties.put((me.id, id), Tie { stance: :agrees, note })
 }
 
-export mutation accept(user: User, edit db: State, id: Text) {
+export mutation accept(user: User, edit db: State, edit tx: Tx, id: Text) {
   me = access.viewer(db, user)
   check_invited_by(db, me, id)
   db.ties.put((me.id, id), Tie { stance: :agrees })
+  notices.tell(edit tx, id, :connected)
 }
 
-export mutation decline(user: User, edit db: State, id: Text) {
+export mutation decline(user: User, edit db: State, edit tx: Tx, id: Text) {
   me = access.viewer(db, user)
   check_invited_by(db, me, id)
-  part(edit db, me.id, id)
+  part(edit db, edit tx, me.id, id)
   db.ties.put((me.id, id), Tie { stance: :declines })
 }
 
@@ -50,17 +55,17 @@ export mutation withdraw(user: User, edit db: State, id: Text) {
 }
 
 // This counts as a "no", so only the user can start the connection again.
-export mutation disconnect(user: User, edit db: State, id: Text) {
+export mutation disconnect(user: User, edit db: State, edit tx: Tx, id: Text) {
   me = access.viewer(db, user)
   if access.relation(db, me, id) is not :connected { fail calls.invalid("You aren't connected.") }
-  part(edit db, me.id, id)
+  part(edit db, edit tx, me.id, id)
   db.ties.put((me.id, id), Tie { stance: :declines })
 }
 
-export mutation block(user: User, edit db: State, id: Text) {
+export mutation block(user: User, edit db: State, edit tx: Tx, id: Text) {
   me = access.viewer(db, user)
   _ = access.relation(db, me, id)
-  part(edit db, me.id, id)
+  part(edit db, edit tx, me.id, id)
   db.ties.put((me.id, id), Tie { stance: :blocks })
 }
 
@@ -81,14 +86,14 @@ export query blocked(user: User, db: State) -> List<Blocked> {
 }
 
 // Takes back both parents' agreement, and calls off their plans. A "no" or a block stays.
-fn part(edit db: State, one: Str, other: Str) {
+fn part(edit db: State, edit tx: Tx, one: Str, other: Str) {
   if db.stance(one, other) is some(:agrees) { db.ties.remove((one, other)) }
   if db.stance(other, one) is some(:agrees) { db.ties.remove((other, one)) }
-  plans.call_off_between(edit db, one, other)
+  plans.call_off_between(edit db, edit tx, one, other)
 }
 
 // For someone who is no longer in the group.
-pub fn part_from_everyone(edit db: State, id: Str) {
+pub fn part_from_everyone(edit db: State, edit tx: Tx, id: Str) {
   for pair in db.ties.all().keys() {
     invariant every key: (Text, Text) {
       db.ties.row(key) == (old db).ties.row(key)
@@ -99,5 +104,5 @@ pub fn part_from_everyone(edit db: State, id: Str) {
     if is_theirs and db.ties.get(pair)?.stance is some(:agrees) { db.ties.remove(pair) }
   }
 
-  plans.call_off_between(edit db, id, id)
+  plans.call_off_between(edit db, edit tx, id, id)
 }

@@ -16,14 +16,16 @@ import ./access
 import ./people
 import ./routes
 import ./state { database }
+import ./notices
 
-// Only these functions can look inside a calendar or a meeting. The rules return nothing, and each
-// of the others has a claim about whom it answers.
+// Only these functions can look inside a calendar or a meeting. The last two return nothing, and
+// each of the others has a claim about whom it answers.
 claim never uses private_rows.read_as except [
   access.own_calendar,
   access.shared_count,
   access.shared_dates,
   access.own_plan,
+  notices.tell_of_call_off,
   state.State.rules,
 ]
 

@@ -12,6 +12,7 @@ import ../share/profile { Name, Profile }
 import ./access
 import ./account_mail
 import ./connections
+import ./notices
 import ./roles { Role }
 import ./state { database, Parent, Standing, State }
 
@@ -72,12 +73,13 @@ fn decide(staff: Staff, edit db: State, tx: Tx, seen: Seen<Person>, standing: St
 
 export mutation admit(staff: Staff, edit db: State, edit tx: Tx, seen: Seen<Person>) {
   decide(staff, edit db, tx, seen, :admitted)
+  notices.tell(edit tx, seen.value.id, :admitted)
 }
 
 // Turns a newcomer away, or removes a member. They can still sign in, to delete their account.
 export mutation turn_away(staff: Staff, edit db: State, edit tx: Tx, seen: Seen<Person>) {
   decide(staff, edit db, tx, seen, :turned_away)
-  connections.part_from_everyone(edit db, seen.value.id)
+  connections.part_from_everyone(edit db, edit tx, seen.value.id)
   members.set_role(edit tx, seen.value.id, Role.member.rank(), members.as_staff(staff), database)
 }
 

@@ -6,6 +6,7 @@ import server/private_rows { Private }
 import ../share/profile { Line, Note }
 import ../share/shared_days { SharedDay }
 import ./access { Viewer }
+import ./notices
 import ./state { Meeting, Plan, PlanStatus, State }
 
 // `still_suits` turns false if a calendar changes, so that the day is no longer a shared one.
@@ -67,6 +68,7 @@ export mutation propose(
   plan = Plan { host_id: me.id, guest_id: id, status: :proposed, meeting: Private(me.id, meeting) }
   db.plans.insert(tx.new_id(), plan)
   if replaced is some(old_id) { db.plans.remove(old_id) }
+  notices.tell(edit tx, id, :proposed)
 }
 
 fn check_suits(db: State, me: Viewer, other_id: Str, meeting: Meeting, now: Moment) {
@@ -98,20 +100,27 @@ export mutation accept(user: User, edit db: State, edit tx: Tx, id: Text) {
   (plan, meeting) = access.plan_to_answer(db, user, id)
   check_suits(db, me, plan.host_id, meeting, tx.now)
   db.plans.put(id, Plan { ..plan, status: :accepted })
+  notices.tell(edit tx, plan.host_id, :answered)
 }
 
-export mutation decline(user: User, edit db: State, id: Text) {
+export mutation decline(user: User, edit db: State, edit tx: Tx, id: Text) {
   (plan, _) = access.plan_to_answer(db, user, id)
   db.plans.put(id, Plan { ..plan, status: :declined })
+  notices.tell(edit tx, plan.host_id, :answered)
 }
 
-export mutation call_off(user: User, edit db: State, id: Text) {
+export mutation call_off(user: User, edit db: State, edit tx: Tx, id: Text) {
   (plan, _) = access.own_plan(db, user, id)
-  if plan.is_open() { db.plans.put(id, Plan { ..plan, status: :called_off }) }
+  if plan.is_open() { close(edit db, edit tx, id, plan) }
+}
+
+fn close(edit db: State, edit tx: Tx, id: Str, plan: Plan) {
+  db.plans.put(id, Plan { ..plan, status: :called_off })
+  notices.tell_of_call_off(edit tx, plan, db.today(tx.now))
 }
 
 // Calls off the open plans that both are in. For all of one parent's plans, pass their id twice.
-pub fn call_off_between(edit db: State, one: Str, other: Str) {
+pub fn call_off_between(edit db: State, edit tx: Tx, one: Str, other: Str) {
   for id in db.plans.all_with_key(it => it.parent, one).keys() {
     invariant every key: Text {
       db.plans.row(key) == (old db).plans.row(key)
@@ -123,7 +132,7 @@ pub fn call_off_between(edit db: State, one: Str, other: Str) {
 
     plan = db.plans.get(id) else continue
     if plan.is_open() and plan.involves(one) and plan.involves(other) {
-      db.plans.put(id, Plan { ..plan, status: :called_off })
+      close(edit db, edit tx, id, plan)
     }
   }
 }

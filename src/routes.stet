@@ -6,6 +6,7 @@ import ./account_mail
 import ./calendars
 import ./connections
 import ./matches
+import ./notices
 import ./people
 import ./plans
 import ./profiles
@@ -34,6 +35,7 @@ pub fn add(edit router: backend.Router) {
   backend.add_sign_out(edit router, database)
   router.background(() => account_mail.send_codes(database))
   router.background(() => account_mail.send_links(database))
+  router.background(() => notices.send_all())
 }
 
 // Says who sent each request.

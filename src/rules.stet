@@ -3,12 +3,12 @@ import server/private_rows { Private }
 import server/saved_state { Tx }
 import ../share/shared_days { Availability }
 import ./roles { Role }
-import ./state { Plan, State }
+import ./state { Parent, Plan, State }
 
 pub fn profiles_are_own(before: State, after: State, tx: Tx) -> Bool {
   after.parents.all_changes(before.parents, (id, old_row, new_row) => {
     (some(was), some(now)) = (old_row, new_row) else return true
-    id == tx.user_id or now.profile == was.profile
+    id == tx.user_id or now == Parent { ..was, standing: now.standing }
   })
 }
 

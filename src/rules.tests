@@ -5,7 +5,7 @@ import server/saved_state
 import ../share/custody { day, repeating, Schedule }
 import ../share/shared_days { SharedDay }
 import ./recounts
-import ./state { Meeting, Parent, PlanStatus, Stance, Standing, Tie }
+import ./state { Meeting, PlanStatus, Stance, Standing, Tie }
 
 // Ann, Bo and Cy are members, Di is waiting, and Ed has been invited. Ann is connected with Bo,
 // has proposed a playdate to him, and has blocked Cy. All have their children on alternate days.

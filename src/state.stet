@@ -17,7 +17,7 @@ import ./rules
 // once they've chosen a password, so that nobody is shown to the group without having agreed to it.
 pub type Standing = waiting | invited | admitted | turned_away
 
-pub data Parent { profile: Profile, standing: Standing }
+pub data Parent { profile: Profile, standing: Standing, wants_mail: Bool = true }
 
 pub fn Parent.new(name: Name, standing: Standing) -> Parent {
   Parent { profile: Profile { name }, standing }

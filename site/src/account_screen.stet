@@ -4,14 +4,31 @@ import ../../src/connections { Blocked }
 import ./layout { Field, Shell }
 
 view AccountScreen() at "/account" in Shell {
+  live me = await Server.account.me()
   live blocked = await Server.connections.blocked()
 
   <title>"Account settings"</title>
   <main class="flow narrow">
     <h1>"Account settings"</h1>
+    <section><h2>"Email"</h2><MailSwitch is_saved_on={@me.wants_mail}/></section>
     <section><h2>"Password"</h2><PasswordForm/></section>
     <section><h2>"Blocked parents"</h2><BlockedList everyone={@blocked}/></section>
   </main>
+}
+
+view MailSwitch(is_saved_on: Bool) {
+  live is_on = Server.account.set_wants_mail.pending.last()?.args.wants_mail else is_saved_on
+
+  <label>
+    <input
+      type="checkbox"
+      role="switch"
+      checked={@is_on}
+      on.change={Server.account.set_wants_mail(checked)}
+    />
+    "Email me about invitations and plans"
+  </label>
+  <p class="muted">"These emails never include a name, a date or a place."</p>
 }
 
 view PasswordForm() {

@@ -1,0 +1,78 @@
+// Mail that tells someone to come and look. It never has a name or a date in it, since a former
+// partner may still be able to read their inbox.
+import error
+import json { Json }
+import smtp
+import time { Date }
+import server/backend { Tx }
+import server/jobs
+import server/mail
+import server/private_rows
+import ./account_mail
+import ./mail_settings { Mailer }
+import ./roles { Role }
+import ./state { database, Plan, State }
+
+pub table News | sentence: Str {
+  newcomer     | "Someone is waiting to join your group"
+  admitted     | "You've been admitted to the group"
+  invited      | "Someone would like to connect"
+  connected    | "You have a new connection"
+  proposed     | "Someone has proposed a plan"
+  answered     | "Your proposal has an answer"
+  called_off   | "One of your plans has been called off"
+}
+
+pub News is Json
+
+data Notice { to: Text, news: News }
+Notice is Json { is_saved = true }
+
+data Notices {}
+
+Notices is jobs.Queue {
+  name = "notices"
+  Value = Notice
+}
+
+// The mail is sent only if the change that calls this is saved.
+pub fn tell(edit tx: Tx, id: Str, news: News) {
+  Notices {}.add(edit tx, id, Notice { to: id, news })
+}
+
+pub fn tell_leaders(edit tx: Tx, news: News) {
+  leaders = tx.members.list().items.filter(member => member.role >= Role.leader.rank())
+  for leader in leaders { tell(edit tx, leader.id, news) }
+}
+
+// A parting closes old plans too, and nobody needs to hear about those.
+pub fn tell_of_call_off(edit tx: Tx, plan: Plan, today: Date) {
+  meeting = plan.meeting.read(private_rows.read_as(plan.host_id)) else return
+  if meeting.day.date < today { return }
+  if plan.host_id != tx.user_id { tell(edit tx, plan.host_id, :called_off) }
+  if plan.guest_id != tx.user_id { tell(edit tx, plan.guest_id, :called_off) }
+}
+
+// Runs until the server stops. `account_mail.send_links` logs what's wrong with the settings.
+pub fn send_all() {
+  (mailer, site_url) = account_mail.read_settings() catch _ { return }
+  Notices {}.run_calls(database, :one_peer, job => send(mailer, site_url, job))
+}
+
+fn send(mailer: Mailer, site_url: Href, job: jobs.Job<Notice>) {
+  Notice { to, news } = job.value
+  member = database.members().get(to) else return
+  if database.state().parents.get(to)?.wants_mail != true { return }
+  address =
+    smtp.Address.parse_international(member.name) else fail jobs.give_up(error.other("bad address"))
+  message = smtp.Mail {
+    sender: smtp.Mailbox { name: "", address: mailer.sender },
+    to: [smtp.Mailbox { name: "", address }],
+    subject: news.sentence,
+    text: "{news.sentence}.\n\nSign in to see more: {site_url}\n\n{how_to_stop}\n",
+  }
+
+  jobs.require_sent(mail.try_send_smtp(mailer.relay, job.idempotency_key, message))
+}
+
+const how_to_stop = "You can turn these emails off in your account settings."

@@ -1,0 +1,55 @@
+import calls { Seen }
+import test_tabs
+import server/scenarios { Checkpoint, checkpoint, move_clock, wait }
+import ../share/custody { day }
+import ./account { joined, signed_in }
+import ./connections
+import ./main { play }
+import ./people { person }
+import ./plans { friends, proposed }
+
+// The first line of each notice that they've been sent.
+pub fn notices_to(name: Str, since: Checkpoint) -> List<Text> {
+  wait(10s)
+  mails = since.outgoing_calls("MAIL {name}@example.com").filter(sent => sent.contains(how_to_stop))
+  mails.map(sent => Text(sent.body.lines()[0]))
+}
+
+test "leaders hear of a newcomer, who hears when they're admitted" with scenarios {
+  play(() => {
+    (since, _, admin) = (checkpoint(), joined("ann"), signed_in("admin"))
+    admin.send(Server.people.admit(Seen.of(person(admin, "ann"))))
+    expect notices_to("admin", since) == ["Someone is waiting to join your group."]
+    expect notices_to("ann", since) == ["You've been admitted to the group."]
+  })
+}
+
+test "each parent hears of the other's steps, but not of a past plan's end" with scenarios {
+  play(() => {
+    (since, (ann, bo)) = (checkpoint(), friends())
+    bo.send(Server.plans.accept(proposed(ann, bo)))
+    expect notices_to("ann", since)
+      == ["You have a new connection.", "Your proposal has an answer."]
+    expect notices_to("bo", since)
+      == ["Someone would like to connect.", "Someone has proposed a plan."]
+
+    bo.send(Server.plans.accept(proposed(ann, bo, day(3, 13))))
+    wait(10s)
+    move_clock(7 * 24h)
+    later = checkpoint()
+    ann.send(Server.connections.disconnect(bo.id))
+    expect notices_to("bo", later) == ["One of your plans has been called off."]
+    expect notices_to("ann", later).is_empty() and since.places_reached("The park").is_empty()
+  })
+}
+
+test "a parent turns the emails off" with scenarios, test_tabs {
+  play(() => {
+    (ann, bo) = friends()
+    bo.open_tab("/account").click("Email me about invitations and plans")
+    wait(10s)
+    since = checkpoint()
+    _ = proposed(ann, bo)
+    expect notices_to("bo", since).is_empty()
+  })
+}
