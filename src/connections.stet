@@ -106,3 +106,17 @@ pub fn part_from_everyone(edit db: State, edit tx: Tx, id: Str) {
 
   plans.call_off_between(edit db, edit tx, id, id)
 }
+
+// For someone whose account is being deleted.
+pub fn forget(edit db: State, edit tx: Tx, id: Str) {
+  for pair in db.ties.all().keys() {
+    invariant every key: (Text, Text) {
+      db.ties.row(key) == (old db).ties.row(key)
+        or (db.ties.row(key) is none and (key.0 == id or key.1 == id))
+    }
+
+    if pair.0 == id or pair.1 == id { db.ties.remove(pair) }
+  }
+
+  plans.call_off_between(edit db, edit tx, id, id)
+}

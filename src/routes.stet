@@ -5,6 +5,7 @@ import ./account
 import ./account_mail
 import ./calendars
 import ./connections
+import ./leaving
 import ./matches
 import ./notices
 import ./people
@@ -26,6 +27,7 @@ pub fn add(edit router: backend.Router) {
   account.add_routes(edit router)
   calendars.add_routes(edit router)
   connections.add_routes(edit router)
+  leaving.add_routes(edit router)
   matches.add_routes(edit router)
   people.add_routes(edit router)
   plans.add_routes(edit router)

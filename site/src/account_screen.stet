@@ -1,11 +1,14 @@
 // A user's own account.
+import widgets/dialog
 import ../../src/account
 import ../../src/connections { Blocked }
+import ../../src/leaving
 import ./layout { Field, Shell }
 
 view AccountScreen() at "/account" in Shell {
   live me = await Server.account.me()
   live blocked = await Server.connections.blocked()
+  var is_leaving = false
 
   <title>"Account settings"</title>
   <main class="flow narrow">
@@ -13,6 +16,11 @@ view AccountScreen() at "/account" in Shell {
     <section><h2>"Email"</h2><MailSwitch is_saved_on={@me.wants_mail}/></section>
     <section><h2>"Password"</h2><PasswordForm/></section>
     <section><h2>"Blocked parents"</h2><BlockedList everyone={@blocked}/></section>
+    <section>
+      <h2>"Leaving"</h2>
+      <div><button on.click={@is_leaving = true}>"Delete my account…"</button></div>
+    </section>
+    if @is_leaving { <LeavingDialog on.close={@is_leaving = false}/> }
   </main>
 }
 
@@ -83,4 +91,31 @@ view BlockedList(everyone: [Blocked]) {
       </li>
     }
   </ul>
+}
+
+view LeavingDialog(on.close) {
+  <dialog.Dialog aria-label="Delete your account?" on.close={on.close()}>
+    <form
+      on.submit={
+        await Server.leaving.delete_account(form)
+        Server.sign_out("/")
+      }
+    >
+      <h2>"Delete your account?"</h2>
+      <p>
+        "Your profile, calendar and connections will be deleted, and your plans called off. This can't be undone."
+      </p>
+      <Field
+        label="Your password"
+        name="password"
+        type="password"
+        required
+        autocomplete="current-password"
+      />
+      <footer>
+        <button type="button" on.click={on.close()}>"Cancel"</button>
+        <button class="danger">"Delete my account"</button>
+      </footer>
+    </form>
+  </dialog.Dialog>
 }

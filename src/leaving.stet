@@ -1,0 +1,32 @@
+// Deleting one's own account.
+import calls
+import server/backend { After, Password, Request, Tx, User }
+import server/members
+import ./connections
+import ./roles { Role }
+import ./state { database, State }
+
+export mutation delete_account(
+  request: Request,
+  user: User,
+  password: Password,
+) -> After<Departure, ()> {
+  backend.confirm_password(request, user, password, database)
+  After(Departure {})
+}
+
+data Departure {}
+
+Departure is backend.Change {
+  // Plans stay, called off, so that the other parent can see not to turn up.
+  fn save(self, user: User, edit db: State, edit tx: Tx) {
+    if tx.role >= Role.admin.rank() {
+      fail calls.forbidden("The group needs an admin. Ask another admin to change your role first.")
+    }
+
+    connections.forget(edit db, edit tx, user.id)
+    db.calendars.remove(user.id)
+    db.parents.remove(user.id)
+    members.remove_account(edit tx, user.id, members.as_self(), database)
+  }
+}

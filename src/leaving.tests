@@ -1,0 +1,37 @@
+import test_tabs
+import server/scenarios { stored_rows }
+import ./account { signed_in }
+import ./cast { parent }
+import ./main { play }
+import ./plans { friends, proposed }
+
+test "a parent deletes their account, and their friend sees the plan called off"
+    with scenarios, test_tabs {
+  play(() => {
+    ((ann, bo), cy) = (friends(), parent("cy", "K"))
+    bo.send(Server.plans.accept(proposed(ann, bo)))
+    cy.send(Server.connections.block(ann.id))
+    cy.send(Server.connections.block(bo.id))
+
+    tab = ann.open_tab("/account")
+    tab.click("Delete my account…")
+    tab.type("Your password", "a-wrong-one")
+    tab.click("Delete my account")
+    expect stored_rows("calendars").size == 3
+    tab.type("Your password", "a-password")
+    tab.click("Delete my account")
+    expect tab.is_visible("Sign in") and not tab.is_visible("Your session has ended.")
+    expect stored_rows("calendars").size == 2 and stored_rows("ties").size == 1
+
+    left_behind = bo.open_tab("/plans")
+    expect left_behind.is_visible("Playdate with a former member")
+      and left_behind.is_visible("Called off")
+  })
+}
+
+test "an admin can't delete their own account" with scenarios {
+  play(() => {
+    expect signed_in("admin").send(Server.leaving.delete_account("a-password")) fails e
+      and e.message.starts_with("The group needs an admin.")
+  })
+}
