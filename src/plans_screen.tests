@@ -35,6 +35,8 @@ test "one parent proposes a date, and the other accepts it and then calls it off
       and bo.has_text(css(".facts"), "2:30")
     bo.click("Accept Sat, Mar 13 with ann")
     expect becomes_true(5s, () => ann.is_visible("It's on"))
+    bo.click("Add Sat, Mar 13 with ann to my calendar")
+    expect bo.downloads()[0].text().contains("LOCATION:The zoo\r\nDTSTART:20270313T143000")
 
     bo.click("Call off Sat, Mar 13 with ann")
     bo.click("Call it off")

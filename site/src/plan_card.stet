@@ -1,8 +1,10 @@
 // One plan, with what the user can do about it.
+import browser
 import icons { Icon }
 import locale
 import widgets/dialog
 import ../../src/plans { ShownPlan }
+import ./calendar_file
 import ./words { short_date }
 
 pub fn needs_my_answer(plan: ShownPlan) -> Bool {
@@ -103,11 +105,29 @@ view PlanButtons(plan: ShownPlan) {
 
   match plan.status {
     :proposed => <span class="badge">"Proposed"</span>
-    :accepted => <span class="badge success">"It's on"</span>
+    :accepted => {
+      <span class="badge success">"It's on"</span>
+      <button aria-label="Add {@which} to my calendar" on.click={download(plan)}>
+        <Icon name={icons.calendar_plus}/>"Add to calendar"
+      </button>
+    }
     :declined => <span class="badge">"Declined"</span>
     :called_off => <span class="badge danger">"Called off"</span>
   }
   if is_open(plan) {
     <button class="ghost" aria-label="Call off {@which}" on.click={call_off()}>"Call off"</button>
   }
+}
+
+fn download(plan: ShownPlan) {
+  (meeting, date) = (plan.meeting, plan.meeting.day.date)
+  event = calendar_file.Event {
+    id: plan.id,
+    title: plan_title(plan),
+    place: meeting.place,
+    date,
+    start: meeting.time,
+  }
+
+  Files.download(File([calendar_file.write(event, Clock.now())], "plan-{date}.ics"))
 }
