@@ -77,6 +77,11 @@ test "both are warned if a swap takes away a plan's day" with scenarios, test_ta
     _ = (proposed(ann, bo, day(3, 13)), proposed(ann, bo, day(3, 20)))
     ann.add_exception(away(day(3, 6), day(3, 13)))
 
+    expect ann.open_tab("/calendar").texts(css(".alert")) == [
+      "Sat, Mar 6 is no longer a shared day: Playdate with bo",
+      "Sat, Mar 13 is no longer a shared day: Playdate with bo",
+    ]
+
     tab = bo.open_tab("/plans")
     expect tab.count(css(".alert")) == 2 and ann.open_tab("/plans").count(css(".alert")) == 2
     expect not tab.is_visible("Accept Sat, Mar 13 with ann")

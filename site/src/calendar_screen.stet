@@ -5,13 +5,17 @@ import time { Date }
 import ../../share/custody { Custody, Exception, Schedule }
 import ../../share/shared_days { window }
 import ../../src/calendars
+import ../../src/plans
 import ./exceptions { ExceptionDialog, ExceptionList, ExceptionToEdit }
 import ./layout { Shell }
 import ./months { Months }
 import ./own_days { CustodyLegend, OwnDay }
+import ./plan_card { is_open, plan_title }
+import ./words { short_date }
 
 view CalendarScreen() at "/calendar" in Shell {
   live calendar = await Server.calendars.mine()
+  live upcoming = await Server.plans.upcoming()
 
   <title>"Your calendar"</title>
   <main class="flow">
@@ -24,6 +28,14 @@ view CalendarScreen() at "/calendar" in Shell {
         <a class="button" href="/calendar/pattern"><Icon name={icons.repeat}/>"Change pattern"</a>
       }
     </header>
+    for plan in @upcoming if is_open(plan) and not plan.still_suits {
+      <p class="alert warning">
+        <span>
+          "{short_date(plan.meeting.day.date)} is no longer a shared day: "
+          <a href="/plans">{plan_title(plan)}</a>
+        </span>
+      </p>
+    }
     if @calendar.schedule is some(schedule) {
       <Totals schedule={schedule} today={@calendar.today}/>
       <TwelveWeeks schedule={schedule} today={@calendar.today}/>
