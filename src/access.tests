@@ -1,10 +1,13 @@
 import calls { Seen }
 import server/access_test { Customer }
-import server/scenarios { anonymous }
-import server/two_worlds
+import server/scenarios { TestClient }
+import ../share/custody { away, day, Exception }
 import ./account { joined, signed_in }
+import ./calendars
+import ./cast { connect, parent }
 import ./main { play }
 import ./people { invited, person }
+import ./plans { proposed }
 
 // This fails if a user can see or change what's another's, or use what's only for staff. It finds
 // each export by itself, so keep it when you replace the example. If the app is meant to share
@@ -14,23 +17,10 @@ test "each route keeps users apart" with scenarios {
   access_test.run(play, set_up_users, [
     :shared("/_calls/account/join"),
     :shared("/_calls/reset/*"),
+    // Any member may see and invite any other. secrets.tests covers what these must not give away.
+    :shared("/_calls/matches/*"),
+    :shared("/_calls/connections/*"),
   ])
-}
-
-// The test above lets a `:shared` route send anything. This one plays a scene twice, changing only
-// a secret, and fails if any route then sends an outsider something different. Copy it for each
-// thing that your app hides, such as a private title or a bid.
-test "only leaders can tell what a member's email address is" with scenarios {
-  set_time_limit(5m)
-  two_worlds.run(play, worlds => {
-    (admin, (bo, _)) = (signed_in("admin"), invited("bo"))
-    _ = worlds.secretly_either(
-      owner: admin,
-      outsiders: [bo, anonymous()],
-      () => admin.post_call(Server.people.invite("Ann", "ann@example.com")),
-      () => admin.post_call(Server.people.invite("Ann", "amy@example.com")),
-    )
-  })
 }
 
 // List what a lower role may use after `except`, so that a route that's added later is refused too.
@@ -42,11 +32,11 @@ const only_for_admins = """
 // This is called for each of two users, on one server. If the test can't make an export work, it
 // prints a line to add here, and a release waits for that.
 fn set_up_users(name: Str) -> Customer {
-  (user, signed_out, admin) = (joined(name), joined("old-{name}"), signed_in("admin"))
+  (signed_out, admin) = (joined("old-{name}"), signed_in("admin"))
   expect signed_out.post("/_calls/sign_out", "").status() == 204
   ((clerk, _), (leaver, _)) = (invited("clerk-{name}", :leader), invited("left-{name}", :leader))
   Customer {
-    people: [user],
+    people: busy_friends(name),
     staff: [copy admin, copy clerk],  // They may see every user's data.
     staff_only: ["/_calls/people/*", "/_calls/time_zone/*"],
     refused: [(signed_out, "/_calls/account/me"), (clerk, only_for_admins)],
@@ -54,4 +44,18 @@ fn set_up_users(name: Str) -> Customer {
       (leaver, admin.new_call(Server.people.turn_away(Seen.of(person(admin, "left-{name}"))))),
     ],
   }
+}
+
+// Two connected parents, who have used every part of the app between them.
+fn busy_friends(name: Str) -> List<TestClient> {
+  (user, friend) = (parent(name, "K"), parent("friend-{name}", "K"))
+  connect(user, friend)
+  trip = Exception { ..away(day(4, 1), day(4, 2)), label: "Trip for {name}" }
+  user.add_exception(trip)
+  user.send(Server.calendars.remove_exception(trip))
+  user.add_exception(trip)
+  user.send(Server.plans.accept(proposed(friend, user, day(3, 6))))
+  user.send(Server.plans.decline(proposed(friend, user, day(3, 7))))
+  _ = (proposed(friend, user, day(3, 8)), proposed(user, friend, day(3, 9)))
+  [user.client, friend.client]
 }

@@ -1,0 +1,99 @@
+// Each of these plays a scene twice, changing only a secret, and fails if any route then sends an
+// outsider something different.
+import calls { Seen }
+import server/scenarios { anonymous }
+import server/two_worlds
+import ../share/custody { away, day, repeating }
+import ./account { signed_in }
+import ./calendars
+import ./cast { connect, member, parent, TestParent }
+import ./connections
+import ./main { play }
+import ./people
+import ./plans { friends, playdate, proposed }
+
+// A member who tries everything with a friend of their own, so that the test knows how to call
+// each route.
+fn nosy_member() -> TestParent {
+  (mal, pal, trip) = (parent("mal", "K"), parent("pal", "K"), away(day(9, 1), day(9, 2)))
+  mal.send(Server.connections.invite(pal.id, ""))
+  mal.send(Server.connections.withdraw(pal.id))
+  pal.send(Server.connections.invite(mal.id, ""))
+  mal.send(Server.connections.decline(pal.id))
+  connect(mal, pal)
+  mal.add_exception(trip)
+  mal.send(Server.calendars.remove_exception(trip))
+  _ = proposed(mal, pal)
+  mal
+}
+
+// Both of Ann's patterns share 24 days with Mal's, but no date is in both. If Mal changes his own
+// calendar he gets a new count, as he's meant to, and recounts.tests covers the limit on those.
+test "without my agreement, not even an admin who has invited me learns a date" with scenarios {
+  set_time_limit(5m)
+  two_worlds.run(
+    play,
+    worlds => {
+      (ann, mal) = (member("ann"), nosy_member())
+      signed_in("admin").send(Server.people.set_role(mal.id, :admin))
+      mal.send(Server.connections.invite(ann.id, ""))
+      _ = worlds.secretly_either(
+        owner: ann.client,
+        outsiders: [mal.client, anonymous()],
+        () => ann.client.post_call(
+          Server.calendars.set_pattern(Seen.of(none), repeating("-----KK"))
+        ),
+        () => ann.client.post_call(
+          Server.calendars.set_pattern(Seen.of(none), repeating("KK-----"))
+        ),
+      )
+      _ = mal.client.post_call(playdate(ann, day(3, 6)))
+    },
+    except: ["POST /_calls/calendars/set_pattern", "POST /_calls/calendars/save_exception"],
+  )
+}
+
+test "a connected parent can't tell a pattern from an exception, or read its name" with scenarios {
+  set_time_limit(5m)
+  two_worlds.run(play, worlds => {
+    (ann, mal) = (parent("ann", "-----KK"), nosy_member())
+    connect(ann, mal)
+    (court, rest) = (
+      custody.Exception { ..away(day(3, 2), day(3, 2)), label: "Court" },
+      away(day(3, 9), day(3, 10)),
+    )
+    _ = worlds.secretly_either(
+      owner: ann.client,
+      outsiders: [mal.client],
+      () => ann.client.post_call(Server.calendars.save_exception(none, court)),
+      () => ann.client.post_call(Server.calendars.save_exception(none, rest)),
+    )
+  })
+}
+
+test "nobody else learns when or where two parents will meet" with scenarios {
+  set_time_limit(5m)
+  two_worlds.run(play, worlds => {
+    ((ann, bo), mal) = (friends(), nosy_member())
+    connect(ann, mal)
+    _ = worlds.secretly_either(
+      owner: ann.client,
+      outsiders: [mal.client, signed_in("admin")],
+      () => ann.client.post_call(playdate(bo, day(3, 6), place: "The zoo")),
+      () => ann.client.post_call(playdate(bo, day(3, 13), place: "The beach")),
+    )
+  })
+}
+
+test "only leaders can tell what a member's email address is" with scenarios {
+  set_time_limit(5m)
+  two_worlds.run(play, worlds => {
+    (admin, mal) = (signed_in("admin"), nosy_member())
+    _ = worlds.secretly_either(
+      owner: admin,
+      outsiders: [mal.client, anonymous()],
+      () => admin.post_call(Server.people.invite("Ann", "ann@example.com")),
+      () => admin.post_call(Server.people.invite("Ann", "amy@example.com")),
+    )
+  })
+}
