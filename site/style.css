@@ -74,6 +74,7 @@ button.day:enabled:hover { box-shadow: 0 0 0 2px currentColor }
 .legend .day { width: 1.1rem }
 
 .sign-in { width: 100%; max-width: 24rem; margin-inline: auto }
+.sign-in button { width: 100% }
 .signed-out { visibility: hidden }
 .sign-in-again { width: 26rem; border: 0; background: none; box-shadow: none }
 .sign-in-again[open] { display: grid; gap: 1rem }

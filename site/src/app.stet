@@ -2,7 +2,7 @@
 // import that file here.
 import calls { CallError }
 import site
-import ./layout { VisitorFrame }
+import ./layout { Brand, Layout }
 import ./account_screen
 import ./calendar_screen
 import ./group_screen
@@ -12,19 +12,22 @@ import ./pattern_screen
 import ./plans_screen
 import ./profile_screen
 import ./reset_screens
-import ./sign_in { SignInForm }
+import ./welcome { Welcome }
 
 // The page's settings, which an ordinary app leaves as they are.
 const config = site.Config {}
 
 // This takes a screen's place if there's no such address, or if a query that the screen awaits is
 // refused.
-view ErrorPage(error: CallError) at else in VisitorFrame {
+view ErrorPage(error: CallError) at else in Layout {
   // If a session has just ended, the layout is already offering a sign-in.
   if error.kind is :signed_out and not Server.session_ended {
-    <SignInForm/>
+    <Welcome/>
   } else {
-    <h1>{error.message}</h1>
-    <a href="/">"Go to the first page"</a>
+    <main class="flow narrow">
+      <Brand/>
+      <h1>{error.message}</h1>
+      <p><a class="button" href="/">"Back to your matches"</a></p>
+    </main>
   }
 }

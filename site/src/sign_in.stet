@@ -9,7 +9,9 @@ pub view SignInForm() {
   var is_joining = false
 
   <div class="card stack sign-in">
-    <h1>"Welcome"</h1>
+    <h2>
+      if @is_joining { "Ask to join the group" } else { "Welcome" }
+    </h2>
     if @is_joining {
       <JoinForm/>
     } else {
