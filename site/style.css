@@ -5,6 +5,7 @@
 :root {
   --radius: .75rem;
   --font-size: 15px;
+  --spacing: 4.5px;
   --font-heading: "Iowan Old Style", "Palatino Linotype", Charter, Georgia, serif;
   --sun: #f5b342;
   --sea: #4aa8a8;
@@ -33,8 +34,13 @@ main.flow section { border-top: 1px solid var(--border) }
 @media (width < 48rem) {
   .unanswered { position: absolute; top: .15rem; inset-inline-start: calc(50% + .4rem) }
 }
+@media (width < 64rem) {
+  .account-menu .wide-only { display: none }
+}
 .account-menu .wide-only { max-width: 10rem; overflow: hidden; text-overflow: ellipsis; white-space: nowrap }
 
+main.narrow form.card { max-width: none }
+.zone-form { max-width: 24rem }
 .pair { display: grid; grid-template-columns: repeat(auto-fit, minmax(9.5rem, 1fr)); gap: 1rem }
 
 /* A list of cards, each with a picture, some text and then its buttons. */
@@ -46,8 +52,10 @@ main.flow section { border-top: 1px solid var(--border) }
 .entry-text > * { margin: 0 }
 .entry h3 { font-size: 1.2rem }
 .entry h3 a { color: inherit; text-decoration-color: var(--border) }
-.entry-buttons { min-width: 11rem; justify-content: end; margin-inline-start: auto }
+.entry-buttons { min-width: min(11rem, 25vw); justify-content: end; margin-inline-start: auto }
 .invitation { border-radius: 1.25rem; background: color-mix(in oklab, var(--primary) 14%, var(--card)) }
+.invitation button:not(.primary) { background: var(--card) }
+.empty > .row { margin-top: 1rem }
 .quote { padding-inline-start: .7rem; border-inline-start: 3px solid var(--border); white-space: pre-line }
 .loading-list { height: 7rem }
 .facts { display: flex; flex-wrap: wrap; gap: .15rem 1rem; padding: 0; list-style: none; font-size: .875rem; color: var(--muted-foreground) }
@@ -66,6 +74,7 @@ main.flow section { border-top: 1px solid var(--border) }
 .day:is(.with_children, .playdate) { border-radius: 50%; font-weight: 700 }
 .day.exception { border: 2px dashed currentColor }
 .exceptions .day { flex: none; width: 1.75rem }
+.day.planned { border: 3px solid var(--primary-text) }
 .day.outside { opacity: .35 }
 .day:disabled { cursor: default }
 button.day:enabled:hover { box-shadow: 0 0 0 2px currentColor }

@@ -105,7 +105,7 @@ pub view PartingMenu(other: Match) {
     }
   }
 
-  <menus.Menu aria-label="More" class="ghost icon">
+  <menus.Menu aria-label="More" class="icon end">
     view label() { <Icon name={icons.ellipsis}/> }
     if other.relation is :connected {
       <menus.MenuItem on.click={disconnect()}>"Disconnect…"</menus.MenuItem>

@@ -91,7 +91,9 @@ view Invitations(inviters: [Match]) {
     <div class="entry invitation">
       <Icon name={icons.mail}/>
       <div class="entry-text">
-        <strong>"{other.profile.name} would like to connect"</strong>
+        <strong>
+          <a href="/parents/{other.id}">"{other.profile.name} would like to connect"</a>
+        </strong>
         if not other.greeting.is_blank() { <p>"“{other.greeting}”"</p> }
       </div>
       <div class="row"><ConnectButtons other={other}/></div>
@@ -99,23 +101,31 @@ view Invitations(inviters: [Match]) {
   }
 }
 
-fn shares_a_day(other: Match) -> Bool { (other.shared_days else 0) > 0 }
-
 view Ranking(others: [Match]) {
-  live matched = others.filter(shares_a_day)
-  live unmatched = others.filter(other => not shares_a_day(other))
+  live matched = others.filter(other => other.shared_days is some(count) and count > 0)
+  live unmatched = others.filter(other => other.shared_days == 0)
+  live uncompared = others.filter(other => other.shared_days is none)
 
-  <ol class="cards ranking">
-    for other in @matched { <MatchCard other={other}/> }
-  </ol>
+  if not @matched.is_empty() { <MatchCards class="cards ranking" others={@matched}/> }
   if not @unmatched.is_empty() {
     <section>
       <h2>"No shared days for now"</h2>
-      <ul class="cards unmatched">
-        for other in @unmatched { <MatchCard other={other}/> }
-      </ul>
+      <MatchCards class="cards unmatched" others={@unmatched}/>
     </section>
   }
+  if not @uncompared.is_empty() {
+    <section>
+      <h2>"Not compared yet"</h2>
+      <p class="muted">"You'll get a count once you've both set a pattern."</p>
+      <MatchCards class="cards uncompared" others={@uncompared}/>
+    </section>
+  }
+}
+
+view MatchCards(others: [Match], ...ol) {
+  <ol ...>
+    for other in others { <MatchCard other={other}/> }
+  </ol>
 }
 
 view MatchCard(other: Match) {

@@ -12,7 +12,7 @@ pub view ProfileFacts(profile: Profile) {
   <ul class="facts">
     if not profile.area.is_blank() { <li><Icon name={icons.map_pin}/>{profile.area}</li> }
     if not profile.children.is_blank() {
-      <li><Icon name={icons.baby}/>"Children: {profile.children}"</li>
+      <li><Icon name={icons.baby}/>"Children's ages: {profile.children}"</li>
     }
     <li><Icon name={icons.search}/>{wish(profile.seeking)}</li>
   </ul>

@@ -1,4 +1,4 @@
-.choices { display: grid; grid-template-columns: repeat(auto-fit, minmax(9.5rem, 1fr)); gap: .75rem; width: 100% }
+.choices { display: grid; grid-template-columns: repeat(auto-fit, minmax(12rem, 1fr)); gap: .75rem; width: 100% }
 .choice {
   position: relative; display: flex; flex-direction: column; align-items: start; gap: .25rem; padding: .9rem;
   border: 1px solid var(--border); border-radius: var(--radius); cursor: pointer;

@@ -90,7 +90,7 @@ view ProposalDialog(other: Match, day: SharedDay, clashes: [ShownPlan], on.close
       for plan in clashes {
         <p class="alert warning">"Already on that day: {plan_title(plan)}"</p>
       }
-      <Field label="Where" name="place" placeholder="Somewhere public is best for a first meeting"/>
+      <Field label="Where" name="place" placeholder="Somewhere public is best at first"/>
       <Field label="Time, if you have one in mind" name="time" type="time"/>
       <div><label>"Message" <textarea name="note" rows="2"></textarea></label></div>
       <footer>

@@ -1,5 +1,5 @@
-.count { display: flex; align-items: center; gap: .6rem }
-.count small { width: 5.2rem; color: var(--muted-foreground); line-height: 1.2 }
+.count { display: flex; align-items: center; gap: .5rem }
+.count small { width: 3.25rem; color: var(--muted-foreground); line-height: 1.2 }
 .ring { display: grid; place-items: center; width: 3.75rem }
 .ring > * { grid-area: 1 / 1 }
 .ring strong { font: 700 1.45rem var(--font-heading) }

@@ -20,11 +20,7 @@ pub view SharedCount(days: Size?) {
       </strong>
     </div>
     <small>
-      match days {
-        some(1) => "shared day"
-        some(_) => "shared days"
-        none => "needs both calendars"
-      }
+      if days == 1 { "shared day" } else { "shared days" }
     </small>
   </div>
 }

@@ -12,7 +12,7 @@ pub view TimeZoneForm(current: Text?) {
   live found = Server.time_zone.search(@words)
 
   <form
-    class="row"
+    class="row zone-form"
     edits={edit @draft}
     key={1}
     on.submit={
