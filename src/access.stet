@@ -25,6 +25,12 @@ pub fn any_row(db: State, _leader: Staff, id: Str) -> Parent {
   db.parents.get(id) else fail calls.not_found(account_is_gone)
 }
 
+// Only a leader is told how many are waiting to join.
+pub fn newcomer_count(db: State, user: User) -> Int {
+  if user.role < Role.leader.rank() { return 0 }
+  db.parents.all().values().count(parent => parent.standing is :waiting)
+}
+
 pub fn may_change(leader: Staff, member: members.Member) -> Bool {
   member.role < leader.role or (leader.role >= Role.admin.rank() and member.id != leader.id)
 }

@@ -18,6 +18,7 @@ pub data Me {
   has_profile: Bool,
   has_calendar: Bool,
   wants_mail: Bool,
+  newcomers: Int,
 }
 
 export query me(user: User, db: State) -> Me {
@@ -30,6 +31,7 @@ export query me(user: User, db: State) -> Me {
     has_profile: parent.profile != Profile { name: parent.profile.name },
     has_calendar: access.own_calendar(db, user) is not none,
     wants_mail: parent.wants_mail,
+    newcomers: access.newcomer_count(db, user),
   }
 }
 

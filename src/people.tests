@@ -2,6 +2,7 @@ import test_tabs { css }
 import server/scenarios { TestClient, anonymous, becomes_true, checkpoint }
 import ./account { joined, mailed_code, signed_in }
 import ./main { play }
+import ./matches
 import ./reset
 
 // Returns someone whom the admin has invited, and their account's id.
@@ -76,6 +77,19 @@ test "an admin can remove another, even the first, but not themselves" with scen
   })
 }
 
+test "someone who is invited stays unseen, and a withdrawn link doesn't work" with scenarios {
+  play(() => {
+    (admin, since) = (signed_in("admin"), checkpoint())
+    admin.send(Server.people.invite("ann", "ann@example.com"))
+    code = mailed_code("ann", since)
+    expect admin.send(Server.matches.ranked()).is_empty()
+    expect admin.send(Server.people.admit(Seen.of(person(admin, "ann")))) fails e
+      and e.kind is :invalid
+    admin.send(Server.people.withdraw(person(admin, "ann").id))
+    expect anonymous().send(Server.reset.set_password(code, "a-password")) fails _
+  })
+}
+
 // ## Through the page
 
 test "a leader admits one newcomer, and turns another away" with scenarios, test_tabs {
@@ -83,6 +97,7 @@ test "a leader admits one newcomer, and turns another away" with scenarios, test
     (ann, bo, tab) = (joined("ann"), joined("bo"), signed_in("admin").open_tab("/group"))
     expect tab.texts(css(".newcomer h3")).sorted() == ["ann", "bo"]
     tab.click("Admit ann")
+    expect tab.texts(css(".unanswered")) == ["1"] and ann.send(Server.account.me()).newcomers == 0
     tab.click("Turn bo away")
     tab.click("Turn away")
     expect tab.is_visible("Nobody is waiting to join.")

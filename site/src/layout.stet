@@ -59,7 +59,7 @@ pub view Shell(children: view()) in Layout {
           <Icon name={icons.smile}/>"Profile"
         </NavLink>
         if @me.is_leader {
-          <NavLink href="/group" is_current={is_at("group")}>
+          <NavLink href="/group" is_current={is_at("group")} unanswered={@me.newcomers}>
             <Icon name={icons.users}/>"Group"
           </NavLink>
         }
