@@ -23,7 +23,7 @@ main.flow section { border-top: 1px solid var(--border) }
   display: flex; align-items: center; gap: .55rem;
   font: 700 1.2rem var(--font-heading); color: var(--foreground); text-decoration: none;
 }
-.logo { display: flex }
+.logo { display: flex; font-size: 1.2rem }
 .logo::before, .logo::after { content: ""; width: 1.1em; height: 1.1em; border-radius: 50%; background: var(--sun) }
 .logo::after { margin-inline-start: -.45em; background: var(--sea); opacity: .8 }
 .shell nav a { position: relative }
@@ -37,10 +37,14 @@ main.flow section { border-top: 1px solid var(--border) }
 @media (width < 64rem) {
   .account-menu .wide-only { display: none }
 }
+@media (48rem <= width < 64rem) {
+  .shell .brand { gap: 0; font-size: 0 }
+}
 .account-menu .wide-only { max-width: 10rem; overflow: hidden; text-overflow: ellipsis; white-space: nowrap }
 
 main.narrow form.card { max-width: none }
-.zone-form { max-width: 24rem }
+.zone-form { max-width: 26rem }
+.zone-form input { width: 100% }
 .pair { display: grid; grid-template-columns: repeat(auto-fit, minmax(9.5rem, 1fr)); gap: 1rem }
 
 /* A list of cards, each with a picture, some text and then its buttons. */
