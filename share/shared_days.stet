@@ -58,6 +58,16 @@ pub fn between(one: Availability, other: Availability, today: Date) -> List<Shar
 
   claim result.size == window(today).count(date => outing_on(date, one, other) is not none)
 
+  // Nobody is offered a playdate while an exception has their children away, or a night out while
+  // one has them home.
+  claim every shared in result {
+    every exception in one.schedule.exceptions + other.schedule.exceptions {
+      if exception.first <= shared.date <= exception.last {
+        (shared.outing is :playdate) == (exception.custody is :with_children)
+      }
+    }
+  }
+
   var days = List<SharedDay>()
   for date in window(today) {
     if outing_on(date, one, other) is some(outing) { days.push(SharedDay { date, outing }) }

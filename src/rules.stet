@@ -75,7 +75,7 @@ pub fn plans_are_decided_by_their_parents(before: State, after: State, tx: Tx) -
 pub fn plans_need_a_connection(before: State, after: State) -> Bool {
   after.plans.all_changes(before.plans, (_, _, new_row) => {
     plan = new_row else return true
-    not plan.is_open() or after.are_connected(plan.host_id, plan.guest_id)
+    plan.status is :declined | :called_off or after.are_connected(plan.host_id, plan.guest_id)
   })
 }
 
@@ -83,7 +83,7 @@ pub fn plans_need_a_connection(before: State, after: State) -> Bool {
 pub fn plans_are_on_shared_days(before: State, after: State, now: Moment) -> Bool {
   after.plans.all_changes(before.plans, (_, _, new_row) => {
     plan = new_row else return true
-    not plan.is_open() or is_on_a_shared_day(after, plan, now)
+    plan.status is :declined | :called_off or is_on_a_shared_day(after, plan, now)
   })
 }
 

@@ -65,7 +65,12 @@ pub type State {
 
 pub State is store.Tables
 
-pub fn State.is_member(self, id: Str) -> Bool { @parents.get(id)?.standing is some(:admitted) }
+pub fn State.is_member(self, id: Str) -> Bool {
+  // The rules and the mutations both call this, so only this claim would notice a mistake in it.
+  claim result == (@parents.row(id) is some(parent) and parent.standing == :admitted)
+
+  @parents.get(id)?.standing is some(:admitted)
+}
 
 pub fn State.stance(self, from: Str, to: Str) -> Stance? { @ties.get((from, to))?.stance }
 
