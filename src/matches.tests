@@ -1,8 +1,8 @@
 import test_tabs { BrowserTab, css }
 import server/scenarios { anonymous, becomes_true, move_clock }
-import ../share/custody { away, day, home }
+import ../share/custody { away, day }
 import ./account { joined, signed_in }
-import ./cast { member, parent, refusal }
+import ./cast { parent }
 import ./main { play }
 
 // Each row's name and count, as in "bo 12".

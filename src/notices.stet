@@ -11,7 +11,7 @@ import server/private_rows
 import ./account_mail
 import ./mail_settings { Mailer }
 import ./roles { Role }
-import ./state { database, Plan, State }
+import ./state { database, Plan }
 
 pub table News | sentence: Str {
   newcomer     | "Someone is waiting to join your group"

@@ -1,6 +1,6 @@
 // The next twelve weeks, drawn as the months of a wall calendar.
 import locale
-import time { Date, YearMonth }
+import time { Date }
 import ../../share/shared_days { days_after, window_days }
 
 // `cell` draws each day that's within the twelve weeks.
