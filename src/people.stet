@@ -52,7 +52,10 @@ fn shown(db: State, staff: Staff, member: members.Member) -> Person {
 }
 
 export query list(staff: Staff) -> List<Person> {
-  database.members().list().items.map(member => shown(database.state(), staff, member))
+  (accounts, db) = (database.members().list().items, database.state())
+
+  // An account may be deleted between those two reads.
+  accounts.filter(member => db.parents.has(member.id)).map(member => shown(db, staff, member))
 }
 
 // Two leaders may be looking at the same newcomer, so a decision holds only for what was seen.
