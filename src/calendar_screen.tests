@@ -1,6 +1,7 @@
 // Scenes of a parent's own calendar, through the page.
 import test_tabs { BrowserTab, css }
 import server/scenarios
+import ../share/custody { away, day }
 import ./cast { member, parent }
 import ./main { play }
 
@@ -88,5 +89,17 @@ test "an exception is added once, even if the reply is lost" with scenarios, tes
     tab.click("Save exception")
     scenarios.wait(45s)
     expect march_days(tab, "with_children") == "1" and not tab.is_visible("Save exception")
+  })
+}
+
+test "a holiday is listed until its last day is over" with scenarios, test_tabs {
+  play(() => {
+    ann = parent("ann", "K")
+    ann.add_exception(away(day(3, 1), day(3, 1)))
+    ann.add_exception(away(day(3, 2), day(3, 3)))
+    scenarios.move_clock(48h)
+    tab = ann.open_tab("/calendar")
+    expect tab.texts(css(".exceptions small")) == ["Child-free for 2 days"]
+    expect figures(tab) == ["83 days", "1 day", "1 day"]
   })
 }

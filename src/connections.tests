@@ -135,22 +135,22 @@ test "one parent invites another, who accepts, sees the dates and disconnects"
     with scenarios, test_tabs {
   play(() => {
     ann = parent("ann", "KKKKK--").open_tab("/")
-    bo = parent("bo", "K----K-").open_tab("/")
+    bo = parent("bo", "KK---K-").open_tab("/")
     wait(3s)
     ann.click("Invite bo to connect")
     ann.type("Say hello, if you like", "We met on Tuesday")
     ann.click("Send invitation")
     ann.click("bo")
     expect becomes_true(5s, () => bo.is_visible("“We met on Tuesday”"))
-    expect ann.texts(css(".count strong")) == ["24"] and ann.count(css(".day")) == 0
-    expect ann.attribute(css("circle.shared"), "stroke-dasharray") == "24 84"
+    expect ann.texts(css(".count strong")) == ["36"] and ann.count(css(".day")) == 0
+    expect ann.attribute(css("circle.shared"), "stroke-dasharray") == "36 84"
     expect not ann.received_text().contains("2027-03-07")
 
     wait(1s)
     bo.click("Connect with ann")
-    expect march_days(bo, "playdate") == "1 8 15 22 29"
+    expect march_days(bo, "playdate") == "1 2 8 9 15 16 22 23 29 30"
       and march_days(bo, "company") == "7 14 21 28"
-    expect bo.is_visible("Playdate: 12 days") and bo.is_visible("Adult company: 12 days")
+    expect bo.is_visible("Playdate: 24 days") and bo.is_visible("Adult company: 12 days")
     expect becomes_true(5s, () => march_days(ann, "company") == "7 14 21 28")
 
     bo.click("More")

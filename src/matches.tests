@@ -1,9 +1,11 @@
+import calls { Edit }
 import test_tabs { BrowserTab, css }
 import server/scenarios { anonymous, becomes_true, move_clock }
 import ../share/custody { away, day }
 import ./account { joined, signed_in }
 import ./cast { parent }
 import ./main { play }
+import ./profiles
 
 // Each row's name and count, as in "bo 12".
 pub fn ranking(tab: BrowserTab) -> List<Text> {
@@ -39,6 +41,24 @@ test "a count follows the other parent's exceptions, and the passing days"
     move_clock(7 * 24h)
     tab.reload()
     expect ranking(tab) == ["bo 23"]
+  })
+}
+
+test "a match shows what they wrote about themselves" with scenarios, test_tabs {
+  play(() => {
+    (ann, bo) = (parent("ann", "K"), parent("bo", "K"))
+    written = Profile {
+      name: "Bo",
+      seeking: :playdates,
+      area: "Old Town",
+      children: "7",
+      about: "Bikes",
+    }
+
+    _ = bo.send(Server.profiles.save(Edit.of(Profile { name: "bo" }, written)))
+    tab = ann.open_tab("/")
+    expect tab.texts(css(".ranking .facts li")) == ["Old Town", "Children's ages: 7", "Playdates"]
+    expect tab.is_visible("Bikes")
   })
 }
 

@@ -119,7 +119,7 @@ test "an admin invites someone, makes them a leader, and removes them" with scen
     tab.reload()
     tab.click("Manage ann")
     tab.click("Change role to Leader")
-    expect ann.send(Server.people.list()).size == 2
+    expect ann.send(Server.people.list()).size == 2 and tab.has_text(css("tbody"), "Leader")
     tab.click("Manage ann")
     tab.click("Remove from the group")
     tab.click("Remove")

@@ -3,7 +3,7 @@ import test_tabs { BrowserTab, css }
 import server/scenarios { becomes_true, move_clock, wait }
 import ../share/custody { away, day }
 import ./calendar_screen { march_days }
-import ./cast { parent }
+import ./cast { connect, parent }
 import ./connections
 import ./main { play }
 import ./plans { friends, plans_of, proposed }
@@ -108,5 +108,17 @@ test "the bar counts the invitations that the user has yet to answer" with scena
     cy.send(Server.connections.invite(ann.id, ""))
     ann.send(Server.connections.invite(di.id, ""))
     expect badge(ann.open_tab("/plans"), "/") == "1" and badge(cy.open_tab("/plans"), "/") == ""
+  })
+}
+
+test "a parent is reminded of a plan with someone else on the day they pick"
+    with scenarios, test_tabs {
+  play(() => {
+    ((ann, bo), cy) = (friends(), parent("cy", "K"))
+    connect(ann, cy)
+    _ = proposed(ann, bo)
+    tab = ann.open_tab("/parents/{cy.id}")
+    tab.click("Sat, Mar 6: Playdate")
+    expect tab.texts(css("dialog .alert")) == ["Already on that day: Playdate with bo"]
   })
 }
