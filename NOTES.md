@@ -54,3 +54,32 @@
 - Nobody but the two of us sees our plans.
 
 ## Other rules that a user would notice
+
+- One server is one group. "Today" is the date in the group's time zone, which is UTC until a
+  leader chooses another.
+- A pattern is 1 to 84 days long. Its start and its exceptions are in the years 2000 to 2099.
+- A parent can have 100 exceptions. They outlast a change of pattern, and those that are over are
+  dropped at the next change.
+- After 12 calendar changes from Monday to Sunday, my counts with parents I'm not connected with
+  ignore my further changes until Monday, and I'm told so. Everything else follows them at once.
+- Parents with equal counts are listed by name. Those with no calendar are listed last, so that
+  they can be blocked before they ever see a count.
+- A member can change their name at any time, and names needn't be unique.
+- Two parents who invite each other are connected.
+- Once I decline or disconnect, the other parent can't invite me again until I've invited them,
+  or blocked and unblocked them. They see "Not connecting for now".
+- A block hides each of us from the other, apart from our names on plans that it called off. It
+  doesn't take me off a leader's list of people.
+- Disconnecting, blocking, being removed and deleting an account each end the connection and call
+  off its plans. Unblocking or being admitted again restores neither.
+- Two parents have at most one plan for a day. A new proposal replaces one that fell through.
+  Plans with different parents may share a day.
+- If a calendar or a profile changes, and a plan's day is no longer shared, the plan stays, both
+  see a warning, and it can't be accepted.
+- A plan is listed until its day is over. It can't be proposed or accepted once its time has passed.
+- Someone whom a leader invites isn't shown to members until they've chosen a password.
+- A leader or an admin who is removed loses their role. An admin can't delete their own account.
+- Deleting an account deletes its profile, calendar and connections. Its plans stay for the other
+  parent, as with "a former member".
+- Emails tell of newcomers, admission, invitations, connections, proposals, answers and call-offs.
+  They have no name, date or place in them, and can be turned off.
