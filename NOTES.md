@@ -19,7 +19,7 @@
 | Who | May |
 |-|-|
 | A visitor | Ask to join, sign in, and reset a password |
-| Someone who is waiting, or was turned away | Keep their own profile and calendar, and delete their account. They see nobody, and no member sees them |
+| Someone who is waiting, or was turned away | Keep their own profile and calendar, and delete their account. They see no members, and no member sees them, apart from names on earlier plans and blocks |
 | A member | Also see the other members and a count of shared days, invite them to connect, and block them |
 | Two connected members | Also see the dates that they share, and propose one |
 | A leader | Also see everyone's profile and email address, admit, invite and remove members, and set the group's time zone. A leader sees no more of calendars, connections or plans than any member does |
