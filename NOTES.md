@@ -2,15 +2,7 @@
 
 ## Open questions about the spec
 
-1. **A count can hint at dates.** Someone who changes one day of their own calendar, and watches a
-   count move, learns about that day of another parent's. No exact count can avoid that. The app
-   slows it down, by recounting for only 12 calendar changes a week, and lets anyone block anyone.
-   A common pattern, such as alternate weekends, can still be guessed in a few tries. Would the
-   owner rather show rough counts, such as "10 to 20 days"?
-2. **What about the days before a pattern's starting date?** They're taken as unknown, and match
-   nobody's, unless an exception covers them.
-3. **Does "only a count" rule out a profile?** It's taken to be about calendars. Members also see
-   each other's names, what they're looking for, and what they chose to write about themselves.
+None.
 
 ## Rules that must always hold
 
@@ -20,7 +12,7 @@
 |-|-|
 | A visitor | Ask to join, sign in, and reset a password |
 | Someone who is waiting, or was turned away | Keep their own profile and calendar, and delete their account. They see no members, and no member sees them, apart from names on earlier plans and blocks |
-| A member | Also see the other members and a count of shared days, invite them to connect, and block them |
+| A member | Also see the other members' profiles and a count of shared days, invite them to connect, and block them |
 | Two connected members | Also see the dates that they share, and propose one |
 | A leader | Also see everyone's profile and email address, admit, invite and remove members, and set the group's time zone. A leader sees no more of calendars, connections or plans than any member does |
 | An admin | Also give roles, and remove leaders and other admins |
@@ -34,6 +26,10 @@
 - A day is shared if we both have our children and both want playdates, or if we're both
   child-free and both want adult company. No other day is.
 - Parents are ranked by our shared days in the next twelve weeks: today and the 83 days after it.
+- Every count that I'm shown is exact, and follows both calendars as they are now. None ignores an
+  exception.
+- While my counts are held back, nothing I'm sent depends on the days of parents I'm not connected
+  with, not even the order of the list.
 
 ### The group
 
@@ -60,10 +56,17 @@
 - A pattern is 1 to 84 days long. Its start and its exceptions are in the years 2000 to 2099.
 - A parent can have 100 exceptions. They outlast a change of pattern, and those that are over are
   dropped at the next change.
-- After 12 calendar changes from Monday to Sunday, my counts with parents I'm not connected with
-  ignore my further changes until Monday, and I'm told so. Everything else follows them at once.
-- Parents with equal counts are listed by name. Those with no calendar are listed last, so that
-  they can be blocked before they ever see a count.
+- The days before a pattern starts are unknown, and match nobody's, unless an exception covers them.
+- I have an allowance of 12 calendar changes from Monday to Sunday. A change uses one only if I'm a
+  member when I make it, and it alters whether one of my next 84 days is with children, child-free
+  or unknown. With three or fewer left, my calendar screen says how many, and what happens next.
+- A thirteenth such change is saved, and my counts are then held back until Monday. I get none for
+  any parent I'm not connected with, whether or not they have a calendar, and I'm told why. I can
+  still invite, answer and block. It doesn't affect my connections, or what others see of me.
+- Parents with equal counts are listed by name. Those without a count, for whatever reason, follow
+  in one list by name. So someone with no calendar can be blocked before they ever see a count.
+- The pattern screen warns that a determined member could work out days from counts, and that
+  blocking them stops their counts.
 - A member can change their name at any time, and names needn't be unique.
 - Two parents who invite each other are connected.
 - Once I decline or disconnect, the other parent can't invite me again until I've invited them,
