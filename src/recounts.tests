@@ -1,9 +1,36 @@
 import test_tabs { css }
 import server/scenarios { move_clock }
-import ../share/custody { day, home }
-import ./cast { connect, parent }
+import ../share/custody { away, day, home }
+import ./cast { connect, parent, TestParent }
 import ./main { play }
 import ./matches { ranking }
+
+data Group { nia: TestParent, ann: TestParent, bo: TestParent, abe: TestParent }
+
+// Abe never has his children, and the others always do. Nia is connected with Bo alone, and saving
+// her pattern has used one change.
+fn group() -> Group {
+  (nia, ann, bo) = (parent("Nia", "K"), parent("Ann", "K"), parent("Bo", "K"))
+  connect(nia, bo)
+  Group { nia, ann, bo, abe: parent("Abe", "-") }
+}
+
+// Saves each day as an exception by itself.
+fn mark_child_free(owner: TestParent, first: Date, last: Date) {
+  for date in first.through(last) { owner.add_exception(away(date, date)) }
+}
+
+test "a swapped day is counted after eleven holidays later in the year" with scenarios, test_tabs {
+  play(() => {
+    Group { nia, ann, .. } = group()
+    mark_child_free(nia, day(7, 1), day(7, 11))
+    mark_child_free(nia, day(3, 6), day(3, 6))
+    expect ranking(ann.open_tab("/")) == ["Bo 84", "Nia 83"]
+    tab = nia.open_tab("/")
+    expect ranking(tab) == ["Ann 83", "Bo 83"]
+    expect tab.count(css(".alert")) == 0
+  })
+}
 
 test "a stranger's count follows twelve changes a week, and a friend's follows them all"
     with scenarios, test_tabs {
