@@ -118,6 +118,8 @@ fn availability(db: State, id: Str, schedule: Schedule?) -> Availability? {
 
 // Returns none unless both parents have a calendar.
 fn days_shared(db: State, me: Viewer, id: Str, today: Date) -> List<SharedDay>? {
+  claim if result is some(days) { true_count(db, me.id, id, today) == Int(days.size) }
+
   if not may_see(db, me, id) { return none }
   calendar = try calendar_of(db, me.id)
   schedule = if db.are_connected(me.id, id) {
@@ -131,7 +133,22 @@ fn days_shared(db: State, me: Viewer, id: Str, today: Date) -> List<SharedDay>? 
   shared_days.between(mine, theirs, today)
 }
 
+spec fn saved_availability(db: State, id: Str) -> Availability? {
+  calendar = try db.calendars.row(id)
+  Availability {
+    schedule: try calendar.read(private_rows.read_as(id))?.schedule,
+    seeking: try db.parents.row(id)?.profile.seeking,
+  }
+}
+
+// How many days suit two parents, by their calendars as they're saved now.
+pub spec fn true_count(db: State, one_id: Str, other_id: Str, today: Date) -> Int? {
+  (one, other) = (try saved_availability(db, one_id), try saved_availability(db, other_id))
+  shared_days.window(today).count(date => shared_days.outing_on(date, one, other) is not none)
+}
+
 pub fn shared_count(db: State, me: Viewer, id: Str, today: Date) -> Size? {
+  claim if result is some(count) { true_count(db, me.id, id, today) == Int(count) }
   claim if result is not none {
     db.parents.row(id)?.standing is some(:admitted)
       and db.ties.row((id, me.id))?.stance is not some(:blocks)

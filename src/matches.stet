@@ -19,12 +19,26 @@ pub data Match {
 // `dates` is empty unless the two are connected.
 pub data Comparison { other: Match, today: Date, dates: List<SharedDay> }
 
+// A count may be missing, but it's never out of date.
+spec fn has_true_count(db: State, my_id: Str, today: Date, other: Match) -> Bool {
+  count = other.shared_days else return true
+  access.true_count(db, my_id, other.id, today) == Int(count)
+}
+
 export query ranked(user: User, db: State, now: Now) -> List<Match> {
+  claim if succeeds {
+    every other in result { has_true_count(db, user.id, db.today(now), other) }
+  }
+
   (me, today) = (access.viewer(db, user), db.today(now))
   best_first(access.fellow_members(db, me).map(id => match_with(db, me, id, today)))
 }
 
 export query compare(user: User, db: State, now: Now, id: Text) -> Comparison {
+  claim if succeeds {
+    result.other.id == id and has_true_count(db, user.id, db.today(now), result.other)
+  }
+
   (me, today) = (access.viewer(db, user), db.today(now))
   Comparison {
     other: match_with(db, me, id, today),
@@ -34,6 +48,8 @@ export query compare(user: User, db: State, now: Now, id: Text) -> Comparison {
 }
 
 fn match_with(db: State, me: Viewer, id: Str, today: Date) -> Match {
+  claim if succeeds { result.id == id and has_true_count(db, me.id, today, result) }
+
   Match {
     id,
     profile: access.profile_of(db, me, id),
