@@ -96,6 +96,7 @@ fn save(edit db: State, user: User, today: Date, pattern: Pattern, wanted: [Exce
     wanted.filter(exception => exception.last >= today).sorted_by(exception => exception.first)
   exceptions = Exceptions.of(upcoming) else panic("each exception was checked as it was added")
   schedule = Schedule { pattern, exceptions }
-  calendar = recounts.after_change(access.own_calendar(db, user), schedule, today)
+  saved = access.own_calendar(db, user)
+  calendar = recounts.after_change(saved, schedule, today, is_member: db.is_member(user.id))
   db.calendars.put(user.id, Private(user.id, calendar))
 }

@@ -3,24 +3,43 @@
 // itself can always be changed, since a parent's connections rely on it.
 import time { Date }
 import ../share/custody { Schedule }
+import ../share/shared_days { window }
 import ./state { Calendar }
 
-const recounts_per_week = 12
+const changes_per_week = 12
 
-pub fn after_change(saved: Calendar?, schedule: Schedule, today: Date) -> Calendar {
-  claim result.schedule == schedule
+fn changes_used(calendar: Calendar?, today: Date) -> Int {
+  if calendar is some(saved) and saved.week == today.monday() { saved.changes } else { 0 }
+}
 
-  week = today.monday()
-  if saved is some(calendar) and calendar.week == week {
-    counted = if calendar.changes < recounts_per_week { schedule } else { calendar.counted }
-    return Calendar { schedule, counted, week, changes: calendar.changes + 1 }
+// A change that can't move a count gives nothing away, so it doesn't use the allowance.
+pub fn after_change(
+  saved: Calendar?,
+  schedule: Schedule,
+  today: Date,
+  is_member: Bool,
+) -> Calendar {
+  spec keeps_every_day = every day in window(today) {
+    schedule.custody_on(day) == saved?.schedule.custody_on(day)
   }
 
-  Calendar { schedule, counted: schedule, week, changes: 1 }
+  claim result.schedule == schedule
+  claim changes_used(result, today) - changes_used(saved, today)
+    == (if keeps_every_day or not is_member { 0 } else { 1 })
+
+  var changes = changes_used(saved, today)
+  if is_member and alters_a_day(saved?.schedule, schedule, today) { changes += 1 }
+  counted = if changes > changes_per_week { saved?.counted else schedule } else { schedule }
+  Calendar { schedule, counted, week: today.monday(), changes }
+}
+
+// With no schedule, every day is unknown.
+fn alters_a_day(before: Schedule?, after: Schedule, today: Date) -> Bool {
+  window(today).any(day => before?.custody_on(day) != after.custody_on(day))
 }
 
 pub fn are_used_up(calendar: Calendar, today: Date) -> Bool {
-  calendar.week == today.monday() and calendar.changes > recounts_per_week
+  changes_used(calendar, today) > changes_per_week
 }
 
 // The schedule that its owner's counts with strangers are based on.

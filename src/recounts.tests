@@ -1,6 +1,6 @@
 import test_tabs { css }
 import server/scenarios { move_clock }
-import ../share/custody { away, day, home }
+import ../share/custody { away, day, home, repeating }
 import ./cast { connect, parent, TestParent }
 import ./main { play }
 import ./matches { ranking }
@@ -27,7 +27,7 @@ test "a swapped day is counted after eleven holidays later in the year" with sce
     mark_child_free(nia, day(3, 6), day(3, 6))
     expect ranking(ann.open_tab("/")) == ["Bo 84", "Nia 83"]
     tab = nia.open_tab("/")
-    expect ranking(tab) == ["Ann 83", "Bo 83"]
+    expect ranking(tab) == ["Ann 83", "Bo 83", "Abe 1"]
     expect tab.count(css(".alert")) == 0
   })
 }
@@ -53,4 +53,29 @@ test "a stranger's count follows twelve changes a week, and a friend's follows t
     tab.reload()
     expect ranking(tab) == ["friend 12", "stranger 12"] and tab.count(css(".alert")) == 0
   })
+}
+
+// How many changes a member has used by the first Monday, after saving these schedules in turn.
+fn used_by(schedules: [Schedule]) -> Int {
+  var calendar: Calendar? = none
+  for schedule in schedules {
+    calendar = after_change(calendar, schedule, day(3, 1), is_member: true)
+  }
+
+  changes_used(calendar, day(3, 1))
+}
+
+test "saying the same days in another way doesn't use a change" {
+  always = Schedule { pattern: repeating("K") }
+  expect used_by([always, Schedule { pattern: repeating("KK", start: day(2, 1)) }]) == 1
+  expect used_by([always, Schedule { ..always, exceptions: [home(day(3, 6), day(3, 7))] }]) == 1
+  expect used_by([always, Schedule { ..always, exceptions: [away(day(3, 1), day(3, 1))] }]) == 2
+}
+
+fn starting(start: Date) -> Schedule { Schedule { pattern: repeating("K", start) } }
+
+test "a day that becomes known, or unknown again, uses a change" {
+  expect used_by([starting(day(5, 24))]) == 0
+  expect used_by([starting(day(5, 23))]) == 1
+  expect used_by([starting(day(3, 1)), starting(day(3, 2))]) == 2
 }

@@ -54,7 +54,8 @@ test "only I can change my profile" {
 }
 
 fn set_calendar(edit db: State, id: Str, owner: Str) {
-  calendar = recounts.after_change(none, Schedule { pattern: repeating("K-") }, day(3, 1))
+  schedule = Schedule { pattern: repeating("K-") }
+  calendar = recounts.after_change(none, schedule, day(3, 1), is_member: db.is_member(id))
   db.calendars.put(id, Private(owner, calendar))
 }
 
