@@ -112,25 +112,20 @@ pub fn own_calendar(db: State, user: User) -> Calendar? {
   calendar_of(db, user.id)
 }
 
-fn availability(db: State, id: Str, schedule: Schedule?) -> Availability? {
-  Availability { schedule: try schedule, seeking: try db.parents.get(id)?.profile.seeking }
+fn availability(db: State, id: Str) -> Availability? {
+  Availability {
+    schedule: try calendar_of(db, id)?.schedule,
+    seeking: try db.parents.get(id)?.profile.seeking,
+  }
 }
 
 // Returns none unless both parents have a calendar.
 fn days_shared(db: State, me: Viewer, id: Str, today: Date) -> List<SharedDay>? {
   claim if result is some(days) { true_count(db, me.id, id, today) == Int(days.size) }
+  claim (result is not none) == (may_see(db, me, id) and true_count(db, me.id, id, today) is not none)
 
   if not may_see(db, me, id) { return none }
-  calendar = try calendar_of(db, me.id)
-  schedule = if db.are_connected(me.id, id) {
-    calendar.schedule
-  } else {
-    recounts.schedule_to_count(calendar, today)
-  }
-
-  mine = try availability(db, me.id, schedule)
-  theirs = try availability(db, id, calendar_of(db, id)?.schedule)
-  shared_days.between(mine, theirs, today)
+  shared_days.between(try availability(db, me.id), try availability(db, id), today)
 }
 
 spec fn saved_availability(db: State, id: Str) -> Availability? {
@@ -147,14 +142,26 @@ pub spec fn true_count(db: State, one_id: Str, other_id: Str, today: Date) -> In
   shared_days.window(today).count(date => shared_days.outing_on(date, one, other) is not none)
 }
 
-pub fn shared_count(db: State, me: Viewer, id: Str, today: Date) -> Size? {
-  claim if result is some(count) { true_count(db, me.id, id, today) == Int(count) }
-  claim if result is not none {
+// Two parents are `uncompared` until both have a calendar.
+pub type Count = exactly(Size) | uncompared | held_back
+
+pub fn shared_count(db: State, me: Viewer, id: Str, today: Date) -> Count {
+  claim if result is :exactly(count) { true_count(db, me.id, id, today) == Int(count) }
+  claim if result is :exactly(_) {
     db.parents.row(id)?.standing is some(:admitted)
       and db.ties.row((id, me.id))?.stance is not some(:blocks)
   }
 
-  days_shared(db, me, id, today)?.size
+  // Whether it's held back depends on nothing in the other parent's calendar.
+  claim (result is :held_back)
+    == (recounts.are_held_back(calendar_of(db, me.id), today) and not db.are_connected(me.id, id))
+  claim if result is :uncompared and may_see(db, me, id) { true_count(db, me.id, id, today) is none }
+
+  if not db.are_connected(me.id, id) and recounts.are_held_back(calendar_of(db, me.id), today) {
+    return :held_back
+  }
+
+  if days_shared(db, me, id, today) is some(days) { :exactly(days.size) } else { :uncompared }
 }
 
 // This is the only way in which any date leaves another parent's calendar.

@@ -14,10 +14,6 @@ export query mine(user: User, db: State, now: Now) -> OwnCalendar {
   OwnCalendar { today: db.today(now), schedule: access.own_calendar(db, user)?.schedule }
 }
 
-export query are_counts_behind(user: User, db: State, now: Now) -> Bool {
-  access.own_calendar(db, user) is some(calendar) and recounts.are_used_up(calendar, db.today(now))
-}
-
 // The exceptions stay, since they're about particular dates.
 export mutation set_pattern(
   user: User,

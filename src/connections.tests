@@ -23,7 +23,7 @@ fn relation(one: TestParent, other: TestParent) -> Relation { view_of(one, other
 
 fn see_only_a_count(one: TestParent, other: TestParent) -> Bool {
   [view_of(one, other), view_of(other, one)].all(
-    seen => seen.other.shared_days == 2 and seen.dates.is_empty()
+    seen => seen.other.shared_days is :exactly(2) and seen.dates.is_empty()
   )
 }
 

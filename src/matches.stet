@@ -4,14 +4,13 @@ import unicode
 import server/backend { Now, User }
 import ../share/profile { Profile }
 import ../share/shared_days { SharedDay }
-import ./access { Relation, Viewer }
+import ./access { Count, Relation, Viewer }
 import ./state { State }
 
-// `shared_days` is none until both parents have a calendar.
 pub data Match {
   key id: Text,
   profile: Profile,
-  shared_days: Size?,
+  shared_days: Count,
   relation: Relation,
   greeting: Text,
 }
@@ -21,7 +20,7 @@ pub data Comparison { other: Match, today: Date, dates: List<SharedDay> }
 
 // A count may be missing, but it's never out of date.
 spec fn has_true_count(db: State, my_id: Str, today: Date, other: Match) -> Bool {
-  count = other.shared_days else return true
+  :exactly(count) = other.shared_days else return true
   access.true_count(db, my_id, other.id, today) == Int(count)
 }
 
@@ -59,13 +58,21 @@ fn match_with(db: State, me: Viewer, id: Str, today: Date) -> Match {
   }
 }
 
+spec fn may_precede(first: Match, next: Match) -> Bool {
+  is_by_name = unicode.name_key(first.profile.name) <= unicode.name_key(next.profile.name)
+  match (first.shared_days, next.shared_days) {
+    (:exactly(above), :exactly(below)) => above > below or (above == below and is_by_name)
+    (:exactly(_), _) => true
+    (_, :exactly(_)) => false
+    else => is_by_name
+  }
+}
+
 // Ties go by name. Breaking them by the soonest shared day would give away something about dates.
 fn best_first(found: [Match]) -> List<Match> {
   claim is_permutation(result, found)
-  claim every i in 1..result.size {
-    (result[i - 1].shared_days else -1) >= (result[i].shared_days else -1)
-  }
+  claim every i in 1..result.size { may_precede(result[i - 1], result[i]) }
 
   by_name = found.sorted_by(other => unicode.name_key(other.profile.name))
-  by_name.sorted_by(other => if other.shared_days is some(count) { -Int(count) } else { 1 })
+  by_name.sorted_by(other => if other.shared_days is :exactly(count) { -Int(count) } else { 1 })
 }

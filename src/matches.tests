@@ -26,7 +26,7 @@ test "parents are ranked by suitable days, and then by name" with scenarios, tes
     tab = ann.open_tab("/")
     expect ranking(tab) == ["cy 60", "bo 12", "Zed 12", "ed 5"]
     expect tab.texts(css(".unmatched h3")) == ["di"]
-    expect tab.texts(css(".uncompared h3")) == ["Admin"]
+    expect tab.texts(css(".uncounted h3")) == ["Admin"]
   })
 }
 

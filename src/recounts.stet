@@ -1,6 +1,6 @@
 // Someone could change one day of their calendar at a time, and read a stranger's dates from how
-// the count moves. So counts with strangers follow only a few changes each week. The calendar
-// itself can always be changed, since a parent's connections rely on it.
+// the count moves. So after a few changes in a week, counts with strangers are held back until
+// Monday. The calendar itself can always be changed, since everyone else's counts rely on it.
 import time { Date }
 import ../share/custody { Schedule }
 import ../share/shared_days { window }
@@ -29,8 +29,7 @@ pub fn after_change(
 
   var changes = changes_used(saved, today)
   if is_member and alters_a_day(saved?.schedule, schedule, today) { changes += 1 }
-  counted = if changes > changes_per_week { saved?.counted else schedule } else { schedule }
-  Calendar { schedule, counted, week: today.monday(), changes }
+  Calendar { schedule, week: today.monday(), changes }
 }
 
 // With no schedule, every day is unknown.
@@ -38,11 +37,8 @@ fn alters_a_day(before: Schedule?, after: Schedule, today: Date) -> Bool {
   window(today).any(day => before?.custody_on(day) != after.custody_on(day))
 }
 
-pub fn are_used_up(calendar: Calendar, today: Date) -> Bool {
-  changes_used(calendar, today) > changes_per_week
-}
+pub fn are_held_back(calendar: Calendar?, today: Date) -> Bool {
+  claim result == (calendar is some(saved) and saved.week == today.monday() and saved.changes >= 13)
 
-// The schedule that its owner's counts with strangers are based on.
-pub fn schedule_to_count(calendar: Calendar, today: Date) -> Schedule {
-  if are_used_up(calendar, today) { calendar.counted } else { calendar.schedule }
+  changes_used(calendar, today) > changes_per_week
 }

@@ -1,7 +1,8 @@
-import test_tabs { css }
-import server/scenarios { move_clock }
+import test_tabs { BrowserTab, css }
+import server/scenarios { becomes_true, kill, move_clock, start }
 import ../share/custody { away, day, home, repeating }
-import ./cast { connect, parent, TestParent }
+import ./cast { connect, member, parent, TestParent }
+import ./connections
 import ./main { play }
 import ./matches { ranking }
 
@@ -32,26 +33,92 @@ test "a swapped day is counted after eleven holidays later in the year" with sce
   })
 }
 
-test "a stranger's count follows twelve changes a week, and a friend's follows them all"
+// Nia has made a thirteenth change.
+fn held_back_group() -> Group {
+  parents = group()
+  mark_child_free(parents.nia, day(4, 1), day(4, 12))
+  parents
+}
+
+fn uncounted(tab: BrowserTab) -> List<Text> { tab.texts(css(".uncounted h3")) }
+
+fn says_counts_are_held_back(tab: BrowserTab) -> Bool {
+  tab.has_text(css(".alert"), "gone over this week's allowance")
+    and tab.has_text(css(".alert"), "Counts return on Monday")
+}
+
+test "a thirteenth change is saved, and holds back only my counts with strangers"
     with scenarios, test_tabs {
   play(() => {
-    (mal, _, friend) = (parent("mal", "-"), parent("stranger", "K"), parent("friend", "K"))
-    connect(mal, friend)
+    Group { nia, ann, bo, abe } = group()
+    mark_child_free(nia, day(4, 1), day(4, 11))
+    tab = nia.open_tab("/")
+    expect ranking(tab) == ["Ann 73", "Bo 73", "Abe 11"] and tab.count(css(".alert")) == 0
 
-    // Setting the pattern was the first change.
-    for date in day(4, 1).through(day(4, 11)) { mal.add_exception(home(date, date)) }
-    tab = mal.open_tab("/")
-    expect ranking(tab) == ["friend 11", "stranger 11"] and tab.count(css(".alert")) == 0
+    mark_child_free(nia, day(4, 12), day(4, 12))
+    expect becomes_true(5s, () => ranking(tab) == ["Bo 72"])
+    expect tab.texts(css("h3")) == ["Bo", "Abe", "Admin", "Ann"]
+    expect says_counts_are_held_back(tab) and not tab.screen().contains("pattern")
+    for id in [ann.id, abe.id] {
+      tab.visit("/parents/{id}")
+      expect tab.texts(css(".count strong")) == ["?"] and says_counts_are_held_back(tab)
+      expect not tab.screen().contains("pattern") and not tab.screen().contains("how many days")
+    }
 
-    mal.add_exception(home(day(4, 12), day(4, 12)))
+    tab.visit("/parents/{bo.id}")
+    expect tab.count(css("button.playdate")) == 72 and tab.count(css(".alert")) == 0
+    expect tab.is_visible("Tue, Apr 13: Playdate") and not tab.is_visible("Mon, Apr 12: Playdate")
+    anns_tab = ann.open_tab("/")
+    expect ranking(anns_tab) == ["Bo 84", "Nia 72"] and anns_tab.count(css(".alert")) == 0
+  })
+}
+
+test "counts stay held back through a restart, until Monday" with scenarios, test_tabs {
+  play(() => {
+    nia = held_back_group().nia
+    kill()
+    start([])
     move_clock(6 * 24h)
-    tab.reload()
-    expect ranking(tab) == ["friend 12", "stranger 11"]
-    expect tab.has_text(css(".alert"), "will catch up on Monday")
+    tab = nia.open_tab("/")
+    expect ranking(tab) == ["Bo 72"] and says_counts_are_held_back(tab)
 
     move_clock(24h)
     tab.reload()
-    expect ranking(tab) == ["friend 12", "stranger 12"] and tab.count(css(".alert")) == 0
+    expect ranking(tab) == ["Ann 72", "Bo 72", "Abe 12"] and tab.count(css(".alert")) == 0
+  })
+}
+
+test "I can invite, answer and block while my counts are held back" with scenarios, test_tabs {
+  play(() => {
+    Group { nia, ann, abe, .. } = held_back_group()
+    ann.send(Server.connections.invite(nia.id, ""))
+    tab = nia.open_tab("/")
+    tab.click("Invite Abe to connect")
+    tab.click("Send invitation")
+    expect tab.is_visible("Invited") and ranking(tab) == ["Bo 72"]
+
+    tab.click("Connect with Ann")
+    expect tab.texts(css(".count strong")) == ["72"]
+    tab.visit("/")
+    expect ranking(tab) == ["Ann 72", "Bo 72"] and uncounted(tab) == ["Abe", "Admin"]
+
+    tab.visit("/parents/{abe.id}")
+    tab.click("More")
+    tab.click("Block…")
+    tab.click("Block")
+    expect uncounted(tab) == ["Admin"]
+  })
+}
+
+test "a friend with no calendar is listed by name among the held back, and isn't promised a count"
+    with scenarios, test_tabs {
+  play(() => {
+    nia = held_back_group().nia
+    connect(nia, member("Al"))
+    tab = nia.open_tab("/")
+    expect uncounted(tab) == ["Abe", "Admin", "Al", "Ann"]
+    expect tab.texts(css(".uncounted .count small"))
+      == ["back on Monday", "back on Monday", "shared days", "back on Monday"]
   })
 }
 
@@ -72,7 +139,7 @@ test "saying the same days in another way doesn't use a change" {
   expect used_by([always, Schedule { ..always, exceptions: [away(day(3, 1), day(3, 1))] }]) == 2
 }
 
-fn starting(start: Date) -> Schedule { Schedule { pattern: repeating("K", start) } }
+fn starting(first: Date) -> Schedule { Schedule { pattern: repeating("K", start: first) } }
 
 test "a day that becomes known, or unknown again, uses a change" {
   expect used_by([starting(day(5, 24))]) == 0

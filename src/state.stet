@@ -23,9 +23,10 @@ pub fn Parent.new(name: Name, standing: Standing) -> Parent {
   Parent { profile: Profile { name }, standing }
 }
 
-// `changes` is how many were made in the week that began on `week`, and `counted` is the schedule
-// as it was after the last one that earned a recount. recounts.stet says why.
-pub data Calendar { schedule: Schedule, counted: Schedule, week: Date, changes: Int }
+// `changes` is how much of the allowance in recounts.stet was used in the week that began on `week`.
+pub data Calendar { schedule: Schedule, week: Date, changes: Int }
+
+pub Calendar is store.Row { removed = ["counted"] }
 
 // What one parent has said about connecting with another. An invitation can have a note.
 pub type Stance = agrees | declines | blocks

@@ -3,8 +3,8 @@ import avatar { Avatar }
 import icons { Icon }
 import widgets/tabs
 import ../../src/account
-import ../../src/calendars
 import ../../src/matches { Match }
+import ./allowance { HeldBackNotice }
 import ./connecting { ConnectButtons }
 import ./first_steps { FirstSteps }
 import ./layout { Shell }
@@ -13,7 +13,6 @@ import ./shared_count { SharedCount }
 
 view MatchesScreen() at "/" in Shell {
   live me = await Server.account.me()
-  live are_counts_behind = await Server.calendars.are_counts_behind()
 
   <main class="flow">
     match @me.standing {
@@ -25,11 +24,6 @@ view MatchesScreen() at "/" in Shell {
           </p>
         </hgroup>
         if not @me.has_calendar { <FirstSteps me={@me}/> }
-        if @are_counts_behind {
-          <p class="alert">
-            "Your calendar has changed many times this week. To keep everyone's dates private, your counts with parents you haven't connected with will catch up on Monday."
-          </p>
-        }
         <Matches/>
       }
       :waiting | :invited => {
@@ -61,6 +55,7 @@ view Matches() {
   var showing = Showing.everyone
 
   if @ranked is some(everyone) {
+    if everyone.any(other => other.shared_days is :held_back) { <HeldBackNotice/> }
     <Invitations inviters={everyone.filter(other => other.relation is :invited_me)}/>
     <tabs.Tabs
       id="matches"
@@ -102,9 +97,9 @@ view Invitations(inviters: [Match]) {
 }
 
 view Ranking(others: [Match]) {
-  live matched = others.filter(other => other.shared_days is some(count) and count > 0)
-  live unmatched = others.filter(other => other.shared_days == 0)
-  live uncompared = others.filter(other => other.shared_days is none)
+  live matched = others.filter(other => other.shared_days is :exactly(count) and count > 0)
+  live unmatched = others.filter(other => other.shared_days is :exactly(0))
+  live uncounted = others.filter(other => other.shared_days is not :exactly(_))
 
   if not @matched.is_empty() { <MatchCards class="cards ranking" others={@matched}/> }
   if not @unmatched.is_empty() {
@@ -113,11 +108,15 @@ view Ranking(others: [Match]) {
       <MatchCards class="cards unmatched" others={@unmatched}/>
     </section>
   }
-  if not @uncompared.is_empty() {
+  if not @uncounted.is_empty() {
     <section>
-      <h2>"Not compared yet"</h2>
-      <p class="muted">"You'll get a count once you've both set a pattern."</p>
-      <MatchCards class="cards uncompared" others={@uncompared}/>
+      if @uncounted.any(other => other.shared_days is :held_back) {
+        <h2>"No count for now"</h2>
+      } else {
+        <h2>"Not compared yet"</h2>
+        <p class="muted">"You'll get a count once you've both set a pattern."</p>
+      }
+      <MatchCards class="cards uncounted" others={@uncounted}/>
     </section>
   }
 }
@@ -135,7 +134,7 @@ view MatchCard(other: Match) {
       <h3><a href="/parents/{other.id}">{other.profile.name}</a></h3>
       <ProfileFacts profile={other.profile}/>
     </div>
-    <SharedCount days={other.shared_days}/>
+    <SharedCount count={other.shared_days}/>
     <div class="row entry-buttons">
       match other.relation {
         :connected => <a

@@ -3,6 +3,7 @@ import avatar { Avatar }
 import icons { Icon }
 import ../../src/matches { Match }
 import ../../src/plans
+import ./allowance { HeldBackNotice }
 import ./connecting { ConnectButtons, PartingMenu }
 import ./layout { Shell }
 import ./plan_card { PlanSection }
@@ -25,9 +26,10 @@ view ParentScreen(id: Text) at "/parents/{id}" in Shell {
         <ProfileFacts profile={@other.profile}/>
         if not @other.greeting.is_blank() { <p class="quote">{@other.greeting}</p> }
       </div>
-      <SharedCount days={@other.shared_days}/>
+      <SharedCount count={@other.shared_days}/>
       <PartingMenu other={@other}/>
     </div>
+    if @other.shared_days is :held_back { <HeldBackNotice/> }
     if @other.relation is :connected {
       <SharedCalendar comparison={@comparison} my_plans={@my_plans}/>
     } else {
@@ -44,7 +46,11 @@ view HiddenDates(other: Match) {
   <div class="empty">
     <Icon name={icons.lock}/>
     <h2>"Dates stay hidden until you both agree"</h2>
-    <p>"For now, you and {other.profile.name} see only how many days you share."</p>
+    if other.shared_days is :held_back {
+      <p>"If you and {other.profile.name} connect, you won't have to wait until Monday."</p>
+    } else {
+      <p>"For now, you and {other.profile.name} see only how many days you share."</p>
+    }
     <div class="row"><ConnectButtons other={other}/></div>
   </div>
 }

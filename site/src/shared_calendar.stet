@@ -20,7 +20,7 @@ pub view SharedCalendar(comparison: Comparison, my_plans: [ShownPlan]) {
 
   <div class="card stack">
     <h2>"The days you share"</h2>
-    if comparison.other.shared_days is none {
+    if comparison.other.shared_days is :uncompared {
       <p class="muted">"They'll appear here once you've both set a pattern."</p>
     } else if comparison.dates.is_empty() {
       <p class="muted">

@@ -1,7 +1,10 @@
 // A count of shared days, in a ring that's full when all twelve weeks are shared.
 import ../../share/shared_days { window_days }
+import ../../src/access { Count }
 
-pub view SharedCount(days: Size?) {
+pub view SharedCount(count: Count) {
+  live days = if count is :exactly(days) { days } else { 0 }
+
   <div class="count">
     <div class="ring">
       <svg viewBox="0 0 40 40" aria-hidden="true">
@@ -12,15 +15,19 @@ pub view SharedCount(days: Size?) {
           cy="20"
           r="18"
           pathLength={window_days}
-          stroke-dasharray="{days else 0} {window_days}"
+          stroke-dasharray="{@days} {window_days}"
         />
       </svg>
       <strong>
-        if days is some(count) { {count} } else { "?" }
+        if count is :exactly(_) { {@days} } else { "?" }
       </strong>
     </div>
     <small>
-      if days == 1 { "shared day" } else { "shared days" }
+      match count {
+        :held_back => "back on Monday"
+        :exactly(1) => "shared day"
+        else => "shared days"
+      }
     </small>
   </div>
 }
