@@ -8,10 +8,21 @@ import ./access
 import ./recounts
 import ./state { State }
 
-pub data OwnCalendar { today: Date, schedule: Schedule? }
+pub data OwnCalendar {
+  today: Date,
+  schedule: Schedule?,
+  changes_left: Int,
+  are_counts_held_back: Bool,
+}
 
 export query mine(user: User, db: State, now: Now) -> OwnCalendar {
-  OwnCalendar { today: db.today(now), schedule: access.own_calendar(db, user)?.schedule }
+  (calendar, today) = (access.own_calendar(db, user), db.today(now))
+  OwnCalendar {
+    today,
+    schedule: calendar?.schedule,
+    changes_left: recounts.changes_left(calendar, today),
+    are_counts_held_back: recounts.are_held_back(calendar, today),
+  }
 }
 
 // The exceptions stay, since they're about particular dates.

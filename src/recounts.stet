@@ -37,6 +37,10 @@ fn alters_a_day(before: Schedule?, after: Schedule, today: Date) -> Bool {
   window(today).any(day => before?.custody_on(day) != after.custody_on(day))
 }
 
+pub fn changes_left(calendar: Calendar?, today: Date) -> Int {
+  max(0, changes_per_week - changes_used(calendar, today))
+}
+
 pub fn are_held_back(calendar: Calendar?, today: Date) -> Bool {
   claim result == (calendar is some(saved) and saved.week == today.monday() and saved.changes >= 13)
 

@@ -1,10 +1,15 @@
+import calls { Seen }
+import tasks
 import test_tabs { BrowserTab, css }
 import server/scenarios { becomes_true, kill, move_clock, start }
-import ../share/custody { away, day, home, repeating }
+import ../share/custody { away, day, Exception, home, repeating }
+import ./account { joined, signed_in }
+import ./calendars
 import ./cast { connect, member, parent, TestParent }
 import ./connections
 import ./main { play }
 import ./matches { ranking }
+import ./people { person }
 
 data Group { nia: TestParent, ann: TestParent, bo: TestParent, abe: TestParent }
 
@@ -39,6 +44,8 @@ fn held_back_group() -> Group {
   mark_child_free(parents.nia, day(4, 1), day(4, 12))
   parents
 }
+
+fn left_to(owner: TestParent) -> Int { owner.send(Server.calendars.mine()).changes_left }
 
 fn uncounted(tab: BrowserTab) -> List<Text> { tab.texts(css(".uncounted h3")) }
 
@@ -85,6 +92,8 @@ test "counts stay held back through a restart, until Monday" with scenarios, tes
     move_clock(24h)
     tab.reload()
     expect ranking(tab) == ["Ann 72", "Bo 72", "Abe 12"] and tab.count(css(".alert")) == 0
+    mark_child_free(nia, day(4, 13), day(4, 13))
+    expect left_to(nia) == 11
   })
 }
 
@@ -119,6 +128,75 @@ test "a friend with no calendar is listed by name among the held back, and isn't
     expect uncounted(tab) == ["Abe", "Admin", "Al", "Ann"]
     expect tab.texts(css(".uncounted .count small"))
       == ["back on Monday", "back on Monday", "shared days", "back on Monday"]
+  })
+}
+
+test "my calendar screen counts down the last three changes" with scenarios, test_tabs {
+  play(() => {
+    (nia, notice) = (group().nia, css(".alert"))
+    mark_child_free(nia, day(4, 1), day(4, 7))
+    tab = nia.open_tab("/calendar")
+    expect tab.count(notice) == 0
+
+    for i, left in ["3 changes", "2 changes", "1 change", "no changes"] {
+      mark_child_free(nia, day(4, 8 + i), day(4, 8 + i))
+      tab.reload()
+      expect tab.has_text(notice, "You have {left} left this week.")
+      expect tab.has_text(notice, "still saved, but until Monday you'll get no counts")
+    }
+
+    mark_child_free(nia, day(4, 12), day(4, 12))
+    tab.reload()
+    expect tab.has_text(notice, "no changes left")
+      and tab.has_text(notice, "Counts return on Monday")
+    move_clock(7 * 24h)
+    tab.reload()
+    expect tab.count(notice) == 0
+  })
+}
+
+test "with none left, only a change to my next 84 days holds my counts back"
+    with scenarios, test_tabs {
+  play(() => {
+    (nia, swap) = (group().nia, away(day(4, 1), day(4, 1)))
+    mark_child_free(nia, day(4, 1), day(4, 11))
+    mark_child_free(nia, day(5, 24), day(5, 24))
+    nia.send(Server.calendars.save_exception(swap, Exception { ..swap, label: "Swap" }))
+    nia.set_cycle("K")
+    tab = nia.open_tab("/")
+    expect ranking(tab) == ["Ann 73", "Bo 73", "Abe 11"]
+
+    mark_child_free(nia, day(5, 23), day(5, 23))
+    tab.reload()
+    expect ranking(tab) == ["Bo 72"]
+
+    // Neither undoing that nor a change that's free brings them back.
+    nia.send(Server.calendars.remove_exception(away(day(5, 23), day(5, 23))))
+    nia.set_cycle("K")
+    tab.reload()
+    expect ranking(tab) == ["Bo 73"]
+  })
+}
+
+test "changes made while waiting to be admitted don't use the allowance" with scenarios, test_tabs {
+  play(() => {
+    (client, admin, _) = (joined("nia"), signed_in("admin"), parent("Ann", "K"))
+    nia = TestParent { client, id: person(admin, "nia").id }
+    nia.set_cycle("K")
+    mark_child_free(nia, day(4, 1), day(4, 15))
+    admin.send(Server.people.admit(Seen.of(person(admin, "nia"))))
+    expect ranking(nia.open_tab("/")) == ["Ann 69"] and left_to(nia) == 12
+  })
+}
+
+test "changes that are sent at the same time each use one" with scenarios {
+  play(() => {
+    (nia, dates) = (parent("Nia", "K"), day(4, 1).through(day(4, 8)))
+    replies = tasks.map_index(
+      dates.size,
+      i => nia.client.post_call(Server.calendars.save_exception(none, away(dates[i], dates[i]))),
+    )
+    expect replies.all(reply => reply.status() == 200) and left_to(nia) == 3
   })
 }
 

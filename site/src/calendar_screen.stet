@@ -6,6 +6,7 @@ import ../../share/custody { Custody, Exception, Schedule }
 import ../../share/shared_days { window }
 import ../../src/calendars
 import ../../src/plans
+import ./allowance { AllowanceNotice }
 import ./exceptions { ExceptionDialog, ExceptionList, ExceptionToEdit }
 import ./layout { Shell }
 import ./months { Months }
@@ -36,6 +37,7 @@ view CalendarScreen() at "/calendar" in Shell {
         </span>
       </p>
     }
+    <AllowanceNotice calendar={@calendar}/>
     if @calendar.schedule is some(schedule) {
       <Totals schedule={schedule} today={@calendar.today}/>
       <TwelveWeeks schedule={schedule} today={@calendar.today}/>
