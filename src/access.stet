@@ -122,7 +122,8 @@ fn availability(db: State, id: Str) -> Availability? {
 // Returns none unless both parents have a calendar.
 fn days_shared(db: State, me: Viewer, id: Str, today: Date) -> List<SharedDay>? {
   claim if result is some(days) { true_count(db, me.id, id, today) == Int(days.size) }
-  claim (result is not none) == (may_see(db, me, id) and true_count(db, me.id, id, today) is not none)
+  claim (result is not none)
+    == (may_see(db, me, id) and true_count(db, me.id, id, today) is not none)
 
   if not may_see(db, me, id) { return none }
   shared_days.between(try availability(db, me.id), try availability(db, id), today)
@@ -155,7 +156,9 @@ pub fn shared_count(db: State, me: Viewer, id: Str, today: Date) -> Count {
   // Whether it's held back depends on nothing in the other parent's calendar.
   claim (result is :held_back)
     == (recounts.are_held_back(calendar_of(db, me.id), today) and not db.are_connected(me.id, id))
-  claim if result is :uncompared and may_see(db, me, id) { true_count(db, me.id, id, today) is none }
+  claim if result is :uncompared and may_see(db, me, id) {
+    true_count(db, me.id, id, today) is none
+  }
 
   if not db.are_connected(me.id, id) and recounts.are_held_back(calendar_of(db, me.id), today) {
     return :held_back

@@ -53,6 +53,28 @@ test "without my agreement, not even an admin who has invited me learns a date" 
   )
 }
 
+// Ann's count would put her above Bo in one world. In the other she'd be below him, or have none.
+test "while my counts are held back, nothing I'm sent depends on a stranger's days" with scenarios {
+  set_time_limit(5m)
+  has_calendar_in_both = each(true, false)
+  two_worlds.run(play, worlds => {
+    (ann, _, mal) = (member("ann"), parent("bo", "K-"), nosy_member())
+    for date in day(4, 1).through(day(4, 12)) { mal.add_exception(away(date, date)) }
+    mal.send(Server.connections.invite(ann.id, ""))
+    _ = worlds.secretly_either(
+      owner: ann.client,
+      outsiders: [mal.client],
+      () => ann.client.post_call(Server.calendars.set_pattern(Seen.of(none), repeating("K"))),
+      () => if has_calendar_in_both {
+        ann.client.post_call(Server.calendars.set_pattern(Seen.of(none), repeating("-")))
+      } else {
+        ann.client.post_call(Server.calendars.mine())
+      },
+    )
+    _ = mal.client.post_call(playdate(ann, day(3, 6)))
+  })
+}
+
 test "a connected parent can't tell a pattern from an exception, or read its name" with scenarios {
   set_time_limit(5m)
   two_worlds.run(play, worlds => {

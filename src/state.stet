@@ -23,7 +23,7 @@ pub fn Parent.new(name: Name, standing: Standing) -> Parent {
   Parent { profile: Profile { name }, standing }
 }
 
-// `changes` is how much of the allowance in recounts.stet was used in the week that began on `week`.
+// `changes` is how many used the allowance in the week that began on `week`. See recounts.stet.
 pub data Calendar { schedule: Schedule, week: Date, changes: Int }
 
 pub Calendar is store.Row { removed = ["counted"] }
