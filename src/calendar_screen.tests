@@ -44,6 +44,15 @@ test "a parent shortens their pattern, swaps it, and starts it later" with scena
   })
 }
 
+test "a parent is told what counts can give away before they enter a pattern"
+    with scenarios, test_tabs {
+  play(() => {
+    tab = member("ann").open_tab("/calendar/pattern")
+    expect tab.has_text(css("form"), "A determined member could work out your days from the counts")
+    expect tab.has_text(css("form"), "blocking them stops their counts.")
+  })
+}
+
 test "each month begins under its weekday" with scenarios, test_tabs {
   play(() => {
     tab = parent("ann", "K").open_tab("/calendar")

@@ -45,6 +45,9 @@ view PatternScreen() at "/calendar/pattern" in Shell {
       >
         <PatternFields start={edit @typed_start} cycle={edit @cycle}/>
         if @start is some(start) { <CycleDays start={start} cycle={edit @cycle}/> }
+        <p class="muted">
+          "A determined member could work out your days from the counts they see, and blocking them stops their counts."
+        </p>
         <footer>
           <button type="button" on.click={router.push("/calendar")}>"Cancel"</button>
           <button class="primary">"Save pattern"</button>
