@@ -12,7 +12,7 @@ fn changes_used(calendar: Calendar?, today: Date) -> Int {
   if calendar is some(saved) and saved.week == today.monday() { saved.changes } else { 0 }
 }
 
-// A change that can't move a count gives nothing away, so it doesn't use the allowance.
+// Only a change that could move one of today's counts uses the allowance.
 pub fn after_change(
   saved: Calendar?,
   schedule: Schedule,
