@@ -46,8 +46,15 @@ pub fn outing_on(day: Date, one: Availability, other: Availability) -> Outing? {
   if outing == open_to(other.schedule.custody_on(day), other.seeking) { outing } else { none }
 }
 
+// Each day of the twelve weeks that suits both, once, and soonest first.
+pub spec fn suitable(one: Availability, other: Availability, today: Date) -> List<SharedDay> {
+  window(today)
+    .filter_map(date => some(SharedDay { date, outing: try outing_on(date, one, other) }))
+}
+
 // Each date is looked up in both calendars, so the patterns' lengths and starts needn't agree.
 pub fn between(one: Availability, other: Availability, today: Date) -> List<SharedDay> {
+  claim result == suitable(one, other, today)
   claim every shared in result {
     window(today).has(shared.date) and outing_on(shared.date, one, other) == shared.outing
   }

@@ -8,6 +8,7 @@ import server/private_rows
 import ../share/custody { Schedule }
 import ../share/profile { Profile }
 import ../share/shared_days { Availability, SharedDay }
+import ./facts
 import ./recounts
 import ./roles { Role }
 import ./state { Calendar, Meeting, Parent, Plan, Stance, State }
@@ -74,6 +75,11 @@ pub fn profile_of(db: State, me: Viewer, id: Str) -> Profile {
 pub type Relation = strangers | invited_by_me | invited_me | connected | declined_me
 
 pub fn relation(db: State, me: Viewer, id: Str) -> Relation {
+  claim succeeds == facts.is_visible_to(db, me.id, id)
+  claim if succeeds {
+    (result is :connected) == facts.have_both_agreed(db, me.id, id)
+  }
+
   if not may_see(db, me, id) { fail calls.not_found(not_available) }
   relation_from(db.stance(me.id, id), db.stance(id, me.id))
 }
@@ -107,6 +113,7 @@ fn calendar_of(db: State, id: Str) -> Calendar? {
 }
 
 pub fn own_calendar(db: State, user: User) -> Calendar? {
+  claim result == facts.calendar(db, user.id)
   claim if result is not none { db.calendars.row(user.id)?.owner == user.id }
 
   calendar_of(db, user.id)
@@ -121,44 +128,33 @@ fn availability(db: State, id: Str) -> Availability? {
 
 // Returns none unless both parents have a calendar.
 fn days_shared(db: State, me: Viewer, id: Str, today: Date) -> List<SharedDay>? {
-  claim if result is some(days) { true_count(db, me.id, id, today) == Int(days.size) }
-  claim (result is not none)
-    == (may_see(db, me, id) and true_count(db, me.id, id, today) is not none)
+  claim result
+    == (if facts.is_visible_to(db, me.id, id) { facts.days(db, me.id, id, today) } else { none })
+  claim if result is some(days) { facts.count(db, me.id, id, today) == Int(days.size) }
 
   if not may_see(db, me, id) { return none }
   shared_days.between(try availability(db, me.id), try availability(db, id), today)
 }
 
-spec fn saved_availability(db: State, id: Str) -> Availability? {
-  calendar = try db.calendars.row(id)
-  Availability {
-    schedule: try calendar.read(private_rows.read_as(id))?.schedule,
-    seeking: try db.parents.row(id)?.profile.seeking,
-  }
-}
-
-// How many days suit two parents, by their calendars as they're saved now.
-pub spec fn true_count(db: State, one_id: Str, other_id: Str, today: Date) -> Int? {
-  (one, other) = (try saved_availability(db, one_id), try saved_availability(db, other_id))
-  shared_days.window(today).count(date => shared_days.outing_on(date, one, other) is not none)
-}
-
 // Two parents are `uncompared` until both have a calendar.
 pub type Count = exactly(Size) | uncompared | held_back
 
-pub fn shared_count(db: State, me: Viewer, id: Str, today: Date) -> Count {
-  claim if result is :exactly(count) { true_count(db, me.id, id, today) == Int(count) }
-  claim if result is :exactly(_) {
-    db.parents.row(id)?.standing is some(:admitted)
-      and db.ties.row((id, me.id))?.stance is not some(:blocks)
+// Whether a count is held back depends on nothing in the other parent's calendar.
+pub spec fn is_right_count(db: State, my_id: Str, id: Str, today: Date, shown: Count) -> Bool {
+  is_held_back = recounts.are_held_back(facts.calendar(db, my_id), today)
+    and not facts.have_both_agreed(db, my_id, id)
+  match shown {
+    :exactly(count) => not is_held_back and facts.count(db, my_id, id, today) == Int(count)
+    :uncompared => not is_held_back and facts.count(db, my_id, id, today) is none
+    :held_back => is_held_back
   }
+}
 
-  // Whether it's held back depends on nothing in the other parent's calendar.
+pub fn shared_count(db: State, me: Viewer, id: Str, today: Date) -> Count {
+  claim if facts.is_visible_to(db, me.id, id) { is_right_count(db, me.id, id, today, result) }
+  claim if result is :exactly(_) { facts.is_visible_to(db, me.id, id) }
   claim (result is :held_back)
     == (recounts.are_held_back(calendar_of(db, me.id), today) and not db.are_connected(me.id, id))
-  claim if result is :uncompared and may_see(db, me, id) {
-    true_count(db, me.id, id, today) is none
-  }
 
   if not db.are_connected(me.id, id) and recounts.are_held_back(calendar_of(db, me.id), today) {
     return :held_back
@@ -167,8 +163,18 @@ pub fn shared_count(db: State, me: Viewer, id: Str, today: Date) -> Count {
   if days_shared(db, me, id, today) is some(days) { :exactly(days.size) } else { :uncompared }
 }
 
+// Two members who have both agreed get every day that they share, and anyone else gets none.
+pub spec fn right_dates(db: State, my_id: Str, id: Str, today: Date) -> List<SharedDay> {
+  if facts.is_visible_to(db, my_id, id) and facts.have_both_agreed(db, my_id, id) {
+    facts.days(db, my_id, id, today) else []
+  } else {
+    []
+  }
+}
+
 // This is the only way in which any date leaves another parent's calendar.
 pub fn shared_dates(db: State, me: Viewer, id: Str, today: Date) -> List<SharedDay> {
+  claim result == right_dates(db, me.id, id, today)
   claim if not result.is_empty() { db.are_connected(me.id, id) }
 
   if not db.are_connected(me.id, id) { return [] }

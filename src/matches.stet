@@ -6,6 +6,7 @@ import server/private_rows { Private }
 import ../share/profile { Profile }
 import ../share/shared_days { SharedDay }
 import ./access { Count, Relation, Viewer }
+import ./facts
 import ./recounts
 import ./state { Calendar, State }
 
@@ -20,15 +21,17 @@ pub data Match {
 // `dates` is empty unless the two are connected.
 pub data Comparison { other: Match, today: Date, dates: List<SharedDay> }
 
-// A count may be missing, but it's never out of date.
-spec fn has_true_count(db: State, my_id: Str, today: Date, other: Match) -> Bool {
-  :exactly(count) = other.shared_days else return true
-  access.true_count(db, my_id, other.id, today) == Int(count)
+// It's someone whom I may see, with their profile, and with the count that I'm due.
+spec fn is_right_match(db: State, my_id: Str, today: Date, other: Match) -> Bool {
+  facts.is_visible_to(db, my_id, other.id)
+    and db.parents.row(other.id)?.profile == other.profile
+    and access.is_right_count(db, my_id, other.id, today, other.shared_days)
+    and (other.relation is :connected) == facts.have_both_agreed(db, my_id, other.id)
 }
 
 export query ranked(user: User, db: State, now: Now) -> List<Match> {
   claim if succeeds {
-    every other in result { has_true_count(db, user.id, db.today(now), other) }
+    every other in result { is_right_match(db, user.id, db.today(now), other) }
   }
 
   (me, today) = (access.viewer(db, user), db.today(now))
@@ -36,8 +39,21 @@ export query ranked(user: User, db: State, now: Now) -> List<Match> {
 }
 
 export query compare(user: User, db: State, now: Now, id: Text) -> Comparison {
+  claim succeeds == (facts.is_admitted(db, user.id) and facts.is_visible_to(db, user.id, id))
   claim if succeeds {
-    result.other.id == id and has_true_count(db, user.id, db.today(now), result.other)
+    result.other.id == id and is_right_match(db, user.id, db.today(now), result.other)
+  }
+
+  claim if succeeds {
+    result.dates == access.right_dates(db, user.id, id, db.today(now))
+  }
+
+  // The page never shows a date before both have agreed, or a count that its dates don't add up to.
+  claim if succeeds {
+    match (result.other.relation, result.other.shared_days) {
+      (:connected, :exactly(count)) => result.dates.size == count
+      else => result.dates.is_empty()
+    }
   }
 
   (me, today) = (access.viewer(db, user), db.today(now))
@@ -49,7 +65,8 @@ export query compare(user: User, db: State, now: Now, id: Text) -> Comparison {
 }
 
 fn match_with(db: State, me: Viewer, id: Str, today: Date) -> Match {
-  claim if succeeds { result.id == id and has_true_count(db, me.id, today, result) }
+  claim succeeds == facts.is_visible_to(db, me.id, id)
+  claim if succeeds { result.id == id and is_right_match(db, me.id, today, result) }
 
   Match {
     id,

@@ -1,0 +1,50 @@
+// What's true of the saved rows, in the words of NOTES.md. The claims compare the code with these.
+// They never run, and they don't share the code's helpers, so that one slip can't change both.
+import time { Date }
+import server/private_rows
+import ../share/shared_days { Availability, SharedDay }
+import ./state { Calendar, Stance, State }
+
+pub spec fn is_admitted(db: State, id: Str) -> Bool {
+  db.parents.row(id)?.standing is some(:admitted)
+}
+
+pub spec fn says(db: State, from: Str, stance: Stance, to: Str) -> Bool {
+  db.ties.row((from, to))?.stance == stance
+}
+
+pub spec fn have_both_agreed(db: State, one: Str, other: Str) -> Bool {
+  says(db, one, :agrees, other) and says(db, other, :agrees, one)
+}
+
+// A member sees every other member, unless either has blocked the other.
+pub spec fn is_visible_to(db: State, my_id: Str, id: Str) -> Bool {
+  id != my_id
+    and is_admitted(db, id)
+    and not says(db, my_id, :blocks, id)
+    and not says(db, id, :blocks, my_id)
+}
+
+pub spec fn calendar(db: State, id: Str) -> Calendar? {
+  stored = try db.calendars.row(id)
+  stored.read(private_rows.read_as(id))
+}
+
+spec fn availability(db: State, id: Str) -> Availability? {
+  Availability {
+    schedule: try calendar(db, id)?.schedule,
+    seeking: try db.parents.row(id)?.profile.seeking,
+  }
+}
+
+// The days that suit two parents, by their calendars as they're saved now. It's none unless both
+// have one.
+pub spec fn days(db: State, one_id: Str, other_id: Str, today: Date) -> List<SharedDay>? {
+  shared_days.suitable(try availability(db, one_id), try availability(db, other_id), today)
+}
+
+// How many days suit them.
+pub spec fn count(db: State, one_id: Str, other_id: Str, today: Date) -> Int? {
+  (one, other) = (try availability(db, one_id), try availability(db, other_id))
+  shared_days.window(today).count(date => shared_days.outing_on(date, one, other) is not none)
+}
