@@ -62,6 +62,9 @@ const not_available = "That parent isn't available."
 
 // The ids of everyone whom this member may see.
 pub fn fellow_members(db: State, me: Viewer) -> List<Text> {
+  claim every id: Text { result.has(id) == facts.is_visible_to(db, me.id, id) }
+  claim every id: Text { result.count_of(id) <= 1 }
+
   db.parents.all().keys().filter(id => may_see(db, me, id))
 }
 

@@ -30,12 +30,30 @@ spec fn is_right_match(db: State, my_id: Str, today: Date, other: Match) -> Bool
 }
 
 export query ranked(user: User, db: State, now: Now) -> List<Match> {
+  claim succeeds == facts.is_admitted(db, user.id)
   claim if succeeds {
     every other in result { is_right_match(db, user.id, db.today(now), other) }
   }
 
+  // Everyone whom I may see is listed once, and the best come first.
+  claim if succeeds {
+    every id: Text {
+      result.map(other => other.id).count_of(id)
+        == (if facts.is_visible_to(db, user.id, id) { 1 } else { 0 })
+    }
+  }
+
+  claim if succeeds {
+    every i in 1..result.size { may_precede(result[i - 1], result[i]) }
+  }
+
   (me, today) = (access.viewer(db, user), db.today(now))
-  best_first(access.fellow_members(db, me).map(id => match_with(db, me, id, today)))
+  ids = access.fellow_members(db, me)
+  found = ids.map(id => match_with(db, me, id, today))
+  prove found.map(other => other.id) == ids
+  sorted = best_first(found)
+  prove is_permutation(sorted.map(other => other.id), ids)
+  sorted
 }
 
 export query compare(user: User, db: State, now: Now, id: Text) -> Comparison {
