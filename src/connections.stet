@@ -94,10 +94,17 @@ fn part(edit db: State, edit tx: Tx, one: Str, other: Str) {
 
 // For someone who is no longer in the group.
 pub fn part_from_everyone(edit db: State, edit tx: Tx, id: Str) {
-  for pair in db.ties.all().keys() {
+  pairs = db.ties.all().keys()
+  for done, pair in pairs {
     invariant every key: (Text, Text) {
-      db.ties.row(key) == (old db).ties.row(key)
-        or (db.ties.row(key) is none and (old db).ties.row(key)?.stance is some(:agrees))
+      db.ties.row(key)
+        == (if pairs[..done].has(key)
+            and (key.0 == id or key.1 == id)
+            and (old db).ties.row(key)?.stance is some(:agrees) {
+              none
+            } else {
+              (old db).ties.row(key)
+            })
     }
 
     is_theirs = pair.0 == id or pair.1 == id
@@ -109,10 +116,15 @@ pub fn part_from_everyone(edit db: State, edit tx: Tx, id: Str) {
 
 // For someone whose account is being deleted.
 pub fn forget(edit db: State, edit tx: Tx, id: Str) {
-  for pair in db.ties.all().keys() {
+  pairs = db.ties.all().keys()
+  for done, pair in pairs {
     invariant every key: (Text, Text) {
-      db.ties.row(key) == (old db).ties.row(key)
-        or (db.ties.row(key) is none and (key.0 == id or key.1 == id))
+      db.ties.row(key)
+        == (if pairs[..done].has(key) and (key.0 == id or key.1 == id) {
+          none
+        } else {
+          (old db).ties.row(key)
+        })
     }
 
     if pair.0 == id or pair.1 == id { db.ties.remove(pair) }

@@ -48,3 +48,44 @@ pub spec fn count(db: State, one_id: Str, other_id: Str, today: Date) -> Int? {
   (one, other) = (try availability(db, one_id), try availability(db, other_id))
   shared_days.window(today).count(date => shared_days.outing_on(date, one, other) is not none)
 }
+
+// ## What every saved state is like
+
+pub spec fn is_valid(db: State) -> Bool {
+  only_members_agree(db)
+    and no_agreement_meets_a_no(db)
+    and open_plans_are_between_friends(db)
+    and meetings_are_the_hosts(db)
+}
+
+pub spec fn only_members_agree(db: State) -> Bool {
+  every pair: (Text, Text) {
+    (from, to) = pair
+    if says(db, from, :agrees, to) { from != to and is_admitted(db, from) and is_admitted(db, to) }
+  }
+}
+
+pub spec fn no_agreement_meets_a_no(db: State) -> Bool {
+  every pair: (Text, Text) {
+    (from, to) = pair
+    if says(db, from, :agrees, to) {
+      not says(db, to, :declines, from) and not says(db, to, :blocks, from)
+    }
+  }
+}
+
+pub spec fn open_plans_are_between_friends(db: State) -> Bool {
+  every id: Text {
+    if db.plans.row(id) is some(plan) and plan.status is :proposed | :accepted {
+      have_both_agreed(db, plan.host_id, plan.guest_id)
+    }
+  }
+}
+
+pub spec fn meetings_are_the_hosts(db: State) -> Bool {
+  every id: Text {
+    if db.plans.row(id) is some(plan) { plan.meeting.owner == plan.host_id }
+  }
+}
+
+pub proof fn a_new_server_is_valid() { claim is_valid(State {}) }

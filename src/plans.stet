@@ -121,18 +121,29 @@ fn close(edit db: State, edit tx: Tx, id: Str, plan: Plan) {
 
 // Calls off the open plans that both are in. For all of one parent's plans, pass their id twice.
 pub fn call_off_between(edit db: State, edit tx: Tx, one: Str, other: Str) {
-  for id in db.plans.all_with_key(it => it.parent, one).keys() {
+  claim every key: Text {
+    db.plans.row(key) == (old db).plans.row(key).map(plan => after_parting(plan, one, other))
+  }
+
+  ids = db.plans.all_with_key(it => it.parent, one).keys()
+  for done, id in ids {
     invariant every key: Text {
       db.plans.row(key) == (old db).plans.row(key)
-        or ((old db).plans.row(key) is some(was)
-          and was.is_open()
-          and was.involves(one)
-          and db.plans.row(key) == Plan { ..was, status: :called_off })
+        .map(plan => if ids[..done].has(key) { after_parting(plan, one, other) } else { plan })
     }
 
     plan = db.plans.get(id) else continue
     if plan.is_open() and plan.involves(one) and plan.involves(other) {
       close(edit db, edit tx, id, plan)
     }
+  }
+}
+
+spec fn after_parting(plan: Plan, one: Str, other: Str) -> Plan {
+  is_theirs = [one, other].all(id => id == plan.host_id or id == plan.guest_id)
+  if is_theirs and plan.status is :proposed | :accepted {
+    Plan { ..plan, status: :called_off }
+  } else {
+    plan
   }
 }

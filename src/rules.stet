@@ -43,14 +43,6 @@ pub fn stances_are_own(before: State, after: State, tx: Tx) -> Bool {
   })
 }
 
-pub fn only_members_connect(before: State, after: State) -> Bool {
-  after.ties.all_changes(before.ties, (pair, _, new_row) => {
-    (from, to) = pair
-    new_row?.stance is not some(:agrees)
-      or (from != to and after.is_member(from) and after.is_member(to))
-  })
-}
-
 pub fn plans_keep_their_details(before: State, after: State) -> Bool {
   after.plans.all_changes(before.plans, (_, old_row, new_row) => {
     (some(was), some(now)) = (old_row, new_row) else return true
@@ -69,13 +61,6 @@ pub fn plans_are_decided_by_their_parents(before: State, after: State, tx: Tx) -
       (some(:declined | :called_off), none) => plan.involves(tx.user_id)
       (was, now) => was == now
     }
-  })
-}
-
-pub fn plans_need_a_connection(before: State, after: State) -> Bool {
-  after.plans.all_changes(before.plans, (_, _, new_row) => {
-    plan = new_row else return true
-    plan.status is :declined | :called_off or after.are_connected(plan.host_id, plan.guest_id)
   })
 }
 

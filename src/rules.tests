@@ -78,10 +78,16 @@ test "only a leader lets anyone in or puts them out" {
   expect broken_by("bo", db => db.parents.remove("di")) == rule
 }
 
+fn part_ann_and_bo(edit db: State) {
+  db.ties.remove(("ann", "bo"))
+  db.ties.remove(("bo", "ann"))
+  set_status(edit db, :called_off)
+}
+
 test "nobody agrees for me, or undoes my no" {
   rule = "nobody agrees for me, or undoes my no"
   expect broken_by("bo", db => set_stance(edit db, "bo", "cy", :agrees)) == ""
-  expect broken_by("bo", db => db.ties.remove(("ann", "bo"))) == ""
+  expect broken_by("bo", part_ann_and_bo) == ""
   expect broken_by("cy", db => db.ties.remove(("ann", "bo"))) == rule
   expect broken_by("cy", :admin, db => set_stance(edit db, "bo", "cy", :agrees)) == rule
   expect broken_by("cy", :admin, db => db.ties.remove(("ann", "cy"))) == rule
@@ -90,6 +96,26 @@ test "nobody agrees for me, or undoes my no" {
 test "only members connect" {
   (from, to) = each(("di", "bo"), ("bo", "di"), ("bo", "bo"))
   expect broken_by(from, db => set_stance(edit db, from, to, :agrees)) == "only members connect"
+}
+
+test "a member isn't removed with an invitation or a connection left behind" {
+  (leaver, left_behind) = (each("ann", "bo"), each(false, true))
+  broken = broken_by("cy", :leader, db => {
+    part_ann_and_bo(edit db)
+    set_standing(edit db, leaver, :turned_away)
+    if left_behind { set_stance(edit db, "ann", "bo", :agrees) }
+  })
+
+  expect broken == if left_behind { "only members connect" } else { "" }
+}
+
+test "no invitation stands against a no" {
+  rule = "no invitation stands against a no"
+  expect broken_by("cy", db => set_stance(edit db, "cy", "ann", :agrees)) == rule
+  expect broken_by("bo", db => {
+    set_status(edit db, :called_off)
+    set_stance(edit db, "bo", "ann", each(:declines, :blocks))
+  }) == rule
 }
 
 test "a plan's day, time and place never change" {
@@ -112,9 +138,16 @@ test "nobody proposes or answers for me" {
   expect broken_by("bo", db => db.plans.put("zoo", playdate("ann", "bo", day(3, 5)))) == rule
 }
 
-test "only connected parents make plans" {
-  expect broken_by("bo", db => db.plans.put("zoo", playdate("bo", "cy", day(3, 5))))
-    == "only connected parents make plans"
+test "only connected parents have open plans" {
+  rule = "only connected parents have open plans"
+  expect broken_by("bo", db => db.plans.put("zoo", playdate("bo", "cy", day(3, 5)))) == rule
+  expect broken_by("bo", db => db.ties.remove(each(("ann", "bo"), ("bo", "ann")))) == rule
+}
+
+test "a plan's details belong to its host" {
+  misfiled = Plan { ..playdate("bo", "ann", day(3, 5)), host_id: "ann", guest_id: "bo" }
+  expect broken_by("ann", db => db.plans.put("zoo", misfiled))
+    == "a plan's details belong to its host"
 }
 
 test "a plan is made for a shared day" {

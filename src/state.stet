@@ -10,6 +10,8 @@ import server/store
 import ../share/custody { Schedule }
 import ../share/profile { Line, Name, Note, Profile }
 import ../share/shared_days { SharedDay }
+import ./facts
+import ./invariants
 import ./roles { Role }
 import ./rules
 
@@ -134,10 +136,6 @@ pub State is saved_state.Stored {
     kept_own_stance = tx.keeps_rule("nobody agrees for me, or undoes my no", own_stance)
     proved require kept_own_stance
 
-    members_connect = rules.only_members_connect(before, after)
-    kept_members_connect = tx.keeps_rule("only members connect", members_connect)
-    proved require kept_members_connect
-
     fixed_plans = rules.plans_keep_their_details(before, after)
     kept_fixed_plans = tx.keeps_rule("a plan's day, time and place never change", fixed_plans)
     proved require kept_fixed_plans
@@ -146,13 +144,31 @@ pub State is saved_state.Stored {
     kept_own_answers = tx.keeps_rule("nobody proposes or answers for me", own_answers)
     proved require kept_own_answers
 
-    connected = rules.plans_need_a_connection(before, after)
-    kept_connected = tx.keeps_rule("only connected parents make plans", connected)
-    proved require kept_connected
-
     tx.guard_rule(
       "a plan is made for a shared day",
       rules.plans_are_on_shared_days(before, after, tx.now),
     )
+  }
+
+  // These are true of all the rows, and not just of those that change. A release also tests them
+  // on the rows that it finds, and doesn't start if one is false.
+  fn invariants(before: State, after: State, edit checks: saved_state.Checks) {
+    members_connect = invariants.only_members_connect(before, after)
+    kept_members_connect = checks.keeps_rule("only members connect", members_connect)
+    proved require kept_members_connect
+
+    no_means_no = invariants.a_no_ends_an_invitation(before, after)
+    kept_no_means_no = checks.keeps_rule("no invitation stands against a no", no_means_no)
+    proved require kept_no_means_no
+
+    connected = invariants.plans_need_a_connection(before, after)
+    kept_connected = checks.keeps_rule("only connected parents have open plans", connected)
+    proved require kept_connected
+
+    owners = invariants.meetings_are_the_hosts(before, after)
+    kept_owners = checks.keeps_rule("a plan's details belong to its host", owners)
+    proved require kept_owners
+
+    proved require if facts.is_valid(before) and checks.have_passed() { facts.is_valid(after) }
   }
 }

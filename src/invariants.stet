@@ -1,0 +1,106 @@
+// The tests behind `State.invariants`. Each says whether something that was true of all the rows
+// `before` is still true `after`. One that links two tables can be broken from either side, so it
+// looks at the changes to both. Only a removal or a parting makes it walk a whole table.
+import ./facts
+import ./state { State }
+
+pub fn only_members_connect(before: State, after: State) -> Bool {
+  claim if are_of_one_change(before, after) and facts.only_members_agree(before) {
+    result == facts.only_members_agree(after)
+  }
+
+  only_members_agree = after.ties.all_changes(before.ties, (pair, _, new_row) => {
+    (from, to) = pair
+    new_row?.stance is not some(:agrees)
+      or (from != to and after.is_member(from) and after.is_member(to))
+  })
+
+  nobody_left =
+    after.parents.all_changes(before.parents, (id, _, _) => not has_left(before, after, id))
+  only_members_agree and (nobody_left or leavers_have_no_agreements(before, after))
+}
+
+fn has_left(before: State, after: State, id: Str) -> Bool {
+  before.is_member(id) and not after.is_member(id)
+}
+
+fn leavers_have_no_agreements(before: State, after: State) -> Bool {
+  claim result == (every pair: (Text, Text) {
+    if facts.says(after, pair.0, :agrees, pair.1) {
+      not has_left(before, after, pair.0) and not has_left(before, after, pair.1)
+    }
+  })
+
+  after.ties.all().keys().all(pair => {
+    after.ties.get(pair)?.stance is not some(:agrees)
+      or not (has_left(before, after, pair.0) or has_left(before, after, pair.1))
+  })
+}
+
+// Otherwise whoever said no could later connect by an agreement that was given before it.
+pub fn a_no_ends_an_invitation(before: State, after: State) -> Bool {
+  claim if are_of_one_change(before, after) and facts.no_agreement_meets_a_no(before) {
+    result == facts.no_agreement_meets_a_no(after)
+  }
+
+  after.ties.all_changes(before.ties, (pair, _, new_row) => {
+    (from, to) = pair
+    (some(mine), some(theirs)) = (new_row?.stance, after.stance(to, from)) else return true
+    (mine is :agrees) == (theirs is :agrees)
+  })
+}
+
+pub fn plans_need_a_connection(before: State, after: State) -> Bool {
+  claim if are_of_one_change(before, after) and facts.open_plans_are_between_friends(before) {
+    result == facts.open_plans_are_between_friends(after)
+  }
+
+  only_friends_plan = after.plans.all_changes(before.plans, (_, _, new_row) => {
+    plan = new_row else return true
+    plan.status is :declined | :called_off or after.are_connected(plan.host_id, plan.guest_id)
+  })
+
+  nobody_parted = after.ties.all_changes(
+    before.ties,
+    (pair, _, _) => not have_parted(before, after, pair.0, pair.1),
+  )
+  only_friends_plan and (nobody_parted or partings_leave_no_open_plan(before, after))
+}
+
+fn have_parted(before: State, after: State, one: Str, other: Str) -> Bool {
+  before.are_connected(one, other) and not after.are_connected(one, other)
+}
+
+fn partings_leave_no_open_plan(before: State, after: State) -> Bool {
+  claim result == (every id: Text {
+    if after.plans.row(id) is some(plan) and plan.status is :proposed | :accepted {
+      not have_parted(before, after, plan.host_id, plan.guest_id)
+    }
+  })
+
+  after.plans.all().keys().all(id => {
+    plan = after.plans.get(id) else return true
+    plan.status is :declined | :called_off
+      or not have_parted(before, after, plan.host_id, plan.guest_id)
+  })
+}
+
+// A plan is read as its host, so neither parent could open one that was saved under another name.
+pub fn meetings_are_the_hosts(before: State, after: State) -> Bool {
+  claim if are_of_one_change(before, after) and facts.meetings_are_the_hosts(before) {
+    result == facts.meetings_are_the_hosts(after)
+  }
+
+  after.plans.all_new_values(
+    before.plans,
+    plan => plan.meeting.owner == plan.host_id,
+    is_the_hosts => is_the_hosts,
+  )
+}
+
+// `all_changes` only finds the differences between two states of one change.
+spec fn are_of_one_change(before: State, after: State) -> Bool {
+  after.parents.has_same_origin(before.parents)
+    and after.ties.has_same_origin(before.ties)
+    and after.plans.has_same_origin(before.plans)
+}
