@@ -187,12 +187,15 @@ pub fn shared_dates(db: State, me: Viewer, id: Str, today: Date) -> List<SharedD
 // ## Plans
 
 pub fn plan_ids(db: State, user: User) -> List<Text> {
+  claim every id: Text { result.has(id) == facts.is_in_plan(db, user.id, id) }
+
   db.plans.all_with_key(it => it.parent, user.id).keys()
 }
 
 pub fn own_plan(db: State, user: User, id: Str) -> (Plan, Meeting) {
+  claim succeeds == (facts.is_in_plan(db, user.id, id) and facts.meeting(db, id) is not none)
   claim if succeeds {
-    db.plans.row(id) is some(saved) and (saved.host_id == user.id or saved.guest_id == user.id)
+    db.plans.row(id) == result.0 and facts.meeting(db, id) == result.1
   }
 
   if db.plans.get(id) is some(plan)

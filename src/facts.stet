@@ -3,7 +3,7 @@
 import time { Date }
 import server/private_rows
 import ../share/shared_days { Availability, SharedDay }
-import ./state { Calendar, Stance, State }
+import ./state { Calendar, Meeting, Stance, State }
 
 pub spec fn is_admitted(db: State, id: Str) -> Bool {
   db.parents.row(id)?.standing is some(:admitted)
@@ -47,6 +47,15 @@ pub spec fn days(db: State, one_id: Str, other_id: Str, today: Date) -> List<Sha
 pub spec fn count(db: State, one_id: Str, other_id: Str, today: Date) -> Int? {
   (one, other) = (try availability(db, one_id), try availability(db, other_id))
   shared_days.window(today).count(date => shared_days.outing_on(date, one, other) is not none)
+}
+
+pub spec fn is_in_plan(db: State, id: Str, plan_id: Str) -> Bool {
+  db.plans.row(plan_id) is some(plan) and (plan.host_id == id or plan.guest_id == id)
+}
+
+pub spec fn meeting(db: State, plan_id: Str) -> Meeting? {
+  plan = try db.plans.row(plan_id)
+  plan.meeting.read(private_rows.read_as(plan.host_id))
 }
 
 // ## What every saved state is like

@@ -6,6 +6,7 @@ import server/private_rows { Private }
 import ../share/profile { Line, Note }
 import ../share/shared_days { SharedDay }
 import ./access { Viewer }
+import ./facts
 import ./notices
 import ./state { Meeting, Plan, PlanStatus, State }
 
@@ -20,8 +21,42 @@ pub data ShownPlan {
   still_suits: Bool,
 }
 
+// It's one of my plans as it's saved, and it has a warning just when its day is no longer shared.
+spec fn is_shown_right(db: State, my_id: Str, today: Date, plan: ShownPlan) -> Bool {
+  saved = db.plans.row(plan.id) else return false
+  parents = if plan.is_my_proposal {
+    (my_id, plan.other_id[..])
+  } else {
+    (plan.other_id[..], my_id)
+  }
+
+  saved.host_id == parents.0
+    and saved.guest_id == parents.1
+    and plan.status == saved.status
+    and facts.meeting(db, plan.id) == plan.meeting
+    and plan.still_suits
+      == (saved.status is :proposed | :accepted
+        and plan.meeting.day.date >= today
+        and access.right_dates(db, my_id, plan.other_id, today).has(plan.meeting.day))
+}
+
 // The user's plans for today and later, soonest first.
 export query upcoming(user: User, db: State, now: Now) -> List<ShownPlan> {
+  // Even someone who has been removed gets their list.
+  claim if facts.is_valid(db) { succeeds }
+  claim if succeeds {
+    every plan in result { is_shown_right(db, user.id, db.today(now), plan) }
+  }
+
+  claim if succeeds {
+    every id: Text {
+      result.any(plan => plan.id == id)
+        == (facts.is_in_plan(db, user.id, id)
+          and facts.meeting(db, id) is some(meeting)
+          and meeting.day.date >= db.today(now))
+    }
+  }
+
   today = db.today(now)
   var plans = access.plan_ids(db, user).map(id => shown(db, user, id, today))
   plans.retain(plan => plan.meeting.day.date >= today)
@@ -30,6 +65,11 @@ export query upcoming(user: User, db: State, now: Now) -> List<ShownPlan> {
 }
 
 fn shown(db: State, user: User, id: Str, today: Date) -> ShownPlan {
+  claim if facts.is_valid(db) and facts.is_in_plan(db, user.id, id) { succeeds }
+  claim if succeeds {
+    result.id == id and is_shown_right(db, user.id, today, result)
+  }
+
   (plan, meeting) = access.own_plan(db, user, id)
   other_id = plan.other_than(user.id)
   ShownPlan {
