@@ -73,11 +73,12 @@ pub fn plans_are_on_shared_days(before: State, after: State, now: Moment) -> Boo
 }
 
 fn is_on_a_shared_day(db: State, plan: Plan, now: Moment) -> Bool {
-  day = inside(plan.meeting)?.day else return false
+  meeting = inside(plan.meeting) else return false
   host = availability_of(db, plan.host_id) else return false
   guest = availability_of(db, plan.guest_id) else return false
-  shared_days.window(db.today(now)).has(day.date)
-    and shared_days.outing_on(day.date, host, guest) == day.outing
+  shared_days.window(db.today(now)).has(meeting.day.date)
+    and not db.has_passed(meeting, now)
+    and shared_days.outing_on(meeting.day.date, host, guest) == meeting.day.outing
 }
 
 fn availability_of(db: State, id: Str) -> Availability? {

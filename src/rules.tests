@@ -1,6 +1,6 @@
 // These tests break each rule on purpose. The mutations never do, so nothing else would notice if
 // a rule were weakened or removed.
-import time { Date }
+import time { Date, TimeOfDay }
 import server/saved_state
 import ../share/custody { day, repeating, Schedule }
 import ../share/shared_days { SharedDay }
@@ -22,8 +22,8 @@ fn sample_group() -> State {
   db
 }
 
-fn playdate(host_id: Str, guest_id: Str, date: Date) -> Plan {
-  meeting = Meeting { day: SharedDay { date, outing: :playdate }, time: none, place: "", note: "" }
+fn playdate(host_id: Str, guest_id: Str, date: Date, time: TimeOfDay? = none) -> Plan {
+  meeting = Meeting { day: SharedDay { date, outing: :playdate }, time, place: "", note: "" }
   Plan { host_id, guest_id, status: :proposed, meeting: Private(host_id, meeting) }
 }
 
@@ -37,8 +37,8 @@ fn set_standing(edit db: State, id: Str, standing: Standing) {
 
 // Returns the name of the rule that this edit of the sample group breaks, or "" if it's allowed.
 fn broken_by(user_id: Str, role: Role = :member, make_edit: fn(edit State)) -> Text {
-  before = sample_group()
-  var after = copy before, tx = saved_state.fake_tx(user_id, day(3, 1).start_of_day(), role.rank())
+  (before, noon) = (sample_group(), day(3, 1).start_of_day() + 12h)
+  var after = copy before, tx = saved_state.fake_tx(user_id, noon, role.rank())
   make_edit(edit after)
   saved_state.run_rules(before, after, edit tx)
   if tx.broken_rule is some(rule) { "{rule.text()}" } else { "" }
@@ -155,4 +155,20 @@ test "a plan is made for a shared day" {
   unsuitable = playdate("ann", "bo", each(day(3, 4), day(5, 24)))
   expect broken_by("ann", db => db.plans.put("zoo", unsuitable))
     == "a plan is made for a shared day"
+}
+
+test "a plan isn't made for a time that has passed" {
+  (soon, missed) = (TimeOfDay.of(12, 1, 0), TimeOfDay.of(11, 59, 0))
+  expect broken_by("ann", db => db.plans.put("zoo", playdate("ann", "bo", day(3, 1), soon))) == ""
+  expect broken_by("ann", db => db.plans.put("zoo", playdate("ann", "bo", day(3, 1), missed)))
+    == "a plan is made for a shared day"
+}
+
+test "a plan isn't accepted once its day is no longer shared" {
+  broken = broken_by("bo", db => {
+    _ = db.parents.update("bo", bo => { bo.profile.seeking = :company })
+    set_status(edit db, :accepted)
+  })
+
+  expect broken == "a plan is made for a shared day"
 }

@@ -144,10 +144,9 @@ pub State is saved_state.Stored {
     kept_own_answers = tx.keeps_rule("nobody proposes or answers for me", own_answers)
     proved require kept_own_answers
 
-    tx.guard_rule(
-      "a plan is made for a shared day",
-      rules.plans_are_on_shared_days(before, after, tx.now),
-    )
+    shared_day = rules.plans_are_on_shared_days(before, after, tx.now)
+    kept_shared_day = tx.keeps_rule("a plan is made for a shared day", shared_day)
+    proved require kept_shared_day
   }
 
   // These are true of all the rows, and not just of those that change. A release also tests them
