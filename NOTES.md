@@ -60,7 +60,8 @@ None.
 - I have an allowance of 12 calendar changes from Monday to Sunday. A change uses one only if I'm a
   member when I make it, and it alters whether one of my next 84 days is with children, child-free
   or unknown. With three or fewer left, my calendar screen says how many, and what happens next.
-  A tally that an earlier release saved stands until its week ends.
+  A tally that an earlier release saved stands until its week ends. So does one whose Monday a new
+  time zone turns back into Sunday, and that Sunday's changes are added to it.
 - A thirteenth such change is saved, and my counts are then held back until Monday. I get none for
   any parent I'm not connected with, whether or not they have a calendar, and I'm told why. I can
   still invite, answer and block. It doesn't affect my connections, or what others see of me.

@@ -8,8 +8,14 @@ import ./state { Calendar }
 
 const changes_per_week = 12
 
+// A new time zone can turn Monday back into Sunday, and the week that had begun then goes on. A
+// tally from any later week was saved by a wrong clock.
+fn is_current(saved: Calendar, today: Date) -> Bool {
+  0 <= saved.week.day_number() - today.monday().day_number() <= 7
+}
+
 fn changes_used(calendar: Calendar?, today: Date) -> Int {
-  if calendar is some(saved) and saved.week == today.monday() { saved.changes } else { 0 }
+  if calendar is some(saved) and is_current(saved, today) { saved.changes } else { 0 }
 }
 
 // Only a change that could move one of today's counts uses the allowance.
@@ -29,7 +35,13 @@ pub fn after_change(
 
   var changes = changes_used(saved, today)
   if is_member and alters_a_day(saved?.schedule, schedule, today) { changes += 1 }
-  Calendar { schedule, week: today.monday(), changes }
+  week = if saved is some(calendar) and is_current(calendar, today) {
+    calendar.week
+  } else {
+    today.monday()
+  }
+
+  Calendar { schedule, week, changes }
 }
 
 // With no schedule, every day is unknown.
@@ -42,7 +54,10 @@ pub fn changes_left(calendar: Calendar?, today: Date) -> Int {
 }
 
 pub fn are_held_back(calendar: Calendar?, today: Date) -> Bool {
-  claim result == (calendar is some(saved) and saved.week == today.monday() and saved.changes >= 13)
+  claim result
+    == (calendar is some(saved)
+      and 0 <= time.epoch_day(saved.week) - time.epoch_day(today.monday()) <= 7
+      and saved.changes >= 13)
 
   changes_used(calendar, today) > changes_per_week
 }

@@ -1,4 +1,4 @@
-import calls { Seen }
+import calls { Edit, Seen }
 import tasks
 import test_tabs { BrowserTab, css }
 import server/scenarios { becomes_true, kill, move_clock, start }
@@ -10,6 +10,7 @@ import ./connections
 import ./main { play }
 import ./matches { ranking }
 import ./people { person }
+import ./time_zone
 
 data Group { nia: TestParent, ann: TestParent, bo: TestParent, abe: TestParent }
 
@@ -94,6 +95,28 @@ test "counts stay held back through a restart, until Monday" with scenarios, tes
     expect ranking(tab) == ["Ann 72", "Bo 72", "Abe 12"] and tab.count(css(".alert")) == 0
     mark_child_free(nia, day(4, 13), day(4, 13))
     expect left_to(nia) == 11
+  })
+}
+
+fn move_group_to(zone: Str) {
+  admin = signed_in("admin")
+  current = admin.send(Server.time_zone.current())
+  _ = admin.send(Server.time_zone.choose(Edit.of(some(current), some(Text(zone)))))
+}
+
+// Monday morning in UTC is still Sunday in Honolulu.
+test "a time zone that goes back to Sunday doesn't restart my allowance" with scenarios {
+  play(() => {
+    Group { nia, ann, .. } = held_back_group()
+    for i, zone in ["Pacific/Honolulu", "UTC"] {
+      move_group_to(zone)
+      expect nia.send(Server.matches.compare(ann.id)).other.shared_days is :held_back
+      mark_child_free(nia, day(4, 20 + i), day(4, 20 + i))
+      expect left_to(nia) == 0
+    }
+
+    move_clock(7 * 24h)
+    expect left_to(nia) == 12
   })
 }
 
@@ -223,4 +246,10 @@ test "a day that becomes known, or unknown again, uses a change" {
   expect used_by([starting(day(5, 24))]) == 0
   expect used_by([starting(day(5, 23))]) == 1
   expect used_by([starting(day(3, 1)), starting(day(3, 2))]) == 2
+}
+
+test "a tally that a wrong clock dated far ahead holds nothing back" {
+  over = Calendar { schedule: starting(day(3, 1)), week: day(3, 15), changes: 13 }
+  expect not are_held_back(over, day(3, 7)) and are_held_back(over, day(3, 14))
+  expect after_change(over, starting(day(3, 9)), day(3, 7), is_member: true).week == day(3, 1)
 }
