@@ -116,7 +116,7 @@ fn calendar_of(db: State, id: Str) -> Calendar? {
 }
 
 pub fn own_calendar(db: State, user: User) -> Calendar? {
-  claim result == facts.calendar(db, user.id)
+  claim identical(result, facts.calendar(db, user.id))
   claim if result is not none { db.calendars.row(user.id)?.owner == user.id }
 
   calendar_of(db, user.id)

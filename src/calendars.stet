@@ -5,7 +5,9 @@ import server/backend { Now, User }
 import server/private_rows { Private }
 import ../share/custody { Exception, Exceptions, max_exceptions, Pattern, Schedule }
 import ./access
+import ./facts
 import ./recounts
+import ./rules
 import ./state { State }
 
 pub data OwnCalendar {
@@ -99,11 +101,18 @@ fn check_exception(exception: Exception, others: [Exception], today: Date) {
 
 // Exceptions that are over are dropped, since nothing needs to know where children used to be.
 fn save(edit db: State, user: User, today: Date, pattern: Pattern, wanted: [Exception]) {
+  claim facts.calendar(db, user.id) is some(now)
+    and rules.is_tallied(facts.calendar(old db, user.id), now, today, (old db).is_member(user.id))
+
   upcoming =
     wanted.filter(exception => exception.last >= today).sorted_by(exception => exception.first)
   exceptions = Exceptions.of(upcoming) else panic("each exception was checked as it was added")
   schedule = Schedule { pattern, exceptions }
   saved = access.own_calendar(db, user)
   calendar = recounts.after_change(saved, schedule, today, is_member: db.is_member(user.id))
+  prove identical(saved, facts.calendar(old db, user.id))
+  prove rules.is_tallied(saved, calendar, today, (old db).is_member(user.id))
+  spec made = calendar
   db.calendars.put(user.id, Private(user.id, calendar))
+  prove identical(facts.calendar(db, user.id), some(made))
 }

@@ -4,6 +4,7 @@
 import time { Date }
 import ../share/custody { Schedule }
 import ../share/shared_days { window }
+import ./rules
 import ./state { Calendar }
 
 const changes_per_week = 12
@@ -30,6 +31,7 @@ pub fn after_change(
   }
 
   claim result.schedule == schedule
+  claim rules.is_tallied(saved, result, today, is_member)
   claim changes_used(result, today) - changes_used(saved, today)
     == (if keeps_every_day or not is_member { 0 } else { 1 })
 

@@ -1,9 +1,11 @@
 // The tests behind `State.rules`. Each says whether a change from `before` to `after` is allowed.
-import server/private_rows { Private }
+import time { Date }
+import server/private_rows
 import server/saved_state { Tx }
+import ../share/custody { Schedule }
 import ../share/shared_days { Availability }
 import ./roles { Role }
-import ./state { Parent, Plan, State }
+import ./state { Calendar, Parent, Plan, State }
 
 pub fn profiles_are_own(before: State, after: State, tx: Tx) -> Bool {
   after.parents.all_changes(before.parents, (id, old_row, new_row) => {
@@ -16,6 +18,37 @@ pub fn calendars_are_own(before: State, after: State, tx: Tx) -> Bool {
   after.calendars.all_changes(before.calendars, (id, _, new_row) => {
     id == tx.user_id and (new_row is none or new_row?.owner == id)
   })
+}
+
+// Each save carries the week's tally on, and adds one just when a member alters one of their next
+// 84 days. A calendar only goes with its account, since a new one would start from nothing. This
+// doesn't call recounts.stet, so that a slip there can't be in the rule too.
+pub fn changes_are_tallied(before: State, after: State, now: Moment) -> Bool {
+  after.calendars.all_changes(before.calendars, (id, _, _) => {
+    calendar = calendar_of(after, id) else return not after.parents.has(id)
+    is_tallied(calendar_of(before, id), calendar, before.today(now), before.is_member(id))
+  })
+}
+
+pub fn is_tallied(was: Calendar?, now: Calendar, today: Date, is_member: Bool) -> Bool {
+  (week, used) = tally(was, today)
+  uses_one = is_member and have_different_days(was?.schedule, now.schedule, today)
+  now.week == week and now.changes == used + (if uses_one { 1 } else { 0 })
+}
+
+// The Monday from which changes are being tallied, and how many have been used.
+fn tally(calendar: Calendar?, today: Date) -> (Date, Int) {
+  monday = today.monday()
+  saved = calendar else return (monday, 0)
+  days_ahead = saved.week.day_number() - monday.day_number()
+  if days_ahead < 0 or days_ahead > 7 { (monday, 0) } else { (saved.week, saved.changes) }
+}
+
+fn have_different_days(was: Schedule?, now: Schedule, today: Date) -> Bool {
+  claim result
+    == (any day in shared_days.window(today) { now.custody_on(day) != was?.custody_on(day) })
+
+  not shared_days.window(today).all(day => now.custody_on(day) == was?.custody_on(day))
 }
 
 pub fn leaders_decide_who_is_in(before: State, after: State, tx: Tx) -> Bool {
@@ -73,7 +106,7 @@ pub fn plans_are_on_shared_days(before: State, after: State, now: Moment) -> Boo
 }
 
 fn is_on_a_shared_day(db: State, plan: Plan, now: Moment) -> Bool {
-  meeting = inside(plan.meeting) else return false
+  meeting = plan.meeting.read(private_rows.read_as(plan.meeting.owner)) else return false
   host = availability_of(db, plan.host_id) else return false
   guest = availability_of(db, plan.guest_id) else return false
   shared_days.window(db.today(now)).has(meeting.day.date)
@@ -82,16 +115,14 @@ fn is_on_a_shared_day(db: State, plan: Plan, now: Moment) -> Bool {
 }
 
 fn availability_of(db: State, id: Str) -> Availability? {
-  calendar = try db.calendars.get(id)
   Availability {
-    schedule: try inside(calendar)?.schedule,
+    schedule: try calendar_of(db, id)?.schedule,
     seeking: try db.parents.get(id)?.profile.seeking,
   }
 }
 
 // A claim in main.stet stops anything but `State.rules` from reaching this.
-fn inside<T>(stored: Private<T>) -> read T? {
-  from stored
-
-  stored.read(private_rows.read_as(stored.owner))
+fn calendar_of(db: State, id: Str) -> Calendar? {
+  stored = try db.calendars.get(id)
+  stored.read(private_rows.read_as(id))
 }

@@ -1,8 +1,9 @@
 // These tests break each rule on purpose. The mutations never do, so nothing else would notice if
 // a rule were weakened or removed.
 import time { Date, TimeOfDay }
+import server/private_rows { Private }
 import server/saved_state
-import ../share/custody { day, repeating, Schedule }
+import ../share/custody { day, repeating }
 import ../share/shared_days { SharedDay }
 import ./recounts
 import ./state { Meeting, PlanStatus, Stance, Standing, Tie }
@@ -65,6 +66,26 @@ test "only I can change my calendar" {
   expect broken_by("ann", db => set_calendar(edit db, "ann", "bo")) == rule
   expect broken_by("bo", :admin, db => set_calendar(edit db, "di", "di")) == rule
   expect broken_by("bo", :admin, db => db.calendars.remove("ann")) == rule
+}
+
+// Ann has used one change in the week of March 1.
+fn save_anns(edit db: State, cycle: Str, changes: Int, week: Date = day(3, 1)) {
+  schedule = Schedule { pattern: repeating(cycle) }
+  db.calendars.put("ann", Private("ann", Calendar { schedule, week, changes }))
+}
+
+test "each change to my next 84 days is tallied" {
+  rule = "each change to my next 84 days is tallied"
+  expect broken_by("ann", db => save_anns(edit db, "KK-", 2)) == ""
+  expect broken_by("ann", db => save_anns(edit db, "K-K-", 1)) == ""
+  expect broken_by("ann", db => save_anns(edit db, "KK-", each(0, 1, 3))) == rule
+  expect broken_by("ann", db => save_anns(edit db, "K-K-", each(0, 2))) == rule
+}
+
+test "a tally can't be lost by redating it, or by removing the calendar" {
+  rule = "each change to my next 84 days is tallied"
+  expect broken_by("ann", db => save_anns(edit db, "K-", 1, each(day(2, 22), day(3, 8)))) == rule
+  expect broken_by("ann", db => db.calendars.remove("ann")) == rule
 }
 
 test "only a leader lets anyone in or puts them out" {

@@ -128,6 +128,10 @@ pub State is saved_state.Stored {
     kept_own_calendar = tx.keeps_rule("only I can change my calendar", own_calendar)
     proved require kept_own_calendar
 
+    tallied = rules.changes_are_tallied(before, after, tx.now)
+    kept_tallied = tx.keeps_rule("each change to my next 84 days is tallied", tallied)
+    proved require kept_tallied
+
     admission = rules.leaders_decide_who_is_in(before, after, tx)
     kept_admission = tx.keeps_rule("only a leader lets anyone in or puts them out", admission)
     proved require kept_admission
