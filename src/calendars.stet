@@ -18,6 +18,8 @@ pub data OwnCalendar {
 }
 
 export query mine(user: User, db: State, now: Now) -> OwnCalendar {
+  claim succeeds and result.schedule == facts.calendar(db, user.id)?.schedule
+
   (calendar, today) = (access.own_calendar(db, user), db.today(now))
   OwnCalendar {
     today,
@@ -35,6 +37,11 @@ export mutation set_pattern(
   seen: Seen<Pattern?>,
   pattern: Pattern,
 ) {
+  claim if succeeds { facts.calendar(db, user.id)?.schedule.pattern == pattern }
+  claim if succeeds {
+    swaps_only(old db, db, user.id, (old db).today(now), removed: none, added: none)
+  }
+
   saved = access.own_calendar(db, user)?.schedule
   seen.check_unchanged(saved?.pattern)
   if not custody.is_plausible(pattern.start) { fail calls.invalid(check_the_year) }
@@ -49,15 +56,61 @@ export mutation save_exception(
   replaces: Exception?,
   exception: Exception,
 ) {
+  claim if succeeds { keeps_pattern(old db, db, user.id) }
+  claim if succeeds {
+    swaps_only(old db, db, user.id, (old db).today(now), removed: replaces, added: exception)
+  }
+
+  // Once I'm told that it's saved, it decides each of its days.
+  claim if succeeds {
+    every day: Date {
+      if exception.first <= day <= exception.last {
+        facts.calendar(db, user.id)?.schedule.custody_on(day) == exception.custody
+      }
+    }
+  }
+
   (schedule, today) = (existing_schedule(db, user), db.today(now))
   others = without(schedule.exceptions, replaces).filter(other => other.last >= today)
+  prove every other: Exception {
+    others.has(other)
+      == (facts.has_exception(db, user.id, other) and replaces != other and other.last >= today)
+  }
+
   check_exception(exception, others, today)
   save(edit db, user, today, schedule.pattern, others + [exception])
 }
 
 export mutation remove_exception(user: User, edit db: State, now: Now, exception: Exception) {
+  claim if succeeds { keeps_pattern(old db, db, user.id) }
+  claim if succeeds {
+    swaps_only(old db, db, user.id, (old db).today(now), removed: exception, added: none)
+  }
+
   schedule = existing_schedule(db, user)
   save(edit db, user, db.today(now), schedule.pattern, without(schedule.exceptions, exception))
+}
+
+spec fn keeps_pattern(before: State, after: State, id: Str) -> Bool {
+  facts.calendar(after, id)?.schedule.pattern == facts.calendar(before, id)?.schedule.pattern
+}
+
+// No other exception appears, and no other goes unless it's over.
+spec fn swaps_only(
+  before: State,
+  after: State,
+  id: Str,
+  today: Date,
+  removed: Exception?,
+  added: Exception?,
+) -> Bool {
+  every exception: Exception {
+    facts.has_exception(after, id, exception)
+      == (added == exception
+        or (facts.has_exception(before, id, exception)
+          and removed != exception
+          and exception.last >= today))
+  }
 }
 
 const check_the_year = "Check the year. It has to be from 2000 to 2099."
@@ -76,6 +129,8 @@ fn without(exceptions: [Exception], unwanted: Exception?) -> List<Exception> {
 }
 
 fn check_exception(exception: Exception, others: [Exception], today: Date) {
+  claim if succeeds { exception.last >= today }
+
   if not (custody.is_plausible(exception.first) and custody.is_plausible(exception.last)) {
     fail calls.invalid(check_the_year)
   }
@@ -101,6 +156,12 @@ fn check_exception(exception: Exception, others: [Exception], today: Date) {
 
 // Exceptions that are over are dropped, since nothing needs to know where children used to be.
 fn save(edit db: State, user: User, today: Date, pattern: Pattern, wanted: [Exception]) {
+  claim facts.calendar(db, user.id)?.schedule.pattern == pattern
+  claim every exception: Exception {
+    facts.has_exception(db, user.id, exception)
+      == (wanted.has(exception) and exception.last >= today)
+  }
+
   claim facts.calendar(db, user.id) is some(now)
     and rules.is_tallied(facts.calendar(old db, user.id), now, today, (old db).is_member(user.id))
 

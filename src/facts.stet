@@ -2,6 +2,7 @@
 // They never run, and they don't share the code's helpers, so that one slip can't change both.
 import time { Date }
 import server/private_rows
+import ../share/custody { Exception }
 import ../share/shared_days { Availability, SharedDay }
 import ./state { Calendar, Meeting, Stance, State }
 
@@ -28,6 +29,10 @@ pub spec fn is_visible_to(db: State, my_id: Str, id: Str) -> Bool {
 pub spec fn calendar(db: State, id: Str) -> Calendar? {
   stored = try db.calendars.row(id)
   stored.read(private_rows.read_as(id))
+}
+
+pub spec fn has_exception(db: State, id: Str, exception: Exception) -> Bool {
+  calendar(db, id) is some(saved) and saved.schedule.exceptions.has(exception)
 }
 
 spec fn availability(db: State, id: Str) -> Availability? {
