@@ -7,9 +7,11 @@ import ../share/shared_days { Availability }
 import ./roles { Role }
 import ./state { Calendar, Parent, Plan, State }
 
+// Someone else can only delete my row if it's an invitation that I haven't accepted.
 pub fn profiles_are_own(before: State, after: State, tx: Tx) -> Bool {
   after.parents.all_changes(before.parents, (id, old_row, new_row) => {
-    (some(was), some(now)) = (old_row, new_row) else return true
+    was = old_row else return true
+    now = new_row else return id == tx.user_id or was.standing is :invited
     id == tx.user_id or now == Parent { ..was, standing: now.standing }
   })
 }
@@ -61,13 +63,22 @@ pub fn leaders_decide_who_is_in(before: State, after: State, tx: Tx) -> Bool {
     })
 }
 
-// Someone else can only remove my row: an agreement if they're the other parent or a leader, and a
-// "no" or a block if it's about an account that's gone.
+pub fn leaders_choose_the_time_zone(before: State, after: State, tx: Tx) -> Bool {
+  after.time_zone == before.time_zone or tx.role >= Role.leader.rank()
+}
+
+// A leader has no say over two parents while both are in the group.
+fn is_a_removal(after: State, tx: Tx, one: Str, other: Str) -> Bool {
+  tx.role >= Role.leader.rank() and not (after.is_member(one) and after.is_member(other))
+}
+
+// Someone else can only remove my row: an agreement if they're the other parent or are removing one
+// of us, and a "no" or a block if it's about an account that's gone.
 pub fn stances_are_own(before: State, after: State, tx: Tx) -> Bool {
   after.ties.all_changes(before.ties, (pair, old_row, new_row) => {
     (from, to) = pair
     may_remove = if old_row?.stance is some(:agrees) {
-      to == tx.user_id or tx.role >= Role.leader.rank()
+      to == tx.user_id or is_a_removal(after, tx, from, to)
     } else {
       not after.parents.has(to)
     }
@@ -90,7 +101,7 @@ pub fn plans_are_decided_by_their_parents(before: State, after: State, tx: Tx) -
       (none, some(:proposed)) => plan.host_id == tx.user_id
       (some(:proposed), some(:accepted | :declined)) => plan.guest_id == tx.user_id
       (some(:proposed | :accepted), some(:called_off)) =>
-        plan.involves(tx.user_id) or tx.role >= Role.leader.rank()
+        plan.involves(tx.user_id) or is_a_removal(after, tx, plan.host_id, plan.guest_id)
       (some(:declined | :called_off), none) => plan.involves(tx.user_id)
       (was, now) => was == now
     }

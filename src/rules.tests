@@ -54,6 +54,11 @@ test "only I can change my profile" {
   expect broken_by("bo", each(:member, :admin), rename_ann) == "only I can change my profile"
 }
 
+test "a leader can delete an invitation, but nobody's profile" {
+  expect broken_by("bo", :leader, db => db.parents.remove("ed")) == ""
+  expect broken_by("bo", :admin, db => db.parents.remove("di")) == "only I can change my profile"
+}
+
 fn set_calendar(edit db: State, id: Str, owner: Str) {
   schedule = Schedule { pattern: repeating("K-") }
   calendar = recounts.after_change(none, schedule, day(3, 1), is_member: db.is_member(id))
@@ -96,7 +101,13 @@ test "only a leader lets anyone in or puts them out" {
   expect broken_by("flo", db => set_standing(edit db, "flo", :invited)) == rule
   expect broken_by(each("di", "bo"), db => set_standing(edit db, "di", :admitted)) == rule
   expect broken_by("bo", db => set_standing(edit db, "di", :turned_away)) == rule
-  expect broken_by("bo", db => db.parents.remove("di")) == rule
+  expect broken_by("bo", db => db.parents.remove("ed")) == rule
+}
+
+test "only a leader chooses the time zone" {
+  expect broken_by("bo", :leader, db => { db.time_zone = "Europe/Oslo" }) == ""
+  expect broken_by("bo", db => { db.time_zone = "Europe/Oslo" })
+    == "only a leader chooses the time zone"
 }
 
 fn part_ann_and_bo(edit db: State) {
@@ -109,7 +120,7 @@ test "nobody agrees for me, or undoes my no" {
   rule = "nobody agrees for me, or undoes my no"
   expect broken_by("bo", db => set_stance(edit db, "bo", "cy", :agrees)) == ""
   expect broken_by("bo", part_ann_and_bo) == ""
-  expect broken_by("cy", db => db.ties.remove(("ann", "bo"))) == rule
+  expect broken_by("cy", each(:member, :admin), db => db.ties.remove(("ann", "bo"))) == rule
   expect broken_by("cy", :admin, db => set_stance(edit db, "bo", "cy", :agrees)) == rule
   expect broken_by("cy", :admin, db => db.ties.remove(("ann", "cy"))) == rule
 }
@@ -154,7 +165,7 @@ test "nobody proposes or answers for me" {
   expect broken_by("bo", db => set_status(edit db, :accepted)) == ""
   expect broken_by("ann", db => set_status(edit db, :accepted)) == rule
   expect broken_by("cy", :admin, db => set_status(edit db, :declined)) == rule
-  expect broken_by("cy", db => set_status(edit db, :called_off)) == rule
+  expect broken_by("cy", each(:member, :admin), db => set_status(edit db, :called_off)) == rule
   expect broken_by("ann", db => db.plans.remove("park")) == rule
   expect broken_by("bo", db => db.plans.put("zoo", playdate("ann", "bo", day(3, 5)))) == rule
 }

@@ -41,7 +41,12 @@ pub type PlanStatus = proposed | accepted | declined | called_off
 // The host is the parent who proposed it.
 pub data Plan { host_id: Text, guest_id: Text, status: PlanStatus, meeting: Private<Meeting> }
 
-pub fn Plan.involves(self, id: Str) -> Bool { @host_id == id or @guest_id == id }
+pub fn Plan.involves(self, id: Str) -> Bool {
+  // The rules and the mutations both call this.
+  claim result == [@host_id[..], @guest_id[..]].has(id)
+
+  @host_id == id or @guest_id == id
+}
 
 pub fn Plan.other_than(self, id: Str) -> Text {
   if @host_id == id { @guest_id } else { @host_id }
@@ -135,6 +140,10 @@ pub State is saved_state.Stored {
     admission = rules.leaders_decide_who_is_in(before, after, tx)
     kept_admission = tx.keeps_rule("only a leader lets anyone in or puts them out", admission)
     proved require kept_admission
+
+    leaders_zone = rules.leaders_choose_the_time_zone(before, after, tx)
+    kept_leaders_zone = tx.keeps_rule("only a leader chooses the time zone", leaders_zone)
+    proved require kept_leaders_zone
 
     own_stance = rules.stances_are_own(before, after, tx)
     kept_own_stance = tx.keeps_rule("nobody agrees for me, or undoes my no", own_stance)
