@@ -4,12 +4,17 @@ import calls
 import server/backend { Tx, User }
 import ../share/profile { Note }
 import ./access { Viewer }
+import ./facts
 import ./notices
 import ./plans
 import ./state { State, Tie }
 
 // If the other parent has invited the user meanwhile, both have agreed, and they're connected.
 export mutation invite(user: User, edit db: State, edit tx: Tx, id: Text, note: Note) {
+  claim if succeeds {
+    facts.says(db, user.id, :agrees, id) and db.ties.differs_only_at(old db.ties, (user.id, id))
+  }
+
   me = access.viewer(db, user)
   match access.relation(db, me, id) {
     :strangers => notices.tell(edit tx, id, :invited)
@@ -23,6 +28,10 @@ export mutation invite(user: User, edit db: State, edit tx: Tx, id: Text, note: 
 }
 
 export mutation accept(user: User, edit db: State, edit tx: Tx, id: Text) {
+  claim if succeeds {
+    facts.have_both_agreed(db, user.id, id) and db.ties.differs_only_at(old db.ties, (user.id, id))
+  }
+
   me = access.viewer(db, user)
   check_invited_by(db, me, id)
   db.ties.put((me.id, id), Tie { stance: :agrees })
@@ -30,6 +39,8 @@ export mutation accept(user: User, edit db: State, edit tx: Tx, id: Text) {
 }
 
 export mutation decline(user: User, edit db: State, edit tx: Tx, id: Text) {
+  claim if succeeds { facts.says(db, user.id, :declines, id) }
+
   me = access.viewer(db, user)
   check_invited_by(db, me, id)
   part(edit db, edit tx, me.id, id)
@@ -46,6 +57,8 @@ fn check_invited_by(db: State, me: Viewer, id: Str) {
 }
 
 export mutation withdraw(user: User, edit db: State, id: Text) {
+  claim if succeeds { not facts.says(db, user.id, :agrees, id) }
+
   me = access.viewer(db, user)
   match access.relation(db, me, id) {
     :invited_by_me => db.ties.remove((me.id, id))
@@ -56,6 +69,9 @@ export mutation withdraw(user: User, edit db: State, id: Text) {
 
 // This counts as a "no", so only the user can start the connection again.
 export mutation disconnect(user: User, edit db: State, edit tx: Tx, id: Text) {
+  claim if facts.is_valid(old db) { succeeds == facts.have_both_agreed(old db, user.id, id) }
+  claim if succeeds { facts.says(db, user.id, :declines, id) }
+
   me = access.viewer(db, user)
   if access.relation(db, me, id) is not :connected { fail calls.invalid("You aren't connected.") }
   part(edit db, edit tx, me.id, id)
@@ -63,6 +79,10 @@ export mutation disconnect(user: User, edit db: State, edit tx: Tx, id: Text) {
 }
 
 export mutation block(user: User, edit db: State, edit tx: Tx, id: Text) {
+  claim succeeds
+    == (facts.is_admitted(old db, user.id) and facts.is_visible_to(old db, user.id, id))
+  claim if succeeds { facts.says(db, user.id, :blocks, id) }
+
   me = access.viewer(db, user)
   _ = access.relation(db, me, id)
   part(edit db, edit tx, me.id, id)

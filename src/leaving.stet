@@ -20,6 +20,14 @@ data Departure {}
 Departure is backend.Change {
   // Plans stay, called off, so that the other parent can see not to turn up.
   fn save(self, user: User, edit db: State, edit tx: Tx) {
+    claim if succeeds {
+      db.parents.row(user.id) is none
+        and db.calendars.row(user.id) is none
+        and every pair: (Text, Text) {
+          if pair.0 == user.id or pair.1 == user.id { db.ties.row(pair) is none }
+        }
+    }
+
     if tx.role >= Role.admin.rank() {
       fail calls.forbidden("The group needs an admin. Ask another admin to change your role first.")
     }
