@@ -2,13 +2,11 @@
 import time { Date }
 import unicode
 import server/backend { Now, User }
-import server/private_rows { Private }
 import ../share/profile { Profile }
 import ../share/shared_days { SharedDay }
 import ./access { Count, Relation, Viewer }
 import ./facts
-import ./recounts
-import ./state { Calendar, State }
+import ./state { State }
 
 pub data Match {
   key id: Text,
@@ -82,7 +80,7 @@ export query compare(user: User, db: State, now: Now, id: Text) -> Comparison {
   }
 }
 
-fn match_with(db: State, me: Viewer, id: Str, today: Date) -> Match {
+pub fn match_with(db: State, me: Viewer, id: Str, today: Date) -> Match {
   claim succeeds == facts.is_visible_to(db, me.id, id)
   claim if succeeds { result.id == id and is_right_match(db, me.id, today, result) }
 
@@ -93,34 +91,6 @@ fn match_with(db: State, me: Viewer, id: Str, today: Date) -> Match {
     relation: access.relation(db, me, id),
     greeting: access.greeting_from(db, me, id),
   }
-}
-
-// Nothing calls this. It proves that while my counts are held back, my comparison with a parent I'm
-// not connected with is the same whatever their calendar says.
-pub fn hides_days_while_held_back(
-  edit db: State,
-  user: User,
-  now: Now,
-  id: Text,
-  other_calendar: Calendar,
-) -> ProofOnly<Bool> fails nothing {
-  claim result
-
-  if db.are_connected(user.id, id) { return proof_only(true) }
-  if not recounts.are_held_back(access.own_calendar(db, user), db.today(now)) {
-    return proof_only(true)
-  }
-
-  before = reply(() => compare(user, db, now, id))
-  db.calendars.put(id, Private(id, other_calendar))
-  after = reply(() => compare(user, db, now, id))
-  proof_only(identical(before, after))
-}
-
-type Reply<T, E> = sent(T) | refused(E)
-
-fn reply<T, E>(ask: fn() -> T fails E) -> Reply<T, E> {
-  :sent(ask() catch failure { return :refused(failure) })
 }
 
 spec fn may_precede(first: Match, next: Match) -> Bool {

@@ -1,0 +1,101 @@
+// Proofs that a stranger's days reach me only as a count, and not at all while my counts are held
+// back. A stranger is anyone I'm not connected with, however that came about.
+//
+// Nothing calls these. Each makes a reply, gives the stranger any other calendar, and makes the
+// reply again. It returns early where the two replies are allowed to differ.
+import time { TimeOfDay }
+import server/backend { Now, Tx, User }
+import server/private_rows { Private }
+import ../share/profile { Line, Note }
+import ../share/shared_days { SharedDay }
+import ./access { Count }
+import ./matches
+import ./plans
+import ./recounts
+import ./state { Calendar, State }
+
+pub fn a_page_shows_only_a_count(
+  edit db: State,
+  user: User,
+  now: Now,
+  asked_id: Text,
+  id: Text,
+  other_calendar: Calendar,
+) -> ProofOnly<Bool> fails nothing {
+  claim result
+
+  if not is_stranger(db, user, id) { return proof_only(true) }
+  (count, before) =
+    (count_due(db, user, now, id), reply(() => matches.compare(user, db, now, asked_id)))
+  db.calendars.put(id, Private(id, other_calendar))
+  if count_due(db, user, now, id) != count { return proof_only(true) }
+  after = reply(() => matches.compare(user, db, now, asked_id))
+  proof_only(identical(before, after))
+}
+
+pub fn the_list_shows_only_a_count(
+  edit db: State,
+  user: User,
+  now: Now,
+  id: Text,
+  other_calendar: Calendar,
+) -> ProofOnly<Bool> fails nothing {
+  claim result
+
+  if not is_stranger(db, user, id) { return proof_only(true) }
+  me = access.viewer(db, user) catch _ { return proof_only(true) }
+  ids = access.fellow_members(db, me)
+  (count, before) = (count_due(db, user, now, id), reply(() => matches.ranked(user, db, now)))
+  db.calendars.put(id, Private(id, other_calendar))
+  if count_due(db, user, now, id) != count { return proof_only(true) }
+  ids_after = access.fellow_members(db, me)
+  prove identical(ids, ids_after)
+  prove every other in ids {
+    if matches.match_with(old db, me, other, db.today(now)) returns first {
+      if matches.match_with(db, me, other, db.today(now)) returns second {
+        identical(first, second)
+      }
+    }
+  }
+
+  after = reply(() => matches.ranked(user, db, now))
+  proof_only(identical(before, after))
+}
+
+// A refusal that said whether the day was shared would let anyone try each date in turn.
+pub fn a_proposal_shows_nothing(
+  edit db: State,
+  user: User,
+  edit tx: Tx,
+  id: Text,
+  day: SharedDay,
+  time: TimeOfDay?,
+  place: Line,
+  note: Note,
+  other_calendar: Calendar,
+) -> ProofOnly<Bool> fails nothing {
+  claim result
+
+  if not is_stranger(db, user, id) { return proof_only(true) }
+  before = reply(() => plans.propose(user, edit db, edit tx, id, day, time, place, note))
+  db.calendars.put(id, Private(id, other_calendar))
+  after = reply(() => plans.propose(user, edit db, edit tx, id, day, time, place, note))
+  proof_only(before is :refused(_) and identical(before, after))
+}
+
+fn is_stranger(db: State, user: User, id: Str) -> Bool {
+  id != user.id and not db.are_connected(user.id, id)
+}
+
+// All that I may learn of a stranger's calendar.
+fn count_due(db: State, user: User, now: Now, id: Str) -> Count? {
+  me = access.viewer(db, user) catch _ { return none }
+  if recounts.are_held_back(access.own_calendar(db, user), db.today(now)) { return none }
+  access.shared_count(db, me, id, db.today(now))
+}
+
+type Reply<T, E> = sent(T) | refused(E)
+
+fn reply<T, E>(ask: fn() -> T fails E) -> Reply<T, E> {
+  :sent(ask() catch failure { return :refused(failure) })
+}
