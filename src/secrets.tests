@@ -4,12 +4,12 @@ import calls { Seen }
 import server/scenarios { anonymous }
 import server/two_worlds
 import ../share/custody { away, day, repeating }
-import ./account { signed_in }
+import ./account { joined, signed_in }
 import ./calendars
 import ./cast { connect, member, parent, TestParent }
 import ./connections
 import ./main { play }
-import ./people
+import ./people { person }
 import ./plans { friends, playdate, proposed }
 
 // A member who tries everything with a friend of their own, so that the test knows how to call
@@ -27,30 +27,72 @@ fn nosy_member() -> TestParent {
   mal
 }
 
-// Both of Ann's patterns share 24 days with Mal's, but no date is in both. If Mal changes his own
-// calendar he gets a new count, as he's meant to, and recounts.tests covers the limit on those.
+// If Mal changes his own calendar he gets a new count, as he's meant to, and recounts.tests covers
+// the limit on those.
+const own_calendar_changes: [Str] = [
+  "POST /_calls/calendars/set_pattern",
+  "POST /_calls/calendars/save_exception",
+]
+
+// Both of Ann's patterns share 24 days with Mal's, but no date is in both.
 test "without my agreement, not even an admin who has invited me learns a date" with scenarios {
   set_time_limit(5m)
-  two_worlds.run(
-    play,
-    worlds => {
-      (ann, mal) = (member("ann"), nosy_member())
-      signed_in("admin").send(Server.people.set_role(mal.id, :admin))
-      mal.send(Server.connections.invite(ann.id, ""))
-      _ = worlds.secretly_either(
-        owner: ann.client,
-        outsiders: [mal.client, anonymous()],
-        () => ann.client.post_call(
-          Server.calendars.set_pattern(Seen.of(none), repeating("-----KK"))
-        ),
-        () => ann.client.post_call(
-          Server.calendars.set_pattern(Seen.of(none), repeating("KK-----"))
-        ),
-      )
-      _ = mal.client.post_call(playdate(ann, day(3, 6)))
-    },
-    except: ["POST /_calls/calendars/set_pattern", "POST /_calls/calendars/save_exception"],
-  )
+  two_worlds.run(play, worlds => {
+    (ann, mal) = (member("ann"), nosy_member())
+    signed_in("admin").send(Server.people.set_role(mal.id, :admin))
+    mal.send(Server.connections.invite(ann.id, ""))
+    _ = worlds.secretly_either(
+      owner: ann.client,
+      outsiders: [mal.client, anonymous()],
+      () => ann.client.post_call(Server.calendars.set_pattern(Seen.of(none), repeating("-----KK"))),
+      () => ann.client.post_call(Server.calendars.set_pattern(Seen.of(none), repeating("KK-----"))),
+    )
+    _ = mal.client.post_call(playdate(ann, day(3, 6)))
+  }, except: own_calendar_changes)
+}
+
+type Parting = declined | disconnected | blocked | removed | readmitted
+
+// Unless it's a decline, the two have been connected, and had a plan for Saturday, March 13.
+fn part(how: Parting, leaver: TestParent, leaver_name: Str, other: TestParent) {
+  if how is :declined {
+    other.send(Server.connections.invite(leaver.id, ""))
+  } else {
+    connect(leaver, other)
+    other.send(Server.plans.accept(proposed(leaver, other, day(3, 13))))
+  }
+
+  admin = signed_in("admin")
+  match how {
+    :declined => leaver.send(Server.connections.decline(other.id))
+    :disconnected => leaver.send(Server.connections.disconnect(other.id))
+    :blocked => leaver.send(Server.connections.block(other.id))
+    :removed | :readmitted =>
+      admin.send(Server.people.turn_away(Seen.of(person(admin, leaver_name))))
+  }
+
+  if how is :readmitted {
+    admin.send(Server.people.admit(Seen.of(person(admin, leaver_name))))
+  }
+}
+
+// Ann changes her pattern afterward, and that Saturday would still suit Mal in only one world.
+test "no date gets through after a decline, a disconnection, a block or a removal" with scenarios {
+  set_time_limit(10m)
+  (how, is_ann_the_leaver) =
+    (each(Parting.declined, :disconnected, :blocked, :removed, :readmitted), each(true, false))
+  two_worlds.run(play, worlds => {
+    (ann, mal, seen) = (parent("ann", "K"), nosy_member(), Seen.of(some(repeating("K"))))
+    if is_ann_the_leaver { part(how, ann, "ann", mal) } else { part(how, mal, "mal", ann) }
+    _ = worlds.secretly_either(
+      owner: ann.client,
+      outsiders: [mal.client],
+      () => ann.client.post_call(Server.calendars.set_pattern(seen, repeating("-----KK"))),
+      () => ann.client.post_call(Server.calendars.set_pattern(seen, repeating("KK-----"))),
+    )
+    _ = mal.client.post_call(playdate(ann, day(3, 6)))
+    _ = mal.client.post_call(Server.connections.disconnect(ann.id))
+  }, except: own_calendar_changes)
 }
 
 // Ann's count would put her above Bo in one world. In the other she'd be below him, or have none.
@@ -116,6 +158,51 @@ test "only leaders can tell what a member's email address is" with scenarios {
       outsiders: [mal.client, anonymous()],
       () => admin.post_call(Server.people.invite("Ann", "ann@example.com")),
       () => admin.post_call(Server.people.invite("Ann", "amy@example.com")),
+    )
+  })
+}
+
+test "not even an admin can tell that two parents have a plan" with scenarios {
+  set_time_limit(5m)
+  two_worlds.run(play, worlds => {
+    ((ann, bo), mal) = (friends(), nosy_member())
+    connect(ann, mal)
+    _ = worlds.secretly(
+      owner: ann.client,
+      outsiders: [mal.client, signed_in("admin")],
+      () => ann.client.post_call(playdate(bo, day(3, 6))),
+    )
+    _ = proposed(mal, ann, day(3, 13))
+  })
+}
+
+test "not even an admin can tell that two parents are connected" with scenarios {
+  set_time_limit(5m)
+  two_worlds.run(play, worlds => {
+    (ann, bo, mal) = (parent("ann", "K"), parent("bo", "K"), nosy_member())
+    bo.send(Server.connections.invite(ann.id, ""))
+    _ = worlds.secretly(
+      owner: ann.client,
+      outsiders: [mal.client, signed_in("admin")],
+      () => ann.client.post_call(Server.connections.accept(bo.id)),
+    )
+  })
+}
+
+// The two patterns give different counts.
+test "someone who is blocked, or isn't in the group, doesn't even get a count" with scenarios {
+  set_time_limit(5m)
+  two_worlds.run(play, worlds => {
+    (ann, mal, former) = (member("ann"), nosy_member(), parent("ex", "K"))
+    (admin, waiting) = (signed_in("admin"), joined("new"))
+    waiting.send(Server.calendars.set_pattern(Seen.of(none), repeating("K")))
+    admin.send(Server.people.turn_away(Seen.of(person(admin, "ex"))))
+    ann.send(Server.connections.block(mal.id))
+    _ = worlds.secretly_either(
+      owner: ann.client,
+      outsiders: [mal.client, former.client, waiting],
+      () => ann.client.post_call(Server.calendars.set_pattern(Seen.of(none), repeating("K"))),
+      () => ann.client.post_call(Server.calendars.set_pattern(Seen.of(none), repeating("-"))),
     )
   })
 }
