@@ -1,0 +1,349 @@
+// Three members take random steps, on the real server and on a plain model of NOTES.md. The two
+// have to agree on which steps are refused, and on all that each member is then shown. The model
+// uses none of the server's code, and numbers its days from Monday, March 1.
+import calls { Edit, ExportCall, Seen }
+import random { Rng }
+import time
+import server/scenarios { kill, move_clock, start }
+import ../share/custody { away, day, home }
+import ../share/profile { Profile, Seeking }
+import ../share/shared_days { Outing, SharedDay }
+import ./access { Count, Relation }
+import ./account { signed_in }
+import ./calendars
+import ./cast { parent, TestParent }
+import ./connections
+import ./main { play }
+import ./matches
+import ./people { person }
+import ./plans { plans_of }
+import ./profiles
+import ./state { PlanStatus, Stance }
+
+type Who = ann | bo | cy
+
+// The acts that build something up are likelier than those that end it.
+table Act      | weight: F64 {
+  invite       | 10.0
+  accept       | 10.0
+  decline      | 2.0
+  withdraw     | 2.0
+  disconnect   | 1.0
+  block        | 1.0
+  unblock      | 8.0
+  propose      | 10.0
+  accept_plan  | 6.0
+  decline_plan | 2.0
+  call_off     | 2.0
+  set_pattern  | 4.0
+  swap         | 12.0
+  seek         | 2.0
+  remove       | 1.0
+  admit        | 8.0
+  wait         | 3.0
+  restart      | 1.0
+}
+
+// `choice` picks the pattern, what's sought, or how many days ahead.
+data Step { act: Act, me: Who, other: Who, choice: Int }
+
+const cycles: [Str] = ["K", "KK-", "K--KKKK"]
+
+data ModelParent {
+  is_member: Bool = true,
+  seeking: Seeking = :both,
+  cycle: Text = "K",
+  swaps: Map<Int, Bool> = Map(),
+  changes: Int = 1,
+}
+
+data ModelPlan { host: Who, guest: Who, date: Int, outing: Outing, status: PlanStatus }
+
+type Model {
+  today: Int = 0,
+  parents: List<ModelParent> = List.filled(3, ModelParent {}),
+  said: Map<(Who, Who), Stance> = Map(),
+  plans: List<ModelPlan> = [],
+}
+
+// ## What the model shows
+
+fn Model.has_children(self, who: Who, date: Int) -> Bool {
+  ModelParent { cycle, swaps, .. } = @parents[Int(who)]
+  swaps.get(date) else (cycle[date % cycle.size] == 'K')
+}
+
+fn Model.outing(self, me: Who, other: Who, date: Int) -> Outing? {
+  sought = [@parents[Int(me)].seeking, @parents[Int(other)].seeking]
+  match (@has_children(me, date), @has_children(other, date)) {
+    (true, true) if not sought.has(:company) => :playdate
+    (false, false) if not sought.has(:playdates) => :company
+    else => none
+  }
+}
+
+fn Model.shared(self, me: Who, other: Who) -> List<SharedDay> {
+  var days = List<SharedDay>()
+  for date in @today..@today + 84 {
+    if @outing(me, other, date) is some(outing) {
+      days.push(SharedDay { date: real(date), outing })
+    }
+  }
+
+  days
+}
+
+// It's none if I can't see them.
+fn Model.relation(self, me: Who, other: Who) -> Relation? {
+  if not (@parents[Int(me)].is_member and @parents[Int(other)].is_member) { return none }
+  match (@said.get((me, other)), @said.get((other, me))) {
+    (some(:blocks), _) | (_, some(:blocks)) => none
+    (some(:agrees), some(:agrees)) => :connected
+    (some(:agrees), _) => :invited_by_me
+    (_, some(:agrees)) => :invited_me
+    (_, some(:declines)) => :declined_me
+    else => :strangers
+  }
+}
+
+fn Model.count(self, me: Who, other: Who) -> Count {
+  is_held_back = @parents[Int(me)].changes > 12 and @relation(me, other) is not some(:connected)
+  if is_held_back { :held_back } else { :exactly(@shared(me, other).size) }
+}
+
+fn ModelPlan.is_open(self) -> Bool { @status is :proposed | :accepted }
+
+fn ModelPlan.is_between(self, one: Who, other: Who) -> Bool {
+  (@host, @guest) == (one, other) or (@host, @guest) == (other, one)
+}
+
+fn Model.still_suits(self, plan: ModelPlan) -> Bool {
+  plan.is_open() and @outing(plan.host, plan.guest, plan.date) == plan.outing
+}
+
+// ## How the model changes
+
+fn Model.part(edit self, one: Who, other: Who) {
+  @said.retain(
+    (pair, stance) => stance is not :agrees or (pair != (one, other) and pair != (other, one))
+  )
+  for edit plan in @plans {
+    if plan.is_between(one, other) and plan.is_open() { plan.status = :called_off }
+  }
+}
+
+// Returns whether the step is allowed. If it isn't, nothing changes.
+fn Model.try_step(edit self, step: Step) -> Bool {
+  Step { act, me, other, choice } = step
+  match (act, @relation(me, other)) {
+    (:invite, some(:strangers | :invited_me)) | (:accept, some(:invited_me)) =>
+      @said[(me, other)] = :agrees
+    (:withdraw, some(:invited_by_me)) => @part(me, other)
+    (:decline, some(:invited_me)) | (:disconnect, some(:connected)) | (:block, some(_)) => {
+      @part(me, other)
+      @said[(me, other)] = if act is :block { :blocks } else { :declines }
+    }
+    (:unblock, _) => @said.retain((pair, stance) => pair != (me, other) or stance is not :blocks)
+    (:propose, some(:connected)) => return @try_proposing(me, other, @today + choice)
+    (:accept_plan | :decline_plan | :call_off, _) => return @try_answering(step)
+    (:set_pattern | :swap, _) => @change_calendar(step)
+    (:seek, _) => @parents[Int(me)].seeking = Seeking.all[choice]
+    (:remove | :admit, _) => {
+      @parents[Int(me)].is_member = act is :admit
+      if act is :remove {
+        for who in Who.all { @part(me, who) }
+      }
+    }
+    (:wait, _) => {
+      if (@today + choice) / 7 > @today / 7 {
+        for edit one in @parents { one.changes = 0 }
+      }
+
+      @today += choice
+    }
+    (:restart, _) => {}
+    else => return false
+  }
+
+  true
+}
+
+fn Model.try_proposing(edit self, host: Who, guest: Who, date: Int) -> Bool {
+  outing = @outing(host, guest, date) else return false
+  if @plans.any(plan => plan.is_between(host, guest) and plan.date == date and plan.is_open()) {
+    return false
+  }
+
+  @plans.retain(plan => not (plan.is_between(host, guest) and plan.date == date))
+  @plans.push(ModelPlan { host, guest, date, outing, status: :proposed })
+  true
+}
+
+fn Model.try_answering(edit self, step: Step) -> Bool {
+  at = @plans.find_where(
+    plan => plan.is_between(step.me, step.other) and plan.date == @today + step.choice
+  ) else return false
+  plan = copy @plans[at]
+  may_answer = plan.guest == step.me and plan.status is :proposed
+  @plans[at].status = match step.act {
+    :accept_plan if may_answer and @still_suits(plan) => :accepted
+    :decline_plan if may_answer => :declined
+    :call_off => if plan.is_open() { :called_off } else { plan.status }
+    else => return false
+  }
+
+  true
+}
+
+// A swap turns a day over, or takes back an earlier swap of it.
+fn Model.change_calendar(edit self, step: Step) {
+  (before, me, date) = (copy self, step.me, @today + step.choice)
+  if step.act is :set_pattern {
+    @parents[Int(me)].cycle = cycles[step.choice]
+  } else if @parents[Int(me)].swaps.swap_remove(date) is none {
+    @parents[Int(me)].swaps[date] = not before.has_children(me, date)
+  }
+
+  alters_a_day = any next in @today..@today + 84 {
+    before.has_children(me, next) != @has_children(me, next)
+  }
+
+  if alters_a_day and @parents[Int(me)].is_member { @parents[Int(me)].changes += 1 }
+}
+
+// ## The server
+
+fn real(date: Int) -> time.Date { day(3, 1).plus_days(date) else never }
+
+// Takes the step as someone who has just been shown what `model` shows. A refusal is a failure.
+fn send(group: [TestParent], model: Model, step: Step) {
+  (me, id, date) = (group[Int(step.me)], group[Int(step.other)].id, model.today + step.choice)
+  plan_id = plans_of(me)
+      .first_where(plan => plan.other_id == id and plan.meeting.day.date == real(date))?.id
+    else "none"
+  match step.act {
+    :invite => me.send(Server.connections.invite(id, ""))
+    :accept => me.send(Server.connections.accept(id))
+    :decline => me.send(Server.connections.decline(id))
+    :withdraw => me.send(Server.connections.withdraw(id))
+    :disconnect => me.send(Server.connections.disconnect(id))
+    :block => me.send(Server.connections.block(id))
+    :unblock => me.send(Server.connections.unblock(id))
+    :propose => {
+      outing = if model.has_children(step.me, date) { Outing.playdate } else { :company }
+      me.send(Server.plans.propose(id, SharedDay { date: real(date), outing }, none, "", ""))
+    }
+    :accept_plan => me.send(Server.plans.accept(plan_id))
+    :decline_plan => me.send(Server.plans.decline(plan_id))
+    :call_off => me.send(Server.plans.call_off(plan_id))
+    :set_pattern => me.set_cycle(cycles[step.choice])
+    :swap => match model.parents[Int(step.me)].swaps.get(date) {
+      some(has_children) => me.send(Server.calendars.remove_exception(swap(date, has_children)))
+      none => me.add_exception(swap(date, not model.has_children(step.me, date)))
+    }
+    :seek => {
+      was = me.send(Server.profiles.mine())
+      _ = me.send(Server.profiles.save(Edit.of(was, Profile {
+        ..was,
+        seeking: Seeking.all[step.choice],
+      })))
+    }
+    :remove | :admit => {
+      admin = signed_in("admin")
+      seen = Seen.of(person(admin, step.me.name))
+      admin.send(
+        if step.act is :admit { Server.people.admit(seen) } else { Server.people.turn_away(seen) }
+      )
+    }
+    :wait => move_clock(step.choice * 24h)
+    :restart => {
+      kill()
+      start([])
+    }
+  }
+}
+
+fn swap(date: Int, has_children: Bool) -> custody.Exception {
+  if has_children { home(real(date), real(date)) } else { away(real(date), real(date)) }
+}
+
+fn expect_same_matches(group: [TestParent], model: Model, me: Who) {
+  client = group[Int(me)]
+  others = Who.all.filter(other => other != me and model.relation(me, other) is not none)
+  best_first = others.sorted_by(other => if model.count(me, other) is :exactly(count) {
+    -Int(count)
+  } else {
+    1
+  })
+
+  listed = client.send(Server.matches.ranked()) catch error {
+    expect error.kind is :forbidden and not model.parents[Int(me)].is_member
+    []
+  }
+
+  expect listed
+      .filter(it => it.profile.name != "Admin")
+      .map(it => (it.id, it.shared_days, some(it.relation)))
+    == best_first.map(
+      other => (group[Int(other)].id, model.count(me, other), model.relation(me, other))
+    )
+
+  for other in others {
+    dates = if model.relation(me, other) is some(:connected) { model.shared(me, other) } else { [] }
+    expect client.send(Server.matches.compare(group[Int(other)].id)).dates == dates
+  }
+
+  expect client.send(Server.calendars.mine()).changes_left
+    == max(0, 12 - model.parents[Int(me)].changes)
+}
+
+fn expect_same_plans(group: [TestParent], model: Model, me: Who) {
+  mine =
+    model.plans.filter(plan => (plan.host == me or plan.guest == me) and plan.date >= model.today)
+  expect plans_of(group[Int(me)])
+      .map(plan => (plan.meeting.day.date, plan.is_my_proposal, plan.status, plan.still_suits))
+    == mine
+      .sorted_by(plan => plan.date)
+      .map(plan => (real(plan.date), plan.host == me, plan.status, model.still_suits(plan)))
+}
+
+// ## The test
+
+// Most steps would be refused, so this first chooses the act, and then looks for a way to do it.
+fn random_step(edit rng: Rng, model: Model) -> Step {
+  act = Act.all[rng.weighted(Act.all.map(it => it.weight)) else never]
+  var step = Step { act, me: :ann, other: :bo, choice: 0 }
+  for _ in 0..(if rng.chance(0.8) { 20 } else { 1 }) {
+    pair = rng.sample(Who.all, 2)
+    step = Step { act, me: pair[0], other: pair[1], choice: rng.below(3) }
+    var tried = copy model
+    if tried.try_step(step) and tried != model { break }
+  }
+
+  step
+}
+
+test "the server agrees with a plain model of the rules" with scenarios {
+  set_time_limit(5m)
+  var rng = random.new(each(0..16))
+  play(() => {
+    group = Who.all.map(who => parent(who.name, "K"))
+    var model = Model {}
+    for _ in 0..200 {
+      step = random_step(edit rng, model)
+      is_accepted = {
+        send(group, model, step)
+        true
+      } catch error {
+        expect error.kind is :invalid | :forbidden | :not_found
+        false
+      }
+
+      expect (step, is_accepted) == (step, model.try_step(step))
+      for who in Who.all {
+        expect_same_matches(group, model, who)
+        expect_same_plans(group, model, who)
+      }
+    }
+  })
+}
