@@ -1,7 +1,7 @@
 // Each of these plays a scene twice, changing only a secret, and fails if any route then sends an
 // outsider something different.
-import calls { Seen }
-import server/scenarios { anonymous }
+import calls { Edit, Seen }
+import server/scenarios { anonymous, TestClient }
 import server/two_worlds
 import ../share/custody { away, day, repeating }
 import ./account { joined, signed_in }
@@ -11,6 +11,7 @@ import ./connections
 import ./main { play }
 import ./people { person }
 import ./plans { friends, playdate, proposed }
+import ./time_zone
 
 // A member who tries everything with a friend of their own, so that the test knows how to call
 // each route.
@@ -21,10 +22,21 @@ fn nosy_member() -> TestParent {
   pal.send(Server.connections.invite(mal.id, ""))
   mal.send(Server.connections.decline(pal.id))
   connect(mal, pal)
+  mal.send(Server.connections.disconnect(pal.id))
+  connect(mal, pal)
   mal.add_exception(trip)
   mal.send(Server.calendars.remove_exception(trip))
   _ = proposed(mal, pal)
   mal
+}
+
+// Likewise for the leaders' routes.
+fn nosy_admin() -> TestClient {
+  (admin, _) = (signed_in("admin"), joined("zed"))
+  admin.send(Server.people.admit(Seen.of(person(admin, "zed"))))
+  admin.send(Server.people.turn_away(Seen.of(person(admin, "zed"))))
+  _ = admin.send(Server.time_zone.choose(Edit.of(some("UTC"), some("Europe/London"))))
+  admin
 }
 
 // If Mal changes his own calendar he gets a new count, as he's meant to, and recounts.tests covers
@@ -39,7 +51,7 @@ test "without my agreement, not even an admin who has invited me learns a date" 
   set_time_limit(5m)
   two_worlds.run(play, worlds => {
     (ann, mal) = (member("ann"), nosy_member())
-    signed_in("admin").send(Server.people.set_role(mal.id, :admin))
+    nosy_admin().send(Server.people.set_role(mal.id, :admin))
     mal.send(Server.connections.invite(ann.id, ""))
     _ = worlds.secretly_either(
       owner: ann.client,
@@ -91,7 +103,6 @@ test "no date gets through after a decline, a disconnection, a block or a remova
       () => ann.client.post_call(Server.calendars.set_pattern(seen, repeating("KK-----"))),
     )
     _ = mal.client.post_call(playdate(ann, day(3, 6)))
-    _ = mal.client.post_call(Server.connections.disconnect(ann.id))
   }, except: own_calendar_changes)
 }
 
@@ -138,11 +149,11 @@ test "a connected parent can't tell a pattern from an exception, or read its nam
 test "nobody else learns when or where two parents will meet" with scenarios {
   set_time_limit(5m)
   two_worlds.run(play, worlds => {
-    ((ann, bo), mal) = (friends(), nosy_member())
+    ((ann, bo), mal, admin) = (friends(), nosy_member(), nosy_admin())
     connect(ann, mal)
     _ = worlds.secretly_either(
       owner: ann.client,
-      outsiders: [mal.client, signed_in("admin")],
+      outsiders: [mal.client, admin],
       () => ann.client.post_call(playdate(bo, day(3, 6), place: "The zoo")),
       () => ann.client.post_call(playdate(bo, day(3, 13), place: "The beach")),
     )
@@ -152,7 +163,7 @@ test "nobody else learns when or where two parents will meet" with scenarios {
 test "only leaders can tell what a member's email address is" with scenarios {
   set_time_limit(5m)
   two_worlds.run(play, worlds => {
-    (admin, mal) = (signed_in("admin"), nosy_member())
+    (admin, mal) = (nosy_admin(), nosy_member())
     _ = worlds.secretly_either(
       owner: admin,
       outsiders: [mal.client, anonymous()],
@@ -165,11 +176,11 @@ test "only leaders can tell what a member's email address is" with scenarios {
 test "not even an admin can tell that two parents have a plan" with scenarios {
   set_time_limit(5m)
   two_worlds.run(play, worlds => {
-    ((ann, bo), mal) = (friends(), nosy_member())
+    ((ann, bo), mal, admin) = (friends(), nosy_member(), nosy_admin())
     connect(ann, mal)
     _ = worlds.secretly(
       owner: ann.client,
-      outsiders: [mal.client, signed_in("admin")],
+      outsiders: [mal.client, admin],
       () => ann.client.post_call(playdate(bo, day(3, 6))),
     )
     _ = proposed(mal, ann, day(3, 13))
@@ -179,11 +190,11 @@ test "not even an admin can tell that two parents have a plan" with scenarios {
 test "not even an admin can tell that two parents are connected" with scenarios {
   set_time_limit(5m)
   two_worlds.run(play, worlds => {
-    (ann, bo, mal) = (parent("ann", "K"), parent("bo", "K"), nosy_member())
+    (ann, bo, mal, admin) = (parent("ann", "K"), parent("bo", "K"), nosy_member(), nosy_admin())
     bo.send(Server.connections.invite(ann.id, ""))
     _ = worlds.secretly(
       owner: ann.client,
-      outsiders: [mal.client, signed_in("admin")],
+      outsiders: [mal.client, admin],
       () => ann.client.post_call(Server.connections.accept(bo.id)),
     )
   })
