@@ -1,13 +1,17 @@
-import calls { Seen }
+import calls { Edit, Seen }
+import time { TimeOfDay }
 import server/access_test { Customer }
 import server/scenarios { TestClient }
 import ../share/custody { away, day, Exception }
+import ../share/profile { Profile }
+import ../share/shared_days { SharedDay }
 import ./account { joined, signed_in }
 import ./calendars
 import ./cast { connect, parent }
 import ./main { play }
 import ./people { invited, person }
 import ./plans { proposed }
+import ./profiles
 
 // This fails if a user can see or change what's another's, or use what's only for staff. It finds
 // each export by itself, so keep it when you replace the example. If the app is meant to share
@@ -48,12 +52,19 @@ fn set_up_users(name: Str) -> Customer {
 
 // Two connected parents, who have used every part of the app between them.
 fn busy_friends(name: Str) -> List<TestClient> {
-  (user, friend) = (parent(name, "K"), parent("friend-{name}", "K"))
+  (user, friend) = (parent(name, "K", :company), parent("friend-{name}", "K"))
+  _ = user.send(
+    Server.profiles.save(Edit.of(Profile { name, seeking: :company }, Profile { name }))
+  )
   connect(user, friend)
   trip = Exception { ..away(day(4, 1), day(4, 2)), label: "Trip for {name}" }
   user.add_exception(trip)
   user.send(Server.calendars.remove_exception(trip))
   user.add_exception(trip)
+  user.send(Server.calendars.save_exception(trip, Exception { ..trip, last: day(4, 3) }))
+  friend.add_exception(away(day(4, 1), day(4, 3)))
+  night_out = SharedDay { date: day(4, 2), outing: :company }
+  user.send(Server.plans.propose(friend.id, night_out, TimeOfDay.of(19, 0, 0), "The pub", ""))
   user.send(Server.plans.accept(proposed(friend, user, day(3, 6))))
   user.send(Server.plans.decline(proposed(friend, user, day(3, 7))))
   _ = (proposed(friend, user, day(3, 8)), proposed(user, friend, day(3, 9)))

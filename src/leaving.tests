@@ -1,7 +1,11 @@
+import calls { Seen }
+import tasks
 import test_tabs
-import server/scenarios { stored_rows }
+import server/scenarios { stored_rows, wait }
+import ../share/custody { repeating }
 import ./account { signed_in }
-import ./cast { parent }
+import ./calendars
+import ./cast { member, parent }
 import ./main { play }
 import ./plans { friends, proposed }
 
@@ -33,5 +37,22 @@ test "an admin can't delete their own account" with scenarios {
   play(() => {
     expect signed_in("admin").send(Server.leaving.delete_account("a-password")) fails e
       and e.message.starts_with("The group needs an admin.")
+  })
+}
+
+test "a save that races the deletion leaves no calendar behind" with scenarios {
+  delay = each(0ms, 1ms, 2ms, 3ms, 4ms, 5ms, 6ms, 8ms)
+  play(() => {
+    ann = member("ann")
+    statuses = simulate(only: [], () => tasks.map_index(2, i => {
+      if i == 0 {
+        return ann.client.post_call(Server.leaving.delete_account("a-password")).status()
+      }
+
+      wait(delay)
+      ann.client.post_call(Server.calendars.set_pattern(Seen.of(none), repeating("K"))).status()
+    }))
+
+    expect statuses[0] == 200 and statuses[1] < 500 and stored_rows("calendars").is_empty()
   })
 }

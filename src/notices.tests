@@ -43,6 +43,19 @@ test "each parent hears of the other's steps, but not of a past plan's end" with
   })
 }
 
+test "an email says nothing but its news, and where to sign in" with scenarios {
+  play(() => {
+    (ann, bo) = friends()
+    wait(10s)
+    since = checkpoint()
+    _ = proposed(ann, bo)
+    wait(10s)
+    expect since.outgoing_calls("MAIL bo@example.com").map(sent => Text(sent.body)) == [
+      "Someone has proposed a plan.\n\nSign in to see more: https://app.example\n\n{how_to_stop}\n",
+    ]
+  })
+}
+
 test "a parent turns the emails off" with scenarios, test_tabs {
   play(() => {
     (ann, bo) = friends()

@@ -104,6 +104,24 @@ test "two parents who propose the same day at once get one plan" with scenarios 
   })
 }
 
+test "a proposal or an acceptance that races a parting leaves no plan open" with scenarios {
+  is_removal = each(false, true)
+  play(() => {
+    ((ann, bo), admin) = (friends(), signed_in("admin"))
+    (id, seen) = (proposed(ann, bo), Seen.of(person(admin, "ann")))
+    statuses_sent = simulate(only: [], () => tasks.map_index(3, i => match i {
+      0 => bo.client.post_call(Server.plans.accept(id)).status()
+      1 => bo.client.post_call(playdate(ann, day(3, 13))).status()
+      _ if is_removal => admin.post_call(Server.people.turn_away(seen)).status()
+      else => ann.client.post_call(Server.connections.block(bo.id)).status()
+    }))
+
+    expect statuses_sent[2] == 200 and statuses_sent.all(status => status < 500)
+    plan_count = if statuses_sent[1] == 200 { 2 } else { 1 }
+    expect statuses(bo) == List.filled(plan_count, PlanStatus.called_off)
+  })
+}
+
 test "a day that was declined can be proposed again" with scenarios {
   play(() => {
     (ann, bo) = friends()
