@@ -156,15 +156,21 @@ fn check_exception(exception: Exception, others: [Exception], today: Date) {
 
 // Exceptions that are over are dropped, since nothing needs to know where children used to be.
 fn save(edit db: State, user: User, today: Date, pattern: Pattern, wanted: [Exception]) {
-  claim facts.calendar(db, user.id)?.schedule.pattern == pattern
-  claim every exception: Exception {
-    facts.has_exception(db, user.id, exception)
-      == (wanted.has(exception) and exception.last >= today)
+  claim succeeds == ((old db).parents.row(user.id) is not none)
+  claim if succeeds {
+    facts.calendar(db, user.id) is some(now)
+      and now.schedule.pattern == pattern
+      and rules.is_tallied(facts.calendar(old db, user.id), now, today, (old db).is_member(user.id))
   }
 
-  claim facts.calendar(db, user.id) is some(now)
-    and rules.is_tallied(facts.calendar(old db, user.id), now, today, (old db).is_member(user.id))
+  claim if succeeds {
+    every exception: Exception {
+      facts.has_exception(db, user.id, exception)
+        == (wanted.has(exception) and exception.last >= today)
+    }
+  }
 
+  _ = access.own_row(db, user)  // The account may have been deleted while this call waited.
   upcoming =
     wanted.filter(exception => exception.last >= today).sorted_by(exception => exception.first)
   exceptions = Exceptions.of(upcoming) else panic("each exception was checked as it was added")
@@ -172,7 +178,6 @@ fn save(edit db: State, user: User, today: Date, pattern: Pattern, wanted: [Exce
   saved = access.own_calendar(db, user)
   calendar = recounts.after_change(saved, schedule, today, is_member: db.is_member(user.id))
   prove identical(saved, facts.calendar(old db, user.id))
-  prove rules.is_tallied(saved, calendar, today, (old db).is_member(user.id))
   spec made = calendar
   db.calendars.put(user.id, Private(user.id, calendar))
   prove identical(facts.calendar(db, user.id), some(made))

@@ -16,9 +16,10 @@ pub fn profiles_are_own(before: State, after: State, tx: Tx) -> Bool {
   })
 }
 
+// Only an account that still exists can save one, so none outlives its owner's deletion.
 pub fn calendars_are_own(before: State, after: State, tx: Tx) -> Bool {
   after.calendars.all_changes(before.calendars, (id, _, new_row) => {
-    id == tx.user_id and (new_row is none or new_row?.owner == id)
+    id == tx.user_id and (new_row is none or (new_row?.owner == id and after.parents.has(id)))
   })
 }
 

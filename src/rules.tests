@@ -69,6 +69,7 @@ test "only I can change my calendar" {
   rule = "only I can change my calendar"
   expect broken_by("di", db => set_calendar(edit db, "di", "di")) == ""
   expect broken_by("ann", db => set_calendar(edit db, "ann", "bo")) == rule
+  expect broken_by("gone", db => set_calendar(edit db, "gone", "gone")) == rule
   expect broken_by("bo", :admin, db => set_calendar(edit db, "di", "di")) == rule
   expect broken_by("bo", :admin, db => db.calendars.remove("ann")) == rule
 }
