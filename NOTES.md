@@ -2,7 +2,8 @@
 
 ## Open questions about the spec
 
-None.
+- Should I be able to block someone who has blocked me? Today I can't, since their block hides them.
+  So they can lift it for a moment, read our count, and block me again before I see them.
 
 ## Rules that must always hold
 
@@ -30,6 +31,7 @@ None.
   exception.
 - While my counts are held back, nothing I'm sent depends on the days of parents I'm not connected
   with, not even the order of the list.
+- Nothing lowers my tally of calendar changes before its week ends.
 
 ### The group
 
@@ -39,12 +41,13 @@ None.
 
 - Until we've both agreed to connect, we see only a count of our shared days, and no dates.
 - Nobody can agree for me, and nobody can undo my "no" or my block.
-- Only members connect.
+- Only members connect. No invitation or connection outlasts a removal, a "no" or a block.
 
 ### Plans
 
 - A date is proposed or accepted only between connected parents, for a day that they share in the
   next twelve weeks.
+- A plan is open only while its two parents are connected.
 - Only the parent who was asked can accept or decline.
 - A plan's day, time and place never change after it's proposed.
 - Nobody but the two of us sees our plans.

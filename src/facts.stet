@@ -1,5 +1,6 @@
 // What's true of the saved rows, in the words of NOTES.md. The claims compare the code with these.
-// They never run, and they don't share the code's helpers, so that one slip can't change both.
+// They never run. So that one slip can't change both, they read the rows for themselves, and share
+// only the calendar arithmetic, which has claims of its own.
 import time { Date }
 import server/private_rows
 import ../share/custody { Exception }

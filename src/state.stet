@@ -163,7 +163,8 @@ pub State is saved_state.Stored {
   }
 
   // These are true of all the rows, and not just of those that change. A release also tests them
-  // on the rows that it finds, and doesn't start if one is false.
+  // on the rows that it finds, and doesn't start if one is false. So a claim may rest on
+  // `facts.is_valid`.
   fn invariants(before: State, after: State, edit checks: saved_state.Checks) {
     members_connect = invariants.only_members_connect(before, after)
     kept_members_connect = checks.keeps_rule("only members connect", members_connect)
