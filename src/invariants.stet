@@ -99,7 +99,7 @@ pub fn meetings_are_the_hosts(before: State, after: State) -> Bool {
 }
 
 // `all_changes` only finds the differences between two states of one change.
-spec fn are_of_one_change(before: State, after: State) -> Bool {
+pub spec fn are_of_one_change(before: State, after: State) -> Bool {
   after.parents.has_same_origin(before.parents)
     and after.ties.has_same_origin(before.ties)
     and after.plans.has_same_origin(before.plans)

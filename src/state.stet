@@ -182,6 +182,12 @@ pub State is saved_state.Stored {
     kept_owners = checks.keeps_rule("a plan's details belong to its host", owners)
     proved require kept_owners
 
+    // The first two are steps toward the third, which then follows from the claims on those tests.
+    proved require if checks.have_passed() {
+      members_connect and no_means_no and connected and owners
+    }
+
+    proved require if checks.have_passed() { invariants.are_of_one_change(before, after) }
     proved require if facts.is_valid(before) and checks.have_passed() { facts.is_valid(after) }
   }
 }
