@@ -1,8 +1,10 @@
+import calls { Edit }
 import test_tabs { css }
-import server/scenarios { TestClient, anonymous, checkpoint }
+import server/scenarios { TestClient, anonymous, checkpoint, wait }
 import ./account { joined, mailed_code, signed_in }
 import ./main { play }
 import ./matches
+import ./profiles
 import ./reset
 
 // Returns someone whom the admin has invited, and their account's id.
@@ -125,5 +127,28 @@ test "an admin invites someone, makes them a leader, and removes them" with scen
     tab.click("Remove")
     expect tab.texts(css("td .badge")) == ["In the group", "Not in the group"]
     expect ann.send(Server.people.list()) fails e and e.kind is :forbidden
+  })
+}
+
+fn edit_profile(client: TestClient) {
+  was = client.send(Server.profiles.mine())
+  _ = client.send(Server.profiles.save(Edit.of(was, Profile { ..was, about: "Still here" })))
+  wait(3s)  // for the leader's screen to follow
+}
+
+test "nobody can stop their removal by editing their profile while the leader confirms"
+    with scenarios, test_tabs {
+  play(() => {
+    ((mal, _), zed, tab) = (invited("mal"), joined("zed"), signed_in("admin").open_tab("/group"))
+    tab.click("Manage mal")
+    tab.click("Remove from the group")
+    edit_profile(mal)
+    tab.click("Remove")
+    expect standing_of(mal) is :turned_away
+
+    tab.click("Turn zed away")
+    edit_profile(zed)
+    tab.click("Turn away")
+    expect standing_of(zed) is :turned_away
   })
 }
