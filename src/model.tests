@@ -15,7 +15,7 @@ import ./cast { parent, TestParent }
 import ./connections
 import ./main { play }
 import ./matches
-import ./people { person }
+import ./people { person, Person }
 import ./plans { plans_of }
 import ./profiles
 import ./state { PlanStatus, Stance }
@@ -216,7 +216,9 @@ fn Model.change_calendar(edit self, step: Step) {
 fn real(date: Int) -> time.Date { day(3, 1).plus_days(date) else never }
 
 // Takes the step as someone who has just been shown what `model` shows. A refusal is a failure.
-fn send(group: [TestParent], model: Model, step: Step) {
+// A removal is sent from a list that's as old as the leader's last decision about that parent,
+// since nothing that a member does in the meantime may stop it.
+fn send(group: [TestParent], edit listed: List<Person>, model: Model, step: Step) {
   (me, id, date) = (group[Int(step.me)], group[Int(step.other)].id, model.today + step.choice)
   plan_id = plans_of(me)
       .first_where(plan => plan.other_id == id and plan.meeting.day.date == real(date))?.id
@@ -250,10 +252,13 @@ fn send(group: [TestParent], model: Model, step: Step) {
     }
     :remove | :admit => {
       admin = signed_in("admin")
-      seen = Seen.of(person(admin, step.me.name))
-      admin.send(
-        if step.act is :admit { Server.people.admit(seen) } else { Server.people.turn_away(seen) }
-      )
+      if step.act is :admit {
+        admin.send(Server.people.admit(Seen.of(person(admin, step.me.name))))
+      } else {
+        admin.send(Server.people.turn_away(Seen.of(listed[Int(step.me)])))
+      }
+
+      listed[Int(step.me)] = person(admin, step.me.name)
     }
     :wait => move_clock(step.choice * 24h)
     :restart => {
@@ -328,11 +333,11 @@ test "the server agrees with a plain model of the rules" with scenarios {
   var rng = random.new(each(0..16))
   play(() => {
     group = Who.all.map(who => parent(who.name, "K"))
-    var model = Model {}
+    var model = Model {}, listed = Who.all.map(who => person(signed_in("admin"), who.name))
     for _ in 0..200 {
       step = random_step(edit rng, model)
       is_accepted = {
-        send(group, model, step)
+        send(group, edit listed, model, step)
         true
       } catch error {
         expect error.kind is :invalid | :forbidden | :not_found
