@@ -36,6 +36,7 @@
 ### The group
 
 - Nobody gets into the group unless a leader admits or invites them.
+- Nothing that a member or a newcomer does can stop a leader from putting them out.
 
 ### Connecting
 

@@ -9,7 +9,7 @@ import ./account { joined, signed_in }
 import ./calendars
 import ./cast { connect, parent }
 import ./main { play }
-import ./people { invited, person }
+import ./people { invited, person, removal_of }
 import ./plans { proposed }
 import ./profiles
 
@@ -44,9 +44,7 @@ fn set_up_users(name: Str) -> Customer {
     staff: [copy admin, copy clerk],  // They may see every user's data.
     staff_only: ["/_calls/people/*", "/_calls/time_zone/*"],
     refused: [(signed_out, "/_calls/account/me"), (clerk, only_for_admins)],
-    leavers: [
-      (leaver, admin.new_call(Server.people.turn_away(Seen.of(person(admin, "left-{name}"))))),
-    ],
+    leavers: [(leaver, admin.new_call(removal_of(person(admin, "left-{name}"))))],
   }
 }
 

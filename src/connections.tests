@@ -9,7 +9,7 @@ import ./calendar_screen { march_days }
 import ./cast { connect, parent, refusal, TestParent }
 import ./main { play }
 import ./matches { Comparison }
-import ./people { person }
+import ./people { person, removal_of }
 
 fn pair() -> (TestParent, TestParent) {
   (parent("ann", "K------", :playdates), parent("bo", "K-------"))
@@ -121,7 +121,7 @@ test "a member who is removed loses their connections for good" with scenarios {
   play(() => {
     ((ann, bo), admin) = (pair(), signed_in("admin"))
     connect(ann, bo)
-    admin.send(Server.people.turn_away(Seen.of(person(admin, "bo"))))
+    admin.send(removal_of(person(admin, "bo")))
     expect view_of(bo, ann) fails e and e.kind is :forbidden
     expect view_of(ann, bo) fails e and e.kind is :not_found
     admin.send(Server.people.admit(Seen.of(person(admin, "bo"))))

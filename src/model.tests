@@ -15,7 +15,7 @@ import ./cast { parent, TestParent }
 import ./connections
 import ./main { play }
 import ./matches
-import ./people { person, Person }
+import ./people { person, Person, removal_of }
 import ./plans { plans_of }
 import ./profiles
 import ./state { PlanStatus, Stance }
@@ -255,7 +255,7 @@ fn send(group: [TestParent], edit listed: List<Person>, model: Model, step: Step
       if step.act is :admit {
         admin.send(Server.people.admit(Seen.of(person(admin, step.me.name))))
       } else {
-        admin.send(Server.people.turn_away(Seen.of(listed[Int(step.me)])))
+        admin.send(removal_of(listed[Int(step.me)]))
       }
 
       listed[Int(step.me)] = person(admin, step.me.name)

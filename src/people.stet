@@ -58,32 +58,39 @@ export query list(staff: Staff) -> List<Person> {
   accounts.filter(member => db.parents.has(member.id)).map(member => shown(db, staff, member))
 }
 
-// Two leaders may be looking at the same newcomer, so a decision holds only for what was seen.
-fn decide(staff: Staff, edit db: State, tx: Tx, seen: Seen<Person>, standing: Standing) {
-  member = tx.members.get(seen.value.id) else fail calls.not_found(access.account_is_gone)
+fn person_to_decide_on(staff: Staff, db: State, tx: Tx, id: Str) -> Person {
+  member = tx.members.get(id) else fail calls.not_found(access.account_is_gone)
   person = shown(db, staff, member)
   if not person.may_change {
     fail calls.forbidden("Only another admin can change a leader's or an admin's place.")
   }
 
-  seen.check_unchanged(person)
   if person.standing is :invited {
     fail calls.invalid("They haven't accepted their invitation yet.")
   }
 
-  _ = db.parents.update(person.id, parent => { parent.standing = standing })
+  person
 }
 
+// Two leaders may be looking at the same newcomer, so a decision holds only for what was seen.
 export mutation admit(staff: Staff, edit db: State, edit tx: Tx, seen: Seen<Person>) {
-  decide(staff, edit db, tx, seen, :admitted)
-  notices.tell(edit tx, seen.value.id, :admitted)
+  person = person_to_decide_on(staff, db, tx, seen.value.id)
+  seen.check_unchanged(person)
+  _ = db.parents.update(person.id, parent => { parent.standing = :admitted })
+  notices.tell(edit tx, person.id, :admitted)
 }
+
+// What a removal is decided on. It has nothing that its owner can edit, or they could stay in the
+// group by editing it over and over.
+pub data Membership { key id: Text, role: Role, standing: Standing }
 
 // Turns a newcomer away, or removes a member. They can still sign in, to delete their account.
-export mutation turn_away(staff: Staff, edit db: State, edit tx: Tx, seen: Seen<Person>) {
-  decide(staff, edit db, tx, seen, :turned_away)
-  connections.part_from_everyone(edit db, edit tx, seen.value.id)
-  members.set_role(edit tx, seen.value.id, Role.member.rank(), members.as_staff(staff), database)
+export mutation turn_away(staff: Staff, edit db: State, edit tx: Tx, seen: Seen<Membership>) {
+  Person { id, role, standing, .. } = person_to_decide_on(staff, db, tx, seen.value.id)
+  seen.check_unchanged(Membership { id, role, standing })
+  _ = db.parents.update(id, parent => { parent.standing = :turned_away })
+  connections.part_from_everyone(edit db, edit tx, id)
+  members.set_role(edit tx, id, Role.member.rank(), members.as_staff(staff), database)
 }
 
 // Adds a member, and mails them a link. Until they've used it, inviting them again sends a new one.

@@ -1,4 +1,4 @@
-import calls { Edit }
+import calls { Edit, ExportCall }
 import test_tabs { css }
 import server/scenarios { TestClient, anonymous, checkpoint, wait }
 import ./account { joined, mailed_code, signed_in }
@@ -23,6 +23,11 @@ pub fn person(leader: TestClient, name: Str) -> Person {
     else panic("not listed")
 }
 
+pub fn removal_of(listed: Person) -> ExportCall<()> {
+  Person { id, role, standing, .. } = listed
+  Server.people.turn_away(Seen.of(Membership { id, role, standing }))
+}
+
 fn standing_of(client: TestClient) -> Standing { client.send(Server.account.me()).standing }
 
 test "a newcomer waits until a leader admits them" with scenarios {
@@ -41,9 +46,19 @@ test "one leader doesn't admit someone whom another has just turned away" with s
   play(() => {
     (ann, admin, (lea, _)) = (joined("ann"), signed_in("admin"), invited("lea", :leader))
     seen = Seen.of(person(lea, "ann"))
-    admin.send(Server.people.turn_away(seen))
+    admin.send(removal_of(seen.value))
     expect lea.send(Server.people.admit(seen)) fails e and e.code == "changed_elsewhere"
     expect standing_of(ann) is :turned_away
+  })
+}
+
+test "one leader doesn't turn away someone whom another has just admitted" with scenarios {
+  play(() => {
+    (ann, admin, (lea, _)) = (joined("ann"), signed_in("admin"), invited("lea", :leader))
+    listed = person(lea, "ann")
+    admin.send(Server.people.admit(Seen.of(listed)))
+    expect lea.send(removal_of(listed)) fails e and e.code == "changed_elsewhere"
+    expect standing_of(ann) is :admitted
   })
 }
 
@@ -63,8 +78,7 @@ test "a leader can't give a role, or remove their equals or an admin" with scena
     ((ann, _), _, (_, cy_id)) = (invited("ann", :leader), invited("bo", :leader), invited("cy"))
     expect ann.send(Server.people.set_role(cy_id, :leader)) fails e and e.kind is :forbidden
     for name in ["ann", "bo", "admin"] {
-      expect ann.send(Server.people.turn_away(Seen.of(person(ann, name)))) fails e
-        and e.kind is :forbidden
+      expect ann.send(removal_of(person(ann, name))) fails e and e.kind is :forbidden
     }
   })
 }
@@ -72,10 +86,9 @@ test "a leader can't give a role, or remove their equals or an admin" with scena
 test "an admin can remove another, even the first, but not themselves" with scenarios {
   play(() => {
     ((ann, _), first) = (invited("ann", :admin), signed_in("admin"))
-    ann.send(Server.people.turn_away(Seen.of(person(ann, "admin"))))
+    ann.send(removal_of(person(ann, "admin")))
     expect first.send(Server.people.list()) fails e and e.kind is :forbidden
-    expect ann.send(Server.people.turn_away(Seen.of(person(ann, "ann")))) fails e
-      and e.kind is :forbidden
+    expect ann.send(removal_of(person(ann, "ann"))) fails e and e.kind is :forbidden
   })
 }
 

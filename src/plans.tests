@@ -1,11 +1,11 @@
-import calls { ExportCall, Seen }
+import calls { ExportCall }
 import tasks
 import server/scenarios { move_clock }
 import ../share/custody { away, day }
 import ./account { signed_in }
 import ./cast { connect, parent, refusal, TestParent }
 import ./main { play }
-import ./people { person }
+import ./people { person, removal_of }
 import ./connections
 
 // Ann and Bo are connected. They share every Saturday with children, and every weekday without.
@@ -108,11 +108,11 @@ test "a proposal or an acceptance that races a parting leaves no plan open" with
   is_removal = each(false, true)
   play(() => {
     ((ann, bo), admin) = (friends(), signed_in("admin"))
-    (id, seen) = (proposed(ann, bo), Seen.of(person(admin, "ann")))
+    (id, removal) = (proposed(ann, bo), removal_of(person(admin, "ann")))
     statuses_sent = simulate(only: [], () => tasks.map_index(3, i => match i {
       0 => bo.client.post_call(Server.plans.accept(id)).status()
       1 => bo.client.post_call(playdate(ann, day(3, 13))).status()
-      _ if is_removal => admin.post_call(Server.people.turn_away(seen)).status()
+      _ if is_removal => admin.post_call(removal).status()
       else => ann.client.post_call(Server.connections.block(bo.id)).status()
     }))
 
@@ -141,7 +141,7 @@ test "parting calls off the plans with that parent, and no others" with scenario
     match way {
       "disconnect" => ann.send(Server.connections.disconnect(bo.id))
       "block" => ann.send(Server.connections.block(bo.id))
-      else => admin.send(Server.people.turn_away(Seen.of(person(admin, "bo"))))
+      else => admin.send(removal_of(person(admin, "bo")))
     }
 
     expect statuses(ann) == [:called_off, :proposed] and statuses(bo) == [:called_off]

@@ -9,7 +9,7 @@ import ./calendars
 import ./cast { connect, member, parent, TestParent }
 import ./connections
 import ./main { play }
-import ./people { person }
+import ./people { person, removal_of }
 import ./plans { friends, playdate, proposed }
 import ./time_zone
 
@@ -34,7 +34,7 @@ fn nosy_member() -> TestParent {
 fn nosy_admin() -> TestClient {
   (admin, _) = (signed_in("admin"), joined("zed"))
   admin.send(Server.people.admit(Seen.of(person(admin, "zed"))))
-  admin.send(Server.people.turn_away(Seen.of(person(admin, "zed"))))
+  admin.send(removal_of(person(admin, "zed")))
   _ = admin.send(Server.time_zone.choose(Edit.of(some("UTC"), some("Europe/London"))))
   admin
 }
@@ -79,8 +79,7 @@ fn part(how: Parting, leaver: TestParent, leaver_name: Str, other: TestParent) {
     :declined => leaver.send(Server.connections.decline(other.id))
     :disconnected => leaver.send(Server.connections.disconnect(other.id))
     :blocked => leaver.send(Server.connections.block(other.id))
-    :removed | :readmitted =>
-      admin.send(Server.people.turn_away(Seen.of(person(admin, leaver_name))))
+    :removed | :readmitted => admin.send(removal_of(person(admin, leaver_name)))
   }
 
   if how is :readmitted {
@@ -207,7 +206,7 @@ test "someone who is blocked, or isn't in the group, doesn't even get a count" w
     (ann, mal, former) = (member("ann"), nosy_member(), parent("ex", "K"))
     (admin, waiting) = (signed_in("admin"), joined("new"))
     waiting.send(Server.calendars.set_pattern(Seen.of(none), repeating("K")))
-    admin.send(Server.people.turn_away(Seen.of(person(admin, "ex"))))
+    admin.send(removal_of(person(admin, "ex")))
     ann.send(Server.connections.block(mal.id))
     _ = worlds.secretly_either(
       owner: ann.client,

@@ -8,7 +8,7 @@ import ../../src/account
 import ../../src/people { Person }
 import ../../src/time_zone
 import ./layout { Field, Shell }
-import ./people_table { PeopleTable }
+import ./people_table { membership, PeopleTable }
 import ./profile_parts { ProfileFacts }
 import ./time_zone_form { TimeZoneForm }
 
@@ -58,7 +58,8 @@ view GroupScreen() at "/group" in Shell {
 
 view Newcomer(person: Person) {
   live name = person.profile.name
-  live decision = calls.deciding_on(person)
+  live admission = calls.deciding_on(person)
+  live removal = calls.deciding_on(membership(person))
 
   <li class="card entry newcomer">
     <Avatar name={@name}/>
@@ -78,7 +79,7 @@ view Newcomer(person: Person) {
             accept: "Turn away",
             is_destructive: true,
           ) {
-            await Server.people.turn_away(@decision.seen)
+            await Server.people.turn_away(@removal.seen)
           }
         }
       >
@@ -87,7 +88,7 @@ view Newcomer(person: Person) {
       <button
         class="primary"
         aria-label="Admit {@name}"
-        on.click={await Server.people.admit(@decision.seen)}
+        on.click={await Server.people.admit(@admission.seen)}
       >
         "Admit"
       </button>

@@ -5,7 +5,7 @@ import icons { Icon }
 import extra/data_table { DataTable }
 import widgets/dialog
 import widgets/menus
-import ../../src/people { Person }
+import ../../src/people { Membership, Person }
 import ../../src/roles { Role }
 import ../../src/state { Standing }
 
@@ -56,8 +56,13 @@ pub view PeopleTable(everyone: List<Person>, is_admin: Bool) {
   </DataTable>
 }
 
+pub fn membership(person: Person) -> Membership {
+  Membership { id: person.id, role: person.role, standing: person.standing }
+}
+
 view PersonMenu(person: Person, is_admin: Bool) {
-  live decision = calls.deciding_on(person)
+  live admission = calls.deciding_on(person)
+  live removal = calls.deciding_on(membership(person))
 
   action remove() {
     skip if running
@@ -65,7 +70,7 @@ view PersonMenu(person: Person, is_admin: Bool) {
     question = "Remove {person.profile.name} from the group?"
     detail = "Their connections will end, and their plans will be called off."
     if await dialog.confirm(question, detail, accept: "Remove", is_destructive: true) {
-      await Server.people.turn_away(@decision.seen)
+      await Server.people.turn_away(@removal.seen)
     }
   }
 
@@ -84,7 +89,7 @@ view PersonMenu(person: Person, is_admin: Bool) {
         "Withdraw invitation"
       </menus.MenuItem>
       :waiting | :turned_away => <menus.MenuItem
-        on.click={await Server.people.admit(@decision.seen)}
+        on.click={await Server.people.admit(@admission.seen)}
       >
         "Admit"
       </menus.MenuItem>
