@@ -3,6 +3,7 @@ import test_tabs
 import server/scenarios { Checkpoint, checkpoint, move_clock, wait }
 import ../share/custody { day }
 import ./account { joined, signed_in }
+import ./cast { member }
 import ./connections
 import ./main { play }
 import ./people { person }
@@ -64,5 +65,18 @@ test "a parent turns the emails off" with scenarios, test_tabs {
     since = checkpoint()
     _ = proposed(ann, bo)
     expect notices_to("bo", since).is_empty()
+  })
+}
+
+test "inviting and withdrawing over and over doesn't fill someone's inbox" with scenarios {
+  play(() => {
+    (ann, mal, since) = (member("ann"), member("mal"), checkpoint())
+    for _ in 0..40 {
+      mal.send(Server.connections.invite(ann.id, ""))
+      mal.send(Server.connections.withdraw(ann.id))
+      wait(1s)
+    }
+
+    expect notices_to("ann", since).size == 5
   })
 }
