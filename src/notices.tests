@@ -3,10 +3,10 @@ import test_tabs
 import server/scenarios { Checkpoint, checkpoint, move_clock, wait }
 import ../share/custody { day }
 import ./account { joined, signed_in }
-import ./cast { member }
+import ./cast { connect, member, parent }
 import ./connections
 import ./main { play }
-import ./people { person }
+import ./people { person, removal_of }
 import ./plans { friends, proposed }
 
 // The first line of each notice that they've been sent.
@@ -78,5 +78,33 @@ test "inviting and withdrawing over and over doesn't fill someone's inbox" with 
     }
 
     expect notices_to("ann", since).size == 5
+  })
+}
+
+// A new kind of news fails this until the loop causes it too.
+test "any news that keeps coming is mailed five times, and the rest in one email within the hour"
+    with scenarios {
+  set_time_limit(2m)
+  play(() => {
+    (ann, bo, admin, since) =
+      (parent("ann", "K"), parent("bo", "K"), signed_in("admin"), checkpoint())
+    for round in 0..9 {
+      _ = joined("new{round}")
+      connect(ann, bo)
+      bo.send(Server.plans.accept(proposed(ann, bo)))
+      ann.send(Server.connections.disconnect(bo.id))
+      admin.send(removal_of(person(admin, "ann")))
+      admin.send(Server.people.admit(Seen.of(person(admin, "ann"))))
+      wait(1s)
+    }
+
+    for expected in [5, 6, 6] {
+      sent = ["ann", "bo", "admin"].flat_map(name => notices_to(name, since))
+      for news in News.all {
+        expect (news, sent.count(line => line == "{news.sentence}.")) == (news, expected)
+      }
+
+      wait(1h)
+    }
   })
 }
