@@ -92,3 +92,5 @@
   parent, as with "a former member".
 - Emails tell of newcomers, admission, invitations, connections, proposals, answers and call-offs.
   They have no name, date or place in them, and can be turned off.
+- I get up to five emails of one kind at once, and then one an hour. News that comes sooner waits,
+  and goes as one email. A restart of the server gives five afresh.

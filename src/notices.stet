@@ -8,6 +8,7 @@ import server/backend { Tx }
 import server/jobs
 import server/mail
 import server/private_rows
+import server/rate
 import ./account_mail
 import ./mail_settings { Mailer }
 import ./roles { Role }
@@ -35,9 +36,18 @@ Notices is jobs.Queue {
   Value = Notice
 }
 
-// The mail is sent only if the change that calls this is saved.
+// Notices with the same topic are the same email to the same person.
+fn Notice.topic(self) -> Text { "{@to} {@news.name}" }
+
+// Anyone can cause news as often as they like, as by inviting and withdrawing.
+const per_topic = rate.Rate { name: "notices", n: 1, per: 1h, burst: 5 }
+
+// The mail is sent only if the change that calls this is saved. If the same mail is still waiting
+// to go, that one serves for both.
 pub fn tell(edit tx: Tx, id: Str, news: News) {
-  Notices {}.add(edit tx, id, Notice { to: id, news })
+  notice = Notice { to: id, news }
+  topic = notice.topic()
+  if Notices {}.count_for(tx, topic) == 0 { Notices {}.add(edit tx, topic, notice) }
 }
 
 pub fn tell_leaders(edit tx: Tx, news: News) {
@@ -63,6 +73,13 @@ fn send(mailer: Mailer, site_url: Href, job: jobs.Job<Notice>) {
   Notice { to, news } = job.value
   member = database.members().get(to) else return
   if database.state().parents.get(to)?.wants_mail != true { return }
+
+  // Another try after a failure is still the same mail.
+  topic = job.value.topic()
+  if job.earlier_tries == 0 and not rate.spend(per_topic, topic, 1) {
+    fail jobs.again_in(Duration.from_ms(rate.remaining(per_topic, topic).wait_ms))
+  }
+
   address =
     smtp.Address.parse_international(member.name) else fail jobs.give_up(error.other("bad address"))
   message = smtp.Mail {

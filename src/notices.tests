@@ -1,6 +1,6 @@
 import calls { Seen }
 import test_tabs
-import server/scenarios { Checkpoint, checkpoint, move_clock, wait }
+import server/scenarios { Checkpoint, checkpoint, move_clock, set_peer, wait }
 import ../share/custody { day }
 import ./account { joined, signed_in }
 import ./cast { connect, member, parent }
@@ -84,7 +84,6 @@ test "inviting and withdrawing over and over doesn't fill someone's inbox" with 
 // A new kind of news fails this until the loop causes it too.
 test "any news that keeps coming is mailed five times, and the rest in one email within the hour"
     with scenarios {
-  set_time_limit(2m)
   play(() => {
     (ann, bo, admin, since) =
       (parent("ann", "K"), parent("bo", "K"), signed_in("admin"), checkpoint())
@@ -106,5 +105,22 @@ test "any news that keeps coming is mailed five times, and the rest in one email
 
       wait(1h)
     }
+  })
+}
+
+// After three days the queue gives up on the first mail, which mustn't stand in for the second.
+test "a relay that was down doesn't hold up the news that follows" with scenarios {
+  (outage, expected) = each((5m, 2), (80h, 1))
+  play(() => {
+    (ann, bo) = friends()
+    wait(10s)
+    set_peer("smtp", :down)
+    _ = proposed(ann, bo)
+    wait(outage)
+    set_peer("smtp", :ok)
+    since = checkpoint()
+    wait(11m)
+    _ = proposed(ann, bo, day(3, 13))
+    expect notices_to("bo", since).size == expected
   })
 }
