@@ -1,7 +1,7 @@
 // Each of these plays a scene twice, changing only a secret, and fails if any route then sends an
 // outsider something different.
 import calls { Edit, Seen }
-import server/scenarios { anonymous, TestClient }
+import server/scenarios { anonymous, checkpoint, TestClient }
 import server/two_worlds
 import ../share/custody { away, day, repeating }
 import ./account { joined, signed_in }
@@ -214,5 +214,19 @@ test "someone who is blocked, or isn't in the group, doesn't even get a count" w
       () => ann.client.post_call(Server.calendars.set_pattern(Seen.of(none), repeating("K"))),
       () => ann.client.post_call(Server.calendars.set_pattern(Seen.of(none), repeating("-"))),
     )
+  })
+}
+
+// Whoever runs the server is usually an admin, whose list of people puts a name to each id.
+test "the log says whom a leader removed, but not whom a member blocked" with scenarios {
+  play(() => {
+    (ann, mal, admin) = (member("ann"), member("mal"), signed_in("admin"))
+    since_block = checkpoint()
+    ann.send(Server.connections.block(mal.id))
+    expect since_block.places_reached(mal.id) == []
+
+    since_removal = checkpoint()
+    admin.send(removal_of(person(admin, "mal")))
+    expect since_removal.log_lines().any(line => line.contains("target") and line.contains(mal.id))
   })
 }
