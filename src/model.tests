@@ -4,7 +4,7 @@
 import calls { Edit, ExportCall, Seen }
 import random { Rng }
 import time
-import server/scenarios { kill, move_clock, start }
+import server/scenarios { checkpoint, Checkpoint, kill, move_clock, start }
 import ../share/custody { away, day, home }
 import ../share/profile { Profile, Seeking }
 import ../share/shared_days { Outing, SharedDay }
@@ -312,6 +312,15 @@ fn expect_same_plans(group: [TestParent], model: Model, me: Who) {
       .map(plan => (real(plan.date), plan.host == me, plan.status, model.still_suits(plan)))
 }
 
+// The log may say who took a step, but not with whom, or about which plan.
+fn expect_discreet_log(group: [TestParent], step: Step, since: Checkpoint) {
+  me = group[Int(step.me)]
+  others = group.map(it => it.id).filter(id => id != me.id)
+  for id in others + plans_of(me).map(plan => plan.id) {
+    expect (step, since.was_logged(id)) == (step, false)
+  }
+}
+
 // ## The test
 
 // Most steps would be refused, so this first chooses the act, and then looks for a way to do it.
@@ -335,7 +344,7 @@ test "the server agrees with a plain model of the rules" with scenarios {
     group = Who.all.map(who => parent(who.name, "K"))
     var model = Model {}, listed = Who.all.map(who => person(signed_in("admin"), who.name))
     for _ in 0..200 {
-      step = random_step(edit rng, model)
+      (step, since) = (random_step(edit rng, model), checkpoint())
       is_accepted = {
         send(group, edit listed, model, step)
         true
@@ -345,6 +354,7 @@ test "the server agrees with a plain model of the rules" with scenarios {
       }
 
       expect (step, is_accepted) == (step, model.try_step(step))
+      expect_discreet_log(group, step, since)
       for who in Who.all {
         expect_same_matches(group, model, who)
         expect_same_plans(group, model, who)
