@@ -42,6 +42,7 @@
 
 - Until we've both agreed to connect, we see only a count of our shared days, and no dates.
 - Nobody can agree for me, and nobody can undo my "no" or my block.
+- The server's log never says with whom a member connects, parts or makes a plan.
 - Only members connect. No invitation or connection outlasts a removal, a "no" or a block.
 
 ### Plans

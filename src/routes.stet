@@ -16,11 +16,10 @@ import ./state { database }
 import ./time_zone
 
 // To keep one user from filling the server, add `calls_per_tenant` (`stet doc OVERLOAD`).
-pub fn config() -> http.Config {
-  http.Config {
-    logged_params: ["id"],  // The log shows each mutation's id, so it mustn't be a secret.
-  }
-}
+pub fn config() -> http.Config { http.Config {} }
+
+// The log says whom a leader acted on. Whom a member invites, blocks or meets is private.
+const for_leaders = http.Options { logged_params: ["id"] }
 
 // A file's add_routes serves its queries and mutations.
 pub fn add(edit router: backend.Router) {
@@ -29,7 +28,7 @@ pub fn add(edit router: backend.Router) {
   connections.add_routes(edit router)
   leaving.add_routes(edit router)
   matches.add_routes(edit router)
-  people.add_routes(edit router)
+  router.with(for_leaders, group => people.add_routes(edit group))
   plans.add_routes(edit router)
   profiles.add_routes(edit router)
   reset.add_routes(edit router)
