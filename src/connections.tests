@@ -1,8 +1,9 @@
-import calls { Seen }
+import calls { Edit, Seen }
 import tasks
-import test_tabs { css }
+import test_tabs { BrowserTab, css }
 import server/scenarios { becomes_true, wait }
 import ../share/custody { day }
+import ../share/profile { Name, Profile }
 import ./access { Relation }
 import ./account { joined, signed_in }
 import ./calendar_screen { march_days }
@@ -10,6 +11,7 @@ import ./cast { connect, parent, refusal, TestParent }
 import ./main { play }
 import ./matches { Comparison }
 import ./people { person, removal_of }
+import ./profiles
 
 fn pair() -> (TestParent, TestParent) {
   (parent("ann", "K------", :playdates), parent("bo", "K-------"))
@@ -191,5 +193,28 @@ test "a parent blocks someone, and later unblocks them" with scenarios, test_tab
     tab.visit("/account")
     tab.click("Unblock bo")
     expect relation(bo, ann) is :strangers
+  })
+}
+
+fn rename(owner: TestParent, name: Name) {
+  was = owner.send(Server.profiles.mine())
+  _ = owner.send(Server.profiles.save(Edit.of(was, Profile { ..was, name })))
+}
+
+// A name may take up no room on the screen, so this doesn't use the link that's made of it.
+fn open_page_of(tab: BrowserTab, other: TestParent) {
+  tab.click(css(".cards > li > a[href='/parents/{other.id}']"))
+}
+
+test "someone whose name is invisible can still be blocked" with scenarios, test_tabs {
+  play(() => {
+    (ann, mal) = pair()
+    rename(mal, "\u{200e}")
+    tab = ann.open_tab("/")
+    open_page_of(tab, mal)
+    tab.click("More")
+    tab.click("Block…")
+    tab.click("Block")
+    expect view_of(mal, ann) fails e and e.kind is :not_found
   })
 }
