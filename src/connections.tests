@@ -7,7 +7,7 @@ import ../share/profile { Name, Profile }
 import ./access { Relation }
 import ./account { joined, signed_in }
 import ./calendar_screen { march_days }
-import ./cast { connect, parent, refusal, TestParent }
+import ./cast { connect, member, parent, refusal, TestParent }
 import ./main { play }
 import ./matches { Comparison }
 import ./people { person, removal_of }
@@ -214,6 +214,33 @@ test "someone whose name is invisible can still be blocked" with scenarios, test
     open_page_of(tab, mal)
     tab.click("More")
     tab.click("Block…")
+    tab.click("Block")
+    expect view_of(mal, ann) fails e and e.kind is :not_found
+  })
+}
+
+test "every card leads to Block without its name, even if they change as I confirm"
+    with scenarios, test_tabs {
+  how = each(Relation.all)
+  cycle = each(some("K"), some("-"), none)  // a count, no shared days, and no calendar
+  play(() => {
+    (ann, mal) = (parent("ann", "K"), member("mal"))
+    if cycle is some(letters) { mal.set_cycle(letters) }
+    if how is :invited_by_me | :connected | :declined_me {
+      ann.send(Server.connections.invite(mal.id, ""))
+    }
+
+    if how is :invited_me | :connected { mal.send(Server.connections.invite(ann.id, "")) }
+    if how is :declined_me { mal.send(Server.connections.decline(ann.id)) }
+    expect relation(ann, mal) == how
+
+    tab = ann.open_tab("/")
+    open_page_of(tab, mal)
+    tab.click("More")
+    tab.click("Block…")
+    rename(mal, "Someone else")
+    mal.set_cycle("K-")
+    wait(3s)
     tab.click("Block")
     expect view_of(mal, ann) fails e and e.kind is :not_found
   })
