@@ -57,6 +57,15 @@ main.narrow form.card { max-width: none }
 .entry h3 { font-size: 1.2rem }
 .entry h3 a { color: inherit; text-decoration-color: var(--border) }
 .entry-buttons { min-width: min(11rem, 25vw); justify-content: end; margin-inline-start: auto }
+.entry:has(> .open-page) { position: relative }
+.open-page { position: absolute; inset-inline-end: .5rem }
+@media (width >= 48rem) {
+  .entry:has(> .open-page) { padding-inline-end: 3.25rem }
+}
+@media (width < 48rem) {
+  .open-page { top: .75rem }
+  .entry:has(> .open-page) .entry-text { flex-basis: calc(100% - 4.25rem); padding-inline-end: 1.75rem }
+}
 .invitation { border-radius: 1.25rem; background: color-mix(in oklab, var(--primary) 14%, var(--card)) }
 .invitation button:not(.primary) { background: var(--card) }
 .empty > .row { margin-top: 1rem }

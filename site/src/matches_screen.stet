@@ -148,5 +148,14 @@ view MatchCard(other: Match) {
         else => <ConnectButtons other={other}/>
       }
     </div>
+
+    // Block is on their page, and a name can be invisible, so it mustn't be the only way there.
+    <a
+      class="button ghost icon open-page"
+      href="/parents/{other.id}"
+      aria-label="Open {other.profile.name}'s page"
+    >
+      <Icon name={icons.chevron_right}/>
+    </a>
   </li>
 }
