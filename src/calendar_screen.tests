@@ -112,3 +112,12 @@ test "a holiday is listed until its last day is over" with scenarios, test_tabs 
     expect figures(tab) == ["83 days", "1 day", "1 day"]
   })
 }
+
+test "the pattern's preview keeps a swapped day" with scenarios, test_tabs {
+  play(() => {
+    ann = parent("ann", "-----KK")
+    ann.add_exception(away(day(3, 6), day(3, 6)))
+    tab = ann.open_tab("/calendar/pattern")
+    expect march_days(tab, "with_children") == "7 13 14 20 21 27 28"
+  })
+}
