@@ -1,7 +1,7 @@
 // Scenes of a parent's own calendar, through the page.
 import test_tabs { BrowserTab, css }
 import server/scenarios
-import ../share/custody { away, day }
+import ../share/custody { away, day, home }
 import ./cast { member, parent }
 import ./main { play }
 
@@ -119,5 +119,27 @@ test "the pattern's preview keeps a swapped day" with scenarios, test_tabs {
     ann.add_exception(away(day(3, 6), day(3, 6)))
     tab = ann.open_tab("/calendar/pattern")
     expect march_days(tab, "with_children") == "7 13 14 20 21 27 28"
+  })
+}
+
+fn days_by_kind(tab: BrowserTab) -> List<List<Text>> {
+  ["with_children", "child_free", "unknown", "exception"].map(
+    class => tab.texts(css(".month .day.{class}"))
+  )
+}
+
+test "the preview shows the twelve weeks as they'll be once it's saved" with scenarios, test_tabs {
+  (preset, start) = (each("Every weekend", "4 on, 4 off"), each(day(2, 24), day(3, 22)))
+  first = each(day(2, 27), day(3, 20), day(5, 22))
+  play(() => {
+    ann = parent("ann", "K")
+    ann.add_exception(away(first, first.plus_days(4) else never))
+    ann.add_exception(home(day(4, 5), day(4, 11)))
+    tab = ann.open_tab("/calendar/pattern")
+    tab.click(preset)
+    tab.type("Starting date", "{start}")
+    previewed = days_by_kind(tab)
+    tab.click("Save pattern")
+    expect tab.address() == "/calendar" and days_by_kind(tab) == previewed
   })
 }
