@@ -16,6 +16,7 @@ import ./words { short_date }
 view PatternScreen() at "/calendar/pattern" in Shell {
   live calendar = await Server.calendars.mine()
   live saved = @calendar.schedule?.pattern
+  live exceptions = @calendar.schedule?.exceptions else []
   live decision = calls.deciding_on(@saved)
   var typed_start: Date? = @saved?.start else @calendar.today.monday()
   var cycle: List<Custody> = @saved?.cycle else List.filled(14, Custody.child_free)
@@ -55,9 +56,11 @@ view PatternScreen() at "/calendar/pattern" in Shell {
       </form>
       <div class="stack preview">
         <h2>"How it falls on the next twelve weeks"</h2>
-        <CustodyLegend/>
+        <CustodyLegend>
+          if not @exceptions.is_empty() { <li><span class="day exception"></span>"Exception"</li> }
+        </CustodyLegend>
         if pattern() is some(entered) {
-          preview = Schedule { pattern: entered }
+          preview = Schedule { pattern: entered, exceptions: @exceptions }
           <Months today={@calendar.today}>
             view cell(date) {
               <OwnDay schedule={preview} date={date} disabled/>
