@@ -143,3 +143,14 @@ test "the preview shows the twelve weeks as they'll be once it's saved" with sce
     expect tab.address() == "/calendar" and days_by_kind(tab) == previewed
   })
 }
+
+test "a holiday that's entered for the wrong year says so" with scenarios, test_tabs {
+  play(() => {
+    tab = parent("ann", "K").open_tab("/calendar")
+    tab.click("Add an exception")
+    tab.type("First day", "2028-03-06")
+    tab.type("Last day", "2028-03-06")
+    tab.click("Save exception")
+    expect tab.texts(css(".exceptions li")) == ["Mon, Mar 6, 2028 With children for 1 day"]
+  })
+}
