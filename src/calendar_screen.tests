@@ -1,5 +1,6 @@
 // Scenes of a parent's own calendar, through the page.
 import test_tabs { BrowserTab, css }
+import time { Date }
 import server/scenarios
 import ../share/custody { away, day, home }
 import ./cast { member, parent }
@@ -152,5 +153,20 @@ test "a holiday that's entered for the wrong year says so" with scenarios, test_
     tab.type("Last day", "2028-03-06")
     tab.click("Save exception")
     expect tab.texts(css(".exceptions li")) == ["Mon, Mar 6, 2028 With children for 1 day"]
+  })
+}
+
+test "each end of a holiday has its year, unless that's this year" with scenarios, test_tabs {
+  (first_year, last_year) = (each(2000, 2026, 2027, 2028), each(2027, 2028, 2099))
+  if last_year < first_year { return }
+  play(() => {
+    ann = parent("ann", "K")
+    ann.add_exception(
+      away(Date { ..day(3, 6), year: first_year }, Date { ..day(3, 9), year: last_year })
+    )
+    (first, last) = ann.open_tab("/calendar").texts(css(".exceptions li"))[0].cut_text(" – ")
+    for (words, year) in [(first, first_year), (last else "", last_year)] {
+      expect words.contains("{year}") == (year != 2027)
+    }
   })
 }
