@@ -115,6 +115,7 @@ view TwelveWeeks(schedule: Schedule, today: Date) {
     </header>
     <ExceptionList
       exceptions={schedule.exceptions.filter(exception => exception.last >= today)}
+      today={today}
       on.edit={@editing = ExceptionToEdit { exception: value, is_new: false }}
     />
   </section>

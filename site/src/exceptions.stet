@@ -1,6 +1,6 @@
 // The list of a parent's holidays and swaps, and the dialog that adds or changes one.
 import icons { Icon }
-import time
+import time { Date }
 import widgets/dialog
 import ../../share/custody { Custody, Exception }
 import ../../src/calendars
@@ -10,7 +10,7 @@ import ./words { custody_title, date_range }
 // What the dialog opens with. A new exception's values are only a suggestion.
 pub data ExceptionToEdit { exception: Exception, is_new: Bool }
 
-pub view ExceptionList(exceptions: [Exception], on.edit: Exception) {
+pub view ExceptionList(exceptions: [Exception], today: Date, on.edit: Exception) {
   if exceptions.is_empty() {
     <p class="muted">
       "None are coming up. Add school holidays, trips and swapped days, and they'll override your pattern."
@@ -18,7 +18,7 @@ pub view ExceptionList(exceptions: [Exception], on.edit: Exception) {
   }
   <ul class="list exceptions">
     for exception in exceptions key exception.first {
-      dates = date_range(exception.first, exception.last)
+      dates = date_range(exception.first, exception.last, today)
       length = time.days_between(exception.first, exception.last) + 1
       <li>
         <span class="day exception {exception.custody.name}"></span>

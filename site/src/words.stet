@@ -9,8 +9,15 @@ pub fn short_date(date: Date) -> Text {
   "{locale.date(date, :short_weekday)}, {locale.date(date, :month_and_day)}"
 }
 
-pub fn date_range(first: Date, last: Date) -> Text {
-  if first == last { short_date(first) } else { "{short_date(first)} – {short_date(last)}" }
+// Such as "Mon, Mar 6, 2028", unless it's in this year.
+fn date_seen_from(date: Date, today: Date) -> Text {
+  if date.year == today.year { return short_date(date) }
+  "{locale.date(date, :short_weekday)}, {locale.date(date)}"
+}
+
+pub fn date_range(first: Date, last: Date, today: Date) -> Text {
+  from = date_seen_from(first, today)
+  if first == last { from } else { "{from} – {date_seen_from(last, today)}" }
 }
 
 pub table custody_title(day: Custody?) -> Str {
