@@ -64,6 +64,15 @@ pub fn leaders_decide_who_is_in(before: State, after: State, tx: Tx) -> Bool {
     })
 }
 
+// So not even a leader can show someone to the group before they've agreed to it.
+pub fn invitations_are_for_newcomers(before: State, after: State, tx: Tx) -> Bool {
+  after.parents.all_changes(before.parents, (id, old_row, new_row) => {
+    now = new_row?.standing else return true
+    is_newcomer = old_row?.standing is none | some(:invited)
+    if now is :invited { is_newcomer } else { not is_newcomer or id == tx.user_id }
+  })
+}
+
 pub fn leaders_choose_the_time_zone(before: State, after: State, tx: Tx) -> Bool {
   after.time_zone == before.time_zone or tx.role >= Role.leader.rank()
 }

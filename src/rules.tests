@@ -105,6 +105,17 @@ test "only a leader lets anyone in or puts them out" {
   expect broken_by("bo", db => db.parents.remove("ed")) == rule
 }
 
+// A leader can delete an invitation, so turning a member back into one would be a way to delete
+// them.
+test "only someone new is invited, and only they can accept" {
+  rule = "only someone new is invited, and only they can accept"
+  expect broken_by("bo", :leader, db => set_standing(edit db, "flo", :invited)) == ""
+  known = each("cy", "di")
+  expect broken_by("bo", :admin, db => set_standing(edit db, known, :invited)) == rule
+  (id, standing) = (each("ed", "flo"), each(Standing.waiting, :admitted, :turned_away))
+  expect broken_by("bo", :admin, db => set_standing(edit db, id, standing)) == rule
+}
+
 test "only a leader chooses the time zone" {
   expect broken_by("bo", :leader, db => { db.time_zone = "Europe/Oslo" }) == ""
   expect broken_by("bo", db => { db.time_zone = "Europe/Oslo" })

@@ -141,6 +141,10 @@ pub State is saved_state.Stored {
     kept_admission = tx.keeps_rule("only a leader lets anyone in or puts them out", admission)
     proved require kept_admission
 
+    invited = rules.invitations_are_for_newcomers(before, after, tx)
+    kept_invited = tx.keeps_rule("only someone new is invited, and only they can accept", invited)
+    proved require kept_invited
+
     leaders_zone = rules.leaders_choose_the_time_zone(before, after, tx)
     kept_leaders_zone = tx.keeps_rule("only a leader chooses the time zone", leaders_zone)
     proved require kept_leaders_zone
