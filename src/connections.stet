@@ -40,6 +40,7 @@ export mutation accept(user: User, edit db: State, edit tx: Tx, id: Text) {
 
 export mutation decline(user: User, edit db: State, edit tx: Tx, id: Text) {
   claim if succeeds { facts.says(db, user.id, :declines, id) }
+  claim keeps_other_ties(old db, db, user.id, id)
 
   me = access.viewer(db, user)
   check_invited_by(db, me, id)
@@ -58,6 +59,7 @@ fn check_invited_by(db: State, me: Viewer, id: Str) {
 
 export mutation withdraw(user: User, edit db: State, id: Text) {
   claim if succeeds { not facts.says(db, user.id, :agrees, id) }
+  claim keeps_other_ties(old db, db, user.id, id)
 
   me = access.viewer(db, user)
   match access.relation(db, me, id) {
@@ -71,6 +73,7 @@ export mutation withdraw(user: User, edit db: State, id: Text) {
 export mutation disconnect(user: User, edit db: State, edit tx: Tx, id: Text) {
   claim if facts.is_valid(old db) { succeeds == facts.have_both_agreed(old db, user.id, id) }
   claim if succeeds { facts.says(db, user.id, :declines, id) }
+  claim keeps_other_ties(old db, db, user.id, id)
 
   me = access.viewer(db, user)
   if access.relation(db, me, id) is not :connected { fail calls.invalid("You aren't connected.") }
@@ -82,6 +85,7 @@ export mutation block(user: User, edit db: State, edit tx: Tx, id: Text) {
   claim succeeds
     == (facts.is_admitted(old db, user.id) and facts.is_visible_to(old db, user.id, id))
   claim if succeeds { facts.says(db, user.id, :blocks, id) }
+  claim keeps_other_ties(old db, db, user.id, id)
 
   me = access.viewer(db, user)
   _ = access.relation(db, me, id)
@@ -90,7 +94,21 @@ export mutation block(user: User, edit db: State, edit tx: Tx, id: Text) {
 }
 
 export mutation unblock(user: User, edit db: State, id: Text) {
+  // It lifts that block, and neither invites them nor takes back a "no".
+  claim every pair: (Text, Text) {
+    is_lifted = pair.0 == user.id and pair.1 == id and facts.says(old db, user.id, :blocks, id)
+    db.ties.row(pair) == (if is_lifted { none } else { (old db).ties.row(pair) })
+  }
+
   if db.stance(user.id, id) is some(:blocks) { db.ties.remove((user.id, id)) }
+}
+
+// The store's rules let any call of mine change what I've said about anyone.
+spec fn keeps_other_ties(before: State, after: State, one: Str, other: Str) -> Bool {
+  every pair: (Text, Text) {
+    is_theirs = (pair.0 == one and pair.1 == other) or (pair.0 == other and pair.1 == one)
+    is_theirs or after.ties.row(pair) == before.ties.row(pair)
+  }
 }
 
 export query unanswered(user: User, db: State) -> Int {

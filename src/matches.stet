@@ -19,10 +19,11 @@ pub data Match {
 // `dates` is empty unless the two are connected.
 pub data Comparison { other: Match, today: Date, dates: List<SharedDay> }
 
-// It's someone whom I may see, with their profile, and with the count that I'm due.
+// It's someone whom I may see, with their profile, the count that I'm due and their note to me.
 spec fn is_right_match(db: State, my_id: Str, today: Date, other: Match) -> Bool {
   facts.is_visible_to(db, my_id, other.id)
     and db.parents.row(other.id)?.profile == other.profile
+    and other.greeting == (db.ties.row((other.id, my_id))?.note else "")
     and access.is_right_count(db, my_id, other.id, today, other.shared_days)
     and (other.relation is :connected) == facts.have_both_agreed(db, my_id, other.id)
 }
