@@ -1,4 +1,5 @@
 import calls { Edit, ExportCall }
+import tasks
 import test_tabs { css }
 import server/scenarios { TestClient, anonymous, checkpoint, wait }
 import ./account { joined, mailed_code, signed_in }
@@ -89,6 +90,40 @@ test "an admin can remove another, even the first, but not themselves" with scen
     ann.send(removal_of(person(ann, "admin")))
     expect first.send(Server.people.list()) fails e and e.kind is :forbidden
     expect ann.send(removal_of(person(ann, "ann"))) fails e and e.kind is :forbidden
+  })
+}
+
+test "two admins who remove each other at once leave one admin" with scenarios {
+  play(() => {
+    admins = [invited("ann", :admin).0, signed_in("admin")]
+    removals = [removal_of(person(admins[0], "admin")), removal_of(person(admins[1], "ann"))]
+    statuses =
+      simulate(only: [], () => tasks.map_index(2, i => admins[i].post_call(removals[i]).status()))
+    expect statuses.count(status => status == 200) == 1 and statuses.all(status => status < 500)
+    expect admins.count(admin => admin.send(Server.account.me()).is_admin) == 1
+  })
+}
+
+// The access test can't try this, since a leader has no rows of their own to lose.
+test "a leader who has been removed can't use the ids that they saw" with scenarios {
+  play(() => {
+    ((lea, _), admin, _, _) =
+      (invited("lea", :leader), signed_in("admin"), joined("new"), invited("bo"))
+    admin.send(Server.people.invite("zoe", "zoe@example.com"))
+    [herself, newcomer, bo, zoe] =
+      ["lea", "new", "bo", "zoe"].map(name => person(lea, name)) else never
+    admin.send(removal_of(herself))
+    attempts = [
+      Server.people.admit(Seen.of(person(admin, "lea"))),
+      Server.people.admit(Seen.of(newcomer)),
+      Server.people.set_role(herself.id, :leader),
+      Server.people.invite("cy", "cy@example.com"),
+      Server.people.withdraw(zoe.id),
+      removal_of(bo),
+    ]
+
+    for call in attempts { expect lea.send(call) fails e and e.kind is :forbidden }
+    expect lea.send(Server.matches.compare(bo.id)) fails e and e.kind is :forbidden
   })
 }
 

@@ -29,6 +29,17 @@ test "a save from an old screen doesn't undo a newer one" with scenarios {
   })
 }
 
+// The access test can't try this, since it takes a name for an id.
+test "sending someone else's profile as the old one changes neither" with scenarios {
+  play(() => {
+    (ann, mal, anns) = (joined("ann"), joined("mal"), Profile { name: "ann" })
+    expect mal.send(Server.profiles.save(Edit.of(anns, Profile { name: "Annie" }))) fails e
+      and e.code == "changed_elsewhere"
+    expect ann.send(Server.profiles.mine()) == anns
+    expect mal.send(Server.profiles.mine()) == Profile { name: "mal" }
+  })
+}
+
 test "signing out clears every tab" with scenarios, test_tabs {
   play(() => {
     tab = open_tab("/profile")
