@@ -2,8 +2,30 @@
 
 ## Open questions about the spec
 
-- Should I be able to block someone who has blocked me? Today I can't, since their block hides them.
-  So they can lift it for a moment, read our count, and block me again before I see them.
+The first two let someone get around a block, so settle them before a release.
+
+1. Should I be able to block someone who has blocked me? Today I can't, since their block hides
+   them. So they can lift it for a moment, read our count, send an invitation that emails me, and
+   block me again, as often as they like. The choices are to list those who have blocked me, which
+   tells me that they did, or to give whoever unblocks me no count and no invitation for a week,
+   while I can see and block them. The second gives less away.
+2. Should a block outlast the account that it's about? Today it doesn't. Someone I've blocked can
+   delete their account and join again, even with the same address. Once a leader admits them they
+   see me, and neither the leader nor I am told. The alternative is to keep a hash of the address
+   with each block, so that deleting an account would no longer delete everything.
+3. Should someone I've parted from see my new name? Today they do: on our plans until each day is
+   over, and for good on their list of blocks, even after they've been removed. The alternative is
+   to save the name as it was.
+4. Should a leader's invitations end when that leader is removed? Today they work for the rest of
+   their week, and nothing says who sent them. So a leader can leave themselves a way back in. The
+   alternative is to record the sender, and withdraw them with the removal.
+5. Should the allowance bind leaders too? A leader can remove a second account of their own, change
+   its calendar for free, and admit it again, without limit. On a Sunday they can also start their
+   week early, by moving the time zone into Monday, making a change and moving it back. The
+   alternative is to tally a former member's changes, and to have a new zone wait until Monday.
+6. How long should a plan be kept? Today its day, place and note stay on the server for good, even
+   once both accounts are deleted, though nobody is shown it after its day. The alternative is to
+   delete it then, as with exceptions that are over.
 
 ## Rules that must always hold
 
@@ -72,6 +94,7 @@
   still invite, answer and block. It doesn't affect my connections, or what others see of me.
 - Parents with equal counts are listed by name. Those without a count, for whatever reason, follow
   in one list by name. So someone with no calendar can be blocked before they ever see a count.
+- The pattern screen shows the twelve weeks as they'll be once it's saved, exceptions included.
 - The pattern screen warns that a determined member could work out days from counts, and that
   blocking them stops their counts.
 - A member can change their name at any time, and names needn't be unique.
@@ -87,7 +110,8 @@
 - If a calendar or a profile changes, and a plan's day is no longer shared, the plan stays, both
   see a warning, and it can't be accepted.
 - A plan is listed until its day is over. It can't be proposed or accepted once its time has passed.
-- Someone whom a leader invites isn't shown to members until they've chosen a password.
+- Someone whom a leader invites isn't shown to members until they've chosen a password. Inviting
+  them again sends a new link, and keeps the first name. To correct it, withdraw the invitation.
 - A leader or an admin who is removed loses their role. An admin can't delete their own account.
 - Deleting an account deletes its profile, calendar and connections. Its plans stay for the other
   parent, as with "a former member".
