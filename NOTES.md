@@ -16,16 +16,6 @@ The first two let someone get around a block, so settle them before a release.
 3. Should someone I've parted from see my new name? Today they do: on our plans until each day is
    over, and for good on their list of blocks, even after they've been removed. The alternative is
    to save the name as it was.
-4. Should a leader's invitations end when that leader is removed? Today they work for the rest of
-   their week, and nothing says who sent them. So a leader can leave themselves a way back in. The
-   alternative is to record the sender, and withdraw them with the removal.
-5. Should the allowance bind leaders too? A leader can remove a second account of their own, change
-   its calendar for free, and admit it again, without limit. On a Sunday they can also start their
-   week early, by moving the time zone into Monday, making a change and moving it back. The
-   alternative is to tally a former member's changes, and to have a new zone wait until Monday.
-6. How long should a plan be kept? Today its day, place and note stay on the server for good, even
-   once both accounts are deleted, though nobody is shown it after its day. The alternative is to
-   delete it then, as with exceptions that are over.
 
 ## Rules that must always hold
 
@@ -75,6 +65,7 @@ The first two let someone get around a block, so settle them before a release.
 - Only the parent who was asked can accept or decline.
 - A plan's day, time and place never change after it's proposed.
 - Nobody but the two of us sees our plans.
+- A plan is deleted, whatever its status, once its day is more than seven days past.
 
 ## Other rules that a user would notice
 
@@ -110,9 +101,12 @@ The first two let someone get around a block, so settle them before a release.
 - If a calendar or a profile changes, and a plan's day is no longer shared, the plan stays, both
   see a warning, and it can't be accepted.
 - A plan is listed until its day is over. It can't be proposed or accepted once its time has passed.
+- Old plans are deleted every hour, whether or not anyone signs in, and nobody is emailed.
 - Someone whom a leader invites isn't shown to members until they've chosen a password. Inviting
   them again sends a new link, and keeps the first name. To correct it, withdraw the invitation.
 - A leader or an admin who is removed loses their role. An admin can't delete their own account.
+- Leaders are trusted. Their invitations outlast their removal, and the allowance needn't be proof
+  against them.
 - Deleting an account deletes its profile, calendar and connections. Its plans stay for the other
   parent, as with "a former member".
 - Emails tell of newcomers, admission, invitations, connections, proposals, answers and call-offs.

@@ -13,20 +13,22 @@ import server/http
 import server/private_rows
 import server/saved_state
 import ./access
+import ./old_plans
 import ./people
 import ./privacy  // so that its proofs are checked
 import ./routes
 import ./state { database }
 import ./notices
 
-// Only these functions can look inside a calendar or a meeting. The last two return nothing, and
-// each of the others has a claim about whom it answers.
+// Only these functions can look inside a calendar or a meeting. The last three return nothing,
+// and each of the others has a claim about whom it answers.
 claim never uses private_rows.read_as except [
   access.own_calendar,
   access.shared_count,
   access.shared_dates,
   access.own_plan,
   notices.tell_of_call_off,
+  old_plans.delete,
   state.State.rules,
 ]
 

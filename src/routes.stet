@@ -1,6 +1,7 @@
 // The server's routes.
 import server/backend
 import server/http
+import server/jobs
 import ./account
 import ./account_mail
 import ./calendars
@@ -8,6 +9,7 @@ import ./connections
 import ./leaving
 import ./matches
 import ./notices
+import ./old_plans
 import ./people
 import ./plans
 import ./profiles
@@ -37,6 +39,7 @@ pub fn add(edit router: backend.Router) {
   router.background(() => account_mail.send_codes(database))
   router.background(() => account_mail.send_links(database))
   router.background(() => notices.send_all())
+  router.background(() => jobs.every(database, "delete old plans", 1h, old_plans.delete))
 }
 
 // Says who sent each request.

@@ -112,10 +112,16 @@ pub fn plans_are_decided_by_their_parents(before: State, after: State, tx: Tx) -
       (some(:proposed), some(:accepted | :declined)) => plan.guest_id == tx.user_id
       (some(:proposed | :accepted), some(:called_off)) =>
         plan.involves(tx.user_id) or is_a_removal(after, tx, plan.host_id, plan.guest_id)
+      (some(_), none) if is_over_a_week_old(plan, before.today(tx.now)) => true
       (some(:declined | :called_off), none) => plan.involves(tx.user_id)
       (was, now) => was == now
     }
   })
+}
+
+fn is_over_a_week_old(plan: Plan, today: Date) -> Bool {
+  meeting = plan.meeting.read(private_rows.read_as(plan.host_id)) else return false
+  today.day_number() - meeting.day.date.day_number() > 7
 }
 
 // This is tested as a plan is proposed and as it's accepted. A calendar may still change later.

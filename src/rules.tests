@@ -36,10 +36,17 @@ fn set_standing(edit db: State, id: Str, standing: Standing) {
   db.parents.put(id, Parent("Someone", standing))
 }
 
+fn noon() -> Moment { day(3, 1).start_of_day() + 12h }
+
 // Returns the name of the rule that this edit of the sample group breaks, or "" if it's allowed.
-fn broken_by(user_id: Str, role: Role = :member, make_edit: fn(edit State)) -> Text {
-  (before, noon) = (sample_group(), day(3, 1).start_of_day() + 12h)
-  var after = copy before, tx = saved_state.fake_tx(user_id, noon, role.rank())
+fn broken_by(
+  user_id: Str,
+  role: Role = :member,
+  now: Moment = noon(),
+  make_edit: fn(edit State),
+) -> Text {
+  before = sample_group()
+  var after = copy before, tx = saved_state.fake_tx(user_id, now, role.rank())
   make_edit(edit after)
   saved_state.run_rules(before, after, edit tx)
   if tx.broken_rule is some(rule) { "{rule.text()}" } else { "" }
@@ -180,6 +187,13 @@ test "nobody proposes or answers for me" {
   expect broken_by("cy", each(:member, :admin), db => set_status(edit db, :called_off)) == rule
   expect broken_by("ann", db => db.plans.remove("park")) == rule
   expect broken_by("bo", db => db.plans.put("zoo", playdate("ann", "bo", day(3, 5)))) == rule
+}
+
+test "an open plan can't be deleted until its day is more than seven days past" {
+  (midnight, caller) = (day(3, 11).start_of_day(), each("", "ann", "cy"))
+  expect broken_by(caller, now: midnight, db => db.plans.remove("park")) == ""
+  expect broken_by(caller, now: midnight - 1ms, db => db.plans.remove("park"))
+    == "nobody proposes or answers for me"
 }
 
 test "only connected parents have open plans" {
