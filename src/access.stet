@@ -53,8 +53,8 @@ pub fn viewer(db: State, user: User) -> Viewer {
 fn may_see(db: State, me: Viewer, id: Str) -> Bool {
   id != me.id
     and db.is_member(id)
-    and db.stance(me.id, id) is not some(:blocks)
-    and db.stance(id, me.id) is not some(:blocks)
+    and db.block(me.id, id) is none
+    and db.block(id, me.id) is none
 }
 
 // This is the same whether they've left, have blocked the user or never existed.
@@ -90,7 +90,7 @@ pub fn relation(db: State, me: Viewer, id: Str) -> Relation {
 table relation_from(mine: Stance?, theirs: Stance?) -> Relation {
   some(:agrees) | some(:agrees)   => :connected
   _             | some(:agrees)   => :invited_me
-  _             | some(:declines) => :declined_me
+  _             | some(_) => :declined_me
   some(:agrees) | _               => :invited_by_me
   _             | _               => :strangers
 }
@@ -102,8 +102,7 @@ pub fn greeting_from(db: State, me: Viewer, id: Str) -> Text {
 
 // The ids and names of those whom the user has blocked.
 pub fn blocked_by(db: State, user: User) -> List<(Text, Text)> {
-  db.ties.all().under(user.id).keys().filter_map(((_, id)) => {
-    if db.stance(user.id, id) is not some(:blocks) { return none }
+  db.blocks.all().under(user.id).keys().filter_map(((_, id)) => {
     some((copy id, Text(try db.parents.get(id)?.profile.name)))
   })
 }

@@ -7,7 +7,7 @@ import ./access { Viewer }
 import ./facts
 import ./notices
 import ./plans
-import ./state { State, Tie }
+import ./state { Block, State, Tie }
 
 // If the other parent has invited the user meanwhile, both have agreed, and they're connected.
 export mutation invite(user: User, edit db: State, edit tx: Tx, id: Text, note: Note) {
@@ -84,23 +84,23 @@ export mutation disconnect(user: User, edit db: State, edit tx: Tx, id: Text) {
 export mutation block(user: User, edit db: State, edit tx: Tx, id: Text) {
   claim succeeds
     == (facts.is_admitted(old db, user.id) and facts.is_visible_to(old db, user.id, id))
-  claim if succeeds { facts.says(db, user.id, :blocks, id) }
+  claim if succeeds { facts.block(db, user.id, id) is not none }
+  claim db.blocks.differs_only_at(old db.blocks, (user.id, id))
   claim keeps_other_ties(old db, db, user.id, id)
 
   me = access.viewer(db, user)
   _ = access.relation(db, me, id)
   part(edit db, edit tx, me.id, id)
-  db.ties.put((me.id, id), Tie { stance: :blocks })
+  db.ties.remove((me.id, id))  // The block takes the place of a "no".
+  db.blocks.put((me.id, id), Block {})
 }
 
 export mutation unblock(user: User, edit db: State, id: Text) {
   // It lifts that block, and neither invites them nor takes back a "no".
-  claim every pair: (Text, Text) {
-    is_lifted = pair.0 == user.id and pair.1 == id and facts.says(old db, user.id, :blocks, id)
-    db.ties.row(pair) == (if is_lifted { none } else { (old db).ties.row(pair) })
-  }
+  claim db.blocks.differs_only_at(old db.blocks, (user.id, id))
+  claim facts.block(db, user.id, id) is none and identical(db.ties, old db.ties)
 
-  if db.stance(user.id, id) is some(:blocks) { db.ties.remove((user.id, id)) }
+  db.blocks.remove((user.id, id))
 }
 
 // The store's rules let any call of mine change what I've said about anyone.
@@ -123,7 +123,7 @@ export query blocked(user: User, db: State) -> List<Blocked> {
   access.blocked_by(db, user).map(((id, name)) => Blocked { id, name })
 }
 
-// Takes back both parents' agreement, and calls off their plans. A "no" or a block stays.
+// Takes back both parents' agreement, and calls off their plans. A "no" stays.
 fn part(edit db: State, edit tx: Tx, one: Str, other: Str) {
   if db.stance(one, other) is some(:agrees) { db.ties.remove((one, other)) }
   if db.stance(other, one) is some(:agrees) { db.ties.remove((other, one)) }
@@ -166,6 +166,10 @@ pub fn forget(edit db: State, edit tx: Tx, id: Str) {
     }
 
     if pair.0 == id or pair.1 == id { db.ties.remove(pair) }
+  }
+
+  for pair in db.blocks.all().keys() {
+    if pair.0 == id or pair.1 == id { db.blocks.remove(pair) }
   }
 
   plans.call_off_between(edit db, edit tx, id, id)

@@ -5,7 +5,7 @@ import time { Date }
 import server/private_rows
 import ../share/custody { Exception }
 import ../share/shared_days { Availability, SharedDay }
-import ./state { Calendar, Meeting, Stance, State }
+import ./state { Block, Calendar, Meeting, Stance, State }
 
 pub spec fn is_admitted(db: State, id: Str) -> Bool {
   db.parents.row(id)?.standing is some(:admitted)
@@ -19,12 +19,14 @@ pub spec fn have_both_agreed(db: State, one: Str, other: Str) -> Bool {
   says(db, one, :agrees, other) and says(db, other, :agrees, one)
 }
 
+pub spec fn block(db: State, from: Str, to: Str) -> Block? { db.blocks.row((from, to)) }
+
 // A member sees every other member, unless either has blocked the other.
 pub spec fn is_visible_to(db: State, my_id: Str, id: Str) -> Bool {
   id != my_id
     and is_admitted(db, id)
-    and not says(db, my_id, :blocks, id)
-    and not says(db, id, :blocks, my_id)
+    and block(db, my_id, id) is none
+    and block(db, id, my_id) is none
 }
 
 pub spec fn calendar(db: State, id: Str) -> Calendar? {
@@ -69,6 +71,7 @@ pub spec fn meeting(db: State, plan_id: Str) -> Meeting? {
 pub spec fn is_valid(db: State) -> Bool {
   only_members_agree(db)
     and no_agreement_meets_a_no(db)
+    and no_agreement_meets_a_block(db)
     and open_plans_are_between_friends(db)
     and meetings_are_the_hosts(db)
 }
@@ -84,8 +87,15 @@ pub spec fn no_agreement_meets_a_no(db: State) -> Bool {
   every pair: (Text, Text) {
     (from, to) = pair
     if says(db, from, :agrees, to) {
-      not says(db, to, :declines, from) and not says(db, to, :blocks, from)
+      not says(db, to, :declines, from) and not says(db, to, :old_block, from)
     }
+  }
+}
+
+pub spec fn no_agreement_meets_a_block(db: State) -> Bool {
+  every pair: (Text, Text) {
+    (from, to) = pair
+    if says(db, from, :agrees, to) { block(db, from, to) is none and block(db, to, from) is none }
   }
 }
 

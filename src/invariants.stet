@@ -50,6 +50,22 @@ pub fn a_no_ends_an_invitation(before: State, after: State) -> Bool {
   })
 }
 
+pub fn a_block_ends_an_invitation(before: State, after: State) -> Bool {
+  claim if are_of_one_change(before, after) and facts.no_agreement_meets_a_block(before) {
+    result == facts.no_agreement_meets_a_block(after)
+  }
+
+  after.ties.all_changes(before.ties, (pair, _, _) => is_clear_of_blocks(after, pair.0, pair.1))
+    and after.blocks.all_changes(before.blocks, (pair, _, _) => {
+      is_clear_of_blocks(after, pair.0, pair.1) and is_clear_of_blocks(after, pair.1, pair.0)
+    })
+}
+
+fn is_clear_of_blocks(db: State, from: Str, to: Str) -> Bool {
+  db.stance(from, to) is not some(:agrees)
+    or (db.block(from, to) is none and db.block(to, from) is none)
+}
+
 pub fn plans_need_a_connection(before: State, after: State) -> Bool {
   claim if are_of_one_change(before, after) and facts.open_plans_are_between_friends(before) {
     result == facts.open_plans_are_between_friends(after)
@@ -102,5 +118,6 @@ pub fn meetings_are_the_hosts(before: State, after: State) -> Bool {
 pub spec fn are_of_one_change(before: State, after: State) -> Bool {
   after.parents.has_same_origin(before.parents)
     and after.ties.has_same_origin(before.ties)
+    and after.blocks.has_same_origin(before.blocks)
     and after.plans.has_same_origin(before.plans)
 }

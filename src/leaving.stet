@@ -24,7 +24,9 @@ Departure is backend.Change {
       db.parents.row(user.id) is none
         and db.calendars.row(user.id) is none
         and every pair: (Text, Text) {
-          if pair.0 == user.id or pair.1 == user.id { db.ties.row(pair) is none }
+          if pair.0 == user.id or pair.1 == user.id {
+            db.ties.row(pair) is none and db.blocks.row(pair) is none
+          }
         }
     }
 

@@ -19,6 +19,7 @@ import ./privacy  // so that its proofs are checked
 import ./routes
 import ./state { database }
 import ./notices
+import ./upgrade
 
 // Only these functions can look inside a calendar or a meeting. The last three return nothing,
 // and each of the others has a claim about whom it answers.
@@ -41,6 +42,7 @@ fn main() {
   with saved_state.Store = database.open(state.store_options) {
     // After a deploy, a returning visitor then downloads only what has changed in the scripts.
     earlier_pages.remember(edit page, database.upload_folder().path)
+    upgrade.run()
     people.add_first_admin()
 
     // Up to four cores serve requests. They share what's provided above, and each has its own

@@ -18,9 +18,10 @@ import ./matches
 import ./people { person, Person, removal_of }
 import ./plans { plans_of }
 import ./profiles
-import ./state { PlanStatus, Stance }
+import ./state { PlanStatus }
 
 type Who = ann | bo | cy
+type Stance = agrees | declines | blocks
 
 // The acts that build something up are likelier than those that end it.
 table Act      | weight: F64 {

@@ -83,17 +83,26 @@ fn is_a_removal(after: State, tx: Tx, one: Str, other: Str) -> Bool {
 }
 
 // Someone else can only remove my row: an agreement if they're the other parent or are removing one
-// of us, and a "no" or a block if it's about an account that's gone.
+// of us, a "no" if it's about an account that's gone, and an old block by moving it.
 pub fn stances_are_own(before: State, after: State, tx: Tx) -> Bool {
   after.ties.all_changes(before.ties, (pair, old_row, new_row) => {
     (from, to) = pair
-    may_remove = if old_row?.stance is some(:agrees) {
-      to == tx.user_id or is_a_removal(after, tx, from, to)
-    } else {
-      not after.parents.has(to)
+    may_remove = match old_row?.stance {
+      some(:agrees) => to == tx.user_id or is_a_removal(after, tx, from, to)
+      some(:old_block) if after.block(from, to) is not none => true
+      else => not after.parents.has(to)
     }
 
     from == tx.user_id or (new_row is none and may_remove)
+  })
+}
+
+pub fn blocks_are_own(before: State, after: State, tx: Tx) -> Bool {
+  after.blocks.all_changes(before.blocks, (pair, _, new_row) => {
+    (from, to) = pair
+    if from == tx.user_id { return true }
+    if new_row is none { return not after.parents.has(to) }
+    before.stance(from, to) is some(:old_block)
   })
 }
 

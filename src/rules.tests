@@ -6,10 +6,11 @@ import server/saved_state
 import ../share/custody { day, repeating }
 import ../share/shared_days { SharedDay }
 import ./recounts
-import ./state { Meeting, PlanStatus, Stance, Standing, Tie }
+import ./state { Block, Meeting, PlanStatus, Stance, Standing, Tie }
 
 // Ann, Bo and Cy are members, Di is waiting, and Ed has been invited. Ann is connected with Bo,
-// has proposed a playdate to him, and has blocked Cy. All have their children on alternate days.
+// has proposed a playdate to him, and has blocked Cy. Cy has said no to Bo. All have their children
+// on alternate days.
 fn sample_group() -> State {
   var db = State {}
   for id in ["ann", "bo", "cy"] { set_standing(edit db, id, :admitted) }
@@ -17,7 +18,8 @@ fn sample_group() -> State {
   set_standing(edit db, "ed", :invited)
   set_stance(edit db, "ann", "bo", :agrees)
   set_stance(edit db, "bo", "ann", :agrees)
-  set_stance(edit db, "ann", "cy", :blocks)
+  set_stance(edit db, "cy", "bo", :declines)
+  db.blocks.put(("ann", "cy"), Block {})
   for id in ["ann", "bo", "cy"] { set_calendar(edit db, id, id) }
   db.plans.put("park", playdate("ann", "bo", day(3, 3)))
   db
@@ -137,11 +139,18 @@ fn part_ann_and_bo(edit db: State) {
 
 test "nobody agrees for me, or undoes my no" {
   rule = "nobody agrees for me, or undoes my no"
-  expect broken_by("bo", db => set_stance(edit db, "bo", "cy", :agrees)) == ""
+  expect broken_by("cy", db => set_stance(edit db, "cy", "bo", :agrees)) == ""
   expect broken_by("bo", part_ann_and_bo) == ""
   expect broken_by("cy", each(:member, :admin), db => db.ties.remove(("ann", "bo"))) == rule
   expect broken_by("cy", :admin, db => set_stance(edit db, "bo", "cy", :agrees)) == rule
-  expect broken_by("cy", :admin, db => db.ties.remove(("ann", "cy"))) == rule
+  expect broken_by("bo", :admin, db => db.ties.remove(("cy", "bo"))) == rule
+}
+
+test "only I can end my block" {
+  rule = "only I can end my block"
+  expect broken_by("ann", db => db.blocks.remove(("ann", "cy"))) == ""
+  expect broken_by("cy", :admin, db => db.blocks.remove(("ann", "cy"))) == rule
+  expect broken_by("ann", :admin, db => db.blocks.put(("bo", "cy"), Block {})) == rule
 }
 
 test "only members connect" {
@@ -162,11 +171,18 @@ test "a member isn't removed with an invitation or a connection left behind" {
 
 test "no invitation stands against a no" {
   rule = "no invitation stands against a no"
-  expect broken_by("cy", db => set_stance(edit db, "cy", "ann", :agrees)) == rule
+  expect broken_by("bo", db => set_stance(edit db, "bo", "cy", :agrees)) == rule
   expect broken_by("bo", db => {
     set_status(edit db, :called_off)
-    set_stance(edit db, "bo", "ann", each(:declines, :blocks))
+    set_stance(edit db, "bo", "ann", :declines)
   }) == rule
+}
+
+test "no invitation stands against a block" {
+  rule = "no invitation stands against a block"
+  (from, to) = each(("cy", "ann"), ("ann", "cy"))
+  expect broken_by(from, db => set_stance(edit db, from, to, :agrees)) == rule
+  expect broken_by("bo", db => db.blocks.put(("bo", "ann"), Block {})) == rule
 }
 
 test "a plan's day, time and place never change" {

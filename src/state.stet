@@ -31,8 +31,12 @@ pub data Calendar { schedule: Schedule, week: Date, changes: Int }
 pub Calendar is store.Row { removed = ["counted"] }
 
 // What one parent has said about connecting with another. An invitation can have a note.
-pub type Stance = agrees | declines | blocks
+// Earlier releases saved a block as a stance too, and upgrade.stet moves those.
+pub type Stance = agrees | declines | old_block
+pub Stance is store.Row { old_block as "blocks" }
 pub data Tie { stance: Stance, note: Note = "" }
+
+pub data Block {}
 
 pub data Meeting { day: SharedDay, time: TimeOfDay?, place: Line, note: Note }
 
@@ -68,6 +72,7 @@ pub type State {
   pub parents: store.Table<Text, Parent> = store.Table(),               // by account id
   pub calendars: store.Table<Text, Private<Calendar>> = store.Table(),  // by account id
   pub ties: store.Table<(Text, Text), Tie> = store.Table(),             // by (from, to)
+  pub blocks: store.Table<(Text, Text), Block> = store.Table(),         // by (from, to)
   pub plans: store.Table<Text, Plan, store.InMemory, PlanIndexes> = store.Table(),
 }
 
@@ -81,6 +86,8 @@ pub fn State.is_member(self, id: Str) -> Bool {
 }
 
 pub fn State.stance(self, from: Str, to: Str) -> Stance? { @ties.get((from, to))?.stance }
+
+pub fn State.block(self, from: Str, to: Str) -> Block? { @blocks.get((from, to)) }
 
 pub fn State.are_connected(self, one: Str, other: Str) -> Bool {
   claim result
@@ -123,7 +130,7 @@ pub State is saved_state.Stored {
   // has `stet prove` show that no mutation can break that rule.
   fn rules(before: State, after: State, edit tx: saved_state.Tx) {
     // A new table won't compile until it's listed here.
-    State { time_zone: _, parents: _, calendars: _, ties: _, plans: _ } = after
+    State { time_zone: _, parents: _, calendars: _, ties: _, blocks: _, plans: _ } = after
 
     own_profile = rules.profiles_are_own(before, after, tx)
     kept_own_profile = tx.keeps_rule("only I can change my profile", own_profile)
@@ -153,6 +160,10 @@ pub State is saved_state.Stored {
     kept_own_stance = tx.keeps_rule("nobody agrees for me, or undoes my no", own_stance)
     proved require kept_own_stance
 
+    own_blocks = rules.blocks_are_own(before, after, tx)
+    kept_own_blocks = tx.keeps_rule("only I can end my block", own_blocks)
+    proved require kept_own_blocks
+
     fixed_plans = rules.plans_keep_their_details(before, after)
     kept_fixed_plans = tx.keeps_rule("a plan's day, time and place never change", fixed_plans)
     proved require kept_fixed_plans
@@ -178,6 +189,10 @@ pub State is saved_state.Stored {
     kept_no_means_no = checks.keeps_rule("no invitation stands against a no", no_means_no)
     proved require kept_no_means_no
 
+    apart = invariants.a_block_ends_an_invitation(before, after)
+    kept_apart = checks.keeps_rule("no invitation stands against a block", apart)
+    proved require kept_apart
+
     connected = invariants.plans_need_a_connection(before, after)
     kept_connected = checks.keeps_rule("only connected parents have open plans", connected)
     proved require kept_connected
@@ -188,7 +203,7 @@ pub State is saved_state.Stored {
 
     // The first two are steps toward the third, which then follows from the claims on those tests.
     proved require if checks.have_passed() {
-      members_connect and no_means_no and connected and owners
+      members_connect and no_means_no and apart and connected and owners
     }
 
     proved require if checks.have_passed() { invariants.are_of_one_change(before, after) }
