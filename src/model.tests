@@ -21,28 +21,29 @@ import ./profiles
 import ./state { PlanStatus }
 
 type Who = ann | bo | cy
-type Stance = agrees | declines | blocks
+type Stance = agrees | declines | blocks | waits(until: Int)
 
-// The acts that build something up are likelier than those that end it.
-table Act      | weight: F64 {
-  invite       | 10.0
-  accept       | 10.0
-  decline      | 2.0
-  withdraw     | 2.0
-  disconnect   | 1.0
-  block        | 1.0
-  unblock      | 8.0
-  propose      | 10.0
-  accept_plan  | 6.0
-  decline_plan | 2.0
-  call_off     | 2.0
-  set_pattern  | 4.0
-  swap         | 12.0
-  seek         | 2.0
-  remove       | 1.0
-  admit        | 8.0
-  wait         | 3.0
-  restart      | 1.0
+// Usually the acts that build something up are likelier than those that end it. A feud is mostly
+// blocks, and the weeks pass faster.
+table Act      | usually: F64 | in_a_feud: F64 {
+  invite       | 10.0         | 8.0
+  accept       | 10.0         | 6.0
+  decline      | 2.0          | 2.0
+  withdraw     | 2.0          | 2.0
+  disconnect   | 1.0          | 1.0
+  block        | 1.0          | 8.0
+  unblock      | 8.0          | 10.0
+  propose      | 10.0         | 6.0
+  accept_plan  | 6.0          | 1.0
+  decline_plan | 2.0          | 0.5
+  call_off     | 2.0          | 0.5
+  set_pattern  | 4.0          | 0.5
+  swap         | 12.0         | 0.5
+  seek         | 2.0          | 0.5
+  remove       | 1.0          | 1.0
+  admit        | 8.0          | 6.0
+  wait         | 3.0          | 14.0
+  restart      | 1.0          | 1.0
 }
 
 // `choice` picks the pattern, what's sought, or how many days ahead.
@@ -98,13 +99,17 @@ fn Model.shared(self, me: Who, other: Who) -> List<SharedDay> {
 fn Model.relation(self, me: Who, other: Who) -> Relation? {
   if not (@parents[Int(me)].is_member and @parents[Int(other)].is_member) { return none }
   match (@said.get((me, other)), @said.get((other, me))) {
-    (some(:blocks), _) | (_, some(:blocks)) => none
+    (some(:blocks | :waits(_)), _) | (_, some(:blocks)) => none
     (some(:agrees), some(:agrees)) => :connected
     (some(:agrees), _) => :invited_by_me
     (_, some(:agrees)) => :invited_me
     (_, some(:declines)) => :declined_me
     else => :strangers
   }
+}
+
+fn Model.is_on_list(self, me: Who, other: Who) -> Bool {
+  @said.get((me, other)) is some(:blocks | :waits(_))
 }
 
 fn Model.count(self, me: Who, other: Who) -> Count {
@@ -137,14 +142,19 @@ fn Model.part(edit self, one: Who, other: Who) {
 fn Model.try_step(edit self, step: Step) -> Bool {
   Step { act, me, other, choice } = step
   match (act, @relation(me, other)) {
-    (:invite, some(:strangers | :invited_me)) | (:accept, some(:invited_me)) =>
+    (:invite, some(:strangers | :invited_me)) | (:accept, some(:invited_me)) => {
       @said[(me, other)] = :agrees
+      if @said.get((other, me)) is some(:waits(_)) { _ = @said.swap_remove((other, me)) }
+    }
     (:withdraw, some(:invited_by_me)) => @part(me, other)
     (:decline, some(:invited_me)) | (:disconnect, some(:connected)) | (:block, some(_)) => {
       @part(me, other)
       @said[(me, other)] = if act is :block { :blocks } else { :declines }
     }
-    (:unblock, _) => @said.retain((pair, stance) => pair != (me, other) or stance is not :blocks)
+    (:block, none) if @said.get((me, other)) is some(:waits(_)) => @said[(me, other)] = :blocks
+    (:unblock, _) => {
+      if @said.get((me, other)) is some(:blocks) { @said[(me, other)] = :waits(@today + 7) }
+    }
     (:propose, some(:connected)) => return @try_proposing(me, other, @today + choice)
     (:accept_plan | :decline_plan | :call_off, _) => return @try_answering(step)
     (:set_pattern | :swap, _) => @change_calendar(step)
@@ -161,6 +171,8 @@ fn Model.try_step(edit self, step: Step) -> Bool {
       }
 
       @today += choice
+      today = @today
+      @said.retain((_, stance) => stance is not :waits(until) or until > today)
     }
     (:restart, _) => {}
     else => return false
@@ -294,6 +306,11 @@ fn expect_same_matches(group: [TestParent], model: Model, me: Who) {
       other => (group[Int(other)].id, model.count(me, other), model.relation(me, other))
     )
 
+  for other in Who.all.filter(who => not others.has(who)) {
+    expect client.send(Server.matches.compare(group[Int(other)].id)) fails e
+      and e.kind is :forbidden | :not_found
+  }
+
   for other in others {
     dates = if model.relation(me, other) is some(:connected) { model.shared(me, other) } else { [] }
     expect client.send(Server.matches.compare(group[Int(other)].id)).dates == dates
@@ -313,6 +330,11 @@ fn expect_same_plans(group: [TestParent], model: Model, me: Who) {
       .map(plan => (real(plan.date), plan.host == me, plan.status, model.still_suits(plan)))
 }
 
+fn expect_same_blocks(group: [TestParent], model: Model, me: Who) {
+  expect group[Int(me)].send(Server.connections.blocked()).map(it => it.id)
+    == Who.all.filter(other => model.is_on_list(me, other)).map(other => group[Int(other)].id)
+}
+
 // The log may say who took a step, but not with whom, or about which plan.
 fn expect_discreet_log(group: [TestParent], step: Step, since: Checkpoint) {
   me = group[Int(step.me)]
@@ -325,8 +347,9 @@ fn expect_discreet_log(group: [TestParent], step: Step, since: Checkpoint) {
 // ## The test
 
 // Most steps would be refused, so this first chooses the act, and then looks for a way to do it.
-fn random_step(edit rng: Rng, model: Model) -> Step {
-  act = Act.all[rng.weighted(Act.all.map(it => it.weight)) else never]
+fn random_step(edit rng: Rng, model: Model, is_a_feud: Bool) -> Step {
+  weights = Act.all.map(it => if is_a_feud { it.in_a_feud } else { it.usually })
+  act = Act.all[rng.weighted(weights) else never]
   var step = Step { act, me: :ann, other: :bo, choice: 0 }
   for _ in 0..(if rng.chance(0.8) { 20 } else { 1 }) {
     pair = rng.sample(Who.all, 2)
@@ -340,12 +363,13 @@ fn random_step(edit rng: Rng, model: Model) -> Step {
 
 test "the server agrees with a plain model of the rules" with scenarios {
   set_time_limit(5m)
-  var rng = random.new(each(0..16))
+  seed = each(0..24)
+  var rng = random.new(seed)
   play(() => {
     group = Who.all.map(who => parent(who.name, "K"))
     var model = Model {}, listed = Who.all.map(who => person(signed_in("admin"), who.name))
     for _ in 0..200 {
-      (step, since) = (random_step(edit rng, model), checkpoint())
+      (step, since) = (random_step(edit rng, model, is_a_feud: seed >= 16), checkpoint())
       is_accepted = {
         send(group, edit listed, model, step)
         true
@@ -359,6 +383,7 @@ test "the server agrees with a plain model of the rules" with scenarios {
       for who in Who.all {
         expect_same_matches(group, model, who)
         expect_same_plans(group, model, who)
+        expect_same_blocks(group, model, who)
       }
     }
   })
