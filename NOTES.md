@@ -2,18 +2,13 @@
 
 ## Open questions about the spec
 
-The first two let someone get around a block, so settle them before a release.
+The first lets someone get around a block, so settle it before a release.
 
-1. Should I be able to block someone who has blocked me? Today I can't, since their block hides
-   them. So they can lift it for a moment, read our count, send an invitation that emails me, and
-   block me again, as often as they like. The choices are to list those who have blocked me, which
-   tells me that they did, or to give whoever unblocks me no count and no invitation for a week,
-   while I can see and block them. The second gives less away.
-2. Should a block outlast the account that it's about? Today it doesn't. Someone I've blocked can
+1. Should a block outlast the account that it's about? Today it doesn't. Someone I've blocked can
    delete their account and join again, even with the same address. Once a leader admits them they
    see me, and neither the leader nor I am told. The alternative is to keep a hash of the address
    with each block, so that deleting an account would no longer delete everything.
-3. Should someone I've parted from see my new name? Today they do: on our plans until each day is
+2. Should someone I've parted from see my new name? Today they do: on our plans until each day is
    over, and for good on their list of blocks, even after they've been removed. The alternative is
    to save the name as it was.
 
@@ -54,6 +49,8 @@ The first two let someone get around a block, so settle them before a release.
 
 - Until we've both agreed to connect, we see only a count of our shared days, and no dates.
 - Nobody can agree for me, and nobody can undo my "no" or my block.
+- For seven days after unblocking me, an account gets no count of ours and can't invite me, unless
+  I invite it first.
 - The server's log never says with whom a member connects, parts or makes a plan.
 - Only members connect. No invitation or connection outlasts a removal, a "no" or a block.
 
@@ -94,6 +91,12 @@ The first two let someone get around a block, so settle them before a release.
   or blocked and unblocked them. They see "Not connecting for now".
 - A block hides each of us from the other, apart from our names on plans that it called off. It
   doesn't take me off a leader's list of people.
+- Whoever lifts a block waits 168 hours, with no card, page or count for the other parent. The
+  other parent sees them at once, and can block or invite them. That invitation ends the wait, even
+  if it's then withdrawn. Nobody is emailed about an unblocking.
+- During my wait, they stay on my list of blocks, with when it ends. I can block them again from
+  there, even if they've blocked me or either of us has been removed. The next unblocking starts a
+  full wait.
 - Disconnecting, blocking, being removed and deleting an account each end the connection and call
   off its plans. Unblocking or being admitted again restores neither.
 - Two parents have at most one plan for a day. A new proposal replaces one that fell through.

@@ -11,7 +11,7 @@ import ../share/shared_days { Availability, SharedDay }
 import ./facts
 import ./recounts
 import ./roles { Role }
-import ./state { Calendar, Meeting, Parent, Plan, Stance, State }
+import ./state { Block, Calendar, Meeting, Parent, Plan, Stance, State }
 
 // ## People
 
@@ -37,24 +37,24 @@ pub fn may_change(leader: Staff, member: members.Member) -> Bool {
 }
 
 // A user who has been admitted. Only this module can make one, so no export can skip the check.
-pub check Viewer { pub readonly id: Text }
+pub check Viewer { pub readonly id: Text, pub readonly now: Moment }
 
-pub fn viewer(db: State, user: User) -> Viewer {
+pub fn viewer(db: State, user: User, now: Moment) -> Viewer {
   claim succeeds == (db.parents.row(user.id)?.standing is some(:admitted))
-  claim if succeeds { result.id == user.id }
+  claim if succeeds { result.id == user.id and result.now == now }
 
   if not db.is_member(user.id) {
     fail calls.forbidden("A leader has to admit you to the group first.")
   }
 
-  Viewer { id: user.id }
+  Viewer { id: user.id, now }
 }
 
 fn may_see(db: State, me: Viewer, id: Str) -> Bool {
   id != me.id
     and db.is_member(id)
-    and db.block(me.id, id) is none
-    and db.block(id, me.id) is none
+    and (db.block(me.id, id)?.is_over(me.now) else true)
+    and not (db.block(id, me.id)?.stands() else false)
 }
 
 // This is the same whether they've left, have blocked the user or never existed.
@@ -62,7 +62,7 @@ const not_available = "That parent isn't available."
 
 // The ids of everyone whom this member may see.
 pub fn fellow_members(db: State, me: Viewer) -> List<Text> {
-  claim every id: Text { result.has(id) == facts.is_visible_to(db, me.id, id) }
+  claim every id: Text { result.has(id) == facts.is_visible_to(db, me.id, id, me.now) }
   claim every id: Text { result.count_of(id) <= 1 }
 
   db.parents.all().keys().filter(id => may_see(db, me, id))
@@ -78,7 +78,7 @@ pub fn profile_of(db: State, me: Viewer, id: Str) -> Profile {
 pub type Relation = strangers | invited_by_me | invited_me | connected | declined_me
 
 pub fn relation(db: State, me: Viewer, id: Str) -> Relation {
-  claim succeeds == facts.is_visible_to(db, me.id, id)
+  claim succeeds == facts.is_visible_to(db, me.id, id, me.now)
   claim if succeeds {
     (result is :connected) == facts.have_both_agreed(db, me.id, id)
   }
@@ -88,11 +88,11 @@ pub fn relation(db: State, me: Viewer, id: Str) -> Relation {
 }
 
 table relation_from(mine: Stance?, theirs: Stance?) -> Relation {
-  some(:agrees) | some(:agrees)   => :connected
-  _             | some(:agrees)   => :invited_me
-  _             | some(_) => :declined_me
-  some(:agrees) | _               => :invited_by_me
-  _             | _               => :strangers
+  some(:agrees) | some(:agrees) => :connected
+  _             | some(:agrees) => :invited_me
+  _             | some(_)       => :declined_me
+  some(:agrees) | _             => :invited_by_me
+  _             | _             => :strangers
 }
 
 // What the other parent wrote when they invited this member.
@@ -100,11 +100,16 @@ pub fn greeting_from(db: State, me: Viewer, id: Str) -> Text {
   db.ties.get((id, me.id))?.note else ""
 }
 
-// The ids and names of those whom the user has blocked.
-pub fn blocked_by(db: State, user: User) -> List<(Text, Text)> {
-  db.blocks.all().under(user.id).keys().filter_map(((_, id)) => {
-    some((copy id, Text(try db.parents.get(id)?.profile.name)))
+// Those whom the user has blocked or is waiting to see again, each with their id and name.
+pub fn blocked_by(db: State, user: User, now: Moment) -> List<(Text, Text, Block)> {
+  db.blocks.all().under(user.id).to_list().filter_map((((_, id), block)) => {
+    if block.is_over(now) { return none }
+    some((copy id, Text(try db.parents.get(id)?.profile.name), copy block))
   })
+}
+
+pub fn is_waiting_to_see(db: State, user: User, id: Str, now: Moment) -> Bool {
+  db.block(user.id, id) is some(block) and not block.stands() and not block.is_over(now)
 }
 
 // ## Calendars
@@ -131,7 +136,12 @@ fn availability(db: State, id: Str) -> Availability? {
 // Returns none unless both parents have a calendar.
 fn days_shared(db: State, me: Viewer, id: Str, today: Date) -> List<SharedDay>? {
   claim result
-    == (if facts.is_visible_to(db, me.id, id) { facts.days(db, me.id, id, today) } else { none })
+    == (if facts.is_visible_to(db, me.id, id, me.now) {
+      facts.days(db, me.id, id, today)
+    } else {
+      none
+    })
+
   claim if result is some(days) { facts.count(db, me.id, id, today) == Int(days.size) }
 
   if not may_see(db, me, id) { return none }
@@ -153,8 +163,11 @@ pub spec fn is_right_count(db: State, my_id: Str, id: Str, today: Date, shown: C
 }
 
 pub fn shared_count(db: State, me: Viewer, id: Str, today: Date) -> Count {
-  claim if facts.is_visible_to(db, me.id, id) { is_right_count(db, me.id, id, today, result) }
-  claim if result is :exactly(_) { facts.is_visible_to(db, me.id, id) }
+  claim if facts.is_visible_to(db, me.id, id, me.now) {
+    is_right_count(db, me.id, id, today, result)
+  }
+
+  claim if result is :exactly(_) { facts.is_visible_to(db, me.id, id, me.now) }
   claim (result is :held_back)
     == (recounts.are_held_back(calendar_of(db, me.id), today) and not db.are_connected(me.id, id))
 
@@ -166,8 +179,14 @@ pub fn shared_count(db: State, me: Viewer, id: Str, today: Date) -> Count {
 }
 
 // Two members who have both agreed get every day that they share, and anyone else gets none.
-pub spec fn right_dates(db: State, my_id: Str, id: Str, today: Date) -> List<SharedDay> {
-  if facts.is_visible_to(db, my_id, id) and facts.have_both_agreed(db, my_id, id) {
+pub spec fn right_dates(
+  db: State,
+  my_id: Str,
+  id: Str,
+  today: Date,
+  now: Moment,
+) -> List<SharedDay> {
+  if facts.is_visible_to(db, my_id, id, now) and facts.have_both_agreed(db, my_id, id) {
     facts.days(db, my_id, id, today) else []
   } else {
     []
@@ -176,7 +195,7 @@ pub spec fn right_dates(db: State, my_id: Str, id: Str, today: Date) -> List<Sha
 
 // This is the only way in which any date leaves another parent's calendar.
 pub fn shared_dates(db: State, me: Viewer, id: Str, today: Date) -> List<SharedDay> {
-  claim result == right_dates(db, me.id, id, today)
+  claim result == right_dates(db, me.id, id, today, me.now)
   claim if not result.is_empty() { db.are_connected(me.id, id) }
 
   if not db.are_connected(me.id, id) { return [] }

@@ -1,5 +1,8 @@
 // Ways in which someone might get around a block.
-import server/scenarios { checkpoint, kill, move_clock, start }
+import tasks
+import time { Date }
+import server/scenarios { checkpoint, kill, move_clock, start, stored_rows, wait }
+import ../share/custody { day }
 import ./access { Count }
 import ./cast { parent, refusal, TestParent }
 import ./connections
@@ -45,6 +48,7 @@ test "whoever unblocks waits seven days, and the other parent sees them at once"
     block(max, nia)
     unblock(max, nia)
     expect is_kept_from(max, nia) and sees(max, ann) and blocked_names(max) == ["Nia"]
+    expect wait_ends(max) == [some(day(3, 8))]
     expect sees(nia, max) and notices_to("nia", since).is_empty()
 
     kill()
@@ -54,5 +58,69 @@ test "whoever unblocks waits seven days, and the other parent sees them at once"
     move_clock(2h)
     expect sees(max, nia) and blocked_names(max).is_empty()
     invite(max, nia)
+  })
+}
+
+fn wait_ends(me: TestParent) -> List<Date?> {
+  me.send(Server.connections.blocked()).map(other => other.wait_ends.map(end => time.date(end)))
+}
+
+test "the other parent can block during the wait, and the unblocker can't tell" with scenarios {
+  play(() => {
+    (nia, max, _) = trio()
+    block(max, nia)
+    unblock(max, nia)
+    listed = max.send(Server.connections.blocked())
+    move_clock(24h)
+    block(nia, max)
+    unblock(max, nia)  // A second press doesn't move the wait.
+    expect max.send(Server.connections.blocked()) == listed and wait_ends(max) == [some(day(3, 8))]
+    move_clock(7 * 24h)
+    expect is_kept_from(max, nia) and blocked_names(max).is_empty()
+  })
+}
+
+test "blocking again hides the unblocker, and the next wait is a full seven days" with scenarios {
+  play(() => {
+    (nia, max, _) = trio()
+    block(max, nia)
+    unblock(max, nia)
+    move_clock(3 * 24h)
+    block(max, nia)
+    expect is_kept_from(nia, max) and wait_ends(max) == [none]
+    unblock(max, nia)
+    wait(6 * 24h)
+    expect is_kept_from(max, nia) and wait_ends(max) == [some(day(3, 11))]
+    wait(2 * 24h)
+    expect sees(max, nia) and stored_rows("blocks").is_empty()
+  })
+}
+
+test "the other parent's invitation ends the wait" with scenarios {
+  play(() => {
+    (nia, max, _) = trio()
+    block(max, nia)
+    unblock(max, nia)
+    invite(nia, max)
+    expect sees(max, nia) and blocked_names(max).is_empty()
+    expect max.send(Server.matches.compare(nia.id)).other.relation is :invited_me
+    max.send(Server.connections.accept(nia.id))
+    expect max.send(Server.matches.compare(nia.id)).dates.size == 84
+    expect nia.send(Server.matches.compare(max.id)).dates.size == 84
+  })
+}
+
+test "an invitation that races a second block doesn't lift it" with scenarios {
+  play(() => {
+    (nia, max) = (parent("Nia", "K"), parent("Max", "K"))
+    block(max, nia)
+    unblock(max, nia)
+    statuses = simulate(only: [], () => tasks.map_index(2, i => match i {
+      0 => max.client.post_call(Server.connections.block(nia.id)).status()
+      else => nia.client.post_call(Server.connections.invite(max.id, "")).status()
+    }))
+
+    expect statuses[0] == 200 and statuses[1] is 200 | 404
+    expect is_kept_from(nia, max) and wait_ends(max) == [none]
   })
 }

@@ -1,7 +1,7 @@
 // Inviting, connecting and parting. Each parent's stance toward another is a row of their own, and
 // two parents are connected for just as long as both rows agree.
 import calls
-import server/backend { Tx, User }
+import server/backend { Now, Tx, User }
 import ../share/profile { Note }
 import ./access { Viewer }
 import ./facts
@@ -15,7 +15,7 @@ export mutation invite(user: User, edit db: State, edit tx: Tx, id: Text, note: 
     facts.says(db, user.id, :agrees, id) and db.ties.differs_only_at(old db.ties, (user.id, id))
   }
 
-  me = access.viewer(db, user)
+  me = access.viewer(db, user, tx.now)
   match access.relation(db, me, id) {
     :strangers => notices.tell(edit tx, id, :invited)
     :invited_me => notices.tell(edit tx, id, :connected)
@@ -25,6 +25,10 @@ export mutation invite(user: User, edit db: State, edit tx: Tx, id: Text, note: 
   }
 
   db.ties.put((me.id, id), Tie { stance: :agrees, note })
+
+  // This ends their wait, if they've just unblocked the user. The user's own is already over.
+  db.blocks.remove((id, me.id))
+  db.blocks.remove((me.id, id))
 }
 
 export mutation accept(user: User, edit db: State, edit tx: Tx, id: Text) {
@@ -32,7 +36,7 @@ export mutation accept(user: User, edit db: State, edit tx: Tx, id: Text) {
     facts.have_both_agreed(db, user.id, id) and db.ties.differs_only_at(old db.ties, (user.id, id))
   }
 
-  me = access.viewer(db, user)
+  me = access.viewer(db, user, tx.now)
   check_invited_by(db, me, id)
   db.ties.put((me.id, id), Tie { stance: :agrees })
   notices.tell(edit tx, id, :connected)
@@ -42,7 +46,7 @@ export mutation decline(user: User, edit db: State, edit tx: Tx, id: Text) {
   claim if succeeds { facts.says(db, user.id, :declines, id) }
   claim keeps_other_ties(old db, db, user.id, id)
 
-  me = access.viewer(db, user)
+  me = access.viewer(db, user, tx.now)
   check_invited_by(db, me, id)
   part(edit db, edit tx, me.id, id)
   db.ties.put((me.id, id), Tie { stance: :declines })
@@ -57,11 +61,11 @@ fn check_invited_by(db: State, me: Viewer, id: Str) {
   }
 }
 
-export mutation withdraw(user: User, edit db: State, id: Text) {
+export mutation withdraw(user: User, edit db: State, edit tx: Tx, id: Text) {
   claim if succeeds { not facts.says(db, user.id, :agrees, id) }
   claim keeps_other_ties(old db, db, user.id, id)
 
-  me = access.viewer(db, user)
+  me = access.viewer(db, user, tx.now)
   match access.relation(db, me, id) {
     :invited_by_me => db.ties.remove((me.id, id))
     :connected => fail calls.invalid("They've already accepted. You can disconnect instead.")
@@ -75,32 +79,53 @@ export mutation disconnect(user: User, edit db: State, edit tx: Tx, id: Text) {
   claim if succeeds { facts.says(db, user.id, :declines, id) }
   claim keeps_other_ties(old db, db, user.id, id)
 
-  me = access.viewer(db, user)
+  me = access.viewer(db, user, tx.now)
   if access.relation(db, me, id) is not :connected { fail calls.invalid("You aren't connected.") }
   part(edit db, edit tx, me.id, id)
   db.ties.put((me.id, id), Tie { stance: :declines })
 }
 
+// Someone whom the user is waiting to see can be blocked again, whatever has become of either of
+// them since. A refusal would tell the user something about them.
 export mutation block(user: User, edit db: State, edit tx: Tx, id: Text) {
   claim succeeds
-    == (facts.is_admitted(old db, user.id) and facts.is_visible_to(old db, user.id, id))
-  claim if succeeds { facts.block(db, user.id, id) is not none }
+    == (facts.is_waiting_to_see(old db, user.id, id, tx.now)
+      or (facts.is_admitted(old db, user.id) and facts.is_visible_to(old db, user.id, id, tx.now)))
+  claim if succeeds { facts.has_blocked(db, user.id, id) }
   claim db.blocks.differs_only_at(old db.blocks, (user.id, id))
   claim keeps_other_ties(old db, db, user.id, id)
 
-  me = access.viewer(db, user)
-  _ = access.relation(db, me, id)
-  part(edit db, edit tx, me.id, id)
-  db.ties.remove((me.id, id))  // The block takes the place of a "no".
-  db.blocks.put((me.id, id), Block {})
+  if not access.is_waiting_to_see(db, user, id, tx.now) {
+    me = access.viewer(db, user, tx.now)
+    _ = access.relation(db, me, id)
+    part(edit db, edit tx, me.id, id)
+    db.ties.remove((me.id, id))  // The block takes the place of a "no".
+  }
+
+  db.blocks.put((user.id, id), Block {})
 }
 
-export mutation unblock(user: User, edit db: State, id: Text) {
-  // It lifts that block, and neither invites them nor takes back a "no".
-  claim db.blocks.differs_only_at(old db.blocks, (user.id, id))
-  claim facts.block(db, user.id, id) is none and identical(db.ties, old db.ties)
+// This gives the other parent time to block whoever blocked them first.
+const wait_after_unblocking = 168h
 
-  db.blocks.remove((user.id, id))
+export mutation unblock(user: User, edit db: State, edit tx: Tx, id: Text) {
+  // It starts the wait for that block, and neither invites them nor takes back a "no".
+  claim db.blocks.differs_only_at(old db.blocks, (user.id, id)) and identical(db.ties, old db.ties)
+  claim facts.block(db, user.id, id)
+    == (if facts.has_blocked(old db, user.id, id) {
+      Block { wait_ends: tx.now + 168h }
+    } else {
+      facts.block(old db, user.id, id)
+    })
+
+  if db.block(user.id, id) is some(block) and block.stands() {
+    db.blocks.put((user.id, id), Block { wait_ends: tx.now + wait_after_unblocking })
+  }
+}
+
+// A wait is over at its time, even if this runs late.
+pub fn clear_finished_wait(edit db: State, edit tx: Tx, key: (Text, Text)) {
+  if db.blocks.get(key) is some(block) and block.is_over(tx.now) { db.blocks.remove(key) }
 }
 
 // The store's rules let any call of mine change what I've said about anyone.
@@ -111,16 +136,18 @@ spec fn keeps_other_ties(before: State, after: State, one: Str, other: Str) -> B
   }
 }
 
-export query unanswered(user: User, db: State) -> Int {
+export query unanswered(user: User, db: State, now: Now) -> Int {
   if access.own_row(db, user).standing is not :admitted { return 0 }
-  me = access.viewer(db, user)
+  me = access.viewer(db, user, now)
   access.fellow_members(db, me).count(id => access.relation(db, me, id) is :invited_me)
 }
 
-pub data Blocked { key id: Text, name: Text }
+// `wait_ends` is none until the user unblocks them.
+pub data Blocked { key id: Text, name: Text, wait_ends: Moment? }
 
-export query blocked(user: User, db: State) -> List<Blocked> {
-  access.blocked_by(db, user).map(((id, name)) => Blocked { id, name })
+export query blocked(user: User, db: State, now: Now) -> List<Blocked> {
+  access.blocked_by(db, user, now)
+    .map(((id, name, block)) => Blocked { id, name, wait_ends: block.wait_ends })
 }
 
 // Takes back both parents' agreement, and calls off their plans. A "no" stays.

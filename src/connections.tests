@@ -1,7 +1,7 @@
 import calls { Edit, Seen }
 import tasks
 import test_tabs { BrowserTab, css }
-import server/scenarios { becomes_true, wait }
+import server/scenarios { becomes_true, move_clock, wait }
 import ../share/custody { day }
 import ../share/profile { Name, Profile }
 import ./access { Relation }
@@ -82,6 +82,7 @@ test "a no stands until the parent who said it sends an invitation" with scenari
     bo.send(Server.connections.decline(ann.id))
     ann.send(Server.connections.block(bo.id))
     ann.send(Server.connections.unblock(bo.id))
+    move_clock(168h)
     expect refusal(() => ann.send(Server.connections.invite(bo.id, "")))
       == "They'd rather not connect for now."
     connect(bo, ann)
@@ -104,6 +105,8 @@ test "a block hides each from the other, and only its maker can lift it" with sc
     expect bo.send(Server.connections.blocked()).is_empty()
 
     ann.send(Server.connections.unblock(bo.id))
+    expect relation(bo, ann) is :strangers
+    move_clock(168h)
     expect relation(ann, bo) is :strangers
   })
 }

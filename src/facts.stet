@@ -21,12 +21,21 @@ pub spec fn have_both_agreed(db: State, one: Str, other: Str) -> Bool {
 
 pub spec fn block(db: State, from: Str, to: Str) -> Block? { db.blocks.row((from, to)) }
 
-// A member sees every other member, unless either has blocked the other.
-pub spec fn is_visible_to(db: State, my_id: Str, id: Str) -> Bool {
+pub spec fn has_blocked(db: State, from: Str, to: Str) -> Bool {
+  block(db, from, to) is some(saved) and saved.wait_ends is none
+}
+
+pub spec fn is_waiting_to_see(db: State, my_id: Str, id: Str, now: Moment) -> Bool {
+  block(db, my_id, id)?.wait_ends is some(end) and now < end
+}
+
+// I see every other member, unless either of us has blocked the other, or I've just unblocked them.
+pub spec fn is_visible_to(db: State, my_id: Str, id: Str, now: Moment) -> Bool {
   id != my_id
     and is_admitted(db, id)
-    and block(db, my_id, id) is none
-    and block(db, id, my_id) is none
+    and not has_blocked(db, my_id, id)
+    and not has_blocked(db, id, my_id)
+    and not is_waiting_to_see(db, my_id, id, now)
 }
 
 pub spec fn calendar(db: State, id: Str) -> Calendar? {

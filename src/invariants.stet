@@ -50,6 +50,7 @@ pub fn a_no_ends_an_invitation(before: State, after: State) -> Bool {
   })
 }
 
+// A block that has been lifted counts too, so an invitation has to clear it away.
 pub fn a_block_ends_an_invitation(before: State, after: State) -> Bool {
   claim if are_of_one_change(before, after) and facts.no_agreement_meets_a_block(before) {
     result == facts.no_agreement_meets_a_block(after)

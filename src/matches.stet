@@ -20,8 +20,8 @@ pub data Match {
 pub data Comparison { other: Match, today: Date, dates: List<SharedDay> }
 
 // It's someone whom I may see, with their profile, the count that I'm due and their note to me.
-spec fn is_right_match(db: State, my_id: Str, today: Date, other: Match) -> Bool {
-  facts.is_visible_to(db, my_id, other.id)
+spec fn is_right_match(db: State, my_id: Str, today: Date, now: Moment, other: Match) -> Bool {
+  facts.is_visible_to(db, my_id, other.id, now)
     and db.parents.row(other.id)?.profile == other.profile
     and other.greeting == (db.ties.row((other.id, my_id))?.note else "")
     and access.is_right_count(db, my_id, other.id, today, other.shared_days)
@@ -31,14 +31,14 @@ spec fn is_right_match(db: State, my_id: Str, today: Date, other: Match) -> Bool
 export query ranked(user: User, db: State, now: Now) -> List<Match> {
   claim succeeds == facts.is_admitted(db, user.id)
   claim if succeeds {
-    every other in result { is_right_match(db, user.id, db.today(now), other) }
+    every other in result { is_right_match(db, user.id, db.today(now), now, other) }
   }
 
   // Everyone whom I may see is listed once, and the best come first.
   claim if succeeds {
     every id: Text {
       result.map(other => other.id).count_of(id)
-        == (if facts.is_visible_to(db, user.id, id) { 1 } else { 0 })
+        == (if facts.is_visible_to(db, user.id, id, now) { 1 } else { 0 })
     }
   }
 
@@ -46,7 +46,7 @@ export query ranked(user: User, db: State, now: Now) -> List<Match> {
     every i in 1..result.size { may_precede(result[i - 1], result[i]) }
   }
 
-  (me, today) = (access.viewer(db, user), db.today(now))
+  (me, today) = (access.viewer(db, user, now), db.today(now))
   ids = access.fellow_members(db, me)
   found = ids.map(id => match_with(db, me, id, today))
   prove found.map(other => other.id) == ids
@@ -56,13 +56,13 @@ export query ranked(user: User, db: State, now: Now) -> List<Match> {
 }
 
 export query compare(user: User, db: State, now: Now, id: Text) -> Comparison {
-  claim succeeds == (facts.is_admitted(db, user.id) and facts.is_visible_to(db, user.id, id))
+  claim succeeds == (facts.is_admitted(db, user.id) and facts.is_visible_to(db, user.id, id, now))
   claim if succeeds {
-    result.other.id == id and is_right_match(db, user.id, db.today(now), result.other)
+    result.other.id == id and is_right_match(db, user.id, db.today(now), now, result.other)
   }
 
   claim if succeeds {
-    result.dates == access.right_dates(db, user.id, id, db.today(now))
+    result.dates == access.right_dates(db, user.id, id, db.today(now), now)
   }
 
   // The page never shows a date before both have agreed, or a count that its dates don't add up to.
@@ -73,7 +73,7 @@ export query compare(user: User, db: State, now: Now, id: Text) -> Comparison {
     }
   }
 
-  (me, today) = (access.viewer(db, user), db.today(now))
+  (me, today) = (access.viewer(db, user, now), db.today(now))
   Comparison {
     other: match_with(db, me, id, today),
     today,
@@ -82,8 +82,10 @@ export query compare(user: User, db: State, now: Now, id: Text) -> Comparison {
 }
 
 pub fn match_with(db: State, me: Viewer, id: Str, today: Date) -> Match {
-  claim succeeds == facts.is_visible_to(db, me.id, id)
-  claim if succeeds { result.id == id and is_right_match(db, me.id, today, result) }
+  claim succeeds == facts.is_visible_to(db, me.id, id, me.now)
+  claim if succeeds {
+    result.id == id and is_right_match(db, me.id, today, me.now, result)
+  }
 
   Match {
     id,

@@ -108,10 +108,6 @@ fn Model.relation(self, me: Who, other: Who) -> Relation? {
   }
 }
 
-fn Model.is_on_list(self, me: Who, other: Who) -> Bool {
-  @said.get((me, other)) is some(:blocks | :waits(_))
-}
-
 fn Model.count(self, me: Who, other: Who) -> Count {
   is_held_back = @parents[Int(me)].changes > 12 and @relation(me, other) is not some(:connected)
   if is_held_back { :held_back } else { :exactly(@shared(me, other).size) }
@@ -331,8 +327,13 @@ fn expect_same_plans(group: [TestParent], model: Model, me: Who) {
 }
 
 fn expect_same_blocks(group: [TestParent], model: Model, me: Who) {
-  expect group[Int(me)].send(Server.connections.blocked()).map(it => it.id)
-    == Who.all.filter(other => model.is_on_list(me, other)).map(other => group[Int(other)].id)
+  listed = group[Int(me)].send(Server.connections.blocked())
+  others = Who.all.filter(other => model.said.get((me, other)) is some(:blocks | :waits(_)))
+  expect listed.map(it => it.id) == others.map(other => group[Int(other)].id)
+  for at, other in others {
+    end = if model.said.get((me, other)) is some(:waits(until)) { some(real(until)) } else { none }
+    expect listed[at].wait_ends.map(moment => time.date(moment)) == end
+  }
 }
 
 // The log may say who took a step, but not with whom, or about which plan.
@@ -366,10 +367,15 @@ test "the server agrees with a plain model of the rules" with scenarios {
   seed = each(0..24)
   var rng = random.new(seed)
   play(() => {
-    group = Who.all.map(who => parent(who.name, "K"))
+    var group = Who.all.map(who => parent(who.name, "K"))
     var model = Model {}, listed = Who.all.map(who => person(signed_in("admin"), who.name))
     for _ in 0..200 {
-      (step, since) = (random_step(edit rng, model, is_a_feud: seed >= 16), checkpoint())
+      step = random_step(edit rng, model, is_a_feud: seed >= 16)
+      if step.act is :wait {  // A feud outlasts a session.
+        for who in Who.all { group[Int(who)].client = signed_in(who.name) }
+      }
+
+      since = checkpoint()
       is_accepted = {
         send(group, edit listed, model, step)
         true

@@ -22,7 +22,7 @@ pub data ShownPlan {
 }
 
 // It's one of my plans as it's saved, and it has a warning just when its day is no longer shared.
-spec fn is_shown_right(db: State, my_id: Str, today: Date, plan: ShownPlan) -> Bool {
+spec fn is_shown_right(db: State, my_id: Str, today: Date, now: Moment, plan: ShownPlan) -> Bool {
   saved = db.plans.row(plan.id) else return false
   parents = if plan.is_my_proposal {
     (my_id, plan.other_id[..])
@@ -37,7 +37,7 @@ spec fn is_shown_right(db: State, my_id: Str, today: Date, plan: ShownPlan) -> B
     and plan.still_suits
       == (saved.status is :proposed | :accepted
         and plan.meeting.day.date >= today
-        and access.right_dates(db, my_id, plan.other_id, today).has(plan.meeting.day))
+        and access.right_dates(db, my_id, plan.other_id, today, now).has(plan.meeting.day))
 }
 
 // The user's plans for today and later, soonest first.
@@ -45,7 +45,7 @@ export query upcoming(user: User, db: State, now: Now) -> List<ShownPlan> {
   // Even someone who has been removed gets their list.
   claim if facts.is_valid(db) { succeeds }
   claim if succeeds {
-    every plan in result { is_shown_right(db, user.id, db.today(now), plan) }
+    every plan in result { is_shown_right(db, user.id, db.today(now), now, plan) }
   }
 
   claim if succeeds {
@@ -58,16 +58,16 @@ export query upcoming(user: User, db: State, now: Now) -> List<ShownPlan> {
   }
 
   today = db.today(now)
-  var plans = access.plan_ids(db, user).map(id => shown(db, user, id, today))
+  var plans = access.plan_ids(db, user).map(id => shown(db, user, id, today, now))
   plans.retain(plan => plan.meeting.day.date >= today)
   plans.sort_by(plan => (plan.meeting.day.date, plan.meeting.time?.ms_since_midnight() else 0))
   plans
 }
 
-fn shown(db: State, user: User, id: Str, today: Date) -> ShownPlan {
+fn shown(db: State, user: User, id: Str, today: Date, now: Moment) -> ShownPlan {
   claim if facts.is_valid(db) and facts.is_in_plan(db, user.id, id) { succeeds }
   claim if succeeds {
-    result.id == id and is_shown_right(db, user.id, today, result)
+    result.id == id and is_shown_right(db, user.id, today, now, result)
   }
 
   (plan, meeting) = access.own_plan(db, user, id)
@@ -81,7 +81,7 @@ fn shown(db: State, user: User, id: Str, today: Date) -> ShownPlan {
     // A plan is only open between members, so someone who was removed still sees the rest.
     still_suits: plan.is_open()
       and meeting.day.date >= today
-      and access.shared_dates(db, access.viewer(db, user), other_id, today).has(meeting.day),
+      and access.shared_dates(db, access.viewer(db, user, now), other_id, today).has(meeting.day),
     meeting,
   }
 }
@@ -97,13 +97,13 @@ export mutation propose(
   place: Line,
   note: Note,
 ) {
-  me = access.viewer(db, user)
+  me = access.viewer(db, user, tx.now)
   if access.relation(db, me, id) is not :connected {
     fail calls.forbidden("You can propose a date once you've both agreed to connect.")
   }
 
   meeting = Meeting { day, time, place, note }
-  check_suits(db, me, id, meeting, tx.now)
+  check_suits(db, me, id, meeting)
   replaced = plan_to_replace(db, user, id, day.date)
   plan = Plan { host_id: me.id, guest_id: id, status: :proposed, meeting: Private(me.id, meeting) }
   db.plans.insert(tx.new_id(), plan)
@@ -111,9 +111,9 @@ export mutation propose(
   notices.tell(edit tx, id, :proposed)
 }
 
-fn check_suits(db: State, me: Viewer, other_id: Str, meeting: Meeting, now: Moment) {
-  if db.has_passed(meeting, now) { fail calls.invalid("That time has already passed.") }
-  if not access.shared_dates(db, me, other_id, db.today(now)).has(meeting.day) {
+fn check_suits(db: State, me: Viewer, other_id: Str, meeting: Meeting) {
+  if db.has_passed(meeting, me.now) { fail calls.invalid("That time has already passed.") }
+  if not access.shared_dates(db, me, other_id, db.today(me.now)).has(meeting.day) {
     fail calls.invalid(
       "That isn't one of your shared days. One of your calendars may have changed."
     )
@@ -136,9 +136,9 @@ fn plan_to_replace(db: State, user: User, other_id: Str, date: Date) -> Text? {
 
 // A plan's meeting never changes, so its id is enough to say what's being answered.
 export mutation accept(user: User, edit db: State, edit tx: Tx, id: Text) {
-  me = access.viewer(db, user)
+  me = access.viewer(db, user, tx.now)
   (plan, meeting) = access.plan_to_answer(db, user, id)
-  check_suits(db, me, plan.host_id, meeting, tx.now)
+  check_suits(db, me, plan.host_id, meeting)
   db.plans.put(id, Plan { ..plan, status: :accepted })
   notices.tell(edit tx, plan.host_id, :answered)
 }

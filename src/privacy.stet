@@ -43,7 +43,7 @@ pub fn the_list_shows_only_a_count(
   claim result
 
   if not is_stranger(db, user, id) { return proof_only(true) }
-  me = access.viewer(db, user) catch _ { return proof_only(true) }
+  me = access.viewer(db, user, now) catch _ { return proof_only(true) }
   ids = access.fellow_members(db, me)
   (count, before) = (count_due(db, user, now, id), reply(() => matches.ranked(user, db, now)))
   db.calendars.put(id, Private(id, other_calendar))
@@ -89,7 +89,7 @@ fn is_stranger(db: State, user: User, id: Str) -> Bool {
 
 // All that I may learn of a stranger's calendar.
 fn count_due(db: State, user: User, now: Now, id: Str) -> Count? {
-  me = access.viewer(db, user) catch _ { return none }
+  me = access.viewer(db, user, now) catch _ { return none }
   if recounts.are_held_back(access.own_calendar(db, user), db.today(now)) { return none }
   access.shared_count(db, me, id, db.today(now))
 }

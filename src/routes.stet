@@ -40,6 +40,13 @@ pub fn add(edit router: backend.Router) {
   router.background(() => account_mail.send_links(database))
   router.background(() => notices.send_all())
   router.background(() => jobs.every(database, "delete old plans", 1h, old_plans.delete))
+  router.background(() => {
+    jobs.when_due(
+      database,
+      db => db.blocks.times(it => it.wait_ends),
+      connections.clear_finished_wait,
+    )
+  })
 }
 
 // Says who sent each request.

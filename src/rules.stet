@@ -97,12 +97,30 @@ pub fn stances_are_own(before: State, after: State, tx: Tx) -> Bool {
   })
 }
 
+// Someone else's change can only move an old block here, or clear away one that I've lifted.
 pub fn blocks_are_own(before: State, after: State, tx: Tx) -> Bool {
-  after.blocks.all_changes(before.blocks, (pair, _, new_row) => {
+  after.blocks.all_changes(before.blocks, (pair, old_row, new_row) => {
     (from, to) = pair
-    if from == tx.user_id { return true }
-    if new_row is none { return not after.parents.has(to) }
-    before.stance(from, to) is some(:old_block)
+    from == tx.user_id or match (old_row, new_row) {
+      (none, some(now)) => now.wait_ends is none and before.stance(from, to) is some(:old_block)
+      (some(was), none) => was.wait_ends is not none or not after.parents.has(to)
+      else => false
+    }
+  })
+}
+
+// While both accounts exist, a block only goes by way of a full wait, and only the other parent's
+// invitation cuts that short.
+pub fn unblockers_wait(before: State, after: State, tx: Tx) -> Bool {
+  after.blocks.all_changes(before.blocks, (pair, old_row, new_row) => {
+    (from, to) = pair
+    if new_row is some(block) {
+      return block.wait_ends is none or block.wait_ends == tx.now + 168h
+    }
+
+    if not (after.parents.has(from) and after.parents.has(to)) { return true }
+    end = old_row?.wait_ends else return false
+    end <= tx.now or after.stance(to, from) is some(:agrees)
   })
 }
 

@@ -48,8 +48,19 @@ fn broken_by(
   make_edit: fn(edit State),
 ) -> Text {
   before = sample_group()
-  var after = copy before, tx = saved_state.fake_tx(user_id, now, role.rank())
+  var after = copy before
   make_edit(edit after)
+  broken_between(before, after, user_id, now, role)
+}
+
+fn broken_between(
+  before: State,
+  after: State,
+  user_id: Str,
+  now: Moment,
+  role: Role = :member,
+) -> Text {
+  var tx = saved_state.fake_tx(user_id, now, role.rank())
   saved_state.run_rules(before, after, edit tx)
   if tx.broken_rule is some(rule) { "{rule.text()}" } else { "" }
 }
@@ -146,11 +157,36 @@ test "nobody agrees for me, or undoes my no" {
   expect broken_by("bo", :admin, db => db.ties.remove(("cy", "bo"))) == rule
 }
 
+fn lift_block(edit db: State, wait: Duration) {
+  db.blocks.put(("ann", "cy"), Block { wait_ends: noon() + wait })
+}
+
 test "only I can end my block" {
   rule = "only I can end my block"
-  expect broken_by("ann", db => db.blocks.remove(("ann", "cy"))) == ""
+  expect broken_by("ann", db => lift_block(edit db, 168h)) == ""
+  expect broken_by("cy", :admin, db => lift_block(edit db, 168h)) == rule
   expect broken_by("cy", :admin, db => db.blocks.remove(("ann", "cy"))) == rule
   expect broken_by("ann", :admin, db => db.blocks.put(("bo", "cy"), Block {})) == rule
+}
+
+test "whoever lifts a block waits seven days" {
+  rule = "whoever lifts a block waits seven days"
+  expect broken_by("ann", db => db.blocks.remove(("ann", "cy"))) == rule
+  expect broken_by("ann", db => lift_block(edit db, each(0h, 167h, 169h))) == rule
+}
+
+test "a wait ends only at its time, or by the other parent's invitation" {
+  var before = sample_group()
+  lift_block(edit before, 168h)
+  var after = copy before
+  after.blocks.remove(("ann", "cy"))
+  (rule, caller) = ("whoever lifts a block waits seven days", each("", "ann", "cy"))
+  expect broken_between(before, after, caller, noon() + 168h) == ""
+  expect broken_between(before, after, caller, noon() + 168h - 1ms) == rule
+
+  inviter = each("ann", "cy")
+  set_stance(edit after, inviter, if inviter == "cy" { "ann" } else { "cy" }, :agrees)
+  expect broken_between(before, after, inviter, noon()) == if inviter == "cy" { "" } else { rule }
 }
 
 test "only members connect" {

@@ -36,7 +36,18 @@ pub type Stance = agrees | declines | old_block
 pub Stance is store.Row { old_block as "blocks" }
 pub data Tie { stance: Stance, note: Note = "" }
 
-pub data Block {}
+// A block that its maker has lifted has a `wait_ends`. Until then it hides the other parent from
+// them, but not them from the other parent.
+pub data Block { wait_ends: Moment? = none }
+
+pub fn Block.stands(self) -> Bool { @wait_ends is none }
+pub fn Block.is_over(self, now: Moment) -> Bool { @wait_ends is some(end) and end <= now }
+
+pub data BlockIndexes { wait_ends: store.Due }
+
+pub BlockIndexes is store.Indexes<(Text, Text), Block> {
+  fn add_keys(edit self, _key: (Text, Text), block: Block) { @wait_ends.add(block.wait_ends) }
+}
 
 pub data Meeting { day: SharedDay, time: TimeOfDay?, place: Line, note: Note }
 
@@ -72,7 +83,7 @@ pub type State {
   pub parents: store.Table<Text, Parent> = store.Table(),               // by account id
   pub calendars: store.Table<Text, Private<Calendar>> = store.Table(),  // by account id
   pub ties: store.Table<(Text, Text), Tie> = store.Table(),             // by (from, to)
-  pub blocks: store.Table<(Text, Text), Block> = store.Table(),         // by (from, to)
+  pub blocks: store.Table<(Text, Text), Block, store.InMemory, BlockIndexes> = store.Table(),
   pub plans: store.Table<Text, Plan, store.InMemory, PlanIndexes> = store.Table(),
 }
 
@@ -163,6 +174,10 @@ pub State is saved_state.Stored {
     own_blocks = rules.blocks_are_own(before, after, tx)
     kept_own_blocks = tx.keeps_rule("only I can end my block", own_blocks)
     proved require kept_own_blocks
+
+    waited = rules.unblockers_wait(before, after, tx)
+    kept_waited = tx.keeps_rule("whoever lifts a block waits seven days", waited)
+    proved require kept_waited
 
     fixed_plans = rules.plans_keep_their_details(before, after)
     kept_fixed_plans = tx.keeps_rule("a plan's day, time and place never change", fixed_plans)
