@@ -1,7 +1,8 @@
 // Ways in which someone might get around a block.
 import tasks
+import test_tabs { css }
 import time { Date }
-import server/scenarios { checkpoint, kill, move_clock, start, stored_rows, wait }
+import server/scenarios { becomes_true, checkpoint, kill, move_clock, start, stored_rows, wait }
 import ../share/custody { day }
 import ./access { Count }
 import ./cast { parent, refusal, TestParent }
@@ -122,5 +123,33 @@ test "an invitation that races a second block doesn't lift it" with scenarios {
 
     expect statuses[0] == 200 and statuses[1] is 200 | 404
     expect is_kept_from(nia, max) and wait_ends(max) == [none]
+  })
+}
+
+test "the page explains the wait before it unblocks, and then shows when it ends"
+    with scenarios, test_tabs {
+  play(() => {
+    (nia, max, _) = trio()
+    block(max, nia)
+    tab = max.open_tab("/account")
+    tab.click("Unblock Nia")
+    expect tab.has_text(css("dialog"), "You'll have to wait seven days to see or invite them")
+    tab.click("Cancel")
+    expect is_kept_from(nia, max)
+
+    tab.click("Unblock Nia")
+    tab.click("Unblock")
+    expect tab.texts(css(".list p"))
+      == ["Unblocked. Your wait to see them ends Mar 8, 2027, 9:00 AM."]
+    expect sees(nia, max)
+
+    tab.click("Block Nia again")
+    expect is_kept_from(nia, max) and tab.count(css(".list p")) == 0
+
+    // The list follows the wait's end without a reload.
+    tab.click("Unblock Nia")
+    tab.click("Unblock")
+    move_clock(168h)
+    expect becomes_true(10s, () => tab.count(css(".list li")) == 0)
   })
 }

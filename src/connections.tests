@@ -195,6 +195,7 @@ test "a parent blocks someone, and later unblocks them" with scenarios, test_tab
     expect tab.address() == "/" and tab.texts(css(".cards h3")) == ["Admin"]
     tab.visit("/account")
     tab.click("Unblock bo")
+    tab.click("Unblock")
     expect relation(bo, ann) is :strangers
   })
 }

@@ -1,4 +1,5 @@
 // A user's own account.
+import locale
 import widgets/dialog
 import ../../src/account
 import ../../src/connections { Blocked }
@@ -79,18 +80,38 @@ view BlockedList(everyone: [Blocked]) {
     </p>
   }
   <ul class="list">
-    for other in everyone {
-      <li>
-        <div>{other.name}</div>
-        <button
-          aria-label="Unblock {other.name}"
-          on.click={await Server.connections.unblock(other.id)}
-        >
-          "Unblock"
-        </button>
-      </li>
-    }
+    for other in everyone { <BlockedRow other={other}/> }
   </ul>
+}
+
+view BlockedRow(other: Blocked) {
+  action ask_to_unblock() {
+    skip if running
+
+    detail =
+      "They'll be able to see you at once, and to invite or block you. You'll have to wait seven days to see or invite them, unless they invite you first. Until then, you can block them again from this list."
+    if await dialog.confirm("Unblock {other.name}?", detail, accept: "Unblock") {
+      await Server.connections.unblock(other.id)
+    }
+  }
+
+  <li>
+    if other.wait_ends is some(end) {
+      <div>
+        {other.name}
+        <p class="muted">"Unblocked. Your wait to see them ends {locale.date_time(end)}."</p>
+      </div>
+      <button
+        aria-label="Block {other.name} again"
+        on.click={await Server.connections.block(other.id)}
+      >
+        "Block again"
+      </button>
+    } else {
+      <div>{other.name}</div>
+      <button aria-label="Unblock {other.name}" on.click={ask_to_unblock()}>"Unblock"</button>
+    }
+  </li>
 }
 
 view LeavingDialog(on.close) {
