@@ -5,11 +5,16 @@ import time { Date }
 import server/scenarios { becomes_true, checkpoint, kill, move_clock, start, stored_rows, wait }
 import ../share/custody { day }
 import ./access { Count }
-import ./cast { parent, refusal, TestParent }
+import ./account { signed_in }
+import ./cast { connect, parent, refusal, TestParent }
 import ./connections
+import ./leaving
 import ./main { play }
 import ./matches
 import ./notices { notices_to }
+import ./people { person, removal_of }
+import ./plans { plans_of, playdate }
+import ./state { PlanStatus }
 
 // Each pair of them has a count of 84.
 fn trio() -> (TestParent, TestParent, TestParent) {
@@ -151,5 +156,49 @@ test "the page explains the wait before it unblocks, and then shows when it ends
     tab.click("Unblock")
     move_clock(168h)
     expect becomes_true(10s, () => tab.count(css(".list li")) == 0)
+  })
+}
+
+// ## New names
+
+fn delete_account(me: TestParent) { me.send(Server.leaving.delete_account("a-password")) }
+
+fn plans_with(me: TestParent) -> List<(Text, PlanStatus)> {
+  plans_of(me).map(plan => (plan.other_name, plan.status))
+}
+
+test "a plan with someone whom I can't see has the name that they had when it was proposed"
+    with scenarios, test_tabs {
+  play(() => {
+    (nia, max, ann) = trio()
+    connect(nia, max)
+    nia.send(playdate(max, day(3, 6), place: "Oak Park"))
+    nia.rename("Nina")
+    expect plans_with(max) == [("Nina", :proposed)]
+
+    block(nia, max)
+    nia.rename("Nell")
+    expect plans_with(max) == [("Nia", :called_off)]
+    expect max.open_tab("/plans").is_visible("Playdate with Nia")
+    expect ann.send(Server.matches.compare(nia.id)).other.profile.name == "Nell"
+
+    delete_account(nia)
+    expect plans_with(max) == [("a former member", :called_off)]
+  })
+}
+
+test "my list of blocks has each name as I could last see it" with scenarios {
+  play(() => {
+    ((nia, max, _), admin) = (trio(), signed_in("admin"))
+    block(max, nia)
+    nia.rename("Nina")
+    expect blocked_names(max) == ["Nia"]
+    unblock(max, nia)
+    block(max, nia)
+    expect blocked_names(max) == ["Nia"]
+
+    admin.send(removal_of(person(admin, "max")))
+    nia.rename("Nell")
+    expect blocked_names(max) == ["Nia"] and person(admin, "nia").profile.name == "Nell"
   })
 }

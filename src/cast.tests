@@ -3,7 +3,7 @@ import calls { Edit, ExportCall, Seen }
 import test_tabs { BrowserTab }
 import server/scenarios { TestClient }
 import ../share/custody { Exception, repeating }
-import ../share/profile { Profile, Seeking }
+import ../share/profile { Name, Profile, Seeking }
 import ./calendars
 import ./connections
 import ./people { invited }
@@ -31,6 +31,11 @@ pub fn parent(name: Str, cycle: Str, seeking: Seeking = :both) -> TestParent {
 pub fn TestParent.set_cycle(self, cycle: Str) {
   seen = @send(Server.calendars.mine()).schedule?.pattern
   @send(Server.calendars.set_pattern(Seen.of(seen), repeating(cycle)))
+}
+
+pub fn TestParent.rename(self, name: Name) {
+  was = @send(Server.profiles.mine())
+  _ = @send(Server.profiles.save(Edit.of(was, Profile { ..was, name })))
 }
 
 pub fn TestParent.add_exception(self, exception: Exception) {

@@ -1,9 +1,8 @@
-import calls { Edit, Seen }
+import calls { Seen }
 import tasks
 import test_tabs { BrowserTab, css }
 import server/scenarios { becomes_true, move_clock, wait }
 import ../share/custody { day }
-import ../share/profile { Name, Profile }
 import ./access { Relation }
 import ./account { joined, signed_in }
 import ./calendar_screen { march_days }
@@ -11,7 +10,6 @@ import ./cast { connect, member, parent, refusal, TestParent }
 import ./main { play }
 import ./matches { Comparison }
 import ./people { person, removal_of }
-import ./profiles
 
 fn pair() -> (TestParent, TestParent) {
   (parent("ann", "K------", :playdates), parent("bo", "K-------"))
@@ -200,11 +198,6 @@ test "a parent blocks someone, and later unblocks them" with scenarios, test_tab
   })
 }
 
-fn rename(owner: TestParent, name: Name) {
-  was = owner.send(Server.profiles.mine())
-  _ = owner.send(Server.profiles.save(Edit.of(was, Profile { ..was, name })))
-}
-
 // A name may take up no room on the screen, so this doesn't use the link that's made of it.
 fn open_page_of(tab: BrowserTab, other: TestParent) {
   tab.click(css(".cards > li > a[href='/parents/{other.id}']"))
@@ -213,7 +206,7 @@ fn open_page_of(tab: BrowserTab, other: TestParent) {
 test "someone whose name is invisible can still be blocked" with scenarios, test_tabs {
   play(() => {
     (ann, mal) = pair()
-    rename(mal, "\u{200e}")
+    mal.rename("\u{200e}")
     tab = ann.open_tab("/")
     open_page_of(tab, mal)
     tab.click("More")
@@ -242,7 +235,7 @@ test "every card leads to Block without its name, even if they change as I confi
     open_page_of(tab, mal)
     tab.click("More")
     tab.click("Block…")
-    rename(mal, "Someone else")
+    mal.rename("Someone else")
     mal.set_cycle("K-")
     wait(3s)
     tab.click("Block")
