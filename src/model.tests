@@ -6,7 +6,7 @@ import random { Rng }
 import time
 import server/scenarios { checkpoint, Checkpoint, kill, move_clock, start }
 import ../share/custody { away, day, home }
-import ../share/profile { Profile, Seeking }
+import ../share/profile { Name, Profile, Seeking }
 import ../share/shared_days { Outing, SharedDay }
 import ./access { Count, Relation }
 import ./account { signed_in }
@@ -40,18 +40,20 @@ table Act      | usually: F64 | in_a_feud: F64 {
   set_pattern  | 4.0          | 0.5
   swap         | 12.0         | 0.5
   seek         | 2.0          | 0.5
+  rename       | 2.0          | 8.0
   remove       | 1.0          | 1.0
   admit        | 8.0          | 6.0
   wait         | 3.0          | 14.0
   restart      | 1.0          | 1.0
 }
 
-// `choice` picks the pattern, what's sought, or how many days ahead.
+// `choice` picks the pattern, what's sought, the name, or how many days ahead.
 data Step { act: Act, me: Who, other: Who, choice: Int }
 
 const cycles: [Str] = ["K", "KK-", "K--KKKK"]
 
 data ModelParent {
+  name: Text,
   is_member: Bool = true,
   seeking: Seeking = :both,
   cycle: Text = "K",
@@ -59,13 +61,22 @@ data ModelParent {
   changes: Int = 1,
 }
 
-data ModelPlan { host: Who, guest: Who, date: Int, outing: Outing, status: PlanStatus }
+// `names` has everyone's, as they were when it was proposed.
+data ModelPlan {
+  host: Who,
+  guest: Who,
+  date: Int,
+  outing: Outing,
+  status: PlanStatus,
+  names: List<Text>,
+}
 
 type Model {
   today: Int = 0,
-  parents: List<ModelParent> = List.filled(3, ModelParent {}),
+  parents: List<ModelParent> = Who.all.map(who => ModelParent { name: who.name }),
   said: Map<(Who, Who), Stance> = Map(),
   plans: List<ModelPlan> = [],
+  names_last_seen: Map<(Who, Who), Text> = Map(),
 }
 
 // ## What the model shows
@@ -123,7 +134,22 @@ fn Model.still_suits(self, plan: ModelPlan) -> Bool {
   plan.is_open() and @outing(plan.host, plan.guest, plan.date) == plan.outing
 }
 
+fn Model.name_on(self, plan: ModelPlan, me: Who) -> Text {
+  other = if plan.host == me { plan.guest } else { plan.host }
+  if @relation(me, other) is none { plan.names[Int(other)] } else { @parents[Int(other)].name }
+}
+
 // ## How the model changes
+
+fn Model.look_around(edit self) {
+  for me in Who.all {
+    for other in Who.all {
+      if @relation(me, other) is not none {
+        @names_last_seen[(me, other)] = @parents[Int(other)].name
+      }
+    }
+  }
+}
 
 fn Model.part(edit self, one: Who, other: Who) {
   @said.retain(
@@ -155,6 +181,7 @@ fn Model.try_step(edit self, step: Step) -> Bool {
     (:accept_plan | :decline_plan | :call_off, _) => return @try_answering(step)
     (:set_pattern | :swap, _) => @change_calendar(step)
     (:seek, _) => @parents[Int(me)].seeking = Seeking.all[choice]
+    (:rename, _) => @parents[Int(me)].name = "{me.name} {choice}"
     (:remove | :admit, _) => {
       @parents[Int(me)].is_member = act is :admit
       if act is :remove {
@@ -184,7 +211,8 @@ fn Model.try_proposing(edit self, host: Who, guest: Who, date: Int) -> Bool {
   }
 
   @plans.retain(plan => not (plan.is_between(host, guest) and plan.date == date))
-  @plans.push(ModelPlan { host, guest, date, outing, status: :proposed })
+  names = @parents.map(one => one.name)
+  @plans.push(ModelPlan { host, guest, date, outing, status: :proposed, names })
   true
 }
 
@@ -259,6 +287,7 @@ fn send(group: [TestParent], edit listed: List<Person>, model: Model, step: Step
         seeking: Seeking.all[step.choice],
       })))
     }
+    :rename => me.rename(Name.of("{step.me.name} {step.choice}") else never)
     :remove | :admit => {
       admin = signed_in("admin")
       if step.act is :admit {
@@ -319,11 +348,26 @@ fn expect_same_matches(group: [TestParent], model: Model, me: Who) {
 fn expect_same_plans(group: [TestParent], model: Model, me: Who) {
   mine =
     model.plans.filter(plan => (plan.host == me or plan.guest == me) and plan.date >= model.today)
-  expect plans_of(group[Int(me)])
-      .map(plan => (plan.meeting.day.date, plan.is_my_proposal, plan.status, plan.still_suits))
+  expect plans_of(group[Int(me)]).map(
+    plan => (
+      plan.meeting.day.date,
+      plan.is_my_proposal,
+      plan.status,
+      plan.still_suits,
+      plan.other_name,
+    )
+  )
     == mine
       .sorted_by(plan => plan.date)
-      .map(plan => (real(plan.date), plan.host == me, plan.status, model.still_suits(plan)))
+      .map(
+        plan => (
+          real(plan.date),
+          plan.host == me,
+          plan.status,
+          model.still_suits(plan),
+          model.name_on(plan, me),
+        )
+      )
 }
 
 fn expect_same_blocks(group: [TestParent], model: Model, me: Who) {
@@ -333,6 +377,7 @@ fn expect_same_blocks(group: [TestParent], model: Model, me: Who) {
   for at, other in others {
     end = if model.said.get((me, other)) is some(:waits(until)) { some(real(until)) } else { none }
     expect listed[at].wait_ends.map(moment => time.date(moment)) == end
+    expect listed[at].name == model.names_last_seen.get((me, other))
   }
 }
 
@@ -384,6 +429,7 @@ test "the server agrees with a plain model of the rules" with scenarios {
         false
       }
 
+      model.look_around()
       expect (step, is_accepted) == (step, model.try_step(step))
       expect_discreet_log(group, step, since)
       for who in Who.all {

@@ -4,6 +4,7 @@ import calls { Edit, Seen }
 import server/scenarios { anonymous, checkpoint, TestClient }
 import server/two_worlds
 import ../share/custody { away, day, repeating }
+import ../share/profile { Profile }
 import ./account { joined, signed_in }
 import ./calendars
 import ./cast { connect, member, parent, TestParent }
@@ -11,6 +12,7 @@ import ./connections
 import ./main { play }
 import ./people { person, removal_of }
 import ./plans { friends, playdate, proposed }
+import ./profiles
 import ./time_zone
 
 // A member who tries everything with a friend of their own, so that the test knows how to call
@@ -213,6 +215,51 @@ test "someone who is blocked, or isn't in the group, doesn't even get a count" w
       outsiders: [mal.client, former.client, waiting],
       () => ann.client.post_call(Server.calendars.set_pattern(Seen.of(none), repeating("K"))),
       () => ann.client.post_call(Server.calendars.set_pattern(Seen.of(none), repeating("-"))),
+    )
+  })
+}
+
+type Hiding =
+  | she_blocks
+  | he_blocks
+  | he_waits
+  | he_blocks_and_is_removed
+  | he_is_removed
+  | she_is_removed
+
+// The two have had a plan, which is still listed.
+test "nothing that's sent to someone who can't see me depends on my new name" with scenarios {
+  set_time_limit(10m)
+  how = each(Hiding.all)
+  two_worlds.run(play, worlds => {
+    (ann, mal, admin) = (parent("ann", "K"), nosy_member(), signed_in("admin"))
+    connect(ann, mal)
+    _ = proposed(ann, mal, day(3, 13))
+    match how {
+      :she_blocks => ann.send(Server.connections.block(mal.id))
+      :he_blocks | :he_waits | :he_blocks_and_is_removed =>
+        mal.send(Server.connections.block(ann.id))
+      :she_is_removed => admin.send(removal_of(person(admin, "ann")))
+      :he_is_removed => {}
+    }
+
+    if how is :he_waits { mal.send(Server.connections.unblock(ann.id)) }
+    if how is :he_is_removed | :he_blocks_and_is_removed {
+      admin.send(removal_of(person(admin, "mal")))
+    }
+
+    was = ann.send(Server.profiles.mine())
+    _ = worlds.secretly_either(
+      owner: ann.client,
+      outsiders: [mal.client],
+      () => ann.client.post_call(Server.profiles.save(Edit.of(was, Profile {
+        ..was,
+        name: "Nina",
+      }))),
+      () => ann.client.post_call(Server.profiles.save(Edit.of(was, Profile {
+        ..was,
+        name: "Zelda",
+      }))),
     )
   })
 }
