@@ -8,9 +8,6 @@ The first lets someone get around a block, so settle it before a release.
    delete their account and join again, even with the same address. Once a leader admits them they
    see me, and neither the leader nor I am told. The alternative is to keep a hash of the address
    with each block, so that deleting an account would no longer delete everything.
-2. Should someone I've parted from see my new name? Today they do: on our plans until each day is
-   over, and for good on their list of blocks, even after they've been removed. The alternative is
-   to save the name as it was.
 
 ## Rules that must always hold
 
@@ -24,6 +21,9 @@ The first lets someone get around a block, so settle it before a release.
 | Two connected members | Also see the dates that they share, and propose one |
 | A leader | Also see everyone's profile and email address, admit, invite and remove members, and set the group's time zone. A leader sees no more of calendars, connections or plans than any member does |
 | An admin | Also give roles, and remove leaders and other admins |
+
+- Outside the leaders' list, nobody is shown a name that I took while they couldn't see me, until
+  they can see me again.
 
 ### Calendars
 
@@ -86,6 +86,9 @@ The first lets someone get around a block, so settle it before a release.
 - The pattern screen warns that a determined member could work out days from counts, and that
   blocking them stops their counts.
 - A member can change their name at any time, and names needn't be unique.
+- My list of blocks has each name as it was when I could last see that parent. A plan with someone
+  whom I can't see has the name that they had when it was proposed. Blocks and plans from an earlier
+  release have the names as they were at the upgrade.
 - Two parents who invite each other are connected.
 - Once I decline or disconnect, the other parent can't invite me again until I've invited them,
   or blocked and unblocked them. They see "Not connecting for now".

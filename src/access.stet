@@ -100,11 +100,10 @@ pub fn greeting_from(db: State, me: Viewer, id: Str) -> Text {
   db.ties.get((id, me.id))?.note else ""
 }
 
-// Those whom the user has blocked or is waiting to see again, each with their id and name.
-pub fn blocked_by(db: State, user: User, now: Moment) -> List<(Text, Text, Block)> {
+// Those whom the user has blocked or is waiting to see again, by id.
+pub fn blocked_by(db: State, user: User, now: Moment) -> List<(Text, Block)> {
   db.blocks.all().under(user.id).to_list().filter_map((((_, id), block)) => {
-    if block.is_over(now) { return none }
-    some((copy id, Text(try db.parents.get(id)?.profile.name), copy block))
+    if block.is_over(now) { none } else { some((copy id, copy block)) }
   })
 }
 
@@ -236,6 +235,15 @@ pub fn plan_to_answer(db: State, user: User, id: Str) -> (Plan, Meeting) {
 }
 
 // The other parent is named even after a parting, so that it's clear which plan was called off.
-pub fn name_in_plan(db: State, user: User, plan: Plan) -> Text {
-  db.parents.get(plan.other_than(user.id))?.profile.name else "a former member"
+pub fn name_in_plan(db: State, user: User, plan: Plan, now: Moment) -> Text {
+  id = plan.other_than(user.id)
+  name = if db.is_member(user.id) and may_see(db, Viewer { id: user.id, now }, id) {
+    db.name_of(id)
+  } else if plan.host_id == user.id {
+    plan.guest_name
+  } else {
+    plan.host_name
+  }
+
+  name else "a former member"
 }

@@ -95,14 +95,16 @@ export mutation block(user: User, edit db: State, edit tx: Tx, id: Text) {
   claim db.blocks.differs_only_at(old db.blocks, (user.id, id))
   claim keeps_other_ties(old db, db, user.id, id)
 
-  if not access.is_waiting_to_see(db, user, id, tx.now) {
-    me = access.viewer(db, user, tx.now)
-    _ = access.relation(db, me, id)
-    part(edit db, edit tx, me.id, id)
-    db.ties.remove((me.id, id))  // The block takes the place of a "no".
+  if access.is_waiting_to_see(db, user, id, tx.now) {
+    _ = db.blocks.update((user.id, id), block => { block.wait_ends = none })
+    return
   }
 
-  db.blocks.put((user.id, id), Block {})
+  me = access.viewer(db, user, tx.now)
+  name = access.profile_of(db, me, id).name
+  part(edit db, edit tx, me.id, id)
+  db.ties.remove((me.id, id))  // The block takes the place of a "no".
+  db.blocks.put((me.id, id), Block { name })
 }
 
 // This gives the other parent time to block whoever blocked them first.
@@ -113,13 +115,13 @@ export mutation unblock(user: User, edit db: State, edit tx: Tx, id: Text) {
   claim db.blocks.differs_only_at(old db.blocks, (user.id, id)) and identical(db.ties, old db.ties)
   claim facts.block(db, user.id, id)
     == (if facts.has_blocked(old db, user.id, id) {
-      Block { wait_ends: tx.now + 168h }
+      facts.block(old db, user.id, id).map(was => Block { ..was, wait_ends: tx.now + 168h })
     } else {
       facts.block(old db, user.id, id)
     })
 
   if db.block(user.id, id) is some(block) and block.stands() {
-    db.blocks.put((user.id, id), Block { wait_ends: tx.now + wait_after_unblocking })
+    db.blocks.put((user.id, id), Block { ..block, wait_ends: tx.now + wait_after_unblocking })
   }
 }
 
@@ -147,7 +149,7 @@ pub data Blocked { key id: Text, name: Text, wait_ends: Moment? }
 
 export query blocked(user: User, db: State, now: Now) -> List<Blocked> {
   access.blocked_by(db, user, now)
-    .map(((id, name, block)) => Blocked { id, name, wait_ends: block.wait_ends })
+    .map(((id, block)) => Blocked { id, name: block.name, wait_ends: block.wait_ends })
 }
 
 // Takes back both parents' agreement, and calls off their plans. A "no" stays.

@@ -72,9 +72,15 @@ pub fn plans_need_a_connection(before: State, after: State) -> Bool {
     result == facts.open_plans_are_between_friends(after)
   }
 
-  only_friends_plan = after.plans.all_changes(before.plans, (_, _, new_row) => {
+  only_friends_plan = after.plans.all_changes(before.plans, (_, old_row, new_row) => {
     plan = new_row else return true
-    plan.status is :declined | :called_off or after.are_connected(plan.host_id, plan.guest_id)
+    was_the_same = old_row is some(was)
+      and was.status == plan.status
+      and was.host_id == plan.host_id
+      and was.guest_id == plan.guest_id
+    was_the_same
+      or plan.status is :declined | :called_off
+      or after.are_connected(plan.host_id, plan.guest_id)
   })
 
   nobody_parted = after.ties.all_changes(

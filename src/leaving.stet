@@ -3,6 +3,7 @@ import calls
 import server/backend { After, Password, Request, Tx, User }
 import server/members
 import ./connections
+import ./plans
 import ./roles { Role }
 import ./state { database, State }
 
@@ -30,11 +31,21 @@ Departure is backend.Change {
         }
     }
 
+    claim if succeeds {
+      every id: Text {
+        if db.plans.row(id) is some(plan) {
+          (plan.host_id != user.id or plan.host_name is none)
+            and (plan.guest_id != user.id or plan.guest_name is none)
+        }
+      }
+    }
+
     if tx.role >= Role.admin.rank() {
       fail calls.forbidden("The group needs an admin. Ask another admin to change your role first.")
     }
 
     connections.forget(edit db, edit tx, user.id)
+    plans.forget_name(edit db, user.id)
     db.calendars.remove(user.id)
     db.parents.remove(user.id)
     members.remove_account(edit tx, user.id, members.as_self(), database)

@@ -22,6 +22,7 @@ pub data ShownPlan {
 }
 
 // It's one of my plans as it's saved, and it has a warning just when its day is no longer shared.
+// It has the other parent's present name only if I can see them.
 spec fn is_shown_right(db: State, my_id: Str, today: Date, now: Moment, plan: ShownPlan) -> Bool {
   saved = db.plans.row(plan.id) else return false
   parents = if plan.is_my_proposal {
@@ -30,8 +31,15 @@ spec fn is_shown_right(db: State, my_id: Str, today: Date, now: Moment, plan: Sh
     (plan.other_id[..], my_id)
   }
 
+  name = if facts.is_admitted(db, my_id) and facts.is_visible_to(db, my_id, plan.other_id, now) {
+    db.parents.row(plan.other_id)?.profile.name
+  } else {
+    if saved.host_id == my_id { saved.guest_name } else { saved.host_name }
+  }
+
   saved.host_id == parents.0
     and saved.guest_id == parents.1
+    and plan.other_name == (name else "a former member")
     and plan.status == saved.status
     and facts.meeting(db, plan.id) == plan.meeting
     and plan.still_suits
@@ -75,7 +83,7 @@ fn shown(db: State, user: User, id: Str, today: Date, now: Moment) -> ShownPlan 
   ShownPlan {
     id,
     other_id,
-    other_name: access.name_in_plan(db, user, plan),
+    other_name: access.name_in_plan(db, user, plan, now),
     is_my_proposal: plan.host_id == user.id,
     status: plan.status,
     // A plan is only open between members, so someone who was removed still sees the rest.
@@ -105,7 +113,15 @@ export mutation propose(
   meeting = Meeting { day, time, place, note }
   check_suits(db, me, id, meeting)
   replaced = plan_to_replace(db, user, id, day.date)
-  plan = Plan { host_id: me.id, guest_id: id, status: :proposed, meeting: Private(me.id, meeting) }
+  plan = Plan {
+    host_id: me.id,
+    guest_id: id,
+    status: :proposed,
+    meeting: Private(me.id, meeting),
+    host_name: db.name_of(me.id),
+    guest_name: db.name_of(id),
+  }
+
   db.plans.insert(tx.new_id(), plan)
   if replaced is some(old_id) { db.plans.remove(old_id) }
   notices.tell(edit tx, id, :proposed)
@@ -185,5 +201,15 @@ spec fn after_parting(plan: Plan, one: Str, other: Str) -> Plan {
     Plan { ..plan, status: :called_off }
   } else {
     plan
+  }
+}
+
+// For someone whose account is being deleted.
+pub fn forget_name(edit db: State, id: Str) {
+  for plan_id in db.plans.all_with_key(it => it.parent, id).keys() {
+    _ = db.plans.update(plan_id, plan => {
+      if plan.host_id == id { plan.host_name = none }
+      if plan.guest_id == id { plan.guest_name = none }
+    })
   }
 }

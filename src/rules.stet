@@ -3,6 +3,7 @@ import time { Date }
 import server/private_rows
 import server/saved_state { Tx }
 import ../share/custody { Schedule }
+import ../share/profile { Name }
 import ../share/shared_days { Availability }
 import ./roles { Role }
 import ./state { Calendar, Parent, Plan, State }
@@ -127,8 +128,30 @@ pub fn unblockers_wait(before: State, after: State, tx: Tx) -> Bool {
 pub fn plans_keep_their_details(before: State, after: State) -> Bool {
   after.plans.all_changes(before.plans, (_, old_row, new_row) => {
     (some(was), some(now)) = (old_row, new_row) else return true
-    now == Plan { ..was, status: now.status }
+    now == Plan { ..was, status: now.status, host_name: now.host_name, guest_name: now.guest_name }
   })
+}
+
+pub fn saved_names_stay(before: State, after: State, now: Moment) -> Bool {
+  on_blocks = after.blocks.all_changes(before.blocks, (_, old_row, new_row) => {
+    (some(was), some(block)) = (old_row, new_row) else return true
+    block.name == was.name or (was.wait_ends is some(end) and end <= now)
+  })
+
+  on_plans = after.plans.all_changes(before.plans, (_, old_row, new_row) => {
+    plan = new_row else return true
+    (host_name, guest_name) = (after.name_of(plan.host_id), after.name_of(plan.guest_id))
+    was = old_row else return plan.host_name == host_name and plan.guest_name == guest_name
+    name_stays(was.host_name, plan.host_name, host_name)
+      and name_stays(was.guest_name, plan.guest_name, guest_name)
+  })
+
+  on_blocks and on_plans
+}
+
+// A plan gains a name at the upgrade, and loses it with the account.
+fn name_stays(was: Name?, now: Name?, current: Name?) -> Bool {
+  now == was or (now == current and (was is none or current is none))
 }
 
 pub fn plans_are_decided_by_their_parents(before: State, after: State, tx: Tx) -> Bool {
@@ -153,9 +176,11 @@ fn is_over_a_week_old(plan: Plan, today: Date) -> Bool {
 
 // This is tested as a plan is proposed and as it's accepted. A calendar may still change later.
 pub fn plans_are_on_shared_days(before: State, after: State, now: Moment) -> Bool {
-  after.plans.all_changes(before.plans, (_, _, new_row) => {
+  after.plans.all_changes(before.plans, (_, old_row, new_row) => {
     plan = new_row else return true
-    plan.status is :declined | :called_off or is_on_a_shared_day(after, plan, now)
+    plan.status == old_row?.status
+      or plan.status is :declined | :called_off
+      or is_on_a_shared_day(after, plan, now)
   })
 }
 

@@ -19,7 +19,7 @@ fn sample_group() -> State {
   set_stance(edit db, "ann", "bo", :agrees)
   set_stance(edit db, "bo", "ann", :agrees)
   set_stance(edit db, "cy", "bo", :declines)
-  db.blocks.put(("ann", "cy"), Block {})
+  db.blocks.put(("ann", "cy"), Block { name: "Someone" })
   for id in ["ann", "bo", "cy"] { set_calendar(edit db, id, id) }
   db.plans.put("park", playdate("ann", "bo", day(3, 3)))
   db
@@ -27,7 +27,14 @@ fn sample_group() -> State {
 
 fn playdate(host_id: Str, guest_id: Str, date: Date, time: TimeOfDay? = none) -> Plan {
   meeting = Meeting { day: SharedDay { date, outing: :playdate }, time, place: "", note: "" }
-  Plan { host_id, guest_id, status: :proposed, meeting: Private(host_id, meeting) }
+  Plan {
+    host_id,
+    guest_id,
+    status: :proposed,
+    meeting: Private(host_id, meeting),
+    host_name: "Someone",
+    guest_name: "Someone",
+  }
 }
 
 fn set_stance(edit db: State, from: Str, to: Str, stance: Stance) {
@@ -158,7 +165,7 @@ test "nobody agrees for me, or undoes my no" {
 }
 
 fn lift_block(edit db: State, wait: Duration) {
-  db.blocks.put(("ann", "cy"), Block { wait_ends: noon() + wait })
+  db.blocks.put(("ann", "cy"), Block { name: "Someone", wait_ends: noon() + wait })
 }
 
 test "only I can end my block" {
@@ -166,7 +173,8 @@ test "only I can end my block" {
   expect broken_by("ann", db => lift_block(edit db, 168h)) == ""
   expect broken_by("cy", :admin, db => lift_block(edit db, 168h)) == rule
   expect broken_by("cy", :admin, db => db.blocks.remove(("ann", "cy"))) == rule
-  expect broken_by("ann", :admin, db => db.blocks.put(("bo", "cy"), Block {})) == rule
+  expect broken_by("ann", :admin, db => db.blocks.put(("bo", "cy"), Block { name: "Someone" }))
+    == rule
 }
 
 test "whoever lifts a block waits seven days" {
@@ -218,13 +226,26 @@ test "no invitation stands against a block" {
   rule = "no invitation stands against a block"
   (from, to) = each(("cy", "ann"), ("ann", "cy"))
   expect broken_by(from, db => set_stance(edit db, from, to, :agrees)) == rule
-  expect broken_by("bo", db => db.blocks.put(("bo", "ann"), Block {})) == rule
+  expect broken_by("bo", db => db.blocks.put(("bo", "ann"), Block { name: "Someone" })) == rule
 }
 
 test "a plan's day, time and place never change" {
   moved = playdate("ann", "bo", day(3, 5))
   expect broken_by("ann", db => db.plans.put("park", moved))
     == "a plan's day, time and place never change"
+}
+
+test "a plan or a block doesn't follow a new name" {
+  rule = "a plan or a block doesn't follow a new name"
+  name: Name? = each(some("Annie"), none)
+  expect broken_by("ann", db => {
+    rename_ann(edit db)
+    _ = db.plans.update("park", plan => { plan.host_name = name })
+  }) == rule
+
+  misnamed = Plan { ..playdate("ann", "bo", day(3, 5)), guest_name: name }
+  expect broken_by("ann", db => db.plans.put("zoo", misnamed)) == rule
+  expect broken_by("ann", db => db.blocks.put(("ann", "cy"), Block { name: "Cyril" })) == rule
 }
 
 fn set_status(edit db: State, status: PlanStatus) {

@@ -37,8 +37,8 @@ pub Stance is store.Row { old_block as "blocks" }
 pub data Tie { stance: Stance, note: Note = "" }
 
 // A block that its maker has lifted has a `wait_ends`. Until then it hides the other parent from
-// them, but not them from the other parent.
-pub data Block { wait_ends: Moment? = none }
+// them, but not them from the other parent. `name` is the last that its maker could see.
+pub data Block { name: Name, wait_ends: Moment? = none }
 
 pub fn Block.stands(self) -> Bool { @wait_ends is none }
 pub fn Block.is_over(self, now: Moment) -> Bool { @wait_ends is some(end) and end <= now }
@@ -53,8 +53,15 @@ pub data Meeting { day: SharedDay, time: TimeOfDay?, place: Line, note: Note }
 
 pub type PlanStatus = proposed | accepted | declined | called_off
 
-// The host is the parent who proposed it.
-pub data Plan { host_id: Text, guest_id: Text, status: PlanStatus, meeting: Private<Meeting> }
+// The host is the parent who proposed it. Each name is as it was then, and goes with its account.
+pub data Plan {
+  host_id: Text,
+  guest_id: Text,
+  status: PlanStatus,
+  meeting: Private<Meeting>,
+  host_name: Name? = none,
+  guest_name: Name? = none,
+}
 
 pub fn Plan.involves(self, id: Str) -> Bool {
   // The rules and the mutations both call this.
@@ -95,6 +102,8 @@ pub fn State.is_member(self, id: Str) -> Bool {
 
   @parents.get(id)?.standing is some(:admitted)
 }
+
+pub fn State.name_of(self, id: Str) -> Name? { @parents.get(id)?.profile.name }
 
 pub fn State.stance(self, from: Str, to: Str) -> Stance? { @ties.get((from, to))?.stance }
 
@@ -182,6 +191,10 @@ pub State is saved_state.Stored {
     fixed_plans = rules.plans_keep_their_details(before, after)
     kept_fixed_plans = tx.keeps_rule("a plan's day, time and place never change", fixed_plans)
     proved require kept_fixed_plans
+
+    fixed_names = rules.saved_names_stay(before, after, tx.now)
+    kept_fixed_names = tx.keeps_rule("a plan or a block doesn't follow a new name", fixed_names)
+    proved require kept_fixed_names
 
     own_answers = rules.plans_are_decided_by_their_parents(before, after, tx)
     kept_own_answers = tx.keeps_rule("nobody proposes or answers for me", own_answers)

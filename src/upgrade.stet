@@ -1,17 +1,39 @@
 // Brings up to date the rows that an earlier release saved. It goes by what each row lacks, so it
 // does nothing the second time, and carries on where it left off after a crash.
 import server/rules as callers
-import ./state { Block, database, State }
+import ./old_plans
+import ./state { Block, database, Plan, State }
+
+// One change can only write so much.
+const plans_at_once = 1000
 
 // Call this before anything is served.
 pub fn run() {
   database.change(callers.no_caller(), (db, _) => move_blocks(edit db))
+  database.change(callers.no_caller(), (db, tx) => old_plans.delete(edit db, edit tx))
+  for ids in database.state().plans.all().keys().chunks(plans_at_once) {
+    database.change(callers.no_caller(), (db, _) => name_plans(edit db, ids))
+  }
 }
 
 fn move_blocks(edit db: State) {
   for pair in db.ties.all().keys() {
     if db.ties.get(pair)?.stance is not some(:old_block) { continue }
-    db.blocks.put(pair, Block {})
+    name = db.name_of(pair.1) else panic("an old block went with the account that it was about")
+    db.blocks.put(pair, Block { name })
     db.ties.remove(pair)
+  }
+}
+
+fn name_plans(edit db: State, ids: [Text]) {
+  for id in ids {
+    was = db.plans.get(id) else continue
+    named = Plan {
+      ..was,
+      host_name: was.host_name else db.name_of(was.host_id),
+      guest_name: was.guest_name else db.name_of(was.guest_id),
+    }
+
+    if named != was { db.plans.put(id, named) }
   }
 }

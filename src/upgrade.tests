@@ -1,14 +1,20 @@
 // These scenes save rows as the last release did, and then start the real server on them.
+import time { Date }
 import server/members
 import server/private_rows { Private }
 import server/saved_state
-import server/scenarios { becomes_true, kill, start, stored_rows, wait }
+import server/scenarios { kill, start, stored_rows }
 import server/store
+import ../share/custody { day }
 import ../share/profile { Name, Profile }
+import ../share/shared_days { SharedDay }
 import ./account { signed_in }
+import ./cast { TestParent }
 import ./connections
 import ./main { scene_settings }
 import ./matches
+import ./people { person }
+import ./plans { plans_of }
 import ./state { Calendar, Meeting, PlanStatus, Standing }
 
 type OldStance = agrees | declines | blocks
@@ -34,7 +40,12 @@ OldState is saved_state.Stored {
 
 const old_database = saved_state.Database<OldState>.new()
 
-// Nia has blocked Max, and has said no to Ann.
+fn old_plan(host_id: Str, guest_id: Str, status: PlanStatus, date: Date) -> OldPlan {
+  meeting = Meeting { day: SharedDay { date, outing: :playdate }, time: none, place: "", note: "" }
+  OldPlan { host_id, guest_id, status, meeting: Private(host_id, meeting) }
+}
+
+// Nia has blocked Max, and has said no to Ann. Max and Ann are connected.
 fn save_old_rows() {
   with saved_state.Store = old_database.open(state.store_options) {
     password = members.hash_password("a-password", old_database)
@@ -51,6 +62,12 @@ fn save_old_rows() {
       [nia, max, ann] = ids else never
       db.ties.put((nia, max), OldTie { stance: :blocks })
       db.ties.put((nia, ann), OldTie { stance: :declines })
+      db.ties.put((max, ann), OldTie { stance: :agrees })
+      db.ties.put((ann, max), OldTie { stance: :agrees })
+      db.plans.put("last month", old_plan(nia, max, :called_off, day(2, 1)))
+      db.plans.put("called off", old_plan(nia, max, :called_off, day(3, 6)))
+      db.plans.put("open", old_plan(max, ann, :accepted, day(3, 7)))
+      db.plans.put("orphan", old_plan("deleted", max, :called_off, day(3, 8)))
     })
   }
 }
@@ -76,9 +93,27 @@ test "a block and a no that the last release saved still stand" with scenarios {
       expect nia.send(Server.connections.blocked()).map(it => it.name) == ["max"]
       expect max.send(Server.matches.ranked()).map(it => it.profile.name) == ["Admin", "ann"]
       expect ann.send(Server.matches.ranked()).map(it => it.relation)
-        == [:strangers, :strangers, :declined_me]
+        == [:strangers, :connected, :declined_me]
       kill()
       start([])
     }
+  })
+}
+
+fn old_member(name: Str) -> TestParent {
+  TestParent { client: signed_in(name), id: person(signed_in("admin"), name).id }
+}
+
+test "saved blocks and plans keep the names as they were at the upgrade" with scenarios {
+  play_upgrade(() => {
+    (nia, max, ann) = (old_member("nia"), old_member("max"), old_member("ann"))
+    expect stored_rows("plans").size == 3 and plans_of(ann).map(it => it.status) == [:accepted]
+    ann.send(Server.connections.block(max.id))
+    for one in [copy nia, copy max, copy ann] { one.rename("A new name") }
+    kill()
+    start([])
+    expect nia.send(Server.connections.blocked()).map(it => it.name) == ["max"]
+    expect plans_of(nia).map(it => it.other_name) == ["max"]
+    expect plans_of(max).map(it => it.other_name) == ["nia", "ann", "a former member"]
   })
 }

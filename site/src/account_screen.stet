@@ -88,8 +88,7 @@ view BlockedRow(other: Blocked) {
   action ask_to_unblock() {
     skip if running
 
-    detail =
-      "They'll be able to see you at once, and to invite or block you. You'll have to wait seven days to see or invite them, unless they invite you first. Until then, you can block them again from this list."
+    detail = "They'll be able to see you at once, and to invite or block you. You'll have to wait seven days to see or invite them, unless they invite you first. Until then, you can block them again from this list."
     if await dialog.confirm("Unblock {other.name}?", detail, accept: "Unblock") {
       await Server.connections.unblock(other.id)
     }
