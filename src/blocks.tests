@@ -6,7 +6,7 @@ import server/scenarios { becomes_true, checkpoint, kill, move_clock, start, sto
 import ../share/custody { day }
 import ./access { Count }
 import ./account { signed_in }
-import ./cast { connect, parent, refusal, TestParent }
+import ./cast { arrive, connect, parent, refusal, TestParent, WayIn }
 import ./connections
 import ./leaving
 import ./main { play }
@@ -200,5 +200,31 @@ test "my list of blocks has each name as I could last see it" with scenarios {
     admin.send(removal_of(person(admin, "max")))
     nia.rename("Nell")
     expect blocked_names(max) == ["Nia"] and person(admin, "nia").profile.name == "Nell"
+  })
+}
+
+// ## A new account with the same address
+
+test "my block holds against a later account with that address, until I lift it" with scenarios {
+  way = each(WayIn.all)
+  play(() => {
+    (nia, max, ann) = trio()
+    block(nia, max)
+    (listed, since) = (nia.send(Server.connections.blocked()), checkpoint())
+    delete_account(max)
+    expect blocked_names(nia) == ["Max"]
+
+    kill()
+    start([])
+    sam = arrive(way, "Sam", "MAX@example.com")
+    expect sees(sam, ann) and is_kept_from(sam, nia) and is_kept_from(nia, sam)
+    expect nia.send(Server.connections.blocked()) == listed and notices_to("nia", since).is_empty()
+
+    unblock(nia, max)
+    expect sees(sam, nia)
+    move_clock(167h)
+    expect is_kept_from(nia, sam)
+    move_clock(1h)
+    expect sees(nia, sam)
   })
 }

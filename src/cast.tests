@@ -1,13 +1,15 @@
 // Helpers that bring members into a scene.
 import calls { Edit, ExportCall, Seen }
 import test_tabs { BrowserTab }
-import server/scenarios { TestClient }
+import server/scenarios { anonymous, as_user, checkpoint, TestClient, wait }
 import ../share/custody { Exception, repeating }
 import ../share/profile { Name, Profile, Seeking }
+import ./account { mailed_code, signed_in }
 import ./calendars
 import ./connections
-import ./people { invited }
+import ./people { invited, Person }
 import ./profiles
+import ./reset
 
 pub data TestParent { client: TestClient, id: Text }
 
@@ -51,4 +53,35 @@ pub fn connect(inviter: TestParent, invitee: TestParent) {
 pub fn refusal(attempt: fn() fails calls.CallError) -> Text {
   attempt() catch error { return "{error.message}" }
   ""
+}
+
+pub type WayIn = joining | invitation | withdrawn_invitation
+
+// A new member with this address, who has their children every day.
+pub fn arrive(way: WayIn, name: Name, email: Str) -> TestParent {
+  admin = signed_in("admin")
+  if way is :withdrawn_invitation {
+    admin.send(Server.people.invite(name, email))
+    admin.send(Server.people.withdraw(newest(admin).id))
+    wait(10s)
+  }
+
+  (mailbox, since) = (email.cut('@').0, checkpoint())
+  if way is :invitation {
+    admin.send(Server.people.invite(name, email))
+    anonymous().send(Server.reset.set_password(mailed_code(mailbox, since), "a-password"))
+  } else {
+    _ = anonymous().post_call(Server.account.join(name, email, "a-password", none))
+    _ = anonymous().post_call(Server.account.join(name, email, "a-password", mailed_code(mailbox, since)))
+    admin.send(Server.people.admit(Seen.of(newest(admin))))
+  }
+
+  login = anonymous().post_call(Server.account.sign_in(email, "a-password"))
+  new = TestParent { client: as_user(name).with_login(login), id: newest(admin).id }
+  new.set_cycle("K")
+  new
+}
+
+fn newest(leader: TestClient) -> Person {
+  leader.send(Server.people.list()).max_by(it => it.id) else never
 }
