@@ -11,8 +11,9 @@ import ../share/shared_days { Outing, SharedDay }
 import ./access { Count, Relation }
 import ./account { signed_in }
 import ./calendars
-import ./cast { parent, TestParent }
+import ./cast { arrive, parent, TestParent, WayIn }
 import ./connections
+import ./leaving
 import ./main { play }
 import ./matches
 import ./people { person, Person, removal_of }
@@ -43,16 +44,18 @@ table Act      | usually: F64 | in_a_feud: F64 {
   rename       | 2.0          | 8.0
   remove       | 1.0          | 1.0
   admit        | 8.0          | 6.0
+  start_over   | 0.3          | 2.5
   wait         | 3.0          | 14.0
   restart      | 1.0          | 1.0
 }
 
-// `choice` picks the pattern, what's sought, the name, or how many days ahead.
+// `choice` picks the pattern, what's sought, the name, the way back in, or how many days ahead.
 data Step { act: Act, me: Who, other: Who, choice: Int }
 
 const cycles: [Str] = ["K", "KK-", "K--KKKK"]
 
 data ModelParent {
+  id: Text,
   name: Text,
   is_member: Bool = true,
   seeking: Seeking = :both,
@@ -61,7 +64,8 @@ data ModelParent {
   changes: Int = 1,
 }
 
-// `names` has everyone's, as they were when it was proposed.
+// `names` has everyone's, as they were when it was proposed. `gone` is those who have deleted
+// their account since.
 data ModelPlan {
   host: Who,
   guest: Who,
@@ -69,14 +73,15 @@ data ModelPlan {
   outing: Outing,
   status: PlanStatus,
   names: List<Text>,
+  gone: List<Who> = [],
 }
 
 type Model {
   today: Int = 0,
-  parents: List<ModelParent> = Who.all.map(who => ModelParent { name: who.name }),
+  parents: List<ModelParent>,
   said: Map<(Who, Who), Stance> = Map(),
   plans: List<ModelPlan> = [],
-  names_last_seen: Map<(Who, Who), Text> = Map(),
+  last_seen: Map<(Who, Who), (Text, Text)> = Map(),  // their id and name
 }
 
 // ## What the model shows
@@ -127,7 +132,8 @@ fn Model.count(self, me: Who, other: Who) -> Count {
 fn ModelPlan.is_open(self) -> Bool { @status is :proposed | :accepted }
 
 fn ModelPlan.is_between(self, one: Who, other: Who) -> Bool {
-  (@host, @guest) == (one, other) or (@host, @guest) == (other, one)
+  ((@host, @guest) == (one, other) or (@host, @guest) == (other, one))
+    and not (@gone.has(one) or @gone.has(other))
 }
 
 fn Model.still_suits(self, plan: ModelPlan) -> Bool {
@@ -136,6 +142,7 @@ fn Model.still_suits(self, plan: ModelPlan) -> Bool {
 
 fn Model.name_on(self, plan: ModelPlan, me: Who) -> Text {
   other = if plan.host == me { plan.guest } else { plan.host }
+  if plan.gone.has(other) { return "a former member" }
   if @relation(me, other) is none { plan.names[Int(other)] } else { @parents[Int(other)].name }
 }
 
@@ -145,7 +152,7 @@ fn Model.look_around(edit self) {
   for me in Who.all {
     for other in Who.all {
       if @relation(me, other) is not none {
-        @names_last_seen[(me, other)] = @parents[Int(other)].name
+        @last_seen[(me, other)] = (copy @parents[Int(other)].id, copy @parents[Int(other)].name)
       }
     }
   }
@@ -187,6 +194,12 @@ fn Model.try_step(edit self, step: Step) -> Bool {
       if act is :remove {
         for who in Who.all { @part(me, who) }
       }
+    }
+    (:start_over, _) => {
+      for who in Who.all { @part(me, who) }
+      for edit plan in @plans { plan.gone.push(me) }
+      @said.retain((pair, stance) => pair.0 != me and (pair.1 != me or stance is not :declines))
+      @parents[Int(me)] = ModelParent { id: "", name: me.name }
     }
     (:wait, _) => {
       if (@today + choice) / 7 > @today / 7 {
@@ -255,8 +268,18 @@ fn real(date: Int) -> time.Date { day(3, 1).plus_days(date) else never }
 // Takes the step as someone who has just been shown what `model` shows. A refusal is a failure.
 // A removal is sent from a list that's as old as the leader's last decision about that parent,
 // since nothing that a member does in the meantime may stop it.
-fn send(group: [TestParent], edit listed: List<Person>, model: Model, step: Step) {
-  (me, id, date) = (group[Int(step.me)], group[Int(step.other)].id, model.today + step.choice)
+fn send(edit group: List<TestParent>, edit listed: List<Person>, model: Model, step: Step) {
+  (me, date) = (copy group[Int(step.me)], model.today + step.choice)
+
+  // My list of blocks may still have the id of an account that's gone.
+  pair = (step.me, step.other)
+  is_from_list = step.act is :block | :unblock and model.said.get(pair) is some(:blocks | :waits(_))
+  id = if is_from_list {
+    (model.last_seen.get(pair) else never).0
+  } else {
+    copy group[Int(step.other)].id
+  }
+
   plan_id = plans_of(me)
       .first_where(plan => plan.other_id == id and plan.meeting.day.date == real(date))?.id
     else "none"
@@ -297,6 +320,12 @@ fn send(group: [TestParent], edit listed: List<Person>, model: Model, step: Step
       }
 
       listed[Int(step.me)] = person(admin, step.me.name)
+    }
+    :start_over => {
+      me.send(Server.leaving.delete_account("a-password"))
+      name = Name.of(step.me.name) else never
+      group[Int(step.me)] = arrive(WayIn.all[step.choice], name, "{name}@example.com")
+      listed[Int(step.me)] = person(signed_in("admin"), name)
     }
     :wait => move_clock(step.choice * 24h)
     :restart => {
@@ -346,8 +375,11 @@ fn expect_same_matches(group: [TestParent], model: Model, me: Who) {
 }
 
 fn expect_same_plans(group: [TestParent], model: Model, me: Who) {
-  mine =
-    model.plans.filter(plan => (plan.host == me or plan.guest == me) and plan.date >= model.today)
+  mine = model.plans.filter(
+    plan => (plan.host == me or plan.guest == me)
+      and not plan.gone.has(me)
+      and plan.date >= model.today
+  )
   expect plans_of(group[Int(me)]).map(
     plan => (
       plan.meeting.day.date,
@@ -372,12 +404,14 @@ fn expect_same_plans(group: [TestParent], model: Model, me: Who) {
 
 fn expect_same_blocks(group: [TestParent], model: Model, me: Who) {
   listed = group[Int(me)].send(Server.connections.blocked())
-  others = Who.all.filter(other => model.said.get((me, other)) is some(:blocks | :waits(_)))
-  expect listed.map(it => it.id) == others.map(other => group[Int(other)].id)
+  others = Who.all
+    .filter(other => model.said.get((me, other)) is some(:blocks | :waits(_)))
+    .sorted_by(other => model.last_seen.get((me, other))?.0 else "")
+  expect listed.map(it => some((copy it.id, copy it.name)))
+    == others.map(other => copy model.last_seen.get((me, other)))
   for at, other in others {
     end = if model.said.get((me, other)) is some(:waits(until)) { some(real(until)) } else { none }
     expect listed[at].wait_ends.map(moment => time.date(moment)) == end
-    expect listed[at].name == model.names_last_seen.get((me, other))
   }
 }
 
@@ -413,7 +447,11 @@ test "the server agrees with a plain model of the rules" with scenarios {
   var rng = random.new(seed)
   play(() => {
     var group = Who.all.map(who => parent(who.name, "K"))
-    var model = Model {}, listed = Who.all.map(who => person(signed_in("admin"), who.name))
+    var model = Model {
+      parents: Who.all.map(who => ModelParent { id: group[Int(who)].id, name: who.name }),
+    }
+
+    var listed = Who.all.map(who => person(signed_in("admin"), who.name))
     for _ in 0..200 {
       step = random_step(edit rng, model, is_a_feud: seed >= 16)
       if step.act is :wait {  // A feud outlasts a session.
@@ -422,7 +460,7 @@ test "the server agrees with a plain model of the rules" with scenarios {
 
       since = checkpoint()
       is_accepted = {
-        send(group, edit listed, model, step)
+        send(edit group, edit listed, model, step)
         true
       } catch error {
         expect error.kind is :invalid | :forbidden | :not_found
@@ -431,6 +469,7 @@ test "the server agrees with a plain model of the rules" with scenarios {
 
       model.look_around()
       expect (step, is_accepted) == (step, model.try_step(step))
+      model.parents[Int(step.me)].id = group[Int(step.me)].id
       expect_discreet_log(group, step, since)
       for who in Who.all {
         expect_same_matches(group, model, who)
