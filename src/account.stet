@@ -55,7 +55,7 @@ export mutation join(
   if not anyone_may_join { fail calls.forbidden("You need an invitation to join.") }
   account_mail.check_can_send()
   backend.sign_up_with_code(edit session, email, password, code, database, (draft, user) => {
-    draft.state.parents.insert(user.id, Parent(name, :waiting))
+    draft.state.add_parent(user.id, user.name, Parent(name, :waiting))
     notices.tell_leaders(edit draft.tx, :newcomer)
   })
 }

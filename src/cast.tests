@@ -72,7 +72,8 @@ pub fn arrive(way: WayIn, name: Name, email: Str) -> TestParent {
     anonymous().send(Server.reset.set_password(mailed_code(mailbox, since), "a-password"))
   } else {
     _ = anonymous().post_call(Server.account.join(name, email, "a-password", none))
-    _ = anonymous().post_call(Server.account.join(name, email, "a-password", mailed_code(mailbox, since)))
+    _ = anonymous()
+      .post_call(Server.account.join(name, email, "a-password", mailed_code(mailbox, since)))
     admin.send(Server.people.admit(Seen.of(newest(admin))))
   }
 

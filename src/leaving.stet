@@ -23,6 +23,7 @@ Departure is backend.Change {
   fn save(self, user: User, edit db: State, edit tx: Tx) {
     claim if succeeds {
       db.parents.row(user.id) is none
+        and db.addresses.row(user.id) is none
         and db.calendars.row(user.id) is none
         and every pair: (Text, Text) {
           if pair.0 == user.id or pair.1 == user.id {
@@ -47,7 +48,7 @@ Departure is backend.Change {
     connections.forget(edit db, edit tx, user.id)
     plans.forget_name(edit db, user.id)
     db.calendars.remove(user.id)
-    db.parents.remove(user.id)
+    db.remove_parent(user.id)
     members.remove_account(edit tx, user.id, members.as_self(), database)
   }
 }

@@ -25,7 +25,7 @@ pub fn add_first_admin() {
     database,
     Role.admin.rank(),
     (draft, admin) => {
-      draft.state.parents.insert(admin.id, Parent("Admin", :admitted))
+      draft.state.add_parent(admin.id, admin.name, Parent("Admin", :admitted))
     },
   )
 }
@@ -106,7 +106,9 @@ data Invitation { name: Name, email: Text }
 Invitation is backend.Change {
   fn save(self, staff: Staff, edit db: State, edit tx: Tx) {
     member = password_reset.invite(edit tx, @email, members.as_staff(staff), database)
-    if not db.parents.has(member.id) { db.parents.insert(member.id, Parent(@name, :invited)) }
+    if not db.parents.has(member.id) {
+      db.add_parent(member.id, member.name, Parent(@name, :invited))
+    }
   }
 }
 
@@ -117,7 +119,7 @@ export mutation withdraw(staff: Staff, edit db: State, edit tx: Tx, id: Text) {
   }
 
   members.withdraw_invitation(edit tx, id, members.as_staff(staff), database)
-  db.parents.remove(id)
+  db.remove_parent(id)
 }
 
 export mutation set_role(staff: Staff, edit db: State, edit tx: Tx, id: Text, role: Role) {

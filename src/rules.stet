@@ -17,6 +17,18 @@ pub fn profiles_are_own(before: State, after: State, tx: Tx) -> Bool {
   })
 }
 
+// An account from an earlier release gets its address at the upgrade.
+pub fn accounts_keep_their_address(before: State, after: State) -> Bool {
+  come_and_go_together = after.parents.all_changes(before.parents, (id, old_row, new_row) => {
+    (old_row is not none and new_row is not none)
+      or after.addresses.has(id) == after.parents.has(id)
+  })
+
+  come_and_go_together and after.addresses.all_changes(before.addresses, (id, old_row, new_row) => {
+    if after.parents.has(id) { old_row is none } else { new_row is none }
+  })
+}
+
 // Only an account that still exists can save one, so none outlives its owner's deletion.
 pub fn calendars_are_own(before: State, after: State, tx: Tx) -> Bool {
   after.calendars.all_changes(before.calendars, (id, _, new_row) => {

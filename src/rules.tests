@@ -7,6 +7,7 @@ import ../share/custody { day, repeating }
 import ../share/shared_days { SharedDay }
 import ./recounts
 import ./state { Block, Meeting, PlanStatus, Stance, Standing, Tie }
+import ./address_hash { AddressHash }
 
 // Ann, Bo and Cy are members, Di is waiting, and Ed has been invited. Ann is connected with Bo,
 // has proposed a playdate to him, and has blocked Cy. Cy has said no to Bo. All have their children
@@ -42,7 +43,12 @@ fn set_stance(edit db: State, from: Str, to: Str, stance: Stance) {
 }
 
 fn set_standing(edit db: State, id: Str, standing: Standing) {
-  db.parents.put(id, Parent("Someone", standing))
+  parent = Parent("Someone", standing)
+  if db.parents.has(id) {
+    db.parents.put(id, parent)
+  } else {
+    db.add_parent(id, "{id}@example.com", parent)
+  }
 }
 
 fn noon() -> Moment { day(3, 1).start_of_day() + 12h }
@@ -82,8 +88,16 @@ test "only I can change my profile" {
 }
 
 test "a leader can delete an invitation, but nobody's profile" {
-  expect broken_by("bo", :leader, db => db.parents.remove("ed")) == ""
-  expect broken_by("bo", :admin, db => db.parents.remove("di")) == "only I can change my profile"
+  expect broken_by("bo", :leader, db => db.remove_parent("ed")) == ""
+  expect broken_by("bo", :admin, db => db.remove_parent("di")) == "only I can change my profile"
+}
+
+test "an account has one address for as long as it lasts" {
+  rule = "an account has one address for as long as it lasts"
+  expect broken_by("cy", db => db.addresses.put("cy", AddressHash.of("sam@example.com"))) == rule
+  expect broken_by("cy", db => db.addresses.remove("cy")) == rule
+  expect broken_by("di", db => db.parents.remove("di")) == rule
+  expect broken_by("flo", db => db.parents.put("flo", Parent("Flo", :waiting))) == rule
 }
 
 fn set_calendar(edit db: State, id: Str, owner: Str) {
@@ -129,7 +143,7 @@ test "only a leader lets anyone in or puts them out" {
   expect broken_by("flo", db => set_standing(edit db, "flo", :invited)) == rule
   expect broken_by(each("di", "bo"), db => set_standing(edit db, "di", :admitted)) == rule
   expect broken_by("bo", db => set_standing(edit db, "di", :turned_away)) == rule
-  expect broken_by("bo", db => db.parents.remove("ed")) == rule
+  expect broken_by("bo", db => db.remove_parent("ed")) == rule
 }
 
 // A leader can delete an invitation, so turning a member back into one would be a way to delete

@@ -10,6 +10,7 @@ import server/store
 import ../share/custody { Schedule }
 import ../share/profile { Line, Name, Note, Profile }
 import ../share/shared_days { SharedDay }
+import ./address_hash { AddressHash }
 import ./facts
 import ./invariants
 import ./roles { Role }
@@ -23,6 +24,12 @@ pub data Parent { profile: Profile, standing: Standing, wants_mail: Bool = true 
 
 pub fn Parent.new(name: Name, standing: Standing) -> Parent {
   Parent { profile: Profile { name }, standing }
+}
+
+pub data AddressIndexes { hash: store.Index<AddressHash> }
+
+pub AddressIndexes is store.Indexes<Text, AddressHash> {
+  fn add_keys(edit self, _id: Text, hash: AddressHash) { @hash.add_unique(hash) }
 }
 
 // `changes` is how many used the allowance in the week that began on `week`. See recounts.stet.
@@ -87,7 +94,8 @@ pub PlanIndexes is store.Indexes<Text, Plan> {
 
 pub type State {
   pub time_zone: Text = "UTC",
-  pub parents: store.Table<Text, Parent> = store.Table(),               // by account id
+  pub parents: store.Table<Text, Parent> = store.Table(),  // by account id
+  pub addresses: store.Table<Text, AddressHash, store.InMemory, AddressIndexes> = store.Table(),
   pub calendars: store.Table<Text, Private<Calendar>> = store.Table(),  // by account id
   pub ties: store.Table<(Text, Text), Tie> = store.Table(),             // by (from, to)
   pub blocks: store.Table<(Text, Text), Block, store.InMemory, BlockIndexes> = store.Table(),
@@ -95,6 +103,16 @@ pub type State {
 }
 
 pub State is store.Tables
+
+pub fn State.add_parent(edit self, id: Str, email: Str, parent: Parent) {
+  @parents.insert(id, parent)
+  @addresses.insert(id, AddressHash.of(email))
+}
+
+pub fn State.remove_parent(edit self, id: Str) {
+  @parents.remove(id)
+  @addresses.remove(id)
+}
 
 pub fn State.is_member(self, id: Str) -> Bool {
   // The rules and the mutations both call this, so only this claim would notice a mistake in it.
@@ -150,11 +168,16 @@ pub State is saved_state.Stored {
   // has `stet prove` show that no mutation can break that rule.
   fn rules(before: State, after: State, edit tx: saved_state.Tx) {
     // A new table won't compile until it's listed here.
-    State { time_zone: _, parents: _, calendars: _, ties: _, blocks: _, plans: _ } = after
+    State { time_zone: _, parents: _, addresses: _, calendars: _, ties: _, blocks: _, plans: _ } =
+      after
 
     own_profile = rules.profiles_are_own(before, after, tx)
     kept_own_profile = tx.keeps_rule("only I can change my profile", own_profile)
     proved require kept_own_profile
+
+    addressed = rules.accounts_keep_their_address(before, after)
+    kept_addressed = tx.keeps_rule("an account has one address for as long as it lasts", addressed)
+    proved require kept_addressed
 
     own_calendar = rules.calendars_are_own(before, after, tx)
     kept_own_calendar = tx.keeps_rule("only I can change my calendar", own_calendar)

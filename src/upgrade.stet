@@ -1,6 +1,8 @@
 // Brings up to date the rows that an earlier release saved. It goes by what each row lacks, so it
 // does nothing the second time, and carries on where it left off after a crash.
 import server/rules as callers
+import server/saved_state { Tx }
+import ./address_hash { AddressHash }
 import ./old_plans
 import ./state { Block, database, Plan, State }
 
@@ -9,10 +11,19 @@ const plans_at_once = 1000
 
 // Call this before anything is served.
 pub fn run() {
+  database.change(callers.no_caller(), (db, tx) => hash_addresses(edit db, tx))
   database.change(callers.no_caller(), (db, _) => move_blocks(edit db))
   database.change(callers.no_caller(), (db, tx) => old_plans.delete(edit db, edit tx))
   for ids in database.state().plans.all().keys().chunks(plans_at_once) {
     database.change(callers.no_caller(), (db, _) => name_plans(edit db, ids))
+  }
+}
+
+fn hash_addresses(edit db: State, tx: Tx) {
+  for id in db.parents.all().keys() {
+    if db.addresses.has(id) { continue }
+    member = tx.members.get(id) else panic("a parent's row goes with their account")
+    db.addresses.insert(id, AddressHash.of(member.name))
   }
 }
 
