@@ -2,12 +2,7 @@
 
 ## Open questions about the spec
 
-The first lets someone get around a block, so settle it before a release.
-
-1. Should a block outlast the account that it's about? Today it doesn't. Someone I've blocked can
-   delete their account and join again, even with the same address. Once a leader admits them they
-   see me, and neither the leader nor I am told. The alternative is to keep a hash of the address
-   with each block, so that deleting an account would no longer delete everything.
+None.
 
 ## Rules that must always hold
 
@@ -49,6 +44,9 @@ The first lets someone get around a block, so settle it before a release.
 
 - Until we've both agreed to connect, we see only a count of our shared days, and no dates.
 - Nobody can agree for me, and nobody can undo my "no" or my block.
+- While my account exists, only I can end my block. Deleting theirs and coming back with the same
+  address doesn't.
+- No readable copy of a deleted account's address is kept.
 - For seven days after unblocking me, an account gets no count of ours and can't invite me, unless
   I invite it first.
 - The server's log never says with whom a member connects, parts or makes a plan.
@@ -114,7 +112,11 @@ The first lets someone get around a block, so settle it before a release.
 - Leaders are trusted. Their invitations outlast their removal, and the allowance needn't be proof
   against them.
 - Deleting an account deletes its profile, calendar and connections. Its plans stay for the other
-  parent, as with "a former member".
+  parent, as with "a former member". The blocks, waits and "no"s that it made go, and so does a "no"
+  about it.
+- A block or a wait about a deleted account stays on its maker's list, and holds against any later
+  account with that address, in capitals or not, whether it joins or is invited. Nobody is told. The
+  dialog for deleting an account tells everyone that any blocks against them will remain.
 - Emails tell of newcomers, admission, invitations, connections, proposals, answers and call-offs.
   They have no name, date or place in them, and can be turned off.
 - I get up to five emails of one kind at once, and then one an hour. News that comes sooner waits,

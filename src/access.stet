@@ -11,7 +11,7 @@ import ../share/shared_days { Availability, SharedDay }
 import ./facts
 import ./recounts
 import ./roles { Role }
-import ./state { Block, Calendar, Meeting, Parent, Plan, Stance, State }
+import ./state { Block, BlockKey, Calendar, Meeting, Parent, Plan, Stance, State }
 
 // ## People
 
@@ -100,15 +100,9 @@ pub fn greeting_from(db: State, me: Viewer, id: Str) -> Text {
   db.ties.get((id, me.id))?.note else ""
 }
 
-// Those whom the user has blocked or is waiting to see again, by id.
-pub fn blocked_by(db: State, user: User, now: Moment) -> List<(Text, Block)> {
-  db.blocks.all().under(user.id).to_list().filter_map((((_, id), block)) => {
-    if block.is_over(now) { none } else { some((copy id, copy block)) }
-  })
-}
-
-pub fn is_waiting_to_see(db: State, user: User, id: Str, now: Moment) -> Bool {
-  db.block(user.id, id) is some(block) and not block.stands() and not block.is_over(now)
+// The user's blocks, and their waits that aren't over.
+pub fn own_blocks(db: State, user: User, now: Moment) -> List<(BlockKey, Block)> {
+  db.blocks.all().under(user.id).to_list().filter(((_, block)) => not block.is_over(now))
 }
 
 // ## Calendars

@@ -2,7 +2,9 @@
 import tasks
 import test_tabs { css }
 import time { Date }
-import server/scenarios { becomes_true, checkpoint, kill, move_clock, start, stored_rows, wait }
+import server/scenarios {
+  becomes_true, checkpoint, count_files_containing, kill, move_clock, start, stored_rows, wait,
+}
 import ../share/custody { day }
 import ./access { Count }
 import ./account { signed_in }
@@ -226,5 +228,68 @@ test "my block holds against a later account with that address, until I lift it"
     expect is_kept_from(nia, sam)
     move_clock(1h)
     expect sees(nia, sam)
+  })
+}
+
+test "my wait outlasts their account, so I can still block again" with scenarios {
+  play(() => {
+    (nia, max, _) = trio()
+    block(nia, max)
+    unblock(nia, max)
+    listed = nia.send(Server.connections.blocked())
+    delete_account(max)
+    sam = arrive(:joining, "Sam", "max@example.com")
+    expect sees(sam, nia) and is_kept_from(nia, sam)
+
+    // His new id is refused as any hidden parent's is, and so doesn't give away who he was.
+    expect refusal(() => block(nia, sam)) == "That parent isn't available."
+    expect nia.send(Server.connections.blocked()) == listed
+    block(nia, max)
+    unblock(nia, sam)
+    expect is_kept_from(sam, nia)
+  })
+}
+
+test "a block holds against an admin whom the settings add with that address" with scenarios {
+  play(() => {
+    (nia, max, _) = trio()
+    block(nia, max)
+    delete_account(max)
+    kill()
+    start(["ADMIN_EMAIL=Max@example.com"])
+    expect is_kept_from(TestParent { client: signed_in("max"), id: "" }, nia)
+  })
+}
+
+test "my blocks and waits go with my account, and a no goes with either" with scenarios {
+  play(() => {
+    ((nia, max, ann), bo) = (trio(), parent("Bo", "K"))
+    block(max, nia)
+    block(max, ann)
+    unblock(max, ann)
+    invite(max, bo)
+    bo.send(Server.connections.decline(max.id))
+    delete_account(max)
+    expect stored_rows("blocks").is_empty() and stored_rows("ties").is_empty()
+  })
+}
+
+test "everyone who leaves is told that blocks remain, and their address isn't kept"
+    with scenarios, test_tabs {
+  is_blocked = each(true, false)
+  play(() => {
+    (nia, max, _) = trio()
+    if is_blocked { block(nia, max) }
+    expect count_files_containing("max@example.com") > 0
+    (tab, since) = (max.open_tab("/account"), checkpoint())
+    tab.click("Delete my account…")
+    expect tab.has_text(css("dialog"), "Any blocks against you will remain")
+    tab.type("Your password", "a-password")
+    tab.click("Delete my account")
+    tab.close()
+    wait(24h)
+    expect count_files_containing("max@example.com") == 0
+    expect since.places_reached("max@example.com").is_empty()
+    expect stored_rows("blocks").size == if is_blocked { 1 } else { 0 }
   })
 }

@@ -4,7 +4,7 @@ import test_tabs { BrowserTab }
 import server/scenarios { anonymous, as_user, checkpoint, TestClient, wait }
 import ../share/custody { Exception, repeating }
 import ../share/profile { Name, Profile, Seeking }
-import ./account { mailed_code, signed_in }
+import ./account { code_mailed_to, signed_in }
 import ./calendars
 import ./connections
 import ./people { invited, Person }
@@ -66,14 +66,14 @@ pub fn arrive(way: WayIn, name: Name, email: Str) -> TestParent {
     wait(10s)
   }
 
-  (mailbox, since) = (email.cut('@').0, checkpoint())
+  since = checkpoint()
   if way is :invitation {
     admin.send(Server.people.invite(name, email))
-    anonymous().send(Server.reset.set_password(mailed_code(mailbox, since), "a-password"))
+    anonymous().send(Server.reset.set_password(code_mailed_to(email, since), "a-password"))
   } else {
     _ = anonymous().post_call(Server.account.join(name, email, "a-password", none))
     _ = anonymous()
-      .post_call(Server.account.join(name, email, "a-password", mailed_code(mailbox, since)))
+      .post_call(Server.account.join(name, email, "a-password", code_mailed_to(email.lower_ascii(), since)))
     admin.send(Server.people.admit(Seen.of(newest(admin))))
   }
 

@@ -7,7 +7,7 @@ import ./access { Viewer }
 import ./facts
 import ./notices
 import ./plans
-import ./state { Block, State, Tie }
+import ./state { Block, BlockKey, State, Tie }
 
 // If the other parent has invited the user meanwhile, both have agreed, and they're connected.
 export mutation invite(user: User, edit db: State, edit tx: Tx, id: Text, note: Note) {
@@ -27,8 +27,8 @@ export mutation invite(user: User, edit db: State, edit tx: Tx, id: Text, note: 
   db.ties.put((me.id, id), Tie { stance: :agrees, note })
 
   // This ends their wait, if they've just unblocked the user. The user's own is already over.
-  db.blocks.remove((id, me.id))
-  db.blocks.remove((me.id, id))
+  db.blocks.remove(db.block_key(id, me.id))
+  db.blocks.remove(db.block_key(me.id, id))
 }
 
 export mutation accept(user: User, edit db: State, edit tx: Tx, id: Text) {
@@ -88,15 +88,36 @@ export mutation disconnect(user: User, edit db: State, edit tx: Tx, id: Text) {
 // Someone whom the user is waiting to see can be blocked again, whatever has become of either of
 // them since. A refusal would tell the user something about them.
 export mutation block(user: User, edit db: State, edit tx: Tx, id: Text) {
+  spec is_listed_as_waiting = any key: BlockKey {
+    key.0 == user.id
+      and (old db).blocks.row(key) is some(was)
+      and was.id == id
+      and was.wait_ends is some(end)
+      and (old tx).now < end
+  }
+
   claim succeeds
-    == (facts.is_waiting_to_see(old db, user.id, id, tx.now)
+    == (is_listed_as_waiting
       or (facts.is_admitted(old db, user.id) and facts.is_visible_to(old db, user.id, id, tx.now)))
-  claim if succeeds { facts.has_blocked(db, user.id, id) }
-  claim db.blocks.differs_only_at(old db.blocks, (user.id, id))
+  claim if succeeds { is_listed_as_blocked(db, user.id, id) }
+  claim if succeeds and not is_listed_as_waiting {
+    facts.has_blocked(db, user.id, id)
+      and facts.block(db, user.id, id)?.name == db.parents.row(id)?.profile.name
+  }
+
+  claim every key: BlockKey {
+    db.blocks.row(key) == (old db).blocks.row(key)
+      or (key.0 == user.id
+        and db.blocks.row(key) is some(now)
+        and now.id == id
+        and now.wait_ends is none)
+  }
+
   claim keeps_other_ties(old db, db, user.id, id)
 
-  if access.is_waiting_to_see(db, user, id, tx.now) {
-    _ = db.blocks.update((user.id, id), block => { block.wait_ends = none })
+  listed = access.own_blocks(db, user, tx.now)
+  if listed.first_where(((_, it)) => it.id == id and not it.stands()) is some((key, lifted)) {
+    db.blocks.put(key, Block { ..lifted, wait_ends: none })
     return
   }
 
@@ -104,29 +125,46 @@ export mutation block(user: User, edit db: State, edit tx: Tx, id: Text) {
   name = access.profile_of(db, me, id).name
   part(edit db, edit tx, me.id, id)
   db.ties.remove((me.id, id))  // The block takes the place of a "no".
-  db.blocks.put((me.id, id), Block { name })
+  db.blocks.put(db.block_key(me.id, id), Block { id, name })
 }
 
 // This gives the other parent time to block whoever blocked them first.
 const wait_after_unblocking = 168h
 
+// `id` is as it's listed, even if that account is gone.
 export mutation unblock(user: User, edit db: State, edit tx: Tx, id: Text) {
   // It starts the wait for that block, and neither invites them nor takes back a "no".
-  claim db.blocks.differs_only_at(old db.blocks, (user.id, id)) and identical(db.ties, old db.ties)
-  claim facts.block(db, user.id, id)
-    == (if facts.has_blocked(old db, user.id, id) {
-      facts.block(old db, user.id, id).map(was => Block { ..was, wait_ends: tx.now + 168h })
-    } else {
-      facts.block(old db, user.id, id)
-    })
+  claim if is_listed_as_blocked(old db, user.id, id) {
+    any key: BlockKey { db.blocks.row(key) != (old db).blocks.row(key) }
+  }
 
-  if db.block(user.id, id) is some(block) and block.stands() {
-    db.blocks.put((user.id, id), Block { ..block, wait_ends: tx.now + wait_after_unblocking })
+  claim every key: BlockKey {
+    db.blocks.row(key) == (old db).blocks.row(key)
+      or (key.0 == user.id
+        and (old db).blocks.row(key) is some(was)
+        and was.id == id
+        and was.wait_ends is none
+        and db.blocks.row(key) == Block { ..was, wait_ends: tx.now + 168h })
+  }
+
+  claim identical(db.ties, old db.ties)
+
+  listed = access.own_blocks(db, user, tx.now)
+  (key, block) = listed.first_where(((_, it)) => it.id == id and it.stands()) else return
+  db.blocks.put(key, Block { ..block, wait_ends: tx.now + wait_after_unblocking })
+}
+
+spec fn is_listed_as_blocked(db: State, my_id: Str, id: Str) -> Bool {
+  any key: BlockKey {
+    key.0 == my_id
+      and db.blocks.row(key) is some(block)
+      and block.id == id
+      and block.wait_ends is none
   }
 }
 
 // A wait is over at its time, even if this runs late.
-pub fn clear_finished_wait(edit db: State, edit tx: Tx, key: (Text, Text)) {
+pub fn clear_finished_wait(edit db: State, edit tx: Tx, key: BlockKey) {
   if db.blocks.get(key) is some(block) and block.is_over(tx.now) { db.blocks.remove(key) }
 }
 
@@ -148,8 +186,19 @@ export query unanswered(user: User, db: State, now: Now) -> Int {
 pub data Blocked { key id: Text, name: Text, wait_ends: Moment? }
 
 export query blocked(user: User, db: State, now: Now) -> List<Blocked> {
-  access.blocked_by(db, user, now)
-    .map(((id, block)) => Blocked { id, name: block.name, wait_ends: block.wait_ends })
+  // It has nothing but what I saved, so it can't follow a rename or tell of a return.
+  claim succeeds and every other: Blocked {
+    result.has(other) == (any key: BlockKey {
+      key.0 == user.id
+        and db.blocks.row(key) is some(saved)
+        and other == Blocked { id: saved.id, name: saved.name, wait_ends: saved.wait_ends }
+        and (saved.wait_ends is not some(end) or now < end)
+    })
+  }
+
+  access.own_blocks(db, user, now)
+    .map(((_, block)) => Blocked { id: block.id, name: block.name, wait_ends: block.wait_ends })
+    .sorted_by(other => other.id[..])
 }
 
 // Takes back both parents' agreement, and calls off their plans. A "no" stays.
@@ -181,7 +230,7 @@ pub fn part_from_everyone(edit db: State, edit tx: Tx, id: Str) {
   plans.call_off_between(edit db, edit tx, id, id)
 }
 
-// For someone whose account is being deleted.
+// For someone whose account is being deleted. Blocks against them stay.
 pub fn forget(edit db: State, edit tx: Tx, id: Str) {
   pairs = db.ties.all().keys()
   for done, pair in pairs {
@@ -197,9 +246,6 @@ pub fn forget(edit db: State, edit tx: Tx, id: Str) {
     if pair.0 == id or pair.1 == id { db.ties.remove(pair) }
   }
 
-  for pair in db.blocks.all().keys() {
-    if pair.0 == id or pair.1 == id { db.blocks.remove(pair) }
-  }
-
+  for key in db.blocks.all().under(id).keys() { db.blocks.remove(key) }
   plans.call_off_between(edit db, edit tx, id, id)
 }

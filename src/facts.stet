@@ -19,7 +19,9 @@ pub spec fn have_both_agreed(db: State, one: Str, other: Str) -> Bool {
   says(db, one, :agrees, other) and says(db, other, :agrees, one)
 }
 
-pub spec fn block(db: State, from: Str, to: Str) -> Block? { db.blocks.row((from, to)) }
+pub spec fn block(db: State, from: Str, to: Str) -> Block? {
+  db.blocks.row((from, try db.addresses.row(to)))
+}
 
 pub spec fn has_blocked(db: State, from: Str, to: Str) -> Bool {
   block(db, from, to) is some(saved) and saved.wait_ends is none

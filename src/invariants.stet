@@ -52,14 +52,27 @@ pub fn a_no_ends_an_invitation(before: State, after: State) -> Bool {
 
 // A block that has been lifted counts too, so an invitation has to clear it away.
 pub fn a_block_ends_an_invitation(before: State, after: State) -> Bool {
-  claim if are_of_one_change(before, after) and facts.no_agreement_meets_a_block(before) {
-    result == facts.no_agreement_meets_a_block(after)
+  claim if result
+      and are_of_one_change(before, after)
+      and facts.only_members_agree(before)
+      and facts.no_agreement_meets_a_block(before) {
+    facts.no_agreement_meets_a_block(after)
   }
 
-  after.ties.all_changes(before.ties, (pair, _, _) => is_clear_of_blocks(after, pair.0, pair.1))
-    and after.blocks.all_changes(before.blocks, (pair, _, _) => {
-      is_clear_of_blocks(after, pair.0, pair.1) and is_clear_of_blocks(after, pair.1, pair.0)
-    })
+  ties_are_clear =
+    after.ties.all_changes(before.ties, (pair, _, _) => is_clear_of_blocks(after, pair.0, pair.1))
+  blocks_are_clear = after.blocks.all_changes(before.blocks, (key, _, new_row) => {
+    if new_row is none { return true }
+    (to, _) = after.addresses.find(it => it.hash, key.1) else return true
+    is_clear_of_blocks(after, key.0, to) and is_clear_of_blocks(after, to, key.0)
+  })
+
+  // A newcomer has no agreements yet. A member only gains an address at the upgrade.
+  addresses_are_clear = after.addresses.all_changes(before.addresses, (id, _, new_row) => {
+    new_row is none or not before.is_member(id) or after.blocks.size() == 0
+  })
+
+  ties_are_clear and blocks_are_clear and addresses_are_clear
 }
 
 fn is_clear_of_blocks(db: State, from: Str, to: Str) -> Bool {
@@ -124,6 +137,7 @@ pub fn meetings_are_the_hosts(before: State, after: State) -> Bool {
 // `all_changes` only finds the differences between two states of one change.
 pub spec fn are_of_one_change(before: State, after: State) -> Bool {
   after.parents.has_same_origin(before.parents)
+    and after.addresses.has_same_origin(before.addresses)
     and after.ties.has_same_origin(before.ties)
     and after.blocks.has_same_origin(before.blocks)
     and after.plans.has_same_origin(before.plans)

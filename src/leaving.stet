@@ -5,7 +5,7 @@ import server/members
 import ./connections
 import ./plans
 import ./roles { Role }
-import ./state { database, State }
+import ./state { BlockKey, database, State }
 
 export mutation delete_account(
   request: Request,
@@ -26,10 +26,14 @@ Departure is backend.Change {
         and db.addresses.row(user.id) is none
         and db.calendars.row(user.id) is none
         and every pair: (Text, Text) {
-          if pair.0 == user.id or pair.1 == user.id {
-            db.ties.row(pair) is none and db.blocks.row(pair) is none
-          }
+          if pair.0 == user.id or pair.1 == user.id { db.ties.row(pair) is none }
         }
+    }
+
+    claim if succeeds {
+      every key: BlockKey {
+        db.blocks.row(key) == (if key.0 == user.id { none } else { (old db).blocks.row(key) })
+      }
     }
 
     claim if succeeds {

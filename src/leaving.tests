@@ -26,7 +26,7 @@ test "a parent deletes their account, and their friend sees the plan called off"
     tab.click("Delete my account")
     expect tab.is_visible("Sign in") and not tab.is_visible("Your session has ended.")
     expect stored_rows("calendars").size == 2 and stored_rows("ties").is_empty()
-    expect stored_rows("blocks").size == 1
+    expect stored_rows("blocks").size == 2
 
     left_behind = bo.open_tab("/plans")
     expect left_behind.is_visible("Playdate with a former member")

@@ -112,28 +112,32 @@ pub fn stances_are_own(before: State, after: State, tx: Tx) -> Bool {
 
 // Someone else's change can only move an old block here, or clear away one that I've lifted.
 pub fn blocks_are_own(before: State, after: State, tx: Tx) -> Bool {
-  after.blocks.all_changes(before.blocks, (pair, old_row, new_row) => {
-    (from, to) = pair
+  after.blocks.all_changes(before.blocks, (key, old_row, new_row) => {
+    (from, address) = key
     from == tx.user_id or match (old_row, new_row) {
-      (none, some(now)) => now.wait_ends is none and before.stance(from, to) is some(:old_block)
-      (some(was), none) => was.wait_ends is not none or not after.parents.has(to)
+      (none, some(block)) => block.wait_ends is none
+        and before.stance(from, block.id) is some(:old_block)
+        and after.addresses.get(block.id) == address
+      (some(was), none) => was.wait_ends is not none
       else => false
     }
   })
 }
 
-// While both accounts exist, a block only goes by way of a full wait, and only the other parent's
-// invitation cuts that short.
+// While its maker's account exists, a block only goes by way of a full wait, and only the other
+// parent's invitation cuts that short.
 pub fn unblockers_wait(before: State, after: State, tx: Tx) -> Bool {
-  after.blocks.all_changes(before.blocks, (pair, old_row, new_row) => {
-    (from, to) = pair
+  after.blocks.all_changes(before.blocks, (key, old_row, new_row) => {
+    (from, address) = key
     if new_row is some(block) {
       return block.wait_ends is none or block.wait_ends == tx.now + 168h
     }
 
-    if not (after.parents.has(from) and after.parents.has(to)) { return true }
+    if not after.parents.has(from) { return true }
     end = old_row?.wait_ends else return false
-    end <= tx.now or after.stance(to, from) is some(:agrees)
+    end <= tx.now
+      or (after.addresses.get(tx.user_id) == address
+        and after.stance(tx.user_id, from) is some(:agrees))
   })
 }
 
@@ -147,7 +151,7 @@ pub fn plans_keep_their_details(before: State, after: State) -> Bool {
 pub fn saved_names_stay(before: State, after: State, now: Moment) -> Bool {
   on_blocks = after.blocks.all_changes(before.blocks, (_, old_row, new_row) => {
     (some(was), some(block)) = (old_row, new_row) else return true
-    block.name == was.name or (was.wait_ends is some(end) and end <= now)
+    (block.id == was.id and block.name == was.name) or (was.wait_ends is some(end) and end <= now)
   })
 
   on_plans = after.plans.all_changes(before.plans, (_, old_row, new_row) => {

@@ -20,7 +20,7 @@ fn sample_group() -> State {
   set_stance(edit db, "ann", "bo", :agrees)
   set_stance(edit db, "bo", "ann", :agrees)
   set_stance(edit db, "cy", "bo", :declines)
-  db.blocks.put(("ann", "cy"), Block { name: "Someone" })
+  set_block(edit db, "ann", "cy")
   for id in ["ann", "bo", "cy"] { set_calendar(edit db, id, id) }
   db.plans.put("park", playdate("ann", "bo", day(3, 3)))
   db
@@ -41,6 +41,12 @@ fn playdate(host_id: Str, guest_id: Str, date: Date, time: TimeOfDay? = none) ->
 fn set_stance(edit db: State, from: Str, to: Str, stance: Stance) {
   db.ties.put((from, to), Tie { stance })
 }
+
+fn set_block(edit db: State, from: Str, to: Str, name: Name = "Someone") {
+  db.blocks.put(db.block_key(from, to), Block { id: to, name })
+}
+
+fn drop_block(edit db: State) { db.blocks.remove(db.block_key("ann", "cy")) }
 
 fn set_standing(edit db: State, id: Str, standing: Standing) {
   parent = Parent("Someone", standing)
@@ -179,21 +185,26 @@ test "nobody agrees for me, or undoes my no" {
 }
 
 fn lift_block(edit db: State, wait: Duration) {
-  db.blocks.put(("ann", "cy"), Block { name: "Someone", wait_ends: noon() + wait })
+  _ = db.blocks.update(db.block_key("ann", "cy"), block => { block.wait_ends = noon() + wait })
 }
 
 test "only I can end my block" {
   rule = "only I can end my block"
   expect broken_by("ann", db => lift_block(edit db, 168h)) == ""
   expect broken_by("cy", :admin, db => lift_block(edit db, 168h)) == rule
-  expect broken_by("cy", :admin, db => db.blocks.remove(("ann", "cy"))) == rule
-  expect broken_by("ann", :admin, db => db.blocks.put(("bo", "cy"), Block { name: "Someone" }))
-    == rule
+  expect broken_by("cy", :admin, drop_block) == rule
+  expect broken_by("cy", db => {
+    drop_block(edit db)
+    db.calendars.remove("cy")
+    db.remove_parent("cy")
+  }) == rule
+
+  expect broken_by("ann", :admin, db => set_block(edit db, "bo", "cy")) == rule
 }
 
 test "whoever lifts a block waits seven days" {
   rule = "whoever lifts a block waits seven days"
-  expect broken_by("ann", db => db.blocks.remove(("ann", "cy"))) == rule
+  expect broken_by("ann", drop_block) == rule
   expect broken_by("ann", db => lift_block(edit db, each(0h, 167h, 169h))) == rule
 }
 
@@ -201,7 +212,7 @@ test "a wait ends only at its time, or by the other parent's invitation" {
   var before = sample_group()
   lift_block(edit before, 168h)
   var after = copy before
-  after.blocks.remove(("ann", "cy"))
+  drop_block(edit after)
   (rule, caller) = ("whoever lifts a block waits seven days", each("", "ann", "cy"))
   expect broken_between(before, after, caller, noon() + 168h) == ""
   expect broken_between(before, after, caller, noon() + 168h - 1ms) == rule
@@ -240,7 +251,7 @@ test "no invitation stands against a block" {
   rule = "no invitation stands against a block"
   (from, to) = each(("cy", "ann"), ("ann", "cy"))
   expect broken_by(from, db => set_stance(edit db, from, to, :agrees)) == rule
-  expect broken_by("bo", db => db.blocks.put(("bo", "ann"), Block { name: "Someone" })) == rule
+  expect broken_by("bo", db => set_block(edit db, "bo", "ann")) == rule
 }
 
 test "a plan's day, time and place never change" {
@@ -259,7 +270,7 @@ test "a plan or a block doesn't follow a new name" {
 
   misnamed = Plan { ..playdate("ann", "bo", day(3, 5)), guest_name: name }
   expect broken_by("ann", db => db.plans.put("zoo", misnamed)) == rule
-  expect broken_by("ann", db => db.blocks.put(("ann", "cy"), Block { name: "Cyril" })) == rule
+  expect broken_by("ann", db => set_block(edit db, "ann", "cy", "Cyril")) == rule
 }
 
 fn set_status(edit db: State, status: PlanStatus) {

@@ -43,17 +43,21 @@ pub type Stance = agrees | declines | old_block
 pub Stance is store.Row { old_block as "blocks" }
 pub data Tie { stance: Stance, note: Note = "" }
 
-// A block that its maker has lifted has a `wait_ends`. Until then it hides the other parent from
-// them, but not them from the other parent. `name` is the last that its maker could see.
-pub data Block { name: Name, wait_ends: Moment? = none }
+// A block is saved under its maker and the address that it's against, so it holds against any later
+// account with that address. `id` and `name` are those that its maker could last see.
+//
+// One that has been lifted has a `wait_ends`. Until then it hides the other parent from its maker,
+// but not its maker from them.
+pub data Block { id: Text, name: Name, wait_ends: Moment? = none }
+pub type BlockKey = (Text, AddressHash)
 
 pub fn Block.stands(self) -> Bool { @wait_ends is none }
 pub fn Block.is_over(self, now: Moment) -> Bool { @wait_ends is some(end) and end <= now }
 
 pub data BlockIndexes { wait_ends: store.Due }
 
-pub BlockIndexes is store.Indexes<(Text, Text), Block> {
-  fn add_keys(edit self, _key: (Text, Text), block: Block) { @wait_ends.add(block.wait_ends) }
+pub BlockIndexes is store.Indexes<BlockKey, Block> {
+  fn add_keys(edit self, _key: BlockKey, block: Block) { @wait_ends.add(block.wait_ends) }
 }
 
 pub data Meeting { day: SharedDay, time: TimeOfDay?, place: Line, note: Note }
@@ -98,7 +102,7 @@ pub type State {
   pub addresses: store.Table<Text, AddressHash, store.InMemory, AddressIndexes> = store.Table(),
   pub calendars: store.Table<Text, Private<Calendar>> = store.Table(),  // by account id
   pub ties: store.Table<(Text, Text), Tie> = store.Table(),             // by (from, to)
-  pub blocks: store.Table<(Text, Text), Block, store.InMemory, BlockIndexes> = store.Table(),
+  pub blocks: store.Table<BlockKey, Block, store.InMemory, BlockIndexes> = store.Table(),
   pub plans: store.Table<Text, Plan, store.InMemory, PlanIndexes> = store.Table(),
 }
 
@@ -125,7 +129,13 @@ pub fn State.name_of(self, id: Str) -> Name? { @parents.get(id)?.profile.name }
 
 pub fn State.stance(self, from: Str, to: Str) -> Stance? { @ties.get((from, to))?.stance }
 
-pub fn State.block(self, from: Str, to: Str) -> Block? { @blocks.get((from, to)) }
+pub fn State.block_key(self, from: Str, to: Str) -> BlockKey {
+  (Text(from), @addresses.get(to) else panic("every account has an address"))
+}
+
+pub fn State.block(self, from: Str, to: Str) -> Block? {
+  @blocks.get((from, try @addresses.get(to)))
+}
 
 pub fn State.are_connected(self, one: Str, other: Str) -> Bool {
   claim result

@@ -22,6 +22,10 @@ pub fn run() {
 fn hash_addresses(edit db: State, tx: Tx) {
   for id in db.parents.all().keys() {
     if db.addresses.has(id) { continue }
+    if db.blocks.size() > 0 {
+      panic("addresses are hashed before any block is saved by one")
+    }
+
     member = tx.members.get(id) else panic("a parent's row goes with their account")
     db.addresses.insert(id, AddressHash.of(member.name))
   }
@@ -31,7 +35,7 @@ fn move_blocks(edit db: State) {
   for pair in db.ties.all().keys() {
     if db.ties.get(pair)?.stance is not some(:old_block) { continue }
     name = db.name_of(pair.1) else panic("an old block went with the account that it was about")
-    db.blocks.put(pair, Block { name })
+    db.blocks.insert(db.block_key(pair.0, pair.1), Block { id: pair.1, name })
     db.ties.remove(pair)
   }
 }

@@ -9,8 +9,9 @@ import ../share/custody { day }
 import ../share/profile { Name, Profile }
 import ../share/shared_days { SharedDay }
 import ./account { signed_in }
-import ./cast { TestParent }
+import ./cast { arrive, TestParent }
 import ./connections
+import ./leaving
 import ./main { scene_settings }
 import ./matches
 import ./people { person }
@@ -115,5 +116,13 @@ test "saved blocks and plans keep the names as they were at the upgrade" with sc
     expect nia.send(Server.connections.blocked()).map(it => it.name) == ["max"]
     expect plans_of(nia).map(it => it.other_name) == ["max"]
     expect plans_of(max).map(it => it.other_name) == ["nia", "ann", "a former member"]
+  })
+}
+
+test "a block that the last release saved holds against a later account" with scenarios {
+  play_upgrade(() => {
+    signed_in("max").send(Server.leaving.delete_account("a-password"))
+    sam = arrive(:joining, "Sam", "MAX@example.com")
+    expect sam.send(Server.matches.ranked()).map(it => it.profile.name) == ["Admin", "ann"]
   })
 }

@@ -125,6 +125,9 @@ view LeavingDialog(on.close) {
       <p>
         "Your profile, calendar and connections will be deleted, and your plans called off. This can't be undone."
       </p>
+      <p>
+        "Any blocks against you will remain, and will hold if you join again with the same email address."
+      </p>
       <Field
         label="Your password"
         name="password"
