@@ -102,6 +102,11 @@ pub fn greeting_from(db: State, me: Viewer, id: Str) -> Text {
 
 // The user's blocks, and their waits that aren't over.
 pub fn own_blocks(db: State, user: User, now: Moment) -> List<(BlockKey, Block)> {
+  claim every row: (BlockKey, Block) {
+    (key, block) = row
+    result.has(row) == (key.0 == user.id and db.blocks.row(key) == block and not block.is_over(now))
+  }
+
   db.blocks.all().under(user.id).to_list().filter(((_, block)) => not block.is_over(now))
 }
 

@@ -72,8 +72,9 @@ pub fn arrive(way: WayIn, name: Name, email: Str) -> TestParent {
     anonymous().send(Server.reset.set_password(code_mailed_to(email, since), "a-password"))
   } else {
     _ = anonymous().post_call(Server.account.join(name, email, "a-password", none))
-    _ = anonymous()
-      .post_call(Server.account.join(name, email, "a-password", code_mailed_to(email.lower_ascii(), since)))
+    _ = anonymous().post_call(
+      Server.account.join(name, email, "a-password", code_mailed_to(email.lower_ascii(), since))
+    )
     admin.send(Server.people.admit(Seen.of(newest(admin))))
   }
 

@@ -5,6 +5,7 @@ import server/backend { Now, Tx, User }
 import ../share/profile { Note }
 import ./access { Viewer }
 import ./facts
+import ./invariants
 import ./notices
 import ./plans
 import ./state { Block, BlockKey, State, Tie }
@@ -14,6 +15,9 @@ export mutation invite(user: User, edit db: State, edit tx: Tx, id: Text, note: 
   claim if succeeds {
     facts.says(db, user.id, :agrees, id) and db.ties.differs_only_at(old db.ties, (user.id, id))
   }
+
+  claim if facts.is_waiting_to_see(old db, user.id, id, tx.now) { fails }
+  claim if succeeds { facts.block(db, id, user.id) is none }
 
   me = access.viewer(db, user, tx.now)
   match access.relation(db, me, id) {
@@ -126,6 +130,7 @@ export mutation block(user: User, edit db: State, edit tx: Tx, id: Text) {
   part(edit db, edit tx, me.id, id)
   db.ties.remove((me.id, id))  // The block takes the place of a "no".
   db.blocks.put(db.block_key(me.id, id), Block { id, name })
+  prove invariants.is_clear_of_agreements(db, me.id, db.block_key(me.id, id).1)
 }
 
 // This gives the other parent time to block whoever blocked them first.
@@ -187,18 +192,31 @@ pub data Blocked { key id: Text, name: Text, wait_ends: Moment? }
 
 export query blocked(user: User, db: State, now: Now) -> List<Blocked> {
   // It has nothing but what I saved, so it can't follow a rename or tell of a return.
-  claim succeeds and every other: Blocked {
-    result.has(other) == (any key: BlockKey {
-      key.0 == user.id
-        and db.blocks.row(key) is some(saved)
-        and other == Blocked { id: saved.id, name: saved.name, wait_ends: saved.wait_ends }
-        and (saved.wait_ends is not some(end) or now < end)
-    })
+  claim succeeds and every other in result {
+    any key: BlockKey { listing(db, user.id, key, now) == other }
   }
 
-  access.own_blocks(db, user, now)
-    .map(((_, block)) => Blocked { id: block.id, name: block.name, wait_ends: block.wait_ends })
-    .sorted_by(other => other.id[..])
+  claim succeeds and every key: BlockKey {
+    if listing(db, user.id, key, now) is some(other) { result.has(other) }
+  }
+
+  rows = access.own_blocks(db, user, now)
+  found =
+    rows.map(((_, block)) => Blocked { id: block.id, name: block.name, wait_ends: block.wait_ends })
+  prove every i in 0..rows.size { listing(db, user.id, rows[i].0, now) == found[i] }
+  prove every key: BlockKey {
+    if listing(db, user.id, key, now) is not none and db.blocks.row(key) is some(saved) {
+      rows.has((key, saved))
+    }
+  }
+
+  found.sorted_by(other => other.id[..])
+}
+
+spec fn listing(db: State, my_id: Str, key: BlockKey, now: Moment) -> Blocked? {
+  Block { id, name, wait_ends } = try db.blocks.row(key)
+  if key.0 != my_id or (wait_ends is some(end) and end <= now) { return none }
+  Blocked { id, name, wait_ends }
 }
 
 // Takes back both parents' agreement, and calls off their plans. A "no" stays.
@@ -246,6 +264,14 @@ pub fn forget(edit db: State, edit tx: Tx, id: Str) {
     if pair.0 == id or pair.1 == id { db.ties.remove(pair) }
   }
 
-  for key in db.blocks.all().under(id).keys() { db.blocks.remove(key) }
+  keys = db.blocks.all().under(id).keys()
+  for done, own in keys {
+    invariant every key: BlockKey {
+      db.blocks.row(key) == (if keys[..done].has(key) { none } else { (old db).blocks.row(key) })
+    }
+
+    db.blocks.remove(own)
+  }
+
   plans.call_off_between(edit db, edit tx, id, id)
 }

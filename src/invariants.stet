@@ -1,6 +1,7 @@
 // The tests behind `State.invariants`. Each says whether something that was true of all the rows
 // `before` is still true `after`. One that links two tables can be broken from either side, so it
-// looks at the changes to both. Only a removal or a parting makes it walk a whole table.
+// looks at the changes to both. Only a removal, a parting or a block makes it walk a whole table.
+import ./address_hash { AddressHash }
 import ./facts
 import ./state { State }
 
@@ -59,20 +60,65 @@ pub fn a_block_ends_an_invitation(before: State, after: State) -> Bool {
     facts.no_agreement_meets_a_block(after)
   }
 
-  ties_are_clear =
-    after.ties.all_changes(before.ties, (pair, _, _) => is_clear_of_blocks(after, pair.0, pair.1))
-  blocks_are_clear = after.blocks.all_changes(before.blocks, (key, _, new_row) => {
-    if new_row is none { return true }
-    (to, _) = after.addresses.find(it => it.hash, key.1) else return true
-    is_clear_of_blocks(after, key.0, to) and is_clear_of_blocks(after, to, key.0)
+  ties_are_clear = after.ties.all_changes(before.ties, (pair, _, _) => {
+    (from, to) = pair
+    before.stance(to, from) is some(:agrees) or is_clear_of_blocks(after, from, to)
   })
+
+  nobody_blocked = after.blocks.all_changes(before.blocks, (_, old_row, _) => old_row is not none)
+  blocks_are_clear = nobody_blocked or new_blocks_meet_no_agreement(before, after)
 
   // A newcomer has no agreements yet. A member only gains an address at the upgrade.
   addresses_are_clear = after.addresses.all_changes(before.addresses, (id, _, new_row) => {
     new_row is none or not before.is_member(id) or after.blocks.size() == 0
   })
 
+  spec is_one_change = are_of_one_change(before, after)
+  prove if is_one_change and ties_are_clear {
+    every pair: (Text, Text) {
+      (from, to) = pair
+      facts.says(before, from, :agrees, to)
+        or facts.says(before, to, :agrees, from)
+        or is_clear_of_blocks(after, from, to)
+    }
+  }
+
+  prove if is_one_change and addresses_are_clear {
+    every pair: (Text, Text) {
+      (from, to) = pair
+      if facts.is_admitted(before, to) and facts.block(after, from, to) is not none {
+        after.addresses.row(to) == before.addresses.row(to)
+      }
+    }
+  }
+
   ties_are_clear and blocks_are_clear and addresses_are_clear
+}
+
+fn new_blocks_meet_no_agreement(before: State, after: State) -> Bool {
+  claim result == (every pair: (Text, Text) {
+    (from, to) = pair
+    if after.addresses.row(to) is some(address)
+        and before.blocks.row((from, address)) is none
+        and after.blocks.row((from, address)) is not none {
+      not facts.says(after, from, :agrees, to) and not facts.says(after, to, :agrees, from)
+    }
+  })
+
+  after.blocks.all()
+    .keys()
+    .all(key => before.blocks.has(key) or is_clear_of_agreements(after, key.0, key.1))
+}
+
+pub fn is_clear_of_agreements(db: State, from: Str, address: AddressHash) -> Bool {
+  claim result == (every to: Text {
+    if db.addresses.row(to) == address {
+      not facts.says(db, from, :agrees, to) and not facts.says(db, to, :agrees, from)
+    }
+  })
+
+  (to, _) = db.addresses.find(it => it.hash, address) else return true
+  db.stance(from, to) is not some(:agrees) and db.stance(to, from) is not some(:agrees)
 }
 
 fn is_clear_of_blocks(db: State, from: Str, to: Str) -> Bool {

@@ -111,7 +111,7 @@ export mutation propose(
   }
 
   meeting = Meeting { day, time, place, note }
-  check_suits(db, me, id, meeting)
+  check_suits(db, me, id, meeting, tx.now)
   replaced = plan_to_replace(db, user, id, day.date)
   plan = Plan {
     host_id: me.id,
@@ -127,9 +127,9 @@ export mutation propose(
   notices.tell(edit tx, id, :proposed)
 }
 
-fn check_suits(db: State, me: Viewer, other_id: Str, meeting: Meeting) {
-  if db.has_passed(meeting, me.now) { fail calls.invalid("That time has already passed.") }
-  if not access.shared_dates(db, me, other_id, db.today(me.now)).has(meeting.day) {
+fn check_suits(db: State, me: Viewer, other_id: Str, meeting: Meeting, now: Moment) {
+  if db.has_passed(meeting, now) { fail calls.invalid("That time has already passed.") }
+  if not access.shared_dates(db, me, other_id, db.today(now)).has(meeting.day) {
     fail calls.invalid(
       "That isn't one of your shared days. One of your calendars may have changed."
     )
@@ -154,7 +154,7 @@ fn plan_to_replace(db: State, user: User, other_id: Str, date: Date) -> Text? {
 export mutation accept(user: User, edit db: State, edit tx: Tx, id: Text) {
   me = access.viewer(db, user, tx.now)
   (plan, meeting) = access.plan_to_answer(db, user, id)
-  check_suits(db, me, plan.host_id, meeting)
+  check_suits(db, me, plan.host_id, meeting, tx.now)
   db.plans.put(id, Plan { ..plan, status: :accepted })
   notices.tell(edit tx, plan.host_id, :answered)
 }
@@ -206,10 +206,26 @@ spec fn after_parting(plan: Plan, one: Str, other: Str) -> Plan {
 
 // For someone whose account is being deleted.
 pub fn forget_name(edit db: State, id: Str) {
-  for plan_id in db.plans.all_with_key(it => it.parent, id).keys() {
-    _ = db.plans.update(plan_id, plan => {
-      if plan.host_id == id { plan.host_name = none }
-      if plan.guest_id == id { plan.guest_name = none }
-    })
+  claim every key: Text {
+    db.plans.row(key) == (old db).plans.row(key).map(plan => without_name(plan, id))
+  }
+
+  ids = db.plans.all_with_key(it => it.parent, id).keys()
+  for done, plan_id in ids {
+    invariant every key: Text {
+      db.plans.row(key) == (old db).plans.row(key)
+        .map(plan => if ids[..done].has(key) { without_name(plan, id) } else { plan })
+    }
+
+    plan = db.plans.get(plan_id) else continue
+    db.plans.put(plan_id, without_name(plan, id))
+  }
+}
+
+fn without_name(plan: Plan, id: Str) -> Plan {
+  Plan {
+    ..plan,
+    host_name: if plan.host_id == id { none } else { plan.host_name },
+    guest_name: if plan.guest_id == id { none } else { plan.guest_name },
   }
 }

@@ -12,7 +12,11 @@ const plans_at_once = 1000
 // Call this before anything is served.
 pub fn run() {
   database.change(callers.no_caller(), (db, tx) => hash_addresses(edit db, tx))
-  database.change(callers.no_caller(), (db, _) => move_blocks(edit db))
+  old_blocks = database.state().ties.all().to_list().filter(((_, tie)) => tie.stance is :old_block)
+  for ((from, to), _) in old_blocks {
+    database.change(callers.no_caller(), (db, _) => move_block(edit db, from, to))
+  }
+
   database.change(callers.no_caller(), (db, tx) => old_plans.delete(edit db, edit tx))
   for ids in database.state().plans.all().keys().chunks(plans_at_once) {
     database.change(callers.no_caller(), (db, _) => name_plans(edit db, ids))
@@ -31,24 +35,36 @@ fn hash_addresses(edit db: State, tx: Tx) {
   }
 }
 
-fn move_blocks(edit db: State) {
-  for pair in db.ties.all().keys() {
-    if db.ties.get(pair)?.stance is not some(:old_block) { continue }
-    name = db.name_of(pair.1) else panic("an old block went with the account that it was about")
-    db.blocks.insert(db.block_key(pair.0, pair.1), Block { id: pair.1, name })
-    db.ties.remove(pair)
-  }
+fn move_block(edit db: State, from: Str, to: Str) {
+  if db.stance(from, to) is not some(:old_block) { return }
+  if db.stance(to, from) is some(:agrees) { panic("no invitation stands against a block") }
+  name = db.name_of(to) else panic("an old block went with the account that it was about")
+  db.blocks.insert(db.block_key(from, to), Block { id: to, name })
+  db.ties.remove((from, to))
 }
 
 fn name_plans(edit db: State, ids: [Text]) {
-  for id in ids {
-    was = db.plans.get(id) else continue
-    named = Plan {
-      ..was,
-      host_name: was.host_name else db.name_of(was.host_id),
-      guest_name: was.guest_name else db.name_of(was.guest_id),
+  claim every key: Text {
+    db.plans.row(key)
+      == (old db).plans.row(key).map(plan => if ids.has(key) { named(old db, plan) } else { plan })
+  }
+
+  for done, id in ids {
+    invariant every key: Text {
+      db.plans.row(key) == (old db).plans.row(key)
+        .map(plan => if ids[..done].has(key) { named(old db, plan) } else { plan })
     }
 
-    if named != was { db.plans.put(id, named) }
+    was = db.plans.get(id) else continue
+    plan = named(db, was)
+    if plan != was { db.plans.put(id, plan) }
+  }
+}
+
+fn named(db: State, plan: Plan) -> Plan {
+  Plan {
+    ..plan,
+    host_name: plan.host_name else db.name_of(plan.host_id),
+    guest_name: plan.guest_name else db.name_of(plan.guest_id),
   }
 }
