@@ -130,6 +130,8 @@ export mutation block(user: User, edit db: State, edit tx: Tx, id: Text) {
   part(edit db, edit tx, me.id, id)
   db.ties.remove((me.id, id))  // The block takes the place of a "no".
   db.blocks.put(db.block_key(me.id, id), Block { id, name })
+
+  // No other account has their address, so parting from this one was enough.
   prove invariants.is_clear_of_agreements(db, me.id, db.block_key(me.id, id).1)
 }
 

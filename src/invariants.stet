@@ -73,6 +73,7 @@ pub fn a_block_ends_an_invitation(before: State, after: State) -> Bool {
     new_row is none or not before.is_member(id) or after.blocks.size() == 0
   })
 
+  // These spell out what two of the tests show of every row, changed or not.
   spec is_one_change = are_of_one_change(before, after)
   prove if is_one_change and ties_are_clear {
     every pair: (Text, Text) {

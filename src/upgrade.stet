@@ -3,22 +3,24 @@
 import server/rules as callers
 import server/saved_state { Tx }
 import ./address_hash { AddressHash }
-import ./old_plans
 import ./state { Block, database, Plan, State }
 
 // One change can only write so much.
 const plans_at_once = 1000
 
-// Call this before anything is served.
+// Call this before anything is served. With nothing to do it saves nothing, so that the server
+// still starts on a full disk.
 pub fn run() {
   database.change(callers.no_caller(), (db, tx) => hash_addresses(edit db, tx))
-  old_blocks = database.state().ties.all().to_list().filter(((_, tie)) => tie.stance is :old_block)
-  for ((from, to), _) in old_blocks {
+  saved = database.state()
+  for ((from, to), _) in saved.ties.all().to_list().filter(((_, tie)) => tie.stance is :old_block) {
     database.change(callers.no_caller(), (db, _) => move_block(edit db, from, to))
   }
 
-  database.change(callers.no_caller(), (db, tx) => old_plans.delete(edit db, edit tx))
-  for ids in database.state().plans.all().keys().chunks(plans_at_once) {
+  unnamed = saved.plans.all()
+    .keys()
+    .filter(id => saved.plans.get(id) is some(plan) and named(saved, plan) != plan)
+  for ids in unnamed.chunks(plans_at_once) {
     database.change(callers.no_caller(), (db, _) => name_plans(edit db, ids))
   }
 }
@@ -55,9 +57,8 @@ fn name_plans(edit db: State, ids: [Text]) {
         .map(plan => if ids[..done].has(key) { named(old db, plan) } else { plan })
     }
 
-    was = db.plans.get(id) else continue
-    plan = named(db, was)
-    if plan != was { db.plans.put(id, plan) }
+    plan = db.plans.get(id) else continue
+    db.plans.put(id, named(db, plan))
   }
 }
 

@@ -3,7 +3,7 @@ import time { Date }
 import server/members
 import server/private_rows { Private }
 import server/saved_state
-import server/scenarios { kill, start, stored_rows }
+import server/scenarios { kill, move_clock, set_disk_fault, start, stored_rows, wait }
 import server/store
 import ../share/custody { day }
 import ../share/profile { Name, Profile }
@@ -79,10 +79,10 @@ fn either_build() -> u8 {
   0
 }
 
-fn play_upgrade(scene: fn()) {
+fn play_upgrade(has_faults: Bool = false, scene: fn()) {
   scenarios.run(either_build, autostart: false, settings: scene_settings(), () => {
     expect scenarios.run_command("BUILD=old DATA=data").exit_code == 0
-    start([])
+    if has_faults { simulate(() => start([])) } else { start([]) }
     scene()
   })
 }
@@ -108,6 +108,7 @@ fn old_member(name: Str) -> TestParent {
 test "saved blocks and plans keep the names as they were at the upgrade" with scenarios {
   play_upgrade(() => {
     (nia, max, ann) = (old_member("nia"), old_member("max"), old_member("ann"))
+    wait(1h)
     expect stored_rows("plans").size == 3 and plans_of(ann).map(it => it.status) == [:accepted]
     ann.send(Server.connections.block(max.id))
     for one in [copy nia, copy max, copy ann] { one.rename("A new name") }
@@ -124,5 +125,26 @@ test "a block that the last release saved holds against a later account" with sc
     signed_in("max").send(Server.leaving.delete_account("a-password"))
     sam = arrive(:joining, "Sam", "MAX@example.com")
     expect sam.send(Server.matches.ranked()).map(it => it.profile.name) == ["Admin", "ann"]
+  })
+}
+
+test "a start that has nothing to upgrade works on a full disk" with scenarios {
+  play_upgrade(() => {
+    max = old_member("max")
+    kill()
+    move_clock(14 * 24h)
+    set_disk_fault(:full)
+    start([])
+    expect max.send(Server.matches.ranked()).map(it => it.profile.name) == ["Admin", "ann"]
+  })
+}
+
+test "an upgrade that's cut short is finished at the next start" with scenarios {
+  set_time_limit(5m)
+  play_upgrade(has_faults: true, () => {
+    (nia, max) = (signed_in("nia"), signed_in("max"))
+    expect nia.send(Server.connections.blocked()).map(it => it.name) == ["max"]
+    expect max.send(Server.plans.upcoming()).map(it => it.other_name)
+      == ["nia", "ann", "a former member"]
   })
 }
