@@ -7,8 +7,9 @@ import ../share/custody { away, day, repeating }
 import ../share/profile { Profile }
 import ./account { joined, signed_in }
 import ./calendars
-import ./cast { connect, member, parent, TestParent }
+import ./cast { arrive, connect, member, parent, TestParent }
 import ./connections
+import ./leaving
 import ./main { play }
 import ./people { person, removal_of }
 import ./plans { friends, playdate, proposed }
@@ -215,6 +216,38 @@ test "someone who is blocked, or isn't in the group, doesn't even get a count" w
       outsiders: [mal.client, former.client, waiting],
       () => ann.client.post_call(Server.calendars.set_pattern(Seen.of(none), repeating("K"))),
       () => ann.client.post_call(Server.calendars.set_pattern(Seen.of(none), repeating("-"))),
+    )
+  })
+}
+
+test "unblocking me or coming back in a new account doesn't get anyone a count" with scenarios {
+  set_time_limit(5m)
+  two_worlds.run(play, worlds => {
+    (ann, mal, max) = (member("ann"), nosy_member(), parent("max", "K"))
+    mal.send(Server.connections.block(ann.id))
+    mal.send(Server.connections.unblock(ann.id))
+    ann.send(Server.connections.block(max.id))
+    max.send(Server.leaving.delete_account("a-password"))
+    sam = arrive(:joining, "sam", "max@example.com")
+    _ = worlds.secretly_either(
+      owner: ann.client,
+      outsiders: [mal.client, sam.client],
+      () => ann.client.post_call(Server.calendars.set_pattern(Seen.of(none), repeating("K"))),
+      () => ann.client.post_call(Server.calendars.set_pattern(Seen.of(none), repeating("-"))),
+    )
+  })
+}
+
+test "someone who is waiting to see me can't tell that I've blocked them" with scenarios {
+  set_time_limit(5m)
+  two_worlds.run(play, worlds => {
+    (ann, mal) = (parent("ann", "K"), nosy_member())
+    mal.send(Server.connections.block(ann.id))
+    mal.send(Server.connections.unblock(ann.id))
+    _ = worlds.secretly(
+      owner: ann.client,
+      outsiders: [mal.client],
+      () => ann.client.post_call(Server.connections.block(mal.id)),
     )
   })
 }
