@@ -18,6 +18,11 @@ export mutation invite(user: User, edit db: State, edit tx: Tx, id: Text, note: 
 
   claim if facts.is_waiting_to_see(old db, user.id, id, tx.now) { fails }
   claim if succeeds { facts.block(db, id, user.id) is none }
+  claim every key: BlockKey {
+    is_ours = (key.0 == user.id and db.addresses.row(id) == key.1)
+      or (key.0 == id and db.addresses.row(user.id) == key.1)
+    is_ours or db.blocks.row(key) == (old db).blocks.row(key)
+  }
 
   me = access.viewer(db, user, tx.now)
   match access.relation(db, me, id) {
@@ -40,6 +45,8 @@ export mutation accept(user: User, edit db: State, edit tx: Tx, id: Text) {
     facts.have_both_agreed(db, user.id, id) and db.ties.differs_only_at(old db.ties, (user.id, id))
   }
 
+  claim identical(db.blocks, old db.blocks)
+
   me = access.viewer(db, user, tx.now)
   check_invited_by(db, me, id)
   db.ties.put((me.id, id), Tie { stance: :agrees })
@@ -48,7 +55,7 @@ export mutation accept(user: User, edit db: State, edit tx: Tx, id: Text) {
 
 export mutation decline(user: User, edit db: State, edit tx: Tx, id: Text) {
   claim if succeeds { facts.says(db, user.id, :declines, id) }
-  claim keeps_other_ties(old db, db, user.id, id)
+  claim keeps_other_ties(old db, db, user.id, id) and identical(db.blocks, old db.blocks)
 
   me = access.viewer(db, user, tx.now)
   check_invited_by(db, me, id)
@@ -67,7 +74,7 @@ fn check_invited_by(db: State, me: Viewer, id: Str) {
 
 export mutation withdraw(user: User, edit db: State, edit tx: Tx, id: Text) {
   claim if succeeds { not facts.says(db, user.id, :agrees, id) }
-  claim keeps_other_ties(old db, db, user.id, id)
+  claim keeps_other_ties(old db, db, user.id, id) and identical(db.blocks, old db.blocks)
 
   me = access.viewer(db, user, tx.now)
   match access.relation(db, me, id) {
@@ -81,7 +88,7 @@ export mutation withdraw(user: User, edit db: State, edit tx: Tx, id: Text) {
 export mutation disconnect(user: User, edit db: State, edit tx: Tx, id: Text) {
   claim if facts.is_valid(old db) { succeeds == facts.have_both_agreed(old db, user.id, id) }
   claim if succeeds { facts.says(db, user.id, :declines, id) }
-  claim keeps_other_ties(old db, db, user.id, id)
+  claim keeps_other_ties(old db, db, user.id, id) and identical(db.blocks, old db.blocks)
 
   me = access.viewer(db, user, tx.now)
   if access.relation(db, me, id) is not :connected { fail calls.invalid("You aren't connected.") }
