@@ -17,8 +17,8 @@ None.
 | A leader | Also see everyone's profile and email address, admit, invite and remove members, and set the group's time zone. A leader sees no more of calendars, connections or plans than any member does |
 | An admin | Also give roles, and remove leaders and other admins |
 
-- Outside the leaders' list, nobody is shown a name that I took while they couldn't see me, until
-  they can see me again.
+Outside the leaders' list, nobody is shown a name that I took while they couldn't see me, until
+they can see me again.
 
 ### Calendars
 
@@ -90,8 +90,8 @@ None.
 - Two parents who invite each other are connected.
 - Once I decline or disconnect, the other parent can't invite me again until I've invited them,
   or blocked and unblocked them. They see "Not connecting for now".
-- A block hides each of us from the other, apart from our names on plans that it called off. It
-  doesn't take me off a leader's list of people.
+- A block hides each of us from the other, apart from our earlier names on plans and on the list
+  of blocks. It doesn't take me off a leader's list of people.
 - Whoever lifts a block waits 168 hours, with no card, page or count for the other parent. The
   other parent sees them at once, and can block or invite them. That invitation ends the wait, even
   if it's then withdrawn. Nobody is emailed about an unblocking.
