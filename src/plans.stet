@@ -66,7 +66,11 @@ export query upcoming(user: User, db: State, now: Now) -> List<ShownPlan> {
   }
 
   today = db.today(now)
-  var plans = access.plan_ids(db, user).map(id => shown(db, user, id, today, now))
+  ids = access.plan_ids(db, user)
+  prove every id in ids { facts.is_in_plan(db, user.id, id) }
+  var plans = ids.map(id => shown(db, user, id, today, now))
+  prove plans.map(plan => plan.id) == ids
+  prove every plan in plans { facts.meeting(db, plan.id) == plan.meeting }
   plans.retain(plan => plan.meeting.day.date >= today)
   plans.sort_by(plan => (plan.meeting.day.date, plan.meeting.time?.ms_since_midnight() else 0))
   plans
@@ -177,12 +181,14 @@ fn close(edit db: State, edit tx: Tx, id: Str, plan: Plan) {
 
 // Calls off the open plans that both are in. For all of one parent's plans, pass their id twice.
 pub fn call_off_between(edit db: State, edit tx: Tx, one: Str, other: Str) {
+  claim db.plans.has_same_origin(old db.plans)
   claim every key: Text {
     db.plans.row(key) == (old db).plans.row(key).map(plan => after_parting(plan, one, other))
   }
 
   ids = db.plans.all_with_key(it => it.parent, one).keys()
   for done, id in ids {
+    invariant db.plans.has_same_origin(old db.plans)
     invariant every key: Text {
       db.plans.row(key) == (old db).plans.row(key)
         .map(plan => if ids[..done].has(key) { after_parting(plan, one, other) } else { plan })
@@ -206,12 +212,14 @@ spec fn after_parting(plan: Plan, one: Str, other: Str) -> Plan {
 
 // For someone whose account is being deleted.
 pub fn forget_name(edit db: State, id: Str) {
+  claim db.plans.has_same_origin(old db.plans)
   claim every key: Text {
     db.plans.row(key) == (old db).plans.row(key).map(plan => without_name(plan, id))
   }
 
   ids = db.plans.all_with_key(it => it.parent, id).keys()
   for done, plan_id in ids {
+    invariant db.plans.has_same_origin(old db.plans)
     invariant every key: Text {
       db.plans.row(key) == (old db).plans.row(key)
         .map(plan => if ids[..done].has(key) { without_name(plan, id) } else { plan })
