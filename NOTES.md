@@ -23,11 +23,17 @@ they can see me again.
 ### Calendars
 
 - Only I can change my profile and my calendar.
-- Nobody else sees my pattern or my exceptions.
+- Nobody else, not even a connected parent or a leader, is sent my pattern, exceptions, usual week,
+  marks or labels. To them, a day on which I can't meet is like any other that we don't share.
 - An exception always overrides the pattern for its day, and no day has two exceptions.
 - Patterns of different lengths are compared on real calendar dates.
-- A day is shared if we both have our children and both want playdates, or if we're both
-  child-free and both want adult company. No other day is.
+- A mark overrides my usual week for its days alone, and no day has two marks. On any other day, my
+  playdate days say whether I can meet if my children are with me, and my company days if they
+  aren't. I can't meet on an unknown day, even if it's marked available.
+- No usual week or mark changes whether my children are with me on a day.
+- A day is shared if we can both meet on it, and we both have our children and both want playdates,
+  or we're both child-free and both want adult company. No other day is.
+- A day on which either of us can't meet is never counted, listed as shared, proposed or accepted.
 - Parents are ranked by our shared days in the next twelve weeks: today and the 83 days after it.
 - Every count that I'm shown is exact, and follows both calendars as they are now. None ignores an
   exception.
@@ -66,13 +72,22 @@ they can see me again.
 
 - One server is one group. "Today" is the date in the group's time zone, which is UTC until a
   leader chooses another.
-- A pattern is 1 to 84 days long. Its start and its exceptions are in the years 2000 to 2099.
-- A parent can have 100 exceptions. They outlast a change of pattern, and those that are over are
-  dropped at the next change.
+- A pattern is 1 to 84 days long. Its start, exceptions and marks are in the years 2000 to 2099.
+- A parent can have 100 exceptions and 100 marks, each with a label of up to 40 characters. A mark
+  may overlap an exception. Those that are over can't be added, and are dropped at the next
+  calendar change of any kind.
+- Exceptions, marks and a usual week need a pattern first, and outlast a change of pattern.
+- A usual week starts with all seven days for both kinds of outing, and may have none. "Any day"
+  and "Weekends only" fill in both kinds, and weekends are Saturday and Sunday.
+- Whether I can meet on a day doesn't depend on what I'm looking for. My calendar and the pattern's
+  preview cross out the days on which I can't, unknown ones included, and my calendar counts the rest.
+- Once I have a pattern, and while my usual week has all seven days for both, the matches screen has
+  a line that leads to it. So does the screen that I get while waiting to be admitted.
 - The days before a pattern starts are unknown, and match nobody's, unless an exception covers them.
 - I have an allowance of 12 calendar changes from Monday to Sunday. A change uses one only if I'm a
   member when I make it, and it alters whether one of my next 84 days is with children, child-free
-  or unknown. With three or fewer left, my calendar screen says how many, and what happens next.
+  or unknown, or whether I can meet on one. One save uses one at most.
+  With three or fewer left, my calendar screen says how many, and what happens next.
   A tally that an earlier release saved stands until its week ends. So does one whose Monday a new
   time zone turns back into Sunday, and that Sunday's changes are added to it.
 - A thirteenth such change is saved, and my counts are then held back until Monday. I get none for
@@ -103,7 +118,10 @@ they can see me again.
 - Two parents have at most one plan for a day. A new proposal replaces one that fell through.
   Plans with different parents may share a day.
 - If a calendar or a profile changes, and a plan's day is no longer shared, the plan stays, both
-  see a warning, and it can't be accepted.
+  see a warning, and it can't be accepted. Nobody is emailed.
+- Before saving a usual week, or adding, changing or removing a mark, the page names the open plans
+  whose day would stop being shared, and asks me to confirm. It leaves out those that have the
+  warning already.
 - A plan is listed until its day is over. It can't be proposed or accepted once its time has passed.
 - Old plans are deleted every hour, whether or not anyone signs in, and nobody is emailed.
 - Someone whom a leader invites isn't shown to members until they've chosen a password. Inviting
