@@ -1,5 +1,7 @@
-// One parent's calendar: a pattern that repeats from a date, and exceptions to it.
+// One parent's calendar: a pattern that repeats from a date, exceptions to it, and when they can
+// meet.
 import time { Date }
+import ./meeting_days { any_day, UsualWeek }
 
 pub type Custody = with_children | child_free
 
@@ -48,7 +50,7 @@ pub fn are_in_order(exceptions: [Exception]) -> Bool {
 
 pub type Exceptions = List<Exception> where it.size <= max_exceptions and are_in_order(it)
 
-pub data Schedule { pattern: Pattern, exceptions: Exceptions = [] }
+pub data Schedule { pattern: Pattern, exceptions: Exceptions = [], usual_week: UsualWeek = any_day }
 
 // Returns none before the pattern starts, since the parent hasn't said what happens then.
 pub fn Pattern.custody_on(self, day: Date) -> Custody? {
@@ -72,6 +74,15 @@ pub fn Schedule.custody_on(self, day: Date) -> Custody? {
 
   if @exception_on(day) is some(exception) { exception.custody } else { @pattern.custody_on(day) }
 }
+
+// Who has the children on a day, or none if the parent can't meet on it.
+pub fn Schedule.custody_if_can_meet(self, day: Date) -> Custody? {
+  custody = try @custody_on(day)
+  if @usual_week.allows(day, has_children: custody is :with_children) { custody } else { none }
+}
+
+// This doesn't depend on what the parent is looking for.
+pub fn Schedule.can_meet_on(self, day: Date) -> Bool { @custody_if_can_meet(day) is not none }
 
 // A cycle is laid on the calendar from its starting date, and then repeats for ever.
 pub proof fn pattern_follows_the_calendar(pattern: Pattern, day: Date, later: Date) {

@@ -33,17 +33,24 @@ table open_to(custody: Custody?, seeking: Seeking) -> Outing? {
 
 pub fn outing_on(day: Date, one: Availability, other: Availability) -> Outing? {
   spec days = (one.schedule.custody_on(day), other.schedule.custody_on(day))
+  spec both_can_meet = one.schedule.can_meet_on(day) and other.schedule.can_meet_on(day)
   claim (result is some(:playdate))
     == (days is (some(:with_children), some(:with_children))
+      and both_can_meet
       and one.seeking != :company
       and other.seeking != :company)
   claim (result is some(:company))
     == (days is (some(:child_free), some(:child_free))
+      and both_can_meet
       and one.seeking != :playdates
       and other.seeking != :playdates)
 
-  outing = open_to(one.schedule.custody_on(day), one.seeking)
-  if outing == open_to(other.schedule.custody_on(day), other.seeking) { outing } else { none }
+  outing = open_to(one.schedule.custody_if_can_meet(day), one.seeking)
+  if outing == open_to(other.schedule.custody_if_can_meet(day), other.seeking) {
+    outing
+  } else {
+    none
+  }
 }
 
 // Each day of the twelve weeks that suits both, once, and soonest first.

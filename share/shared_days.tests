@@ -1,4 +1,5 @@
 import ./custody { Pattern, away, day, home, repeating }
+import ./meeting_days { week_of }
 
 fn parent(pattern: Pattern, seeking: Seeking = :both) -> Availability {
   Availability { schedule: Schedule { pattern }, seeking }
@@ -37,6 +38,14 @@ test "an exception can take a shared day away, or add one" {
   var ann = parent(repeating("K------"), :playdates)
   ann.schedule.exceptions = [away(day(3, 1), day(3, 1)), home(day(3, 9), day(3, 10))]
   expect dates(ann, parent(repeating("K-------"))) == [day(3, 9), day(4, 26)]
+}
+
+test "an exception decides whether my playdate days or my company days apply" {
+  var ann = parent(repeating("-"))
+  ann.schedule.usual_week = week_of(playdates: "-x-----", company: "-------")
+  expect dates(ann, parent(repeating("K"))).is_empty()
+  ann.schedule.exceptions = [home(day(3, 1), day(3, 7))]
+  expect dates(ann, parent(repeating("K"))) == [day(3, 2)]
 }
 
 // Writes a cycle out again and again, as one would on a wall calendar, and tears off the past.

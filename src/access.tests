@@ -3,6 +3,7 @@ import time { TimeOfDay }
 import server/access_test { Customer }
 import server/scenarios { TestClient }
 import ../share/custody { away, day, Exception }
+import ../share/meeting_days { week_of }
 import ../share/profile { Profile }
 import ../share/shared_days { SharedDay }
 import ./account { joined, signed_in }
@@ -60,6 +61,7 @@ fn busy_friends(name: Str) -> List<TestClient> {
   user.send(Server.calendars.remove_exception(trip))
   user.add_exception(trip)
   user.send(Server.calendars.save_exception(trip, Exception { ..trip, last: day(4, 3) }))
+  user.set_usual_week(week_of(playdates: "xxx-xxx", company: "xxxxxxx"))
   friend.add_exception(away(day(4, 1), day(4, 3)))
   night_out = SharedDay { date: day(4, 2), outing: :company }
   user.send(Server.plans.propose(friend.id, night_out, TimeOfDay.of(19, 0, 0), "The pub", ""))

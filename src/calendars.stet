@@ -4,6 +4,7 @@ import time { Date }
 import server/backend { Now, User }
 import server/private_rows { Private }
 import ../share/custody { Exception, Exceptions, max_exceptions, Pattern, Schedule }
+import ../share/meeting_days { UsualWeek }
 import ./access
 import ./facts
 import ./recounts
@@ -29,7 +30,7 @@ export query mine(user: User, db: State, now: Now) -> OwnCalendar {
   }
 }
 
-// The exceptions stay, since they're about particular dates.
+// The rest of the calendar stays, since it doesn't depend on the pattern.
 export mutation set_pattern(
   user: User,
   edit db: State,
@@ -45,7 +46,7 @@ export mutation set_pattern(
   saved = access.own_calendar(db, user)?.schedule
   seen.check_unchanged(saved?.pattern)
   if not custody.is_plausible(pattern.start) { fail calls.invalid(check_the_year) }
-  save(edit db, user, db.today(now), pattern, saved?.exceptions else [])
+  save(edit db, user, db.today(now), Schedule { ..(saved else Schedule { pattern }), pattern })
 }
 
 // Adds an exception, or puts it in the place of the one that it `replaces`.
@@ -78,7 +79,7 @@ export mutation save_exception(
   }
 
   check_exception(exception, others, today)
-  save(edit db, user, today, schedule.pattern, others + [exception])
+  save(edit db, user, today, with_exceptions(schedule, others + [exception]))
 }
 
 export mutation remove_exception(user: User, edit db: State, now: Now, exception: Exception) {
@@ -88,7 +89,20 @@ export mutation remove_exception(user: User, edit db: State, now: Now, exception
   }
 
   schedule = existing_schedule(db, user)
-  save(edit db, user, db.today(now), schedule.pattern, without(schedule.exceptions, exception))
+  others = without(schedule.exceptions, exception)
+  save(edit db, user, db.today(now), with_exceptions(schedule, others))
+}
+
+export mutation set_usual_week(
+  user: User,
+  edit db: State,
+  now: Now,
+  seen: Seen<UsualWeek>,
+  usual_week: UsualWeek,
+) {
+  schedule = existing_schedule(db, user)
+  seen.check_unchanged(schedule.usual_week)
+  save(edit db, user, db.today(now), Schedule { ..schedule, usual_week })
 }
 
 spec fn keeps_pattern(before: State, after: State, id: Str) -> Bool {
@@ -154,27 +168,30 @@ fn check_exception(exception: Exception, others: [Exception], today: Date) {
   }
 }
 
+fn with_exceptions(schedule: Schedule, wanted: [Exception]) -> Schedule {
+  exceptions = Exceptions.of(wanted.sorted_by(exception => exception.first))
+    else panic("each exception was checked as it was added")
+  Schedule { ..schedule, exceptions }
+}
+
 // Exceptions that are over are dropped, since nothing needs to know where children used to be.
-fn save(edit db: State, user: User, today: Date, pattern: Pattern, wanted: [Exception]) {
+fn save(edit db: State, user: User, today: Date, wanted: Schedule) {
   claim succeeds == ((old db).parents.row(user.id) is not none)
   claim if succeeds {
     facts.calendar(db, user.id) is some(now)
-      and now.schedule.pattern == pattern
+      and now.schedule.pattern == wanted.pattern
       and rules.is_tallied(facts.calendar(old db, user.id), now, today, (old db).is_member(user.id))
   }
 
   claim if succeeds {
     every exception: Exception {
       facts.has_exception(db, user.id, exception)
-        == (wanted.has(exception) and exception.last >= today)
+        == (wanted.exceptions.has(exception) and exception.last >= today)
     }
   }
 
   _ = access.own_row(db, user)  // The account may have been deleted while this call waited.
-  upcoming =
-    wanted.filter(exception => exception.last >= today).sorted_by(exception => exception.first)
-  exceptions = Exceptions.of(upcoming) else panic("each exception was checked as it was added")
-  schedule = Schedule { pattern, exceptions }
+  schedule = with_exceptions(wanted, wanted.exceptions.filter(exception => exception.last >= today))
   saved = access.own_calendar(db, user)
   calendar = recounts.after_change(saved, schedule, today, is_member: db.is_member(user.id))
   prove identical(saved, facts.calendar(old db, user.id))

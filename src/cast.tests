@@ -2,7 +2,8 @@
 import calls { Edit, ExportCall, Seen }
 import test_tabs { BrowserTab }
 import server/scenarios { anonymous, as_user, checkpoint, TestClient, wait }
-import ../share/custody { Exception, repeating }
+import ../share/custody { Exception, repeating, Schedule }
+import ../share/meeting_days { any_day, UsualWeek }
 import ../share/profile { Name, Profile, Seeking }
 import ./account { code_mailed_to, signed_in }
 import ./calendars
@@ -42,6 +43,15 @@ pub fn TestParent.rename(self, name: Name) {
 
 pub fn TestParent.add_exception(self, exception: Exception) {
   @send(Server.calendars.save_exception(none, exception))
+}
+
+pub fn TestParent.schedule(self) -> Schedule {
+  @send(Server.calendars.mine()).schedule else panic("they have no pattern")
+}
+
+pub fn TestParent.set_usual_week(self, week: UsualWeek) {
+  seen = @send(Server.calendars.mine()).schedule?.usual_week else any_day
+  @send(Server.calendars.set_usual_week(Seen.of(seen), week))
 }
 
 pub fn connect(inviter: TestParent, invitee: TestParent) {

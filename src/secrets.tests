@@ -4,6 +4,7 @@ import calls { Edit, Seen }
 import server/scenarios { anonymous, checkpoint, TestClient }
 import server/two_worlds
 import ../share/custody { away, day, repeating }
+import ../share/meeting_days { any_day }
 import ../share/profile { Profile }
 import ./account { joined, signed_in }
 import ./calendars
@@ -29,6 +30,7 @@ fn nosy_member() -> TestParent {
   connect(mal, pal)
   mal.add_exception(trip)
   mal.send(Server.calendars.remove_exception(trip))
+  mal.set_usual_week(any_day)
   _ = proposed(mal, pal)
   mal
 }
@@ -47,6 +49,7 @@ fn nosy_admin() -> TestClient {
 const own_calendar_changes: [Str] = [
   "POST /_calls/calendars/set_pattern",
   "POST /_calls/calendars/save_exception",
+  "POST /_calls/calendars/set_usual_week",
 ]
 
 // Both of Ann's patterns share 24 days with Mal's, but no date is in both.
