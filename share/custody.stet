@@ -1,7 +1,7 @@
 // One parent's calendar: a pattern that repeats from a date, exceptions to it, and when they can
 // meet.
 import time { Date }
-import ./meeting_days { any_day, UsualWeek }
+import ./meeting_days { any_day, Mark, Marks, UsualWeek }
 
 pub type Custody = with_children | child_free
 
@@ -50,7 +50,12 @@ pub fn are_in_order(exceptions: [Exception]) -> Bool {
 
 pub type Exceptions = List<Exception> where it.size <= max_exceptions and are_in_order(it)
 
-pub data Schedule { pattern: Pattern, exceptions: Exceptions = [], usual_week: UsualWeek = any_day }
+pub data Schedule {
+  pattern: Pattern,
+  exceptions: Exceptions = [],
+  usual_week: UsualWeek = any_day,
+  marks: Marks = [],
+}
 
 // Returns none before the pattern starts, since the parent hasn't said what happens then.
 pub fn Pattern.custody_on(self, day: Date) -> Custody? {
@@ -75,10 +80,18 @@ pub fn Schedule.custody_on(self, day: Date) -> Custody? {
   if @exception_on(day) is some(exception) { exception.custody } else { @pattern.custody_on(day) }
 }
 
+pub fn Schedule.mark_on(self, day: Date) -> Mark? { @marks.first_where(mark => mark.covers(day)) }
+
 // Who has the children on a day, or none if the parent can't meet on it.
 pub fn Schedule.custody_if_can_meet(self, day: Date) -> Custody? {
   custody = try @custody_on(day)
-  if @usual_week.allows(day, has_children: custody is :with_children) { custody } else { none }
+  can_meet = if @mark_on(day) is some(mark) {
+    mark.kind is :available
+  } else {
+    @usual_week.allows(day, has_children: custody is :with_children)
+  }
+
+  if can_meet { custody } else { none }
 }
 
 // This doesn't depend on what the parent is looking for.

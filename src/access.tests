@@ -3,7 +3,7 @@ import time { TimeOfDay }
 import server/access_test { Customer }
 import server/scenarios { TestClient }
 import ../share/custody { away, day, Exception }
-import ../share/meeting_days { week_of }
+import ../share/meeting_days { busy, Mark, week_of }
 import ../share/profile { Profile }
 import ../share/shared_days { SharedDay }
 import ./account { joined, signed_in }
@@ -62,6 +62,11 @@ fn busy_friends(name: Str) -> List<TestClient> {
   user.add_exception(trip)
   user.send(Server.calendars.save_exception(trip, Exception { ..trip, last: day(4, 3) }))
   user.set_usual_week(week_of(playdates: "xxx-xxx", company: "xxxxxxx"))
+  visit = Mark { ..busy(day(5, 1), day(5, 2)), label: "Visit for {name}" }
+  user.add_mark(visit)
+  user.send(Server.calendars.remove_mark(visit))
+  user.add_mark(visit)
+  user.send(Server.calendars.save_mark(visit, Mark { ..visit, last: day(5, 3) }))
   friend.add_exception(away(day(4, 1), day(4, 3)))
   night_out = SharedDay { date: day(4, 2), outing: :company }
   user.send(Server.plans.propose(friend.id, night_out, TimeOfDay.of(19, 0, 0), "The pub", ""))

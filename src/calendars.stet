@@ -4,7 +4,7 @@ import time { Date }
 import server/backend { Now, User }
 import server/private_rows { Private }
 import ../share/custody { Exception, Exceptions, max_exceptions, Pattern, Schedule }
-import ../share/meeting_days { UsualWeek }
+import ../share/meeting_days { Mark, Marks, max_marks, UsualWeek }
 import ./access
 import ./facts
 import ./recounts
@@ -72,7 +72,7 @@ export mutation save_exception(
   }
 
   (schedule, today) = (existing_schedule(db, user), db.today(now))
-  others = without(schedule.exceptions, replaces).filter(other => other.last >= today)
+  others = without(schedule.exceptions, replaces, "exception").filter(other => other.last >= today)
   prove every other: Exception {
     others.has(other)
       == (facts.has_exception(db, user.id, other) and replaces != other and other.last >= today)
@@ -89,7 +89,7 @@ export mutation remove_exception(user: User, edit db: State, now: Now, exception
   }
 
   schedule = existing_schedule(db, user)
-  others = without(schedule.exceptions, exception)
+  others = without(schedule.exceptions, exception, "exception")
   save(edit db, user, db.today(now), with_exceptions(schedule, others))
 }
 
@@ -103,6 +103,20 @@ export mutation set_usual_week(
   schedule = existing_schedule(db, user)
   seen.check_unchanged(schedule.usual_week)
   save(edit db, user, db.today(now), Schedule { ..schedule, usual_week })
+}
+
+// Adds a mark, or puts it in the place of the one that it `replaces`.
+export mutation save_mark(user: User, edit db: State, now: Now, replaces: Mark?, mark: Mark) {
+  (schedule, today) = (existing_schedule(db, user), db.today(now))
+  others = without(schedule.marks, replaces, "mark").filter(other => other.last >= today)
+  check_mark(mark, others, today)
+  save(edit db, user, today, with_marks(schedule, others + [mark]))
+}
+
+export mutation remove_mark(user: User, edit db: State, now: Now, mark: Mark) {
+  schedule = existing_schedule(db, user)
+  others = without(schedule.marks, mark, "mark")
+  save(edit db, user, db.today(now), with_marks(schedule, others))
 }
 
 spec fn keeps_pattern(before: State, after: State, id: Str) -> Bool {
@@ -133,30 +147,34 @@ fn existing_schedule(db: State, user: User) -> Schedule {
   access.own_calendar(db, user)?.schedule else fail calls.invalid("Set your usual pattern first.")
 }
 
-// An exception is found by all that it says, so an old screen can't remove one that has changed.
-fn without(exceptions: [Exception], unwanted: Exception?) -> List<Exception> {
-  if unwanted is some(exception) and not exceptions.has(exception) {
-    fail calls.invalid("That exception has been changed or removed since you saw it.")
+// An exception or a mark is found by all that it says, so an old screen can't remove one that has
+// changed.
+fn without<T: Equal + Copy + Owned>(saved: [T], unwanted: T?, noun: Str) -> List<T> {
+  if unwanted is some(one) and not saved.has(one) {
+    fail calls.invalid("That {noun} has been changed or removed since you saw it.")
   }
 
-  exceptions.filter(exception => unwanted != exception)
+  saved.filter(one => unwanted != one)
+}
+
+fn check_dates(first: Date, last: Date, today: Date) {
+  if not (custody.is_plausible(first) and custody.is_plausible(last)) {
+    fail calls.invalid(check_the_year)
+  }
+
+  if last < first {
+    fail calls.invalid("The last day can't be before the first.", field: "last")
+  }
+
+  if last < today {
+    fail calls.invalid("Those days have already passed.", field: "last")
+  }
 }
 
 fn check_exception(exception: Exception, others: [Exception], today: Date) {
   claim if succeeds { exception.last >= today }
 
-  if not (custody.is_plausible(exception.first) and custody.is_plausible(exception.last)) {
-    fail calls.invalid(check_the_year)
-  }
-
-  if exception.last < exception.first {
-    fail calls.invalid("The last day can't be before the first.", field: "last")
-  }
-
-  if exception.last < today {
-    fail calls.invalid("Those days have already passed.", field: "last")
-  }
-
+  check_dates(exception.first, exception.last, today)
   if others.any(other => other.overlaps(exception)) {
     fail calls.invalid(
       "Another exception already covers some of those days. Change that one first."
@@ -168,13 +186,31 @@ fn check_exception(exception: Exception, others: [Exception], today: Date) {
   }
 }
 
+fn check_mark(mark: Mark, others: [Mark], today: Date) {
+  check_dates(mark.first, mark.last, today)
+  if others.any(other => other.overlaps(mark)) {
+    fail calls.invalid("Another mark already covers some of those days. Change that one first.")
+  }
+
+  if others.size >= max_marks {
+    fail calls.invalid("You have {max_marks} marks already. Remove one first.")
+  }
+}
+
 fn with_exceptions(schedule: Schedule, wanted: [Exception]) -> Schedule {
   exceptions = Exceptions.of(wanted.sorted_by(exception => exception.first))
     else panic("each exception was checked as it was added")
   Schedule { ..schedule, exceptions }
 }
 
-// Exceptions that are over are dropped, since nothing needs to know where children used to be.
+fn with_marks(schedule: Schedule, wanted: [Mark]) -> Schedule {
+  marks = Marks.of(wanted.sorted_by(mark => mark.first))
+    else panic("each mark was checked as it was added")
+  Schedule { ..schedule, marks }
+}
+
+// Exceptions and marks that are over are dropped, since nothing needs to know where anyone used to
+// be.
 fn save(edit db: State, user: User, today: Date, wanted: Schedule) {
   claim succeeds == ((old db).parents.row(user.id) is not none)
   claim if succeeds {
@@ -191,7 +227,9 @@ fn save(edit db: State, user: User, today: Date, wanted: Schedule) {
   }
 
   _ = access.own_row(db, user)  // The account may have been deleted while this call waited.
-  schedule = with_exceptions(wanted, wanted.exceptions.filter(exception => exception.last >= today))
+  exceptions = wanted.exceptions.filter(exception => exception.last >= today)
+  marks = wanted.marks.filter(mark => mark.last >= today)
+  schedule = with_marks(with_exceptions(wanted, exceptions), marks)
   saved = access.own_calendar(db, user)
   calendar = recounts.after_change(saved, schedule, today, is_member: db.is_member(user.id))
   prove identical(saved, facts.calendar(old db, user.id))

@@ -3,7 +3,7 @@ import calls { Edit, ExportCall, Seen }
 import test_tabs { BrowserTab }
 import server/scenarios { anonymous, as_user, checkpoint, TestClient, wait }
 import ../share/custody { Exception, repeating, Schedule }
-import ../share/meeting_days { any_day, UsualWeek }
+import ../share/meeting_days { any_day, Mark, UsualWeek }
 import ../share/profile { Name, Profile, Seeking }
 import ./account { code_mailed_to, signed_in }
 import ./calendars
@@ -53,6 +53,8 @@ pub fn TestParent.set_usual_week(self, week: UsualWeek) {
   seen = @send(Server.calendars.mine()).schedule?.usual_week else any_day
   @send(Server.calendars.set_usual_week(Seen.of(seen), week))
 }
+
+pub fn TestParent.add_mark(self, mark: Mark) { @send(Server.calendars.save_mark(none, mark)) }
 
 pub fn connect(inviter: TestParent, invitee: TestParent) {
   inviter.send(Server.connections.invite(invitee.id, ""))

@@ -4,7 +4,7 @@ import calls { Edit, Seen }
 import server/scenarios { anonymous, checkpoint, TestClient }
 import server/two_worlds
 import ../share/custody { away, day, repeating }
-import ../share/meeting_days { any_day }
+import ../share/meeting_days { any_day, busy }
 import ../share/profile { Profile }
 import ./account { joined, signed_in }
 import ./calendars
@@ -31,6 +31,8 @@ fn nosy_member() -> TestParent {
   mal.add_exception(trip)
   mal.send(Server.calendars.remove_exception(trip))
   mal.set_usual_week(any_day)
+  mal.add_mark(busy(trip.first, trip.last))
+  mal.send(Server.calendars.remove_mark(busy(trip.first, trip.last)))
   _ = proposed(mal, pal)
   mal
 }
@@ -50,6 +52,7 @@ const own_calendar_changes: [Str] = [
   "POST /_calls/calendars/set_pattern",
   "POST /_calls/calendars/save_exception",
   "POST /_calls/calendars/set_usual_week",
+  "POST /_calls/calendars/save_mark",
 ]
 
 // Both of Ann's patterns share 24 days with Mal's, but no date is in both.
