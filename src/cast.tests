@@ -8,6 +8,7 @@ import ../share/profile { Name, Profile, Seeking }
 import ./account { code_mailed_to, signed_in }
 import ./calendars
 import ./connections
+import ./matches
 import ./people { invited, Person }
 import ./profiles
 import ./reset
@@ -59,6 +60,18 @@ pub fn TestParent.add_mark(self, mark: Mark) { @send(Server.calendars.save_mark(
 pub fn connect(inviter: TestParent, invitee: TestParent) {
   inviter.send(Server.connections.invite(invitee.id, ""))
   invitee.send(Server.connections.accept(inviter.id))
+}
+
+// Nia has her children on March 6 and 7, Bo on the 13th and 14th, and Cy from the 1st to the 7th.
+pub fn nia_bo_and_cy() -> (TestParent, TestParent, TestParent) {
+  (parent("Nia", "-----KK-------"), parent("Bo", "------------KK"), parent("Cy", "KKKKKKK-------"))
+}
+
+// Everyone for whom they get a count, in order, as in "Bo 60".
+pub fn counts(one: TestParent) -> List<Text> {
+  one.send(Server.matches.ranked()).filter_map(other => {
+    if other.shared_days is :exactly(count) { some("{other.profile.name} {count}") } else { none }
+  })
 }
 
 // What the person is told when an attempt is refused, or "" if it works.

@@ -8,24 +8,12 @@ import ../share/profile { Profile, Seeking }
 import ../share/shared_days { SharedDay }
 import ./account { joined, signed_in }
 import ./calendars
-import ./cast { connect, member, parent, refusal, TestParent }
+import ./cast { connect, counts, member, nia_bo_and_cy, parent, refusal, TestParent }
 import ./main { play }
 import ./matches
 import ./people { person }
 import ./plans { playdate }
 import ./profiles
-
-// Nia has her children on March 6 and 7, Bo on the 13th and 14th, and Cy from the 1st to the 7th.
-pub fn nia_bo_and_cy() -> (TestParent, TestParent, TestParent) {
-  (parent("Nia", "-----KK-------"), parent("Bo", "------------KK"), parent("Cy", "KKKKKKK-------"))
-}
-
-// Everyone for whom they get a count, in order, as in "Bo 60".
-pub fn counts(one: TestParent) -> List<Text> {
-  one.send(Server.matches.ranked()).filter_map(other => {
-    if other.shared_days is :exactly(count) { some("{other.profile.name} {count}") } else { none }
-  })
-}
 
 fn count_with(one: TestParent, other: TestParent) -> Size {
   :exactly(count) =

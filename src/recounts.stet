@@ -19,7 +19,8 @@ fn changes_used(calendar: Calendar?, today: Date) -> Int {
   if calendar is some(saved) and is_current(saved, today) { saved.changes } else { 0 }
 }
 
-// Only a change that could move one of today's counts uses the allowance.
+// Only a change that could move one of today's counts uses the allowance. What the parent is
+// looking for is left out, since that's free to change.
 pub fn after_change(
   saved: Calendar?,
   schedule: Schedule,
@@ -28,6 +29,7 @@ pub fn after_change(
 ) -> Calendar {
   spec keeps_every_day = every day in window(today) {
     schedule.custody_on(day) == saved?.schedule.custody_on(day)
+      and schedule.can_meet_on(day) == (saved?.schedule.can_meet_on(day) else false)
   }
 
   claim result.schedule == schedule
@@ -48,7 +50,10 @@ pub fn after_change(
 
 // With no schedule, every day is unknown.
 fn alters_a_day(before: Schedule?, after: Schedule, today: Date) -> Bool {
-  window(today).any(day => before?.custody_on(day) != after.custody_on(day))
+  window(today).any(day => {
+    before?.custody_on(day) != after.custody_on(day)
+      or before?.custody_if_can_meet(day) != after.custody_if_can_meet(day)
+  })
 }
 
 pub fn changes_left(calendar: Calendar?, today: Date) -> Int {

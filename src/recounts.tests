@@ -3,9 +3,10 @@ import tasks
 import test_tabs { BrowserTab, css }
 import server/scenarios { becomes_true, kill, move_clock, start }
 import ../share/custody { away, day, Exception, home, repeating }
+import ../share/meeting_days { available, busy, Mark, week_of, weekends_only }
 import ./account { joined, signed_in }
 import ./calendars
-import ./cast { connect, member, parent, TestParent }
+import ./cast { connect, counts, member, nia_bo_and_cy, parent, TestParent }
 import ./connections
 import ./main { play }
 import ./matches { ranking }
@@ -223,6 +224,56 @@ test "changes that are sent at the same time each use one" with scenarios {
   })
 }
 
+test "a usual week or a mark uses a change only if it alters whether I can meet" with scenarios {
+  play(() => {
+    (nia, bo, cy) = nia_bo_and_cy()
+    expect left_to(nia) == 11
+    nia.set_usual_week(weekends_only)
+    expect left_to(nia) == 10
+    nia.add_mark(busy(day(3, 2), day(3, 2)))
+    nia.add_mark(busy(day(6, 5), day(6, 6)))
+    expect left_to(nia) == 10
+
+    (saturday, sunday) = (busy(day(3, 6), day(3, 6)), busy(day(3, 7), day(3, 7)))
+    nia.add_mark(saturday)
+    expect left_to(nia) == 9
+    nia.send(Server.calendars.save_mark(saturday, Mark { ..saturday, label: "Football" }))
+    expect left_to(nia) == 9
+
+    for _ in 0..5 {
+      nia.add_mark(sunday)
+      nia.send(Server.calendars.remove_mark(sunday))
+    }
+
+    for id in [bo.id, copy cy.id] {
+      expect nia.send(Server.matches.compare(id)).other.shared_days is :held_back
+    }
+
+    expect nia.schedule().marks.size == 3 and counts(cy) == ["Bo 30", "Nia 23"]
+  })
+}
+
+test "narrowing the days of an outing that I'm not looking for still uses a change" with scenarios {
+  play(() => {
+    nia = parent("Nia", "-----KK", :playdates)
+    nia.set_usual_week(week_of(playdates: "xxxxxxx", company: "----x--"))
+    expect left_to(nia) == 10
+  })
+}
+
+test "of two overlapping marks that are sent at the same time, one is saved" with scenarios {
+  play(() => {
+    nia = parent("Nia", "K")
+    replies = tasks.map_index(8, i => {
+      mark = busy(day(4, 1 + i / 2 * 7), day(4, 1 + i / 2 * 7 + i % 2))
+      nia.client.post_call(Server.calendars.save_mark(none, mark))
+    })
+
+    expect replies.map(reply => reply.status()).sorted() == [200, 200, 200, 200, 400, 400, 400, 400]
+    expect nia.schedule().marks.size == 4 and left_to(nia) == 7
+  })
+}
+
 // How many changes a member has used by the first Monday, after saving these schedules in turn.
 fn used_by(schedules: [Schedule]) -> Int {
   var calendar: Calendar? = none
@@ -246,6 +297,18 @@ test "a day that becomes known, or unknown again, uses a change" {
   expect used_by([starting(day(5, 24))]) == 0
   expect used_by([starting(day(5, 23))]) == 1
   expect used_by([starting(day(3, 1)), starting(day(3, 2))]) == 2
+}
+
+test "I can't meet on an unknown day, so marking one is free" {
+  later = starting(day(4, 1))
+  mark = each(busy(day(3, 1), day(3, 31)), available(day(3, 1), day(3, 31)))
+  expect used_by([later, Schedule { ..later, marks: [mark] }]) == 1
+}
+
+test "a swap on a day when I can't meet uses a change, and one that lets me meet uses just one" {
+  week = week_of(playdates: "-------", company: each("-------", "xxxxxxx"))
+  before = Schedule { pattern: repeating("K"), usual_week: week }
+  expect used_by([before, Schedule { ..before, exceptions: [away(day(3, 1), day(3, 1))] }]) == 2
 }
 
 test "a tally that a wrong clock dated far ahead holds nothing back" {

@@ -61,10 +61,15 @@ fn tally(calendar: Calendar?, today: Date) -> (Date, Int) {
 }
 
 fn have_different_days(was: Schedule?, now: Schedule, today: Date) -> Bool {
-  claim result
-    == (any day in shared_days.window(today) { now.custody_on(day) != was?.custody_on(day) })
+  claim result == (any day in shared_days.window(today) {
+    now.custody_on(day) != was?.custody_on(day)
+      or now.can_meet_on(day) != (was?.can_meet_on(day) else false)
+  })
 
-  not shared_days.window(today).all(day => now.custody_on(day) == was?.custody_on(day))
+  not shared_days.window(today).all(day => {
+    now.custody_on(day) == was?.custody_on(day)
+      and now.can_meet_on(day) == (was?.can_meet_on(day) else false)
+  })
 }
 
 pub fn leaders_decide_who_is_in(before: State, after: State, tx: Tx) -> Bool {

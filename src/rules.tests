@@ -4,6 +4,7 @@ import time { Date, TimeOfDay }
 import server/private_rows { Private }
 import server/saved_state
 import ../share/custody { day, repeating }
+import ../share/meeting_days { busy, Mark, weekends_only }
 import ../share/shared_days { SharedDay }
 import ./recounts
 import ./state { Block, Meeting, PlanStatus, Stance, Standing, Tie }
@@ -133,6 +134,20 @@ test "each change to my next 84 days is tallied" {
   expect broken_by("ann", db => save_anns(edit db, "K-K-", 1)) == ""
   expect broken_by("ann", db => save_anns(edit db, "KK-", each(0, 1, 3))) == rule
   expect broken_by("ann", db => save_anns(edit db, "K-K-", each(0, 2))) == rule
+}
+
+fn mark_anns(edit db: State, mark: Mark, changes: Int) {
+  schedule = Schedule { pattern: repeating("K-"), marks: [mark] }
+  db.calendars.put("ann", Private("ann", Calendar { schedule, week: day(3, 1), changes }))
+}
+
+test "so is each change to whether I can meet on one" {
+  rule = "each change to my next 84 days is tallied"
+  (last_day, too_late) = (busy(day(5, 23), day(5, 23)), busy(day(5, 24), day(5, 24)))
+  expect broken_by("ann", db => mark_anns(edit db, last_day, 2)) == ""
+  expect broken_by("ann", db => mark_anns(edit db, too_late, 1)) == ""
+  expect broken_by("ann", db => mark_anns(edit db, last_day, 1)) == rule
+  expect broken_by("ann", db => mark_anns(edit db, too_late, 2)) == rule
 }
 
 test "a tally can't be lost by redating it, or by removing the calendar" {
@@ -327,4 +342,19 @@ test "a plan isn't accepted once its day is no longer shared" {
   })
 
   expect broken == "a plan is made for a shared day"
+}
+
+test "a plan isn't proposed or accepted for a day on which either of us can't meet" {
+  var before = sample_group()
+  schedule = each(
+    Schedule { pattern: repeating("K-"), usual_week: weekends_only },
+    Schedule { pattern: repeating("K-"), marks: [busy(day(3, 3), day(3, 5))] },
+  )
+  id = each("ann", "bo")
+  before.calendars.put(id, Private(id, Calendar { schedule, week: day(3, 1), changes: 1 }))
+  var proposed = copy before, accepted = copy before
+  proposed.plans.put("zoo", playdate("ann", "bo", day(3, 5)))
+  set_status(edit accepted, :accepted)
+  expect broken_between(before, proposed, "ann", noon()) == "a plan is made for a shared day"
+  expect broken_between(before, accepted, "bo", noon()) == "a plan is made for a shared day"
 }
