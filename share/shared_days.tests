@@ -1,5 +1,5 @@
 import ./custody { Pattern, away, day, home, repeating }
-import ./meeting_days { week_of }
+import ./meeting_days { available, busy, UsualWeek, week_of }
 
 fn parent(pattern: Pattern, seeking: Seeking = :both) -> Availability {
   Availability { schedule: Schedule { pattern }, seeking }
@@ -70,4 +70,26 @@ test "shared days agree with two wall calendars" (
   ann = parent(Pattern { start: days_after(day(3, 1), -Int(one_began)), cycle: one })
   bo = parent(Pattern { start: days_after(day(3, 1), -Int(other_began)), cycle: other })
   expect dates(ann, bo) == expected and dates(bo, ann) == expected
+}
+
+// The mark is `length` more days long, and begins `offset` days after Monday, March 1.
+test "the days on which I can meet agree with a wall calendar" (
+  cycle: custody.Cycle,
+  usual_week: UsualWeek,
+  offset: i8,
+  length: u8,
+  is_available: Bool,
+) {
+  (wall, first) = (written_out(cycle, 0), days_after(day(3, 1), offset))
+  var expected = List<Date>()
+  for i, date in day(3, 1).through(day(5, 23)) {
+    usually = if wall[i] is :with_children { usual_week.playdates } else { usual_week.company }
+    is_marked = offset <= i <= Int(offset) + length
+    if (is_marked and is_available) or (not is_marked and usually[i % 7]) { expected.push(date) }
+  }
+
+  (last, pattern) = (days_after(first, length), Pattern { start: day(3, 1), cycle })
+  mark = if is_available { available(first, last) } else { busy(first, last) }
+  ann = Availability { schedule: Schedule { pattern, usual_week, marks: [mark] }, seeking: :both }
+  expect dates(ann, parent(pattern)) == expected and dates(parent(pattern), ann) == expected
 }

@@ -6,6 +6,7 @@ import random { Rng }
 import time
 import server/scenarios { checkpoint, Checkpoint, kill, move_clock, start }
 import ../share/custody { away, day, home }
+import ../share/meeting_days { available, busy, Mark, week_of }
 import ../share/profile { Name, Profile, Seeking }
 import ../share/shared_days { Outing, SharedDay }
 import ./access { Count, Relation }
@@ -40,6 +41,8 @@ table Act      | usually: F64 | in_a_feud: F64 {
   call_off     | 2.0          | 0.5
   set_pattern  | 4.0          | 0.5
   swap         | 12.0         | 0.5
+  set_week     | 4.0          | 0.5
+  mark         | 10.0         | 0.5
   seek         | 2.0          | 0.5
   rename       | 2.0          | 8.0
   remove       | 1.0          | 1.0
@@ -49,10 +52,14 @@ table Act      | usually: F64 | in_a_feud: F64 {
   restart      | 1.0          | 1.0
 }
 
-// `choice` picks the pattern, what's sought, the name, the way back in, or how many days ahead.
+// `choice` picks the pattern, the usual week, what's sought, the name, the way back in, or how many
+// days ahead.
 data Step { act: Act, me: Who, other: Who, choice: Int }
 
 const cycles: [Str] = ["K", "KK-", "K--KKKK"]
+
+// The days for playdates, and then those for company.
+const weeks: [(Str, Str)] = [("xxxxxxx", "xxxxxxx"), ("x-xx-xx", "-xx-xx-"), ("-x-xxx-", "xxxxxxx")]
 
 data ModelParent {
   id: Text,
@@ -61,6 +68,8 @@ data ModelParent {
   seeking: Seeking = :both,
   cycle: Text = "K",
   swaps: Map<Int, Bool> = Map(),
+  week: Int = 0,
+  marks: Map<Int, Bool> = Map(),  // Each is for that day and the next, and is true if available.
   changes: Int = 1,
 }
 
@@ -91,7 +100,14 @@ fn Model.has_children(self, who: Who, date: Int) -> Bool {
   swaps.get(date) else (cycle[date % cycle.size] == 'K')
 }
 
+fn Model.can_meet(self, who: Who, date: Int) -> Bool {
+  ModelParent { week, marks, .. } = @parents[Int(who)]
+  days = if @has_children(who, date) { weeks[week].0 } else { weeks[week].1 }
+  marks.get(date) else marks.get(date - 1) else (days[date % 7] == 'x')
+}
+
 fn Model.outing(self, me: Who, other: Who, date: Int) -> Outing? {
+  if not (@can_meet(me, date) and @can_meet(other, date)) { return none }
   sought = [@parents[Int(me)].seeking, @parents[Int(other)].seeking]
   match (@has_children(me, date), @has_children(other, date)) {
     (true, true) if not sought.has(:company) => :playdate
@@ -186,7 +202,7 @@ fn Model.try_step(edit self, step: Step) -> Bool {
     }
     (:propose, some(:connected)) => return @try_proposing(me, other, @today + choice)
     (:accept_plan | :decline_plan | :call_off, _) => return @try_answering(step)
-    (:set_pattern | :swap, _) => @change_calendar(step)
+    (:set_pattern | :swap | :set_week | :mark, _) => return @try_changing_calendar(step)
     (:seek, _) => @parents[Int(me)].seeking = Seeking.all[choice]
     (:rename, _) => @parents[Int(me)].name = "{me.name} {choice}"
     (:remove | :admit, _) => {
@@ -245,20 +261,30 @@ fn Model.try_answering(edit self, step: Step) -> Bool {
   true
 }
 
-// A swap turns a day over, or takes back an earlier swap of it.
-fn Model.change_calendar(edit self, step: Step) {
+// A swap turns a day over, or takes back an earlier swap of it. A mark does the same for whether I
+// can meet.
+fn Model.try_changing_calendar(edit self, step: Step) -> Bool {
   (before, me, date) = (copy self, step.me, @today + step.choice)
-  if step.act is :set_pattern {
-    @parents[Int(me)].cycle = cycles[step.choice]
-  } else if @parents[Int(me)].swaps.swap_remove(date) is none {
-    @parents[Int(me)].swaps[date] = not before.has_children(me, date)
+  edit mine = @parents[Int(me)]
+  match step.act {
+    :set_pattern => mine.cycle = cycles[step.choice]
+    :set_week => mine.week = step.choice
+    :swap => if mine.swaps.swap_remove(date) is none {
+      mine.swaps[date] = not before.has_children(me, date)
+    }
+    else => if mine.marks.swap_remove(date) is none {
+      if mine.marks.has(date - 1) or mine.marks.has(date + 1) { return false }
+      mine.marks[date] = not before.can_meet(me, date)
+    }
   }
 
   alters_a_day = any next in @today..@today + 84 {
     before.has_children(me, next) != @has_children(me, next)
+      or before.can_meet(me, next) != @can_meet(me, next)
   }
 
   if alters_a_day and @parents[Int(me)].is_member { @parents[Int(me)].changes += 1 }
+  true
 }
 
 // ## The server
@@ -303,6 +329,11 @@ fn send(edit group: List<TestParent>, edit listed: List<Person>, model: Model, s
       some(has_children) => me.send(Server.calendars.remove_exception(swap(date, has_children)))
       none => me.add_exception(swap(date, not model.has_children(step.me, date)))
     }
+    :set_week => me.set_usual_week(week_of(weeks[step.choice].0, weeks[step.choice].1))
+    :mark => match model.parents[Int(step.me)].marks.get(date) {
+      some(is_available) => me.send(Server.calendars.remove_mark(mark(date, is_available)))
+      none => me.add_mark(mark(date, not model.can_meet(step.me, date)))
+    }
     :seek => {
       was = me.send(Server.profiles.mine())
       _ = me.send(Server.profiles.save(Edit.of(was, Profile {
@@ -337,6 +368,11 @@ fn send(edit group: List<TestParent>, edit listed: List<Person>, model: Model, s
 
 fn swap(date: Int, has_children: Bool) -> custody.Exception {
   if has_children { home(real(date), real(date)) } else { away(real(date), real(date)) }
+}
+
+fn mark(date: Int, is_available: Bool) -> Mark {
+  (first, last) = (real(date), real(date + 1))
+  if is_available { available(first, last) } else { busy(first, last) }
 }
 
 fn expect_same_matches(group: [TestParent], model: Model, me: Who) {
