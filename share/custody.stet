@@ -57,6 +57,11 @@ pub data Schedule {
   marks: Marks = [],
 }
 
+// The rest of a saved schedule stays, since none of it depends on the pattern.
+pub fn Schedule.with_pattern(saved: Schedule?, pattern: Pattern) -> Schedule {
+  if saved is some(schedule) { Schedule { ..schedule, pattern } } else { Schedule { pattern } }
+}
+
 // Returns none before the pattern starts, since the parent hasn't said what happens then.
 pub fn Pattern.custody_on(self, day: Date) -> Custody? {
   elapsed = day.day_number() - @start.day_number()

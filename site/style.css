@@ -86,6 +86,11 @@ main.narrow form.card { max-width: none }
 }
 .day:is(.with_children, .playdate) { border-radius: 50%; font-weight: 700 }
 .day.exception { border: 2px dashed currentColor }
+/* A day on which I can't meet is crossed out, and keeps its shape and color. */
+.day.cant-meet { position: relative }
+.day.cant-meet::after {
+  content: ""; position: absolute; inset: 50% 0 auto; border-top: 1.5px solid currentColor; rotate: -45deg; opacity: .6;
+}
 .exceptions .day { flex: none; width: 1.75rem }
 .day.planned { border: 3px solid var(--primary-text) }
 .day.outside { opacity: .35 }

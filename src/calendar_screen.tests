@@ -3,6 +3,7 @@ import test_tabs { BrowserTab, css }
 import time { Date }
 import server/scenarios
 import ../share/custody { away, day, home }
+import ../share/meeting_days { available, busy, week_of, weekends_only }
 import ./cast { member, parent }
 import ./main { play }
 
@@ -28,7 +29,7 @@ test "a parent starts from a preset, adds a day, and sees it on the calendar"
     expect tab.is_visible("With you for 3 of every 14 days")
     tab.click("Save pattern")
     expect march_days(tab, "with_children") == "3 13 14 17 27 28 31"
-    expect figures(tab) == ["18 days", "66 days", "14 days"]
+    expect figures(tab) == ["84 days", "18 days", "66 days", "14 days"]
   })
 }
 
@@ -41,7 +42,7 @@ test "a parent shortens their pattern, swaps it, and starts it later" with scena
     tab.click("Save pattern")
     expect march_days(tab, "with_children") == "24 27 30"
     expect tab.count(css(".day.unknown")) == 21
-    expect figures(tab) == ["21 days", "42 days", "3 days"]
+    expect figures(tab) == ["63 days", "21 days", "42 days", "3 days"]
   })
 }
 
@@ -74,7 +75,7 @@ test "a parent taps a day to swap a weekend, changes the swap, and removes it"
     tab.type("Name, just for you", "Wedding")
     tab.click("Save exception")
     expect march_days(tab, "with_children") == "20 21" and march_days(tab, "exception") == "6 7"
-    expect figures(tab) == ["10 days", "74 days", "14 days"]
+    expect figures(tab) == ["84 days", "10 days", "74 days", "14 days"]
     expect tab.has_text(css(".exceptions"), "Wedding: Sat, Mar 6 – Sun, Mar 7")
     expect tab.texts(css(".exceptions small")) == ["Child-free for 2 days"]
 
@@ -110,7 +111,31 @@ test "a holiday is listed until its last day is over" with scenarios, test_tabs 
     scenarios.move_clock(48h)
     tab = ann.open_tab("/calendar")
     expect tab.texts(css(".exceptions small")) == ["Child-free for 2 days"]
-    expect figures(tab) == ["83 days", "1 day", "1 day"]
+    expect figures(tab) == ["84 days", "83 days", "1 day", "1 day"]
+  })
+}
+
+test "my calendar crosses out the days on which I can't meet, and still says who has the children"
+    with scenarios, test_tabs {
+  play(() => {
+    nia = parent("Nia", "-----KK-------", each(:both, :company))
+    nia.set_usual_week(weekends_only)
+    tab = nia.open_tab("/calendar")
+    expect figures(tab) == ["24 days", "12 days", "72 days", "14 days"]
+    expect tab.count(css(".month .cant-meet")) == 60
+
+    nia.add_mark(busy(day(3, 6), day(3, 14)))
+    nia.add_mark(available(day(3, 15), day(3, 30)))
+    tab.reload()
+    expect figures(tab) == ["32 days", "12 days", "72 days", "14 days"]
+    for address in ["/calendar", "/calendar/pattern"] {
+      tab.visit(address)
+      expect march_days(tab, "cant-meet") == "1 2 3 4 5 6 7 8 9 10 11 12 13 14 31"
+      expect march_days(tab, "with_children") == "6 7 20 21"
+      expect tab.is_visible("Sat, Mar 6: With children, can't meet")
+        and tab.is_visible("Sat, Mar 13: Child-free, can't meet")
+        and tab.is_visible("Mon, Mar 15: Child-free")
+    }
   })
 }
 
@@ -124,7 +149,7 @@ test "the pattern's preview keeps a swapped day" with scenarios, test_tabs {
 }
 
 fn days_by_kind(tab: BrowserTab) -> List<List<Text>> {
-  ["with_children", "child_free", "unknown", "exception"].map(
+  ["with_children", "child_free", "unknown", "exception", "cant-meet"].map(
     class => tab.texts(css(".month .day.{class}"))
   )
 }
@@ -136,6 +161,8 @@ test "the preview shows the twelve weeks as they'll be once it's saved" with sce
     ann = parent("ann", "K")
     ann.add_exception(away(first, first.plus_days(4) else never))
     ann.add_exception(home(day(4, 5), day(4, 11)))
+    ann.set_usual_week(week_of(playdates: "-----xx", company: "x---xx-"))
+    ann.add_mark(available(day(3, 15), day(3, 26)))
     tab = ann.open_tab("/calendar/pattern")
     tab.click(preset)
     tab.type("Starting date", "{start}")

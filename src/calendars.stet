@@ -30,7 +30,6 @@ export query mine(user: User, db: State, now: Now) -> OwnCalendar {
   }
 }
 
-// The rest of the calendar stays, since it doesn't depend on the pattern.
 export mutation set_pattern(
   user: User,
   edit db: State,
@@ -46,7 +45,7 @@ export mutation set_pattern(
   saved = access.own_calendar(db, user)?.schedule
   seen.check_unchanged(saved?.pattern)
   if not custody.is_plausible(pattern.start) { fail calls.invalid(check_the_year) }
-  save(edit db, user, db.today(now), Schedule { ..(saved else Schedule { pattern }), pattern })
+  save(edit db, user, db.today(now), Schedule.with_pattern(saved, pattern))
 }
 
 // Adds an exception, or puts it in the place of the one that it `replaces`.

@@ -57,7 +57,14 @@ view Totals(schedule: Schedule, today: Date) {
     window(today).count(date => schedule.custody_on(date) == custody)
   }
 
+  live meeting_days = window(today).count(date => schedule.can_meet_on(date))
+
   <dl class="stats">
+    <div>
+      <dt>"You can meet on"</dt>
+      <dd>{@meeting_days.with_noun("day", "days")}</dd>
+      <dd>"of the next 84"</dd>
+    </div>
     <div>
       <dt>"With children"</dt>
       <dd>{count(:with_children).with_noun("day", "days")}</dd>
@@ -100,6 +107,7 @@ view TwelveWeeks(schedule: Schedule, today: Date) {
   <div class="card stack">
     <CustodyLegend>
       <li><span class="day exception"></span>"Exception"</li>
+      <li><span class="day cant-meet"></span>"Can't meet"</li>
       <li class="muted">"Tap a day to change it."</li>
     </CustodyLegend>
     <Months today={today}>

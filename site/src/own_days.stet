@@ -7,12 +7,15 @@ pub view OwnDay(schedule: Schedule, date: Date, ...button) {
   live custody = schedule.custody_on(date)
   live is_exception = schedule.exception_on(date) is not none
   live remark = if @is_exception { ", as an exception" } else { "" }
+  live can_meet = schedule.can_meet_on(date)
+  live warning = if @can_meet { "" } else { ", can't meet" }
 
   <button
     type="button"
     class="plain day {@custody?.name else "unknown"}"
     class.exception={@is_exception}
-    aria-label="{short_date(date)}: {custody_title(@custody)}{@remark}"
+    class.cant-meet={not @can_meet}
+    aria-label="{short_date(date)}: {custody_title(@custody)}{@remark}{@warning}"
     ...
   >
     {date.day}

@@ -58,9 +58,10 @@ view PatternScreen() at "/calendar/pattern" in Shell {
         <h2>"How it falls on the next twelve weeks"</h2>
         <CustodyLegend>
           if not @exceptions.is_empty() { <li><span class="day exception"></span>"Exception"</li> }
+          <li><span class="day cant-meet"></span>"Can't meet"</li>
         </CustodyLegend>
         if pattern() is some(entered) {
-          preview = Schedule { pattern: entered, exceptions: @exceptions }
+          preview = Schedule.with_pattern(@calendar.schedule, entered)
           <Months today={@calendar.today}>
             view cell(date) {
               <OwnDay schedule={preview} date={date} disabled/>
