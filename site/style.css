@@ -46,6 +46,9 @@ main.narrow form.card { max-width: none }
 .zone-form { max-width: 26rem }
 .zone-form input { width: 100% }
 .pair { display: grid; grid-template-columns: repeat(auto-fit, minmax(9.5rem, 1fr)); gap: 1rem }
+.presets { display: flex; flex-wrap: wrap; gap: .4rem }
+.presets button { border-radius: 2rem }
+.presets [aria-pressed=true] { background: var(--primary); color: var(--primary-foreground) }
 
 /* A list of cards, each with a picture, some text and then its buttons. */
 .cards { display: grid; grid-template-columns: minmax(0, 1fr); gap: .75rem; padding: 0; list-style: none }

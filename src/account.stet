@@ -2,6 +2,7 @@
 import calls
 import server/backend { Password, Session, User }
 import ../share/joining { anyone_may_join }
+import ../share/meeting_days { any_day }
 import ../share/profile { Name, Profile }
 import ./access
 import ./account_mail
@@ -17,19 +18,21 @@ pub data Me {
   is_admin: Bool,
   has_profile: Bool,
   has_calendar: Bool,
+  usually_meets_any_day: Bool,
   wants_mail: Bool,
   newcomers: Int,
 }
 
 export query me(user: User, db: State) -> Me {
-  parent = access.own_row(db, user)
+  (parent, calendar) = (access.own_row(db, user), access.own_calendar(db, user))
   Me {
     name: parent.profile.name,
     standing: parent.standing,
     is_leader: user.role >= Role.leader.rank(),
     is_admin: user.role >= Role.admin.rank(),
     has_profile: parent.profile != Profile { name: parent.profile.name },
-    has_calendar: access.own_calendar(db, user) is not none,
+    has_calendar: calendar is not none,
+    usually_meets_any_day: calendar?.schedule.usual_week == any_day,
     wants_mail: parent.wants_mail,
     newcomers: access.newcomer_count(db, user),
   }

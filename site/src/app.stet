@@ -12,6 +12,7 @@ import ./pattern_screen
 import ./plans_screen
 import ./profile_screen
 import ./reset_screens
+import ./week_screen
 import ./welcome { Welcome }
 
 // The page's settings, which an ordinary app leaves as they are.

@@ -12,7 +12,7 @@ import ./layout { Shell }
 import ./months { Months }
 import ./own_days { CustodyLegend, OwnDay }
 import ./plan_card { is_open, plan_title }
-import ./words { short_date }
+import ./words { short_date, weekday_names }
 
 view CalendarScreen() at "/calendar" in Shell {
   live calendar = await Server.calendars.mine()
@@ -116,6 +116,16 @@ view TwelveWeeks(schedule: Schedule, today: Date) {
       }
     </Months>
   </div>
+  <section>
+    <header>
+      <h2>"Your usual week"</h2>
+      <a class="button" href="/calendar/week"><Icon name={icons.pencil}/>"Change usual week"</a>
+    </header>
+    <ul class="list usual-week">
+      <li><div>"Playdates"<small>{weekday_names(schedule.usual_week.playdates)}</small></div></li>
+      <li><div>"Adult company"<small>{weekday_names(schedule.usual_week.company)}</small></div></li>
+    </ul>
+  </section>
   <section>
     <header>
       <h2>"Holidays and swaps"</h2>

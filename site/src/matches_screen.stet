@@ -24,6 +24,7 @@ view MatchesScreen() at "/" in Shell {
           </p>
         </hgroup>
         if not @me.has_calendar { <FirstSteps me={@me}/> }
+        if @me.usually_meets_any_day { <UsualWeekHint/> }
         <Matches/>
       }
       :waiting | :invited => {
@@ -34,6 +35,7 @@ view MatchesScreen() at "/" in Shell {
           </p>
         </hgroup>
         <FirstSteps me={@me}/>
+        if @me.usually_meets_any_day { <UsualWeekHint/> }
       }
       :turned_away => <hgroup>
         <h1>"You aren't in the group at the moment"</h1>
@@ -43,6 +45,12 @@ view MatchesScreen() at "/" in Shell {
       </hgroup>
     }
   </main>
+}
+
+view UsualWeekHint() {
+  <p class="muted">
+    "Not free every day? " <a href="/calendar/week">"Choose the days when you can meet"</a>
+  </p>
 }
 
 table Showing | title: Str  | if_empty: Str {

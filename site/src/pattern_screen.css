@@ -1,8 +1,5 @@
 .editor { display: grid; grid-template-columns: repeat(auto-fit, minmax(min(26rem, 100%), 1fr)); gap: 2rem; align-items: start }
 .preview { --month-width: 13rem }
-.presets { display: flex; flex-wrap: wrap; gap: .4rem }
-.presets button { border-radius: 2rem }
-.presets [aria-pressed=true] { background: var(--primary); color: var(--primary-foreground) }
 
 .cycle { width: 100% }
 .cycle button {

@@ -2,6 +2,7 @@
 import locale
 import time { Date }
 import ../../share/custody { Custody }
+import ../../share/meeting_days { Weekdays }
 import ../../share/shared_days { Outing }
 
 // Such as "Sat, Mar 6".
@@ -18,6 +19,20 @@ fn date_seen_from(date: Date, today: Date) -> Text {
 pub fn date_range(first: Date, last: Date, today: Date) -> Text {
   from = date_seen_from(first, today)
   if first == last { from } else { "{from} – {date_seen_from(last, today)}" }
+}
+
+// Such as "Sat, Sun".
+pub fn weekday_names(days: Weekdays) -> Text {
+  var names = List<Text>()
+  for i, is_chosen in days {
+    if is_chosen { names.push(locale.weekday_name(i + 1, short: true)) }
+  }
+
+  match names.size {
+    0 => "No days"
+    7 => "Any day"
+    else => names.join(", ")
+  }
 }
 
 pub table custody_title(day: Custody?) -> Str {
