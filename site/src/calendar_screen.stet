@@ -3,12 +3,15 @@ import icons { Icon }
 import locale
 import time { Date }
 import ../../share/custody { Custody, Exception, Schedule }
+import ../../share/meeting_days { Mark }
 import ../../share/shared_days { window }
 import ../../src/calendars
 import ../../src/plans
 import ./allowance { AllowanceNotice }
-import ./exceptions { ExceptionDialog, ExceptionList, ExceptionToEdit }
+import ./day_dialog { DayDialog, Editing }
+import ./exceptions { ExceptionList, ExceptionToEdit }
 import ./layout { Shell }
+import ./marks { MarkList, MarkToEdit }
 import ./months { Months }
 import ./own_days { CustodyLegend, OwnDay }
 import ./plan_card { is_open, plan_title }
@@ -89,30 +92,27 @@ view Totals(schedule: Schedule, today: Date) {
 }
 
 view TwelveWeeks(schedule: Schedule, today: Date) {
-  var editing: ExceptionToEdit? = none
-
-  // Opens the day's exception, or else suggests the opposite of its usual custody.
-  fn edit_day(date: Date) {
-    saved = schedule.exception_on(date)
-    custody = schedule.custody_on(date)?.opposite() else :with_children
-    exception = saved else Exception { first: date, last: date, custody }
-    @editing = ExceptionToEdit { exception, is_new: saved is none }
-  }
+  var editing: Editing? = none
 
   fn add_exception() {
     exception = Exception { first: today, last: today, custody: :with_children }
-    @editing = ExceptionToEdit { exception, is_new: true }
+    @editing = :exception(ExceptionToEdit { exception, is_new: true })
+  }
+
+  fn add_mark() {
+    mark = Mark { first: today, last: today, kind: :busy }
+    @editing = :mark(MarkToEdit { mark, is_new: true })
   }
 
   <div class="card stack">
     <CustodyLegend>
       <li><span class="day exception"></span>"Exception"</li>
       <li><span class="day cant-meet"></span>"Can't meet"</li>
-      <li class="muted">"Tap a day to change it."</li>
+      <li class="muted">"Tap a day to swap it or mark it."</li>
     </CustodyLegend>
     <Months today={today}>
       view cell(date) {
-        <OwnDay schedule={schedule} date={date} on.click={edit_day(date)}/>
+        <OwnDay schedule={schedule} date={date} on.click={@editing = Editing.of_day(schedule, date)}/>
       }
     </Months>
   </div>
@@ -128,16 +128,27 @@ view TwelveWeeks(schedule: Schedule, today: Date) {
   </section>
   <section>
     <header>
+      <h2>"Busy and available dates"</h2>
+      <button on.click={add_mark()}><Icon name={icons.plus}/>"Add a mark"</button>
+    </header>
+    <MarkList
+      schedule={schedule}
+      today={today}
+      on.edit={@editing = :mark(MarkToEdit { mark: value, is_new: false })}
+    />
+  </section>
+  <section>
+    <header>
       <h2>"Holidays and swaps"</h2>
       <button on.click={add_exception()}><Icon name={icons.plus}/>"Add an exception"</button>
     </header>
     <ExceptionList
       exceptions={schedule.exceptions.filter(exception => exception.last >= today)}
       today={today}
-      on.edit={@editing = ExceptionToEdit { exception: value, is_new: false }}
+      on.edit={@editing = :exception(ExceptionToEdit { exception: value, is_new: false })}
     />
   </section>
   if @editing is some(editing) {
-    <ExceptionDialog editing={editing} on.close={@editing = none}/>
+    <DayDialog editing={editing} on.close={@editing = none}/>
   }
 }

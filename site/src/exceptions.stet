@@ -1,13 +1,12 @@
-// The list of a parent's holidays and swaps, and the dialog that adds or changes one.
+// The list of a parent's holidays and swaps, and the form that adds or changes one.
 import icons { Icon }
 import time { Date }
-import widgets/dialog
 import ../../share/custody { Custody, Exception }
 import ../../src/calendars
 import ./layout { Field }
 import ./words { custody_title, date_range }
 
-// What the dialog opens with. A new exception's values are only a suggestion.
+// What the form opens with. A new exception's values are only a suggestion.
 pub data ExceptionToEdit { exception: Exception, is_new: Bool }
 
 pub view ExceptionList(exceptions: [Exception], today: Date, on.edit: Exception) {
@@ -41,41 +40,37 @@ pub view ExceptionList(exceptions: [Exception], today: Date, on.edit: Exception)
   </ul>
 }
 
-pub view ExceptionDialog(editing: ExceptionToEdit, on.close) {
+pub view ExceptionForm(editing: ExceptionToEdit, on.close) {
   live exception = editing.exception
   live replaces = if editing.is_new { none } else { some(editing.exception) }
-  live title = if editing.is_new { "Add an exception" } else { "Change an exception" }
 
-  <dialog.Dialog aria-label={@title} on.close={on.close()}>
-    // allow(unchecked-edit): The server refuses unless the exception that this replaces is unchanged.
-    <form
-      data-never-store=""
-      on.submit={
-        await Server.calendars.save_exception(@replaces, form)
-        on.close()
-      }
-    >
-      <h2>{@title}</h2>
-      <div class="pair">
-        <Field label="First day" name="first" type="date" required value="{@exception.first}"/>
-        <Field label="Last day" name="last" type="date" required value="{@exception.last}"/>
-      </div>
-      <label>
-        "On those days I'm"
-        <select name="custody" value={@exception.custody.name}>
-          for day in Custody.all { <option value={day.name}>{custody_title(day)}</option> }
-        </select>
-      </label>
-      <Field
-        label="Name, just for you"
-        name="label"
-        placeholder="Easter holidays"
-        value={@exception.label}
-      />
-      <footer>
-        <button type="button" on.click={on.close()}>"Cancel"</button>
-        <button class="primary">"Save exception"</button>
-      </footer>
-    </form>
-  </dialog.Dialog>
+  // allow(unchecked-edit): The server refuses unless the exception that this replaces is unchanged.
+  <form
+    data-never-store=""
+    on.submit={
+      await Server.calendars.save_exception(@replaces, form)
+      on.close()
+    }
+  >
+    <div class="pair">
+      <Field label="First day" name="first" type="date" required value="{@exception.first}"/>
+      <Field label="Last day" name="last" type="date" required value="{@exception.last}"/>
+    </div>
+    <label>
+      "On those days I'm"
+      <select name="custody" value={@exception.custody.name}>
+        for day in Custody.all { <option value={day.name}>{custody_title(day)}</option> }
+      </select>
+    </label>
+    <Field
+      label="Name, just for you"
+      name="label"
+      placeholder="Easter holidays"
+      value={@exception.label}
+    />
+    <footer>
+      <button type="button" on.click={on.close()}>"Cancel"</button>
+      <button class="primary">"Save exception"</button>
+    </footer>
+  </form>
 }
