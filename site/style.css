@@ -73,6 +73,7 @@ main.narrow form.card { max-width: none }
 .invitation button:not(.primary) { background: var(--card) }
 .empty > .row { margin-top: 1rem }
 .quote { padding-inline-start: .7rem; border-inline-start: 3px solid var(--border); white-space: pre-line }
+dialog.confirm p { white-space: pre-line }
 .loading-list { height: 7rem }
 .facts { display: flex; flex-wrap: wrap; gap: .15rem 1rem; padding: 0; list-style: none; font-size: .875rem; color: var(--muted-foreground) }
 .facts li { display: flex; align-items: center; gap: .35rem; margin: 0 }

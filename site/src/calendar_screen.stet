@@ -132,7 +132,7 @@ view TwelveWeeks(schedule: Schedule, today: Date) {
       <button on.click={add_mark()}><Icon name={icons.plus}/>"Add a mark"</button>
     </header>
     <MarkList
-      schedule={schedule}
+      marks={schedule.marks.filter(mark => mark.last >= today)}
       today={today}
       on.edit={@editing = :mark(MarkToEdit { mark: value, is_new: false })}
     />

@@ -1,9 +1,9 @@
 // The list of a parent's busy and available dates, and the form that adds or changes a mark.
 import icons { Icon }
 import time { Date }
-import ../../share/custody { Schedule }
 import ../../share/meeting_days { Mark, MarkKind }
 import ../../src/calendars
+import ./affected_plans { may_save }
 import ./layout { Field }
 import ./words { date_range }
 
@@ -15,16 +15,21 @@ table kind_title(kind: MarkKind) -> Str {
   :available => "Available"
 }
 
-pub view MarkList(schedule: Schedule, today: Date, on.edit: Mark) {
-  live marks = schedule.marks.filter(mark => mark.last >= today)
+// Removing available dates can take a plan's day away too.
+fn remove(mark: Mark) {
+  if await may_save(:marks(removed: mark, added: none)) {
+    await Server.calendars.remove_mark(mark)
+  }
+}
 
-  if @marks.is_empty() {
+pub view MarkList(marks: [Mark], today: Date, on.edit: Mark) {
+  if marks.is_empty() {
     <p class="muted">
       "None are coming up. Mark days when you can't meet, or when you can whatever the day of the week."
     </p>
   }
   <ul class="list marks">
-    for mark in @marks key mark.first {
+    for mark in marks key mark.first {
       dates = date_range(mark.first, mark.last, today)
       length = time.days_between(mark.first, mark.last) + 1
       <li>
@@ -39,7 +44,7 @@ pub view MarkList(schedule: Schedule, today: Date, on.edit: Mark) {
         <button
           class="ghost icon"
           aria-label="Remove the mark for {dates}"
-          on.click={await Server.calendars.remove_mark(mark)}
+          on.click={await remove(mark)}
         >
           <Icon name={icons.trash_2}/>
         </button>
@@ -52,14 +57,15 @@ pub view MarkForm(editing: MarkToEdit, on.close) {
   live shown = editing.mark
   live replaces = if editing.is_new { none } else { some(editing.mark) }
 
-  // allow(unchecked-edit): The server refuses unless the mark that this replaces is unchanged.
-  <form
-    data-never-store=""
-    on.submit={
-      await Server.calendars.save_mark(@replaces, form)
-      on.close()
+  fn save(mark: Mark) {
+    if await may_save(:marks(removed: @replaces, added: mark)) {
+      await Server.calendars.save_mark(@replaces, mark)
+      await on.close()
     }
-  >
+  }
+
+  // allow(unchecked-edit): The server refuses unless the mark that this replaces is unchanged.
+  <form data-never-store="" on.submit={await save(form)}>
     <div class="pair">
       <Field label="First day" name="first" type="date" required value="{@shown.first}"/>
       <Field label="Last day" name="last" type="date" required value="{@shown.last}"/>

@@ -6,6 +6,7 @@ import ../../share/custody { Schedule }
 import ../../share/meeting_days { any_day, Weekdays, weekends_only }
 import ../../share/shared_days { Outing }
 import ../../src/calendars
+import ./affected_plans { may_save }
 import ./allowance { AllowanceNotice }
 import ./layout { Shell }
 
@@ -38,8 +39,11 @@ view WeekForm(schedule: Schedule) {
     class="card"
     data-never-store=""
     on.submit={
-      await Server.calendars.set_usual_week(@decision.seen, @week)
-      router.push("/calendar")
+      (seen, chosen) = (@decision.seen, @week)
+      if await may_save(:usual_week(chosen)) {
+        await Server.calendars.set_usual_week(seen, chosen)
+        router.push("/calendar")
+      }
     }
   >
     <div class="presets">
