@@ -4,7 +4,7 @@ import calls { Edit, Seen }
 import server/scenarios { anonymous, checkpoint, TestClient }
 import server/two_worlds
 import ../share/custody { away, day, repeating }
-import ../share/meeting_days { any_day, busy }
+import ../share/meeting_days { any_day, available, busy, Mark, week_of, weekends_only }
 import ../share/profile { Profile }
 import ./account { joined, signed_in }
 import ./calendars
@@ -150,6 +150,57 @@ test "a connected parent can't tell a pattern from an exception, or read its nam
       outsiders: [mal.client],
       () => ann.client.post_call(Server.calendars.save_exception(none, court)),
       () => ann.client.post_call(Server.calendars.save_exception(none, rest)),
+    )
+  })
+}
+
+// Mal always has his children, so in both worlds he shares the same days with Ann. She can't meet
+// on the others in one world, and is child-free on them in the other. They had a plan for one.
+test "to a friend or an admin, a day on which I can't meet is like any other that we don't share"
+    with scenarios {
+  set_time_limit(5m)
+  is_a_mark = each(true, false)
+  two_worlds.run(play, worlds => {
+    (ann, mal, admin) = (parent("ann", "K"), nosy_member(), nosy_admin())
+    connect(ann, mal)
+    _ = proposed(ann, mal, day(3, 9))
+    (visit, seen) =
+      (Mark { ..busy(day(3, 6), day(3, 14)), label: "Grandma's" }, Seen.of(some(repeating("K"))))
+    _ = worlds.secretly_either(
+      owner: ann.client,
+      outsiders: [mal.client, admin],
+      () => ann.client.post_call(
+        if is_a_mark {
+          Server.calendars.save_mark(none, visit)
+        } else {
+          Server.calendars.set_usual_week(Seen.of(any_day), weekends_only)
+        }
+      ),
+      () => ann.client.post_call(
+        if is_a_mark {
+          Server.calendars.save_exception(none, away(visit.first, visit.last))
+        } else {
+          Server.calendars.set_pattern(seen, repeating("-----KK"))
+        }
+      ),
+    )
+    _ = mal.client.post_call(playdate(ann, day(3, 10)))
+  }, except: own_calendar_changes)
+}
+
+// Neither change alters whether Ann can meet, so Mal may change his own calendar too.
+test "nobody else is sent my usual week, a mark or its label" with scenarios {
+  set_time_limit(5m)
+  two_worlds.run(play, worlds => {
+    (ann, mal, admin) = (parent("ann", "K"), nosy_member(), nosy_admin())
+    connect(ann, mal)
+    visit = Mark { ..available(day(3, 6), day(3, 14)), label: "Grandma's" }
+    week = week_of(playdates: "xxxxxxx", company: "----x--")
+    _ = worlds.secretly_either(
+      owner: ann.client,
+      outsiders: [mal.client, admin],
+      () => ann.client.post_call(Server.calendars.save_mark(none, visit)),
+      () => ann.client.post_call(Server.calendars.set_usual_week(Seen.of(any_day), week)),
     )
   })
 }
