@@ -41,5 +41,4 @@ pub fn may_save(change: Change) -> Bool {
   )
 }
 
-const what_happens =
-  "A plan stays, with a warning for you both that it's no longer on a shared day. Nobody is emailed."
+const what_happens = "A plan stays, with a warning for you both that it's no longer on a shared day. Nobody is emailed."

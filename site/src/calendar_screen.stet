@@ -112,7 +112,11 @@ view TwelveWeeks(schedule: Schedule, today: Date) {
     </CustodyLegend>
     <Months today={today}>
       view cell(date) {
-        <OwnDay schedule={schedule} date={date} on.click={@editing = Editing.of_day(schedule, date)}/>
+        <OwnDay
+          schedule={schedule}
+          date={date}
+          on.click={@editing = Editing.of_day(schedule, date)}
+        />
       }
     </Months>
   </div>

@@ -42,7 +42,11 @@ pub view DayDialog(editing: Editing, on.close) {
       match editing {
         :exception(exception) => <ExceptionForm editing={exception} on.close={on.close()}/>
         :mark(mark) => <MarkForm editing={mark} on.close={on.close()}/>
-        :day(_, exception, mark) => <BothForms exception={exception} mark={mark} on.close={on.close()}/>
+        :day(_, exception, mark) => <BothForms
+          exception={exception}
+          mark={mark}
+          on.close={on.close()}
+        />
       }
     </div>
   </dialog.Dialog>

@@ -17,9 +17,7 @@ table kind_title(kind: MarkKind) -> Str {
 
 // Removing available dates can take a plan's day away too.
 fn remove(mark: Mark) {
-  if await may_save(:marks(removed: mark, added: none)) {
-    await Server.calendars.remove_mark(mark)
-  }
+  if await may_save(:marks(removed: mark, added: none)) { await Server.calendars.remove_mark(mark) }
 }
 
 pub view MarkList(marks: [Mark], today: Date, on.edit: Mark) {
@@ -38,7 +36,11 @@ pub view MarkList(marks: [Mark], today: Date, on.edit: Mark) {
           if mark.label.is_blank() { {dates} } else { "{mark.label}: {dates}" }
           <small>"{kind_title(mark.kind)} for {length.with_noun("day", "days")}"</small>
         </div>
-        <button class="ghost icon" aria-label="Change the mark for {dates}" on.click={on.edit(mark)}>
+        <button
+          class="ghost icon"
+          aria-label="Change the mark for {dates}"
+          on.click={on.edit(mark)}
+        >
           <Icon name={icons.pencil}/>
         </button>
         <button

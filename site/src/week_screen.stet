@@ -48,7 +48,12 @@ view WeekForm(schedule: Schedule) {
   >
     <div class="presets">
       for (title, preset) in [("Any day", any_day), ("Weekends only", weekends_only)] key title {
-        <button type="button" class="small" aria-pressed={@week == preset} on.click={@week = preset}>
+        <button
+          type="button"
+          class="small"
+          aria-pressed={@week == preset}
+          on.click={@week = preset}
+        >
           {title}
         </button>
       }
