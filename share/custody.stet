@@ -100,7 +100,39 @@ pub fn Schedule.custody_if_can_meet(self, day: Date) -> Custody? {
 }
 
 // This doesn't depend on what the parent is looking for.
-pub fn Schedule.can_meet_on(self, day: Date) -> Bool { @custody_if_can_meet(day) is not none }
+pub fn Schedule.can_meet_on(self, day: Date) -> Bool {
+  claim if @custody_on(day) is none { not result }
+
+  // A mark overrides the usual week for its days, and for no others.
+  claim every mark in @marks {
+    if mark.first <= day <= mark.last and @custody_on(day) is not none {
+      result == (mark.kind is :available)
+    }
+  }
+
+  claim if every mark in @marks { day < mark.first or mark.last < day } {
+    match @custody_on(day) {
+      some(:with_children) => result == @usual_week.playdates[day.weekday() - 1]
+      some(:child_free) => result == @usual_week.company[day.weekday() - 1]
+      none => not result
+    }
+  }
+
+  @custody_if_can_meet(day) is not none
+}
+
+// Only the pattern and a day's exception say who has the children, so no usual week or mark does.
+pub proof fn meeting_days_leave_custody_alone(one: Schedule, other: Schedule, day: Date) {
+  spec have_same_exception = every exception: Exception {
+    if exception.covers(day) {
+      one.exceptions.has(exception) == other.exceptions.has(exception)
+    }
+  }
+
+  claim if one.pattern == other.pattern and have_same_exception {
+    one.custody_on(day) == other.custody_on(day)
+  }
+}
 
 // A cycle is laid on the calendar from its starting date, and then repeats for ever.
 pub proof fn pattern_follows_the_calendar(pattern: Pattern, day: Date, later: Date) {

@@ -82,6 +82,13 @@ pub fn between(one: Availability, other: Availability, today: Date) -> List<Shar
     }
   }
 
+  // Nobody is offered a day that either has marked busy.
+  claim every shared in result {
+    every mark in one.schedule.marks + other.schedule.marks {
+      if mark.first <= shared.date <= mark.last { mark.kind is not :busy }
+    }
+  }
+
   var days = List<SharedDay>()
   for date in window(today) {
     if outing_on(date, one, other) is some(outing) { days.push(SharedDay { date, outing }) }

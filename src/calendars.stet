@@ -4,7 +4,7 @@ import time { Date }
 import server/backend { Now, User }
 import server/private_rows { Private }
 import ../share/custody { Exception, Exceptions, max_exceptions, Pattern, Schedule }
-import ../share/meeting_days { Mark, Marks, max_marks, UsualWeek }
+import ../share/meeting_days { any_day, Mark, Marks, max_marks, UsualWeek }
 import ./access
 import ./facts
 import ./recounts
@@ -38,6 +38,7 @@ export mutation set_pattern(
   pattern: Pattern,
 ) {
   claim if succeeds { facts.calendar(db, user.id)?.schedule.pattern == pattern }
+  claim if succeeds { keeps_meeting_days(old db, db, user.id, (old db).today(now)) }
   claim if succeeds {
     swaps_only(old db, db, user.id, (old db).today(now), removed: none, added: none)
   }
@@ -57,6 +58,7 @@ export mutation save_exception(
   exception: Exception,
 ) {
   claim if succeeds { keeps_pattern(old db, db, user.id) }
+  claim if succeeds { keeps_meeting_days(old db, db, user.id, (old db).today(now)) }
   claim if succeeds {
     swaps_only(old db, db, user.id, (old db).today(now), removed: replaces, added: exception)
   }
@@ -83,6 +85,7 @@ export mutation save_exception(
 
 export mutation remove_exception(user: User, edit db: State, now: Now, exception: Exception) {
   claim if succeeds { keeps_pattern(old db, db, user.id) }
+  claim if succeeds { keeps_meeting_days(old db, db, user.id, (old db).today(now)) }
   claim if succeeds {
     swaps_only(old db, db, user.id, (old db).today(now), removed: exception, added: none)
   }
@@ -99,6 +102,15 @@ export mutation set_usual_week(
   seen: Seen<UsualWeek>,
   usual_week: UsualWeek,
 ) {
+  claim if succeeds {
+    facts.calendar(db, user.id)?.schedule.usual_week == usual_week
+  }
+
+  claim if succeeds { keeps_custody(old db, db, user.id, (old db).today(now)) }
+  claim if succeeds {
+    marks_only(old db, db, user.id, (old db).today(now), removed: none, added: none)
+  }
+
   schedule = existing_schedule(db, user)
   seen.check_unchanged(schedule.usual_week)
   save(edit db, user, db.today(now), Schedule { ..schedule, usual_week })
@@ -106,13 +118,30 @@ export mutation set_usual_week(
 
 // Adds a mark, or puts it in the place of the one that it `replaces`.
 export mutation save_mark(user: User, edit db: State, now: Now, replaces: Mark?, mark: Mark) {
+  claim if succeeds { keeps_custody(old db, db, user.id, (old db).today(now)) }
+  claim if succeeds { keeps_usual_week(old db, db, user.id) }
+  claim if succeeds {
+    marks_only(old db, db, user.id, (old db).today(now), removed: replaces, added: mark)
+  }
+
   (schedule, today) = (existing_schedule(db, user), db.today(now))
   others = without(schedule.marks, replaces, "mark").filter(other => other.last >= today)
+  prove every other: Mark {
+    others.has(other)
+      == (facts.has_mark(db, user.id, other) and replaces != other and other.last >= today)
+  }
+
   check_mark(mark, others, today)
   save(edit db, user, today, with_marks(schedule, others + [mark]))
 }
 
 export mutation remove_mark(user: User, edit db: State, now: Now, mark: Mark) {
+  claim if succeeds { keeps_custody(old db, db, user.id, (old db).today(now)) }
+  claim if succeeds { keeps_usual_week(old db, db, user.id) }
+  claim if succeeds {
+    marks_only(old db, db, user.id, (old db).today(now), removed: mark, added: none)
+  }
+
   schedule = existing_schedule(db, user)
   others = without(schedule.marks, mark, "mark")
   save(edit db, user, db.today(now), with_marks(schedule, others))
@@ -138,6 +167,45 @@ spec fn swaps_only(
           and removed != exception
           and exception.last >= today))
   }
+}
+
+// The same goes for marks.
+spec fn marks_only(
+  before: State,
+  after: State,
+  id: Str,
+  today: Date,
+  removed: Mark?,
+  added: Mark?,
+) -> Bool {
+  every mark: Mark {
+    facts.has_mark(after, id, mark)
+      == (added == mark
+        or (facts.has_mark(before, id, mark) and removed != mark and mark.last >= today))
+  }
+}
+
+// A new calendar has all seven days for both.
+spec fn keeps_usual_week(before: State, after: State, id: Str) -> Bool {
+  facts.calendar(after, id)?.schedule.usual_week
+    == (facts.calendar(before, id)?.schedule.usual_week else any_day)
+}
+
+spec fn keeps_meeting_days(before: State, after: State, id: Str, today: Date) -> Bool {
+  keeps_usual_week(before, after, id)
+    and marks_only(before, after, id, today, removed: none, added: none)
+}
+
+// My children are with me on the same days as before, from today on.
+spec fn keeps_custody(before: State, after: State, id: Str, today: Date) -> Bool {
+  keeps_pattern(before, after, id)
+    and swaps_only(before, after, id, today, removed: none, added: none)
+    and every day: Date {
+      if day >= today {
+        facts.calendar(after, id)?.schedule.custody_on(day)
+          == facts.calendar(before, id)?.schedule.custody_on(day)
+      }
+    }
 }
 
 const check_the_year = "Check the year. It has to be from 2000 to 2099."
@@ -197,12 +265,16 @@ fn check_mark(mark: Mark, others: [Mark], today: Date) {
 }
 
 fn with_exceptions(schedule: Schedule, wanted: [Exception]) -> Schedule {
+  claim every exception: Exception { result.exceptions.has(exception) == wanted.has(exception) }
+
   exceptions = Exceptions.of(wanted.sorted_by(exception => exception.first))
     else panic("each exception was checked as it was added")
   Schedule { ..schedule, exceptions }
 }
 
 fn with_marks(schedule: Schedule, wanted: [Mark]) -> Schedule {
+  claim every mark: Mark { result.marks.has(mark) == wanted.has(mark) }
+
   marks = Marks.of(wanted.sorted_by(mark => mark.first))
     else panic("each mark was checked as it was added")
   Schedule { ..schedule, marks }
@@ -215,6 +287,7 @@ fn save(edit db: State, user: User, today: Date, wanted: Schedule) {
   claim if succeeds {
     facts.calendar(db, user.id) is some(now)
       and now.schedule.pattern == wanted.pattern
+      and now.schedule.usual_week == wanted.usual_week
       and rules.is_tallied(facts.calendar(old db, user.id), now, today, (old db).is_member(user.id))
   }
 
@@ -225,10 +298,30 @@ fn save(edit db: State, user: User, today: Date, wanted: Schedule) {
     }
   }
 
+  claim if succeeds {
+    every mark: Mark {
+      facts.has_mark(db, user.id, mark) == (wanted.marks.has(mark) and mark.last >= today)
+    }
+  }
+
+  claim if succeeds {
+    every day: Date {
+      if day >= today {
+        facts.calendar(db, user.id)?.schedule.custody_on(day) == wanted.custody_on(day)
+      }
+    }
+  }
+
   _ = access.own_row(db, user)  // The account may have been deleted while this call waited.
   exceptions = wanted.exceptions.filter(exception => exception.last >= today)
   marks = wanted.marks.filter(mark => mark.last >= today)
   schedule = with_marks(with_exceptions(wanted, exceptions), marks)
+  prove every day: Date {
+    if day >= today { schedule.custody_on(day) == wanted.custody_on(day) }
+  } by {
+    custody.meeting_days_leave_custody_alone(schedule, wanted, day)
+  }
+
   saved = access.own_calendar(db, user)
   calendar = recounts.after_change(saved, schedule, today, is_member: db.is_member(user.id))
   prove identical(saved, facts.calendar(old db, user.id))

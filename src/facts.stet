@@ -4,8 +4,9 @@
 import time { Date }
 import server/private_rows
 import ../share/custody { Exception }
+import ../share/meeting_days { Mark }
 import ../share/shared_days { Availability, SharedDay }
-import ./state { Block, Calendar, Meeting, Stance, State }
+import ./state { Block, Calendar, Meeting, Plan, Stance, State }
 
 pub spec fn is_admitted(db: State, id: Str) -> Bool {
   db.parents.row(id)?.standing is some(:admitted)
@@ -49,6 +50,10 @@ pub spec fn has_exception(db: State, id: Str, exception: Exception) -> Bool {
   calendar(db, id) is some(saved) and saved.schedule.exceptions.has(exception)
 }
 
+pub spec fn has_mark(db: State, id: Str, mark: Mark) -> Bool {
+  calendar(db, id) is some(saved) and saved.schedule.marks.has(mark)
+}
+
 spec fn availability(db: State, id: Str) -> Availability? {
   Availability {
     schedule: try calendar(db, id)?.schedule,
@@ -60,6 +65,22 @@ spec fn availability(db: State, id: Str) -> Availability? {
 // have one.
 pub spec fn days(db: State, one_id: Str, other_id: Str, today: Date) -> List<SharedDay>? {
   shared_days.suitable(try availability(db, one_id), try availability(db, other_id), today)
+}
+
+pub spec fn is_shared(db: State, one_id: Str, other_id: Str, today: Date, day: SharedDay) -> Bool {
+  availability(db, one_id) is some(one)
+    and availability(db, other_id) is some(other)
+    and shared_days.window(today).has(day.date)
+    and shared_days.outing_on(day.date, one, other) == day.outing
+}
+
+// It's opaque so that the proof of the store's rule needn't look inside both calendars again.
+pub spec fn is_on_a_shared_day(db: State, plan: Plan, now: Moment) -> Bool {
+  opaque
+
+  plan.meeting.read(private_rows.read_as(plan.meeting.owner)) is some(planned)
+    and is_shared(db, plan.host_id, plan.guest_id, db.today(now), planned.day)
+    and not db.has_passed(planned, now)
 }
 
 // How many days suit them.

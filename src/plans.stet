@@ -109,12 +109,21 @@ export mutation propose(
   place: Line,
   note: Note,
 ) {
+  claim if succeeds {
+    every key: Text {
+      if db.plans.row(key) is some(added) and (old db).plans.row(key) != added {
+        facts.is_on_a_shared_day(db, added, tx.now)
+      }
+    }
+  }
+
   me = access.viewer(db, user, tx.now)
   if access.relation(db, me, id) is not :connected {
     fail calls.forbidden("You can propose a date once you've both agreed to connect.")
   }
 
   meeting = Meeting { day, time, place, note }
+  spec planned = meeting
   check_suits(db, me, id, meeting, tx.now)
   replaced = plan_to_replace(db, user, id, day.date)
   plan = Plan {
@@ -126,12 +135,26 @@ export mutation propose(
     guest_name: db.name_of(id),
   }
 
+  spec made = plan
+  prove identical(made.meeting.read(private_rows.read_as(made.meeting.owner)), some(planned))
+  prove facts.is_on_a_shared_day(db, made, tx.now) by { unfold facts.is_on_a_shared_day }
   db.plans.insert(tx.new_id(), plan)
   if replaced is some(old_id) { db.plans.remove(old_id) }
   notices.tell(edit tx, id, :proposed)
+  prove facts.is_on_a_shared_day(db, made, tx.now) by { unfold facts.is_on_a_shared_day }
+  prove every key: Text {
+    if db.plans.row(key) is some(added) and (old db).plans.row(key) != added {
+      identical(added, made)
+    }
+  }
 }
 
 fn check_suits(db: State, me: Viewer, other_id: Str, meeting: Meeting, now: Moment) {
+  claim if succeeds {
+    facts.is_shared(db, me.id, other_id, db.today(now), meeting.day)
+      and not db.has_passed(meeting, now)
+  }
+
   if db.has_passed(meeting, now) { fail calls.invalid("That time has already passed.") }
   if not access.shared_dates(db, me, other_id, db.today(now)).has(meeting.day) {
     fail calls.invalid(

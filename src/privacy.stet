@@ -1,14 +1,15 @@
 // Proofs that a stranger's days reach me only as a count, and not at all while my counts are held
-// back. A stranger is anyone I'm not connected with, however that came about.
+// back. A stranger is anyone I'm not connected with, however that came about. A friend's days
+// reach me only as those that we share.
 //
-// Nothing calls these. Each makes a reply, gives the stranger any other calendar, and makes the
+// Nothing calls these. Each makes a reply, gives the other parent any other calendar, and makes the
 // reply again. It returns early where the two replies are allowed to differ.
 import time { TimeOfDay }
 import server/backend { Now, Tx, User }
 import server/private_rows { Private }
 import ../share/profile { Line, Note }
 import ../share/shared_days { SharedDay }
-import ./access { Count }
+import ./access { Count, Viewer }
 import ./matches
 import ./plans
 import ./recounts
@@ -81,6 +82,31 @@ pub fn a_proposal_shows_nothing(
   db.calendars.put(id, Private(id, other_calendar))
   after = reply(() => plans.propose(user, edit db, edit tx, id, day, time, place, note))
   proof_only(before is :refused(_) and identical(before, after))
+}
+
+// So a day on which a friend can't meet is like any other that we don't share.
+pub fn a_friends_page_shows_only_our_days(
+  edit db: State,
+  user: User,
+  now: Now,
+  id: Text,
+  other_calendar: Calendar,
+) -> ProofOnly<Bool> fails nothing {
+  claim result
+
+  if id == user.id { return proof_only(true) }
+  me = access.viewer(db, user, now) catch _ { return proof_only(true) }
+  (shared, before) = (days_due(db, me, id), reply(() => matches.compare(user, db, now, id)))
+  db.calendars.put(id, Private(id, other_calendar))
+  if days_due(db, me, id) != shared { return proof_only(true) }
+  after = reply(() => matches.compare(user, db, now, id))
+  proof_only(identical(before, after))
+}
+
+// All that I may learn of a friend's calendar.
+fn days_due(db: State, me: Viewer, id: Str) -> (Count, List<SharedDay>) {
+  today = db.today(me.now)
+  (access.shared_count(db, me, id, today), access.shared_dates(db, me, id, today))
 }
 
 fn is_stranger(db: State, user: User, id: Str) -> Bool {

@@ -5,6 +5,7 @@ import server/saved_state { Tx }
 import ../share/custody { Schedule }
 import ../share/profile { Name }
 import ../share/shared_days { Availability }
+import ./facts
 import ./roles { Role }
 import ./state { Calendar, Parent, Plan, State }
 
@@ -206,6 +207,8 @@ pub fn plans_are_on_shared_days(before: State, after: State, now: Moment) -> Boo
 }
 
 fn is_on_a_shared_day(db: State, plan: Plan, now: Moment) -> Bool {
+  claim result == facts.is_on_a_shared_day(db, plan, now)
+
   meeting = plan.meeting.read(private_rows.read_as(plan.meeting.owner)) else return false
   host = availability_of(db, plan.host_id) else return false
   guest = availability_of(db, plan.guest_id) else return false
