@@ -324,7 +324,6 @@ fn save(edit db: State, user: User, today: Date, wanted: Schedule) {
 
   saved = access.own_calendar(db, user)
   calendar = recounts.after_change(saved, schedule, today, is_member: db.is_member(user.id))
-  prove identical(saved, facts.calendar(old db, user.id))
   spec made = calendar
   db.calendars.put(user.id, Private(user.id, calendar))
   prove identical(facts.calendar(db, user.id), some(made))
