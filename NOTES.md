@@ -2,7 +2,9 @@
 
 ## Open questions about the spec
 
-None.
+- Was "our next day" meant for parents who aren't connected too? Its ticket puts it on the match
+  cards, but SPEC.md shows no dates until both agree. So only a connected parent's card has one, and
+  under "Soonest" everyone else follows by count, since their order would give dates away too.
 
 ## Rules that must always hold
 
@@ -35,6 +37,10 @@ they can see me again.
   or we're both child-free and both want adult company. No other day is.
 - A day on which either of us can't meet is never counted, listed as shared, proposed or accepted.
 - Parents are ranked by our shared days in the next twelve weeks: today and the 83 days after it.
+- A next day that I'm shown is one that we share and on which I have no open plan, and there's no
+  earlier such day. A plan is open while it's proposed or accepted, even if it has the warning.
+- "Most days" and "Soonest" list the same parents, each once, with the same counts. A plan never
+  lowers a count.
 - Every count that I'm shown is exact, and follows both calendars as they are now. None ignores an
   exception.
 - While my counts are held back, nothing I'm sent depends on the days of parents I'm not connected
@@ -48,7 +54,8 @@ they can see me again.
 
 ### Connecting
 
-- Until we've both agreed to connect, we see only a count of our shared days, and no dates.
+- Until we've both agreed to connect, we see only a count of our shared days, and no dates. That
+  includes a next day, and any order that depends on one.
 - Nobody can agree for me, and nobody can undo my "no" or my block.
 - While my account exists, only I can end my block. Deleting theirs and coming back with the same
   address doesn't.
@@ -95,6 +102,9 @@ they can see me again.
   still invite, answer and block. It doesn't affect my connections, or what others see of me.
 - Parents with equal counts are listed by name. Those without a count, for whatever reason, follow
   in one list by name. So someone with no calendar can be blocked before they ever see a count.
+- An open plan takes its whole day out of my next days, whatever its kind of outing, and even once
+  its time has passed. The other parent's plans with anyone else don't, so our cards may differ.
+- The matches screen opens with "Most days" each time. An empty list has no choice of order.
 - The pattern screen shows the twelve weeks as they'll be once it's saved, exceptions included.
 - The pattern screen warns that a determined member could work out days from counts, and that
   blocking them stops their counts.
