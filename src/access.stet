@@ -223,6 +223,17 @@ pub fn own_plan(db: State, user: User, id: Str) -> (Plan, Meeting) {
   fail calls.not_found("That plan is no longer there.")
 }
 
+// The days on which the user has an open plan with anyone.
+pub fn planned_dates(db: State, user: User) -> Set<Date> {
+  var dates = Set<Date>()
+  for id in plan_ids(db, user) {
+    (plan, meeting) = own_plan(db, user, id) catch _ { panic("every plan's details are its host's") }
+    if plan.is_open() { dates.add(meeting.day.date) }
+  }
+
+  dates
+}
+
 pub fn plan_to_answer(db: State, user: User, id: Str) -> (Plan, Meeting) {
   (plan, meeting) = own_plan(db, user, id)
   if plan.guest_id != user.id { fail calls.forbidden("You can't answer your own proposal.") }

@@ -145,6 +145,19 @@ fn Model.count(self, me: Who, other: Who) -> Count {
   if is_held_back { :held_back } else { :exactly(@shared(me, other).size) }
 }
 
+fn Model.next_day(self, me: Who, other: Who) -> SharedDay? {
+  if @relation(me, other) is not some(:connected) { return none }
+  for date in @today..@today + 84 {
+    outing = @outing(me, other, date) else continue
+    is_taken = @plans.any(
+      plan => plan.date == date and plan.is_open() and (plan.host == me or plan.guest == me)
+    )
+    if not is_taken { return SharedDay { date: real(date), outing } }
+  }
+
+  none
+}
+
 fn ModelPlan.is_open(self) -> Bool { @status is :proposed | :accepted }
 
 fn ModelPlan.is_between(self, one: Who, other: Who) -> Bool {
@@ -391,9 +404,14 @@ fn expect_same_matches(group: [TestParent], model: Model, me: Who) {
 
   expect listed
       .filter(it => it.profile.name != "Admin")
-      .map(it => (it.id, it.shared_days, some(it.relation)))
+      .map(it => (it.id, it.shared_days, it.next_day, some(it.relation)))
     == best_first.map(
-      other => (group[Int(other)].id, model.count(me, other), model.relation(me, other))
+      other => (
+        group[Int(other)].id,
+        model.count(me, other),
+        model.next_day(me, other),
+        model.relation(me, other),
+      )
     )
 
   for other in Who.all.filter(who => not others.has(who)) {

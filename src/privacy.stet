@@ -45,15 +45,15 @@ pub fn the_list_shows_only_a_count(
 
   if not is_stranger(db, user, id) { return proof_only(true) }
   me = access.viewer(db, user, now) catch _ { return proof_only(true) }
-  ids = access.fellow_members(db, me)
+  (ids, planned) = (access.fellow_members(db, me), access.planned_dates(db, user))
   (count, before) = (count_due(db, user, now, id), reply(() => matches.ranked(user, db, now)))
   db.calendars.put(id, Private(id, other_calendar))
   if count_due(db, user, now, id) != count { return proof_only(true) }
   ids_after = access.fellow_members(db, me)
   prove identical(ids, ids_after)
   prove every other in ids {
-    if matches.match_with(old db, me, other, db.today(now)) returns first {
-      if matches.match_with(db, me, other, db.today(now)) returns second {
+    if matches.match_with(old db, me, other, db.today(now), planned) returns first {
+      if matches.match_with(db, me, other, db.today(now), planned) returns second {
         identical(first, second)
       }
     }

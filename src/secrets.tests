@@ -12,6 +12,7 @@ import ./cast { arrive, connect, member, parent, TestParent }
 import ./connections
 import ./leaving
 import ./main { play }
+import ./matches
 import ./people { person, removal_of }
 import ./plans { friends, playdate, proposed }
 import ./profiles
@@ -243,6 +244,22 @@ test "not even an admin can tell that two parents have a plan" with scenarios {
       () => ann.client.post_call(playdate(bo, day(3, 6))),
     )
     _ = proposed(mal, ann, day(3, 13))
+  })
+}
+
+// Mal's own plan is for the 6th, so his next day with Ann is the 7th.
+test "a friend can't tell that I have a plan with someone else on our next day" with scenarios {
+  set_time_limit(5m)
+  two_worlds.run(play, worlds => {
+    (ann, bo, mal) = (parent("ann", "-----KK"), parent("bo", "K"), nosy_member())
+    connect(ann, bo)
+    connect(ann, mal)
+    expect mal.send(Server.matches.compare(ann.id)).other.next_day?.date == day(3, 7)
+    _ = worlds.secretly(
+      owner: ann.client,
+      outsiders: [mal.client],
+      () => ann.client.post_call(playdate(bo, day(3, 7))),
+    )
   })
 }
 
