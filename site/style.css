@@ -59,6 +59,8 @@ main.narrow form.card { max-width: none }
 .entry-text > * { margin: 0 }
 .entry h3 { font-size: 1.2rem }
 .entry h3 a { color: inherit; text-decoration-color: var(--border) }
+.next-day { margin: 0; font-size: .875rem; font-weight: 600 }
+.next-day span { display: inline-block; padding: .2rem .7rem; border-radius: 1rem; background: var(--tint); color: var(--ink) }
 .entry-buttons { min-width: min(11rem, 25vw); justify-content: end; margin-inline-start: auto }
 .entry:has(> .open-page) { position: relative }
 .open-page { position: absolute; inset-inline-end: .5rem }
@@ -67,7 +69,12 @@ main.narrow form.card { max-width: none }
 }
 @media (width < 48rem) {
   .open-page { top: .75rem }
+  .next-day { flex-basis: 100% }
   .entry:has(> .open-page) .entry-text { flex-basis: calc(100% - 4.25rem); padding-inline-end: 1.75rem }
+}
+/* Here there's no room for it beside the count, so it goes underneath. */
+@media (48rem <= width < 72rem) {
+  .next-day { order: 1; flex-basis: 100%; margin-top: -.5rem; text-align: end }
 }
 .invitation { border-radius: 1.25rem; background: color-mix(in oklab, var(--primary) 14%, var(--card)) }
 .invitation button:not(.primary) { background: var(--card) }

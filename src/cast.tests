@@ -42,6 +42,11 @@ pub fn TestParent.rename(self, name: Name) {
   _ = @send(Server.profiles.save(Edit.of(was, Profile { ..was, name })))
 }
 
+pub fn TestParent.look_for(self, seeking: Seeking) {
+  was = @send(Server.profiles.mine())
+  _ = @send(Server.profiles.save(Edit.of(was, Profile { ..was, seeking })))
+}
+
 pub fn TestParent.add_exception(self, exception: Exception) {
   @send(Server.calendars.save_exception(none, exception))
 }

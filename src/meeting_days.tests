@@ -1,10 +1,9 @@
 // Scenes of a usual week, and of busy and available dates.
-import calls { Edit, Seen }
+import calls { Seen }
 import time { Date }
 import server/scenarios { move_clock }
 import ../share/custody { away, day, home, repeating }
 import ../share/meeting_days { any_day, available, busy, Mark, week_of, weekends_only }
-import ../share/profile { Profile, Seeking }
 import ../share/shared_days { SharedDay }
 import ./account { joined, signed_in }
 import ./calendars
@@ -13,7 +12,6 @@ import ./main { play }
 import ./matches
 import ./people { person }
 import ./plans { playdate }
-import ./profiles
 
 fn count_with(one: TestParent, other: TestParent) -> Size {
   :exactly(count) =
@@ -70,11 +68,6 @@ test "busy days aren't counted, listed or proposed, and I keep my children on th
   })
 }
 
-fn look_for(one: TestParent, seeking: Seeking) {
-  was = one.send(Server.profiles.mine())
-  _ = one.send(Server.profiles.save(Edit.of(was, Profile { ..was, seeking })))
-}
-
 test "available days count, unless they're unknown or of a kind that I'm not looking for"
     with scenarios {
   play(() => {
@@ -87,9 +80,9 @@ test "available days count, unless they're unknown or of a kind that I'm not loo
     expect count_with(nia, cy) == 29
     expect dates_with(nia, cy).count(day => day.outing is :playdate) == 17
 
-    look_for(nia, :company)
+    nia.look_for(:company)
     expect count_with(nia, cy) == 12
-    look_for(nia, :both)
+    nia.look_for(:both)
     later = repeating("-----KK-------", start: day(4, 12))
     nia.send(Server.calendars.set_pattern(Seen.of(some(nia.schedule().pattern)), later))
     expect count_with(nia, cy) == 17

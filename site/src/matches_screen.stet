@@ -10,6 +10,7 @@ import ./first_steps { FirstSteps }
 import ./layout { Shell }
 import ./profile_parts { ProfileFacts }
 import ./shared_count { SharedCount }
+import ./words { outing_title, short_date }
 
 view MatchesScreen() at "/" in Shell {
   live me = await Server.account.me()
@@ -142,6 +143,11 @@ view MatchCard(other: Match) {
       <h3><a href="/parents/{other.id}">{other.profile.name}</a></h3>
       <ProfileFacts profile={other.profile}/>
     </div>
+    if other.next_day is some(day) {
+      <p class="next-day">
+        <span class={day.outing.name}>"Next: {short_date(day.date)} · {outing_title(day.outing)}"</span>
+      </p>
+    }
     <SharedCount count={other.shared_days}/>
     <div class="row entry-buttons">
       match other.relation {
