@@ -227,7 +227,10 @@ pub fn own_plan(db: State, user: User, id: Str) -> (Plan, Meeting) {
 pub fn planned_dates(db: State, user: User) -> Set<Date> {
   var dates = Set<Date>()
   for id in plan_ids(db, user) {
-    (plan, meeting) = own_plan(db, user, id) catch _ { panic("every plan's details are its host's") }
+    (plan, meeting) = own_plan(db, user, id) catch _ {
+      panic("every plan's details are its host's")
+    }
+
     if plan.is_open() { dates.add(meeting.day.date) }
   }
 

@@ -1,11 +1,13 @@
-// Scenes of our next day on the match cards.
+// Scenes of our next day on the match cards, and of their two orders.
 import test_tabs { BrowserTab, css }
-import server/scenarios { move_clock, wait }
+import server/scenarios { checkpoint, move_clock, wait }
 import ../share/custody { away, day }
-import ../share/meeting_days { busy }
+import ../share/meeting_days { available, busy, week_of, weekends_only }
 import ../share/shared_days { SharedDay }
-import ./cast { connect, nia_bo_and_cy, TestParent }
+import ./calendars
+import ./cast { connect, nia_bo_and_cy, parent, TestParent }
 import ./main { play }
+import ./notices { notices_to }
 import ./plans { proposed }
 
 fn nia_and_friends() -> (TestParent, TestParent, TestParent) {
@@ -75,5 +77,107 @@ test "our next day follows their calendar, and what I'm looking for" with scenar
     expect cards(tab) == [bo_today, "Cy 55 Next: Wed, Mar 3 · Adult company"]
     nia.look_for(:playdates)
     expect cards(tab) == ["Cy 12 Next: Sat, Mar 6 · Playdate"]
+  })
+}
+
+// ## The order
+
+fn cards_under(tab: BrowserTab, order: Str) -> List<Text> {
+  tab.click(order)
+  cards(tab)
+}
+
+fn chosen_order(tab: BrowserTab) -> List<Text> {
+  tab.texts(css("[role=group][aria-label=Order] [aria-pressed=true]"))
+}
+
+test "the screen opens with the most days, and looking uses no allowance and sends no email"
+    with scenarios, test_tabs {
+  play(() => {
+    (nia, _, cy) = nia_and_friends()
+    wait(10s)
+    (since, tab) = (checkpoint(), nia.open_tab("/"))
+    expect cards(tab) == [bo_today, cy_on_saturday] and chosen_order(tab) == ["Most days"]
+    expect cards_under(tab, "Soonest") == [bo_today, cy_on_saturday]
+    expect chosen_order(tab) == ["Soonest"]
+    expect cards(cy.open_tab("/")) == ["Nia 54 Next: Sat, Mar 6 · Playdate", "Bo 30"]
+    expect nia.send(Server.calendars.mine()).changes_left == 11
+    for name in ["nia", "bo", "cy"] { expect notices_to(name, since) == [] }
+  })
+}
+
+test "the soonest comes first on either tab, and a tie goes by the count"
+    with scenarios, test_tabs {
+  play(() => {
+    (nia, _, _) = nia_and_friends()
+    (tab, weekdays) = (nia.open_tab("/"), busy(day(3, 1), day(3, 5)))
+    nia.add_mark(weekdays)
+    bo_next_monday = "Bo 55 Next: Mon, Mar 8 · Adult company"
+    expect cards(tab) == [bo_next_monday, cy_on_saturday]
+    expect cards_under(tab, "Soonest") == [cy_on_saturday, bo_next_monday]
+    tab.click("Connected")
+    expect cards(tab) == [cy_on_saturday, bo_next_monday] and chosen_order(tab) == ["Soonest"]
+
+    nia.send(Server.calendars.save_mark(weekdays, busy(day(3, 1), day(3, 7))))
+    expect cards(tab) == [bo_next_monday, "Cy 52 Next: Mon, Mar 8 · Adult company"]
+  })
+}
+
+test "a parent with no shared days stays under that heading in both orders"
+    with scenarios, test_tabs {
+  play(() => {
+    (nia, _, _) = nia_and_friends()
+    nia.set_usual_week(weekends_only)
+    tab = nia.open_tab("/")
+    for order in ["Soonest", "Most days"] {
+      expect cards_under(tab, order) == ["Cy 24 Next: Sat, Mar 6 · Playdate"]
+      expect tab.texts(css("main h2")) == ["No shared days for now", "Not compared yet"]
+      expect tab.texts(css(".unmatched h3")) == ["Bo"] and tab.count(css(".next-day")) == 1
+    }
+
+    move_clock(7 * 24h)
+    tab.reload()
+    expect cards(tab) == ["Cy 24 Next: Sat, Mar 13 · Adult company"]
+  })
+}
+
+test "a parent whose shared days are all taken keeps their count, and follows the others"
+    with scenarios, test_tabs {
+  play(() => {
+    (nia, bo, _) = nia_and_friends()
+    nia.set_usual_week(week_of(playdates: "-------", company: "-------"))
+    nia.add_mark(available(day(3, 5), day(3, 6)))
+    (tab, cy_card) = (nia.open_tab("/"), "Cy 1 Next: Sat, Mar 6 · Playdate")
+    for order in ["Soonest", "Most days"] {
+      expect cards_under(tab, order) == ["Bo 1 Next: Fri, Mar 5 · Adult company", cy_card]
+    }
+
+    friday = SharedDay { date: day(3, 5), outing: :company }
+    nia.send(Server.plans.propose(bo.id, friday, none, "", ""))
+    expect cards(tab) == ["Bo 1", cy_card] and tab.count(css(".next-day")) == 1
+    expect cards_under(tab, "Soonest") == [cy_card, "Bo 1"]
+    expect not tab.is_visible("No shared days for now")
+  })
+}
+
+// By their first shared days, the strangers would go Al, Di and Zed, and all before Cy.
+test "strangers follow by their counts, however soon they share a day" with scenarios, test_tabs {
+  play(() => {
+    (nia, cy) = (parent("Nia", "K"), parent("Cy", "-----K-"))
+    _ = (parent("Al", "K------"), parent("Di", "-KK----"), parent("Zed", "--KKK--"))
+    connect(nia, cy)
+    expect cards_under(nia.open_tab("/"), "Soonest")
+      == ["Cy 12 Next: Sat, Mar 6 · Playdate", "Zed 36", "Di 24", "Al 12"]
+  })
+}
+
+test "the order stays chosen through a tab that has nobody on it" with scenarios, test_tabs {
+  play(() => {
+    tab = nia_bo_and_cy().0.open_tab("/")
+    tab.click("Soonest")
+    tab.click("Connected")
+    expect not tab.is_visible("Soonest")
+    tab.click("Everyone")
+    expect chosen_order(tab) == ["Soonest"]
   })
 }

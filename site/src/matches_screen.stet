@@ -1,4 +1,4 @@
-// The first screen: the other parents, with those who share the most days first.
+// The first screen: the other parents, with those who share the most days first, or the soonest.
 import avatar { Avatar }
 import icons { Icon }
 import widgets/tabs
@@ -8,6 +8,7 @@ import ./allowance { HeldBackNotice }
 import ./connecting { ConnectButtons }
 import ./first_steps { FirstSteps }
 import ./layout { Shell }
+import ./match_order { Order, OrderChoice }
 import ./profile_parts { ProfileFacts }
 import ./shared_count { SharedCount }
 import ./words { outing_title, short_date }
@@ -62,6 +63,7 @@ table Showing | title: Str  | if_empty: Str {
 view Matches() {
   live ranked = Server.matches.ranked()
   var showing = Showing.everyone
+  var order = Order.most_days
 
   if @ranked is some(everyone) {
     if everyone.any(other => other.shared_days is :held_back) { <HeldBackNotice/> }
@@ -80,7 +82,8 @@ view Matches() {
       if shown.is_empty() {
         <p class="empty">{@showing.if_empty}</p>
       } else {
-        <Ranking others={shown}/>
+        <OrderChoice order={edit @order}/>
+        <Ranking others={shown} order={@order}/>
       }
     </tabs.Panel>
   } else if @ranked.failure is some(error) {
@@ -105,12 +108,14 @@ view Invitations(inviters: [Match]) {
   }
 }
 
-view Ranking(others: [Match]) {
+view Ranking(others: [Match], order: Order) {
   live matched = others.filter(other => other.shared_days is :exactly(count) and count > 0)
   live unmatched = others.filter(other => other.shared_days is :exactly(0))
   live uncounted = others.filter(other => other.shared_days is not :exactly(_))
 
-  if not @matched.is_empty() { <MatchCards class="cards ranking" others={@matched}/> }
+  if not @matched.is_empty() {
+    <MatchCards class="cards ranking" others={order.arrange(@matched)}/>
+  }
   if not @unmatched.is_empty() {
     <section>
       <h2>"No shared days for now"</h2>
@@ -145,7 +150,9 @@ view MatchCard(other: Match) {
     </div>
     if other.next_day is some(day) {
       <p class="next-day">
-        <span class={day.outing.name}>"Next: {short_date(day.date)} · {outing_title(day.outing)}"</span>
+        <span class={day.outing.name}>
+          "Next: {short_date(day.date)} · {outing_title(day.outing)}"
+        </span>
       </p>
     }
     <SharedCount count={other.shared_days}/>
