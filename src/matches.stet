@@ -9,14 +9,14 @@ import ./facts
 import ./state { State }
 
 // `next_day` is the first shared day on which the user has no open plan. Like any date, it's only
-// for two who are connected.
+// for two who are connected. A parent's own page lists all their dates, and so leaves it out.
 pub data Match {
   key id: Text,
   profile: Profile,
   shared_days: Count,
-  next_day: SharedDay?,
   relation: Relation,
   greeting: Text,
+  next_day: SharedDay? = none,
 }
 
 // `dates` is empty unless the two are connected.
@@ -52,7 +52,7 @@ export query ranked(user: User, db: State, now: Now) -> List<Match> {
   (me, today) = (access.viewer(db, user, now), db.today(now))
   ids = access.fellow_members(db, me)
   planned = access.planned_dates(db, user)
-  found = ids.map(id => match_with(db, me, id, today, planned))
+  found = ids.map(id => card_for(db, me, id, today, planned))
   prove found.map(other => other.id) == ids
   sorted = best_first(found)
   prove is_permutation(sorted.map(other => other.id), ids)
@@ -79,13 +79,13 @@ export query compare(user: User, db: State, now: Now, id: Text) -> Comparison {
 
   (me, today) = (access.viewer(db, user, now), db.today(now))
   Comparison {
-    other: match_with(db, me, id, today, access.planned_dates(db, user)),
+    other: match_with(db, me, id, today),
     today,
     dates: access.shared_dates(db, me, id, today),
   }
 }
 
-pub fn match_with(db: State, me: Viewer, id: Str, today: Date, planned: Set<Date>) -> Match {
+fn match_with(db: State, me: Viewer, id: Str, today: Date) -> Match {
   claim succeeds == facts.is_visible_to(db, me.id, id, me.now)
   claim if succeeds {
     result.id == id and is_right_match(db, me.id, today, me.now, result)
@@ -95,9 +95,15 @@ pub fn match_with(db: State, me: Viewer, id: Str, today: Date, planned: Set<Date
     id,
     profile: access.profile_of(db, me, id),
     shared_days: access.shared_count(db, me, id, today),
-    next_day: access.shared_dates(db, me, id, today).first_where(day => not planned.has(day.date)),
     relation: access.relation(db, me, id),
     greeting: access.greeting_from(db, me, id),
+  }
+}
+
+pub fn card_for(db: State, me: Viewer, id: Str, today: Date, planned: Set<Date>) -> Match {
+  Match {
+    ..match_with(db, me, id, today),
+    next_day: access.shared_dates(db, me, id, today).first_where(day => not planned.has(day.date)),
   }
 }
 

@@ -14,7 +14,7 @@ fn next_day(one: TestParent, other: TestParent) -> SharedDay? {
   (one.send(Server.matches.ranked()).first_where(it => it.id == other.id) else never).next_day
 }
 
-fn next_date(one: TestParent, other: TestParent) -> Date? { next_day(one, other)?.date }
+pub fn next_date(one: TestParent, other: TestParent) -> Date? { next_day(one, other)?.date }
 
 // Ann is connected with Bo and with Cy, and all three always have their children.
 fn ann_and_friends() -> (TestParent, TestParent, TestParent) {

@@ -52,8 +52,8 @@ pub fn the_list_shows_only_a_count(
   ids_after = access.fellow_members(db, me)
   prove identical(ids, ids_after)
   prove every other in ids {
-    if matches.match_with(old db, me, other, db.today(now), planned) returns first {
-      if matches.match_with(db, me, other, db.today(now), planned) returns second {
+    if matches.card_for(old db, me, other, db.today(now), planned) returns first {
+      if matches.card_for(db, me, other, db.today(now), planned) returns second {
         identical(first, second)
       }
     }

@@ -12,7 +12,7 @@ import ./cast { arrive, connect, member, parent, TestParent }
 import ./connections
 import ./leaving
 import ./main { play }
-import ./matches
+import ./next_day { next_date }
 import ./people { person, removal_of }
 import ./plans { friends, playdate, proposed }
 import ./profiles
@@ -254,7 +254,7 @@ test "a friend can't tell that I have a plan with someone else on our next day" 
     (ann, bo, mal) = (parent("ann", "-----KK"), parent("bo", "K"), nosy_member())
     connect(ann, bo)
     connect(ann, mal)
-    expect mal.send(Server.matches.compare(ann.id)).other.next_day?.date == day(3, 7)
+    expect next_date(mal, ann) == day(3, 7)
     _ = worlds.secretly(
       owner: ann.client,
       outsiders: [mal.client],
