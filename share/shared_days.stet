@@ -70,6 +70,10 @@ pub fn between(one: Availability, other: Availability, today: Date) -> List<Shar
     if outing_on(date, one, other) is some(outing) { result.has(SharedDay { date, outing }) }
   }
 
+  claim every i in 0..result.size {
+    every earlier in 0..i { result[earlier].date < result[i].date }
+  }
+
   claim result.size == window(today).count(date => outing_on(date, one, other) is not none)
 
   // Nobody is offered a playdate while an exception has their children away, or a night out while

@@ -195,6 +195,15 @@ pub spec fn right_dates(
 pub fn shared_dates(db: State, me: Viewer, id: Str, today: Date) -> List<SharedDay> {
   claim result == right_dates(db, me.id, id, today, me.now)
   claim if not result.is_empty() { db.are_connected(me.id, id) }
+  claim every i in 0..result.size {
+    every earlier in 0..i { result[earlier].date < result[i].date }
+  }
+
+  claim if facts.is_visible_to(db, me.id, id, me.now) and facts.have_both_agreed(db, me.id, id) {
+    every day: SharedDay {
+      result.has(day) == facts.is_shared(db, me.id, id, today, day)
+    }
+  }
 
   if not db.are_connected(me.id, id) { return [] }
   days_shared(db, me, id, today) else []
@@ -225,9 +234,19 @@ pub fn own_plan(db: State, user: User, id: Str) -> (Plan, Meeting) {
 
 // The days on which the user has an open plan with anyone.
 pub fn planned_dates(db: State, user: User) -> Set<Date> {
+  claim every date: Date {
+    result.has(date) == facts.has_open_plan_on(db, user.id, date)
+  }
+
   var dates = Set<Date>()
-  for id in plan_ids(db, user) {
+  ids = plan_ids(db, user)
+  for done, id in ids {
+    invariant every date: Date {
+      dates.has(date) == (any seen in ids[..done] { facts.is_open_on(db, seen, date) })
+    }
+
     (plan, meeting) = own_plan(db, user, id) catch _ {
+      prove not facts.is_valid(db)  // So no saved state gets here.
       panic("every plan's details are its host's")
     }
 

@@ -98,6 +98,18 @@ pub spec fn meeting(db: State, plan_id: Str) -> Meeting? {
   plan.meeting.read(private_rows.read_as(plan.host_id))
 }
 
+// It may be with anyone, and for either kind of outing.
+pub spec fn has_open_plan_on(db: State, id: Str, date: Date) -> Bool {
+  any plan_id: Text {
+    is_in_plan(db, id, plan_id) and is_open_on(db, plan_id, date)
+  }
+}
+
+pub spec fn is_open_on(db: State, plan_id: Str, date: Date) -> Bool {
+  db.plans.row(plan_id)?.status is some(:proposed | :accepted)
+    and meeting(db, plan_id)?.day.date == date
+}
+
 // ## What every saved state is like
 
 pub spec fn is_valid(db: State) -> Bool {

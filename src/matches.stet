@@ -31,10 +31,39 @@ spec fn is_right_match(db: State, my_id: Str, today: Date, now: Moment, other: M
     and (other.relation is :connected) == facts.have_both_agreed(db, my_id, other.id)
 }
 
+spec fn is_free_for(db: State, my_id: Str, id: Str, today: Date, day: SharedDay) -> Bool {
+  facts.is_shared(db, my_id, id, today, day) and not facts.has_open_plan_on(db, my_id, day.date)
+}
+
+// It's the earliest day that we share and on which I have no open plan. It's missing only if there
+// is no such day, or we haven't both agreed to connect.
+spec fn has_right_next_day(db: State, my_id: Str, today: Date, other: Match) -> Bool {
+  if not facts.have_both_agreed(db, my_id, other.id) { return other.next_day is none }
+  (other.next_day is not some(next) or is_free_for(db, my_id, other.id, today, next))
+    and every day: SharedDay {
+      if is_free_for(db, my_id, other.id, today, day) {
+        other.next_day is some(shown) and shown.date <= day.date
+      }
+    }
+}
+
 export query ranked(user: User, db: State, now: Now) -> List<Match> {
   claim succeeds == facts.is_admitted(db, user.id)
   claim if succeeds {
     every other in result { is_right_match(db, user.id, db.today(now), now, other) }
+  }
+
+  claim if succeeds {
+    every other in result { has_right_next_day(db, user.id, db.today(now), other) }
+  }
+
+  // No card has a date before both have agreed, or among those that share no days.
+  claim if succeeds {
+    every other in result {
+      if other.next_day is not none {
+        other.relation is :connected and other.shared_days is :exactly(count) and count > 0
+      }
+    }
   }
 
   // Everyone whom I may see is listed once, and the best come first.
@@ -101,10 +130,23 @@ fn match_with(db: State, me: Viewer, id: Str, today: Date) -> Match {
 }
 
 pub fn card_for(db: State, me: Viewer, id: Str, today: Date, planned: Set<Date>) -> Match {
-  Match {
-    ..match_with(db, me, id, today),
-    next_day: access.shared_dates(db, me, id, today).first_where(day => not planned.has(day.date)),
+  claim succeeds == facts.is_visible_to(db, me.id, id, me.now)
+  claim if succeeds {
+    result.id == id and is_right_match(db, me.id, today, me.now, result)
   }
+
+  claim if succeeds
+      and every date: Date { planned.has(date) == facts.has_open_plan_on(db, me.id, date) } {
+    has_right_next_day(db, me.id, today, result)
+  }
+
+  claim if succeeds and result.next_day is not none {
+    result.relation is :connected and result.shared_days is :exactly(count) and count > 0
+  }
+
+  other = match_with(db, me, id, today)
+  dates = access.shared_dates(db, me, id, today)
+  Match { ..other, next_day: dates.first_where(day => not planned.has(day.date)) }
 }
 
 spec fn may_precede(first: Match, next: Match) -> Bool {

@@ -103,6 +103,36 @@ pub fn a_friends_page_shows_only_our_days(
   proof_only(identical(before, after))
 }
 
+// Nor does our next day, or their place in my list, tell me any more than their page does.
+pub fn the_list_shows_only_our_days(
+  edit db: State,
+  user: User,
+  now: Now,
+  id: Text,
+  other_calendar: Calendar,
+) -> ProofOnly<Bool> fails nothing {
+  claim result
+
+  if id == user.id { return proof_only(true) }
+  me = access.viewer(db, user, now) catch _ { return proof_only(true) }
+  (ids, planned) = (access.fellow_members(db, me), access.planned_dates(db, user))
+  (shared, before) = (days_due(db, me, id), reply(() => matches.ranked(user, db, now)))
+  db.calendars.put(id, Private(id, other_calendar))
+  if days_due(db, me, id) != shared { return proof_only(true) }
+  ids_after = access.fellow_members(db, me)
+  prove identical(ids, ids_after)
+  prove every other in ids {
+    if matches.card_for(old db, me, other, db.today(now), planned) returns first {
+      if matches.card_for(db, me, other, db.today(now), planned) returns second {
+        identical(first, second)
+      }
+    }
+  }
+
+  after = reply(() => matches.ranked(user, db, now))
+  proof_only(identical(before, after))
+}
+
 // All that I may learn of a friend's calendar.
 fn days_due(db: State, me: Viewer, id: Str) -> (Count, List<SharedDay>) {
   today = db.today(me.now)
