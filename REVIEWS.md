@@ -61,3 +61,67 @@ I tried each. README.md or NOTES.md already allows for all but the first.
 - In Chromium, down to 320 pixels wide: both orders, a list that moves under an open dialog, a stale
   pattern form, marks, blocking, deleting an account and the time zone. In scenes: a screen left
   open over midnight, offline, and through a restart.
+
+## 2027-01-08, a second review, at c8020d1
+
+I looked where the first didn't: accounts, the leaders' screen, upgrades, and what one parent can do
+to another. I found no bug that loses data, gives a wrong count or next day, or shows someone what
+isn't theirs. There's one very small one. The code hasn't changed, so the two above still stand.
+
+### Bug
+
+**1. A newcomer who chooses "Both" is still told to introduce themselves.**
+- Input: join, follow "Introduce yourself", choose "Both", leave the optional fields empty, and save.
+- Right answer: the step is ticked. All that it asks is "Say whether you'd like playdates, adult
+  company or both."
+- What it did: the step stayed undone. Saving "Playdates" ticked it, and then saving "Both" took the
+  tick away again. It doesn't affect admission or counts.
+
+### Gaps that could hurt someone, for the owner to decide
+
+I tried each, and the worst come first. None breaks a rule in SPEC.md, README.md or NOTES.md.
+
+1. **A member can pose as another, and so get your dates.** Max copied Cy's name and profile, and
+   invited Nia. She saw "Cy would like to connect", and two cards for Cy with the same profile and
+   count. She pressed Connect, and Max had all 84 of their shared dates. NOTES.md allows any name.
+2. **Whoever can read your inbox can take your account, and you can't change its address.** A reset
+   link gave all of Nia's plans, with their places. She was signed out, and the link was the only
+   email. src/notices.stet itself expects that a former partner may read that inbox.
+3. **Someone who was removed can come back looking new.** Max was removed, deleted his account, and
+   asked to join as "Matt" with the same address. The leader saw an ordinary newcomer, and his old
+   row had gone from People. README.md relies on a leader's care in admitting people.
+4. **A block doesn't take away what they wrote.** Max proposed 83 days, each with a message. Until
+   Nia blocked him, those left her no next day with Bo. Afterwards all 83 messages were still under
+   Plans, with no way to remove them, even once he was removed and had deleted his account. Each
+   stays until its day is over. After the block he could still read the place that she had proposed.
+5. **A newcomer can't block anyone before being seen.** The screen for waiting asks for a profile and
+   a pattern, and a block is refused until admission. Bo had Joy's count as soon as she was admitted,
+   before she could know that he was in the group.
+6. **A swap can undo an accepted plan with little sign.** Nia's exception took away their playdate's
+   day. She wasn't asked first, as she is for a mark. Bo got no email and no badge in the bar, and
+   his card said "It's on" beside the warning.
+7. **"Week on, week off" changes over on Mondays, whatever the starting date.** With a start on
+   Friday 8 January, it saved three days with the children, seven without and four with. The
+   preview shows that, but a parent who hands over on Fridays could miss it.
+8. **A stale form says to check a change that it doesn't show.** On another device, a parent cleared
+   their days for adult company. The open form for the usual week refused once, with "Please check
+   it and try again", and still had all seven ticked. A second press put all seven back.
+
+### What I tried, and found right
+
+- Accounts: joining with a member's or an invited address, codes in capitals or with a space, a
+  repeated and an expired invitation, and malformed addresses. A new password ended other sessions
+  and a reset link, and 40 wrong passwords didn't lock the owner out.
+- Data saved by a build of 6c84181, with blocks, a deleted account and an open invitation. It came
+  through the upgrade, and a tab from that build saved without losing a mark. That build and e258d7f's
+  then refused to start on it, as did a second server on the same folder.
+- 400 members, 149 of them with 100 exceptions and 100 marks, and one with 990 plans. That member's
+  matches, plans and removal each took under 50 ms.
+- In Chromium: double clicks on Admit, Decline and Remove, and the leaders' table of 62 while people
+  renamed themselves under an open menu or question. Also a session that ends under a dialog, another
+  parent signing in there, Back after signing out, a half-typed time, five languages and time zones,
+  and the longest text on a phone.
+- Unknown time zones, and SITE_URL with and without a closing slash. In scenes: the day that the
+  clocks go forward, and a wait of 168 hours across that and a restart.
+
+I couldn't try a backup, since this copy of Stet lacks the tool that writes out/backup.
