@@ -72,6 +72,15 @@ pub fn nia_bo_and_cy() -> (TestParent, TestParent, TestParent) {
   (parent("Nia", "-----KK-------"), parent("Bo", "------------KK"), parent("Cy", "KKKKKKK-------"))
 }
 
+// Nia is connected with Cy, and with Max, who always has his children.
+pub fn nia_cy_and_max() -> (TestParent, TestParent, TestParent) {
+  (nia, cy, max) =
+    (parent("Nia", "-----KK-------"), parent("Cy", "KKKKKKK-------"), parent("Max", "K"))
+  connect(nia, cy)
+  connect(nia, max)
+  (nia, cy, max)
+}
+
 // Everyone for whom they get a count, in order, as in "Bo 60".
 pub fn counts(one: TestParent) -> List<Text> {
   one.send(Server.matches.ranked()).filter_map(other => {
