@@ -6,7 +6,7 @@ import server/private_rows
 import ../share/custody { Exception }
 import ../share/meeting_days { Mark }
 import ../share/shared_days { Availability, SharedDay }
-import ./state { Block, Calendar, Meeting, Plan, Stance, State }
+import ./state { Block, BlockKey, Calendar, Meeting, Plan, Stance, State }
 
 pub spec fn is_admitted(db: State, id: Str) -> Bool {
   db.parents.row(id)?.standing is some(:admitted)
@@ -39,6 +39,21 @@ pub spec fn is_visible_to(db: State, my_id: Str, id: Str, now: Moment) -> Bool {
     and not has_blocked(db, my_id, id)
     and not has_blocked(db, id, my_id)
     and not is_waiting_to_see(db, my_id, id, now)
+}
+
+// Someone who isn't in the group sees nobody.
+pub spec fn can_see(db: State, my_id: Str, id: Str, now: Moment) -> Bool {
+  is_admitted(db, my_id) and is_visible_to(db, my_id, id, now)
+}
+
+// They stay on my list of blocks until my wait is over, even if their account is gone.
+pub spec fn is_on_my_blocks(db: State, my_id: Str, id: Str, now: Moment) -> Bool {
+  any key: BlockKey {
+    key.0 == my_id
+      and db.blocks.row(key) is some(saved)
+      and saved.id == id
+      and (saved.wait_ends is not some(end) or now < end)
+  }
 }
 
 pub spec fn calendar(db: State, id: Str) -> Calendar? {

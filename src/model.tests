@@ -73,14 +73,15 @@ data ModelParent {
   changes: Int = 1,
 }
 
-// `names` has everyone's, as they were when it was proposed. `gone` is those who have deleted
-// their account since.
+// `ids` and `names` have everyone's, as they were when it was proposed. `gone` is those who have
+// deleted their account since.
 data ModelPlan {
   host: Who,
   guest: Who,
   date: Int,
   outing: Outing,
   status: PlanStatus,
+  ids: List<Text>,
   names: List<Text>,
   gone: List<Who> = [],
 }
@@ -160,6 +161,10 @@ fn Model.next_day(self, me: Who, other: Who) -> SharedDay? {
 
 fn ModelPlan.is_open(self) -> Bool { @status is :proposed | :accepted }
 
+fn ModelPlan.other_than(self, me: Who) -> Who {
+  if @host == me { @guest } else { @host }
+}
+
 fn ModelPlan.is_between(self, one: Who, other: Who) -> Bool {
   ((@host, @guest) == (one, other) or (@host, @guest) == (other, one))
     and not (@gone.has(one) or @gone.has(other))
@@ -170,9 +175,26 @@ fn Model.still_suits(self, plan: ModelPlan) -> Bool {
 }
 
 fn Model.name_on(self, plan: ModelPlan, me: Who) -> Text {
-  other = if plan.host == me { plan.guest } else { plan.host }
+  other = plan.other_than(me)
   if plan.gone.has(other) { return "a former member" }
   if @relation(me, other) is none { plan.names[Int(other)] } else { @parents[Int(other)].name }
+}
+
+// A block is listed with the id that I could last see, even once that account is gone.
+fn Model.is_listed(self, plan: ModelPlan, me: Who) -> Bool {
+  other = plan.other_than(me)
+  is_blocked = @said.get((me, other)) is some(:blocks | :waits(_))
+    and @last_seen.get((me, other))?.0 == plan.ids[Int(other)]
+  (plan.host == me or plan.guest == me)
+    and not plan.gone.has(me)
+    and plan.date >= @today
+    and not is_blocked
+}
+
+// Its place and its message.
+fn Model.words_on(self, plan: ModelPlan, me: Who) -> (Text, Text) {
+  other = plan.other_than(me)
+  if plan.gone.has(other) or @relation(me, other) is none { ("", "") } else { ("Park", "Hello") }
 }
 
 // ## How the model changes
@@ -253,8 +275,8 @@ fn Model.try_proposing(edit self, host: Who, guest: Who, date: Int) -> Bool {
   }
 
   @plans.retain(plan => not (plan.is_between(host, guest) and plan.date == date))
-  names = @parents.map(one => one.name)
-  @plans.push(ModelPlan { host, guest, date, outing, status: :proposed, names })
+  (ids, names) = (@parents.map(one => one.id), @parents.map(one => one.name))
+  @plans.push(ModelPlan { host, guest, date, outing, status: :proposed, ids, names })
   true
 }
 
@@ -267,7 +289,7 @@ fn Model.try_answering(edit self, step: Step) -> Bool {
   @plans[at].status = match step.act {
     :accept_plan if may_answer and @still_suits(plan) => :accepted
     :decline_plan if may_answer => :declined
-    :call_off => if plan.is_open() { :called_off } else { plan.status }
+    :call_off if @is_listed(plan, step.me) => if plan.is_open() { :called_off } else { plan.status }
     else => return false
   }
 
@@ -332,7 +354,9 @@ fn send(edit group: List<TestParent>, edit listed: List<Person>, model: Model, s
     :unblock => me.send(Server.connections.unblock(id))
     :propose => {
       outing = if model.has_children(step.me, date) { Outing.playdate } else { :company }
-      me.send(Server.plans.propose(id, SharedDay { date: real(date), outing }, none, "", ""))
+      me.send(
+        Server.plans.propose(id, SharedDay { date: real(date), outing }, none, "Park", "Hello")
+      )
     }
     :accept_plan => me.send(Server.plans.accept(plan_id))
     :decline_plan => me.send(Server.plans.decline(plan_id))
@@ -429,11 +453,7 @@ fn expect_same_matches(group: [TestParent], model: Model, me: Who) {
 }
 
 fn expect_same_plans(group: [TestParent], model: Model, me: Who) {
-  mine = model.plans.filter(
-    plan => (plan.host == me or plan.guest == me)
-      and not plan.gone.has(me)
-      and plan.date >= model.today
-  )
+  mine = model.plans.filter(plan => model.is_listed(plan, me))
   expect plans_of(group[Int(me)]).map(
     plan => (
       plan.meeting.day.date,
@@ -441,6 +461,7 @@ fn expect_same_plans(group: [TestParent], model: Model, me: Who) {
       plan.status,
       plan.still_suits,
       plan.other_name,
+      (Text(plan.meeting.place), Text(plan.meeting.note)),
     )
   )
     == mine
@@ -452,6 +473,7 @@ fn expect_same_plans(group: [TestParent], model: Model, me: Who) {
           plan.status,
           model.still_suits(plan),
           model.name_on(plan, me),
+          model.words_on(plan, me),
         )
       )
 }

@@ -22,7 +22,7 @@ pub data ShownPlan {
 }
 
 // It's one of my plans as it's saved, and it has a warning just when its day is no longer shared.
-// It has the other parent's present name only if I can see them.
+// It has the other parent's present name, its place and its message only if I can see them.
 spec fn is_shown_right(db: State, my_id: Str, today: Date, now: Moment, plan: ShownPlan) -> Bool {
   saved = db.plans.row(plan.id) else return false
   parents = if plan.is_my_proposal {
@@ -31,7 +31,8 @@ spec fn is_shown_right(db: State, my_id: Str, today: Date, now: Moment, plan: Sh
     (plan.other_id[..], my_id)
   }
 
-  name = if facts.is_admitted(db, my_id) and facts.is_visible_to(db, my_id, plan.other_id, now) {
+  can_see = facts.can_see(db, my_id, plan.other_id, now)
+  name = if can_see {
     db.parents.row(plan.other_id)?.profile.name
   } else {
     if saved.host_id == my_id { saved.guest_name } else { saved.host_name }
@@ -41,11 +42,22 @@ spec fn is_shown_right(db: State, my_id: Str, today: Date, now: Moment, plan: Sh
     and saved.guest_id == parents.1
     and plan.other_name == (name else "a former member")
     and plan.status == saved.status
-    and facts.meeting(db, plan.id) == plan.meeting
+    and facts.meeting(db, plan.id) is some(meeting)
+    and plan.meeting == (if can_see { meeting } else { Meeting { ..meeting, place: "", note: "" } })
     and plan.still_suits
       == (saved.status is :proposed | :accepted
         and plan.meeting.day.date >= today
         and access.right_dates(db, my_id, plan.other_id, today, now).has(plan.meeting.day))
+}
+
+// It's mine, it's for today or later, and the other parent isn't on my list of blocks.
+spec fn is_listed(db: State, my_id: Str, id: Str, now: Moment) -> Bool {
+  saved = db.plans.row(id) else return false
+  other_id = if saved.host_id == my_id { saved.guest_id } else { saved.host_id }
+  facts.is_in_plan(db, my_id, id)
+    and facts.meeting(db, id) is some(meeting)
+    and meeting.day.date >= db.today(now)
+    and not facts.is_on_my_blocks(db, my_id, other_id, now)
 }
 
 // The user's plans for today and later, soonest first.
@@ -58,10 +70,15 @@ export query upcoming(user: User, db: State, now: Now) -> List<ShownPlan> {
 
   claim if succeeds {
     every id: Text {
-      result.any(plan => plan.id == id)
-        == (facts.is_in_plan(db, user.id, id)
-          and facts.meeting(db, id) is some(meeting)
-          and meeting.day.date >= db.today(now))
+      result.any(plan => plan.id == id) == is_listed(db, user.id, id, now)
+    }
+  }
+
+  // Nobody whom I can't see can put words on my screen, or read where I meant to be.
+  claim if succeeds {
+    every plan in result {
+      facts.can_see(db, user.id, plan.other_id, now)
+        or (plan.meeting.place == "" and plan.meeting.note == "")
     }
   }
 

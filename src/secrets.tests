@@ -6,6 +6,7 @@ import server/two_worlds
 import ../share/custody { away, day, repeating }
 import ../share/meeting_days { any_day, available, busy, Mark, week_of, weekends_only }
 import ../share/profile { Profile }
+import ../share/shared_days { SharedDay }
 import ./account { joined, signed_in }
 import ./calendars
 import ./cast { arrive, connect, member, parent, TestParent }
@@ -14,7 +15,7 @@ import ./leaving
 import ./main { play }
 import ./next_day { next_date }
 import ./people { person, removal_of }
-import ./plans { friends, playdate, proposed }
+import ./plans { friends, plans_of, playdate, proposed }
 import ./profiles
 import ./time_zone
 
@@ -334,27 +335,31 @@ type Hiding =
   | he_is_removed
   | she_is_removed
 
-// The two have had a plan, which is still listed.
+// Afterward, Mal can't see Ann.
+fn hide(how: Hiding, ann: TestParent, mal: TestParent) {
+  admin = signed_in("admin")
+  match how {
+    :she_blocks => ann.send(Server.connections.block(mal.id))
+    :he_blocks | :he_waits | :he_blocks_and_is_removed => mal.send(Server.connections.block(ann.id))
+    :she_is_removed => admin.send(removal_of(person(admin, "ann")))
+    :he_is_removed => {}
+  }
+
+  if how is :he_waits { mal.send(Server.connections.unblock(ann.id)) }
+  if how is :he_is_removed | :he_blocks_and_is_removed {
+    admin.send(removal_of(person(admin, "mal")))
+  }
+}
+
+// The two have had a plan.
 test "nothing that's sent to someone who can't see me depends on my new name" with scenarios {
   set_time_limit(10m)
   how = each(Hiding.all)
   two_worlds.run(play, worlds => {
-    (ann, mal, admin) = (parent("ann", "K"), nosy_member(), signed_in("admin"))
+    (ann, mal) = (parent("ann", "K"), nosy_member())
     connect(ann, mal)
     _ = proposed(ann, mal, day(3, 13))
-    match how {
-      :she_blocks => ann.send(Server.connections.block(mal.id))
-      :he_blocks | :he_waits | :he_blocks_and_is_removed =>
-        mal.send(Server.connections.block(ann.id))
-      :she_is_removed => admin.send(removal_of(person(admin, "ann")))
-      :he_is_removed => {}
-    }
-
-    if how is :he_waits { mal.send(Server.connections.unblock(ann.id)) }
-    if how is :he_is_removed | :he_blocks_and_is_removed {
-      admin.send(removal_of(person(admin, "mal")))
-    }
-
+    hide(how, ann, mal)
     was = ann.send(Server.profiles.mine())
     _ = worlds.secretly_either(
       owner: ann.client,
@@ -368,6 +373,25 @@ test "nothing that's sent to someone who can't see me depends on my new name" wi
         name: "Zelda",
       }))),
     )
+  })
+}
+
+test "nothing that's sent to someone who can't see me has the place or message of our plan"
+    with scenarios {
+  set_time_limit(10m)
+  how = each(Hiding.all)
+  two_worlds.run(play, worlds => {
+    (ann, mal) = (parent("ann", "K"), nosy_member())
+    connect(ann, mal)
+    saturday = SharedDay { date: day(3, 13), outing: :playdate }
+    _ = worlds.secretly_either(
+      owner: ann.client,
+      outsiders: [mal.client],
+      () => ann.client.post_call(Server.plans.propose(mal.id, saturday, none, "Home", "Blue door")),
+      () => ann.client.post_call(Server.plans.propose(mal.id, saturday, none, "The zoo", "Hello")),
+    )
+    _ = plans_of(ann)  // She may not be sent it afterward either.
+    hide(how, ann, mal)
   })
 }
 
