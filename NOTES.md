@@ -73,6 +73,7 @@ they can see me again.
 - Only the parent who was asked can accept or decline.
 - A plan's day, time and place never change after it's proposed.
 - Nobody but the two of us sees our plans.
+- I'm never sent the place or message of a plan with someone whom I can't see.
 - A plan is deleted, whatever its status, once its day is more than seven days past.
 
 ## Other rules that a user would notice
@@ -115,8 +116,13 @@ they can see me again.
 - Two parents who invite each other are connected.
 - Once I decline or disconnect, the other parent can't invite me again until I've invited them,
   or blocked and unblocked them. They see "Not connecting for now".
-- A block hides each of us from the other, apart from our earlier names on plans and on the list
-  of blocks. It doesn't take me off a leader's list of people.
+- A block hides each of us from the other, apart from my earlier name on their plans, and theirs on
+  my list of blocks. It doesn't take me off a leader's list of people.
+- While someone is on my list of blocks, which includes my wait, none of our plans is listed for me,
+  even once their account is deleted. Plans with an account that they deleted before I blocked them
+  aren't known to be theirs, and stay, as with "a former member".
+- Any other plan with someone whom I can't see keeps its day, time, kind and status. Its place and
+  message come back if I can see them again.
 - Whoever lifts a block waits 168 hours, with no card, page or count for the other parent. The
   other parent sees them at once, and can block or invite them. That invitation ends the wait, even
   if it's then withdrawn. Nobody is emailed about an unblocking.
@@ -132,7 +138,7 @@ they can see me again.
 - Before saving a usual week, or adding, changing or removing a mark, the page names the open plans
   whose day would stop being shared, and asks me to confirm. It leaves out those that have the
   warning already.
-- A plan is listed until its day is over. It can't be proposed or accepted once its time has passed.
+- A plan isn't listed once its day is over. It can't be proposed or accepted once its time has passed.
 - Old plans are deleted every hour, whether or not anyone signs in, and nobody is emailed.
 - Someone whom a leader invites isn't shown to members until they've chosen a password. Inviting
   them again sends a new link, and keeps the first name. To correct it, withdraw the invitation.

@@ -110,6 +110,19 @@ pub fn own_blocks(db: State, user: User, now: Moment) -> List<(BlockKey, Block)>
   db.blocks.all().under(user.id).to_list().filter(((_, block)) => not block.is_over(now))
 }
 
+pub fn blocked_ids(db: State, user: User, now: Moment) -> Set<Text> {
+  claim every id: Text { result.has(id) == facts.is_on_my_blocks(db, user.id, id, now) }
+
+  rows = own_blocks(db, user, now)
+  prove every key: BlockKey {
+    if key.0 == user.id and db.blocks.row(key) is some(saved) and not saved.is_over(now) {
+      rows.has((key, saved))
+    }
+  }
+
+  Set.of(rows.map(((_, block)) => block.id))
+}
+
 // ## Calendars
 
 fn calendar_of(db: State, id: Str) -> Calendar? {
@@ -266,11 +279,14 @@ pub fn plan_to_answer(db: State, user: User, id: Str) -> (Plan, Meeting) {
   }
 }
 
+fn may_see_other_parent(db: State, user: User, plan: Plan, now: Moment) -> Bool {
+  db.is_member(user.id) and may_see(db, Viewer { id: user.id, now }, plan.other_than(user.id))
+}
+
 // The other parent is named even after a parting, so that it's clear which plan was called off.
 pub fn name_in_plan(db: State, user: User, plan: Plan, now: Moment) -> Text {
-  id = plan.other_than(user.id)
-  name = if db.is_member(user.id) and may_see(db, Viewer { id: user.id, now }, id) {
-    db.name_of(id)
+  name = if may_see_other_parent(db, user, plan, now) {
+    db.name_of(plan.other_than(user.id))
   } else if plan.host_id == user.id {
     plan.guest_name
   } else {
@@ -278,4 +294,10 @@ pub fn name_in_plan(db: State, user: User, plan: Plan, now: Moment) -> Text {
   }
 
   name else "a former member"
+}
+
+// The day and the time stay whatever has happened, so that nobody turns up.
+pub fn meeting_to_send(db: State, user: User, plan: Plan, meeting: Meeting, now: Moment) -> Meeting {
+  if may_see_other_parent(db, user, plan, now) { return meeting }
+  Meeting { ..meeting, place: "", note: "" }
 }

@@ -87,8 +87,13 @@ export query upcoming(user: User, db: State, now: Now) -> List<ShownPlan> {
   prove every id in ids { facts.is_in_plan(db, user.id, id) }
   var plans = ids.map(id => shown(db, user, id, today, now))
   prove plans.map(plan => plan.id) == ids
-  prove every plan in plans { facts.meeting(db, plan.id) == plan.meeting }
-  plans.retain(plan => plan.meeting.day.date >= today)
+  blocked = access.blocked_ids(db, user, now)
+  prove every plan in plans {
+    is_listed(db, user.id, plan.id, now)
+      == (plan.meeting.day.date >= today and not blocked.has(plan.other_id))
+  }
+
+  plans.retain(plan => plan.meeting.day.date >= today and not blocked.has(plan.other_id))
   plans.sort_by(plan => (plan.meeting.day.date, plan.meeting.time?.ms_since_midnight() else 0))
   plans
 }
@@ -111,7 +116,7 @@ fn shown(db: State, user: User, id: Str, today: Date, now: Moment) -> ShownPlan 
     still_suits: plan.is_open()
       and meeting.day.date >= today
       and access.shared_dates(db, access.viewer(db, user, now), other_id, today).has(meeting.day),
-    meeting,
+    meeting: access.meeting_to_send(db, user, plan, meeting, now),
   }
 }
 

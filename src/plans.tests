@@ -144,7 +144,8 @@ test "parting calls off the plans with that parent, and no others" with scenario
       else => admin.send(removal_of(person(admin, "bo")))
     }
 
-    expect statuses(ann) == [:called_off, :proposed] and statuses(bo) == [:called_off]
+    expect statuses(ann) == if way == "block" { [:proposed] } else { [:called_off, :proposed] }
+    expect statuses(bo) == [:called_off]
   })
 }
 

@@ -115,7 +115,7 @@ test "saved blocks and plans keep the names as they were at the upgrade" with sc
     kill()
     start([])
     expect nia.send(Server.connections.blocked()).map(it => it.name) == ["max"]
-    expect plans_of(nia).map(it => it.other_name) == ["max"]
+    expect plans_of(nia).is_empty()
     expect plans_of(max).map(it => it.other_name) == ["nia", "ann", "a former member"]
   })
 }
