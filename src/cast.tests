@@ -105,15 +105,12 @@ pub fn arrive(way: WayIn, name: Name, email: Str) -> TestParent {
     wait(10s)
   }
 
-  since = checkpoint()
   if way is :invitation {
+    since = checkpoint()
     admin.send(Server.people.invite(name, email))
     anonymous().send(Server.reset.set_password(code_mailed_to(email, since), "a-password"))
   } else {
-    _ = anonymous().post_call(Server.account.join(name, email, "a-password", none))
-    _ = anonymous().post_call(
-      Server.account.join(name, email, "a-password", code_mailed_to(email.lower_ascii(), since))
-    )
+    _ = ask_to_join(name, email)
     admin.send(Server.people.admit(Seen.of(newest(admin))))
   }
 
@@ -123,6 +120,13 @@ pub fn arrive(way: WayIn, name: Name, email: Str) -> TestParent {
   new
 }
 
-fn newest(leader: TestClient) -> Person {
+pub fn ask_to_join(name: Name, email: Str) -> TestClient {
+  since = checkpoint()
+  _ = anonymous().post_call(Server.account.join(name, email, "a-password", none))
+  code = code_mailed_to(email.lower_ascii(), since)
+  as_user(name).with_login(anonymous().post_call(Server.account.join(name, email, "a-password", code)))
+}
+
+pub fn newest(leader: TestClient) -> Person {
   leader.send(Server.people.list()).max_by(it => it.id) else never
 }
