@@ -111,7 +111,9 @@ pub fn own_blocks(db: State, user: User, now: Moment) -> List<(BlockKey, Block)>
 }
 
 pub fn blocked_ids(db: State, user: User, now: Moment) -> Set<Text> {
-  claim every id: Text { result.has(id) == facts.is_on_my_blocks(db, user.id, id, now) }
+  claim every id: Text {
+    result.has(id) == facts.is_on_my_blocks(db, user.id, id, now)
+  }
 
   rows = own_blocks(db, user, now)
   prove every key: BlockKey {
@@ -297,7 +299,13 @@ pub fn name_in_plan(db: State, user: User, plan: Plan, now: Moment) -> Text {
 }
 
 // The day and the time stay whatever has happened, so that nobody turns up.
-pub fn meeting_to_send(db: State, user: User, plan: Plan, meeting: Meeting, now: Moment) -> Meeting {
+pub fn meeting_to_send(
+  db: State,
+  user: User,
+  plan: Plan,
+  meeting: Meeting,
+  now: Moment,
+) -> Meeting {
   if may_see_other_parent(db, user, plan, now) { return meeting }
   Meeting { ..meeting, place: "", note: "" }
 }

@@ -124,7 +124,8 @@ pub fn ask_to_join(name: Name, email: Str) -> TestClient {
   since = checkpoint()
   _ = anonymous().post_call(Server.account.join(name, email, "a-password", none))
   code = code_mailed_to(email.lower_ascii(), since)
-  as_user(name).with_login(anonymous().post_call(Server.account.join(name, email, "a-password", code)))
+  as_user(name)
+    .with_login(anonymous().post_call(Server.account.join(name, email, "a-password", code)))
 }
 
 pub fn newest(leader: TestClient) -> Person {

@@ -1,12 +1,16 @@
 // Someone who was put out deletes their account, and comes back with the same address.
 import calls { Seen }
+import random
 import test_tabs { BrowserTab, css }
-import server/scenarios { checkpoint, count_files_containing, kill, start, TestClient, wait }
-import ./account { joined, signed_in }
+import server/scenarios {
+  anonymous, checkpoint, Checkpoint, count_files_containing, kill, start, TestClient, wait,
+}
+import ./account { joined, mailed_code, signed_in }
 import ./cast { ask_to_join, member, newest }
 import ./leaving
 import ./main { play }
 import ./people { person, removal_of }
+import ./reset
 import ./state { Standing }
 
 const warning = "This address was removed or turned away before."
@@ -85,5 +89,91 @@ test "everyone who leaves is told what's remembered, and it isn't their address"
     wait(24h)
     expect count_files_containing("max@example.com") == 0
     expect since.places_reached("max@example.com").is_empty()
+  })
+}
+
+test "an admin whom the settings add with that address is admitted like anyone else"
+    with scenarios, test_tabs {
+  play(() => {
+    put_out_and_delete(joined("max"))
+    kill()
+    start(["ADMIN_EMAIL=max@example.com"])
+    admin = signed_in("admin")
+    admin.send(Server.people.set_role(person(admin, "max").id, :member))
+    delete_account(signed_in("max"))
+    _ = joined("max")
+    expect warnings(admin.open_tab("/group")).is_empty()
+  })
+}
+
+// ## Any history of one address
+
+type Act = join | invite | withdraw | accept | admit | put_out | reset_password | delete | restart
+
+// What can happen next to an address whose account has this standing, if it has one.
+table acts_after(standing: Standing?) -> List<Act> {
+  none               => [:join, :join, :invite, :restart]
+  some(:invited)     => [:accept, :withdraw, :invite]
+  some(:waiting)     => [:admit, :put_out, :reset_password, :delete, :delete]
+  some(:admitted)    => [:put_out, :delete]
+  some(:turned_away) => [:admit, :reset_password, :delete, :delete, :delete]
+}
+
+fn carry_out(act: Act, email: Str, invited_at: Checkpoint) {
+  (admin, since) = (signed_in("admin"), checkpoint())
+  match act {
+    :join => _ = ask_to_join("max", email)
+    :invite => admin.send(Server.people.invite("max", "max@example.com"))
+    :withdraw => admin.send(Server.people.withdraw(newest(admin).id))
+    :accept =>
+      anonymous().send(Server.reset.set_password(mailed_code("max", invited_at), "a-password"))
+    :admit => admin.send(Server.people.admit(Seen.of(newest(admin))))
+    :put_out => admin.send(removal_of(newest(admin)))
+    :reset_password => {
+      anonymous().send(Server.reset.send_link(email))
+      anonymous().send(Server.reset.set_password(mailed_code("max", since), "a-password"))
+    }
+    :delete => delete_account(signed_in("max"))
+    :restart => {
+      kill()
+      start([])
+    }
+  }
+
+  wait(1h)  // Codes and sign-ins are rationed.
+}
+
+test "a request has the warning just if the address was deleted while out, and hasn't got in since"
+    with scenarios, test_tabs {
+  set_time_limit(5m)
+  var rng = random.new(each(0..8))
+  play(() => {
+    var standing: Standing? = none, is_remembered = false, invited_at = checkpoint()
+    for _ in 0..40 {
+      acts = acts_after(standing)
+      act = acts[rng.below(acts.size)]
+      if act is :invite { invited_at = checkpoint() }
+      carry_out(
+        act,
+        if rng.chance(0.5) { "MAX@example.com" } else { "max@example.com" },
+        invited_at,
+      )
+      if act is :delete and standing is some(:turned_away) { is_remembered = true }
+      if act is :admit | :accept { is_remembered = false }
+      standing = match act {
+        :join => some(Standing.waiting)
+        :invite => some(:invited)
+        :admit | :accept => some(:admitted)
+        :put_out => some(:turned_away)
+        :withdraw | :delete => none
+        :reset_password | :restart => standing
+      }
+
+      if standing is some(:waiting) {
+        tab = signed_in("admin").open_tab("/group")
+        expect warnings(tab).size == if is_remembered { 1 } else { 0 }
+        tab.close()
+      }
+    }
   })
 }

@@ -92,6 +92,30 @@ pub fn invitations_are_for_newcomers(before: State, after: State, tx: Tx) -> Boo
   })
 }
 
+// An address is remembered just when its account is deleted while it's out of the group, and
+// forgotten just when an account with that address gets in.
+pub fn those_put_out_are_remembered(before: State, after: State, tx: Tx) -> Bool {
+  follow_accounts = after.parents.all_changes(before.parents, (id, old_row, new_row) => {
+    address = after.addresses.get(id) else before.addresses.get(id) else return true
+    match (old_row?.standing, new_row?.standing) {
+      (some(:turned_away), none) => after.put_out.has(address)
+      (some(:admitted), _) => true
+      (_, some(:admitted)) => not after.put_out.has(address)
+      else => true
+    }
+  })
+
+  follow_accounts and after.put_out.all_changes(before.put_out, (address, _, new_row) => {
+    if new_row is none {
+      return after.addresses.find(it => it.hash, address) is some((id, _)) and after.is_member(id)
+    }
+
+    before.addresses.get(tx.user_id) == address
+      and before.parents.get(tx.user_id)?.standing is some(:turned_away)
+      and not after.parents.has(tx.user_id)
+  })
+}
+
 pub fn leaders_choose_the_time_zone(before: State, after: State, tx: Tx) -> Bool {
   after.time_zone == before.time_zone or tx.role >= Role.leader.rank()
 }

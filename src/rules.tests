@@ -7,7 +7,7 @@ import ../share/custody { day, repeating }
 import ../share/meeting_days { busy, Mark, weekends_only }
 import ../share/shared_days { SharedDay }
 import ./recounts
-import ./state { Block, Meeting, PlanStatus, Stance, Standing, Tie }
+import ./state { Block, Meeting, PlanStatus, PutOut, Stance, Standing, Tie }
 import ./address_hash { AddressHash }
 
 // Ann, Bo and Cy are members, Di is waiting, and Ed has been invited. Ann is connected with Bo,
@@ -176,6 +176,39 @@ test "only someone new is invited, and only they can accept" {
   expect broken_by("bo", :admin, db => set_standing(edit db, known, :invited)) == rule
   (id, standing) = (each("ed", "flo"), each(Standing.waiting, :admitted, :turned_away))
   expect broken_by("bo", :admin, db => set_standing(edit db, id, standing)) == rule
+}
+
+const remembering = "whoever was put out is remembered until admitted"
+
+fn remember(edit db: State, id: Str) {
+  db.put_out.put(AddressHash.of("{id}@example.com"), PutOut {})
+}
+
+fn forget(edit db: State, id: Str) { db.put_out.remove(AddressHash.of("{id}@example.com")) }
+
+test "a deleted account's address is remembered just if it was put out" {
+  (standing, is_remembered) = (each(Standing.waiting, :admitted, :turned_away), each(true, false))
+  var before = sample_group()
+  set_standing(edit before, "di", standing)
+  var after = copy before
+  after.parents.remove("di")
+  after.addresses.remove("di")
+  if is_remembered { remember(edit after, "di") }
+  expect broken_between(before, after, "di", noon())
+    == if is_remembered == (standing is :turned_away) { "" } else { remembering }
+  expect broken_by("bo", :admin, db => remember(edit db, "di")) == remembering
+}
+
+test "an address is forgotten just when it's admitted, or its invitation is accepted" {
+  (id, caller) = each(("di", "bo"), ("ed", "ed"))
+  (is_admitted, is_forgotten) = (each(true, false), each(true, false))
+  var before = sample_group()
+  remember(edit before, id)
+  var after = copy before
+  if is_admitted { set_standing(edit after, id, :admitted) }
+  if is_forgotten { forget(edit after, id) }
+  expect broken_between(before, after, caller, noon(), :leader)
+    == if is_admitted == is_forgotten { "" } else { remembering }
 }
 
 test "only a leader chooses the time zone" {

@@ -9,7 +9,7 @@ import ../share/profile { Profile }
 import ../share/shared_days { SharedDay }
 import ./account { joined, signed_in }
 import ./calendars
-import ./cast { arrive, connect, member, parent, TestParent }
+import ./cast { arrive, ask_to_join, connect, member, parent, TestParent }
 import ./connections
 import ./leaving
 import ./main { play }
@@ -230,6 +230,27 @@ test "only leaders can tell what a member's email address is" with scenarios {
       outsiders: [mal.client, anonymous()],
       () => admin.post_call(Server.people.invite("Ann", "ann@example.com")),
       () => admin.post_call(Server.people.invite("Ann", "amy@example.com")),
+    )
+  })
+}
+
+// Max's first account is deleted in both worlds, but is turned away first in just one.
+test "only leaders can tell that an address was put out, and not even its owner can"
+    with scenarios {
+  set_time_limit(5m)
+  two_worlds.run(play, worlds => {
+    (admin, mal, max) = (nosy_admin(), nosy_member(), joined("max"))
+    _ = worlds.secretly(
+      owner: admin,
+      outsiders: [mal.client],
+      () => admin.post_call(removal_of(person(admin, "max"))),
+    )
+    max.send(Server.leaving.delete_account("a-password"))
+    matt = ask_to_join("Matt", "max@example.com")
+    _ = worlds.secretly(
+      owner: admin,
+      outsiders: [mal.client, matt, anonymous()],
+      () => admin.post_call(Server.people.list()),
     )
   })
 }

@@ -32,6 +32,9 @@ pub AddressIndexes is store.Indexes<Text, AddressHash> {
   fn add_keys(edit self, _id: Text, hash: AddressHash) { @hash.add_unique(hash) }
 }
 
+// Nothing is kept of someone who was put out but the row's key.
+pub data PutOut {}
+
 // `changes` is how many used the allowance in the week that began on `week`. See recounts.stet.
 pub data Calendar { schedule: Schedule, week: Date, changes: Int }
 
@@ -104,6 +107,9 @@ pub type State {
   pub ties: store.Table<(Text, Text), Tie> = store.Table(),             // by (from, to)
   pub blocks: store.Table<BlockKey, Block, store.InMemory, BlockIndexes> = store.Table(),
   pub plans: store.Table<Text, Plan, store.InMemory, PlanIndexes> = store.Table(),
+
+  // The addresses of accounts that were deleted while they were removed or turned away.
+  pub put_out: store.Table<AddressHash, PutOut> = store.Table(),
 }
 
 pub State is store.Tables
@@ -178,8 +184,16 @@ pub State is saved_state.Stored {
   // has `stet prove` show that no mutation can break that rule.
   fn rules(before: State, after: State, edit tx: saved_state.Tx) {
     // A new table won't compile until it's listed here.
-    State { time_zone: _, parents: _, addresses: _, calendars: _, ties: _, blocks: _, plans: _ } =
-      after
+    State {
+      time_zone: _,
+      parents: _,
+      addresses: _,
+      calendars: _,
+      ties: _,
+      blocks: _,
+      plans: _,
+      put_out: _,
+    } = after
 
     own_profile = rules.profiles_are_own(before, after, tx)
     kept_own_profile = tx.keeps_rule("only I can change my profile", own_profile)
@@ -204,6 +218,10 @@ pub State is saved_state.Stored {
     invited = rules.invitations_are_for_newcomers(before, after, tx)
     kept_invited = tx.keeps_rule("only someone new is invited, and only they can accept", invited)
     proved require kept_invited
+
+    remembered = rules.those_put_out_are_remembered(before, after, tx)
+    kept_remembered = tx.keeps_rule("whoever was put out is remembered until admitted", remembered)
+    proved require kept_remembered
 
     leaders_zone = rules.leaders_choose_the_time_zone(before, after, tx)
     kept_leaders_zone = tx.keeps_rule("only a leader chooses the time zone", leaders_zone)
