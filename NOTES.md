@@ -51,6 +51,8 @@ they can see me again.
 
 - Nobody gets into the group unless a leader admits or invites them.
 - Nothing that a member or a newcomer does can stop a leader from putting them out.
+- Someone who was put out can't hide that from leaders by deleting their account and returning with
+  the same address. Nobody but a leader is told.
 
 ### Connecting
 
@@ -151,6 +153,11 @@ they can see me again.
 - A block or a wait about a deleted account stays on its maker's list, and holds against any later
   account with that address, in capitals or not, whether it joins or is invited. Nobody is told. The
   dialog for deleting an account tells everyone that any blocks against them will remain.
+- If an account is deleted while it's removed or turned away, any later request from its address, in
+  capitals or not, says so on the leaders' card. Admit then asks first, there or under People. That
+  lasts until the address is admitted, accepts an invitation or is added as an admin by the server's
+  settings. An invitation that's only sent, or is withdrawn, doesn't end it. The dialog for deleting
+  an account tells everyone of this. Accounts deleted under an earlier release aren't remembered.
 - Emails tell of newcomers, admission, invitations, connections, proposals, answers and call-offs.
   They have no name, date or place in them, and can be turned off.
 - I get up to five emails of one kind at once, and then one an hour. News that comes sooner waits,

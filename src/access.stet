@@ -26,6 +26,10 @@ pub fn any_row(db: State, _leader: Staff, id: Str) -> Parent {
   db.parents.get(id) else fail calls.not_found(account_is_gone)
 }
 
+// Only a leader is told that an earlier account with this one's address was out when it was
+// deleted.
+pub fn was_put_out(db: State, _leader: Staff, id: Str) -> Bool { db.put_out.has(db.address_of(id)) }
+
 // Only a leader is told how many are waiting to join.
 pub fn newcomer_count(db: State, user: User) -> Int {
   if user.role < Role.leader.rank() { return 0 }

@@ -30,6 +30,7 @@ pub fn add_first_admin() {
   )
 }
 
+// `was_put_out` is about an earlier account with the same address.
 pub data Person {
   key id: Text,
   profile: Profile,
@@ -37,6 +38,7 @@ pub data Person {
   role: Role,
   standing: Standing,
   may_change: Bool,
+  was_put_out: Bool = false,
 }
 
 fn shown(db: State, staff: Staff, member: members.Member) -> Person {
@@ -48,6 +50,7 @@ fn shown(db: State, staff: Staff, member: members.Member) -> Person {
     role: roles.with_rank(member.role),
     standing: parent.standing,
     may_change: access.may_change(staff, member),
+    was_put_out: access.was_put_out(db, staff, member.id),
   }
 }
 
@@ -76,7 +79,7 @@ fn person_to_decide_on(staff: Staff, db: State, tx: Tx, id: Str) -> Person {
 export mutation admit(staff: Staff, edit db: State, edit tx: Tx, seen: Seen<Person>) {
   person = person_to_decide_on(staff, db, tx, seen.value.id)
   seen.check_unchanged(person)
-  _ = db.parents.update(person.id, parent => { parent.standing = :admitted })
+  db.admit(person.id)
   notices.tell(edit tx, person.id, :admitted)
 }
 

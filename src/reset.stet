@@ -13,8 +13,8 @@ export mutation send_link(edit session: Session, email: Text) by anyone {
 // A link works once. This signs the member out everywhere, and doesn't sign them in.
 export mutation set_password(edit session: Session, code: Text, password: Password) by anyone {
   backend_password_reset.finish(session, code, password, database, (draft, member) => {
-    _ = draft.state.parents.update(member.id, parent => {
-      if parent.standing is :invited { parent.standing = :admitted }
-    })
+    if draft.state.parents.get(member.id)?.standing is some(:invited) {
+      draft.state.admit(member.id)
+    }
   })
 }

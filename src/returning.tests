@@ -5,7 +5,7 @@ import test_tabs { BrowserTab, css }
 import server/scenarios {
   anonymous, checkpoint, Checkpoint, count_files_containing, kill, start, TestClient, wait,
 }
-import ./account { joined, mailed_code, signed_in }
+import ./account { code_mailed_to, joined, signed_in }
 import ./cast { ask_to_join, member, newest }
 import ./leaving
 import ./main { play }
@@ -123,15 +123,15 @@ fn carry_out(act: Act, email: Str, invited_at: Checkpoint) {
   (admin, since) = (signed_in("admin"), checkpoint())
   match act {
     :join => _ = ask_to_join("max", email)
-    :invite => admin.send(Server.people.invite("max", "max@example.com"))
+    :invite => admin.send(Server.people.invite("max", email))
     :withdraw => admin.send(Server.people.withdraw(newest(admin).id))
     :accept =>
-      anonymous().send(Server.reset.set_password(mailed_code("max", invited_at), "a-password"))
+      anonymous().send(Server.reset.set_password(code_mailed_to(email, invited_at), "a-password"))
     :admit => admin.send(Server.people.admit(Seen.of(newest(admin))))
     :put_out => admin.send(removal_of(newest(admin)))
     :reset_password => {
       anonymous().send(Server.reset.send_link(email))
-      anonymous().send(Server.reset.set_password(mailed_code("max", since), "a-password"))
+      anonymous().send(Server.reset.set_password(code_mailed_to(email, since), "a-password"))
     }
     :delete => delete_account(signed_in("max"))
     :restart => {
@@ -140,7 +140,7 @@ fn carry_out(act: Act, email: Str, invited_at: Checkpoint) {
     }
   }
 
-  wait(1h)  // Codes and sign-ins are rationed.
+  wait(1h)  // Codes are rationed.
 }
 
 test "a request has the warning just if the address was deleted while out, and hasn't got in since"
@@ -148,16 +148,16 @@ test "a request has the warning just if the address was deleted while out, and h
   set_time_limit(5m)
   var rng = random.new(each(0..8))
   play(() => {
-    var standing: Standing? = none, is_remembered = false, invited_at = checkpoint()
+    var standing: Standing? = none, is_remembered = false, invited_at = checkpoint(), email = ""
     for _ in 0..40 {
       acts = acts_after(standing)
       act = acts[rng.below(acts.size)]
       if act is :invite { invited_at = checkpoint() }
-      carry_out(
-        act,
-        if rng.chance(0.5) { "MAX@example.com" } else { "max@example.com" },
-        invited_at,
-      )
+      if standing is none {
+        email = if rng.chance(0.5) { "MAX@example.com" } else { "max@example.com" }
+      }
+
+      carry_out(act, email, invited_at)
       if act is :delete and standing is some(:turned_away) { is_remembered = true }
       if act is :admit | :accept { is_remembered = false }
       standing = match act {

@@ -115,11 +115,19 @@ pub type State {
 pub State is store.Tables
 
 pub fn State.add_parent(edit self, id: Str, email: Str, parent: Parent) {
+  address = AddressHash.of(email)
+  if parent.standing is :admitted { @put_out.remove(address) }
   @parents.insert(id, parent)
-  @addresses.insert(id, AddressHash.of(email))
+  @addresses.insert(id, address)
+}
+
+pub fn State.admit(edit self, id: Str) {
+  _ = @parents.update(id, parent => { parent.standing = :admitted })
+  @put_out.remove(@address_of(id))
 }
 
 pub fn State.remove_parent(edit self, id: Str) {
+  if @parents.get(id)?.standing is some(:turned_away) { @put_out.put(@address_of(id), PutOut {}) }
   @parents.remove(id)
   @addresses.remove(id)
 }
@@ -135,9 +143,11 @@ pub fn State.name_of(self, id: Str) -> Name? { @parents.get(id)?.profile.name }
 
 pub fn State.stance(self, from: Str, to: Str) -> Stance? { @ties.get((from, to))?.stance }
 
-pub fn State.block_key(self, from: Str, to: Str) -> BlockKey {
-  (Text(from), @addresses.get(to) else panic("every account has an address"))
+pub fn State.address_of(self, id: Str) -> AddressHash {
+  @addresses.get(id) else panic("every account has an address")
 }
+
+pub fn State.block_key(self, from: Str, to: Str) -> BlockKey { (Text(from), @address_of(to)) }
 
 pub fn State.block(self, from: Str, to: Str) -> Block? {
   @blocks.get((from, try @addresses.get(to)))

@@ -128,6 +128,9 @@ view LeavingDialog(on.close) {
       <p>
         "Any blocks against you will remain, and will hold if you join again with the same email address."
       </p>
+      <p>
+        "If you've been removed or turned away, that's remembered too, and leaders will be told if you ask to join again with that address. For both, we keep a scrambled form of the address, and not the address itself."
+      </p>
       <Field
         label="Your password"
         name="password"

@@ -8,7 +8,7 @@ import ../../src/account
 import ../../src/people { Person }
 import ../../src/time_zone
 import ./layout { Field, Shell }
-import ./people_table { membership, PeopleTable }
+import ./people_table { may_admit, membership, PeopleTable, put_out_warning }
 import ./profile_parts { ProfileFacts }
 import ./time_zone_form { TimeZoneForm }
 
@@ -67,6 +67,7 @@ view Newcomer(person: Person) {
       <h3>{@name}</h3>
       <p class="muted">{person.email}</p>
       <ProfileFacts profile={person.profile}/>
+      if person.was_put_out { <p class="alert warning">{put_out_warning}</p> }
     </div>
     <div class="row">
       <button
@@ -88,7 +89,7 @@ view Newcomer(person: Person) {
       <button
         class="primary"
         aria-label="Admit {@name}"
-        on.click={await Server.people.admit(@admission.seen)}
+        on.click={if await may_admit(person) { await Server.people.admit(@admission.seen) }}
       >
         "Admit"
       </button>

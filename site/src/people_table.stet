@@ -60,9 +60,27 @@ pub fn membership(person: Person) -> Membership {
   Membership { id: person.id, role: person.role, standing: person.standing }
 }
 
+pub const put_out_warning = "This address was removed or turned away before."
+
+// Returns false if the leader thinks better of it.
+pub fn may_admit(person: Person) -> Bool {
+  if not person.was_put_out { return true }
+  await dialog.confirm(
+    "Admit {person.profile.name}?",
+    detail: "{put_out_warning} That account was then deleted, and may have had another name.",
+    accept: "Admit anyway",
+  )
+}
+
 view PersonMenu(person: Person, is_admin: Bool) {
   live admission = calls.deciding_on(person)
   live removal = calls.deciding_on(membership(person))
+
+  action admit() {
+    skip if running
+
+    if await may_admit(person) { await Server.people.admit(@admission.seen) }
+  }
 
   action remove() {
     skip if running
@@ -88,11 +106,7 @@ view PersonMenu(person: Person, is_admin: Bool) {
       :invited => <menus.MenuItem on.click={await Server.people.withdraw(person.id)}>
         "Withdraw invitation"
       </menus.MenuItem>
-      :waiting | :turned_away => <menus.MenuItem
-        on.click={await Server.people.admit(@admission.seen)}
-      >
-        "Admit"
-      </menus.MenuItem>
+      :waiting | :turned_away => <menus.MenuItem on.click={admit()}>"Admit"</menus.MenuItem>
     }
   </menus.Menu>
 }
