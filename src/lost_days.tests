@@ -1,12 +1,15 @@
 // A change of one parent's takes away the day of a plan: who is asked, emailed and shown what.
+import random
 import test_tabs { BrowserTab, css }
 import server/scenarios { checkpoint, Checkpoint, wait }
 import ../share/custody { away, day, home }
+import ../share/shared_days { Outing, SharedDay }
 import ./calendars
-import ./cast { counts, nia_cy_and_max, TestParent }
+import ./cast { connect, counts, nia_cy_and_max, parent, TestParent }
 import ./main { play }
 import ./notices { notices_to }
-import ./plans { proposed }
+import ./plans { plans_of, proposed }
+import ./profiles
 
 const the_email = "A change affects one of your plans."
 
@@ -167,5 +170,114 @@ test "a plan that has the warning already neither asks nor emails" with scenario
     tab.click("Sat, Mar 6: With children")
     tab.click("Save exception")
     expect counts(cy)[0] == "Nia 54" and emails(since) == ([], [])
+  })
+}
+
+// ## Any change
+
+// Making one a second time takes it back.
+type Part = pattern | seeking | usual_week | exception | mark
+data Change { who: Int, part: Part, date: Int }
+
+// March 5 to 8, on which there are plans.
+const weekdays = [("Fri", "Friday"), ("Sat", "Saturday"), ("Sun", "Sunday"), ("Mon", "Monday")]
+
+fn press_save(tab: BrowserTab, me: TestParent, change: Change) {
+  (date, (short, weekday), schedule) =
+    (day(3, change.date), weekdays[change.date - 5], me.schedule())
+  is_for_playdates = change.date <= 6
+  tab.visit("/calendar")
+  match change.part {
+    :pattern => {
+      tab.click("Change pattern")
+      tab.click("Swap all days")
+      tab.click("Save pattern")
+    }
+    :seeking => {
+      tab.visit("/profile")
+      one_kind = if is_for_playdates { "Adult company" } else { "Playdates" }
+      tab.click(if me.send(Server.profiles.mine()).seeking is :both { one_kind } else { "Both" })
+      tab.click("Save profile")
+    }
+    :usual_week => {
+      tab.click("Change usual week")
+      tab.click("{if is_for_playdates { "Playdates" } else { "Adult company" }} on {weekday}")
+      tab.click("Save usual week")
+    }
+    :exception if schedule.exception_on(date) is not none =>
+      tab.click("Remove {short}, Mar {change.date}")
+    :mark if schedule.mark_on(date) is not none =>
+      tab.click("Remove the mark for {short}, Mar {change.date}")
+    :exception | :mark => {
+      tab.click(css(".month:first-child .day[aria-label^='{short}, Mar {change.date}:']"))
+      tab.click(if change.part is :mark { "Busy or available" } else { "Holiday or swap" })
+      tab.click("Save {change.part.name}")
+    }
+  }
+}
+
+// Which plans have the warning is taken from the server, where it's proved.
+test "any change asks about, emails of and shows just the plans that it gives the warning"
+    with scenarios, test_tabs {
+  set_time_limit(5m)
+  var rng = random.new(each(0..6))
+  play(() => {
+    both = [parent("Nia", "KK--"), parent("Cy", "KK--")]
+    connect(both[0], both[1])
+    for date in 5..=8 {
+      shared = SharedDay {
+        date: day(3, date),
+        outing: if date <= 6 { Outing.playdate } else { :company },
+      }
+
+      both[0].send(Server.plans.propose(both[1].id, shared, none, "", ""))
+      if date % 2 == 1 {
+        both[1].send(Server.plans.accept(plans_of(both[1])[date - 5].id))
+      }
+    }
+
+    tabs = both.map(one => one.open_tab("/"))
+    var made = List<Change>()
+    for _ in 0..25 {
+      wait(1h)  // so that no email is held back
+      var change = Change {
+        who: rng.below(2),
+        part: Part.all[rng.below(5)],
+        date: 5 + rng.below(4),
+      }
+
+      if not made.is_empty() and rng.chance(0.55) {
+        change = made.remove(rng.below(made.size))
+      } else {
+        made.push(change)
+      }
+
+      (me, tab) = (both[change.who], tabs[change.who])
+      (since, before) = (checkpoint(), plans_of(me))
+      press_save(tab, me, change)
+      asked = question(tab)
+      if not asked.is_empty() {
+        expect plans_of(me) == before
+        tab.click("Save anyway")
+      }
+
+      after = plans_of(me)
+      var is_email_due = false
+      for i, plan in after {
+        has_lost_its_day = before[i].still_suits and not plan.still_suits
+        expect (change, asked.contains("Mar {5 + i}: ")) == (change, has_lost_its_day)
+        if has_lost_its_day and plan.status is :accepted { is_email_due = true }
+      }
+
+      due: List<Text> = if is_email_due { [the_email] } else { [] }
+      expect asked.contains("will be emailed") == is_email_due
+      expect emails(since) == if change.who == 0 { ([], due) } else { (due, []) }
+
+      warned = after.count(plan => not plan.still_suits)
+      on = after.count(plan => plan.status is :accepted and plan.still_suits)
+      badge = if warned == 0 { "" } else { "{warned}" }
+      expect sight_of(both[0]) == Sight { badge, warned, on, files: on }
+      expect sight_of(both[1]) == Sight { badge: "{4 - on}", warned, on, files: on }
+    }
   })
 }
