@@ -74,6 +74,7 @@ they can see me again.
 - A plan is open only while its two parents are connected.
 - Only the parent who was asked can accept or decline.
 - A plan's day, time and place never change after it's proposed.
+- A plan never says "It's on" unless its day is shared for its kind of outing.
 - Nobody but the two of us sees our plans.
 - I'm never sent the place or message of a plan with someone whom I can't see.
 - A plan is deleted, whatever its status, once its day is more than seven days past.
@@ -135,11 +136,17 @@ they can see me again.
   off its plans. Unblocking or being admitted again restores neither.
 - Two parents have at most one plan for a day. A new proposal replaces one that fell through.
   Plans with different parents may share a day.
-- If a calendar or a profile changes, and a plan's day is no longer shared, the plan stays, both
-  see a warning, and it can't be accepted. Nobody is emailed.
-- Before saving a usual week, or adding, changing or removing a mark, the page names the open plans
-  whose day would stop being shared, and asks me to confirm. It leaves out those that have the
-  warning already.
+- If a calendar or a profile changes, and an open plan's day is no longer shared for its kind of
+  outing, the plan stays, both see a warning, and it can't be accepted. If it was accepted, it stays
+  under "Coming up" and says "Accepted", with no "Add to calendar".
+- The Plans badge counts each plan that has the warning or needs my answer, once.
+- Before saving a pattern, a usual week or what I'm looking for, or adding, changing or removing an
+  exception or a mark, the page names the open plans that would get the warning, says who will be
+  emailed, and asks me to confirm. It leaves out those that have the warning already.
+- If my change gives accepted plans the warning, each other parent gets one email. Nobody is emailed
+  for a plan that's only proposed, or when a warning goes.
+- A leader who moves the time zone back a day can put a plan just beyond the twelve weeks. It has
+  the warning until the next midnight, and nobody is asked or emailed.
 - A plan isn't listed once its day is over. It can't be proposed or accepted once its time has passed.
 - Old plans are deleted every hour, whether or not anyone signs in, and nobody is emailed.
 - Someone whom a leader invites isn't shown to members until they've chosen a password. Inviting
@@ -158,7 +165,7 @@ they can see me again.
   lasts until the address is admitted, accepts an invitation or is added as an admin by the server's
   settings. An invitation that's only sent, or is withdrawn, doesn't end it. The dialog for deleting
   an account tells everyone of this. Accounts deleted under an earlier release aren't remembered.
-- Emails tell of newcomers, admission, invitations, connections, proposals, answers and call-offs.
-  They have no name, date or place in them, and can be turned off.
+- Emails tell of newcomers, admission, invitations, connections, proposals, answers, call-offs and
+  changes that affect an accepted plan. They have no name, date or place in them, and can be turned off.
 - I get up to five emails of one kind at once, and then one an hour. News that comes sooner waits,
   and goes as one email. A restart of the server gives five afresh.

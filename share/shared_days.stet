@@ -31,6 +31,20 @@ table open_to(custody: Custody?, seeking: Seeking) -> Outing? {
   _                    | _                   => none
 }
 
+pub fn Availability.is_open_to(self, day: SharedDay) -> Bool {
+  open_to(@schedule.custody_if_can_meet(day.date), @seeking) == day.outing
+}
+
+// So the page can tell whether a change of mine takes a shared day away, without their calendar.
+pub proof fn a_day_is_shared_if_both_are_open_to_it(
+  one: Availability,
+  other: Availability,
+  day: SharedDay,
+) {
+  claim (outing_on(day.date, one, other) == day.outing)
+    == (one.is_open_to(day) and other.is_open_to(day))
+}
+
 pub fn outing_on(day: Date, one: Availability, other: Availability) -> Outing? {
   spec days = (one.schedule.custody_on(day), other.schedule.custody_on(day))
   spec both_can_meet = one.schedule.can_meet_on(day) and other.schedule.can_meet_on(day)

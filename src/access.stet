@@ -143,7 +143,8 @@ pub fn own_calendar(db: State, user: User) -> Calendar? {
   calendar_of(db, user.id)
 }
 
-fn availability(db: State, id: Str) -> Availability? {
+// A claim in main.stet lists the functions that may reach this.
+pub fn availability(db: State, id: Str) -> Availability? {
   Availability {
     schedule: try calendar_of(db, id)?.schedule,
     seeking: try db.parents.get(id)?.profile.seeking,

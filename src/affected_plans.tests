@@ -51,7 +51,8 @@ test "a mark names the plans that it affects first, and they stay with a warning
     expect nia.schedule().marks == [busy(day(3, 6), day(3, 7))]
     expect plans_of(nia).map(plan => plan.status) == [:accepted, :proposed]
     expect warnings(nia) == 2 and warnings(cy) == 2
-    expect notices_to("nia", since).is_empty() and notices_to("cy", since).is_empty()
+    expect notices_to("nia", since).is_empty()
+    expect notices_to("cy", since) == ["A change affects one of your plans."]
     expect refusal(() => nia.send(Server.plans.accept(plans_of(nia)[1].id)))
       .starts_with("That isn't one of your shared days.")
 

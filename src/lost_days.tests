@@ -1,9 +1,11 @@
 // A change of one parent's takes away the day of a plan: who is asked, emailed and shown what.
 import random
+import tasks
 import test_tabs { BrowserTab, css }
-import server/scenarios { checkpoint, Checkpoint, wait }
+import server/scenarios { checkpoint, Checkpoint, move_clock, wait }
 import ../share/custody { away, day, home }
 import ../share/shared_days { Outing, SharedDay }
+import ./account
 import ./calendars
 import ./cast { connect, counts, nia_cy_and_max, parent, TestParent }
 import ./main { play }
@@ -173,6 +175,64 @@ test "a plan that has the warning already neither asks nor emails" with scenario
   })
 }
 
+test "each parent gets one email however many plans it is, unless they've turned emails off"
+    with scenarios, test_tabs {
+  wants_mail = each(true, false)
+  play(() => {
+    (nia, cy, max) = nia_cy_and_max()
+    for date in [day(3, 6), day(3, 7)] { cy.send(Server.plans.accept(proposed(nia, cy, date))) }
+    nia.send(Server.plans.accept(proposed(max, nia, day(3, 20))))
+    max.send(Server.account.set_wants_mail(wants_mail))
+    wait(10s)
+    (since, tab) = (checkpoint(), begin(:pattern, nia))
+    expect question(tab).contains("Cy and Max will be emailed, unless they've turned emails off.")
+    tab.click("Save anyway")
+    expect emails(since) == ([], [the_email])
+    expect notices_to("max", since) == if wants_mail { [the_email] } else { [] }
+  })
+}
+
+test "nobody is emailed about a plan whose day is over" with scenarios {
+  play(() => {
+    (nia, _) = playdate_of_nia_and_cy()
+    move_clock(6 * 24h)
+    since = checkpoint()
+    nia.look_for(:company)
+    expect emails(since) == ([], [])
+  })
+}
+
+test "two parents who take the day away at once cause one email" with scenarios {
+  play(() => {
+    (nia, cy) = playdate_of_nia_and_cy()
+    (both, since, swap) = ([nia, cy], checkpoint(), away(day(3, 6), day(3, 6)))
+    statuses = simulate(only: [], () => tasks.map_index(2, i => {
+      both[i].client.post_call(Server.calendars.save_exception(none, swap)).status()
+    }))
+
+    (to_nia, to_cy) = emails(since)
+    expect statuses == [200, 200] and to_nia + to_cy == [the_email]
+  })
+}
+
+test "a canceled question keeps what was typed, and a profile that doesn't fit isn't asked about"
+    with scenarios, test_tabs {
+  play(() => {
+    (nia, _) = playdate_of_nia_and_cy()
+    tab = begin(:seeking, nia)
+    tab.click("Cancel")
+    expect nia.send(Server.profiles.mine()).seeking is :both and tab.is_checked("Adult company")
+    tab.type("Area", "x".repeat(81))
+    tab.click("Save profile")
+    expect question(tab) == "" and tab.is_visible("Keep this to 80 characters.")
+    tab.type("Area", "Northside")
+    tab.click("Save profile")
+    tab.click("Save anyway")
+    saved = nia.send(Server.profiles.mine())
+    expect saved.seeking is :company and saved.area == "Northside"
+  })
+}
+
 // ## Any change
 
 // Making one a second time takes it back.
@@ -186,7 +246,6 @@ fn press_save(tab: BrowserTab, me: TestParent, change: Change) {
   (date, (short, weekday), schedule) =
     (day(3, change.date), weekdays[change.date - 5], me.schedule())
   is_for_playdates = change.date <= 6
-  tab.visit("/calendar")
   match change.part {
     :pattern => {
       tab.click("Change pattern")
@@ -236,10 +295,8 @@ test "any change asks about, emails of and shows just the plans that it gives th
       }
     }
 
-    tabs = both.map(one => one.open_tab("/"))
     var made = List<Change>()
     for _ in 0..25 {
-      wait(1h)  // so that no email is held back
       var change = Change {
         who: rng.below(2),
         part: Part.all[rng.below(5)],
@@ -252,8 +309,8 @@ test "any change asks about, emails of and shows just the plans that it gives th
         made.push(change)
       }
 
-      (me, tab) = (both[change.who], tabs[change.who])
-      (since, before) = (checkpoint(), plans_of(me))
+      me = both[change.who]
+      (since, before, tab) = (checkpoint(), plans_of(me), me.open_tab("/calendar"))
       press_save(tab, me, change)
       asked = question(tab)
       if not asked.is_empty() {
@@ -261,6 +318,7 @@ test "any change asks about, emails of and shows just the plans that it gives th
         tab.click("Save anyway")
       }
 
+      tab.close()
       after = plans_of(me)
       var is_email_due = false
       for i, plan in after {
@@ -278,6 +336,7 @@ test "any change asks about, emails of and shows just the plans that it gives th
       badge = if warned == 0 { "" } else { "{warned}" }
       expect sight_of(both[0]) == Sight { badge, warned, on, files: on }
       expect sight_of(both[1]) == Sight { badge: "{4 - on}", warned, on, files: on }
+      if is_email_due { wait(1h) }  // so that the next isn't held back
     }
   })
 }

@@ -13,6 +13,7 @@ import server/http
 import server/private_rows
 import server/saved_state
 import ./access
+import ./lost_days
 import ./old_plans
 import ./people
 import ./privacy  // so that its proofs are checked
@@ -21,13 +22,14 @@ import ./state { database }
 import ./notices
 import ./upgrade
 
-// Only these functions can look inside a calendar or a meeting. The last three return nothing,
+// Only these functions can look inside a calendar or a meeting. The last four return nothing,
 // and each of the others has a claim about whom it answers.
 claim never uses private_rows.read_as except [
   access.own_calendar,
   access.shared_count,
   access.shared_dates,
   access.own_plan,
+  lost_days.tell_other_parents,
   notices.tell_of_call_off,
   old_plans.delete,
   state.State.rules,

@@ -14,14 +14,15 @@ import ./mail_settings { Mailer }
 import ./roles { Role }
 import ./state { database, Plan }
 
-pub table News | sentence: Str {
-  newcomer     | "Someone is waiting to join your group"
-  admitted     | "You've been admitted to the group"
-  invited      | "Someone would like to connect"
-  connected    | "You have a new connection"
-  proposed     | "Someone has proposed a plan"
-  answered     | "Your proposal has an answer"
-  called_off   | "One of your plans has been called off"
+pub table News  | sentence: Str {
+  newcomer      | "Someone is waiting to join your group"
+  admitted      | "You've been admitted to the group"
+  invited       | "Someone would like to connect"
+  connected     | "You have a new connection"
+  proposed      | "Someone has proposed a plan"
+  answered      | "Your proposal has an answer"
+  called_off    | "One of your plans has been called off"
+  plan_affected | "A change affects one of your plans"
 }
 
 pub News is Json

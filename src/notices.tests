@@ -91,6 +91,8 @@ test "any news that keeps coming is mailed five times, and the rest in one email
       _ = joined("new{round}")
       connect(ann, bo)
       bo.send(Server.plans.accept(proposed(ann, bo)))
+      ann.look_for(:company)
+      ann.look_for(:both)
       ann.send(Server.connections.disconnect(bo.id))
       admin.send(removal_of(person(admin, "ann")))
       admin.send(Server.people.admit(Seen.of(person(admin, "ann"))))

@@ -13,6 +13,7 @@ import ../share/shared_days { SharedDay }
 import ./address_hash { AddressHash }
 import ./facts
 import ./invariants
+import ./lost_days
 import ./roles { Role }
 import ./rules
 
@@ -189,6 +190,10 @@ pub State is saved_state.Stored {
   keeps_members = true
   keeps_jobs = true
   staff_role = Role.leader.rank()  // The lowest rank for an export that takes `Staff`.
+
+  fn add_to_change(before: State, edit after: State, edit tx: saved_state.Tx) {
+    lost_days.tell_other_parents(before, after, edit tx)
+  }
 
   // This runs after every change, and nothing is saved if a rule is broken. Each `proved require`
   // has `stet prove` show that no mutation can break that rule.

@@ -1,44 +1,71 @@
-// Asks before a usual week or a mark takes away the day of an open plan.
+// Asks before a change takes away the day of an open plan.
+import locale
 import time { Date }
 import widgets/dialog
-import ../../share/custody { Schedule }
+import ../../share/custody { Exception, Exceptions, Pattern }
 import ../../share/meeting_days { Mark, Marks, UsualWeek }
+import ../../share/profile { Seeking }
+import ../../share/shared_days { Availability }
 import ../../src/calendars
-import ../../src/plans
+import ../../src/plans { ShownPlan }
+import ../../src/profiles
 import ./plan_card { plan_title }
 import ./words { short_date }
 
-pub type Change = usual_week(UsualWeek) | marks(removed: Mark?, added: Mark?)
+pub type Change =
+  | pattern(Pattern)
+  | exceptions(removed: Exception?, added: Exception?)
+  | usual_week(UsualWeek)
+  | marks(removed: Mark?, added: Mark?)
+  | seeking(Seeking)
 
-// Returns none for marks that the server will refuse.
-fn Change.applied_to(self, saved: Schedule, today: Date) -> Schedule? {
+// Returns none for exceptions or marks that the server will refuse.
+fn Change.applied_to(self, take mine: Availability, today: Date) -> Availability? {
   match self {
-    :usual_week(usual_week) => Schedule { ..saved, usual_week }
-    :marks(removed, added) => {
-      var marks = saved.marks.filter(mark => removed != mark and mark.last >= today)
-      if added is some(mark) { marks.push(mark) }
-      Schedule { ..saved, marks: try Marks.of(marks.sorted_by(mark => mark.first)) }
+    :pattern(pattern) => mine.schedule.pattern = pattern
+    :exceptions(removed, added) => {
+      var exceptions = mine.schedule.exceptions.filter(it => removed != it and it.last >= today)
+      if added is some(exception) { exceptions.push(exception) }
+      mine.schedule.exceptions = try Exceptions.of(exceptions.sorted_by(it => it.first))
     }
+    :usual_week(usual_week) => mine.schedule.usual_week = usual_week
+    :marks(removed, added) => {
+      var marks = mine.schedule.marks.filter(mark => removed != mark and mark.last >= today)
+      if added is some(mark) { marks.push(mark) }
+      mine.schedule.marks = try Marks.of(marks.sorted_by(mark => mark.first))
+    }
+    :seeking(seeking) => mine.seeking = seeking
   }
+
+  mine
 }
 
 // Returns false if the parent would rather keep their plans' days. It asks the server afresh, since
 // the screen may not have heard of a new proposal.
 pub fn may_save(change: Change) -> Bool {
   calendar = await Server.calendars.mine()
-  saved = calendar.schedule else return true
+  schedule = calendar.schedule else return true
+  profile = await Server.profiles.mine()
+  saved = Availability { schedule, seeking: profile.seeking }
   changed = change.applied_to(saved, calendar.today) else return true
   upcoming = await Server.plans.upcoming()
-  affected = upcoming
-    .filter(plan => plan.still_suits and not changed.can_meet_on(plan.meeting.day.date))
-    .map(plan => "{short_date(plan.meeting.day.date)}: {plan_title(plan)}")
+  affected = upcoming.filter(plan => plan.still_suits and not changed.is_open_to(plan.meeting.day))
   if affected.is_empty() { return true }
 
+  lines = affected.map(plan => "{short_date(plan.meeting.day.date)}: {plan_title(plan)}")
   await dialog.confirm(
     "This affects {affected.size.with_noun("plan", "plans")}",
-    detail: "{affected.join("\n")}\n\n{what_happens}",
+    detail: "{lines.join("\n")}\n\n{what_happens} {who_is_emailed(affected)}",
     accept: "Save anyway",
   )
 }
 
-const what_happens = "A plan stays, with a warning for you both that it's no longer on a shared day. Nobody is emailed."
+const what_happens =
+  "A plan stays, with a warning for you both that it's no longer on a shared day."
+
+fn who_is_emailed(affected: [ShownPlan]) -> Text {
+  accepted = affected.filter(plan => plan.status is :accepted)
+  if accepted.is_empty() { return "Nobody is emailed." }
+  names_by_id = Map.of(accepted, plan => (plan.other_id, plan.other_name))
+  "{locale.list(names_by_id.values())} will be emailed, unless they've turned emails off."
+}

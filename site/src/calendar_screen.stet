@@ -14,7 +14,7 @@ import ./layout { Shell }
 import ./marks { MarkList, MarkToEdit }
 import ./months { Months }
 import ./own_days { CustodyLegend, OwnDay }
-import ./plan_card { is_open, plan_title }
+import ./plan_card { has_warning, plan_title }
 import ./words { short_date, weekday_names }
 
 view CalendarScreen() at "/calendar" in Shell {
@@ -32,7 +32,7 @@ view CalendarScreen() at "/calendar" in Shell {
         <a class="button" href="/calendar/pattern"><Icon name={icons.repeat}/>"Change pattern"</a>
       }
     </header>
-    for plan in @upcoming if is_open(plan) and not plan.still_suits {
+    for plan in @upcoming if has_warning(plan) {
       <p class="alert warning">
         <span>
           "{short_date(plan.meeting.day.date)} is no longer a shared day: "

@@ -3,11 +3,18 @@ import icons { Icon }
 import time { Date }
 import ../../share/custody { Custody, Exception }
 import ../../src/calendars
+import ./affected_plans { may_save }
 import ./layout { Field }
 import ./words { custody_title, date_range }
 
 // What the form opens with. A new exception's values are only a suggestion.
 pub data ExceptionToEdit { exception: Exception, is_new: Bool }
+
+fn remove(exception: Exception) {
+  if await may_save(:exceptions(removed: exception, added: none)) {
+    await Server.calendars.remove_exception(exception)
+  }
+}
 
 pub view ExceptionList(exceptions: [Exception], today: Date, on.edit: Exception) {
   if exceptions.is_empty() {
@@ -28,11 +35,7 @@ pub view ExceptionList(exceptions: [Exception], today: Date, on.edit: Exception)
         <button class="ghost icon" aria-label="Change {dates}" on.click={on.edit(exception)}>
           <Icon name={icons.pencil}/>
         </button>
-        <button
-          class="ghost icon"
-          aria-label="Remove {dates}"
-          on.click={await Server.calendars.remove_exception(exception)}
-        >
+        <button class="ghost icon" aria-label="Remove {dates}" on.click={await remove(exception)}>
           <Icon name={icons.trash_2}/>
         </button>
       </li>
@@ -44,14 +47,15 @@ pub view ExceptionForm(editing: ExceptionToEdit, on.close) {
   live exception = editing.exception
   live replaces = if editing.is_new { none } else { some(editing.exception) }
 
-  // allow(unchecked-edit): The server refuses unless the exception that this replaces is unchanged.
-  <form
-    data-never-store=""
-    on.submit={
-      await Server.calendars.save_exception(@replaces, form)
-      on.close()
+  fn save(entered: Exception) {
+    if await may_save(:exceptions(removed: @replaces, added: entered)) {
+      await Server.calendars.save_exception(@replaces, entered)
+      await on.close()
     }
-  >
+  }
+
+  // allow(unchecked-edit): The server refuses unless the exception that this replaces is unchanged.
+  <form data-never-store="" on.submit={await save(form)}>
     <div class="pair">
       <Field label="First day" name="first" type="date" required value="{@exception.first}"/>
       <Field label="Last day" name="last" type="date" required value="{@exception.last}"/>

@@ -8,7 +8,7 @@ import widgets/toasts
 import ../../src/account
 import ../../src/connections
 import ../../src/plans
-import ./plan_card { needs_my_answer }
+import ./plan_card { has_warning, needs_my_answer }
 import ./sign_in { SignInAgain }
 
 // Goes around every screen, including those for visitors.
@@ -48,7 +48,8 @@ pub view Shell(children: view()) in Layout {
         <NavLink
           href="/plans"
           is_current={is_at("plans")}
-          unanswered={@upcoming.count(needs_my_answer)}
+          unanswered={@upcoming.count(plan => needs_my_answer(plan) or has_warning(plan))}
+          to_do={if @upcoming.any(has_warning) { "check" } else { "answer" }}
         >
           <Icon name={icons.calendar_heart}/>"Plans"
         </NavLink>
@@ -72,12 +73,12 @@ pub view Shell(children: view()) in Layout {
 
 fn is_at(section: Str) -> Bool { (router.segments().first() else "") == section }
 
-view NavLink(is_current: Bool, unanswered: Int = 0, children: view(), ...a) {
+view NavLink(is_current: Bool, unanswered: Int = 0, to_do: Str = "answer", children: view(), ...a) {
   <a aria-current={if is_current { "page" }} ...>
     children()
     if unanswered > 0 {
       <span class="unanswered">{unanswered}</span>
-      <span class="sr-only">" to answer"</span>
+      <span class="sr-only">" to {to_do}"</span>
     }
   </a>
 }

@@ -7,6 +7,7 @@ import time { Date }
 import ../../share/custody { Custody, Cycle, max_cycle_days, Pattern, Schedule }
 import ../../share/shared_days { days_after }
 import ../../src/calendars
+import ./affected_plans { may_save }
 import ./layout { Field, Shell }
 import ./months { Months, WeekHeading }
 import ./own_days { CustodyLegend, OwnDay }
@@ -40,8 +41,11 @@ view PatternScreen() at "/calendar/pattern" in Shell {
         data-never-store=""
         on.submit={
           entered = pattern() else fail calls.invalid("Check the starting date.")
-          await Server.calendars.set_pattern(@decision.seen, entered)
-          router.push("/calendar")
+          seen = @decision.seen
+          if await may_save(:pattern(entered)) {
+            await Server.calendars.set_pattern(seen, entered)
+            router.push("/calendar")
+          }
         }
       >
         <PatternFields start={edit @typed_start} cycle={edit @cycle}/>

@@ -13,6 +13,8 @@ pub fn needs_my_answer(plan: ShownPlan) -> Bool {
 
 pub fn is_open(plan: ShownPlan) -> Bool { plan.status is :proposed | :accepted }
 
+pub fn has_warning(plan: ShownPlan) -> Bool { is_open(plan) and not plan.still_suits }
+
 pub fn plan_title(plan: ShownPlan) -> Text {
   match plan.meeting.day.outing {
     :playdate => "Playdate with {plan.other_name}"
@@ -61,7 +63,7 @@ view PlanCard(plan: ShownPlan) {
         if not @meeting.place.is_blank() { <li><Icon name={icons.map_pin}/>{@meeting.place}</li> }
       </ul>
       if not @meeting.note.is_blank() { <p class="quote">{@meeting.note}</p> }
-      if is_open(plan) and not plan.still_suits {
+      if has_warning(plan) {
         <p class="alert warning">
           "One of you has made a change, and this is no longer a shared day."
         </p>
@@ -105,6 +107,7 @@ view PlanButtons(plan: ShownPlan) {
 
   match plan.status {
     :proposed => <span class="badge">"Proposed"</span>
+    :accepted if has_warning(plan) => <span class="badge">"Accepted"</span>
     :accepted => {
       <span class="badge success">"It's on"</span>
       <button aria-label="Add {@which} to my calendar" on.click={download(plan)}>

@@ -4,6 +4,7 @@ import icons { Icon }
 import widgets/toasts
 import ../../share/profile { Seeking }
 import ../../src/profiles
+import ./affected_plans { may_save }
 import ./layout { Field, Shell }
 
 view ProfileScreen() at "/profile" in Shell {
@@ -21,6 +22,11 @@ view ProfileScreen() at "/profile" in Shell {
       edits={edit @draft}
       key={1}
       on.submit={
+        // A profile that doesn't fit is refused below, and so takes no day away.
+        if @draft.value() is some(entered) and entered.seeking != @saved.seeking {
+          if not await may_save(:seeking(entered.seeking)) { return }
+        }
+
         await Server.profiles.save(form)
         toasts.show("Your profile is saved.", kind: :success)
       }
