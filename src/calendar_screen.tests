@@ -33,6 +33,31 @@ test "a parent starts from a preset, adds a day, and sees it on the calendar"
   })
 }
 
+test "week on, week off hands over on the starting date, whichever is chosen first"
+    with scenarios, test_tabs {
+  (preset, start, expected) = each(
+    ("Week on, week off", "2027-03-05", "5 6 7 8 9 10 11 19 20 21 22 23 24 25"),
+    ("Week on, week off", "2027-03-01", "1 2 3 4 5 6 7 15 16 17 18 19 20 21 29 30 31"),
+    ("Alternate weekends", "2027-03-05", "6 7 20 21"),
+  )
+  is_date_first = each(true, false)
+  play(() => {
+    tab = member("Nia").open_tab("/calendar/pattern")
+    if is_date_first { tab.type("Starting date", start) }
+    tab.click(preset)
+    if not is_date_first { tab.type("Starting date", start) }
+    tab.click("Save pattern")
+    expect tab.address() == "/calendar" and march_days(tab, "with_children") == expected
+  })
+}
+
+test "a pattern of one day repeats every 1 day" with scenarios, test_tabs {
+  play(() => {
+    tab = parent("Max", "K").open_tab("/calendar/pattern")
+    expect tab.texts(css("form [role=status]")) == ["With you for 1 of every 1 day"]
+  })
+}
+
 test "a parent shortens their pattern, swaps it, and starts it later" with scenarios, test_tabs {
   play(() => {
     tab = parent("ann", "KK-----").open_tab("/calendar/pattern")
