@@ -27,3 +27,23 @@ test "a weekend preset has the children only at weekends" {
     expect (pattern.custody_on(date) is some(:with_children)) == (date.weekday() >= 6)
   }
 }
+
+// A new preset won't compile until this says how it follows its starting date.
+test "each preset gives the days that its name promises, from any day of the week" {
+  (preset, start) = (each(Preset.all), Date { year: 2027, month: 3, day: each(1..=7) })
+  pattern = custody.Pattern { start, cycle: preset.cycle_from(start) }
+  for elapsed, date in start.through(start.plus_days(83) else never) {
+    since_monday = time.days_between(start.monday(), date)
+    has_children = match preset {
+      :week_about => elapsed % 14 < 7
+      :four_on_four_off => elapsed % 8 < 4
+      :every_weekend => since_monday % 7 >= 5
+      :alternate_weekends => since_monday % 14 is 5 | 6
+      :two_two_three => since_monday % 14 is 0 | 1 | 4..=6 | 9 | 10
+      :two_two_five_five => since_monday % 14 is 0 | 1 | 4..=8
+      :three_four => since_monday % 14 is 0..=2 | 7..=10
+    }
+
+    expect (date, pattern.custody_on(date) is some(:with_children)) == (date, has_children)
+  }
+}
