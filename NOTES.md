@@ -109,6 +109,8 @@ they can see me again.
 - An open plan takes its whole day out of my next days, whatever its kind of outing, and even once
   its time has passed. The other parent's plans with anyone else don't, so our cards may differ.
 - The matches screen opens with "Most days" each time. An empty list has no choice of order.
+- "Week on, week off" and "4 on, 4 off" begin their days with the children on the starting date. The
+  other common patterns keep to their days of the week, whatever day they start on.
 - The pattern screen shows the twelve weeks as they'll be once it's saved, exceptions included.
 - The pattern screen warns that a determined member could work out days from counts, and that
   blocking them stops their counts.

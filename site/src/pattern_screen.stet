@@ -156,7 +156,7 @@ view CycleDays(start: Date, edit cycle: List<Custody>) {
   </fieldset>
   <div class="row">
     <p class="muted" role="status">
-      "With you for {@cycle.count(day => day is :with_children)} of every {@cycle.size} days"
+      "With you for {@cycle.count(day => day is :with_children)} of every {@cycle.size.with_noun("day", "days")}"
     </p>
     <button type="button" class="small end" on.click={@cycle = @cycle.map(day => day.opposite())}>
       <Icon name={icons.arrow_left_right}/>"Swap all days"

@@ -2,21 +2,21 @@
 import time { Date }
 import ../../share/custody { Custody }
 
-// Each K is a day with the children. A cycle of whole weeks is written from a Monday.
-pub table Preset     | title: Str           | letters: Str {
-  alternate_weekends | "Alternate weekends" | "-----KK-------"
-  every_weekend      | "Every weekend"      | "-----KK"
-  week_about         | "Week on, week off"  | "KKKKKKK-------"
-  two_two_three      | "2-2-3"              | "KK--KKK--KK---"
-  two_two_five_five  | "2-2-5-5"            | "KK--KKKKK-----"
-  three_four         | "3-4-4-3"            | "KKK----KKKK---"
-  four_on_four_off   | "4 on, 4 off"        | "KKKK----"
+// Each K is a day with the children. One that `keeps_weekdays` is written from a Monday, and any
+// other begins on the starting date.
+pub table Preset     | title: Str           | letters: Str     | keeps_weekdays: Bool {
+  alternate_weekends | "Alternate weekends" | "-----KK-------" | true
+  every_weekend      | "Every weekend"      | "-----KK"        | true
+  week_about         | "Week on, week off"  | "KKKKKKK-------" | false
+  two_two_three      | "2-2-3"              | "KK--KKK--KK---" | true
+  two_two_five_five  | "2-2-5-5"            | "KK--KKKKK-----" | true
+  three_four         | "3-4-4-3"            | "KKK----KKKK---" | true
+  four_on_four_off   | "4 on, 4 off"        | "KKKK----"       | false
 }
 
-// A cycle of whole weeks is turned so that its weekends stay weekends, whatever day it starts on.
 pub fn Preset.cycle_from(self, start: Date) -> List<Custody> {
   cycle = custody.parse_cycle(@letters) else panic("every preset is a cycle")
-  turn = if cycle.size % 7 == 0 { start.weekday() - 1 } else { 0 }
+  turn = if @keeps_weekdays { start.weekday() - 1 } else { 0 }
   List.filled_by(cycle.size, i => cycle[(i + turn) % cycle.size])
 }
 
