@@ -137,10 +137,13 @@ they can see me again.
 - Disconnecting, blocking, being removed and deleting an account each end the connection and call
   off its plans. Unblocking or being admitted again restores neither.
 - Two parents have at most one plan for a day. A new proposal replaces one that fell through.
-  Plans with different parents may share a day.
+  Plans with different parents may share a day. If a plan with the warning is in the way, the refusal
+  says to call it off first, or to do so by declining it if it awaits my answer.
 - If a calendar or a profile changes, and an open plan's day is no longer shared for its kind of
   outing, the plan stays, both see a warning, and it can't be accepted. If it was accepted, it stays
   under "Coming up" and says "Accepted", with no "Add to calendar".
+- The warning names the kind of outing, since the day may now be shared for the other kind. So does
+  the refusal to propose or accept a day that isn't shared.
 - The Plans badge counts each plan that has the warning or needs my answer, once.
 - Before saving a pattern, a usual week or what I'm looking for, or adding, changing or removing an
   exception or a mark, the page names the open plans that would get the warning, says who will be

@@ -7,6 +7,13 @@ pub const window_days = 12 * 7
 
 pub type Outing = playdate | company
 
+// A day that isn't shared for one kind may be for the other, so whatever says that it isn't uses
+// this.
+pub table Outing.for_what(self) -> Str {
+  :playdate => "for a playdate"
+  :company  => "for adult company"
+}
+
 pub data Availability { schedule: Schedule, seeking: Seeking }
 pub data SharedDay { key date: Date, outing: Outing }
 

@@ -54,7 +54,7 @@ test "a mark names the plans that it affects first, and they stay with a warning
     expect notices_to("nia", since).is_empty()
     expect notices_to("cy", since) == ["A change affects one of your plans."]
     expect refusal(() => nia.send(Server.plans.accept(plans_of(nia)[1].id)))
-      .starts_with("That isn't one of your shared days.")
+      .starts_with("That isn't one of your shared days for a playdate.")
 
     tab.click("Remove the mark for Sat, Mar 6 – Sun, Mar 7")
     expect warnings(nia) == 0 and warnings(cy) == 0

@@ -10,7 +10,8 @@ import ./facts
 import ./notices
 import ./state { Meeting, Plan, PlanStatus, State }
 
-// `still_suits` turns false if a calendar changes, so that the day is no longer a shared one.
+// `still_suits` turns false if a calendar changes, so that the day is no longer shared for that
+// kind of outing.
 pub data ShownPlan {
   key id: Text,
   other_id: Text,
@@ -147,7 +148,7 @@ export mutation propose(
   meeting = Meeting { day, time, place, note }
   spec planned = meeting
   check_suits(db, me, id, meeting, tx.now)
-  replaced = plan_to_replace(db, user, id, day.date)
+  replaced = plan_to_replace(db, user, id, day)
   plan = Plan {
     host_id: me.id,
     guest_id: id,
@@ -180,23 +181,36 @@ fn check_suits(db: State, me: Viewer, other_id: Str, meeting: Meeting, now: Mome
   if db.has_passed(meeting, now) { fail calls.invalid("That time has already passed.") }
   if not access.shared_dates(db, me, other_id, db.today(now)).has(meeting.day) {
     fail calls.invalid(
-      "That isn't one of your shared days. One of your calendars may have changed."
+      "That isn't one of your shared days {meeting.day.outing.for_what()}. One of your calendars may have changed."
     )
   }
 }
 
-// Two parents have one plan for a day, so a new proposal replaces one that fell through.
-fn plan_to_replace(db: State, user: User, other_id: Str, date: Date) -> Text? {
+// Two parents have one plan for a day, so a new proposal replaces one that fell through. They share
+// `day`, so an open plan for it has the warning just if it's for the other kind of outing.
+fn plan_to_replace(db: State, user: User, other_id: Str, day: SharedDay) -> Text? {
   id = try access.plan_ids(db, user).first_where(plan_id => {
     (plan, meeting) = access.own_plan(db, user, plan_id)
-    plan.involves(other_id) and meeting.day.date == date
+    plan.involves(other_id) and meeting.day.date == day.date
   })
 
-  if access.own_plan(db, user, id).0.is_open() {
+  (earlier, planned) = access.own_plan(db, user, id)
+  outing = planned.day.outing
+  if not earlier.is_open() { return id }
+  if outing == day.outing {
     fail calls.invalid("One of you has already proposed that day. You'll find it in your plans.")
   }
 
-  id
+  what = if outing is :playdate { "the playdate" } else { "the child-free time" }
+  how = if earlier.status is :proposed and earlier.guest_id == user.id {
+    ", by declining it"
+  } else {
+    ""
+  }
+
+  fail calls.invalid(
+    "That day is no longer shared {outing.for_what()}. Call off {what} first{how}. You'll find it in your plans."
+  )
 }
 
 // A plan's meeting never changes, so its id is enough to say what's being answered.

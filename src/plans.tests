@@ -66,7 +66,7 @@ test "a proposal has to be for a shared day of that kind, in the next twelve wee
     (ann, bo) = friends()
     for date in [day(3, 7), day(3, 8), day(5, 29)] {
       expect refusal(() => ann.send(playdate(bo, date)))
-        .starts_with("That isn't one of your shared days.")
+        .starts_with("That isn't one of your shared days for a playdate.")
     }
 
     ann.send(playdate(bo, day(5, 22)))

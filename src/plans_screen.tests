@@ -78,8 +78,8 @@ test "both are warned if a swap takes away a plan's day" with scenarios, test_ta
     ann.add_exception(away(day(3, 6), day(3, 13)))
 
     expect ann.open_tab("/calendar").texts(css(".alert")) == [
-      "Sat, Mar 6 is no longer a shared day: Playdate with bo",
-      "Sat, Mar 13 is no longer a shared day: Playdate with bo",
+      "Sat, Mar 6 is no longer shared for a playdate: Playdate with bo",
+      "Sat, Mar 13 is no longer shared for a playdate: Playdate with bo",
     ]
 
     tab = bo.open_tab("/plans")

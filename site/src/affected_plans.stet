@@ -5,7 +5,7 @@ import widgets/dialog
 import ../../share/custody { Exception, Exceptions, Pattern }
 import ../../share/meeting_days { Mark, Marks, UsualWeek }
 import ../../share/profile { Seeking }
-import ../../share/shared_days { Availability }
+import ../../share/shared_days { Availability, Outing }
 import ../../src/calendars
 import ../../src/plans { ShownPlan }
 import ../../src/profiles
@@ -55,13 +55,16 @@ pub fn may_save(change: Change) -> Bool {
   lines = affected.map(plan => "{short_date(plan.meeting.day.date)}: {plan_title(plan)}")
   await dialog.confirm(
     "This affects {affected.size.with_noun("plan", "plans")}",
-    detail: "{lines.join("\n")}\n\n{what_happens} {who_is_emailed(affected)}",
+    detail: "{lines.join("\n")}\n\n{what_happens(affected)} {who_is_emailed(affected)}",
     accept: "Save anyway",
   )
 }
 
-const what_happens =
-  "A plan stays, with a warning for you both that it's no longer on a shared day."
+fn what_happens(affected: [ShownPlan]) -> Text {
+  kinds = Outing.all.filter(outing => affected.any(plan => plan.meeting.day.outing == outing))
+  for_what = if kinds is [only] { only.for_what() } else { "for its kind of outing" }
+  "A plan stays, with a warning for you both that its day is no longer shared {for_what}."
+}
 
 fn who_is_emailed(affected: [ShownPlan]) -> Text {
   accepted = affected.filter(plan => plan.status is :accepted)

@@ -35,7 +35,7 @@ view CalendarScreen() at "/calendar" in Shell {
     for plan in @upcoming if has_warning(plan) {
       <p class="alert warning">
         <span>
-          "{short_date(plan.meeting.day.date)} is no longer a shared day: "
+          "{short_date(plan.meeting.day.date)} is no longer shared {plan.meeting.day.outing.for_what()}: "
           <a href="/plans">{plan_title(plan)}</a>
         </span>
       </p>

@@ -65,7 +65,7 @@ view PlanCard(plan: ShownPlan) {
       if not @meeting.note.is_blank() { <p class="quote">{@meeting.note}</p> }
       if has_warning(plan) {
         <p class="alert warning">
-          "One of you has made a change, and this is no longer a shared day."
+          "One of you has made a change, and this day is no longer shared {@meeting.day.outing.for_what()}."
         </p>
       }
     </div>
