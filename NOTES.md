@@ -2,9 +2,7 @@
 
 ## Open questions about the spec
 
-- Was "our next day" meant for parents who aren't connected too? Its ticket puts it on the match
-  cards, but SPEC.md shows no dates until both agree. So only a connected parent's card has one, and
-  under "Soonest" everyone else follows by count, since their order would give dates away too.
+None.
 
 ## Rules that must always hold
 
@@ -106,6 +104,7 @@ they can see me again.
   still invite, answer and block. It doesn't affect my connections, or what others see of me.
 - Parents with equal counts are listed by name. Those without a count, for whatever reason, follow
   in one list by name. So someone with no calendar can be blocked before they ever see a count.
+- Only a connected parent's card has a next day. Under "Soonest", everyone else follows by count.
 - An open plan takes its whole day out of my next days, whatever its kind of outing, and even once
   its time has passed. The other parent's plans with anyone else don't, so our cards may differ.
 - The matches screen opens with "Most days" each time. An empty list has no choice of order.
