@@ -136,8 +136,8 @@ they can see me again.
 - Disconnecting, blocking, being removed and deleting an account each end the connection and call
   off its plans. Unblocking or being admitted again restores neither.
 - Two parents have at most one plan for a day. A new proposal replaces one that fell through.
-  Plans with different parents may share a day. If a plan with the warning is in the way, the refusal
-  says to call it off first, or to do so by declining it if it awaits my answer.
+  Plans with different parents may share a day. If a plan with the warning is in the way, the
+  refusal says to call it off first, or to do so by declining it if it awaits my answer.
 - If a calendar or a profile changes, and an open plan's day is no longer shared for its kind of
   outing, the plan stays, both see a warning, and it can't be accepted. If it was accepted, it stays
   under "Coming up" and says "Accepted", with no "Add to calendar".
@@ -151,7 +151,8 @@ they can see me again.
   for a plan that's only proposed, or when a warning goes.
 - A leader who moves the time zone back a day can put a plan just beyond the twelve weeks. It has
   the warning until the next midnight, and nobody is asked or emailed.
-- A plan isn't listed once its day is over. It can't be proposed or accepted once its time has passed.
+- A plan isn't listed once its day is over. It can't be proposed or accepted once its time has
+  passed.
 - Old plans are deleted every hour, whether or not anyone signs in, and nobody is emailed.
 - Someone whom a leader invites isn't shown to members until they've chosen a password. Inviting
   them again sends a new link, and keeps the first name. To correct it, withdraw the invitation.
@@ -170,6 +171,7 @@ they can see me again.
   settings. An invitation that's only sent, or is withdrawn, doesn't end it. The dialog for deleting
   an account tells everyone of this. Accounts deleted under an earlier release aren't remembered.
 - Emails tell of newcomers, admission, invitations, connections, proposals, answers, call-offs and
-  changes that affect an accepted plan. They have no name, date or place in them, and can be turned off.
+  changes that affect an accepted plan. They have no name, date or place in them, and can be turned
+  off.
 - I get up to five emails of one kind at once, and then one an hour. News that comes sooner waits,
   and goes as one email. A restart of the server gives five afresh.
