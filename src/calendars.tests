@@ -48,6 +48,28 @@ test "the hundredth exception fits, and the next doesn't" {
   expect check_exception(home(day(9, 1), day(9, 1)), others, day(3, 1)) fails _
 }
 
+test "with 100 exceptions I can still move one, and a mistake is named before the limit"
+    with scenarios {
+  play(() => {
+    max = parent("Max", "K")
+    for date in day(6, 1).through(day(9, 8)) { max.add_exception(away(date, date)) }
+    (june, december) = (away(day(6, 1), day(6, 1)), away(day(12, 1), day(12, 1)))
+    backwards = away(day(6, 2), day(6, 1))
+    expect refusal(() => max.add_exception(december))
+      == "You have 100 exceptions already. Remove one first."
+    expect refusal(() => max.add_exception(june))
+      == "Another exception already covers some of those days. Change that one first."
+    expect refusal(() => max.add_exception(backwards)) == "The last day can't be before the first."
+
+    max.send(Server.calendars.save_exception(june, december))
+    expect exceptions_of(max).size == 100 and exceptions_of(max).last() == december
+    for changed in [copy june, copy backwards] {
+      expect refusal(() => max.send(Server.calendars.save_exception(june, changed)))
+        == "That exception has been changed or removed since you saw it."
+    }
+  })
+}
+
 test "an old screen can't undo a newer change" with scenarios {
   play(() => {
     (ann, short, long) =

@@ -73,6 +73,21 @@ test "an invitation that was withdrawn can't be accepted from an old screen" wit
   })
 }
 
+test "an old screen can't repeat, withdraw or decline an invitation that has moved on"
+    with scenarios {
+  play(() => {
+    (nia, bo) = (parent("Nia", "-----KK-------"), member("Bo"))
+    nia.send(Server.connections.invite(bo.id, ""))
+    expect refusal(() => nia.send(Server.connections.invite(bo.id, "")))
+      == "You've already invited them."
+    bo.send(Server.connections.accept(nia.id))
+    expect refusal(() => nia.send(Server.connections.withdraw(bo.id)))
+      == "They've already accepted. You can disconnect instead."
+    expect refusal(() => bo.send(Server.connections.decline(nia.id))) == "You're already connected."
+    expect relation(nia, bo) is :connected and relation(bo, nia) is :connected
+  })
+}
+
 test "a no stands until the parent who said it sends an invitation" with scenarios {
   play(() => {
     (ann, bo) = pair()

@@ -4,6 +4,7 @@ import tasks
 import test_tabs { BrowserTab, css }
 import server/scenarios { checkpoint, Checkpoint, move_clock, wait }
 import ../share/custody { away, day, home }
+import ../share/meeting_days { busy }
 import ../share/shared_days { Outing, SharedDay }
 import ./account
 import ./calendars
@@ -230,6 +231,61 @@ test "a canceled question keeps what was typed, and a profile that doesn't fit i
     tab.click("Save anyway")
     saved = nia.send(Server.profiles.mine())
     expect saved.seeking is :company and saved.area == "Northside"
+  })
+}
+
+fn plans_link(one: TestParent) -> List<Text> {
+  one.open_tab("/plans").texts(css("nav a[href='/plans']"))
+}
+
+test "one question names plans of both kinds, and both links then count them to check"
+    with scenarios, test_tabs {
+  play(() => {
+    (nia, cy) = playdate_of_nia_and_cy()
+    monday = SharedDay { date: day(3, 8), outing: :company }
+    cy.send(Server.plans.propose(nia.id, monday, none, "", ""))
+    expect plans_link(nia) == ["Plans 1 to answer"] and counts(nia)[0] == "Cy 54"
+
+    tab = nia.open_tab("/calendar")
+    tab.click("Add a mark")
+    tab.type("First day", "2027-03-06")
+    tab.type("Last day", "2027-03-08")
+    tab.click("Save mark")
+    expect tab.is_visible("This affects 2 plans")
+    for words in [
+      "Sat, Mar 6: Playdate with Cy",
+      "Mon, Mar 8: Child-free time with Cy",
+      "no longer shared for its kind of outing",
+      "Cy will be emailed",
+    ] {
+      expect question(tab).contains(words)
+    }
+
+    tab.click("Save anyway")
+    expect nia.schedule().marks == [busy(day(3, 6), day(3, 8))] and counts(nia)[0] == "Cy 51"
+    expect plans_link(nia) == ["Plans 2 to check"] and plans_link(cy) == ["Plans 2 to check"]
+  })
+}
+
+test "an exception that will be refused doesn't ask, but one over an exception that's past does"
+    with scenarios, test_tabs {
+  play(() => {
+    (nia, _) = playdate_of_nia_and_cy()
+    nia.add_exception(away(day(3, 1), day(3, 2)))
+    tab = nia.open_tab("/calendar")
+    tab.click("Add an exception")
+    tab.type("First day", "2027-03-02")
+    tab.type("Last day", "2027-03-06")
+    tab.type("On those days I'm", "child_free")
+    tab.click("Save exception")
+    expect question(tab) == ""
+    expect tab.is_visible(
+      "Another exception already covers some of those days. Change that one first."
+    )
+
+    move_clock(48h)
+    tab.click("Save exception")
+    expect question(tab).contains("Sat, Mar 6: Playdate with Cy")
   })
 }
 

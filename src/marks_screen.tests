@@ -3,6 +3,7 @@ import test_tabs { BrowserTab, css }
 import server/scenarios { move_clock, wait }
 import ../share/custody { day }
 import ../share/meeting_days { available, busy, weekends_only }
+import ./calendars
 import ./calendar_screen { march_days }
 import ./cast { parent }
 import ./main { play }
@@ -98,5 +99,37 @@ test "a mark is listed until its last day is over" with scenarios, test_tabs {
     ann.add_mark(available(day(3, 2), day(3, 3)))
     move_clock(48h)
     expect marks(ann.open_tab("/calendar")) == ["Tue, Mar 2 – Wed, Mar 3 Available for 2 days"]
+  })
+}
+
+// The dialog's title, and then what's in each of its fields.
+fn dialog_in(tab: BrowserTab) -> List<Text> {
+  fields = ["First day", "Last day", "On those days I'm", "Name, just for you"]
+  tab.texts(css("dialog h2")) + fields.map(label => tab.value(label))
+}
+
+test "each dialog opens with its own title, and with today or with what was saved"
+    with scenarios, test_tabs {
+  play(() => {
+    nia = parent("Nia", "-----KK-------")
+    tab = nia.open_tab("/calendar")
+    tab.click("Add a mark")
+    expect dialog_in(tab) == ["Mark dates", "2027-03-01", "2027-03-01", "busy", ""]
+    tab.type("First day", "2027-12-30")
+    tab.type("Last day", "2028-01-02")
+    tab.type("Name, just for you", "Skiing")
+    tab.click("Save mark")
+    expect marks(tab) == ["Skiing: Thu, Dec 30 – Sun, Jan 2, 2028 Busy for 4 days"]
+    expect nia.send(Server.calendars.mine()).changes_left == 11
+    tab.click("Change the mark for Thu, Dec 30 – Sun, Jan 2, 2028")
+    expect dialog_in(tab) == ["Change a mark", "2027-12-30", "2028-01-02", "busy", "Skiing"]
+    tab.click("Cancel")
+
+    tab.click("Add an exception")
+    expect dialog_in(tab) == ["Add an exception", "2027-03-01", "2027-03-01", "with_children", ""]
+    tab.type("On those days I'm", "child_free")
+    tab.click("Save exception")
+    tab.click("Change Mon, Mar 1")
+    expect dialog_in(tab) == ["Change an exception", "2027-03-01", "2027-03-01", "child_free", ""]
   })
 }

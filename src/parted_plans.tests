@@ -5,7 +5,7 @@ import server/scenarios { move_clock }
 import ../share/custody { day }
 import ../share/shared_days { SharedDay }
 import ./account { signed_in }
-import ./cast { arrive, nia_cy_and_max, TestParent }
+import ./cast { arrive, connect, nia_cy_and_max, TestParent }
 import ./connections
 import ./leaving
 import ./main { play }
@@ -53,6 +53,25 @@ test "a block takes our plans off my list, and their places and messages off the
     expect sent_to(nia) == (0, 0)
     back = arrive(:joining, "Max", "max@example.com")
     expect sent_to(nia) == (0, 0) and sent_to(back) == (0, 0)
+  })
+}
+
+test "blocking someone who has come back leaves the plans with their old account" with scenarios {
+  play(() => {
+    (nia, _, max) = nia_cy_and_max()
+    saturday = SharedDay { date: day(3, 20), outing: :playdate }
+    sunday = SharedDay { date: day(3, 21), outing: :playdate }
+    max.send(Server.plans.propose(nia.id, saturday, none, "12 Oak Road", "Blue door"))
+    max.send(Server.leaving.delete_account("a-password"))
+    back = arrive(:joining, "Max", "max@example.com")
+    connect(back, nia)
+    back.send(Server.plans.propose(nia.id, sunday, none, "The zoo", "I'll be there"))
+    nia.send(Server.connections.block(back.id))
+    expect plans_of(nia).map(plan => (plan.meeting.day, plan.other_name, plan.status))
+      == [(saturday, "a former member", :called_off)]
+    expect plans_of(back).map(plan => (plan.meeting.day, plan.other_name, plan.status))
+      == [(sunday, "Nia", :called_off)]
+    expect sent_to(nia) == (1, 0) and sent_to(back) == (1, 0)
   })
 }
 

@@ -1,10 +1,11 @@
 import calls { ExportCall }
 import tasks
-import server/scenarios { move_clock }
+import server/scenarios { checkpoint, move_clock }
 import ../share/custody { away, day }
 import ./account { signed_in }
-import ./cast { connect, parent, refusal, TestParent }
+import ./cast { connect, nia_cy_and_max, parent, refusal, TestParent }
 import ./main { play }
+import ./notices { notices_to }
 import ./people { person, removal_of }
 import ./connections
 
@@ -128,6 +129,21 @@ test "a day that was declined can be proposed again" with scenarios {
     bo.send(Server.plans.decline(proposed(ann, bo)))
     bo.send(playdate(ann, day(3, 6)))
     expect statuses(ann) == [:proposed]
+  })
+}
+
+test "calling off a plan that's already closed changes nothing, and emails nobody" with scenarios {
+  play(() => {
+    (nia, _, max) = nia_cy_and_max()
+    (saturday, sunday) = (proposed(nia, max, day(3, 6)), proposed(nia, max, day(3, 7)))
+    max.send(Server.plans.decline(sunday))
+    since = checkpoint()
+    for id in [copy saturday, saturday, sunday] {
+      nia.send(Server.plans.call_off(id))
+      expect notices_to("max", since).count(line => line.contains("called off")) == 1
+    }
+
+    expect statuses(nia) == [:called_off, :declined]
   })
 }
 
