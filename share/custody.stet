@@ -1,7 +1,8 @@
 // One parent's calendar: a pattern that repeats from a date, exceptions to it, and when they can
 // meet.
 import time { Date }
-import ./meeting_days { any_day, Mark, Marks, UsualWeek }
+import ./date_runs { DateRun, Label, Runs }
+import ./meeting_days { any_day, Mark, UsualWeek }
 
 pub type Custody = with_children | child_free
 
@@ -11,7 +12,6 @@ pub table Custody.opposite(self) -> Custody {
 }
 
 pub const max_cycle_days = 84
-pub const max_exceptions = 100
 
 pub type Cycle = List<Custody>
   where 1 <= it.size <= max_cycle_days, "A pattern has to be 1 to 84 days long."
@@ -22,39 +22,21 @@ pub data Pattern { start: Date, cycle: Cycle }
 // A date outside these years is a slip of the keyboard.
 pub fn is_plausible(date: Date) -> Bool { 2000 <= date.year <= 2099 }
 
-pub type Label = Text where it.char_count() <= 40, "Keep this to 40 characters."
-
 // A holiday or a swap, from `first` through `last`.
 pub data Exception { first: Date, last: Date, custody: Custody, label: Label = "" }
 
-pub fn Exception.covers(self, day: Date) -> Bool { @first <= day <= @last }
-
-pub fn Exception.overlaps(self, other: Exception) -> Bool {
-  @first <= other.last and other.first <= @last
+pub Exception is DateRun {
+  noun = "exception"
+  fn first_day(self) -> Date { @first }
+  fn last_day(self) -> Date { @last }
+  fn label_text(self) -> Label { @label }
 }
-
-// Each exception ends before the next begins, so no day has two.
-pub fn are_in_order(exceptions: [Exception]) -> Bool {
-  claim result == (every i in 0..exceptions.size {
-    exceptions[i].first <= exceptions[i].last
-      and every earlier in 0..i { exceptions[earlier].last < exceptions[i].first }
-  })
-
-  for i, exception in exceptions {
-    if exception.last < exception.first { return false }
-    if i > 0 and exception.first <= exceptions[i - 1].last { return false }
-  }
-
-  true
-}
-
-pub type Exceptions = List<Exception> where it.size <= max_exceptions and are_in_order(it)
 
 pub data Schedule {
   pattern: Pattern,
-  exceptions: Exceptions = [],
+  exceptions: Runs<Exception> = [],
   usual_week: UsualWeek = any_day,
-  marks: Marks = [],
+  marks: Runs<Mark> = [],
 }
 
 // The rest of a saved schedule stays, since none of it depends on the pattern.

@@ -50,10 +50,4 @@ test "an exception counts even before the pattern starts" {
   expect spelled(schedule, day(3, 1), day(3, 4)) == "?K?-"
 }
 
-test "exceptions may touch, but can't share a day or end before they begin" {
-  expect are_in_order([away(day(3, 1), day(3, 2)), home(day(3, 3), day(3, 3))])
-  expect not are_in_order([away(day(3, 1), day(3, 3)), home(day(3, 3), day(3, 4))])
-  expect not are_in_order([away(day(3, 2), day(3, 1))])
-}
-
 expect parse_cycle("") is none

@@ -1,6 +1,6 @@
 // The days on which a parent can meet. These say nothing of who has the children.
 import time { Date }
-import ./custody { Label }
+import ./date_runs { DateRun, Label }
 
 // Whether each day of the week is chosen, beginning with Monday.
 pub type Weekdays = [Bool; 7]
@@ -21,25 +21,9 @@ pub type MarkKind = busy | available
 // Overrides the usual week, from `first` through `last`.
 pub data Mark { first: Date, last: Date, kind: MarkKind, label: Label = "" }
 
-pub fn Mark.covers(self, day: Date) -> Bool { @first <= day <= @last }
-
-pub fn Mark.overlaps(self, other: Mark) -> Bool { @first <= other.last and other.first <= @last }
-
-// Each mark ends before the next begins, so no day has two.
-fn are_in_order(marks: [Mark]) -> Bool {
-  claim result == (every i in 0..marks.size {
-    marks[i].first <= marks[i].last
-      and every earlier in 0..i { marks[earlier].last < marks[i].first }
-  })
-
-  for i, mark in marks {
-    if mark.last < mark.first { return false }
-    if i > 0 and mark.first <= marks[i - 1].last { return false }
-  }
-
-  true
+pub Mark is DateRun {
+  noun = "mark"
+  fn first_day(self) -> Date { @first }
+  fn last_day(self) -> Date { @last }
+  fn label_text(self) -> Label { @label }
 }
-
-pub const max_marks = 100
-
-pub type Marks = List<Mark> where it.size <= max_marks and are_in_order(it)

@@ -3,8 +3,9 @@ import calls { Seen }
 import time { Date }
 import server/backend { Now, User }
 import server/private_rows { Private }
-import ../share/custody { Exception, Exceptions, max_exceptions, Pattern, Schedule }
-import ../share/meeting_days { any_day, Mark, Marks, max_marks, UsualWeek }
+import ../share/custody { Exception, Pattern, Schedule }
+import ../share/date_runs { DateRun, max_runs, Runs }
+import ../share/meeting_days { any_day, Mark, UsualWeek }
 import ./access
 import ./facts
 import ./recounts
@@ -73,14 +74,8 @@ export mutation save_exception(
   }
 
   (schedule, today) = (existing_schedule(db, user), db.today(now))
-  others = without(schedule.exceptions, replaces, "exception").filter(other => other.last >= today)
-  prove every other: Exception {
-    others.has(other)
-      == (facts.has_exception(db, user.id, other) and replaces != other and other.last >= today)
-  }
-
-  check_exception(exception, others, today)
-  save(edit db, user, today, with_exceptions(schedule, others + [exception]))
+  exceptions = changed(schedule.exceptions, today, removed: replaces, added: exception)
+  save(edit db, user, today, Schedule { ..schedule, exceptions })
 }
 
 export mutation remove_exception(user: User, edit db: State, now: Now, exception: Exception) {
@@ -90,9 +85,9 @@ export mutation remove_exception(user: User, edit db: State, now: Now, exception
     swaps_only(old db, db, user.id, (old db).today(now), removed: exception, added: none)
   }
 
-  schedule = existing_schedule(db, user)
-  others = without(schedule.exceptions, exception, "exception")
-  save(edit db, user, db.today(now), with_exceptions(schedule, others))
+  (schedule, today) = (existing_schedule(db, user), db.today(now))
+  exceptions = changed(schedule.exceptions, today, removed: exception, added: none)
+  save(edit db, user, today, Schedule { ..schedule, exceptions })
 }
 
 export mutation set_usual_week(
@@ -125,14 +120,8 @@ export mutation save_mark(user: User, edit db: State, now: Now, replaces: Mark?,
   }
 
   (schedule, today) = (existing_schedule(db, user), db.today(now))
-  others = without(schedule.marks, replaces, "mark").filter(other => other.last >= today)
-  prove every other: Mark {
-    others.has(other)
-      == (facts.has_mark(db, user.id, other) and replaces != other and other.last >= today)
-  }
-
-  check_mark(mark, others, today)
-  save(edit db, user, today, with_marks(schedule, others + [mark]))
+  marks = changed(schedule.marks, today, removed: replaces, added: mark)
+  save(edit db, user, today, Schedule { ..schedule, marks })
 }
 
 export mutation remove_mark(user: User, edit db: State, now: Now, mark: Mark) {
@@ -142,9 +131,9 @@ export mutation remove_mark(user: User, edit db: State, now: Now, mark: Mark) {
     marks_only(old db, db, user.id, (old db).today(now), removed: mark, added: none)
   }
 
-  schedule = existing_schedule(db, user)
-  others = without(schedule.marks, mark, "mark")
-  save(edit db, user, db.today(now), with_marks(schedule, others))
+  (schedule, today) = (existing_schedule(db, user), db.today(now))
+  marks = changed(schedule.marks, today, removed: mark, added: none)
+  save(edit db, user, today, Schedule { ..schedule, marks })
 }
 
 spec fn keeps_pattern(before: State, after: State, id: Str) -> Bool {
@@ -214,17 +203,25 @@ fn existing_schedule(db: State, user: User) -> Schedule {
   access.own_calendar(db, user)?.schedule else fail calls.invalid("Set your usual pattern first.")
 }
 
-// An exception or a mark is found by all that it says, so an old screen can't remove one that has
-// changed.
-fn without<T: Equal + Copy + Owned>(saved: [T], unwanted: T?, noun: Str) -> List<T> {
-  if unwanted is some(one) and not saved.has(one) {
-    fail calls.invalid("That {noun} has been changed or removed since you saw it.")
+// A parent's exceptions or marks after a change. The one that's `removed` is found by all that it
+// says, so an old screen can't remove one that has changed.
+fn changed<Run: DateRun>(saved: [Run], today: Date, removed: Run?, added: Run?) -> Runs<Run> {
+  if removed is some(run) and not saved.has(run) {
+    fail calls.invalid("That {Run.noun} has been changed or removed since you saw it.")
   }
 
-  saved.filter(one => unwanted != one)
+  if added is some(run) {
+    check_fits(run, date_runs.kept(saved, today, removed), today)
+  }
+
+  date_runs.after_change(saved, today, removed, added)
+    else panic("each was checked as it was added")
 }
 
-fn check_dates(first: Date, last: Date, today: Date) {
+fn check_fits<Run: DateRun>(run: Run, others: [Run], today: Date) {
+  claim if succeeds { run.last_day() >= today }
+
+  (first, last) = (run.first_day(), run.last_day())
   if not (custody.is_plausible(first) and custody.is_plausible(last)) {
     fail calls.invalid(check_the_year)
   }
@@ -236,48 +233,24 @@ fn check_dates(first: Date, last: Date, today: Date) {
   if last < today {
     fail calls.invalid("Those days have already passed.", field: "last")
   }
-}
 
-fn check_exception(exception: Exception, others: [Exception], today: Date) {
-  claim if succeeds { exception.last >= today }
-
-  check_dates(exception.first, exception.last, today)
-  if others.any(other => other.overlaps(exception)) {
+  if others.any(other => other.overlaps(run)) {
     fail calls.invalid(
-      "Another exception already covers some of those days. Change that one first."
+      "Another {Run.noun} already covers some of those days. Change that one first."
     )
   }
 
-  if others.size >= max_exceptions {
-    fail calls.invalid("You have {max_exceptions} exceptions already. Remove one first.")
+  if others.size >= max_runs {
+    fail calls.invalid("You have {max_runs} {Run.noun}s already. Remove one first.")
   }
 }
 
-fn check_mark(mark: Mark, others: [Mark], today: Date) {
-  check_dates(mark.first, mark.last, today)
-  if others.any(other => other.overlaps(mark)) {
-    fail calls.invalid("Another mark already covers some of those days. Change that one first.")
+fn not_over<Run: DateRun>(runs: Runs<Run>, today: Date) -> Runs<Run> {
+  claim every run: Run {
+    result.has(run) == (runs.has(run) and run.last_day() >= today)
   }
 
-  if others.size >= max_marks {
-    fail calls.invalid("You have {max_marks} marks already. Remove one first.")
-  }
-}
-
-fn with_exceptions(schedule: Schedule, wanted: [Exception]) -> Schedule {
-  claim every exception: Exception { result.exceptions.has(exception) == wanted.has(exception) }
-
-  exceptions = Exceptions.of(wanted.sorted_by(exception => exception.first))
-    else panic("each exception was checked as it was added")
-  Schedule { ..schedule, exceptions }
-}
-
-fn with_marks(schedule: Schedule, wanted: [Mark]) -> Schedule {
-  claim every mark: Mark { result.marks.has(mark) == wanted.has(mark) }
-
-  marks = Marks.of(wanted.sorted_by(mark => mark.first))
-    else panic("each mark was checked as it was added")
-  Schedule { ..schedule, marks }
+  Runs<Run>.of(date_runs.kept(runs, today)) else panic("dropping some leaves the rest in order")
 }
 
 // Exceptions and marks that are over are dropped, since nothing needs to know where anyone used to
@@ -313,9 +286,8 @@ fn save(edit db: State, user: User, today: Date, wanted: Schedule) {
   }
 
   _ = access.own_row(db, user)  // The account may have been deleted while this call waited.
-  exceptions = wanted.exceptions.filter(exception => exception.last >= today)
-  marks = wanted.marks.filter(mark => mark.last >= today)
-  schedule = with_marks(with_exceptions(wanted, exceptions), marks)
+  (exceptions, marks) = (not_over(wanted.exceptions, today), not_over(wanted.marks, today))
+  schedule = Schedule { ..wanted, exceptions, marks }
   prove every day: Date {
     if day >= today { schedule.custody_on(day) == wanted.custody_on(day) }
   } by {

@@ -44,8 +44,8 @@ test "a mistaken exception is refused, with the reason" with scenarios {
 
 test "the hundredth exception fits, and the next doesn't" {
   others = day(3, 1).through(day(6, 8)).map(date => away(date, date))
-  check_exception(home(day(9, 1), day(9, 1)), others[1..], day(3, 1))
-  expect check_exception(home(day(9, 1), day(9, 1)), others, day(3, 1)) fails _
+  check_fits(home(day(9, 1), day(9, 1)), others[1..], day(3, 1))
+  expect check_fits(home(day(9, 1), day(9, 1)), others, day(3, 1)) fails _
 }
 
 test "with 100 exceptions I can still move one, and a mistake is named before the limit"

@@ -6,7 +6,8 @@ import server/rules as callers
 import server/saved_state
 import server/scenarios { kill, start }
 import server/store
-import ../share/custody { day, Exceptions, Pattern, repeating }
+import ../share/custody { day, Exception, Pattern, repeating }
+import ../share/date_runs { Runs }
 import ../share/meeting_days { any_day, busy, weekends_only }
 import ../share/profile { Name }
 import ./account { signed_in }
@@ -16,7 +17,7 @@ import ./leaving
 import ./main { scene_settings }
 import ./state { Block, BlockKey, Parent, Plan, Tie }
 
-data OldSchedule { pattern: Pattern, exceptions: Exceptions = [] }
+data OldSchedule { pattern: Pattern, exceptions: Runs<Exception> = [] }
 data OldCalendar { schedule: OldSchedule, week: Date, changes: Int }
 
 type OldState {

@@ -2,8 +2,9 @@
 import locale
 import time { Date }
 import widgets/dialog
-import ../../share/custody { Exception, Exceptions, Pattern }
-import ../../share/meeting_days { Mark, Marks, UsualWeek }
+import ../../share/custody { Exception, Pattern }
+import ../../share/date_runs { after_change }
+import ../../share/meeting_days { Mark, UsualWeek }
 import ../../share/profile { Seeking }
 import ../../share/shared_days { Availability, Outing }
 import ../../src/calendars
@@ -23,17 +24,11 @@ pub type Change =
 fn Change.applied_to(self, take mine: Availability, today: Date) -> Availability? {
   match self {
     :pattern(pattern) => mine.schedule.pattern = pattern
-    :exceptions(removed, added) => {
-      var exceptions = mine.schedule.exceptions.filter(it => removed != it and it.last >= today)
-      if added is some(exception) { exceptions.push(exception) }
-      mine.schedule.exceptions = try Exceptions.of(exceptions.sorted_by(it => it.first))
-    }
+    :exceptions(removed, added) =>
+      mine.schedule.exceptions = try after_change(mine.schedule.exceptions, today, removed, added)
     :usual_week(usual_week) => mine.schedule.usual_week = usual_week
-    :marks(removed, added) => {
-      var marks = mine.schedule.marks.filter(mark => removed != mark and mark.last >= today)
-      if added is some(mark) { marks.push(mark) }
-      mine.schedule.marks = try Marks.of(marks.sorted_by(mark => mark.first))
-    }
+    :marks(removed, added) =>
+      mine.schedule.marks = try after_change(mine.schedule.marks, today, removed, added)
     :seeking(seeking) => mine.seeking = seeking
   }
 
