@@ -9,12 +9,13 @@ import ../../src/calendars
 import ../../src/plans
 import ./allowance { AllowanceNotice }
 import ./day_dialog { DayDialog, Editing }
-import ./exceptions { ExceptionList, ExceptionToEdit }
+import ./exceptions { ExceptionList }
 import ./layout { Shell }
-import ./marks { MarkList, MarkToEdit }
+import ./marks { MarkList }
 import ./months { Months }
 import ./own_days { CustodyLegend, OwnDay }
 import ./plan_card { has_warning, plan_title }
+import ./run_parts { ToEdit }
 import ./words { short_date, weekday_names }
 
 view CalendarScreen() at "/calendar" in Shell {
@@ -96,12 +97,12 @@ view TwelveWeeks(schedule: Schedule, today: Date) {
 
   fn add_exception() {
     exception = Exception { first: today, last: today, custody: :with_children }
-    @editing = :exception(ExceptionToEdit { exception, is_new: true })
+    @editing = :exception(ToEdit { run: exception, is_new: true })
   }
 
   fn add_mark() {
     mark = Mark { first: today, last: today, kind: :busy }
-    @editing = :mark(MarkToEdit { mark, is_new: true })
+    @editing = :mark(ToEdit { run: mark, is_new: true })
   }
 
   <div class="card stack">
@@ -136,9 +137,9 @@ view TwelveWeeks(schedule: Schedule, today: Date) {
       <button on.click={add_mark()}><Icon name={icons.plus}/>"Add a mark"</button>
     </header>
     <MarkList
-      marks={schedule.marks.filter(mark => mark.last >= today)}
+      marks={schedule.marks}
       today={today}
-      on.edit={@editing = :mark(MarkToEdit { mark: value, is_new: false })}
+      on.edit={@editing = :mark(ToEdit { run: value, is_new: false })}
     />
   </section>
   <section>
@@ -147,9 +148,9 @@ view TwelveWeeks(schedule: Schedule, today: Date) {
       <button on.click={add_exception()}><Icon name={icons.plus}/>"Add an exception"</button>
     </header>
     <ExceptionList
-      exceptions={schedule.exceptions.filter(exception => exception.last >= today)}
+      exceptions={schedule.exceptions}
       today={today}
-      on.edit={@editing = :exception(ExceptionToEdit { exception: value, is_new: false })}
+      on.edit={@editing = :exception(ToEdit { run: value, is_new: false })}
     />
   </section>
   if @editing is some(editing) {

@@ -4,15 +4,16 @@ import widgets/dialog
 import widgets/tabs
 import ../../share/custody { Exception, Schedule }
 import ../../share/meeting_days { Mark, MarkKind }
-import ./exceptions { ExceptionForm, ExceptionToEdit }
-import ./marks { MarkForm, MarkToEdit }
+import ./exceptions { ExceptionForm }
+import ./marks { MarkForm }
+import ./run_parts { ToEdit }
 import ./words { short_date }
 
 // A day that's tapped offers both forms.
 pub type Editing =
-  | exception(ExceptionToEdit)
-  | mark(MarkToEdit)
-  | day(date: Date, exception: ExceptionToEdit, mark: MarkToEdit)
+  | exception(ToEdit<Exception>)
+  | mark(ToEdit<Mark>)
+  | day(date: Date, exception: ToEdit<Exception>, mark: ToEdit<Mark>)
 
 // Each form has what's saved for the day, or else suggests the opposite of what's usual.
 pub fn Editing.of_day(schedule: Schedule, date: Date) -> Editing {
@@ -21,11 +22,8 @@ pub fn Editing.of_day(schedule: Schedule, date: Date) -> Editing {
   kind = if schedule.can_meet_on(date) { MarkKind.busy } else { :available }
   :day(
     date,
-    ExceptionToEdit {
-      exception: exception else Exception { first: date, last: date, custody },
-      is_new: exception is none,
-    },
-    MarkToEdit { mark: mark else Mark { first: date, last: date, kind }, is_new: mark is none },
+    ToEdit.saved_or(exception, Exception { first: date, last: date, custody }),
+    ToEdit.saved_or(mark, Mark { first: date, last: date, kind }),
   )
 }
 
@@ -57,7 +55,7 @@ table Showing | title: Str {
   mark        | "Busy or available"
 }
 
-view BothForms(exception: ExceptionToEdit, mark: MarkToEdit, on.close) {
+view BothForms(exception: ToEdit<Exception>, mark: ToEdit<Mark>, on.close) {
   var showing = if exception.is_new and not mark.is_new { Showing.mark } else { :exception }
 
   <tabs.Tabs

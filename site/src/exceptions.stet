@@ -1,14 +1,10 @@
 // The list of a parent's holidays and swaps, and the form that adds or changes one.
-import icons { Icon }
 import time { Date }
 import ../../share/custody { Custody, Exception }
 import ../../src/calendars
 import ./affected_plans { may_save }
-import ./layout { Field }
-import ./words { custody_title, date_range }
-
-// What the form opens with. A new exception's values are only a suggestion.
-pub data ExceptionToEdit { exception: Exception, is_new: Bool }
+import ./run_parts { RunFields, RunList, ToEdit }
+import ./words { custody_title }
 
 fn remove(exception: Exception) {
   if await may_save(:exceptions(removed: exception, added: none)) {
@@ -17,64 +13,36 @@ fn remove(exception: Exception) {
 }
 
 pub view ExceptionList(exceptions: [Exception], today: Date, on.edit: Exception) {
-  if exceptions.is_empty() {
-    <p class="muted">
-      "None are coming up. Add school holidays, trips and swapped days, and they'll override your pattern."
-    </p>
-  }
-  <ul class="list exceptions">
-    for exception in exceptions key exception.first {
-      dates = date_range(exception.first, exception.last, today)
-      length = time.days_between(exception.first, exception.last) + 1
-      <li>
-        <span class="day exception {exception.custody.name}"></span>
-        <div>
-          if exception.label.is_blank() { {dates} } else { "{exception.label}: {dates}" }
-          <small>"{custody_title(exception.custody)} for {length.with_noun("day", "days")}"</small>
-        </div>
-        <button class="ghost icon" aria-label="Change {dates}" on.click={on.edit(exception)}>
-          <Icon name={icons.pencil}/>
-        </button>
-        <button class="ghost icon" aria-label="Remove {dates}" on.click={await remove(exception)}>
-          <Icon name={icons.trash_2}/>
-        </button>
-      </li>
-    }
-  </ul>
+  <RunList
+    class="list exceptions"
+    runs={exceptions}
+    today={today}
+    if_empty="None are coming up. Add school holidays, trips and swapped days, and they'll override your pattern."
+    kind_title={exception => custody_title(exception.custody)}
+    on.edit={on.edit(value)}
+    on.remove={await remove(value)}
+  >
+    view picture(exception) { <span class="day exception {exception.custody.name}"></span> }
+  </RunList>
 }
 
-pub view ExceptionForm(editing: ExceptionToEdit, on.close) {
-  live exception = editing.exception
-  live replaces = if editing.is_new { none } else { some(editing.exception) }
-
-  fn save(entered: Exception) {
-    if await may_save(:exceptions(removed: @replaces, added: entered)) {
-      await Server.calendars.save_exception(@replaces, entered)
+pub view ExceptionForm(editing: ToEdit<Exception>, on.close) {
+  fn save(exception: Exception) {
+    if await may_save(:exceptions(removed: editing.replaces(), added: exception)) {
+      await Server.calendars.save_exception(editing.replaces(), exception)
       await on.close()
     }
   }
 
   // allow(unchecked-edit): The server refuses unless the exception that this replaces is unchanged.
   <form data-never-store="" on.submit={await save(form)}>
-    <div class="pair">
-      <Field label="First day" name="first" type="date" required value="{@exception.first}"/>
-      <Field label="Last day" name="last" type="date" required value="{@exception.last}"/>
-    </div>
-    <label>
-      "On those days I'm"
-      <select name="custody" value={@exception.custody.name}>
-        for day in Custody.all { <option value={day.name}>{custody_title(day)}</option> }
-      </select>
-    </label>
-    <Field
-      label="Name, just for you"
-      name="label"
-      placeholder="Easter holidays"
-      value={@exception.label}
-    />
-    <footer>
-      <button type="button" on.click={on.close()}>"Cancel"</button>
-      <button class="primary">"Save exception"</button>
-    </footer>
+    <RunFields run={editing.run} example_label="Easter holidays" on.cancel={on.close()}>
+      <label>
+        "On those days I'm"
+        <select name="custody" value={editing.run.custody.name}>
+          for day in Custody.all { <option value={day.name}>{custody_title(day)}</option> }
+        </select>
+      </label>
+    </RunFields>
   </form>
 }
