@@ -6,11 +6,10 @@ import ../share/custody { away, day, Exception }
 import ../share/meeting_days { busy, Mark, week_of }
 import ../share/profile { Profile }
 import ../share/shared_days { SharedDay }
-import ./account { joined, signed_in }
 import ./calendars
-import ./cast { connect, parent }
+import ./cast { connect, member, newcomer, parent, signed_in }
 import ./main { play }
-import ./people { invited, person, removal_of }
+import ./people { person, removal_of }
 import ./plans { proposed }
 import ./profiles
 
@@ -37,15 +36,15 @@ const only_for_admins = """
 // This is called for each of two users, on one server. If the test can't make an export work, it
 // prints a line to add here, and a release waits for that.
 fn set_up_users(name: Str) -> Customer {
-  (signed_out, admin) = (joined("old-{name}"), signed_in("admin"))
-  expect signed_out.post("/_calls/sign_out", "").status() == 204
-  ((clerk, _), (leaver, _)) = (invited("clerk-{name}", :leader), invited("left-{name}", :leader))
+  (signed_out, admin) = (newcomer("old-{name}"), signed_in("admin"))
+  expect signed_out.client.post("/_calls/sign_out", "").status() == 204
+  (clerk, leaver) = (member("clerk-{name}", :leader), member("left-{name}", :leader))
   Customer {
     people: busy_friends(name),
-    staff: [copy admin, copy clerk],  // They may see every user's data.
+    staff: [copy admin.client, copy clerk.client],  // They may see every user's data.
     staff_only: ["/_calls/people/*", "/_calls/time_zone/*"],
-    refused: [(signed_out, "/_calls/account/me"), (clerk, only_for_admins)],
-    leavers: [(leaver, admin.new_call(removal_of(person(admin, "left-{name}"))))],
+    refused: [(signed_out.client, "/_calls/account/me"), (clerk.client, only_for_admins)],
+    leavers: [(leaver.client, admin.client.new_call(removal_of(person(admin, "left-{name}"))))],
   }
 }
 

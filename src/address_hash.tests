@@ -1,5 +1,5 @@
 import server/scenarios { stored_rows }
-import ./account { signed_in }
+import ./cast { signed_in }
 import ./main { play }
 import ./people
 

@@ -7,10 +7,8 @@ import server/scenarios {
 }
 import ../share/custody { day }
 import ./access { Count }
-import ./account { signed_in }
-import ./cast { arrive, connect, parent, refusal, TestParent, WayIn }
+import ./cast { connect, parent, refusal, signed_in, TestParent, WayIn }
 import ./connections
-import ./leaving
 import ./main { play }
 import ./matches
 import ./notices { notices_to }
@@ -124,8 +122,8 @@ test "an invitation that races a second block doesn't lift it" with scenarios {
     block(max, nia)
     unblock(max, nia)
     statuses = simulate(only: [], () => tasks.map_index(2, i => match i {
-      0 => max.client.post_call(Server.connections.block(nia.id)).status()
-      else => nia.client.post_call(Server.connections.invite(max.id, "")).status()
+      0 => max.post_call(Server.connections.block(nia.id)).status()
+      else => nia.post_call(Server.connections.invite(max.id, "")).status()
     }))
 
     expect statuses[0] == 200 and statuses[1] is 200 | 404
@@ -163,8 +161,6 @@ test "the page explains the wait before it unblocks, and then shows when it ends
 
 // ## New names
 
-fn delete_account(me: TestParent) { me.send(Server.leaving.delete_account("a-password")) }
-
 fn plans_with(me: TestParent) -> List<(Text, PlanStatus)> {
   plans_of(me).map(plan => (plan.other_name, plan.status))
 }
@@ -184,7 +180,7 @@ test "a plan with someone whom I can't see has the name that they had when it wa
     expect max.open_tab("/plans").is_visible("Playdate with Nia")
     expect ann.send(Server.matches.compare(nia.id)).other.profile.name == "Nell"
 
-    delete_account(nia)
+    nia.delete_account()
     expect plans_with(max) == [("a former member", :called_off)]
   })
 }
@@ -213,12 +209,12 @@ test "my block holds against a later account with that address, until I lift it"
     (nia, max, ann) = trio()
     block(nia, max)
     (listed, since) = (nia.send(Server.connections.blocked()), checkpoint())
-    delete_account(max)
+    max.delete_account()
     expect blocked_names(nia) == ["Max"]
 
     kill()
     start([])
-    sam = arrive(way, "Sam", "MAX@example.com")
+    sam = parent("Sam", "K", way: way, email: "MAX@example.com")
     expect sees(sam, ann) and is_kept_from(sam, nia) and is_kept_from(nia, sam)
     expect nia.send(Server.connections.blocked()) == listed and notices_to("nia", since).is_empty()
 
@@ -237,8 +233,8 @@ test "my wait outlasts their account, so I can still block again" with scenarios
     block(nia, max)
     unblock(nia, max)
     listed = nia.send(Server.connections.blocked())
-    delete_account(max)
-    sam = arrive(:joining, "Sam", "max@example.com")
+    max.delete_account()
+    sam = parent("Sam", "K", way: :joining, email: "max@example.com")
     expect sees(sam, nia) and is_kept_from(nia, sam)
 
     // His new id is refused as any hidden parent's is, and so doesn't give away who he was.
@@ -254,10 +250,10 @@ test "a block holds against an admin whom the settings add with that address" wi
   play(() => {
     (nia, max, _) = trio()
     block(nia, max)
-    delete_account(max)
+    max.delete_account()
     kill()
     start(["ADMIN_EMAIL=Max@example.com"])
-    expect is_kept_from(TestParent { client: signed_in("max"), id: "" }, nia)
+    expect is_kept_from(signed_in("max"), nia)
   })
 }
 
@@ -269,7 +265,7 @@ test "my blocks and waits go with my account, and a no goes with either" with sc
     unblock(max, ann)
     invite(max, bo)
     bo.send(Server.connections.decline(max.id))
-    delete_account(max)
+    max.delete_account()
     expect stored_rows("blocks").is_empty() and stored_rows("ties").is_empty()
   })
 }

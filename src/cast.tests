@@ -1,36 +1,113 @@
-// Helpers that bring members into a scene.
+// The people in a scene. Each is a TestParent, and comes from `newcomer`, `member`, `parent` or
+// `signed_in`.
 import calls { Edit, ExportCall, Seen }
 import test_tabs { BrowserTab }
-import server/scenarios { anonymous, as_user, checkpoint, TestClient, wait }
+import server/scenarios { anonymous, as_user, checkpoint, Reply, TestClient, wait }
 import ../share/custody { Exception, repeating, Schedule }
 import ../share/meeting_days { any_day, Mark, UsualWeek }
 import ../share/profile { Name, Profile, Seeking }
-import ./account { code_mailed_to, signed_in }
+import ./account { code_mailed_to }
 import ./calendars
 import ./connections
+import ./leaving
 import ./matches
-import ./people { invited, Person }
+import ./people { Person }
 import ./profiles
 import ./reset
+import ./roles { Role }
+import ./state { Standing }
 
 pub data TestParent { client: TestClient, id: Text }
 
+// `Server.FILE.NAME(…)` makes the call that the page would. `send` sends it and returns the result,
+// or fails as it would on the page. `post_call` returns the whole reply.
 pub fn TestParent.send<T: Owned>(self, call: ExportCall<T>) -> T { @client.send(call) }
+
+pub fn TestParent.post_call<T: Owned>(self, call: ExportCall<T>) -> Reply {
+  @client.post_call(call)
+}
+
 pub fn TestParent.open_tab(self, address: Str) -> BrowserTab { @client.open_tab(address) }
 
+// ## Bringing people in
+
+// Everyone has this address, unless they're given another `email`.
+pub fn address_of(name: Str) -> Text { "{name.lower_ascii()}@example.com" }
+
+// Someone who has asked to join, and is waiting.
+pub fn newcomer(name: Str, email: Text? = none) -> TestParent {
+  (address, since) = (email else address_of(name), checkpoint())
+  _ = anonymous().post_call(Server.account.join(name, address, "a-password", none))
+  code = code_mailed_to(address.lower_ascii(), since)
+  login = anonymous().post_call(Server.account.join(name, address, "a-password", code))
+  TestParent { client: as_user(name).with_login(login), id: listed(address).id }
+}
+
+pub type WayIn = joining | invitation | withdrawn_invitation
+
 // A member who has no calendar yet.
-pub fn member(name: Str) -> TestParent {
-  (client, id) = invited(name)
-  TestParent { client, id }
+pub fn member(
+  name: Str,
+  role: Role = :member,
+  way: WayIn = :invitation,
+  email: Text? = none,
+) -> TestParent {
+  (admin, address) = (admins_session(), email else address_of(name))
+  if way is :withdrawn_invitation {
+    admin.send(Server.people.invite(name, address))
+    admin.send(Server.people.withdraw(listed(address).id))
+    wait(10s)
+  }
+
+  if way is :invitation {
+    since = checkpoint()
+    admin.send(Server.people.invite(name, address))
+    anonymous().send(Server.reset.set_password(code_mailed_to(address, since), "a-password"))
+  } else {
+    _ = newcomer(name, address)
+    admin.send(Server.people.admit(Seen.of(listed(address))))
+  }
+
+  if role is not :member { admin.send(Server.people.set_role(listed(address).id, role)) }
+  signed_in(name, address)
 }
 
 // A member whose cycle begins on the scene's first day, which is a Monday.
-pub fn parent(name: Str, cycle: Str, seeking: Seeking = :both) -> TestParent {
-  new = member(name)
+pub fn parent(
+  name: Str,
+  cycle: Str,
+  seeking: Seeking = :both,
+  way: WayIn = :invitation,
+  email: Text? = none,
+) -> TestParent {
+  new = member(name, way: way, email: email)
   _ = new.send(Server.profiles.save(Edit.of(Profile { name }, Profile { name, seeking })))
   new.set_cycle(cycle)
   new
 }
+
+// Someone who has an account already. The settings in `play` add one for "admin".
+pub fn signed_in(name: Str, email: Text? = none) -> TestParent {
+  address = email else address_of(name)
+  TestParent { client: session(name, address), id: listed(address).id }
+}
+
+fn session(name: Str, email: Str) -> TestClient {
+  as_user(name).with_login(anonymous().post_call(Server.account.sign_in(email, "a-password")))
+}
+
+fn admins_session() -> TestClient { session("admin", address_of("admin")) }
+
+// Their row on the leaders' list, which is the only place where anyone is told their own id.
+fn listed(email: Str) -> Person {
+  everyone = admins_session().send(Server.people.list())
+  everyone.first_where(it => it.email.equals_no_case_ascii(email)) else panic("not listed")
+}
+
+// ## What they do
+
+pub fn TestParent.standing(self) -> Standing { @send(Server.account.me()).standing }
+pub fn TestParent.delete_account(self) { @send(Server.leaving.delete_account("a-password")) }
 
 pub fn TestParent.set_cycle(self, cycle: Str) {
   seen = @send(Server.calendars.mine()).schedule?.pattern
@@ -92,42 +169,4 @@ pub fn counts(one: TestParent) -> List<Text> {
 pub fn refusal(attempt: fn() fails calls.CallError) -> Text {
   attempt() catch error { return "{error.message}" }
   ""
-}
-
-pub type WayIn = joining | invitation | withdrawn_invitation
-
-// A new member with this address, who has their children every day.
-pub fn arrive(way: WayIn, name: Name, email: Str) -> TestParent {
-  admin = signed_in("admin")
-  if way is :withdrawn_invitation {
-    admin.send(Server.people.invite(name, email))
-    admin.send(Server.people.withdraw(newest(admin).id))
-    wait(10s)
-  }
-
-  if way is :invitation {
-    since = checkpoint()
-    admin.send(Server.people.invite(name, email))
-    anonymous().send(Server.reset.set_password(code_mailed_to(email, since), "a-password"))
-  } else {
-    _ = ask_to_join(name, email)
-    admin.send(Server.people.admit(Seen.of(newest(admin))))
-  }
-
-  login = anonymous().post_call(Server.account.sign_in(email, "a-password"))
-  new = TestParent { client: as_user(name).with_login(login), id: newest(admin).id }
-  new.set_cycle("K")
-  new
-}
-
-pub fn ask_to_join(name: Name, email: Str) -> TestClient {
-  since = checkpoint()
-  _ = anonymous().post_call(Server.account.join(name, email, "a-password", none))
-  code = code_mailed_to(email.lower_ascii(), since)
-  as_user(name)
-    .with_login(anonymous().post_call(Server.account.join(name, email, "a-password", code)))
-}
-
-pub fn newest(leader: TestClient) -> Person {
-  leader.send(Server.people.list()).max_by(it => it.id) else never
 }

@@ -4,9 +4,8 @@ import test_tabs { BrowserTab, css }
 import server/scenarios { becomes_true, move_clock, wait }
 import ../share/custody { day }
 import ./access { Relation }
-import ./account { joined, signed_in }
 import ./calendar_screen { march_days }
-import ./cast { connect, member, parent, refusal, TestParent }
+import ./cast { connect, member, newcomer, parent, refusal, signed_in, TestParent }
 import ./main { play }
 import ./matches { Comparison }
 import ./people { person, removal_of }
@@ -53,10 +52,8 @@ test "two parents who invite each other at the same time are connected" with sce
     simulate(only: [], () => {
       (ann, bo) = pair()
       both = [copy ann, copy bo]
-      replies = tasks.map_index(
-        2,
-        i => both[i].client.post_call(Server.connections.invite(both[1 - i].id, "")),
-      )
+      replies =
+        tasks.map_index(2, i => both[i].post_call(Server.connections.invite(both[1 - i].id, "")))
       expect replies.all(reply => reply.status() == 200) and relation(ann, bo) is :connected
     })
   })
@@ -126,10 +123,10 @@ test "a block hides each from the other, and only its maker can lift it" with sc
 
 test "only two different members can connect" with scenarios {
   play(() => {
-    (ann, mal) = (parent("ann", "K"), joined("mal"))
+    (ann, mal) = (parent("ann", "K"), newcomer("mal"))
     expect mal.send(Server.connections.invite(ann.id, "")) fails e and e.kind is :forbidden
     expect mal.send(Server.matches.compare(ann.id)) fails e and e.kind is :forbidden
-    for id in [copy ann.id, person(signed_in("admin"), "mal").id, "nobody"] {
+    for id in [copy ann.id, copy mal.id, "nobody"] {
       expect ann.send(Server.connections.invite(id, "")) fails e and e.kind is :not_found
     }
   })

@@ -3,9 +3,8 @@ import tasks
 import test_tabs
 import server/scenarios { stored_rows, wait }
 import ../share/custody { repeating }
-import ./account { signed_in }
 import ./calendars
-import ./cast { member, parent }
+import ./cast { member, parent, signed_in }
 import ./main { play }
 import ./plans { friends, proposed }
 
@@ -36,7 +35,7 @@ test "a parent deletes their account, and their friend sees the plan called off"
 
 test "an admin can't delete their own account" with scenarios {
   play(() => {
-    expect signed_in("admin").send(Server.leaving.delete_account("a-password")) fails e
+    expect signed_in("admin").delete_account() fails e
       and e.message.starts_with("The group needs an admin.")
   })
 }
@@ -47,11 +46,11 @@ test "a save that races the deletion leaves no calendar behind" with scenarios {
     ann = member("ann")
     statuses = simulate(only: [], () => tasks.map_index(2, i => {
       if i == 0 {
-        return ann.client.post_call(Server.leaving.delete_account("a-password")).status()
+        return ann.post_call(Server.leaving.delete_account("a-password")).status()
       }
 
       wait(delay)
-      ann.client.post_call(Server.calendars.set_pattern(Seen.of(none), repeating("K"))).status()
+      ann.post_call(Server.calendars.set_pattern(Seen.of(none), repeating("K"))).status()
     }))
 
     expect statuses[0] == 200 and statuses[1] < 500 and stored_rows("calendars").is_empty()

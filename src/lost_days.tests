@@ -208,7 +208,7 @@ test "two parents who take the day away at once cause one email" with scenarios 
     (nia, cy) = playdate_of_nia_and_cy()
     (both, since, swap) = ([nia, cy], checkpoint(), away(day(3, 6), day(3, 6)))
     statuses = simulate(only: [], () => tasks.map_index(2, i => {
-      both[i].client.post_call(Server.calendars.save_exception(none, swap)).status()
+      both[i].post_call(Server.calendars.save_exception(none, swap)).status()
     }))
 
     (to_nia, to_cy) = emails(since)

@@ -1,6 +1,6 @@
 // Scenes run the real main on a simulated network, disk and clock. cast.tests supplies the parents.
 import server/scenarios
-import ./account { joined }  // so that stet eval has it
+import ./cast { parent }  // so that stet eval has it
 
 // Starts the server and runs a scene.
 pub fn play(scene: fn()) { scenarios.run(main, settings: scene_settings(), scene) }

@@ -2,8 +2,7 @@ import calls { Edit }
 import test_tabs { BrowserTab, css }
 import server/scenarios { anonymous, becomes_true, move_clock }
 import ../share/custody { away, day }
-import ./account { joined, signed_in }
-import ./cast { parent }
+import ./cast { newcomer, parent, signed_in }
 import ./main { play }
 import ./profiles
 
@@ -21,7 +20,7 @@ test "parents are ranked by suitable days, and then by name" with scenarios, tes
     _ = parent("cy", "------------KK")        // the 60 weekdays
     _ = parent("di", "------------KK", :playdates)
     _ = parent("ed", "KKKK----", :playdates)  // March 20, April 3, 4 and 18, and May 15
-    _ = joined("waiting")
+    _ = newcomer("waiting")
 
     tab = ann.open_tab("/")
     expect ranking(tab) == ["cy 60", "bo 12", "Zed 12", "ed 5"]
@@ -65,14 +64,14 @@ test "a match shows what they wrote about themselves" with scenarios, test_tabs 
 test "only members see the ranking" with scenarios {
   play(() => {
     expect anonymous().send(Server.matches.ranked()) fails e and e.kind is :signed_out
-    expect joined("mal").send(Server.matches.ranked()) fails e
+    expect newcomer("mal").send(Server.matches.ranked()) fails e
       and e.message == "A leader has to admit you to the group first."
   })
 }
 
 test "a newcomer is told what's next, and sees the group once admitted" with scenarios, test_tabs {
   play(() => {
-    (_, tab) = (parent("bo", "-----KK"), joined("ann").open_tab("/"))
+    (_, tab) = (parent("bo", "-----KK"), newcomer("ann").open_tab("/"))
     tab.click("Set your pattern")
     tab.click("Every weekend")
     tab.click("Save pattern")

@@ -5,9 +5,10 @@ import server/scenarios { move_clock }
 import ../share/custody { away, day, home, repeating }
 import ../share/meeting_days { any_day, available, busy, Mark, week_of, weekends_only }
 import ../share/shared_days { SharedDay }
-import ./account { joined, signed_in }
 import ./calendars
-import ./cast { connect, counts, member, nia_bo_and_cy, parent, refusal, TestParent }
+import ./cast {
+  connect, counts, member, newcomer, nia_bo_and_cy, parent, refusal, signed_in, TestParent,
+}
 import ./main { play }
 import ./matches
 import ./people { person }
@@ -199,8 +200,7 @@ test "an old screen can't change or remove a mark that has changed" with scenari
 
 test "someone who is waiting to be admitted can say when they can meet" with scenarios {
   play(() => {
-    (client, admin, _) = (joined("nia"), signed_in("admin"), parent("Ann", "K"))
-    nia = TestParent { client, id: person(admin, "nia").id }
+    (nia, admin, _) = (newcomer("nia"), signed_in("admin"), parent("Ann", "K"))
     nia.set_cycle("K")
     nia.set_usual_week(weekends_only)
     nia.add_mark(busy(day(3, 6), day(3, 6)))

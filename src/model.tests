@@ -10,11 +10,9 @@ import ../share/meeting_days { available, busy, Mark, week_of }
 import ../share/profile { Name, Profile, Seeking }
 import ../share/shared_days { Outing, SharedDay }
 import ./access { Count, Relation }
-import ./account { signed_in }
 import ./calendars
-import ./cast { arrive, parent, TestParent, WayIn }
+import ./cast { parent, signed_in, TestParent, WayIn }
 import ./connections
-import ./leaving
 import ./main { play }
 import ./matches
 import ./people { person, Person, removal_of }
@@ -390,9 +388,9 @@ fn send(edit group: List<TestParent>, edit listed: List<Person>, model: Model, s
       listed[Int(step.me)] = person(admin, step.me.name)
     }
     :start_over => {
-      me.send(Server.leaving.delete_account("a-password"))
-      name = Name.of(step.me.name) else never
-      group[Int(step.me)] = arrive(WayIn.all[step.choice], name, "{name}@example.com")
+      me.delete_account()
+      name = step.me.name
+      group[Int(step.me)] = parent(name, "K", way: WayIn.all[step.choice])
       listed[Int(step.me)] = person(signed_in("admin"), name)
     }
     :wait => move_clock(step.choice * 24h)
@@ -531,7 +529,7 @@ test "the server agrees with a plain model of the rules" with scenarios {
     for _ in 0..200 {
       step = random_step(edit rng, model, is_a_feud: seed >= 16)
       if step.act is :wait {  // A feud outlasts a session.
-        for who in Who.all { group[Int(who)].client = signed_in(who.name) }
+        for who in Who.all { group[Int(who)] = signed_in(who.name) }
       }
 
       since = checkpoint()

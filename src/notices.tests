@@ -2,8 +2,7 @@ import calls { Seen }
 import test_tabs
 import server/scenarios { Checkpoint, checkpoint, move_clock, set_peer, wait }
 import ../share/custody { day }
-import ./account { joined, signed_in }
-import ./cast { connect, member, parent }
+import ./cast { connect, member, newcomer, parent, signed_in }
 import ./connections
 import ./main { play }
 import ./people { person, removal_of }
@@ -18,7 +17,7 @@ pub fn notices_to(name: Str, since: Checkpoint) -> List<Text> {
 
 test "leaders hear of a newcomer, who hears when they're admitted" with scenarios {
   play(() => {
-    (since, _, admin) = (checkpoint(), joined("ann"), signed_in("admin"))
+    (since, _, admin) = (checkpoint(), newcomer("ann"), signed_in("admin"))
     admin.send(Server.people.admit(Seen.of(person(admin, "ann"))))
     expect notices_to("admin", since) == ["Someone is waiting to join your group."]
     expect notices_to("ann", since) == ["You've been admitted to the group."]
@@ -88,7 +87,7 @@ test "any news that keeps coming is mailed five times, and the rest in one email
     (ann, bo, admin, since) =
       (parent("ann", "K"), parent("bo", "K"), signed_in("admin"), checkpoint())
     for round in 0..9 {
-      _ = joined("new{round}")
+      _ = newcomer("new{round}")
       connect(ann, bo)
       bo.send(Server.plans.accept(proposed(ann, bo)))
       ann.look_for(:company)

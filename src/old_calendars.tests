@@ -10,10 +10,8 @@ import ../share/custody { day, Exception, Pattern, repeating }
 import ../share/date_runs { Runs }
 import ../share/meeting_days { any_day, busy, weekends_only }
 import ../share/profile { Name }
-import ./account { signed_in }
 import ./address_hash { AddressHash }
-import ./cast { arrive, counts, TestParent }
-import ./leaving
+import ./cast { counts, parent, signed_in }
 import ./main { scene_settings }
 import ./state { Block, BlockKey, Parent, Plan, Tie }
 
@@ -74,7 +72,7 @@ test "an old calendar starts with any day, and a usual week and marks last as lo
   scenarios.run(either_build, autostart: false, settings: scene_settings(), () => {
     expect scenarios.run_command("BUILD=old DATA=data").exit_code == 0
     start([])
-    (nia, visit) = (TestParent { client: signed_in("nia"), id: "" }, busy(day(3, 6), day(3, 14)))
+    (nia, visit) = (signed_in("nia"), busy(day(3, 6), day(3, 14)))
     expect counts(nia) == ["bo 60", "cy 54"]
     expect nia.schedule().usual_week == any_day and nia.schedule().marks.is_empty()
     nia.set_usual_week(weekends_only)
@@ -86,8 +84,8 @@ test "an old calendar starts with any day, and a usual week and marks last as lo
     expect nia.schedule().usual_week == weekends_only and nia.schedule().marks == [visit]
     expect counts(nia)[0] == "cy 20"
 
-    nia.send(Server.leaving.delete_account("a-password"))
-    afresh = arrive(:joining, "nia", "nia@example.com").schedule()
+    nia.delete_account()
+    afresh = parent("nia", "K", way: :joining).schedule()
     expect afresh.usual_week == any_day and afresh.marks.is_empty()
   })
 }

@@ -3,8 +3,7 @@ import server/scenarios {
   checkpoint, count_files_containing, kill, move_clock, start, stored_rows, wait,
 }
 import ../share/custody { day }
-import ./account { signed_in }
-import ./cast { connect, parent }
+import ./cast { connect, parent, signed_in }
 import ./main { play }
 import ./plans { friends, plans_of, playdate, proposed }
 import ./time_zone

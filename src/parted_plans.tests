@@ -4,10 +4,8 @@ import time { TimeOfDay }
 import server/scenarios { move_clock }
 import ../share/custody { day }
 import ../share/shared_days { SharedDay }
-import ./account { signed_in }
-import ./cast { arrive, connect, nia_cy_and_max, TestParent }
+import ./cast { connect, nia_cy_and_max, parent, signed_in, TestParent }
 import ./connections
-import ./leaving
 import ./main { play }
 import ./people { person, removal_of }
 import ./plans { plans_of, proposed }
@@ -30,7 +28,7 @@ fn nia_and_max() -> (TestParent, TestParent, TestParent) {
 
 // How many plans they're sent, and how many of the four texts.
 fn sent_to(one: TestParent) -> (Int, Int) {
-  reply = one.client.post_call(Server.plans.upcoming())
+  reply = one.post_call(Server.plans.upcoming())
   (plans_of(one).size, all_four.count(text => reply.contains(text)))
 }
 
@@ -49,9 +47,9 @@ test "a block takes our plans off my list, and their places and messages off the
     expect tab.texts(css("#closed .facts li")) == ["10:00 AM", "2:30 PM"]
     tab.close()
 
-    max.send(Server.leaving.delete_account("a-password"))
+    max.delete_account()
     expect sent_to(nia) == (0, 0)
-    back = arrive(:joining, "Max", "max@example.com")
+    back = parent("Max", "K", way: :joining)
     expect sent_to(nia) == (0, 0) and sent_to(back) == (0, 0)
   })
 }
@@ -62,8 +60,8 @@ test "blocking someone who has come back leaves the plans with their old account
     saturday = SharedDay { date: day(3, 20), outing: :playdate }
     sunday = SharedDay { date: day(3, 21), outing: :playdate }
     max.send(Server.plans.propose(nia.id, saturday, none, "12 Oak Road", "Blue door"))
-    max.send(Server.leaving.delete_account("a-password"))
-    back = arrive(:joining, "Max", "max@example.com")
+    max.delete_account()
+    back = parent("Max", "K", way: :joining)
     connect(back, nia)
     back.send(Server.plans.propose(nia.id, sunday, none, "The zoo", "I'll be there"))
     nia.send(Server.connections.block(back.id))
@@ -97,7 +95,7 @@ test "after a removal or a deletion, plans are listed without places or messages
     ((nia, max, _), admin) = (nia_and_max(), signed_in("admin"))
     admin.send(removal_of(person(admin, "max")))
     expect sent_to(nia) == (2, 0) and sent_to(max) == (2, 0)
-    max.send(Server.leaving.delete_account("a-password"))
+    max.delete_account()
     expect sent_to(nia) == (2, 0)
   })
 }

@@ -1,26 +1,17 @@
 import calls { Edit, ExportCall }
 import tasks
 import test_tabs { css }
-import server/scenarios { TestClient, anonymous, checkpoint, wait }
-import ./account { joined, mailed_code, signed_in }
+import server/scenarios { anonymous, checkpoint, wait }
+import ./account { mailed_code }
+import ./cast { address_of, member, newcomer, signed_in, TestParent }
 import ./main { play }
 import ./matches
 import ./profiles
 import ./reset
 
-// Returns someone whom the admin has invited, and their account's id.
-pub fn invited(name: Str, role: Role = :member) -> (TestClient, Text) {
-  (admin, since) = (signed_in("admin"), checkpoint())
-  admin.send(Server.people.invite(name, "{name.lower_ascii()}@example.com"))
-  anonymous().send(Server.reset.set_password(mailed_code(name, since), "a-password"))
-  id = person(admin, name).id
-  if role is not :member { admin.send(Server.people.set_role(id, role)) }
-  (signed_in(name), id)
-}
-
-pub fn person(leader: TestClient, name: Str) -> Person {
+pub fn person(leader: TestParent, name: Str) -> Person {
   everyone = leader.send(Server.people.list())
-  everyone.first_where(it => it.email == "{name.lower_ascii()}@example.com")
+  everyone.first_where(it => it.email.equals_no_case_ascii(address_of(name)))
     else panic("not listed")
 }
 
@@ -29,55 +20,53 @@ pub fn removal_of(listed: Person) -> ExportCall<()> {
   Server.people.turn_away(Seen.of(Membership { id, role, standing }))
 }
 
-fn standing_of(client: TestClient) -> Standing { client.send(Server.account.me()).standing }
-
 test "a newcomer waits until a leader admits them" with scenarios {
   play(() => {
-    (ann, (bo, _), (lea, _)) = (joined("ann"), invited("bo"), invited("lea", :leader))
+    (ann, bo, lea) = (newcomer("ann"), member("bo"), member("lea", :leader))
     admitting = Server.people.admit(Seen.of(person(lea, "ann")))
     expect ann.send(admitting) fails e and e.kind is :forbidden
     expect bo.send(admitting) fails e and e.kind is :forbidden
-    expect standing_of(ann) is :waiting
+    expect ann.standing() is :waiting
     lea.send(admitting)
-    expect standing_of(ann) is :admitted and standing_of(bo) is :admitted
+    expect ann.standing() is :admitted and bo.standing() is :admitted
   })
 }
 
 test "one leader doesn't admit someone whom another has just turned away" with scenarios {
   play(() => {
-    (ann, admin, (lea, _)) = (joined("ann"), signed_in("admin"), invited("lea", :leader))
+    (ann, admin, lea) = (newcomer("ann"), signed_in("admin"), member("lea", :leader))
     seen = Seen.of(person(lea, "ann"))
     admin.send(removal_of(seen.value))
     expect lea.send(Server.people.admit(seen)) fails e and e.code == "changed_elsewhere"
-    expect standing_of(ann) is :turned_away
+    expect ann.standing() is :turned_away
   })
 }
 
 test "one leader doesn't turn away someone whom another has just admitted" with scenarios {
   play(() => {
-    (ann, admin, (lea, _)) = (joined("ann"), signed_in("admin"), invited("lea", :leader))
+    (ann, admin, lea) = (newcomer("ann"), signed_in("admin"), member("lea", :leader))
     listed = person(lea, "ann")
     admin.send(Server.people.admit(Seen.of(listed)))
     expect lea.send(removal_of(listed)) fails e and e.code == "changed_elsewhere"
-    expect standing_of(ann) is :admitted
+    expect ann.standing() is :admitted
   })
 }
 
 test "neither a new password nor a role gets a newcomer in" with scenarios {
   play(() => {
-    (_, admin, since) = (joined("ann"), signed_in("admin"), checkpoint())
+    (_, admin, since) = (newcomer("ann"), signed_in("admin"), checkpoint())
     anonymous().send(Server.reset.send_link("ann@example.com"))
     anonymous().send(Server.reset.set_password(mailed_code("ann", since), "a-password"))
     expect admin.send(Server.people.set_role(person(admin, "ann").id, :leader)) fails e
       and e.message == "Only a member of the group can be given a role."
-    expect standing_of(signed_in("ann")) is :waiting
+    expect signed_in("ann").standing() is :waiting
   })
 }
 
 test "a leader can't give a role, or remove their equals or an admin" with scenarios {
   play(() => {
-    ((ann, _), _, (_, cy_id)) = (invited("ann", :leader), invited("bo", :leader), invited("cy"))
-    expect ann.send(Server.people.set_role(cy_id, :leader)) fails e and e.kind is :forbidden
+    (ann, _, cy) = (member("ann", :leader), member("bo", :leader), member("cy"))
+    expect ann.send(Server.people.set_role(cy.id, :leader)) fails e and e.kind is :forbidden
     for name in ["ann", "bo", "admin"] {
       expect ann.send(removal_of(person(ann, name))) fails e and e.kind is :forbidden
     }
@@ -86,7 +75,7 @@ test "a leader can't give a role, or remove their equals or an admin" with scena
 
 test "an admin can remove another, even the first, but not themselves" with scenarios {
   play(() => {
-    ((ann, _), first) = (invited("ann", :admin), signed_in("admin"))
+    (ann, first) = (member("ann", :admin), signed_in("admin"))
     ann.send(removal_of(person(ann, "admin")))
     expect first.send(Server.people.list()) fails e and e.kind is :forbidden
     expect ann.send(removal_of(person(ann, "ann"))) fails e and e.kind is :forbidden
@@ -95,7 +84,7 @@ test "an admin can remove another, even the first, but not themselves" with scen
 
 test "two admins who remove each other at once leave one admin" with scenarios {
   play(() => {
-    admins = [invited("ann", :admin).0, signed_in("admin")]
+    admins = [member("ann", :admin), signed_in("admin")]
     removals = [removal_of(person(admins[0], "admin")), removal_of(person(admins[1], "ann"))]
     statuses =
       simulate(only: [], () => tasks.map_index(2, i => admins[i].post_call(removals[i]).status()))
@@ -107,15 +96,14 @@ test "two admins who remove each other at once leave one admin" with scenarios {
 // The access test can't try this, since a leader has no rows of their own to lose.
 test "a leader who has been removed can't use the ids that they saw" with scenarios {
   play(() => {
-    ((lea, _), admin, _, _) =
-      (invited("lea", :leader), signed_in("admin"), joined("new"), invited("bo"))
+    (lea, admin, _, _) = (member("lea", :leader), signed_in("admin"), newcomer("new"), member("bo"))
     admin.send(Server.people.invite("zoe", "zoe@example.com"))
-    [herself, newcomer, bo, zoe] =
+    [herself, waiting, bo, zoe] =
       ["lea", "new", "bo", "zoe"].map(name => person(lea, name)) else never
     admin.send(removal_of(herself))
     attempts = [
       Server.people.admit(Seen.of(person(admin, "lea"))),
-      Server.people.admit(Seen.of(newcomer)),
+      Server.people.admit(Seen.of(waiting)),
       Server.people.set_role(herself.id, :leader),
       Server.people.invite("cy", "cy@example.com"),
       Server.people.withdraw(zoe.id),
@@ -144,14 +132,14 @@ test "someone who is invited stays unseen, and a withdrawn link doesn't work" wi
 
 test "a leader admits one newcomer, and turns another away" with scenarios, test_tabs {
   play(() => {
-    (ann, bo, tab) = (joined("ann"), joined("bo"), signed_in("admin").open_tab("/group"))
+    (ann, bo, tab) = (newcomer("ann"), newcomer("bo"), signed_in("admin").open_tab("/group"))
     expect tab.texts(css(".newcomer h3")).sorted() == ["ann", "bo"]
     tab.click("Admit ann")
     expect tab.texts(css(".unanswered")) == ["1"] and ann.send(Server.account.me()).newcomers == 0
     tab.click("Turn bo away")
     tab.click("Turn away")
     expect tab.is_visible("Nobody is waiting to join.")
-    expect standing_of(ann) is :admitted and standing_of(bo) is :turned_away
+    expect ann.standing() is :admitted and bo.standing() is :turned_away
   })
 }
 
@@ -178,25 +166,25 @@ test "an admin invites someone, makes them a leader, and removes them" with scen
   })
 }
 
-fn edit_profile(client: TestClient) {
-  was = client.send(Server.profiles.mine())
-  _ = client.send(Server.profiles.save(Edit.of(was, Profile { ..was, about: "Still here" })))
+fn edit_profile(one: TestParent) {
+  was = one.send(Server.profiles.mine())
+  _ = one.send(Server.profiles.save(Edit.of(was, Profile { ..was, about: "Still here" })))
   wait(3s)  // for the leader's screen to follow
 }
 
 test "nobody can stop their removal by editing their profile while the leader confirms"
     with scenarios, test_tabs {
   play(() => {
-    ((mal, _), zed, tab) = (invited("mal"), joined("zed"), signed_in("admin").open_tab("/group"))
+    (mal, zed, tab) = (member("mal"), newcomer("zed"), signed_in("admin").open_tab("/group"))
     tab.click("Manage mal")
     tab.click("Remove from the group")
     edit_profile(mal)
     tab.click("Remove")
-    expect standing_of(mal) is :turned_away
+    expect mal.standing() is :turned_away
 
     tab.click("Turn zed away")
     edit_profile(zed)
     tab.click("Turn away")
-    expect standing_of(zed) is :turned_away
+    expect zed.standing() is :turned_away
   })
 }

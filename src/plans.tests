@@ -2,8 +2,7 @@ import calls { ExportCall }
 import tasks
 import server/scenarios { checkpoint, move_clock }
 import ../share/custody { away, day }
-import ./account { signed_in }
-import ./cast { connect, nia_cy_and_max, parent, refusal, TestParent }
+import ./cast { connect, nia_cy_and_max, parent, refusal, signed_in, TestParent }
 import ./main { play }
 import ./notices { notices_to }
 import ./people { person, removal_of }
@@ -99,7 +98,7 @@ test "two parents who propose the same day at once get one plan" with scenarios 
     simulate(only: [], () => {
       (ann, bo) = friends()
       both = [copy ann, copy bo]
-      replies = tasks.map_index(2, i => both[i].client.post_call(playdate(both[1 - i], day(3, 6))))
+      replies = tasks.map_index(2, i => both[i].post_call(playdate(both[1 - i], day(3, 6))))
       expect replies.count(reply => reply.status() == 200) == 1 and statuses(ann) == [:proposed]
     })
   })
@@ -111,10 +110,10 @@ test "a proposal or an acceptance that races a parting leaves no plan open" with
     ((ann, bo), admin) = (friends(), signed_in("admin"))
     (id, removal) = (proposed(ann, bo), removal_of(person(admin, "ann")))
     statuses_sent = simulate(only: [], () => tasks.map_index(3, i => match i {
-      0 => bo.client.post_call(Server.plans.accept(id)).status()
-      1 => bo.client.post_call(playdate(ann, day(3, 13))).status()
+      0 => bo.post_call(Server.plans.accept(id)).status()
+      1 => bo.post_call(playdate(ann, day(3, 13))).status()
       _ if is_removal => admin.post_call(removal).status()
-      else => ann.client.post_call(Server.connections.block(bo.id)).status()
+      else => ann.post_call(Server.connections.block(bo.id)).status()
     }))
 
     expect statuses_sent[2] == 200 and statuses_sent.all(status => status < 500)

@@ -1,11 +1,12 @@
 import test_tabs { open_tab }
 import server/scenarios
-import ./account { join_by_form, joined }
+import ./account { join_by_form }
+import ./cast { newcomer }
 import ./main { play }
 
 test "a parent fills in their profile, but can't leave out their name" with scenarios, test_tabs {
   play(() => {
-    ann = joined("ann")
+    ann = newcomer("ann")
     tab = ann.open_tab("/profile")
     tab.type("Name", " ")
     tab.type("Area", "Northside")
@@ -22,7 +23,7 @@ test "a parent fills in their profile, but can't leave out their name" with scen
 
 test "a save from an old screen doesn't undo a newer one" with scenarios {
   play(() => {
-    (ann, first) = (joined("ann"), Profile { name: "ann" })
+    (ann, first) = (newcomer("ann"), Profile { name: "ann" })
     _ = ann.send(Server.profiles.save(Edit.of(first, Profile { name: "Ann B" })))
     expect ann.send(Server.profiles.save(Edit.of(first, Profile { name: "Annie" }))) fails e
       and e.code == "changed_elsewhere"
@@ -32,7 +33,7 @@ test "a save from an old screen doesn't undo a newer one" with scenarios {
 // The access test can't try this, since it takes a name for an id.
 test "sending someone else's profile as the old one changes neither" with scenarios {
   play(() => {
-    (ann, mal, anns) = (joined("ann"), joined("mal"), Profile { name: "ann" })
+    (ann, mal, anns) = (newcomer("ann"), newcomer("mal"), Profile { name: "ann" })
     expect mal.send(Server.profiles.save(Edit.of(anns, Profile { name: "Annie" }))) fails e
       and e.code == "changed_elsewhere"
     expect ann.send(Server.profiles.mine()) == anns

@@ -4,9 +4,8 @@ import test_tabs { BrowserTab, css }
 import server/scenarios { becomes_true, kill, move_clock, start }
 import ../share/custody { away, day, Exception, home, repeating }
 import ../share/meeting_days { available, busy, Mark, week_of, weekends_only }
-import ./account { joined, signed_in }
 import ./calendars
-import ./cast { connect, counts, member, nia_bo_and_cy, parent, TestParent }
+import ./cast { connect, counts, member, newcomer, nia_bo_and_cy, parent, signed_in, TestParent }
 import ./connections
 import ./main { play }
 import ./matches { ranking }
@@ -204,8 +203,7 @@ test "with none left, only a change to my next 84 days holds my counts back"
 
 test "changes made while waiting to be admitted don't use the allowance" with scenarios, test_tabs {
   play(() => {
-    (client, admin, _) = (joined("nia"), signed_in("admin"), parent("Ann", "K"))
-    nia = TestParent { client, id: person(admin, "nia").id }
+    (nia, admin, _) = (newcomer("nia"), signed_in("admin"), parent("Ann", "K"))
     nia.set_cycle("K")
     mark_child_free(nia, day(4, 1), day(4, 15))
     admin.send(Server.people.admit(Seen.of(person(admin, "nia"))))
@@ -218,7 +216,7 @@ test "changes that are sent at the same time each use one" with scenarios {
     (nia, dates) = (parent("Nia", "K"), day(4, 1).through(day(4, 8)))
     replies = tasks.map_index(
       dates.size,
-      i => nia.client.post_call(Server.calendars.save_exception(none, away(dates[i], dates[i]))),
+      i => nia.post_call(Server.calendars.save_exception(none, away(dates[i], dates[i]))),
     )
     expect replies.all(reply => reply.status() == 200) and left_to(nia) == 3
   })
@@ -266,7 +264,7 @@ test "of two overlapping marks that are sent at the same time, one is saved" wit
     nia = parent("Nia", "K")
     replies = tasks.map_index(8, i => {
       mark = busy(day(4, 1 + i / 2 * 7), day(4, 1 + i / 2 * 7 + i % 2))
-      nia.client.post_call(Server.calendars.save_mark(none, mark))
+      nia.post_call(Server.calendars.save_mark(none, mark))
     })
 
     expect replies.map(reply => reply.status()).sorted() == [200, 200, 200, 200, 400, 400, 400, 400]

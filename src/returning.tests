@@ -3,11 +3,10 @@ import calls { Seen }
 import random
 import test_tabs { BrowserTab, css }
 import server/scenarios {
-  anonymous, checkpoint, Checkpoint, count_files_containing, kill, start, TestClient, wait,
+  anonymous, checkpoint, Checkpoint, count_files_containing, kill, start, wait,
 }
-import ./account { code_mailed_to, joined, signed_in }
-import ./cast { ask_to_join, member, newest }
-import ./leaving
+import ./account { code_mailed_to }
+import ./cast { member, newcomer, signed_in, TestParent }
 import ./main { play }
 import ./people { person, removal_of }
 import ./reset
@@ -15,14 +14,10 @@ import ./state { Standing }
 
 const warning = "This address was removed or turned away before."
 
-fn delete_account(me: TestClient) { me.send(Server.leaving.delete_account("a-password")) }
-
-fn standing_of(me: TestClient) -> Standing { me.send(Server.account.me()).standing }
-
-fn put_out_and_delete(max: TestClient) {
+fn put_out_and_delete(max: TestParent) {
   admin = signed_in("admin")
   admin.send(removal_of(person(admin, "max")))
-  delete_account(max)
+  max.delete_account()
 }
 
 fn warnings(tab: BrowserTab) -> List<Text> {
@@ -34,43 +29,43 @@ test "leaders are told that an address was put out, and Admit asks, until it's a
     with scenarios, test_tabs {
   was_a_member = each(true, false)
   play(() => {
-    put_out_and_delete(if was_a_member { member("max").client } else { joined("max") })
+    put_out_and_delete(if was_a_member { member("max") } else { newcomer("max") })
     kill()
     start([])
-    (first, tab) = (ask_to_join("Matt", "MAX@EXAMPLE.COM"), signed_in("admin").open_tab("/group"))
+    (first, tab) = (newcomer("Matt", "MAX@EXAMPLE.COM"), signed_in("admin").open_tab("/group"))
     expect warnings(tab) == [warning]
     tab.click("Admit Matt")
     expect tab.has_text(css("dialog"), warning)
     tab.click("Cancel")
-    expect standing_of(first) is :waiting
+    expect first.standing() is :waiting
 
-    delete_account(first)
-    second = ask_to_join("Matt", "max@example.com")
+    first.delete_account()
+    second = newcomer("Matt", "max@example.com")
     expect warnings(tab) == [warning]
     tab.click("Admit Matt")
     tab.click("Admit anyway")
-    expect standing_of(second) is :admitted
+    expect second.standing() is :admitted
 
-    delete_account(second)
-    third = ask_to_join("Matt", "max@example.com")
+    second.delete_account()
+    third = newcomer("Matt", "max@example.com")
     expect warnings(tab).is_empty()
     tab.click("Admit Matt")
-    expect standing_of(third) is :admitted
+    expect third.standing() is :admitted
   })
 }
 
 test "Admit asks from the table too, if they've come back and been turned away again"
     with scenarios, test_tabs {
   play(() => {
-    put_out_and_delete(joined("max"))
-    (matt, admin) = (ask_to_join("Matt", "max@example.com"), signed_in("admin"))
-    admin.send(removal_of(newest(admin)))
+    put_out_and_delete(newcomer("max"))
+    (matt, admin) = (newcomer("Matt", "max@example.com"), signed_in("admin"))
+    admin.send(removal_of(person(admin, "max")))
     tab = admin.open_tab("/group")
     tab.click("Manage Matt")
     tab.click("Admit")
-    expect standing_of(matt) is :turned_away and tab.has_text(css("dialog"), warning)
+    expect matt.standing() is :turned_away and tab.has_text(css("dialog"), warning)
     tab.click("Admit anyway")
-    expect standing_of(matt) is :admitted
+    expect matt.standing() is :admitted
   })
 }
 
@@ -95,13 +90,13 @@ test "everyone who leaves is told what's remembered, and it isn't their address"
 test "an admin whom the settings add with that address is admitted like anyone else"
     with scenarios, test_tabs {
   play(() => {
-    put_out_and_delete(joined("max"))
+    put_out_and_delete(newcomer("max"))
     kill()
     start(["ADMIN_EMAIL=max@example.com"])
     admin = signed_in("admin")
     admin.send(Server.people.set_role(person(admin, "max").id, :member))
-    delete_account(signed_in("max"))
-    _ = joined("max")
+    signed_in("max").delete_account()
+    _ = newcomer("max")
     expect warnings(admin.open_tab("/group")).is_empty()
   })
 }
@@ -122,18 +117,18 @@ table acts_after(standing: Standing?) -> List<Act> {
 fn carry_out(act: Act, email: Str, invited_at: Checkpoint) {
   (admin, since) = (signed_in("admin"), checkpoint())
   match act {
-    :join => _ = ask_to_join("max", email)
+    :join => _ = newcomer("max", email)
     :invite => admin.send(Server.people.invite("max", email))
-    :withdraw => admin.send(Server.people.withdraw(newest(admin).id))
+    :withdraw => admin.send(Server.people.withdraw(person(admin, "max").id))
     :accept =>
       anonymous().send(Server.reset.set_password(code_mailed_to(email, invited_at), "a-password"))
-    :admit => admin.send(Server.people.admit(Seen.of(newest(admin))))
-    :put_out => admin.send(removal_of(newest(admin)))
+    :admit => admin.send(Server.people.admit(Seen.of(person(admin, "max"))))
+    :put_out => admin.send(removal_of(person(admin, "max")))
     :reset_password => {
       anonymous().send(Server.reset.send_link(email))
       anonymous().send(Server.reset.set_password(code_mailed_to(email, since), "a-password"))
     }
-    :delete => delete_account(signed_in("max"))
+    :delete => signed_in("max").delete_account()
     :restart => {
       kill()
       start([])

@@ -1,17 +1,15 @@
 // Each of these plays a scene twice, changing only a secret, and fails if any route then sends an
 // outsider something different.
 import calls { Edit, Seen }
-import server/scenarios { anonymous, checkpoint, TestClient }
+import server/scenarios { anonymous, checkpoint }
 import server/two_worlds
 import ../share/custody { away, day, repeating }
 import ../share/meeting_days { any_day, available, busy, Mark, week_of, weekends_only }
 import ../share/profile { Profile }
 import ../share/shared_days { SharedDay }
-import ./account { joined, signed_in }
 import ./calendars
-import ./cast { arrive, ask_to_join, connect, member, parent, TestParent }
+import ./cast { connect, member, newcomer, parent, signed_in, TestParent }
 import ./connections
-import ./leaving
 import ./main { play }
 import ./next_day { next_date }
 import ./people { person, removal_of }
@@ -40,8 +38,8 @@ fn nosy_member() -> TestParent {
 }
 
 // Likewise for the leaders' routes.
-fn nosy_admin() -> TestClient {
-  (admin, _) = (signed_in("admin"), joined("zed"))
+fn nosy_admin() -> TestParent {
+  (admin, _) = (signed_in("admin"), newcomer("zed"))
   admin.send(Server.people.admit(Seen.of(person(admin, "zed"))))
   admin.send(removal_of(person(admin, "zed")))
   _ = admin.send(Server.time_zone.choose(Edit.of(some("UTC"), some("Europe/London"))))
@@ -67,10 +65,10 @@ test "without my agreement, not even an admin who has invited me learns a date" 
     _ = worlds.secretly_either(
       owner: ann.client,
       outsiders: [mal.client, anonymous()],
-      () => ann.client.post_call(Server.calendars.set_pattern(Seen.of(none), repeating("-----KK"))),
-      () => ann.client.post_call(Server.calendars.set_pattern(Seen.of(none), repeating("KK-----"))),
+      () => ann.post_call(Server.calendars.set_pattern(Seen.of(none), repeating("-----KK"))),
+      () => ann.post_call(Server.calendars.set_pattern(Seen.of(none), repeating("KK-----"))),
     )
-    _ = mal.client.post_call(playdate(ann, day(3, 6)))
+    _ = mal.post_call(playdate(ann, day(3, 6)))
   }, except: own_calendar_changes)
 }
 
@@ -109,10 +107,10 @@ test "no date gets through after a decline, a disconnection, a block or a remova
     _ = worlds.secretly_either(
       owner: ann.client,
       outsiders: [mal.client],
-      () => ann.client.post_call(Server.calendars.set_pattern(seen, repeating("-----KK"))),
-      () => ann.client.post_call(Server.calendars.set_pattern(seen, repeating("KK-----"))),
+      () => ann.post_call(Server.calendars.set_pattern(seen, repeating("-----KK"))),
+      () => ann.post_call(Server.calendars.set_pattern(seen, repeating("KK-----"))),
     )
-    _ = mal.client.post_call(playdate(ann, day(3, 6)))
+    _ = mal.post_call(playdate(ann, day(3, 6)))
   }, except: own_calendar_changes)
 }
 
@@ -127,14 +125,14 @@ test "while my counts are held back, nothing I'm sent depends on a stranger's da
     _ = worlds.secretly_either(
       owner: ann.client,
       outsiders: [mal.client],
-      () => ann.client.post_call(Server.calendars.set_pattern(Seen.of(none), repeating("K"))),
+      () => ann.post_call(Server.calendars.set_pattern(Seen.of(none), repeating("K"))),
       () => if has_calendar_in_both {
-        ann.client.post_call(Server.calendars.set_pattern(Seen.of(none), repeating("-")))
+        ann.post_call(Server.calendars.set_pattern(Seen.of(none), repeating("-")))
       } else {
-        ann.client.post_call(Server.calendars.mine())
+        ann.post_call(Server.calendars.mine())
       },
     )
-    _ = mal.client.post_call(playdate(ann, day(3, 6)))
+    _ = mal.post_call(playdate(ann, day(3, 6)))
   })
 }
 
@@ -150,8 +148,8 @@ test "a connected parent can't tell a pattern from an exception, or read its nam
     _ = worlds.secretly_either(
       owner: ann.client,
       outsiders: [mal.client],
-      () => ann.client.post_call(Server.calendars.save_exception(none, court)),
-      () => ann.client.post_call(Server.calendars.save_exception(none, rest)),
+      () => ann.post_call(Server.calendars.save_exception(none, court)),
+      () => ann.post_call(Server.calendars.save_exception(none, rest)),
     )
   })
 }
@@ -170,15 +168,15 @@ test "to a friend or an admin, a day on which I can't meet is like any other tha
       (Mark { ..busy(day(3, 6), day(3, 14)), label: "Grandma's" }, Seen.of(some(repeating("K"))))
     _ = worlds.secretly_either(
       owner: ann.client,
-      outsiders: [mal.client, admin],
-      () => ann.client.post_call(
+      outsiders: [mal.client, admin.client],
+      () => ann.post_call(
         if is_a_mark {
           Server.calendars.save_mark(none, visit)
         } else {
           Server.calendars.set_usual_week(Seen.of(any_day), weekends_only)
         }
       ),
-      () => ann.client.post_call(
+      () => ann.post_call(
         if is_a_mark {
           Server.calendars.save_exception(none, away(visit.first, visit.last))
         } else {
@@ -186,7 +184,7 @@ test "to a friend or an admin, a day on which I can't meet is like any other tha
         }
       ),
     )
-    _ = mal.client.post_call(playdate(ann, day(3, 10)))
+    _ = mal.post_call(playdate(ann, day(3, 10)))
   }, except: own_calendar_changes)
 }
 
@@ -200,9 +198,9 @@ test "nobody else is sent my usual week, a mark or its label" with scenarios {
     week = week_of(playdates: "xxxxxxx", company: "----x--")
     _ = worlds.secretly_either(
       owner: ann.client,
-      outsiders: [mal.client, admin],
-      () => ann.client.post_call(Server.calendars.save_mark(none, visit)),
-      () => ann.client.post_call(Server.calendars.set_usual_week(Seen.of(any_day), week)),
+      outsiders: [mal.client, admin.client],
+      () => ann.post_call(Server.calendars.save_mark(none, visit)),
+      () => ann.post_call(Server.calendars.set_usual_week(Seen.of(any_day), week)),
     )
   })
 }
@@ -214,9 +212,9 @@ test "nobody else learns when or where two parents will meet" with scenarios {
     connect(ann, mal)
     _ = worlds.secretly_either(
       owner: ann.client,
-      outsiders: [mal.client, admin],
-      () => ann.client.post_call(playdate(bo, day(3, 6), place: "The zoo")),
-      () => ann.client.post_call(playdate(bo, day(3, 13), place: "The beach")),
+      outsiders: [mal.client, admin.client],
+      () => ann.post_call(playdate(bo, day(3, 6), place: "The zoo")),
+      () => ann.post_call(playdate(bo, day(3, 13), place: "The beach")),
     )
   })
 }
@@ -226,7 +224,7 @@ test "only leaders can tell what a member's email address is" with scenarios {
   two_worlds.run(play, worlds => {
     (admin, mal) = (nosy_admin(), nosy_member())
     _ = worlds.secretly_either(
-      owner: admin,
+      owner: admin.client,
       outsiders: [mal.client, anonymous()],
       () => admin.post_call(Server.people.invite("Ann", "ann@example.com")),
       () => admin.post_call(Server.people.invite("Ann", "amy@example.com")),
@@ -239,17 +237,17 @@ test "only leaders can tell that an address was put out, and not even its owner 
     with scenarios {
   set_time_limit(5m)
   two_worlds.run(play, worlds => {
-    (admin, mal, max) = (nosy_admin(), nosy_member(), joined("max"))
+    (admin, mal, max) = (nosy_admin(), nosy_member(), newcomer("max"))
     _ = worlds.secretly(
-      owner: admin,
+      owner: admin.client,
       outsiders: [mal.client],
       () => admin.post_call(removal_of(person(admin, "max"))),
     )
-    max.send(Server.leaving.delete_account("a-password"))
-    matt = ask_to_join("Matt", "max@example.com")
+    max.delete_account()
+    matt = newcomer("Matt", "max@example.com")
     _ = worlds.secretly(
-      owner: admin,
-      outsiders: [mal.client, matt, anonymous()],
+      owner: admin.client,
+      outsiders: [mal.client, matt.client, anonymous()],
       () => admin.post_call(Server.people.list()),
     )
   })
@@ -262,8 +260,8 @@ test "not even an admin can tell that two parents have a plan" with scenarios {
     connect(ann, mal)
     _ = worlds.secretly(
       owner: ann.client,
-      outsiders: [mal.client, admin],
-      () => ann.client.post_call(playdate(bo, day(3, 6))),
+      outsiders: [mal.client, admin.client],
+      () => ann.post_call(playdate(bo, day(3, 6))),
     )
     _ = proposed(mal, ann, day(3, 13))
   })
@@ -280,7 +278,7 @@ test "a friend can't tell that I have a plan with someone else on our next day" 
     _ = worlds.secretly(
       owner: ann.client,
       outsiders: [mal.client],
-      () => ann.client.post_call(playdate(bo, day(3, 7))),
+      () => ann.post_call(playdate(bo, day(3, 7))),
     )
   })
 }
@@ -292,8 +290,8 @@ test "not even an admin can tell that two parents are connected" with scenarios 
     bo.send(Server.connections.invite(ann.id, ""))
     _ = worlds.secretly(
       owner: ann.client,
-      outsiders: [mal.client, admin],
-      () => ann.client.post_call(Server.connections.accept(bo.id)),
+      outsiders: [mal.client, admin.client],
+      () => ann.post_call(Server.connections.accept(bo.id)),
     )
   })
 }
@@ -303,15 +301,15 @@ test "someone who is blocked, or isn't in the group, doesn't even get a count" w
   set_time_limit(5m)
   two_worlds.run(play, worlds => {
     (ann, mal, former) = (member("ann"), nosy_member(), parent("ex", "K"))
-    (admin, waiting) = (signed_in("admin"), joined("new"))
+    (admin, waiting) = (signed_in("admin"), newcomer("new"))
     waiting.send(Server.calendars.set_pattern(Seen.of(none), repeating("K")))
     admin.send(removal_of(person(admin, "ex")))
     ann.send(Server.connections.block(mal.id))
     _ = worlds.secretly_either(
       owner: ann.client,
-      outsiders: [mal.client, former.client, waiting],
-      () => ann.client.post_call(Server.calendars.set_pattern(Seen.of(none), repeating("K"))),
-      () => ann.client.post_call(Server.calendars.set_pattern(Seen.of(none), repeating("-"))),
+      outsiders: [mal.client, former.client, waiting.client],
+      () => ann.post_call(Server.calendars.set_pattern(Seen.of(none), repeating("K"))),
+      () => ann.post_call(Server.calendars.set_pattern(Seen.of(none), repeating("-"))),
     )
   })
 }
@@ -323,13 +321,13 @@ test "unblocking me or coming back in a new account doesn't get anyone a count" 
     mal.send(Server.connections.block(ann.id))
     mal.send(Server.connections.unblock(ann.id))
     ann.send(Server.connections.block(max.id))
-    max.send(Server.leaving.delete_account("a-password"))
-    sam = arrive(:joining, "sam", "max@example.com")
+    max.delete_account()
+    sam = parent("sam", "K", way: :joining, email: "max@example.com")
     _ = worlds.secretly_either(
       owner: ann.client,
       outsiders: [mal.client, sam.client],
-      () => ann.client.post_call(Server.calendars.set_pattern(Seen.of(none), repeating("K"))),
-      () => ann.client.post_call(Server.calendars.set_pattern(Seen.of(none), repeating("-"))),
+      () => ann.post_call(Server.calendars.set_pattern(Seen.of(none), repeating("K"))),
+      () => ann.post_call(Server.calendars.set_pattern(Seen.of(none), repeating("-"))),
     )
   })
 }
@@ -343,7 +341,7 @@ test "someone who is waiting to see me can't tell that I've blocked them" with s
     _ = worlds.secretly(
       owner: ann.client,
       outsiders: [mal.client],
-      () => ann.client.post_call(Server.connections.block(mal.id)),
+      () => ann.post_call(Server.connections.block(mal.id)),
     )
   })
 }
@@ -385,14 +383,8 @@ test "nothing that's sent to someone who can't see me depends on my new name" wi
     _ = worlds.secretly_either(
       owner: ann.client,
       outsiders: [mal.client],
-      () => ann.client.post_call(Server.profiles.save(Edit.of(was, Profile {
-        ..was,
-        name: "Nina",
-      }))),
-      () => ann.client.post_call(Server.profiles.save(Edit.of(was, Profile {
-        ..was,
-        name: "Zelda",
-      }))),
+      () => ann.post_call(Server.profiles.save(Edit.of(was, Profile { ..was, name: "Nina" }))),
+      () => ann.post_call(Server.profiles.save(Edit.of(was, Profile { ..was, name: "Zelda" }))),
     )
   })
 }
@@ -408,8 +400,8 @@ test "nothing that's sent to someone who can't see me has the place or message o
     _ = worlds.secretly_either(
       owner: ann.client,
       outsiders: [mal.client],
-      () => ann.client.post_call(Server.plans.propose(mal.id, saturday, none, "Home", "Blue door")),
-      () => ann.client.post_call(Server.plans.propose(mal.id, saturday, none, "The zoo", "Hello")),
+      () => ann.post_call(Server.plans.propose(mal.id, saturday, none, "Home", "Blue door")),
+      () => ann.post_call(Server.plans.propose(mal.id, saturday, none, "The zoo", "Hello")),
     )
     _ = plans_of(ann)  // She may not be sent it afterward either.
     hide(how, ann, mal)

@@ -2,7 +2,7 @@ import test_tabs
 import time
 import server/scenarios
 import ../share/custody { day }
-import ./account { signed_in }
+import ./cast { signed_in }
 import ./main { play }
 
 test "today is the date in the group's time zone" {

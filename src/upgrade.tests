@@ -8,13 +8,10 @@ import server/store
 import ../share/custody { day }
 import ../share/profile { Name, Profile }
 import ../share/shared_days { SharedDay }
-import ./account { signed_in }
-import ./cast { arrive, TestParent }
+import ./cast { parent, signed_in }
 import ./connections
-import ./leaving
 import ./main { scene_settings }
 import ./matches
-import ./people { person }
 import ./plans { plans_of }
 import ./state { Calendar, Meeting, PlanStatus, Standing }
 
@@ -101,13 +98,9 @@ test "a block and a no that the last release saved still stand" with scenarios {
   })
 }
 
-fn old_member(name: Str) -> TestParent {
-  TestParent { client: signed_in(name), id: person(signed_in("admin"), name).id }
-}
-
 test "saved blocks and plans keep the names as they were at the upgrade" with scenarios {
   play_upgrade(() => {
-    (nia, max, ann) = (old_member("nia"), old_member("max"), old_member("ann"))
+    (nia, max, ann) = (signed_in("nia"), signed_in("max"), signed_in("ann"))
     wait(1h)
     expect stored_rows("plans").size == 3 and plans_of(ann).map(it => it.status) == [:accepted]
     ann.send(Server.connections.block(max.id))
@@ -122,15 +115,15 @@ test "saved blocks and plans keep the names as they were at the upgrade" with sc
 
 test "a block that the last release saved holds against a later account" with scenarios {
   play_upgrade(() => {
-    signed_in("max").send(Server.leaving.delete_account("a-password"))
-    sam = arrive(:joining, "Sam", "MAX@example.com")
+    signed_in("max").delete_account()
+    sam = parent("Sam", "K", way: :joining, email: "MAX@example.com")
     expect sam.send(Server.matches.ranked()).map(it => it.profile.name) == ["Admin", "ann"]
   })
 }
 
 test "a start that has nothing to upgrade works on a full disk" with scenarios {
   play_upgrade(() => {
-    max = old_member("max")
+    max = signed_in("max")
     kill()
     move_clock(14 * 24h)
     set_disk_fault(:full)

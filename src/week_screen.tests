@@ -2,8 +2,7 @@
 import test_tabs { BrowserTab, css }
 import server/scenarios { wait }
 import ../share/meeting_days { week_of, weekends_only }
-import ./account { joined }
-import ./cast { member, nia_bo_and_cy, parent }
+import ./cast { member, newcomer, nia_bo_and_cy, parent }
 import ./main { play }
 import ./matches { ranking }
 
@@ -70,7 +69,7 @@ test "a newcomer is led to their pattern first, and then to their usual week"
     with scenarios, test_tabs {
   is_admitted = each(true, false)
   play(() => {
-    tab = if is_admitted { member("ann").open_tab("/") } else { joined("ann").open_tab("/") }
+    tab = if is_admitted { member("ann").open_tab("/") } else { newcomer("ann").open_tab("/") }
     expect not tab.is_visible(invitation)
     tab.visit("/calendar/week")
     tab.click("Set your pattern")
