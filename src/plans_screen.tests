@@ -1,7 +1,7 @@
 // Scenes of proposing and answering, through the page.
 import test_tabs { BrowserTab, css }
 import server/scenarios { becomes_true, move_clock, wait }
-import ../share/custody { away, day }
+import ../share/custody { day }
 import ./calendar_screen { march_days }
 import ./cast { connect, parent }
 import ./connections
@@ -67,25 +67,6 @@ test "plans are listed by what they need, soonest first, until their day is over
 
     tab.visit("/parents/{parent("cy", "K").id}")
     expect tab.count(css("time")) == 0
-  })
-}
-
-test "both are warned if a swap takes away a plan's day" with scenarios, test_tabs {
-  play(() => {
-    (ann, bo) = friends()
-    bo.send(Server.plans.accept(proposed(ann, bo)))
-    _ = (proposed(ann, bo, day(3, 13)), proposed(ann, bo, day(3, 20)))
-    ann.add_exception(away(day(3, 6), day(3, 13)))
-
-    expect ann.open_tab("/calendar").texts(css(".alert")) == [
-      "Sat, Mar 6 is no longer shared for a playdate: Playdate with bo",
-      "Sat, Mar 13 is no longer shared for a playdate: Playdate with bo",
-    ]
-
-    tab = bo.open_tab("/plans")
-    expect tab.count(css(".alert")) == 2 and ann.open_tab("/plans").count(css(".alert")) == 2
-    expect not tab.is_visible("Accept Sat, Mar 13 with ann")
-      and tab.is_visible("Accept Sat, Mar 20 with ann")
   })
 }
 

@@ -1,23 +1,23 @@
-// A change of one parent's takes away the day of a plan: who is asked, emailed and shown what.
+// A plan's warning: who is asked before a change gives it one, who is emailed, and what's shown.
 import random
 import tasks
 import test_tabs { BrowserTab, css }
-import server/scenarios { checkpoint, Checkpoint, move_clock, wait }
+import server/scenarios { becomes_true, checkpoint, Checkpoint, move_clock, wait }
 import ../share/custody { away, day, home }
-import ../share/meeting_days { busy }
+import ../share/meeting_days { any_day, available, busy, week_of }
 import ../share/shared_days { Outing, SharedDay }
 import ./account
 import ./calendars
-import ./cast { connect, counts, nia_cy_and_max, parent, TestParent }
+import ./cast { connect, counts, nia_cy_and_max, parent, refusal, TestParent }
 import ./main { play }
 import ./notices { notices_to }
-import ./plans { plans_of, proposed }
+import ./plans { friends, plans_of, proposed }
 import ./profiles
 
 const the_email = "A change affects one of your plans."
 
 // Nia has proposed a playdate to Cy for Saturday, March 6.
-pub fn playdate_of_nia_and_cy(is_accepted: Bool = true) -> (TestParent, TestParent) {
+fn playdate_of_nia_and_cy(is_accepted: Bool = true) -> (TestParent, TestParent) {
   (nia, cy, _) = nia_cy_and_max()
   id = proposed(nia, cy, day(3, 6))
   if is_accepted { cy.send(Server.plans.accept(id)) }
@@ -26,6 +26,15 @@ pub fn playdate_of_nia_and_cy(is_accepted: Bool = true) -> (TestParent, TestPare
 }
 
 fn question(tab: BrowserTab) -> Text { tab.texts(css("dialog.confirm")).join("") }
+
+// The days in March whose plans the question names.
+fn named_days(tab: BrowserTab) -> List<Int> {
+  asked = question(tab)
+  day(3, 1)
+    .through(day(3, 31))
+    .map(date => Int(date.day))
+    .filter(date => asked.contains("Mar {date}: Playdate with Cy"))
+}
 
 fn emails(since: Checkpoint) -> (List<Text>, List<Text>) {
   (notices_to("nia", since), notices_to("cy", since))
@@ -46,6 +55,8 @@ fn sight_of(one: TestParent) -> Sight {
   tab.close()
   sight
 }
+
+// ## Exceptions
 
 test "a swap asks first, emails the other parent, and shows on both badges until it's removed"
     with scenarios, test_tabs {
@@ -77,6 +88,202 @@ test "a swap asks first, emails the other parent, and shows on both badges until
     expect sight_of(nia) == back_on and sight_of(cy) == back_on and emails(later) == ([], [])
   })
 }
+
+test "both are warned if a swap takes away a plan's day" with scenarios, test_tabs {
+  play(() => {
+    (ann, bo) = friends()
+    bo.send(Server.plans.accept(proposed(ann, bo)))
+    _ = (proposed(ann, bo, day(3, 13)), proposed(ann, bo, day(3, 20)))
+    ann.add_exception(away(day(3, 6), day(3, 13)))
+
+    expect ann.open_tab("/calendar").texts(css(".alert")) == [
+      "Sat, Mar 6 is no longer shared for a playdate: Playdate with bo",
+      "Sat, Mar 13 is no longer shared for a playdate: Playdate with bo",
+    ]
+
+    tab = bo.open_tab("/plans")
+    expect tab.count(css(".alert")) == 2 and ann.open_tab("/plans").count(css(".alert")) == 2
+    expect not tab.is_visible("Accept Sat, Mar 13 with ann")
+      and tab.is_visible("Accept Sat, Mar 20 with ann")
+  })
+}
+
+test "an exception that will be refused doesn't ask, but one over an exception that's past does"
+    with scenarios, test_tabs {
+  play(() => {
+    (nia, _) = playdate_of_nia_and_cy()
+    nia.add_exception(away(day(3, 1), day(3, 2)))
+    tab = nia.open_tab("/calendar")
+    tab.click("Add an exception")
+    tab.type("First day", "2027-03-02")
+    tab.type("Last day", "2027-03-06")
+    tab.type("On those days I'm", "child_free")
+    tab.click("Save exception")
+    expect question(tab) == ""
+    expect tab.is_visible(
+      "Another exception already covers some of those days. Change that one first."
+    )
+
+    move_clock(48h)
+    tab.click("Save exception")
+    expect question(tab).contains("Sat, Mar 6: Playdate with Cy")
+  })
+}
+
+// ## Marks and the usual week
+
+fn fill_in_mark(tab: BrowserTab, first: Str, last: Str) {
+  tab.click("Add a mark")
+  tab.type("First day", "2027-{first}")
+  tab.type("Last day", "2027-{last}")
+}
+
+test "a mark names the plans that it affects first, and they stay with a warning"
+    with scenarios, test_tabs {
+  play(() => {
+    (nia, cy) = playdate_of_nia_and_cy()
+    _ = proposed(cy, nia, day(3, 7))
+    wait(10s)
+    (since, tab) = (checkpoint(), nia.open_tab("/calendar"))
+    fill_in_mark(tab, "03-06", "03-07")
+    tab.click("Save mark")
+    expect named_days(tab) == [6, 7]
+    tab.click(css("dialog.confirm button", text: "Cancel"))
+    expect nia.schedule().marks.is_empty() and tab.value("Last day") == "2027-03-07"
+
+    tab.click("Save mark")
+    tab.click("Save anyway")
+    expect nia.schedule().marks == [busy(day(3, 6), day(3, 7))]
+    expect plans_of(nia).map(plan => plan.status) == [:accepted, :proposed]
+    expect sight_of(nia).warned == 2 and sight_of(cy).warned == 2
+    expect emails(since) == ([], [the_email])
+    expect refusal(() => nia.send(Server.plans.accept(plans_of(nia)[1].id)))
+      .starts_with("That isn't one of your shared days for a playdate.")
+
+    tab.click("Remove the mark for Sat, Mar 6 – Sun, Mar 7")
+    expect sight_of(nia).warned == 0 and sight_of(cy).warned == 0
+    tab.visit("/plans")
+    tab.click("Accept Sun, Mar 7 with Cy")
+    expect plans_of(cy).map(plan => plan.status) == [:accepted, :accepted]
+  })
+}
+
+test "a usual week names just the open plans whose day it takes away" with scenarios, test_tabs {
+  play(() => {
+    (nia, cy) = playdate_of_nia_and_cy()
+    _ = proposed(cy, nia, day(3, 7))
+    nia.send(Server.plans.decline(proposed(cy, nia, day(3, 20))))
+    _ = proposed(nia, cy, day(4, 3))
+    _ = proposed(nia, cy, day(4, 17))
+    nia.add_mark(available(day(4, 3), day(4, 3)))
+    cy.add_exception(away(day(4, 17), day(4, 17)))
+
+    tab = nia.open_tab("/calendar/week")
+    tab.click("Playdates on Saturday")
+    tab.click("Adult company on Sunday")
+    tab.click("Save usual week")
+    expect named_days(tab) == [6] and tab.is_visible("This affects 1 plan")
+    tab.press("escape")
+    expect nia.schedule().usual_week == any_day
+
+    tab.click("Save usual week")
+    tab.click("Save anyway")
+    expect nia.schedule().usual_week == week_of(playdates: "xxxxx-x", company: "xxxxxx-")
+  })
+}
+
+test "shortening or removing the available dates that a plan relies on asks first"
+    with scenarios, test_tabs {
+  play(() => {
+    (nia, cy) = playdate_of_nia_and_cy()
+    _ = proposed(cy, nia, day(3, 7))
+    nia.add_mark(available(day(3, 6), day(3, 7)))
+    nia.set_usual_week(week_of(playdates: "xxxxx--", company: "xxxxxxx"))
+    tab = nia.open_tab("/calendar")
+    tab.click("Remove the mark for Sat, Mar 6 – Sun, Mar 7")
+    expect named_days(tab) == [6, 7]
+    tab.click("Cancel")
+
+    tab.click("Change the mark for Sat, Mar 6 – Sun, Mar 7")
+    tab.type("Last day", "2027-03-06")
+    tab.click("Save mark")
+    expect named_days(tab) == [7]
+    tab.click("Save anyway")
+
+    tab.click("Remove the mark for Sat, Mar 6")
+    expect named_days(tab) == [6]
+    tab.click("Save anyway")
+    expect nia.schedule().marks.is_empty()
+  })
+}
+
+test "a mark that will be refused doesn't ask, but one over a mark that's past does"
+    with scenarios, test_tabs {
+  play(() => {
+    (nia, cy) = playdate_of_nia_and_cy()
+    _ = proposed(cy, nia, day(3, 7))
+    nia.add_mark(busy(day(3, 1), day(3, 2)))
+    tab = nia.open_tab("/calendar")
+    fill_in_mark(tab, "03-02", "03-06")
+    tab.click("Save mark")
+    expect named_days(tab).is_empty() and tab.has_text(css("dialog"), "Another mark already covers")
+
+    move_clock(48h)
+    tab.click("Save mark")
+    expect named_days(tab) == [6]
+  })
+}
+
+test "a proposal that came after the form was opened is named too" with scenarios, test_tabs {
+  play(() => {
+    (nia, cy) = playdate_of_nia_and_cy()
+    _ = proposed(cy, nia, day(3, 7))
+    tab = nia.open_tab("/calendar")
+    fill_in_mark(tab, "03-20", "03-21")
+    _ = proposed(cy, nia, day(3, 20))
+    tab.click("Save mark")
+    expect named_days(tab) == [20]
+
+    // The mark is saved once, even if the reply is lost.
+    tab.set_network(:lost_reply(1))
+    tab.click("Save anyway")
+    expect becomes_true(45s, () => not tab.is_visible("Save mark"))
+    expect nia.schedule().marks == [busy(day(3, 20), day(3, 21))]
+  })
+}
+
+fn plans_link(one: TestParent) -> List<Text> {
+  one.open_tab("/plans").texts(css("nav a[href='/plans']"))
+}
+
+test "one question names plans of both kinds, and both links then count them to check"
+    with scenarios, test_tabs {
+  play(() => {
+    (nia, cy) = playdate_of_nia_and_cy()
+    monday = SharedDay { date: day(3, 8), outing: :company }
+    cy.send(Server.plans.propose(nia.id, monday, none, "", ""))
+    expect plans_link(nia) == ["Plans 1 to answer"] and counts(nia)[0] == "Cy 54"
+
+    tab = nia.open_tab("/calendar")
+    fill_in_mark(tab, "03-06", "03-08")
+    tab.click("Save mark")
+    expect tab.is_visible("This affects 2 plans")
+    for words in [
+      "Sat, Mar 6: Playdate with Cy",
+      "Mon, Mar 8: Child-free time with Cy",
+      "no longer shared for its kind of outing",
+      "Cy will be emailed",
+    ] {
+      expect question(tab).contains(words)
+    }
+
+    tab.click("Save anyway")
+    expect nia.schedule().marks == [busy(day(3, 6), day(3, 8))] and counts(nia)[0] == "Cy 51"
+    expect plans_link(nia) == ["Plans 2 to check"] and plans_link(cy) == ["Plans 2 to check"]
+  })
+}
+
+// ## Each kind of save
 
 type Save =
   | pattern
@@ -234,61 +441,6 @@ test "a canceled question keeps what was typed, and a profile that doesn't fit i
   })
 }
 
-fn plans_link(one: TestParent) -> List<Text> {
-  one.open_tab("/plans").texts(css("nav a[href='/plans']"))
-}
-
-test "one question names plans of both kinds, and both links then count them to check"
-    with scenarios, test_tabs {
-  play(() => {
-    (nia, cy) = playdate_of_nia_and_cy()
-    monday = SharedDay { date: day(3, 8), outing: :company }
-    cy.send(Server.plans.propose(nia.id, monday, none, "", ""))
-    expect plans_link(nia) == ["Plans 1 to answer"] and counts(nia)[0] == "Cy 54"
-
-    tab = nia.open_tab("/calendar")
-    tab.click("Add a mark")
-    tab.type("First day", "2027-03-06")
-    tab.type("Last day", "2027-03-08")
-    tab.click("Save mark")
-    expect tab.is_visible("This affects 2 plans")
-    for words in [
-      "Sat, Mar 6: Playdate with Cy",
-      "Mon, Mar 8: Child-free time with Cy",
-      "no longer shared for its kind of outing",
-      "Cy will be emailed",
-    ] {
-      expect question(tab).contains(words)
-    }
-
-    tab.click("Save anyway")
-    expect nia.schedule().marks == [busy(day(3, 6), day(3, 8))] and counts(nia)[0] == "Cy 51"
-    expect plans_link(nia) == ["Plans 2 to check"] and plans_link(cy) == ["Plans 2 to check"]
-  })
-}
-
-test "an exception that will be refused doesn't ask, but one over an exception that's past does"
-    with scenarios, test_tabs {
-  play(() => {
-    (nia, _) = playdate_of_nia_and_cy()
-    nia.add_exception(away(day(3, 1), day(3, 2)))
-    tab = nia.open_tab("/calendar")
-    tab.click("Add an exception")
-    tab.type("First day", "2027-03-02")
-    tab.type("Last day", "2027-03-06")
-    tab.type("On those days I'm", "child_free")
-    tab.click("Save exception")
-    expect question(tab) == ""
-    expect tab.is_visible(
-      "Another exception already covers some of those days. Change that one first."
-    )
-
-    move_clock(48h)
-    tab.click("Save exception")
-    expect question(tab).contains("Sat, Mar 6: Playdate with Cy")
-  })
-}
-
 // ## Any change
 
 // Making one a second time takes it back.
@@ -394,5 +546,96 @@ test "any change asks about, emails of and shows just the plans that it gives th
       expect sight_of(both[1]) == Sight { badge: "{4 - on}", warned, on, files: on }
       if is_email_due { wait(1h) }  // so that the next isn't held back
     }
+  })
+}
+
+// ## A day that's now shared for the other kind of outing
+
+test "the warning names the kind of outing, and a proposal is told to call that plan off first"
+    with scenarios, test_tabs {
+  play(() => {
+    (nia, cy) = playdate_of_nia_and_cy()
+    for one in [copy nia, copy cy] { one.add_exception(away(day(3, 6), day(3, 6))) }
+    expect counts(nia)[0] == "Cy 54"
+    for (one, other) in [(copy nia, "Cy"), (copy cy, "Nia")] {
+      expect one.open_tab("/plans").texts(css(".alert"))
+        == ["One of you has made a change, and this day is no longer shared for a playdate."]
+      expect one.open_tab("/calendar").texts(css(".alert"))
+        == ["Sat, Mar 6 is no longer shared for a playdate: Playdate with {other}"]
+    }
+
+    tab = nia.open_tab("/parents/{cy.id}")
+    tab.click("Sat, Mar 6: Adult company")
+    tab.click("Propose this date")
+    expect tab.has_text(css("dialog"), "Call off the playdate first")
+    tab.click("Cancel")
+    tab.click("Call off Sat, Mar 6 with Cy")
+    tab.click("Call it off")
+    tab.click("Sat, Mar 6: Adult company")
+    tab.click("Propose this date")
+    expect plans_of(cy).map(plan => (plan.meeting.day.outing, plan.status))
+      == [(:company, :proposed)]
+  })
+}
+
+// Its days' pattern, how a sentence names it, and what a plan for it is called.
+table words_for(outing: Outing) -> (Str, Str, Str) {
+  :playdate => ("K", "for a playdate", "the playdate")
+  :company  => ("-", "for adult company", "the child-free time")
+}
+
+type Side = host | asked | has_accepted
+
+test "whatever says that a day isn't shared says for what, and the way out that it gives works"
+    with scenarios, test_tabs {
+  (was, now) = each((Outing.playdate, Outing.company), (:company, :playdate))
+  my_side = each(Side.all)
+  play(() => {
+    (cycle, for_what, the_plan) = words_for(was)
+    (me, other) = (parent("Nia", cycle), parent("Cy", cycle))
+    (host, guest) = if my_side is :host { (copy me, copy other) } else { (copy other, copy me) }
+    (old_day, new_day) =
+      (SharedDay { date: day(3, 6), outing: was }, SharedDay { date: day(3, 6), outing: now })
+    connect(me, other)
+    host.send(Server.plans.propose(guest.id, old_day, none, "", ""))
+    id = plans_of(me)[0].id
+    if my_side is :has_accepted { me.send(Server.plans.accept(id)) }
+    propose_old = Server.plans.propose(other.id, old_day, none, "", "")
+    propose_new = Server.plans.propose(other.id, new_day, none, "", "")
+    expect refusal(() => me.send(propose_old))
+      .starts_with("One of you has already proposed that day.")
+
+    tab = me.open_tab("/calendar/pattern")
+    tab.click("Swap all days")
+    tab.click("Save pattern")
+    var said = tab.texts(css("dialog.confirm"))
+    tab.click("Save anyway")
+    other.set_cycle(words_for(now).0)
+    for address in ["/calendar", "/parents/{other.id}", "/plans"] {
+      tab.visit(address)
+      said += tab.texts(css(".alert"))
+    }
+
+    said.push(refusal(() => me.send(propose_old)))
+    if my_side is not :has_accepted {
+      said.push(refusal(() => guest.send(Server.plans.accept(id))))
+    }
+
+    expect said.size == if my_side is :has_accepted { 5 } else { 6 }
+    expect said.filter(sentence => not sentence.contains(for_what)) == []
+
+    // Whoever has yet to answer has no button for calling it off.
+    advice = refusal(() => me.send(propose_new))
+    expect advice.contains(for_what) and advice.contains("Call off {the_plan} first")
+    expect advice.contains("by declining it") == (my_side is :asked)
+    if my_side is :asked {
+      tab.click("Decline Sat, Mar 6 with Cy")
+    } else {
+      tab.click("Call off Sat, Mar 6 with Cy")
+      tab.click("Call it off")
+    }
+
+    me.send(propose_new)
+    expect plans_of(other).map(plan => plan.meeting.day) == [new_day]
   })
 }
