@@ -3,7 +3,7 @@ import random
 import tasks
 import test_tabs { BrowserTab, css }
 import server/scenarios { becomes_true, checkpoint, Checkpoint, move_clock, wait }
-import ../share/custody { away, day, home }
+import ../share/custody { away, day, home, Schedule }
 import ../share/meeting_days { any_day, available, busy, week_of }
 import ../share/shared_days { Outing, SharedDay }
 import ./account
@@ -288,20 +288,27 @@ test "one question names plans of both kinds, and both links then count them to 
 type Save =
   | pattern
   | seeking
-  | mark
   | usual_week
   | new_exception
   | changed_exception
   | removed_exception
+  | new_mark
+  | removed_mark
 
-// Goes as far as pressing Save, in a way that would take March 6 away from Nia.
-fn begin(save: Save, nia: TestParent) -> BrowserTab {
-  if save is :changed_exception | :removed_exception {
-    nia.add_exception(home(day(3, 6), day(3, 7)))
-    nia.set_cycle("-")
+// March 5 to 8.
+const weekdays = [("Fri", "Friday"), ("Sat", "Saturday"), ("Sun", "Sunday"), ("Mon", "Monday")]
+
+// Goes as far as pressing Save, in a way that turns over that day of March. The plans in these
+// scenes are playdates up to the 6th, and for adult company after it.
+fn press_save(me: TestParent, save: Save, date: Int = 6) -> BrowserTab {
+  (short, weekday) = weekdays[date - 5]
+  (named, tab) = ("{short}, Mar {date}", me.open_tab("/calendar"))
+  (this_kind, other_kind) = if date <= 6 {
+    ("Playdates", "Adult company")
+  } else {
+    ("Adult company", "Playdates")
   }
 
-  tab = nia.open_tab("/calendar")
   match save {
     :pattern => {
       tab.click("Change pattern")
@@ -310,32 +317,42 @@ fn begin(save: Save, nia: TestParent) -> BrowserTab {
     }
     :seeking => {
       tab.visit("/profile")
-      tab.click("Adult company")
+      tab.click(if me.send(Server.profiles.mine()).seeking is :both { other_kind } else { "Both" })
       tab.click("Save profile")
-    }
-    :mark => {
-      tab.click("Sat, Mar 6: With children")
-      tab.click("Busy or available")
-      tab.click("Save mark")
     }
     :usual_week => {
       tab.click("Change usual week")
-      tab.click("Playdates on Saturday")
+      tab.click("{this_kind} on {weekday}")
       tab.click("Save usual week")
     }
-    :new_exception => {
-      tab.click("Sat, Mar 6: With children")
-      tab.click("Save exception")
+    :new_exception | :new_mark => {
+      tab.click(css(".month:first-child .day[aria-label^='{named}:']"))
+      tab.click(if save is :new_mark { "Busy or available" } else { "Holiday or swap" })
+      tab.click(if save is :new_mark { "Save mark" } else { "Save exception" })
     }
     :changed_exception => {
-      tab.click("Change Sat, Mar 6 – Sun, Mar 7")
-      tab.type("First day", "2027-03-07")
+      tab.click(css("[aria-label^='Change {named}']"))
+      tab.type("First day", "{day(3, date + 1)}")
       tab.click("Save exception")
     }
-    :removed_exception => tab.click("Remove Sat, Mar 6 – Sun, Mar 7")
+    :removed_exception => tab.click(css("[aria-label^='Remove {named}']"))
+    :removed_mark => tab.click(css("[aria-label^='Remove the mark for {named}']"))
   }
 
   tab
+}
+
+// Has March 6 depend on the exception or the mark that this save will change.
+fn prepare_for(save: Save, nia: TestParent) {
+  if save is :changed_exception | :removed_exception {
+    nia.add_exception(home(day(3, 6), day(3, 7)))
+    nia.set_cycle("-")
+  }
+
+  if save is :removed_mark {
+    nia.add_mark(available(day(3, 6), day(3, 7)))
+    nia.set_usual_week(week_of(playdates: "-------", company: "xxxxxxx"))
+  }
 }
 
 test "each kind of save asks first, and emails the other parent just if they've accepted"
@@ -343,7 +360,9 @@ test "each kind of save asks first, and emails the other parent just if they've 
   (save, is_accepted) = (each(Save.all), each(true, false))
   play(() => {
     (nia, cy) = playdate_of_nia_and_cy(is_accepted)
-    (since, tab) = (checkpoint(), begin(save, nia))
+    since = checkpoint()
+    prepare_for(save, nia)
+    tab = press_save(nia, save)
     expect question(tab).contains("Sat, Mar 6: Playdate with Cy") and sight_of(cy).warned == 0
     expect question(tab)
       .contains(if is_accepted { "Cy will be emailed" } else { "Nobody is emailed" })
@@ -392,7 +411,7 @@ test "each parent gets one email however many plans it is, unless they've turned
     nia.send(Server.plans.accept(proposed(max, nia, day(3, 20))))
     max.send(Server.account.set_wants_mail(wants_mail))
     wait(10s)
-    (since, tab) = (checkpoint(), begin(:pattern, nia))
+    (since, tab) = (checkpoint(), press_save(nia, :pattern))
     expect question(tab).contains("Cy and Max will be emailed, unless they've turned emails off.")
     tab.click("Save anyway")
     expect emails(since) == ([], [the_email])
@@ -427,7 +446,7 @@ test "a canceled question keeps what was typed, and a profile that doesn't fit i
     with scenarios, test_tabs {
   play(() => {
     (nia, _) = playdate_of_nia_and_cy()
-    tab = begin(:seeking, nia)
+    tab = press_save(nia, :seeking)
     tab.click("Cancel")
     expect nia.send(Server.profiles.mine()).seeking is :both and tab.is_checked("Adult company")
     tab.type("Area", "x".repeat(81))
@@ -447,39 +466,15 @@ test "a canceled question keeps what was typed, and a profile that doesn't fit i
 type Part = pattern | seeking | usual_week | exception | mark
 data Change { who: Int, part: Part, date: Int }
 
-// March 5 to 8, on which there are plans.
-const weekdays = [("Fri", "Friday"), ("Sat", "Saturday"), ("Sun", "Sunday"), ("Mon", "Monday")]
-
-fn press_save(tab: BrowserTab, me: TestParent, change: Change) {
-  (date, (short, weekday), schedule) =
-    (day(3, change.date), weekdays[change.date - 5], me.schedule())
-  is_for_playdates = change.date <= 6
-  match change.part {
-    :pattern => {
-      tab.click("Change pattern")
-      tab.click("Swap all days")
-      tab.click("Save pattern")
-    }
-    :seeking => {
-      tab.visit("/profile")
-      one_kind = if is_for_playdates { "Adult company" } else { "Playdates" }
-      tab.click(if me.send(Server.profiles.mine()).seeking is :both { one_kind } else { "Both" })
-      tab.click("Save profile")
-    }
-    :usual_week => {
-      tab.click("Change usual week")
-      tab.click("{if is_for_playdates { "Playdates" } else { "Adult company" }} on {weekday}")
-      tab.click("Save usual week")
-    }
-    :exception if schedule.exception_on(date) is not none =>
-      tab.click("Remove {short}, Mar {change.date}")
-    :mark if schedule.mark_on(date) is not none =>
-      tab.click("Remove the mark for {short}, Mar {change.date}")
-    :exception | :mark => {
-      tab.click(css(".month:first-child .day[aria-label^='{short}, Mar {change.date}:']"))
-      tab.click(if change.part is :mark { "Busy or available" } else { "Holiday or swap" })
-      tab.click("Save {change.part.name}")
-    }
+fn Change.save_over(self, schedule: Schedule) -> Save {
+  match @part {
+    :pattern => :pattern
+    :seeking => :seeking
+    :usual_week => :usual_week
+    :exception if schedule.exception_on(day(3, @date)) is none => :new_exception
+    :exception => :removed_exception
+    :mark if schedule.mark_on(day(3, @date)) is none => :new_mark
+    :mark => :removed_mark
   }
 }
 
@@ -518,8 +513,8 @@ test "any change asks about, emails of and shows just the plans that it gives th
       }
 
       me = both[change.who]
-      (since, before, tab) = (checkpoint(), plans_of(me), me.open_tab("/calendar"))
-      press_save(tab, me, change)
+      (since, before) = (checkpoint(), plans_of(me))
+      tab = press_save(me, change.save_over(me.schedule()), change.date)
       asked = question(tab)
       if not asked.is_empty() {
         expect plans_of(me) == before
