@@ -6,7 +6,9 @@ import ../share/custody { away, day, home, repeating }
 import ../share/meeting_days { any_day, available, busy, Mark, week_of, weekends_only }
 import ../share/shared_days { SharedDay }
 import ./calendars
-import ./cast { connect, counts, member, newcomer, nia_bo_and_cy, parent, refusal, signed_in, TestParent }
+import ./cast {
+  connect, counts, member, newcomer, nia_bo_and_cy, parent, refusal, signed_in, TestParent,
+}
 import ./main { play }
 import ./matches
 import ./people { person }

@@ -12,9 +12,8 @@ import ./plans { plans_of, proposed }
 
 const all_four: [Str] = ["12 Oak Road", "Blue door", "The zoo", "I'll be there"]
 
-// Each has proposed a playdate to the other, with a place and a message.
-fn nia_and_max() -> (TestParent, TestParent, TestParent) {
-  (nia, cy, max) = nia_cy_and_max()
+// Each proposes a playdate to the other, with a place and a message.
+fn propose_both_ways(nia: TestParent, max: TestParent) {
   saturday = SharedDay { date: day(3, 20), outing: :playdate }
   sunday = SharedDay { date: day(3, 21), outing: :playdate }
   nia.send(
@@ -23,7 +22,6 @@ fn nia_and_max() -> (TestParent, TestParent, TestParent) {
   max.send(
     Server.plans.propose(nia.id, sunday, TimeOfDay.of(14, 30, 0), "The zoo", "I'll be there")
   )
-  (nia, max, cy)
 }
 
 // How many plans they're sent, and how many of the four texts.
@@ -35,7 +33,8 @@ fn sent_to(one: TestParent) -> (Int, Int) {
 test "a block takes our plans off my list, and their places and messages off theirs"
     with scenarios, test_tabs {
   play(() => {
-    (nia, max, _) = nia_and_max()
+    (nia, _, max) = nia_cy_and_max()
+    propose_both_ways(nia, max)
     nia.send(Server.connections.block(max.id))
     expect sent_to(nia) == (0, 0) and sent_to(max) == (2, 0)
     expect nia.open_tab("/plans").is_visible("Nothing is planned yet")
@@ -75,7 +74,8 @@ test "blocking someone who has come back leaves the plans with their old account
 
 test "a block leaves my plans with everyone else" with scenarios {
   play(() => {
-    (nia, max, cy) = nia_and_max()
+    (nia, cy, max) = nia_cy_and_max()
+    propose_both_ways(nia, max)
     id = proposed(nia, cy, day(3, 6))
     nia.send(Server.connections.block(max.id))
     expect plans_of(nia).map(plan => (plan.id, plan.meeting.place)) == [(id, "The park")]
@@ -84,7 +84,8 @@ test "a block leaves my plans with everyone else" with scenarios {
 
 test "after a disconnection, both still see their plans whole" with scenarios {
   play(() => {
-    (nia, max, _) = nia_and_max()
+    (nia, _, max) = nia_cy_and_max()
+    propose_both_ways(nia, max)
     nia.send(Server.connections.disconnect(max.id))
     expect sent_to(nia) == (2, 4) and sent_to(max) == (2, 4)
   })
@@ -92,7 +93,8 @@ test "after a disconnection, both still see their plans whole" with scenarios {
 
 test "after a removal or a deletion, plans are listed without places or messages" with scenarios {
   play(() => {
-    ((nia, max, _), admin) = (nia_and_max(), signed_in("admin"))
+    ((nia, _, max), admin) = (nia_cy_and_max(), signed_in("admin"))
+    propose_both_ways(nia, max)
     admin.send(removal_of(person(admin, "max")))
     expect sent_to(nia) == (2, 0) and sent_to(max) == (2, 0)
     max.delete_account()
@@ -102,7 +104,8 @@ test "after a removal or a deletion, plans are listed without places or messages
 
 test "an unblocking shows them our plans at once, and me when my wait is over" with scenarios {
   play(() => {
-    (nia, max, _) = nia_and_max()
+    (nia, _, max) = nia_cy_and_max()
+    propose_both_ways(nia, max)
     nia.send(Server.connections.block(max.id))
     nia.send(Server.connections.unblock(max.id))
     expect sent_to(nia) == (0, 0) and sent_to(max) == (2, 4)

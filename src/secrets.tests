@@ -72,38 +72,60 @@ test "without my agreement, not even an admin who has invited me learns a date" 
   }, except: own_calendar_changes)
 }
 
-type Parting = declined | disconnected | blocked | removed | readmitted
+type Parting =
+  | declined
+  | disconnected
+  | blocked
+  | blocked_and_unblocked
+  | blocked_and_removed
+  | removed
+  | readmitted
 
-// Unless it's a decline, the two have been connected, and had a plan for Saturday, March 13.
-fn part(how: Parting, leaver: TestParent, leaver_name: Str, other: TestParent) {
-  if how is :declined {
-    other.send(Server.connections.invite(leaver.id, ""))
-  } else {
-    connect(leaver, other)
-    other.send(Server.plans.accept(proposed(leaver, other, day(3, 13))))
-  }
-
-  admin = signed_in("admin")
+// Whatever is done, the leaver does it, or has it done to them by a leader.
+fn part(how: Parting, leaver: TestParent, other: TestParent) {
   match how {
     :declined => leaver.send(Server.connections.decline(other.id))
     :disconnected => leaver.send(Server.connections.disconnect(other.id))
-    :blocked => leaver.send(Server.connections.block(other.id))
-    :removed | :readmitted => admin.send(removal_of(person(admin, leaver_name)))
+    :blocked | :blocked_and_unblocked | :blocked_and_removed =>
+      leaver.send(Server.connections.block(other.id))
+    :removed | :readmitted => {}
+  }
+
+  (admin, name) = (signed_in("admin"), leaver.client.name)
+  if how is :blocked_and_unblocked { leaver.send(Server.connections.unblock(other.id)) }
+  if how is :blocked_and_removed | :removed | :readmitted {
+    admin.send(removal_of(person(admin, name)))
   }
 
   if how is :readmitted {
-    admin.send(Server.people.admit(Seen.of(person(admin, leaver_name))))
+    admin.send(Server.people.admit(Seen.of(person(admin, name))))
   }
 }
 
-// Ann changes her pattern afterward, and that Saturday would still suit Mal in only one world.
+type Leaver = ann | mal
+
+// Returns the leaver, and then the other.
+fn Leaver.first(self, ann: TestParent, mal: TestParent) -> (TestParent, TestParent) {
+  if self is :ann { (ann, mal) } else { (mal, ann) }
+}
+
+// Unless it's a decline, the two have been connected, and had a plan for Saturday, March 13. Ann
+// changes her pattern afterward, and that Saturday would still suit Mal in only one world.
 test "no date gets through after a decline, a disconnection, a block or a removal" with scenarios {
   set_time_limit(10m)
-  (how, is_ann_the_leaver) =
-    (each(Parting.declined, :disconnected, :blocked, :removed, :readmitted), each(true, false))
+  (how, who) =
+    (each(Parting.declined, :disconnected, :blocked, :removed, :readmitted), each(Leaver.all))
   two_worlds.run(play, worlds => {
     (ann, mal, seen) = (parent("ann", "K"), nosy_member(), Seen.of(some(repeating("K"))))
-    if is_ann_the_leaver { part(how, ann, "ann", mal) } else { part(how, mal, "mal", ann) }
+    (leaver, other) = who.first(ann, mal)
+    if how is :declined {
+      other.send(Server.connections.invite(leaver.id, ""))
+    } else {
+      connect(leaver, other)
+      other.send(Server.plans.accept(proposed(leaver, other, day(3, 13))))
+    }
+
+    part(how, leaver, other)
     _ = worlds.secretly_either(
       owner: ann.client,
       outsiders: [mal.client],
@@ -346,39 +368,26 @@ test "someone who is waiting to see me can't tell that I've blocked them" with s
   })
 }
 
-type Hiding =
-  | she_blocks
-  | he_blocks
-  | he_waits
-  | he_blocks_and_is_removed
-  | he_is_removed
-  | she_is_removed
-
-// Afterward, Mal can't see Ann.
-fn hide(how: Hiding, ann: TestParent, mal: TestParent) {
-  admin = signed_in("admin")
-  match how {
-    :she_blocks => ann.send(Server.connections.block(mal.id))
-    :he_blocks | :he_waits | :he_blocks_and_is_removed => mal.send(Server.connections.block(ann.id))
-    :she_is_removed => admin.send(removal_of(person(admin, "ann")))
-    :he_is_removed => {}
-  }
-
-  if how is :he_waits { mal.send(Server.connections.unblock(ann.id)) }
-  if how is :he_is_removed | :he_blocks_and_is_removed {
-    admin.send(removal_of(person(admin, "mal")))
-  }
-}
+// After any of these, Mal can't see Ann.
+const hiding_her: [(Parting, Leaver)] = [
+  (:blocked, :ann),
+  (:blocked, :mal),
+  (:blocked_and_unblocked, :mal),
+  (:blocked_and_removed, :mal),
+  (:removed, :mal),
+  (:removed, :ann),
+]
 
 // The two have had a plan.
 test "nothing that's sent to someone who can't see me depends on my new name" with scenarios {
   set_time_limit(10m)
-  how = each(Hiding.all)
+  (how, who) = each(hiding_her)
   two_worlds.run(play, worlds => {
     (ann, mal) = (parent("ann", "K"), nosy_member())
     connect(ann, mal)
     _ = proposed(ann, mal, day(3, 13))
-    hide(how, ann, mal)
+    (leaver, other) = who.first(ann, mal)
+    part(how, leaver, other)
     was = ann.send(Server.profiles.mine())
     _ = worlds.secretly_either(
       owner: ann.client,
@@ -392,7 +401,7 @@ test "nothing that's sent to someone who can't see me depends on my new name" wi
 test "nothing that's sent to someone who can't see me has the place or message of our plan"
     with scenarios {
   set_time_limit(10m)
-  how = each(Hiding.all)
+  (how, who) = each(hiding_her)
   two_worlds.run(play, worlds => {
     (ann, mal) = (parent("ann", "K"), nosy_member())
     connect(ann, mal)
@@ -404,7 +413,8 @@ test "nothing that's sent to someone who can't see me has the place or message o
       () => ann.post_call(Server.plans.propose(mal.id, saturday, none, "The zoo", "Hello")),
     )
     _ = plans_of(ann)  // She may not be sent it afterward either.
-    hide(how, ann, mal)
+    (leaver, other) = who.first(ann, mal)
+    part(how, leaver, other)
   })
 }
 
