@@ -1,17 +1,16 @@
-// These scenes save rows as the last release did, and then start the real server on them.
+// Scenes on rows that were saved before blocks had a wait, and before plans kept names.
 import time { Date }
-import server/members
 import server/private_rows { Private }
 import server/saved_state
 import server/scenarios { kill, move_clock, set_disk_fault, start, stored_rows, wait }
 import server/store
 import ../share/custody { day }
-import ../share/profile { Name, Profile }
+import ../share/profile { Profile }
 import ../share/shared_days { SharedDay }
 import ./cast { parent, signed_in }
 import ./connections
-import ./main { scene_settings }
 import ./matches
+import ./old_builds { play_after, save_group }
 import ./plans { plans_of }
 import ./state { Calendar, Meeting, PlanStatus, Standing }
 
@@ -36,8 +35,6 @@ OldState is saved_state.Stored {
   fn rules(_before: OldState, _after: OldState, edit _tx: saved_state.Tx) {}
 }
 
-const old_database = saved_state.Database<OldState>.new()
-
 fn old_plan(host_id: Str, guest_id: Str, status: PlanStatus, date: Date) -> OldPlan {
   meeting = Meeting { day: SharedDay { date, outing: :playdate }, time: none, place: "", note: "" }
   OldPlan { host_id, guest_id, status, meeting: Private(host_id, meeting) }
@@ -45,47 +42,26 @@ fn old_plan(host_id: Str, guest_id: Str, status: PlanStatus, date: Date) -> OldP
 
 // Nia has blocked Max, and has said no to Ann. Max and Ann are connected.
 fn save_old_rows() {
-  with saved_state.Store = old_database.open(state.store_options) {
-    password = members.hash_password("a-password", old_database)
-    old_database.change(callers.no_caller(), (db, tx) => {
-      names: List<Name> = ["nia", "max", "ann"]
-      var ids = List<Text>()
-      for name in names {
-        email: Text = "{name}@example.com"
-        id = members.add_account(edit tx, email, password, old_database).id
-        db.parents.insert(id, OldParent { profile: Profile { name }, standing: :admitted })
-        ids.push(id)
-      }
+  names: [Str] = ["nia", "max", "ann"]
+  save_group(saved_state.Database<OldState>.new(), names, (db, ids) => {
+    for i, id in ids {
+      db.parents.insert(id, OldParent { profile: Profile { name: names[i] }, standing: :admitted })
+    }
 
-      [nia, max, ann] = ids else never
-      db.ties.put((nia, max), OldTie { stance: :blocks })
-      db.ties.put((nia, ann), OldTie { stance: :declines })
-      db.ties.put((max, ann), OldTie { stance: :agrees })
-      db.ties.put((ann, max), OldTie { stance: :agrees })
-      db.plans.put("last month", old_plan(nia, max, :called_off, day(2, 1)))
-      db.plans.put("called off", old_plan(nia, max, :called_off, day(3, 6)))
-      db.plans.put("open", old_plan(max, ann, :accepted, day(3, 7)))
-      db.plans.put("orphan", old_plan("deleted", max, :called_off, day(3, 8)))
-    })
-  }
-}
-
-fn either_build() -> u8 {
-  if Env.get("BUILD") != "old" { return main.main() }
-  save_old_rows() catch e { panic("{e}") }
-  0
-}
-
-fn play_upgrade(has_faults: Bool = false, scene: fn()) {
-  scenarios.run(either_build, autostart: false, settings: scene_settings(), () => {
-    expect scenarios.run_command("BUILD=old DATA=data").exit_code == 0
-    if has_faults { simulate(() => start([])) } else { start([]) }
-    scene()
+    [nia, max, ann] = ids else never
+    db.ties.put((nia, max), OldTie { stance: :blocks })
+    db.ties.put((nia, ann), OldTie { stance: :declines })
+    db.ties.put((max, ann), OldTie { stance: :agrees })
+    db.ties.put((ann, max), OldTie { stance: :agrees })
+    db.plans.put("last month", old_plan(nia, max, :called_off, day(2, 1)))
+    db.plans.put("called off", old_plan(nia, max, :called_off, day(3, 6)))
+    db.plans.put("open", old_plan(max, ann, :accepted, day(3, 7)))
+    db.plans.put("orphan", old_plan("deleted", max, :called_off, day(3, 8)))
   })
 }
 
-test "a block and a no that the last release saved still stand" with scenarios {
-  play_upgrade(() => {
+test "a block and a no that an earlier release saved still stand" with scenarios {
+  play_after(save_old_rows, () => {
     for _ in 0..2 {
       (nia, max, ann) = (signed_in("nia"), signed_in("max"), signed_in("ann"))
       expect nia.send(Server.connections.blocked()).map(it => it.name) == ["max"]
@@ -99,7 +75,7 @@ test "a block and a no that the last release saved still stand" with scenarios {
 }
 
 test "saved blocks and plans keep the names as they were at the upgrade" with scenarios {
-  play_upgrade(() => {
+  play_after(save_old_rows, () => {
     (nia, max, ann) = (signed_in("nia"), signed_in("max"), signed_in("ann"))
     wait(1h)
     expect stored_rows("plans").size == 3 and plans_of(ann).map(it => it.status) == [:accepted]
@@ -113,8 +89,8 @@ test "saved blocks and plans keep the names as they were at the upgrade" with sc
   })
 }
 
-test "a block that the last release saved holds against a later account" with scenarios {
-  play_upgrade(() => {
+test "a block that an earlier release saved holds against a later account" with scenarios {
+  play_after(save_old_rows, () => {
     signed_in("max").delete_account()
     sam = parent("Sam", "K", way: :joining, email: "MAX@example.com")
     expect sam.send(Server.matches.ranked()).map(it => it.profile.name) == ["Admin", "ann"]
@@ -122,7 +98,7 @@ test "a block that the last release saved holds against a later account" with sc
 }
 
 test "a start that has nothing to upgrade works on a full disk" with scenarios {
-  play_upgrade(() => {
+  play_after(save_old_rows, () => {
     max = signed_in("max")
     kill()
     move_clock(14 * 24h)
@@ -134,7 +110,7 @@ test "a start that has nothing to upgrade works on a full disk" with scenarios {
 
 test "an upgrade that's cut short is finished at the next start" with scenarios {
   set_time_limit(5m)
-  play_upgrade(has_faults: true, () => {
+  play_after(save_old_rows, has_faults: true, () => {
     (nia, max) = (signed_in("nia"), signed_in("max"))
     expect nia.send(Server.connections.blocked()).map(it => it.name) == ["max"]
     expect max.send(Server.plans.upcoming()).map(it => it.other_name)
