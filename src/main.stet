@@ -13,7 +13,6 @@ import server/http
 import server/private_rows
 import server/saved_state
 import ./access
-import ./lost_days
 import ./old_plans
 import ./people
 import ./privacy  // so that its proofs are checked
@@ -21,6 +20,7 @@ import ./routes
 import ./state { database }
 import ./notices
 import ./upgrade
+import ./warnings
 
 // Only these functions can look inside a calendar or a meeting. The last four return nothing,
 // and each of the others has a claim about whom it answers.
@@ -29,7 +29,7 @@ claim never uses private_rows.read_as except [
   access.shared_count,
   access.shared_dates,
   access.own_plan,
-  lost_days.tell_other_parents,
+  warnings.tell_other_parents,
   notices.tell_of_call_off,
   old_plans.delete,
   state.State.rules,

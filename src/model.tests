@@ -168,7 +168,7 @@ fn ModelPlan.is_between(self, one: Who, other: Who) -> Bool {
     and not (@gone.has(one) or @gone.has(other))
 }
 
-fn Model.still_suits(self, plan: ModelPlan) -> Bool {
+fn Model.is_open_without_warning(self, plan: ModelPlan) -> Bool {
   plan.is_open() and @outing(plan.host, plan.guest, plan.date) == plan.outing
 }
 
@@ -285,7 +285,7 @@ fn Model.try_answering(edit self, step: Step) -> Bool {
   plan = copy @plans[at]
   may_answer = plan.guest == step.me and plan.status is :proposed
   @plans[at].status = match step.act {
-    :accept_plan if may_answer and @still_suits(plan) => :accepted
+    :accept_plan if may_answer and @is_open_without_warning(plan) => :accepted
     :decline_plan if may_answer => :declined
     :call_off if @is_listed(plan, step.me) => if plan.is_open() { :called_off } else { plan.status }
     else => return false
@@ -457,7 +457,7 @@ fn expect_same_plans(group: [TestParent], model: Model, me: Who) {
       plan.meeting.day.date,
       plan.is_my_proposal,
       plan.status,
-      plan.still_suits,
+      plan.is_open_without_warning,
       plan.other_name,
       (Text(plan.meeting.place), Text(plan.meeting.note)),
     )
@@ -469,7 +469,7 @@ fn expect_same_plans(group: [TestParent], model: Model, me: Who) {
           real(plan.date),
           plan.host == me,
           plan.status,
-          model.still_suits(plan),
+          model.is_open_without_warning(plan),
           model.name_on(plan, me),
           model.words_on(plan, me),
         )

@@ -66,7 +66,7 @@ test "a plan with the warning takes its day, even for another kind of outing" wi
     (ann, bo, cy) = ann_and_friends()
     _ = proposed(ann, bo, day(3, 1))
     for one in [ann, cy] { one.add_exception(away(day(3, 1), day(3, 2))) }
-    expect not plans_of(ann)[0].still_suits
+    expect not plans_of(ann)[0].is_open_without_warning
     expect next_day(ann, cy) == SharedDay { date: day(3, 2), outing: :company }
   })
 }

@@ -14,6 +14,8 @@ import ./mail_settings { Mailer }
 import ./roles { Role }
 import ./state { database, Plan }
 
+// A case's name is saved with each email that's waiting to go, so none can be renamed.
+// `plan_affected` says that an accepted plan has been given the warning.
 pub table News  | sentence: Str {
   newcomer      | "Someone is waiting to join your group"
   admitted      | "You've been admitted to the group"

@@ -1,5 +1,6 @@
 // Proposing a date to a connected parent, and answering.
 import calls
+import json { Json }
 import time { Date, TimeOfDay }
 import server/backend { Now, Tx, User }
 import server/private_rows { Private }
@@ -10,8 +11,8 @@ import ./facts
 import ./notices
 import ./state { Meeting, Plan, PlanStatus, State }
 
-// `still_suits` turns false if a calendar changes, so that the day is no longer shared for that
-// kind of outing.
+// An open plan has the warning while its day isn't shared for its kind of outing, which a change to
+// either parent's calendar or profile can cause. A closed plan never has it.
 pub data ShownPlan {
   key id: Text,
   other_id: Text,
@@ -19,8 +20,11 @@ pub data ShownPlan {
   is_my_proposal: Bool,
   status: PlanStatus,
   meeting: Meeting,
-  still_suits: Bool,
+  is_open_without_warning: Bool,
 }
+
+// A page that was loaded before a deploy reads the field by this name.
+pub ShownPlan is Json { is_open_without_warning as "still_suits" }
 
 // It's one of my plans as it's saved, and it has a warning just when its day is no longer shared.
 // It has the other parent's present name, its place and its message only if I can see them.
@@ -45,7 +49,7 @@ spec fn is_shown_right(db: State, my_id: Str, today: Date, now: Moment, plan: Sh
     and plan.status == saved.status
     and facts.meeting(db, plan.id) is some(meeting)
     and plan.meeting == (if can_see { meeting } else { Meeting { ..meeting, place: "", note: "" } })
-    and plan.still_suits
+    and plan.is_open_without_warning
       == (saved.status is :proposed | :accepted
         and plan.meeting.day.date >= today
         and access.right_dates(db, my_id, plan.other_id, today, now).has(plan.meeting.day))
@@ -114,7 +118,7 @@ fn shown(db: State, user: User, id: Str, today: Date, now: Moment) -> ShownPlan 
     is_my_proposal: plan.host_id == user.id,
     status: plan.status,
     // A plan is only open between members, so someone who was removed still sees the rest.
-    still_suits: plan.is_open()
+    is_open_without_warning: plan.is_open()
       and meeting.day.date >= today
       and access.shared_dates(db, access.viewer(db, user, now), other_id, today).has(meeting.day),
     meeting: access.meeting_to_send(db, user, plan, meeting, now),
@@ -147,7 +151,7 @@ export mutation propose(
 
   meeting = Meeting { day, time, place, note }
   spec planned = meeting
-  check_suits(db, me, id, meeting, tx.now)
+  check_can_meet(db, me, id, meeting, tx.now)
   replaced = plan_to_replace(db, user, id, day)
   plan = Plan {
     host_id: me.id,
@@ -172,7 +176,7 @@ export mutation propose(
   }
 }
 
-fn check_suits(db: State, me: Viewer, other_id: Str, meeting: Meeting, now: Moment) {
+fn check_can_meet(db: State, me: Viewer, other_id: Str, meeting: Meeting, now: Moment) {
   claim if succeeds {
     facts.is_shared(db, me.id, other_id, db.today(now), meeting.day)
       and not db.has_passed(meeting, now)
@@ -217,7 +221,7 @@ fn plan_to_replace(db: State, user: User, other_id: Str, day: SharedDay) -> Text
 export mutation accept(user: User, edit db: State, edit tx: Tx, id: Text) {
   me = access.viewer(db, user, tx.now)
   (plan, meeting) = access.plan_to_answer(db, user, id)
-  check_suits(db, me, plan.host_id, meeting, tx.now)
+  check_can_meet(db, me, plan.host_id, meeting, tx.now)
   db.plans.put(id, Plan { ..plan, status: :accepted })
   notices.tell(edit tx, plan.host_id, :answered)
 }

@@ -13,9 +13,9 @@ import ../share/shared_days { SharedDay }
 import ./address_hash { AddressHash }
 import ./facts
 import ./invariants
-import ./lost_days
 import ./roles { Role }
 import ./rules
+import ./warnings
 
 // Someone who joins by themselves waits for a leader. Someone whom a leader invites is admitted
 // once they've chosen a password, so that nobody is shown to the group without having agreed to it.
@@ -192,7 +192,7 @@ pub State is saved_state.Stored {
   staff_role = Role.leader.rank()  // The lowest rank for an export that takes `Staff`.
 
   fn add_to_change(before: State, edit after: State, edit tx: saved_state.Tx) {
-    lost_days.tell_other_parents(before, after, edit tx)
+    warnings.tell_other_parents(before, after, edit tx)
   }
 
   // This runs after every change, and nothing is saved if a rule is broken. Each `proved require`

@@ -375,6 +375,13 @@ test "each kind of save asks first, and emails the other parent just if they've 
   })
 }
 
+test "a plan is sent under the names that an earlier page reads" with scenarios {
+  play(() => {
+    (nia, _) = playdate_of_nia_and_cy()
+    expect nia.post_call(Server.plans.upcoming()).contains(`"still_suits":true`)
+  })
+}
+
 test "a change that leaves the plan's day alone neither asks nor emails" with scenarios, test_tabs {
   play(() => {
     (nia, _) = playdate_of_nia_and_cy()
@@ -525,17 +532,17 @@ test "any change asks about, emails of and shows just the plans that it gives th
       after = plans_of(me)
       var is_email_due = false
       for i, plan in after {
-        has_lost_its_day = before[i].still_suits and not plan.still_suits
-        expect (change, asked.contains("Mar {5 + i}: ")) == (change, has_lost_its_day)
-        if has_lost_its_day and plan.status is :accepted { is_email_due = true }
+        is_newly_warned = before[i].is_open_without_warning and not plan.is_open_without_warning
+        expect (change, asked.contains("Mar {5 + i}: ")) == (change, is_newly_warned)
+        if is_newly_warned and plan.status is :accepted { is_email_due = true }
       }
 
       due: List<Text> = if is_email_due { [the_email] } else { [] }
       expect asked.contains("will be emailed") == is_email_due
       expect emails(since) == if change.who == 0 { ([], due) } else { (due, []) }
 
-      warned = after.count(plan => not plan.still_suits)
-      on = after.count(plan => plan.status is :accepted and plan.still_suits)
+      warned = after.count(plan => not plan.is_open_without_warning)
+      on = after.count(plan => plan.status is :accepted and plan.is_open_without_warning)
       badge = if warned == 0 { "" } else { "{warned}" }
       expect sight_of(both[0]) == Sight { badge, warned, on, files: on }
       expect sight_of(both[1]) == Sight { badge: "{4 - on}", warned, on, files: on }

@@ -2,8 +2,8 @@
 import time { Date }
 import ../../share/custody { Custody, Exception }
 import ../../src/calendars
-import ./affected_plans { may_save }
 import ./run_parts { RunFields, RunList, ToEdit }
+import ./warnings { may_save }
 import ./words { custody_title }
 
 fn remove(exception: Exception) {

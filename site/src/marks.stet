@@ -3,8 +3,8 @@ import icons { Icon }
 import time { Date }
 import ../../share/meeting_days { Mark, MarkKind }
 import ../../src/calendars
-import ./affected_plans { may_save }
 import ./run_parts { RunFields, RunList, ToEdit }
+import ./warnings { may_save }
 
 table kind_title(kind: MarkKind) -> Str {
   :busy      => "Busy"

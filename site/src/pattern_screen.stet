@@ -7,11 +7,11 @@ import time { Date }
 import ../../share/custody { Custody, Cycle, max_cycle_days, Pattern, Schedule }
 import ../../share/shared_days { days_after }
 import ../../src/calendars
-import ./affected_plans { may_save }
 import ./layout { Field, Shell }
 import ./months { Months, WeekHeading }
 import ./own_days { CustodyLegend, OwnDay }
 import ./presets { Preset }
+import ./warnings { may_save }
 import ./words { short_date }
 
 view PatternScreen() at "/calendar/pattern" in Shell {

@@ -13,7 +13,7 @@ pub fn needs_my_answer(plan: ShownPlan) -> Bool {
 
 pub fn is_open(plan: ShownPlan) -> Bool { plan.status is :proposed | :accepted }
 
-pub fn has_warning(plan: ShownPlan) -> Bool { is_open(plan) and not plan.still_suits }
+pub fn has_warning(plan: ShownPlan) -> Bool { is_open(plan) and not plan.is_open_without_warning }
 
 pub fn plan_title(plan: ShownPlan) -> Text {
   match plan.meeting.day.outing {
@@ -93,7 +93,7 @@ view PlanButtons(plan: ShownPlan) {
     <button aria-label="Decline {@which}" on.click={await Server.plans.decline(plan.id)}>
       "Decline"
     </button>
-    if plan.still_suits {
+    if not has_warning(plan) {
       <button
         class="primary"
         aria-label="Accept {@which}"

@@ -4,8 +4,8 @@ import icons { Icon }
 import widgets/toasts
 import ../../share/profile { Seeking }
 import ../../src/profiles
-import ./affected_plans { may_save }
 import ./layout { Field, Shell }
+import ./warnings { may_save }
 
 view ProfileScreen() at "/profile" in Shell {
   live saved = await Server.profiles.mine()

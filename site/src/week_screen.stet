@@ -6,9 +6,9 @@ import ../../share/custody { Schedule }
 import ../../share/meeting_days { any_day, Weekdays, weekends_only }
 import ../../share/shared_days { Outing }
 import ../../src/calendars
-import ./affected_plans { may_save }
 import ./allowance { AllowanceNotice }
 import ./layout { Shell }
+import ./warnings { may_save }
 
 view WeekScreen() at "/calendar/week" in Shell {
   live calendar = await Server.calendars.mine()

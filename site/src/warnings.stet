@@ -1,4 +1,4 @@
-// Asks before a change takes away the day of an open plan.
+// Asks before a change gives a plan the warning.
 import locale
 import time { Date }
 import widgets/dialog
@@ -44,25 +44,27 @@ pub fn may_save(change: Change) -> Bool {
   saved = Availability { schedule, seeking: profile.seeking }
   changed = change.applied_to(saved, calendar.today) else return true
   upcoming = await Server.plans.upcoming()
-  affected = upcoming.filter(plan => plan.still_suits and not changed.is_open_to(plan.meeting.day))
-  if affected.is_empty() { return true }
+  warned = upcoming.filter(
+    plan => plan.is_open_without_warning and not changed.is_open_to(plan.meeting.day)
+  )
+  if warned.is_empty() { return true }
 
-  lines = affected.map(plan => "{short_date(plan.meeting.day.date)}: {plan_title(plan)}")
+  lines = warned.map(plan => "{short_date(plan.meeting.day.date)}: {plan_title(plan)}")
   await dialog.confirm(
-    "This affects {affected.size.with_noun("plan", "plans")}",
-    detail: "{lines.join("\n")}\n\n{what_happens(affected)} {who_is_emailed(affected)}",
+    "This affects {warned.size.with_noun("plan", "plans")}",
+    detail: "{lines.join("\n")}\n\n{what_happens(warned)} {who_is_emailed(warned)}",
     accept: "Save anyway",
   )
 }
 
-fn what_happens(affected: [ShownPlan]) -> Text {
-  kinds = Outing.all.filter(outing => affected.any(plan => plan.meeting.day.outing == outing))
+fn what_happens(warned: [ShownPlan]) -> Text {
+  kinds = Outing.all.filter(outing => warned.any(plan => plan.meeting.day.outing == outing))
   for_what = if kinds is [only] { only.for_what() } else { "for its kind of outing" }
   "A plan stays, with a warning for you both that its day is no longer shared {for_what}."
 }
 
-fn who_is_emailed(affected: [ShownPlan]) -> Text {
-  accepted = affected.filter(plan => plan.status is :accepted)
+fn who_is_emailed(warned: [ShownPlan]) -> Text {
+  accepted = warned.filter(plan => plan.status is :accepted)
   if accepted.is_empty() { return "Nobody is emailed." }
   names_by_id = Map.of(accepted, plan => (plan.other_id, plan.other_name))
   "{locale.list(names_by_id.values())} will be emailed, unless they've turned emails off."

@@ -1,4 +1,4 @@
-// Emails the other parent when a change of mine takes away the day of an accepted plan. This runs
+// Emails the other parent when a change of mine gives an accepted plan the warning. This runs
 // as part of every change, so no way of saving a calendar or a profile can leave it out.
 import time { Date }
 import server/private_rows
@@ -20,7 +20,7 @@ pub fn tell_other_parents(before: State, after: State, edit tx: Tx) {
 fn parents_to_tell(before: State, after: State, my_id: Str, today: Date) -> List<Text> {
   claim every id: Text {
     result.has(id)
-      == (any plan_id: Text { has_lost_its_day(before, after, my_id, id, plan_id, today) })
+      == (any plan_id: Text { gets_the_warning(before, after, my_id, id, plan_id, today) })
   }
 
   ids = after.plans.all_with_key(it => it.parent, my_id).keys()
@@ -31,7 +31,7 @@ fn parents_to_tell(before: State, after: State, my_id: Str, today: Date) -> List
 fn parent_to_tell(before: State, after: State, my_id: Str, plan_id: Str, today: Date) -> Text? {
   claim if facts.is_in_plan(after, my_id, plan_id) {
     every id: Text {
-      (result == id) == has_lost_its_day(before, after, my_id, id, plan_id, today)
+      (result == id) == gets_the_warning(before, after, my_id, id, plan_id, today)
     }
   }
 
@@ -56,7 +56,7 @@ fn is_shared(db: State, my_id: Str, id: Str, today: Date, day: SharedDay) -> Boo
 }
 
 // It's an accepted plan of ours, and its day was shared for its kind of outing, and now isn't.
-spec fn has_lost_its_day(
+spec fn gets_the_warning(
   before: State,
   after: State,
   my_id: Str,
