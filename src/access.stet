@@ -286,31 +286,18 @@ pub fn plan_to_answer(db: State, user: User, id: Str) -> (Plan, Meeting) {
   }
 }
 
-fn may_see_other_parent(db: State, user: User, plan: Plan, now: Moment) -> Bool {
-  db.is_member(user.id) and may_see(db, Viewer { id: user.id, now }, plan.other_than(user.id))
-}
-
-// The other parent is named even after a parting, so that it's clear which plan was called off.
-pub fn name_in_plan(db: State, user: User, plan: Plan, now: Moment) -> Text {
-  name = if may_see_other_parent(db, user, plan, now) {
-    db.name_of(plan.other_than(user.id))
-  } else if plan.host_id == user.id {
-    plan.guest_name
-  } else {
-    plan.host_name
-  }
-
-  name else "a former member"
-}
-
-// The day and the time stay whatever has happened, so that nobody turns up.
-pub fn meeting_to_send(
+// The other parent's name and the meeting, as the user is sent them. Whatever has happened, there's
+// a name, a day and a time, so that it's clear which plan was called off, and nobody turns up.
+pub fn plan_as_sent(
   db: State,
   user: User,
   plan: Plan,
   meeting: Meeting,
   now: Moment,
-) -> Meeting {
-  if may_see_other_parent(db, user, plan, now) { return meeting }
-  Meeting { ..meeting, place: "", note: "" }
+) -> (Text, Meeting) {
+  other_id = plan.other_than(user.id)
+  can_see = db.is_member(user.id) and may_see(db, Viewer { id: user.id, now }, other_id)
+  if can_see and db.name_of(other_id) is some(name) { return (name, meeting) }
+  saved_name = if plan.host_id == user.id { plan.guest_name } else { plan.host_name }
+  (saved_name else "a former member", Meeting { ..meeting, place: "", note: "" })
 }

@@ -5,7 +5,7 @@ import time { Date, TimeOfDay }
 import server/backend { Now, Tx, User }
 import server/private_rows { Private }
 import ../share/profile { Line, Note }
-import ../share/shared_days { SharedDay }
+import ../share/shared_days { Outing, SharedDay }
 import ./access { Viewer }
 import ./facts
 import ./notices
@@ -111,17 +111,18 @@ fn shown(db: State, user: User, id: Str, today: Date, now: Moment) -> ShownPlan 
 
   (plan, meeting) = access.own_plan(db, user, id)
   other_id = plan.other_than(user.id)
+  (other_name, sent) = access.plan_as_sent(db, user, plan, meeting, now)
   ShownPlan {
     id,
     other_id,
-    other_name: access.name_in_plan(db, user, plan, now),
+    other_name,
     is_my_proposal: plan.host_id == user.id,
     status: plan.status,
+    meeting: sent,
     // A plan is only open between members, so someone who was removed still sees the rest.
     is_open_without_warning: plan.is_open()
       and meeting.day.date >= today
       and access.shared_dates(db, access.viewer(db, user, now), other_id, today).has(meeting.day),
-    meeting: access.meeting_to_send(db, user, plan, meeting, now),
   }
 }
 
@@ -152,7 +153,10 @@ export mutation propose(
   meeting = Meeting { day, time, place, note }
   spec planned = meeting
   check_can_meet(db, me, id, meeting, tx.now)
-  replaced = plan_to_replace(db, user, id, day)
+
+  // Two parents have one plan for a day, so a new proposal replaces one that fell through.
+  replaced = plan_id_on(db, user, id, day.date)
+  if replaced is some(old_id) { check_fell_through(db, user, old_id, day.outing) }
   plan = Plan {
     host_id: me.id,
     guest_id: id,
@@ -190,31 +194,32 @@ fn check_can_meet(db: State, me: Viewer, other_id: Str, meeting: Meeting, now: M
   }
 }
 
-// Two parents have one plan for a day, so a new proposal replaces one that fell through. They share
-// `day`, so an open plan for it has the warning just if it's for the other kind of outing.
-fn plan_to_replace(db: State, user: User, other_id: Str, day: SharedDay) -> Text? {
-  id = try access.plan_ids(db, user).first_where(plan_id => {
-    (plan, meeting) = access.own_plan(db, user, plan_id)
-    plan.involves(other_id) and meeting.day.date == day.date
+// The user's plan with that parent for that date, whatever its status.
+fn plan_id_on(db: State, user: User, other_id: Str, date: Date) -> Text? {
+  access.plan_ids(db, user).first_where(id => {
+    (plan, meeting) = access.own_plan(db, user, id)
+    plan.involves(other_id) and meeting.day.date == date
   })
+}
 
-  (earlier, planned) = access.own_plan(db, user, id)
-  outing = planned.day.outing
-  if not earlier.is_open() { return id }
-  if outing == day.outing {
+// The plan's day is shared for the `wanted` kind of outing, so an open plan has the warning just if
+// it's for the other kind.
+fn check_fell_through(db: State, user: User, id: Str, wanted: Outing) {
+  (plan, meeting) = access.own_plan(db, user, id)
+  if not plan.is_open() { return }
+  if meeting.day.outing == wanted {
     fail calls.invalid("One of you has already proposed that day. You'll find it in your plans.")
   }
 
-  what = if outing is :playdate { "the playdate" } else { "the child-free time" }
-  how = if earlier.status is :proposed and earlier.guest_id == user.id {
-    ", by declining it"
-  } else {
-    ""
-  }
+  is_mine_to_answer = plan.status is :proposed and plan.guest_id == user.id
+  fail calls.invalid(advice_to_call_off(meeting.day.outing, is_mine_to_answer))
+}
 
-  fail calls.invalid(
-    "That day is no longer shared {outing.for_what()}. Call off {what} first{how}. You'll find it in your plans."
-  )
+// Whoever has yet to answer has no button for calling a plan off.
+fn advice_to_call_off(outing: Outing, is_mine_to_answer: Bool) -> Text {
+  what = if outing is :playdate { "the playdate" } else { "the child-free time" }
+  how = if is_mine_to_answer { ", by declining it" } else { "" }
+  "That day is no longer shared {outing.for_what()}. Call off {what} first{how}. You'll find it in your plans."
 }
 
 // A plan's meeting never changes, so its id is enough to say what's being answered.
