@@ -7,7 +7,7 @@ import ./access { Viewer }
 import ./facts
 import ./invariants
 import ./notices
-import ./plans
+import ./parting { part }
 import ./state { Block, BlockKey, State, Tie }
 
 // If the other parent has invited the user meanwhile, both have agreed, and they're connected.
@@ -228,51 +228,8 @@ spec fn listing(db: State, my_id: Str, key: BlockKey, now: Moment) -> Blocked? {
   Blocked { id, name, wait_ends }
 }
 
-// Takes back both parents' agreement, and calls off their plans. A "no" stays.
-fn part(edit db: State, edit tx: Tx, one: Str, other: Str) {
-  if db.stance(one, other) is some(:agrees) { db.ties.remove((one, other)) }
-  if db.stance(other, one) is some(:agrees) { db.ties.remove((other, one)) }
-  plans.call_off_between(edit db, edit tx, one, other)
-}
-
-// For someone who is no longer in the group.
-pub fn part_from_everyone(edit db: State, edit tx: Tx, id: Str) {
-  pairs = db.ties.all().keys()
-  for done, pair in pairs {
-    invariant every key: (Text, Text) {
-      db.ties.row(key)
-        == (if pairs[..done].has(key)
-            and (key.0 == id or key.1 == id)
-            and (old db).ties.row(key)?.stance is some(:agrees) {
-              none
-            } else {
-              (old db).ties.row(key)
-            })
-    }
-
-    is_theirs = pair.0 == id or pair.1 == id
-    if is_theirs and db.ties.get(pair)?.stance is some(:agrees) { db.ties.remove(pair) }
-  }
-
-  plans.call_off_between(edit db, edit tx, id, id)
-}
-
 // For someone whose account is being deleted. Blocks against them stay.
-pub fn forget(edit db: State, edit tx: Tx, id: Str) {
-  pairs = db.ties.all().keys()
-  for done, pair in pairs {
-    invariant every key: (Text, Text) {
-      db.ties.row(key)
-        == (if pairs[..done].has(key) and (key.0 == id or key.1 == id) {
-          none
-        } else {
-          (old db).ties.row(key)
-        })
-    }
-
-    if pair.0 == id or pair.1 == id { db.ties.remove(pair) }
-  }
-
+pub fn forget_blocks(edit db: State, id: Str) {
   keys = db.blocks.all().under(id).keys()
   for done, own in keys {
     invariant every key: BlockKey {
@@ -281,6 +238,4 @@ pub fn forget(edit db: State, edit tx: Tx, id: Str) {
 
     db.blocks.remove(own)
   }
-
-  plans.call_off_between(edit db, edit tx, id, id)
 }

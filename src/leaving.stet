@@ -3,6 +3,7 @@ import calls
 import server/backend { After, Password, Request, Tx, User }
 import server/members
 import ./connections
+import ./parting
 import ./plans
 import ./roles { Role }
 import ./state { BlockKey, database, State }
@@ -49,7 +50,8 @@ Departure is backend.Change {
       fail calls.forbidden("The group needs an admin. Ask another admin to change your role first.")
     }
 
-    connections.forget(edit db, edit tx, user.id)
+    parting.part_from_everyone(edit db, edit tx, user.id, :deletion)
+    connections.forget_blocks(edit db, user.id)
     plans.forget_name(edit db, user.id)
     db.calendars.remove(user.id)
     db.remove_parent(user.id)

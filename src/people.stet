@@ -11,8 +11,8 @@ import server/password_reset
 import ../share/profile { Name, Profile }
 import ./access
 import ./account_mail
-import ./connections
 import ./notices
+import ./parting
 import ./roles { Role }
 import ./state { database, Parent, Standing, State }
 
@@ -92,7 +92,7 @@ export mutation turn_away(staff: Staff, edit db: State, edit tx: Tx, seen: Seen<
   Person { id, role, standing, .. } = person_to_decide_on(staff, db, tx, seen.value.id)
   seen.check_unchanged(Membership { id, role, standing })
   _ = db.parents.update(id, parent => { parent.standing = :turned_away })
-  connections.part_from_everyone(edit db, edit tx, id)
+  parting.part_from_everyone(edit db, edit tx, id, :removal)
   members.set_role(edit tx, id, Role.member.rank(), members.as_staff(staff), database)
 }
 

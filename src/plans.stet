@@ -247,30 +247,32 @@ fn close(edit db: State, edit tx: Tx, id: Str, plan: Plan) {
   notices.tell_of_call_off(edit tx, plan, db.today(tx.now))
 }
 
-// Calls off the open plans that both are in. For all of one parent's plans, pass their id twice.
-pub fn call_off_between(edit db: State, edit tx: Tx, one: Str, other: Str) {
+pub type Whom = anyone | only(Str)
+
+// Calls off the open plans that this parent has with `whom`.
+pub fn call_off_plans(edit db: State, edit tx: Tx, parent_id: Str, whom: Whom) {
   claim db.plans.has_same_origin(old db.plans)
   claim every key: Text {
-    db.plans.row(key) == (old db).plans.row(key).map(plan => after_parting(plan, one, other))
+    db.plans.row(key) == (old db).plans.row(key).map(plan => after_parting(plan, parent_id, whom))
   }
 
-  ids = db.plans.all_with_key(it => it.parent, one).keys()
+  ids = db.plans.all_with_key(it => it.parent, parent_id).keys()
   for done, id in ids {
     invariant db.plans.has_same_origin(old db.plans)
     invariant every key: Text {
       db.plans.row(key) == (old db).plans.row(key)
-        .map(plan => if ids[..done].has(key) { after_parting(plan, one, other) } else { plan })
+        .map(plan => if ids[..done].has(key) { after_parting(plan, parent_id, whom) } else { plan })
     }
 
     plan = db.plans.get(id) else continue
-    if plan.is_open() and plan.involves(one) and plan.involves(other) {
-      close(edit db, edit tx, id, plan)
-    }
+    if whom is :only(other_id) and not plan.involves(other_id) { continue }
+    if plan.is_open() and plan.involves(parent_id) { close(edit db, edit tx, id, plan) }
   }
 }
 
-spec fn after_parting(plan: Plan, one: Str, other: Str) -> Plan {
-  is_theirs = [one, other].all(id => id == plan.host_id or id == plan.guest_id)
+spec fn after_parting(plan: Plan, parent_id: Str, whom: Whom) -> Plan {
+  is_theirs = (parent_id == plan.host_id or parent_id == plan.guest_id)
+    and (whom is not :only(id) or id == plan.host_id or id == plan.guest_id)
   if is_theirs and plan.status is :proposed | :accepted {
     Plan { ..plan, status: :called_off }
   } else {
