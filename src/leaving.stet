@@ -2,7 +2,7 @@
 import calls
 import server/backend { After, Password, Request, Tx, User }
 import server/members
-import ./connections
+import ./blocks
 import ./parting
 import ./plans
 import ./roles { Role }
@@ -51,7 +51,7 @@ Departure is backend.Change {
     }
 
     parting.part_from_everyone(edit db, edit tx, user.id, :deletion)
-    connections.forget_blocks(edit db, user.id)
+    blocks.forget(edit db, user.id)
     plans.forget_name(edit db, user.id)
     db.calendars.remove(user.id)
     db.remove_parent(user.id)

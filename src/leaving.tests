@@ -7,6 +7,7 @@ import ./calendars
 import ./cast { member, parent, signed_in }
 import ./main { play }
 import ./plans { friends, proposed }
+import ./connections
 
 test "a parent deletes their account, and their friend sees the plan called off"
     with scenarios, test_tabs {

@@ -4,6 +4,7 @@ import server/http
 import server/jobs
 import ./account
 import ./account_mail
+import ./blocks
 import ./calendars
 import ./connections
 import ./leaving
@@ -41,11 +42,7 @@ pub fn add(edit router: backend.Router) {
   router.background(() => notices.send_all())
   router.background(() => jobs.every(database, "delete old plans", 1h, old_plans.delete))
   router.background(() => {
-    jobs.when_due(
-      database,
-      db => db.blocks.times(it => it.wait_ends),
-      connections.clear_finished_wait,
-    )
+    jobs.when_due(database, db => db.blocks.times(it => it.wait_ends), blocks.clear_finished_wait)
   })
 }
 

@@ -2,7 +2,8 @@
 import locale
 import widgets/dialog
 import ../../src/account
-import ../../src/connections { Blocked }
+import ../../src/blocks { Blocked }
+import ../../src/connections
 import ../../src/leaving
 import ./layout { Field, Shell }
 
