@@ -8,8 +8,8 @@ import server/private_rows
 import ../share/custody { Schedule }
 import ../share/profile { Profile }
 import ../share/shared_days { Availability, SharedDay }
+import ./allowance
 import ./facts
-import ./recounts
 import ./roles { Role }
 import ./state { Block, BlockKey, Calendar, Meeting, Parent, Plan, Stance, State }
 
@@ -171,7 +171,7 @@ pub type Count = exactly(Size) | uncompared | held_back
 
 // Whether a count is held back depends on nothing in the other parent's calendar.
 pub spec fn is_right_count(db: State, my_id: Str, id: Str, today: Date, shown: Count) -> Bool {
-  is_held_back = recounts.are_held_back(facts.calendar(db, my_id), today)
+  is_held_back = allowance.are_held_back(facts.calendar(db, my_id), today)
     and not facts.have_both_agreed(db, my_id, id)
   match shown {
     :exactly(count) => not is_held_back and facts.count(db, my_id, id, today) == Int(count)
@@ -187,9 +187,9 @@ pub fn shared_count(db: State, me: Viewer, id: Str, today: Date) -> Count {
 
   claim if result is :exactly(_) { facts.is_visible_to(db, me.id, id, me.now) }
   claim (result is :held_back)
-    == (recounts.are_held_back(calendar_of(db, me.id), today) and not db.are_connected(me.id, id))
+    == (allowance.are_held_back(calendar_of(db, me.id), today) and not db.are_connected(me.id, id))
 
-  if not db.are_connected(me.id, id) and recounts.are_held_back(calendar_of(db, me.id), today) {
+  if not db.are_connected(me.id, id) and allowance.are_held_back(calendar_of(db, me.id), today) {
     return :held_back
   }
 

@@ -7,8 +7,8 @@ import ../share/custody { Exception, Pattern, Schedule }
 import ../share/date_runs { DateRun, max_runs, Runs }
 import ../share/meeting_days { any_day, Mark, UsualWeek }
 import ./access
+import ./allowance
 import ./facts
-import ./recounts
 import ./rules
 import ./state { State }
 
@@ -26,8 +26,8 @@ export query mine(user: User, db: State, now: Now) -> OwnCalendar {
   OwnCalendar {
     today,
     schedule: calendar?.schedule,
-    changes_left: recounts.changes_left(calendar, today),
-    are_counts_held_back: recounts.are_held_back(calendar, today),
+    changes_left: allowance.changes_left(calendar, today),
+    are_counts_held_back: allowance.are_held_back(calendar, today),
   }
 }
 
@@ -295,7 +295,7 @@ fn save(edit db: State, user: User, today: Date, wanted: Schedule) {
   }
 
   saved = access.own_calendar(db, user)
-  calendar = recounts.after_change(saved, schedule, today, is_member: db.is_member(user.id))
+  calendar = allowance.after_change(saved, schedule, today, is_member: db.is_member(user.id))
   spec made = calendar
   db.calendars.put(user.id, Private(user.id, calendar))
   prove identical(facts.calendar(db, user.id), some(made))

@@ -5,7 +5,7 @@ import ./cast { parent }  // so that stet eval has it
 // Starts the server and runs a scene.
 pub fn play(scene: fn()) { scenarios.run(main, settings: scene_settings(), scene) }
 
-// Put any settings that the server needs here, as in "LIMIT=5".
+// These add the admin, and send mail to a relay whose calls a scene can read.
 pub fn scene_settings() -> List<Text> {
   [
     "ADMIN_EMAIL=admin@example.com",

@@ -10,9 +10,9 @@ import server/private_rows { Private }
 import ../share/profile { Line, Note }
 import ../share/shared_days { SharedDay }
 import ./access { Count, Viewer }
+import ./allowance
 import ./matches
 import ./plans
-import ./recounts
 import ./state { Calendar, State }
 
 pub fn a_page_shows_only_a_count(
@@ -146,7 +146,7 @@ fn is_stranger(db: State, user: User, id: Str) -> Bool {
 // All that I may learn of a stranger's calendar.
 fn count_due(db: State, user: User, now: Now, id: Str) -> Count? {
   me = access.viewer(db, user, now) catch _ { return none }
-  if recounts.are_held_back(access.own_calendar(db, user), db.today(now)) { return none }
+  if allowance.are_held_back(access.own_calendar(db, user), db.today(now)) { return none }
   access.shared_count(db, me, id, db.today(now))
 }
 

@@ -39,7 +39,7 @@ pub fn calendars_are_own(before: State, after: State, tx: Tx) -> Bool {
 
 // Each save carries the week's tally on, and adds one just when a member alters one of their next
 // 84 days. A calendar only goes with its account, since a new one would start from nothing. This
-// doesn't call recounts.stet, so that a slip there can't be in the rule too.
+// doesn't call allowance.stet, so that a slip there can't be in the rule too.
 pub fn changes_are_tallied(before: State, after: State, now: Moment) -> Bool {
   after.calendars.all_changes(before.calendars, (id, _, _) => {
     calendar = calendar_of(after, id) else return not after.parents.has(id)

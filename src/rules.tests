@@ -6,7 +6,7 @@ import server/saved_state
 import ../share/custody { day, repeating }
 import ../share/meeting_days { busy, Mark, weekends_only }
 import ../share/shared_days { SharedDay }
-import ./recounts
+import ./allowance
 import ./state { Block, Meeting, PlanStatus, PutOut, Stance, Standing, Tie }
 import ./address_hash { AddressHash }
 
@@ -109,7 +109,7 @@ test "an account has one address for as long as it lasts" {
 
 fn set_calendar(edit db: State, id: Str, owner: Str) {
   schedule = Schedule { pattern: repeating("K-") }
-  calendar = recounts.after_change(none, schedule, day(3, 1), is_member: db.is_member(id))
+  calendar = allowance.after_change(none, schedule, day(3, 1), is_member: db.is_member(id))
   db.calendars.put(id, Private(owner, calendar))
 }
 

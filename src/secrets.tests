@@ -46,7 +46,7 @@ fn nosy_admin() -> TestParent {
   admin
 }
 
-// If Mal changes his own calendar he gets a new count, as he's meant to, and recounts.tests covers
+// If Mal changes his own calendar he gets a new count, as he's meant to, and allowance.tests covers
 // the limit on those.
 const own_calendar_changes: [Str] = [
   "POST /_calls/calendars/set_pattern",

@@ -19,6 +19,9 @@ import ./warnings
 
 // Someone who joins by themselves waits for a leader. Someone whom a leader invites is admitted
 // once they've chosen a password, so that nobody is shown to the group without having agreed to it.
+//
+// `turned_away` is both a newcomer who was refused and a member who was removed. The two are treated
+// alike, and either is said to be "put out".
 pub type Standing = waiting | invited | admitted | turned_away
 
 pub data Parent { profile: Profile, standing: Standing, wants_mail: Bool = true }
@@ -36,9 +39,11 @@ pub AddressIndexes is store.Indexes<Text, AddressHash> {
 // Nothing is kept of someone who was put out but the row's key.
 pub data PutOut {}
 
-// `changes` is how many used the allowance in the week that began on `week`. See recounts.stet.
+// `changes` is how many used the allowance in the week that began on `week`. See allowance.stet.
 pub data Calendar { schedule: Schedule, week: Date, changes: Int }
 
+// An early release kept a second copy of each schedule in `counted`. Listing it lets a row that
+// still has one be read, without the copy.
 pub Calendar is store.Row { removed = ["counted"] }
 
 // What one parent has said about connecting with another. An invitation can have a note.

@@ -1,3 +1,5 @@
+// The weekly allowance of calendar changes.
+//
 // Someone could change one day of their calendar at a time, and read a stranger's dates from how
 // the count moves. So after a few changes in a week, counts with strangers are held back until
 // Monday. The calendar itself can always be changed, since everyone else's counts rely on it.
