@@ -1,4 +1,5 @@
 // The other members, ranked by the days that they share with the user.
+import json { Json }
 import time { Date }
 import unicode
 import server/backend { Now, User }
@@ -8,27 +9,58 @@ import ./access { Count, Relation, Viewer }
 import ./facts
 import ./state { State }
 
-// `next_day` is the first shared day on which the user has no open plan. Like any date, it's only
-// for two who are connected. A parent's own page lists all their dates, and so leaves it out.
+// A parent as their own page shows them. It has no next day, since that page lists all our dates.
+pub data OtherParent {
+  id: Text,
+  profile: Profile,
+  shared_days: Count,
+  relation: Relation,
+  greeting: Text,
+  never_sent: SharedDay? = none,
+}
+
+// A page that was loaded before a deploy is refused as out of date unless this name is declared.
+pub OtherParent is Json { never_sent as "next_day" }
+
+// `dates` is empty unless the two are connected.
+pub data Comparison { other: OtherParent, today: Date, dates: List<SharedDay> }
+
+// A card on the list of matches. `next_day` is the first shared day on which the user has no open
+// plan. It's none just if there's no such day, or the two aren't connected.
 pub data Match {
   key id: Text,
   profile: Profile,
   shared_days: Count,
   relation: Relation,
   greeting: Text,
-  next_day: SharedDay? = none,
+  next_day: SharedDay?,
 }
 
-// `dates` is empty unless the two are connected.
-pub data Comparison { other: Match, today: Date, dates: List<SharedDay> }
-
 // It's someone whom I may see, with their profile, the count that I'm due and their note to me.
-spec fn is_right_match(db: State, my_id: Str, today: Date, now: Moment, other: Match) -> Bool {
+spec fn is_shown_right(
+  db: State,
+  my_id: Str,
+  today: Date,
+  now: Moment,
+  other: OtherParent,
+) -> Bool {
   facts.is_visible_to(db, my_id, other.id, now)
     and db.parents.row(other.id)?.profile == other.profile
     and other.greeting == (db.ties.row((other.id, my_id))?.note else "")
     and access.is_right_count(db, my_id, other.id, today, other.shared_days)
     and (other.relation is :connected) == facts.have_both_agreed(db, my_id, other.id)
+    and other.never_sent is none
+}
+
+spec fn is_right_match(db: State, my_id: Str, today: Date, now: Moment, other: Match) -> Bool {
+  Match { id, profile, shared_days, relation, greeting, next_day: _ } = other
+  is_shown_right(db, my_id, today, now, OtherParent {
+    id,
+    profile,
+    shared_days,
+    relation,
+    greeting,
+  })
 }
 
 spec fn is_free_for(db: State, my_id: Str, id: Str, today: Date, day: SharedDay) -> Bool {
@@ -91,7 +123,7 @@ export query ranked(user: User, db: State, now: Now) -> List<Match> {
 export query compare(user: User, db: State, now: Now, id: Text) -> Comparison {
   claim succeeds == (facts.is_admitted(db, user.id) and facts.is_visible_to(db, user.id, id, now))
   claim if succeeds {
-    result.other.id == id and is_right_match(db, user.id, db.today(now), now, result.other)
+    result.other.id == id and is_shown_right(db, user.id, db.today(now), now, result.other)
   }
 
   claim if succeeds {
@@ -108,19 +140,19 @@ export query compare(user: User, db: State, now: Now, id: Text) -> Comparison {
 
   (me, today) = (access.viewer(db, user, now), db.today(now))
   Comparison {
-    other: match_with(db, me, id, today),
+    other: other_parent(db, me, id, today),
     today,
     dates: access.shared_dates(db, me, id, today),
   }
 }
 
-fn match_with(db: State, me: Viewer, id: Str, today: Date) -> Match {
+fn other_parent(db: State, me: Viewer, id: Str, today: Date) -> OtherParent {
   claim succeeds == facts.is_visible_to(db, me.id, id, me.now)
   claim if succeeds {
-    result.id == id and is_right_match(db, me.id, today, me.now, result)
+    result.id == id and is_shown_right(db, me.id, today, me.now, result)
   }
 
-  Match {
+  OtherParent {
     id,
     profile: access.profile_of(db, me, id),
     shared_days: access.shared_count(db, me, id, today),
@@ -144,9 +176,10 @@ pub fn card_for(db: State, me: Viewer, id: Str, today: Date, planned: Set<Date>)
     result.relation is :connected and result.shared_days is :exactly(count) and count > 0
   }
 
-  other = match_with(db, me, id, today)
+  OtherParent { profile, shared_days, relation, greeting, .. } = other_parent(db, me, id, today)
   dates = access.shared_dates(db, me, id, today)
-  Match { ..other, next_day: dates.first_where(day => not planned.has(day.date)) }
+  next_day = dates.first_where(day => not planned.has(day.date))
+  Match { id, profile, shared_days, relation, greeting, next_day }
 }
 
 spec fn may_precede(first: Match, next: Match) -> Bool {

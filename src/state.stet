@@ -20,8 +20,8 @@ import ./warnings
 // Someone who joins by themselves waits for a leader. Someone whom a leader invites is admitted
 // once they've chosen a password, so that nobody is shown to the group without having agreed to it.
 //
-// `turned_away` is both a newcomer who was refused and a member who was removed. The two are treated
-// alike, and either is said to be "put out".
+// `turned_away` is both a newcomer who was refused and a member who was removed. The two are
+// treated alike, and either is said to be "put out".
 pub type Standing = waiting | invited | admitted | turned_away
 
 pub data Parent { profile: Profile, standing: Standing, wants_mail: Bool = true }

@@ -4,40 +4,39 @@ import router
 import widgets/dialog
 import widgets/menus
 import widgets/toasts
+import ../../src/access { Relation }
 import ../../src/connections
-import ../../src/matches { Match }
 
 // The next step toward a connection. There's none once the two are connected.
-pub view ConnectButtons(other: Match) {
-  live name = other.profile.name
+pub view ConnectButtons(id: Text, name: Str, relation: Relation) {
   var is_inviting = false
 
   action decline() {
     skip if running
 
     detail = "They won't be able to invite you again, but you can still invite them."
-    if await dialog.confirm("Decline {@name}'s invitation?", detail, accept: "Decline") {
-      await Server.connections.decline(other.id)
+    if await dialog.confirm("Decline {name}'s invitation?", detail, accept: "Decline") {
+      await Server.connections.decline(id)
     }
   }
 
-  match other.relation {
-    :strangers => <button aria-label="Invite {@name} to connect" on.click={@is_inviting = true}>
+  match relation {
+    :strangers => <button aria-label="Invite {name} to connect" on.click={@is_inviting = true}>
       <Icon name={icons.user_plus}/>"Invite to connect"
     </button>
     :invited_by_me => {
       <span class="badge">"Invited"</span>
       <button
         class="ghost"
-        aria-label="Withdraw your invitation to {@name}"
-        on.click={await Server.connections.withdraw(other.id)}
+        aria-label="Withdraw your invitation to {name}"
+        on.click={await Server.connections.withdraw(id)}
       >
         "Withdraw"
       </button>
     }
     :invited_me => {
-      <button aria-label="Decline {@name}'s invitation" on.click={decline()}>"Decline"</button>
-      <button class="primary" aria-label="Connect with {@name}" on.click={accept(other.id)}>
+      <button aria-label="Decline {name}'s invitation" on.click={decline()}>"Decline"</button>
+      <button class="primary" aria-label="Connect with {name}" on.click={accept(id)}>
         "Connect"
       </button>
     }
@@ -45,7 +44,7 @@ pub view ConnectButtons(other: Match) {
     :connected => {}
   }
   if @is_inviting {
-    <InviteDialog other={other} on.close={@is_inviting = false}/>
+    <InviteDialog id={id} name={name} on.close={@is_inviting = false}/>
   }
 }
 
@@ -57,15 +56,15 @@ action accept(id: Text) {
   router.push("/parents/{id}")
 }
 
-view InviteDialog(other: Match, on.close) {
+view InviteDialog(id: Text, name: Str, on.close) {
   <dialog.Dialog aria-label="Invitation" on.close={on.close()}>
     <form
       on.submit={
-        await Server.connections.invite(other.id, form)
+        await Server.connections.invite(id, form)
         on.close()
       }
     >
-      <h2>"Connect with {other.profile.name}?"</h2>
+      <h2>"Connect with {name}?"</h2>
       <p class="muted">
         "If they agree, you'll both see the dates that you share, and either of you can propose one. You can disconnect at any time."
       </p>
@@ -78,20 +77,18 @@ view InviteDialog(other: Match, on.close) {
   </dialog.Dialog>
 }
 
-pub view PartingMenu(other: Match) {
-  live name = other.profile.name
-
+pub view PartingMenu(id: Text, name: Str, relation: Relation) {
   action disconnect() {
     skip if running
 
     detail = "You'll stop seeing each other's dates, and your plans together will be called off."
     if await dialog.confirm(
-      "Disconnect from {@name}?",
+      "Disconnect from {name}?",
       detail,
       accept: "Disconnect",
       is_destructive: true,
     ) {
-      await Server.connections.disconnect(other.id)
+      await Server.connections.disconnect(id)
     }
   }
 
@@ -100,14 +97,14 @@ pub view PartingMenu(other: Match) {
 
     detail =
       "You'll disappear from each other's matches, and any plans together will be called off."
-    if await dialog.confirm("Block {@name}?", detail, accept: "Block", is_destructive: true) {
-      block(other.id)
+    if await dialog.confirm("Block {name}?", detail, accept: "Block", is_destructive: true) {
+      block(id)
     }
   }
 
   <menus.Menu aria-label="More" class="icon end">
     view label() { <Icon name={icons.ellipsis}/> }
-    if other.relation is :connected {
+    if relation is :connected {
       <menus.MenuItem on.click={disconnect()}>"Disconnect…"</menus.MenuItem>
     }
     <menus.MenuItem on.click={ask_to_block()}>"Block…"</menus.MenuItem>

@@ -103,7 +103,9 @@ view Invitations(inviters: [Match]) {
         </strong>
         if not other.greeting.is_blank() { <p>"“{other.greeting}”"</p> }
       </div>
-      <div class="row"><ConnectButtons other={other}/></div>
+      <div class="row">
+        <ConnectButtons id={other.id} name={other.profile.name} relation={other.relation}/>
+      </div>
     </div>
   }
 }
@@ -166,7 +168,7 @@ view MatchCard(other: Match) {
           <Icon name={icons.calendar_heart}/>"See your dates"
         </a>
         :invited_me => <a class="button" href="/parents/{other.id}">"Answer invitation"</a>
-        else => <ConnectButtons other={other}/>
+        else => <ConnectButtons id={other.id} name={other.profile.name} relation={other.relation}/>
       }
     </div>
 

@@ -1,7 +1,7 @@
 // One other parent: a count of shared days, and the dates too once both have agreed to connect.
 import avatar { Avatar }
 import icons { Icon }
-import ../../src/matches { Match }
+import ../../src/matches { OtherParent }
 import ../../src/plans
 import ./allowance { HeldBackNotice }
 import ./connecting { ConnectButtons, PartingMenu }
@@ -27,7 +27,7 @@ view ParentScreen(id: Text) at "/parents/{id}" in Shell {
         if not @other.greeting.is_blank() { <p class="quote">{@other.greeting}</p> }
       </div>
       <SharedCount count={@other.shared_days}/>
-      <PartingMenu other={@other}/>
+      <PartingMenu id={id} name={@other.profile.name} relation={@other.relation}/>
     </div>
     if @other.shared_days is :held_back { <HeldBackNotice/> }
     if @other.relation is :connected {
@@ -42,7 +42,7 @@ view ParentScreen(id: Text) at "/parents/{id}" in Shell {
   </main>
 }
 
-view HiddenDates(other: Match) {
+view HiddenDates(other: OtherParent) {
   <div class="empty">
     <Icon name={icons.lock}/>
     <h2>"Dates stay hidden until you both agree"</h2>
@@ -51,6 +51,8 @@ view HiddenDates(other: Match) {
     } else {
       <p>"For now, you and {other.profile.name} see only how many days you share."</p>
     }
-    <div class="row"><ConnectButtons other={other}/></div>
+    <div class="row">
+      <ConnectButtons id={other.id} name={other.profile.name} relation={other.relation}/>
+    </div>
   </div>
 }

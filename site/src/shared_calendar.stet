@@ -3,7 +3,7 @@ import time { Date }
 import widgets/dialog
 import widgets/toasts
 import ../../share/shared_days { Outing, SharedDay }
-import ../../src/matches { Comparison, Match }
+import ../../src/matches { Comparison, OtherParent }
 import ../../src/plans { ShownPlan }
 import ./layout { Field }
 import ./months { Months }
@@ -71,7 +71,7 @@ view Legend(dates: [SharedDay]) {
   </ul>
 }
 
-view ProposalDialog(other: Match, day: SharedDay, clashes: [ShownPlan], on.close) {
+view ProposalDialog(other: OtherParent, day: SharedDay, clashes: [ShownPlan], on.close) {
   <dialog.Dialog aria-label="Propose a date" on.close={on.close()}>
     <form
       on.submit={
