@@ -23,13 +23,13 @@ fn block_again(edit db: State, key: BlockKey, lifted: Block) {
 }
 
 fn block_afresh(edit db: State, edit tx: Tx, me: Viewer, id: Str) {
+  // No other account has their address, so parting from this one is enough.
+  claim if succeeds { invariants.is_clear_of_agreements(db, me.id, db.block_key(me.id, id).1) }
+
   name = access.profile_of(db, me, id).name
   part(edit db, edit tx, me.id, id)
   db.ties.remove((me.id, id))  // The block takes the place of a "no".
   db.blocks.put(db.block_key(me.id, id), Block { id, name })
-
-  // No other account has their address, so parting from this one was enough.
-  prove invariants.is_clear_of_agreements(db, me.id, db.block_key(me.id, id).1)
 }
 
 // This gives the other parent time to block whoever blocked them first.

@@ -115,6 +115,7 @@ export query ranked(user: User, db: State, now: Now) -> List<Match> {
   planned = access.planned_dates(db, user)
   found = ids.map(id => card_for(db, me, id, today, planned))
   prove found.map(other => other.id) == ids
+  prove every other in found { is_right_match(db, user.id, today, now, other) }
   sorted = best_first(found)
   prove is_permutation(sorted.map(other => other.id), ids)
   sorted
