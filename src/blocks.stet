@@ -24,7 +24,9 @@ fn block_again(edit db: State, key: BlockKey, lifted: Block) {
 
 fn block_afresh(edit db: State, edit tx: Tx, me: Viewer, id: Str) {
   // No other account has their address, so parting from this one is enough.
-  claim if succeeds { invariants.is_clear_of_agreements(db, me.id, db.block_key(me.id, id).1) }
+  claim if succeeds {
+    invariants.is_clear_of_agreements(db, me.id, db.block_key(me.id, id).1)
+  }
 
   name = access.profile_of(db, me, id).name
   part(edit db, edit tx, me.id, id)

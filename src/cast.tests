@@ -19,8 +19,8 @@ import ./state { Standing }
 
 pub data TestParent { client: TestClient, id: Text }
 
-// `Server.FILE.NAME(…)` makes the call that the page would. `send` sends it and returns the result,
-// or fails as it would on the page. `post_call` returns the whole reply.
+// `Server.FILE.NAME(…)` makes the call that the page would. `send` sends it and returns the
+// result, or fails as it would on the page. `post_call` returns the whole reply.
 pub fn TestParent.send<T: Owned>(self, call: ExportCall<T>) -> T { @client.send(call) }
 
 pub fn TestParent.post_call<T: Owned>(self, call: ExportCall<T>) -> Reply {
@@ -98,9 +98,9 @@ fn session(name: Str, email: Str) -> TestClient {
 
 fn admins_session() -> TestClient { session("admin", address_of("admin")) }
 
-// Their row on the leaders' list, which is the only place where anyone is told their own id.
-fn listed(email: Str) -> Person {
-  everyone = admins_session().send(Server.people.list())
+// The leaders' list is the only place that gives the id for an address.
+pub fn listed(email: Str, leader: TestClient? = none) -> Person {
+  everyone = (leader else admins_session()).send(Server.people.list())
   everyone.first_where(it => it.email.equals_no_case_ascii(email)) else panic("not listed")
 }
 

@@ -5,9 +5,9 @@ import server/scenarios { stored_rows, wait }
 import ../share/custody { repeating }
 import ./calendars
 import ./cast { member, parent, signed_in }
+import ./connections
 import ./main { play }
 import ./plans { friends, proposed }
-import ./connections
 
 test "a parent deletes their account, and their friend sees the plan called off"
     with scenarios, test_tabs {

@@ -10,9 +10,7 @@ import ./profiles
 import ./reset
 
 pub fn person(leader: TestParent, name: Str) -> Person {
-  everyone = leader.send(Server.people.list())
-  everyone.first_where(it => it.email.equals_no_case_ascii(address_of(name)))
-    else panic("not listed")
+  cast.listed(address_of(name), leader.client)
 }
 
 pub fn removal_of(listed: Person) -> ExportCall<()> {
