@@ -52,7 +52,7 @@ pub fn member(
   way: WayIn = :invitation,
   email: Text? = none,
 ) -> TestParent {
-  (admin, address) = (admins_session(), email else address_of(name))
+  (admin, address) = (session("admin"), email else address_of(name))
   if way is :withdrawn_invitation {
     admin.send(Server.people.invite(name, address))
     admin.send(Server.people.withdraw(listed(address).id))
@@ -92,15 +92,15 @@ pub fn signed_in(name: Str, email: Text? = none) -> TestParent {
   TestParent { client: session(name, address), id: listed(address).id }
 }
 
-fn session(name: Str, email: Str) -> TestClient {
-  as_user(name).with_login(anonymous().post_call(Server.account.sign_in(email, "a-password")))
+// This has no id, and so works on a server that has no admin to ask for one.
+pub fn session(name: Str, email: Text? = none) -> TestClient {
+  signing_in = Server.account.sign_in(email else address_of(name), "a-password")
+  as_user(name).with_login(anonymous().post_call(signing_in))
 }
-
-fn admins_session() -> TestClient { session("admin", address_of("admin")) }
 
 // The leaders' list is the only place that gives the id for an address.
 pub fn listed(email: Str, leader: TestClient? = none) -> Person {
-  everyone = (leader else admins_session()).send(Server.people.list())
+  everyone = (leader else session("admin")).send(Server.people.list())
   everyone.first_where(it => it.email.equals_no_case_ascii(email)) else panic("not listed")
 }
 

@@ -7,7 +7,7 @@ import server/store
 import ../share/custody { day }
 import ../share/profile { Profile }
 import ../share/shared_days { SharedDay }
-import ./cast { parent, signed_in }
+import ./cast { parent, session, signed_in }
 import ./connections
 import ./matches
 import ./old_builds { play_after, save_group }
@@ -111,7 +111,8 @@ test "a start that has nothing to upgrade works on a full disk" with scenarios {
 test "an upgrade that's cut short is finished at the next start" with scenarios {
   set_time_limit(5m)
   play_after(save_old_rows, has_faults: true, () => {
-    (nia, max) = (signed_in("nia"), signed_in("max"))
+    // If the write that fails is the one that adds the admin, the server starts without one.
+    (nia, max) = (session("nia"), session("max"))
     expect nia.send(Server.connections.blocked()).map(it => it.name) == ["max"]
     expect max.send(Server.plans.upcoming()).map(it => it.other_name)
       == ["nia", "ann", "a former member"]
