@@ -40,7 +40,7 @@ pub fn newcomer(name: Str, email: Text? = none) -> TestParent {
   _ = anonymous().post_call(Server.account.join(name, address, "a-password", none))
   code = code_mailed_to(address.lower_ascii(), since)
   login = anonymous().post_call(Server.account.join(name, address, "a-password", code))
-  TestParent { client: as_user(name).with_login(login), id: listed(address).id }
+  TestParent { client: as_user(name).with_login(login), id: listed(session("admin"), address).id }
 }
 
 pub type WayIn = joining | invitation | withdrawn_invitation
@@ -55,7 +55,7 @@ pub fn member(
   (admin, address) = (session("admin"), email else address_of(name))
   if way is :withdrawn_invitation {
     admin.send(Server.people.invite(name, address))
-    admin.send(Server.people.withdraw(listed(address).id))
+    admin.send(Server.people.withdraw(listed(admin, address).id))
     wait(10s)
   }
 
@@ -65,11 +65,12 @@ pub fn member(
     anonymous().send(Server.reset.set_password(code_mailed_to(address, since), "a-password"))
   } else {
     _ = newcomer(name, address)
-    admin.send(Server.people.admit(Seen.of(listed(address))))
+    admin.send(Server.people.admit(Seen.of(listed(admin, address))))
   }
 
-  if role is not :member { admin.send(Server.people.set_role(listed(address).id, role)) }
-  signed_in(name, address)
+  id = listed(admin, address).id
+  if role is not :member { admin.send(Server.people.set_role(id, role)) }
+  TestParent { client: session(name, address), id }
 }
 
 // A member whose cycle begins on the scene's first day, which is a Monday.
@@ -87,9 +88,10 @@ pub fn parent(
 }
 
 // Someone who has an account already. The settings in `play` add one for "admin".
-pub fn signed_in(name: Str, email: Text? = none) -> TestParent {
-  address = email else address_of(name)
-  TestParent { client: session(name, address), id: listed(address).id }
+pub fn signed_in(name: Str) -> TestParent {
+  client = session(name)
+  admin = if name == "admin" { copy client } else { session("admin") }
+  TestParent { client, id: listed(admin, address_of(name)).id }
 }
 
 // This has no id, and so works on a server that has no admin to ask for one.
@@ -99,8 +101,8 @@ pub fn session(name: Str, email: Text? = none) -> TestClient {
 }
 
 // The leaders' list is the only place that gives the id for an address.
-pub fn listed(email: Str, leader: TestClient? = none) -> Person {
-  everyone = (leader else session("admin")).send(Server.people.list())
+pub fn listed(leader: TestClient, email: Str) -> Person {
+  everyone = leader.send(Server.people.list())
   everyone.first_where(it => it.email.equals_no_case_ascii(email)) else panic("not listed")
 }
 

@@ -10,7 +10,7 @@ import ./profiles
 import ./reset
 
 pub fn person(leader: TestParent, name: Str) -> Person {
-  cast.listed(address_of(name), leader.client)
+  cast.listed(leader.client, address_of(name))
 }
 
 pub fn removal_of(listed: Person) -> ExportCall<()> {
